@@ -1,0 +1,15 @@
+# Notes
+
+## Open questions
+- **Which record format?** The spec names none. It speaks of offsets, padding and unused union space, so a schema describes C-like structs that are linked by offsets. Formats in which a field's position depends on the size of the one before, such as Protocol Buffers, can't be described.
+- **Should a damaged message stay damaged?** A bad offset, count or tag may be a customer's text that overran its buffer, and the schema doesn't explain it. So it's set to zero, and the report says which field it was. The result then parses, and no longer fails as the original did.
+- **What if a public field lies over padding or unused space?** The spec says to clear those, and stale data is likely there, so the byte is erased.
+
+## Rules that must always hold
+1. No byte of a private field is left in the message, even if a public field reaches it too.
+2. Whatever the schema doesn't explain is erased: padding, unused space and leftovers.
+3. The message keeps its length, and the public bytes that are kept stay where they were, unchanged.
+4. The result still parses.
+5. Under one key, the same text always gets the same stand-in.
+6. The tally accounts for every byte, once.
+7. No message, however damaged, crashes or hangs the app that's reporting it.
