@@ -1,0 +1,20 @@
+test "private wins over public, whichever comes first" {
+  private = each(Class.replaceable, :secret)
+  var classes = [Class.unreachable; 3]
+  mark(edit classes[..1], :public)
+  mark(edit classes[..2], private)
+  mark(edit classes[1..], :public)
+  expect classes == [private, private, :public]
+}
+
+test "only public and structural bytes survive" {
+  var message = [u8(7); 8]
+  erase(edit message, Class.all)
+  expect message == [0, 7, 7, 0, 0, 0, 0, 0]
+}
+
+test "the tally counts each class under its own name" {
+  classes = Class.all.flat_map(class => List.filled(Int(class) + 1, class))
+  expect "{tally(classes)}"
+    == "5 bytes kept, 6 replaced, and erased: 7 secret, 4 padding, 5 unused, 1 unreachable, 8 broken"
+}
