@@ -1,0 +1,106 @@
+// Reads a schema's text into declarations. README.md describes the language.
+
+import scan { ParseError, Scanner }
+
+pub data Source { is_big_endian: Bool, root: Name, declarations: List<Declaration> }
+
+// The position is where the name starts in the schema, for error messages.
+pub data Name { text: Text, position: Size }
+
+pub data Declaration { name: Name, is_packed: Bool, size: Extent?, fields: List<Field> }
+pub data Field { mark: Mark?, name: Name, at: Extent?, item: Name, length: Length }
+
+pub type Mark = public | replaceable | secret
+pub type Length = single | fixed(Extent)
+
+// No list of bytes is longer than this, so no message is.
+pub const max_extent = 1 << 48
+pub type Extent = Int where 0 <= it <= max_extent
+
+const word_bytes = ascii_set_where(c => c is 'a'..='z' | 'A'..='Z' | '0'..='9' | '_')
+
+pub fn parse(text: Str) -> Source fails ParseError {
+  var input = scan.new(text, scan.Comments { line: "//" })
+  is_big_endian = eat(edit input, "big_endian")
+  if not is_big_endian and not eat(edit input, "little_endian") {
+    fail input.error("expected little_endian or big_endian")
+  }
+
+  input.expect_token(";")
+  if not eat(edit input, "root") { fail input.error("expected root, and a struct's name") }
+  root = parse_name(edit input)
+  input.expect_token(";")
+
+  var declarations = List<Declaration>()
+  while input.skip_to_token() is not none { declarations.push(parse_declaration(edit input)) }
+  Source { is_big_endian, root, declarations }
+}
+
+fn parse_declaration(edit input: Scanner) -> Declaration {
+  is_packed = eat(edit input, "packed")
+  if not eat(edit input, "struct") { fail input.error("expected struct") }
+  name = parse_name(edit input)
+  size = if eat(edit input, "size") { some(parse_extent(edit input)) } else { none }
+  input.expect_token("\{")
+
+  var fields = List<Field>()
+  while not input.eat_token("}") { fields.push(parse_field(edit input)) }
+  Declaration { name, is_packed, size, fields }
+}
+
+fn parse_field(edit input: Scanner) -> Field {
+  mark = parse_mark(edit input)
+  name = parse_name(edit input)
+  at = if eat(edit input, "at") { some(parse_extent(edit input)) } else { none }
+  input.expect_token(":")
+  item = parse_name(edit input)
+  length = parse_length(edit input)
+  input.expect_token(";")
+  Field { mark, name, at, item, length }
+}
+
+fn parse_mark(edit input: Scanner) -> Mark? {
+  for mark in Mark.all {
+    if eat(edit input, mark.name) { return mark }
+  }
+
+  none
+}
+
+fn parse_length(edit input: Scanner) -> Length {
+  if not input.eat_token("[") { return :single }
+  length = Length.fixed(parse_extent(edit input))
+  input.expect_token("]")
+  length
+}
+
+fn parse_name(edit input: Scanner) -> Name {
+  if is_at_digit(edit input) { fail input.error("expected a name") }
+  position = input.offset()
+  text = input.eat_word(word_bytes)
+  if text.is_empty() { fail input.error("expected a name") }
+  Name { text, position }
+}
+
+fn parse_extent(edit input: Scanner) -> Extent {
+  _ = input.skip_to_token()
+  position = input.offset()
+  Extent.of(parse_number(edit input)) else fail input.error_at(position, "no message is that large")
+}
+
+fn parse_number(edit input: Scanner) -> u64 {
+  _ = input.skip_to_token()
+  position = input.offset()
+  word = input.eat_word(word_bytes)
+  number = if word.strip_prefix("0x") is some(hex) {
+    hex.parse_digits_u64(16)
+  } else {
+    word.to_u64()
+  }
+
+  number else fail input.error_at(position, "expected a number from 0 to 2^64 - 1")
+}
+
+fn is_at_digit(edit input: Scanner) -> Bool { input.skip_to_token() is some(c) and c.is_digit() }
+
+fn eat(edit input: Scanner, keyword: Str) -> Bool { input.eat_keyword(keyword, word_bytes) }

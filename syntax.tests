@@ -1,0 +1,37 @@
+fn error_in(text: Str) -> Text {
+  _ = parse(text) catch e { return "{e.line}:{e.column}: {e.message}" }
+  "no error"
+}
+
+test "a struct is read with all of its options" {
+  source = parse(`
+    big_endian; root A;
+    // A comment.
+    packed struct A size 0x20 { secret pin at 4: digits[6]; inner: B; }
+    `)
+
+  expect source.is_big_endian and source.root.text == "A"
+  [a] = source.declarations else panic("there's one declaration")
+  expect a.is_packed and a.size == 32
+  [pin, inner] = a.fields else panic("there are two fields")
+  expect pin.mark == :secret
+    and pin.at == 4
+    and pin.item.text == "digits"
+    and pin.length == :fixed(6)
+  expect inner.mark is none and inner.at is none and inner.length == :single
+}
+
+test "a field's name can start with a keyword" {
+  field = parse(`little_endian; root A; struct A { secret_answer: B; }`).declarations[0].fields[0]
+  expect field.mark is none and field.name.text == "secret_answer"
+}
+
+test error_in {
+  ""                                     => "1:1: expected little_endian or big_endian"
+  "big_endian;\nstruct"                  => "2:1: expected root, and a struct's name"
+  "big_endian; root 9;"                  => "1:18: expected a name"
+  "big_endian; root A; class"            => "1:21: expected struct"
+  "big_endian; root A; struct A \{"      => "1:31: expected a name"
+  "big_endian; root A; struct A size 1k" => "1:35: expected a number from 0 to 2^64 - 1"
+  "big_endian; root A; struct A size 0x1000000000001" => "1:35: no message is that large"
+}
