@@ -1,0 +1,207 @@
+// Works out where each field of a schema lies, as a C compiler would, in a form that's quick to
+// walk.
+
+import scan { ParseError }
+import ./classes { Class }
+import ./stand_ins { Alphabet }
+import ./syntax { Declaration, Extent, Mark, Name }
+
+pub data Layout { is_big_endian: Bool, records: List<Record>, root: Size }
+
+// The spans are the bytes whose class is the same in every message, and the fields are the rest.
+pub data Record {
+  name: Text,
+  size: Extent = 0,
+  alignment: Size = 1,
+  spans: List<Span> = [],
+  fields: List<Field> = [],
+}
+
+pub data Span { start: Size, end: Size, class: Class }
+
+// A run of items, which are `stride` bytes apart.
+pub data Field { at: Extent, item: Item, stride: Extent, length: Length }
+
+// A run of replaceable items is one value, with one stand-in.
+pub type Item = plain(Class) | replaceable(Alphabet) | record(Size)
+
+pub type Length =
+  | fixed(Extent)
+  | padded(Extent)  // A buffer of this size, whose text ends at the first zero if there is one.
+
+table Primitive | width: Extent | kind: Kind {
+  u8            | 1             | :unsigned
+  u16           | 2             | :unsigned
+  u32           | 4             | :unsigned
+  u64           | 8             | :unsigned
+  i8            | 1             | :signed
+  i16           | 2             | :signed
+  i32           | 4             | :signed
+  i64           | 8             | :signed
+  f32           | 4             | :float
+  f64           | 8             | :float
+  bytes         | 1             | :bytes
+  text          | 1             | :text
+  digits        | 1             | :digits
+}
+
+type Kind = unsigned | signed | float | bytes | text | digits
+
+// The first records are the declared types, in order, and `done` of them have been laid out.
+type Builder { text: Str, ids: Map<Text, Size>, records: List<Record>, done: Size = 0 }
+
+pub fn compile(text: Str) -> Layout fails ParseError {
+  source = syntax.parse(text)
+  var builder = Builder { text, ids: Map(), records: [] }
+  for declaration in source.declarations { builder.declare(declaration.name) }
+  for id, declaration in source.declarations {
+    record = builder.lay_out_struct(declaration)
+    builder.records[id] = record
+    builder.done += 1
+  }
+
+  root = builder.find(source.root)
+  Layout { is_big_endian: source.is_big_endian, records: builder.records, root }
+}
+
+fn Builder.declare(edit self, name: Name) {
+  if @ids.has(name.text) or Primitive.from_name(name.text) is not none {
+    fail @error(name, "is already the name of a type")
+  }
+
+  @ids[name.text] = @records.size
+  @records.push(Record { name: name.text })
+}
+
+fn Builder.find(self, name: Name) -> Size {
+  @ids.get(name.text) else fail @error(name, "isn't a declared type")
+}
+
+fn Builder.lay_out_struct(edit self, declaration: Declaration) -> Record {
+  var record = Record { name: declaration.name.text }
+  var names = Set<Text>(), taken = List<(Size, Size)>(), next: Size = 0, end: Size = 0
+  for source in declaration.fields {
+    if names.has(source.name.text) { fail @error(source.name, "is already the name of a field") }
+    names.add(source.name.text)
+
+    alignment = if declaration.is_packed { 1 } else { @alignment_of(source) }
+    at = @extent(source.name, source.at else next.round_up(alignment))
+    field = @lay_out_field(source, at)
+    next = @extent(source.name, at + field.size())
+    end = max(end, next)
+    taken.push((at, next))
+    record.alignment = max(record.alignment, alignment)
+    record.add(field)
+  }
+
+  record.size = @extent(declaration.name, declaration.size else end.round_up(record.alignment))
+  if record.size < end {
+    fail @error(declaration.name, "needs {end} bytes for its fields")
+  }
+
+  if record.size == 0 { fail @error(declaration.name, "has no bytes") }
+  record.fill_gaps(taken, :padding)
+  record
+}
+
+fn Builder.alignment_of(self, source: syntax.Field) -> Size {
+  if Primitive.from_name(source.item.text) is some(primitive) { return primitive.width }
+  @records[@find(source.item)].alignment
+}
+
+fn Builder.lay_out_field(edit self, source: syntax.Field, at: Extent) -> Field {
+  (item, stride) = @item_of(source)
+  is_text = Primitive.from_name(source.item.text)?.kind is some(:text | :digits)
+  length: Length = match source.length {
+    :single => :fixed(1)
+    // All of a secret's buffer is secret, so that even the tally doesn't show the text's length.
+    :fixed(size) if is_text and source.mark != :secret => :padded(size)
+    :fixed(count) => :fixed(count)
+  }
+
+  Field { at, item, stride, length }
+}
+
+// Returns the item and its size.
+fn Builder.item_of(edit self, source: syntax.Field) -> (Item, Extent) {
+  primitive = Primitive.from_name(source.item.text) else {
+    id = @find(source.item)
+    if source.mark is not none {
+      fail @error(source.name, "takes its marks from its type's fields")
+    }
+
+    if id >= @done {
+      fail @error(source.item, "has to be declared above the type that holds it")
+    }
+
+    return (:record(id), @records[id].size)
+  }
+
+  mark = source.mark else fail @error(source.name, "needs a mark: public, replaceable or secret")
+  if primitive.kind is :bytes | :text | :digits and source.length is :single {
+    fail @error(source.item, "needs a length in brackets")
+  }
+
+  item: Item = match (mark, primitive.kind) {
+    (:public, _) => :plain(:public)
+    (:secret, _) => :plain(:secret)
+    (:replaceable, :text) => :replaceable(:letters)
+    (:replaceable, :digits) => :replaceable(:digits)
+    (:replaceable, :bytes) => :replaceable(:bytes)
+    (:replaceable, :signed | :unsigned) => :record(@add_replaceable_integer(primitive))
+    // Random bits could be a NaN or an infinity, which would send a debugger the wrong way.
+    (:replaceable, :float) => fail @error(source.name, "is a float, which has no stand-in")
+  }
+
+  (item, primitive.width)
+}
+
+// As a record, an integer is a value by itself even in an array, and so has the same stand-in
+// there.
+fn Builder.add_replaceable_integer(edit self, integer: Primitive) -> Size {
+  field = Field { at: 0, item: :replaceable(:bytes), stride: 1, length: :fixed(integer.width) }
+  @records.push(Record { name: integer.name, size: integer.width, fields: [field] })
+  @records.size - 1
+}
+
+fn Builder.extent(self, name: Name, size: i128) -> Extent {
+  Extent.of(size) else fail @error(name, "is larger than any message can be")
+}
+
+fn Builder.error(self, name: Name, problem: Str) -> ParseError {
+  scan.new(@text).error_at(name.position, "{name.text} {problem}")
+}
+
+// Returns how many of its record's bytes the field takes up.
+fn Field.size(self) -> i128 {
+  match @length {
+    :fixed(count) | :padded(count) => i128(count) * @stride
+  }
+}
+
+fn Record.add(edit self, take field: Field) {
+  if field.item is :plain(class) and field.length is :fixed(_) {
+    @add_span(field.at, Size(field.at + field.size()), class)
+  } else {
+    @fields.push(field)
+  }
+}
+
+fn Record.add_span(edit self, start: Size, end: Size, class: Class) {
+  if edit @spans.last() is some(last) and last.end == start and last.class == class {
+    last.end = end
+  } else if start < end {
+    @spans.push(Span { start, end, class })
+  }
+}
+
+// Gives `class` to each byte that's in none of the `taken` ranges.
+fn Record.fill_gaps(edit self, taken: [(Size, Size)], class: Class) {
+  var covered: Size = 0
+  for (start, end) in taken.sorted() {
+    if start > covered { @add_span(covered, start, class) }
+    covered = max(covered, end)
+  }
+
+  @add_span(covered, @size, class)
+}

@@ -1,0 +1,50 @@
+fn root_of(declarations: Str) -> Record {
+  layout = compile("little_endian; root A; {declarations}")
+  layout.records[layout.root]
+}
+
+fn spans_of(declarations: Str) -> Text {
+  record = root_of(declarations)
+  spans = record.spans.sorted_by(span => span.start)
+  spans.map(span => "{span.start}..{span.end} {span.class.name}").join(", ")
+}
+
+fn error_in(declarations: Str) -> Text {
+  _ = root_of(declarations) catch e { return e.message }
+  "no error"
+}
+
+test "fields are aligned as in C, and neighbors of one class are joined" {
+  expect spans_of(`struct A { public a: u8; secret b: u32; public c: u8; public d: u8; }`)
+    == "0..1 public, 1..4 padding, 4..8 secret, 8..10 public, 10..12 padding"
+}
+
+test "a packed struct has no padding" {
+  expect spans_of(`packed struct A { public a: u8; secret b: f64; }`) == "0..1 public, 1..9 secret"
+}
+
+test "fields that are placed by hand may overlap, or leave gaps" {
+  schema = `struct A size 12 { secret a at 4: bytes[4]; public b at 5: u8; public c at 0: u16; }`
+  expect spans_of(schema) == "0..2 public, 2..4 padding, 4..8 secret, 5..6 public, 8..12 padding"
+}
+
+test "a struct is aligned by its widest field" {
+  a = root_of(`struct B { public x: i64; public y: u8; } struct A { public a: u8; b: B[2]; }`)
+  expect a.size == 40 and a.fields[0].at == 8 and a.fields[0].stride == 16
+}
+
+test error_in {
+  ""                                         => "A isn't a declared type"
+  `struct A { b: B; }`                       => "B isn't a declared type"
+  `struct A { a: A; }`                       => "A has to be declared above the type that holds it"
+  `struct A { }`                             => "A has no bytes"
+  `struct u8 { }`                            => "u8 is already the name of a type"
+  `struct A { } struct A { }`                => "A is already the name of a type"
+  `struct A { public a: u8; secret a: u8; }` => "a is already the name of a field"
+  `struct A { a: u8; }`                      => "a needs a mark: public, replaceable or secret"
+  `struct B { public a: u8; } struct A { secret b: B; }` => "b takes its marks from its type's fields"
+  `struct A { public a: text; }`             => "text needs a length in brackets"
+  `struct A { replaceable a: f32; }`         => "a is a float, which has no stand-in"
+  `struct A size 3 { public a: u32; }`       => "A needs 4 bytes for its fields"
+  `struct A { public a: u64[0x1000000000000]; }` => "a is larger than any message can be"
+}
