@@ -1,0 +1,44 @@
+import ./helpers { run, stand_in }
+
+test "public fields stay, and secrets, padding and leftovers are erased" {
+  out = run(`struct A { public kind: u8; secret pin: u16; public code: u8; }`, "k?12c?left")
+  expect out.map == "P_SSP_...."
+  expect out.bytes == concat(["k", [0, 0, 0], "c", [0, 0, 0, 0, 0]])
+  expect "{out.report.tally}"
+    == "2 bytes kept, 0 replaced, and erased: 2 secret, 2 padding, 0 unused, 4 unreachable, 0 broken"
+}
+
+test "what an earlier text left in a buffer is erased" {
+  schema = `struct A { public a: text[6]; replaceable b: text[6]; secret c: text[4]; }`
+  out = run(schema, concat(["ok", [0], "old", "Ann", [0], "ie", "x", [0], "yz"]))
+  expect out.map == "PPuuuuRRRuuuSSSS"
+  expect out.bytes == concat(["ok", [0; 4], stand_in("Ann"), [0; 7]])
+}
+
+test "a text may fill its buffer, or be empty" {
+  schema = `struct A { replaceable a: digits[4]; replaceable b: text[2]; }`
+  out = run(schema, concat(["4111", [0], "x"]))
+  expect out.map == "RRRRuu"
+  expect out.bytes[..4] == stand_in("4111", "digits") and out.bytes[..4] != "4111".bytes
+}
+
+test "a byte that's both public and private is private" {
+  schema = `struct A { public all: bytes[6]; secret a at 1: u8; replaceable b at 3: bytes[2]; }`
+  expect run(schema, "abcdef").bytes == concat(["a", [0], "c", stand_in("de", "bytes"), "f"])
+}
+
+test "each struct of an array is scrubbed" {
+  schema = `struct B { secret s: u16; public p: u8; } struct A { public a: u8; b: B[2]; }`
+  expect run(schema, "a?ssp?ssp?").map == "P_SSP_SSP_"
+}
+
+test "an id has the same stand-in alone as in an array" {
+  out = run(`struct A { replaceable id: u32; replaceable seen: u32[2]; }`, "AAAABBBBAAAA").bytes
+  expect out[..4] == out[8..] and out[..4] != out[4..8] and out[..4] != "AAAA".bytes
+}
+
+test "a message that's cut short is scrubbed as far as it goes" {
+  schema = `struct A { public a: u16; secret b: u16; replaceable c: text[4]; }`
+  size = each(0..8)
+  expect run(schema, "ppssrrrr".bytes[..size]).map == "PPSSRRRR"[..size]
+}
