@@ -6,21 +6,25 @@ import ./classes { Class }
 import ./stand_ins { Alphabet }
 import ./syntax { Declaration, Extent, Mark, Name }
 
-pub data Layout { is_big_endian: Bool, records: List<Record>, root: Size }
+pub data Layout { is_big_endian: Bool, records: List<Record>, root: Size, names: List<Text> }
 
 // The spans are the bytes whose class is the same in every message, and the fields are the rest.
 pub data Record {
   name: Text,
   size: Extent = 0,
   alignment: Size = 1,
+  has_tail: Bool = false,  // Whether an array of any length follows its `size` bytes.
   spans: List<Span> = [],
   fields: List<Field> = [],
 }
 
 pub data Span { start: Size, end: Size, class: Class }
 
-// A run of items, which are `stride` bytes apart.
-pub data Field { at: Extent, item: Item, stride: Extent, length: Length }
+// A run of items, which are `stride` bytes apart. The name is an index into the layout's names.
+pub data Field { name: Size, at: Extent, item: Item, stride: Extent, length: Length }
+
+// An integer field that another field of its record depends on.
+pub data Number { at: Extent, width: Extent, is_signed: Bool }
 
 // A run of replaceable items is one value, with one stand-in.
 pub type Item = plain(Class) | replaceable(Alphabet) | record(Size)
@@ -28,6 +32,8 @@ pub type Item = plain(Class) | replaceable(Alphabet) | record(Size)
 pub type Length =
   | fixed(Extent)
   | padded(Extent)  // A buffer of this size, whose text ends at the first zero if there is one.
+  | bounded(count: Number, capacity: Extent)
+  | counted(Number)
 
 table Primitive | width: Extent | kind: Kind {
   u8            | 1             | :unsigned
@@ -48,11 +54,20 @@ table Primitive | width: Extent | kind: Kind {
 type Kind = unsigned | signed | float | bytes | text | digits
 
 // The first records are the declared types, in order, and `done` of them have been laid out.
-type Builder { text: Str, ids: Map<Text, Size>, records: List<Record>, done: Size = 0 }
+type Builder {
+  text: Str,
+  ids: Map<Text, Size> = Map(),
+  records: List<Record> = [],
+  names: List<Text> = [],
+  done: Size = 0,
+}
+
+// A field of a struct, and the bytes that it takes up there.
+data Slot { source: syntax.Field, start: Extent, end: Extent, item: Item, stride: Extent }
 
 pub fn compile(text: Str) -> Layout fails ParseError {
   source = syntax.parse(text)
-  var builder = Builder { text, ids: Map(), records: [] }
+  var builder = Builder { text }
   for declaration in source.declarations { builder.declare(declaration.name) }
   for id, declaration in source.declarations {
     record = builder.lay_out_struct(declaration)
@@ -61,7 +76,12 @@ pub fn compile(text: Str) -> Layout fails ParseError {
   }
 
   root = builder.find(source.root)
-  Layout { is_big_endian: source.is_big_endian, records: builder.records, root }
+  Layout {
+    is_big_endian: source.is_big_endian,
+    records: builder.records,
+    root,
+    names: builder.names,
+  }
 }
 
 fn Builder.declare(edit self, name: Name) {
@@ -79,28 +99,36 @@ fn Builder.find(self, name: Name) -> Size {
 
 fn Builder.lay_out_struct(edit self, declaration: Declaration) -> Record {
   var record = Record { name: declaration.name.text }
-  var names = Set<Text>(), taken = List<(Size, Size)>(), next: Size = 0, end: Size = 0
+  var slots = Map<Text, Slot>(), next: Size = 0, end: Size = 0
   for source in declaration.fields {
-    if names.has(source.name.text) { fail @error(source.name, "is already the name of a field") }
-    names.add(source.name.text)
+    if slots.has(source.name.text) { fail @error(source.name, "is already the name of a field") }
+    if record.has_tail {
+      fail @error(source.name, "follows an array that has no fixed size")
+    }
 
     alignment = if declaration.is_packed { 1 } else { @alignment_of(source) }
-    at = @extent(source.name, source.at else next.round_up(alignment))
-    field = @lay_out_field(source, at)
-    next = @extent(source.name, at + field.size())
+    slot = @place(source, @extent(source.name, source.at else next.round_up(alignment)))
+    record.has_tail = source.length is :counted(_, none)
+    if record.has_tail and (slot.start < end or declaration.size is not none) {
+      fail @error(source.name, "has no fixed size, so its struct has to end where it starts")
+    }
+
+    slots[source.name.text] = slot
+    next = slot.end
     end = max(end, next)
-    taken.push((at, next))
     record.alignment = max(record.alignment, alignment)
-    record.add(field)
   }
 
-  record.size = @extent(declaration.name, declaration.size else end.round_up(record.alignment))
+  padded = if record.has_tail { end } else { end.round_up(record.alignment) }
+  record.size = @extent(declaration.name, declaration.size else padded)
   if record.size < end {
     fail @error(declaration.name, "needs {end} bytes for its fields")
   }
 
   if record.size == 0 { fail @error(declaration.name, "has no bytes") }
-  record.fill_gaps(taken, :padding)
+
+  @add_fields(edit record, slots)
+  record.fill_gaps(slots.map((_, slot) => (Size(slot.start), Size(slot.end))), :padding)
   record
 }
 
@@ -109,17 +137,69 @@ fn Builder.alignment_of(self, source: syntax.Field) -> Size {
   @records[@find(source.item)].alignment
 }
 
-fn Builder.lay_out_field(edit self, source: syntax.Field, at: Extent) -> Field {
+fn Builder.place(edit self, source: syntax.Field, start: Extent) -> Slot {
   (item, stride) = @item_of(source)
+  room = match source.length {
+    :single => 1
+    :fixed(count) | :counted(_, some(count)) => count
+    :counted(_, none) => 0
+  }
+
+  Slot { source, start, end: @extent(source.name, start + i128(room) * stride), item, stride }
+}
+
+fn Builder.add_fields(edit self, edit record: Record, slots: Map<Text, Slot>) {
+  var depended_on = Set<Text>()
+  for _, slot in slots {
+    if slot.source.length is :counted(count, _) { depended_on.add(count.text) }
+  }
+
+  for field_name, slot in slots {
+    length = @length_of(slot.source, slots)
+    if slot.item is :plain(class) and length is :fixed(_) {
+      record.add_span(
+        slot.start,
+        slot.end,
+        if depended_on.has(field_name) { :structure } else { class },
+      )
+    } else {
+      name = @add_name("{record.name}.{field_name}")
+      record.fields.push(Field {
+        name,
+        at: slot.start,
+        item: slot.item,
+        stride: slot.stride,
+        length,
+      })
+    }
+  }
+}
+
+fn Builder.length_of(self, source: syntax.Field, slots: Map<Text, Slot>) -> Length {
   is_text = Primitive.from_name(source.item.text)?.kind is some(:text | :digits)
-  length: Length = match source.length {
+  match source.length {
     :single => :fixed(1)
     // All of a secret's buffer is secret, so that even the tally doesn't show the text's length.
     :fixed(size) if is_text and source.mark != :secret => :padded(size)
     :fixed(count) => :fixed(count)
+    :counted(count, some(capacity)) => :bounded(@number(count, slots), capacity)
+    :counted(count, none) => :counted(@number(count, slots))
+  }
+}
+
+// The result couldn't be parsed without this field, so a schema that calls it private is refused.
+fn Builder.number(self, name: Name, slots: Map<Text, Slot>) -> Number {
+  slot = slots.get(name.text) else fail @error(name, "isn't a field of this struct")
+  kind = Primitive.from_name(slot.source.item.text)?.kind
+  if kind is not some(:signed | :unsigned) or slot.source.length is not :single {
+    fail @error(name, "isn't an integer")
   }
 
-  Field { at, item, stride, length }
+  if slot.source.mark != :public {
+    fail @error(name, "has to be public, since a field depends on it")
+  }
+
+  Number { at: slot.start, width: slot.stride, is_signed: kind == :signed }
 }
 
 // Returns the item and its size.
@@ -134,6 +214,7 @@ fn Builder.item_of(edit self, source: syntax.Field) -> (Item, Extent) {
       fail @error(source.item, "has to be declared above the type that holds it")
     }
 
+    if @records[id].has_tail { fail @error(source.item, "has no fixed size") }
     return (:record(id), @records[id].size)
   }
 
@@ -159,9 +240,22 @@ fn Builder.item_of(edit self, source: syntax.Field) -> (Item, Extent) {
 // As a record, an integer is a value by itself even in an array, and so has the same stand-in
 // there.
 fn Builder.add_replaceable_integer(edit self, integer: Primitive) -> Size {
-  field = Field { at: 0, item: :replaceable(:bytes), stride: 1, length: :fixed(integer.width) }
+  name = @add_name(integer.name)
+  field = Field {
+    name,
+    at: 0,
+    item: :replaceable(:bytes),
+    stride: 1,
+    length: :fixed(integer.width),
+  }
+
   @records.push(Record { name: integer.name, size: integer.width, fields: [field] })
   @records.size - 1
+}
+
+fn Builder.add_name(edit self, take name: Text) -> Size {
+  @names.push(name)
+  @names.size - 1
 }
 
 fn Builder.extent(self, name: Name, size: i128) -> Extent {
@@ -170,21 +264,6 @@ fn Builder.extent(self, name: Name, size: i128) -> Extent {
 
 fn Builder.error(self, name: Name, problem: Str) -> ParseError {
   scan.new(@text).error_at(name.position, "{name.text} {problem}")
-}
-
-// Returns how many of its record's bytes the field takes up.
-fn Field.size(self) -> i128 {
-  match @length {
-    :fixed(count) | :padded(count) => i128(count) * @stride
-  }
-}
-
-fn Record.add(edit self, take field: Field) {
-  if field.item is :plain(class) and field.length is :fixed(_) {
-    @add_span(field.at, Size(field.at + field.size()), class)
-  } else {
-    @fields.push(field)
-  }
 }
 
 fn Record.add_span(edit self, start: Size, end: Size, class: Class) {

@@ -48,3 +48,22 @@ test error_in {
   `struct A size 3 { public a: u32; }`       => "A needs 4 bytes for its fields"
   `struct A { public a: u64[0x1000000000000]; }` => "a is larger than any message can be"
 }
+
+test "a count has to be a public integer of the same struct" {
+  error_with = each(
+    ("", "n isn't a field of this struct"),
+    ("public n: f32;", "n isn't an integer"),
+    ("public n: u8[1];", "n isn't an integer"),
+    ("secret n: u8;", "n has to be public, since a field depends on it"),
+  )
+  expect error_in("struct A \{ {error_with.0} public a: u8[n of 4]; }") == error_with.1
+}
+
+test "an array with no capacity can only end a struct, which nothing can hold" {
+  expect error_in(`struct A { public n: u8; public a: u8[n]; public b: u8; }`)
+    == "b follows an array that has no fixed size"
+  expect error_in(`struct A { public n: u16; public a at 1: u8[n]; }`)
+    == "a has no fixed size, so its struct has to end where it starts"
+  expect error_in(`struct B { public n: u8; public a: u8[n]; } struct A { b: B; }`)
+    == "B has no fixed size"
+}

@@ -9,11 +9,14 @@ pub module
 import scan
 import ./classes
 import ./layout { Layout }
+import ./links
 import ./stand_ins
 import ./walk
 
 pub type Class = classes.Class
 pub type Tally = classes.Tally
+pub type Fault = walk.Fault
+pub type Problem = links.Problem
 
 // What's wrong with a schema's text, with the line and the column.
 pub type SchemaError = scan.ParseError
@@ -24,6 +27,7 @@ pub type Schema { layout: Layout }
 // What was found in a message. It holds none of the message's bytes.
 pub data Report {
   tally: Tally,
+  faults: List<Fault>,   // These are in the order of their offsets. A sound message has none.
   classes: List<Class>,  // There's one for each byte.
 }
 
@@ -45,7 +49,7 @@ export fn Schema.scrub(self, edit message: [u8], key: [u8; 16]) -> Report {
     }
   }
 
-  walk.Survey { classes: found, values } = walk.survey(@layout, message)
+  walk.Survey { classes: found, values, faults } = walk.survey(@layout, message)
   stand_ins.overwrite(edit message, found, values, key)
-  Report { tally: classes.tally(found), classes: found }
+  Report { tally: classes.tally(found), faults, classes: found }
 }

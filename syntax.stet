@@ -11,7 +11,7 @@ pub data Declaration { name: Name, is_packed: Bool, size: Extent?, fields: List<
 pub data Field { mark: Mark?, name: Name, at: Extent?, item: Name, length: Length }
 
 pub type Mark = public | replaceable | secret
-pub type Length = single | fixed(Extent)
+pub type Length = single | fixed(Extent) | counted(count: Name, capacity: Extent?)
 
 // No list of bytes is longer than this, so no message is.
 pub const max_extent = 1 << 48
@@ -69,7 +69,13 @@ fn parse_mark(edit input: Scanner) -> Mark? {
 
 fn parse_length(edit input: Scanner) -> Length {
   if not input.eat_token("[") { return :single }
-  length = Length.fixed(parse_extent(edit input))
+  length: Length = if is_at_digit(edit input) {
+    :fixed(parse_extent(edit input))
+  } else {
+    count = parse_name(edit input)
+    :counted(count, if eat(edit input, "of") { some(parse_extent(edit input)) } else { none })
+  }
+
   input.expect_token("]")
   length
 }

@@ -1,10 +1,24 @@
 // Walks a message by its layout, and gives each byte a class.
+//
+// The first walk follows every link as far as the message goes, even one that's damaged, so that it
+// finds all that might be private. If any link then has to be zeroed, a second walk goes by the
+// others alone, as a reader of the result will, and only what that one reaches is kept.
 
 import ./classes { Class, mark }
-import ./layout { Field, Item, Layout }
+import ./layout { Field, Item, Layout, Number }
+import ./links { Link, Problem, Range }
 import ./stand_ins { Value }
 
-pub data Survey { classes: List<Class>, values: List<Value> }
+pub data Survey { classes: List<Class>, values: List<Value>, faults: List<Fault> }
+
+// A field that didn't parse, and where it starts. It's named as in "Payment.payee".
+pub data Fault { field: Text, at: Size, problem: Problem }
+
+Fault is Shown {
+  fn text(self) -> Text { "{@field} at byte {@at} {@problem.description}" }
+}
+
+data Findings { classes: List<Class>, values: List<Value>, links: List<Link> }
 
 // The records from `start` to `end`, which are still to be visited.
 data Task { record: Size, start: Size, end: Size }
@@ -13,17 +27,54 @@ data Task { record: Size, start: Size, end: Size }
 type Walker {
   layout: read Layout,
   message: [u8],
+  earlier: [Class]?,  // What the first walk found, if this is the second.
   classes: List<Class>,
   values: List<Value> = [],
+  links: List<Link> = [],
   tasks: List<Task> = [],
 }
 
 pub fn survey(layout: Layout, message: [u8]) -> Survey {
   claim result.classes.size == message.size
 
-  var walker = Walker { layout, message, classes: List.filled(message.size, Class.unreachable) }
+  var first = walk(layout, message, none)
+  var faults = List<Fault>()
+  if links.mark_broken(edit first.classes, first.links) {
+    second = walk(layout, message, first.classes)
+    faults = faults_of(layout, second.links, first.classes)
+    for i, class in second.classes {
+      if first.classes[i].is_kept { first.classes[i] = class }
+    }
+  }
+
+  root = layout.records[layout.root]
+  if message.size < root.size {
+    faults.insert(0, Fault { field: root.name, at: 0, problem: :out_of_bounds })
+  }
+
+  Survey { classes: take first.classes, values: take first.values, faults }
+}
+
+fn faults_of(layout: Layout, found: [Link], classes: [Class]) -> List<Fault> {
+  var faults = found.filter_map(link => {
+    Fault { field: layout.names[link.name], at: link.at, problem: try link.problem_in(classes) }
+  })
+
+  faults.sort_by(fault => (fault.at, fault.field[..], Int(fault.problem)))
+  faults.dedup()
+  faults
+}
+
+fn walk(layout: Layout, message: [u8], earlier: [Class]?) -> Findings {
+  var walker = Walker {
+    layout,
+    message,
+    earlier,
+    classes: List.filled(message.size, Class.unreachable),
+  }
+
   walker.run()
-  Survey { classes: take walker.classes, values: take walker.values }
+  Findings { classes: take walker.classes, values: take walker.values, links: take walker.links }
 }
 
 fn Walker.run(edit self) {
@@ -46,7 +97,64 @@ fn Walker.visit_field(edit self, field: Field, base: Size) {
   match field.length {
     :fixed(count) => @reach(field.item, start, start + count * field.stride)
     :padded(size) => @reach_padded(field.item, start, start + size)
+    :bounded(count, capacity) => @visit_counted(field, base, count, capacity)
+    :counted(count) => @visit_counted(field, base, count, none)
   }
+}
+
+fn Walker.visit_counted(edit self, field: Field, base: Size, number: Number, capacity: Size?) {
+  start = base + field.at
+  room = (capacity else 0) * field.stride
+  var link = Link {
+    name: field.name,
+    at: start,
+    count: @range(base + number.at, number.width),
+    space: @range(start, room),
+    problem: none,
+  }
+
+  // If the count is no use, any of the items that there's room for may be private.
+  var size = if capacity is none { @message.size } else { room }
+  match @read(number, base) {
+    none => link.problem = :out_of_bounds
+    some(count) if count < 0 or capacity is some(limit) and count > limit =>
+      link.problem = :bad_count
+    some(count) if count > 0 and start + count * field.stride > @message.size =>
+      link.problem = :out_of_bounds
+    some(count) => size = Size(count * field.stride)
+  }
+
+  if @follows(link) {
+    @reach(field.item, start, start + size)
+    @mark(start + size, start + room, :unused)
+  }
+}
+
+// Notes the link, and returns whether this walk should go on to what it leads to.
+fn Walker.follows(edit self, link: Link) -> Bool {
+  @links.push(link)
+  earlier = @earlier else return true
+  link.problem_in(earlier) is none
+}
+
+// Returns none if the number isn't all inside the message.
+fn Walker.read(self, number: Number, base: Size) -> i128? {
+  at = base + number.at
+  is_big = @layout.is_big_endian
+  bits: u64 = match number.width {
+    1 => try @message.get(at)
+    2 => try if is_big { @message.be16(at) } else { @message.le16(at) }
+    4 => try if is_big { @message.be32(at) } else { @message.le32(at) }
+    else => try if is_big { @message.be64(at) } else { @message.le64(at) }
+  }
+
+  spare = 64 - 8 * number.width
+  if number.is_signed { i128(Int.wrap(bits <<% spare) >> spare) } else { i128(bits) }
+}
+
+// Returns as much of a range as lies inside the message.
+fn Walker.range(self, start: Size, size: Size) -> Range {
+  Range { start: min(start, @message.size), end: min(start + size, @message.size) }
 }
 
 fn Walker.reach_padded(edit self, item: Item, start: Size, end: Size) {

@@ -6,6 +6,7 @@ pub data Outcome {
   bytes: List<u8>,
   report: Report,
   map: Text,  // A letter for the class of each byte.
+  faults: List<Text>,
 }
 
 table letter(class: Class) -> Str {
@@ -28,7 +29,7 @@ pub fn run_schema(schema: Str, message: [u8]) -> Outcome {
   var bytes = copy message
   report = Schema.parse(schema).scrub(edit bytes, key)
   map = report.classes.map(class => letter(class)).join("")
-  Outcome { bytes, report, map }
+  Outcome { bytes, report, map, faults: report.faults.map(fault => "{fault}") }
 }
 
 // Returns the stand-in that a text gets when it's alone in a message.

@@ -40,5 +40,7 @@ test "an id has the same stand-in alone as in an array" {
 test "a message that's cut short is scrubbed as far as it goes" {
   schema = `struct A { public a: u16; secret b: u16; replaceable c: text[4]; }`
   size = each(0..8)
-  expect run(schema, "ppssrrrr".bytes[..size]).map == "PPSSRRRR"[..size]
+  out = run(schema, "ppssrrrr".bytes[..size])
+  expect out.map == "PPSSRRRR"[..size]
+  expect out.faults == ["A at byte 0 isn't all inside the message"]
 }

@@ -1,0 +1,73 @@
+// Decides which of a message's offsets, counts and tags can be kept.
+//
+// One that the schema can't explain may be private data that has overrun its buffer, and so may one
+// that shares a byte with something that's erased. Such a link is zeroed whole, which makes it
+// empty. Zeroing only part of it would make it lead somewhere else.
+
+import ./classes { Class }
+
+pub table Problem | description: Str {
+  out_of_bounds   | "isn't all inside the message"
+  bad_count       | "has a count that's negative or more than it holds"
+  overlapped      | "has an offset, a count or a tag among bytes that were erased"
+}
+
+// Part of a message.
+pub data Range { start: Size = 0, end: Size = 0 } where start <= end
+
+// One use of a field whose meaning depends on numbers in the message.
+pub data Link {
+  name: Size,  // This is an index into the layout's names.
+  at: Size,
+  count: Range,
+  space: Range,  // The part of its record that the count governs.
+  problem: Problem?,
+}
+
+// The widest integer has this many bytes.
+const max_width = 8
+
+// Returns why the link can't be kept, or none if it can.
+pub fn Link.problem_in(self, classes: [Class]) -> Problem? {
+  if @problem is not none { return @problem }
+  if is_kept(classes, @count) { none } else { :overlapped }
+}
+
+fn is_kept(classes: [Class], range: Range) -> Bool {
+  classes[range.start..range.end].all(class => class.is_kept)
+}
+
+// Marks the links that can't be kept as broken, and then any that share a byte with those, and so
+// on. Returns whether there were any.
+pub fn mark_broken(edit classes: [Class], links: [Link]) -> Bool {
+  var pending = List<Size>()
+  for i, link in links {
+    if link.problem_in(classes) is not none { pending.push(i) }
+  }
+
+  if pending.is_empty() { return false }
+
+  var numbers = List<(Range, Size)>()
+  for i, link in links { numbers.push((link.count, i)) }
+  numbers.sort_by_int(((range, _)) => range.start)
+
+  while pending.pop() is some(i) {
+    for range in [links[i].count, links[i].space] {
+      for at in range.start..range.end {
+        // A byte stops being kept only once, which bounds the work.
+        if classes[at].is_kept { add_links_at(at, numbers, edit pending) }
+        classes[at] = :broken
+      }
+    }
+  }
+
+  true
+}
+
+fn add_links_at(at: Size, numbers: [(Range, Size)], edit pending: List<Size>) {
+  first = numbers.partition_point(((range, _)) => range.start <= at - max_width)
+  for (range, link) in numbers[first..] {
+    if range.start > at { break }
+    if at < range.end { pending.push(link) }
+  }
+}
