@@ -16,7 +16,11 @@ pub data Record {
   has_tail: Bool = false,  // Whether an array of any length follows its `size` bytes.
   spans: List<Span> = [],
   fields: List<Field> = [],
+  cases: List<Case>? = none,  // A union has these in place of spans and fields.
 }
+
+// The record has the size of its union, and whatever its one field leaves is unused.
+pub data Case { tag: u64, record: Size }
 
 pub data Span { start: Size, end: Size, class: Class }
 
@@ -34,6 +38,7 @@ pub type Length =
   | padded(Extent)  // A buffer of this size, whose text ends at the first zero if there is one.
   | bounded(count: Number, capacity: Extent)
   | counted(Number)
+  | tagged(Number)  // One union, whose case this number chooses.
 
 table Primitive | width: Extent | kind: Kind {
   u8            | 1             | :unsigned
@@ -70,12 +75,17 @@ pub fn compile(text: Str) -> Layout fails ParseError {
   var builder = Builder { text }
   for declaration in source.declarations { builder.declare(declaration.name) }
   for id, declaration in source.declarations {
-    record = builder.lay_out_struct(declaration)
+    record = match declaration.body {
+      :struct(is_packed, fields) => builder.lay_out_struct(declaration, is_packed, fields)
+      :union(cases) => builder.lay_out_union(declaration, cases)
+    }
+
     builder.records[id] = record
     builder.done += 1
   }
 
   root = builder.find(source.root)
+  if builder.records[root].cases is not none { fail builder.error(source.root, "isn't a struct") }
   Layout {
     is_big_endian: source.is_big_endian,
     records: builder.records,
@@ -97,16 +107,21 @@ fn Builder.find(self, name: Name) -> Size {
   @ids.get(name.text) else fail @error(name, "isn't a declared type")
 }
 
-fn Builder.lay_out_struct(edit self, declaration: Declaration) -> Record {
+fn Builder.lay_out_struct(
+  edit self,
+  declaration: Declaration,
+  is_packed: Bool,
+  fields: [syntax.Field],
+) -> Record {
   var record = Record { name: declaration.name.text }
   var slots = Map<Text, Slot>(), next: Size = 0, end: Size = 0
-  for source in declaration.fields {
+  for source in fields {
     if slots.has(source.name.text) { fail @error(source.name, "is already the name of a field") }
     if record.has_tail {
       fail @error(source.name, "follows an array that has no fixed size")
     }
 
-    alignment = if declaration.is_packed { 1 } else { @alignment_of(source) }
+    alignment = if is_packed { 1 } else { @alignment_of(source) }
     slot = @place(source, @extent(source.name, source.at else next.round_up(alignment)))
     record.has_tail = source.length is :counted(_, none)
     if record.has_tail and (slot.start < end or declaration.size is not none) {
@@ -119,17 +134,52 @@ fn Builder.lay_out_struct(edit self, declaration: Declaration) -> Record {
     record.alignment = max(record.alignment, alignment)
   }
 
-  padded = if record.has_tail { end } else { end.round_up(record.alignment) }
-  record.size = @extent(declaration.name, declaration.size else padded)
-  if record.size < end {
+  record.size = @size_of(declaration, end, if record.has_tail { 1 } else { record.alignment })
+  @add_fields(edit record, slots, :padding)
+  record
+}
+
+fn Builder.lay_out_union(edit self, declaration: Declaration, sources: [syntax.Case]) -> Record {
+  var slots = List<Slot?>(), alignment: Size = 1, end: Size = 0
+  for case in sources {
+    var slot: Slot? = none
+    if case.field is some(source) {
+      placed = @place(source, source.at else 0)
+      alignment = max(alignment, @alignment_of(source))
+      end = max(end, placed.end)
+      slot = placed
+    }
+
+    slots.push(slot)
+  }
+
+  name = declaration.name.text
+  size = @size_of(declaration, end, alignment)
+  var cases = List<Case>()
+  for i, case in sources {
+    cases.push(Case { tag: case.tag, record: @add_case(name, size, slots[i]) })
+  }
+
+  Record { name, size, alignment, cases }
+}
+
+fn Builder.add_case(edit self, name: Str, size: Extent, slot: Slot?) -> Size {
+  var record = Record { name, size }, slots = Map<Text, Slot>()
+  if slot is some(only) { slots[only.source.name.text] = only }
+  @add_fields(edit record, slots, :unused)
+  @records.push(record)
+  @records.size - 1
+}
+
+// Returns the size of a type whose fields reach as far as `end`.
+fn Builder.size_of(self, declaration: Declaration, end: Size, alignment: Size) -> Extent {
+  size = @extent(declaration.name, declaration.size else end.round_up(alignment))
+  if size < end {
     fail @error(declaration.name, "needs {end} bytes for its fields")
   }
 
-  if record.size == 0 { fail @error(declaration.name, "has no bytes") }
-
-  @add_fields(edit record, slots)
-  record.fill_gaps(slots.map((_, slot) => (Size(slot.start), Size(slot.end))), :padding)
-  record
+  if size == 0 { fail @error(declaration.name, "has no bytes") }
+  size
 }
 
 fn Builder.alignment_of(self, source: syntax.Field) -> Size {
@@ -139,8 +189,16 @@ fn Builder.alignment_of(self, source: syntax.Field) -> Size {
 
 fn Builder.place(edit self, source: syntax.Field, start: Extent) -> Slot {
   (item, stride) = @item_of(source)
+  is_union = item is :record(id) and @records[id].cases is not none
+  if is_union != (source.length is :tagged(_)) {
+    fail @error(
+      source.item,
+      if is_union { "is a union, so it needs `by` and its tag" } else { "isn't a union" },
+    )
+  }
+
   room = match source.length {
-    :single => 1
+    :single | :tagged(_) => 1
     :fixed(count) | :counted(_, some(count)) => count
     :counted(_, none) => 0
   }
@@ -148,10 +206,11 @@ fn Builder.place(edit self, source: syntax.Field, start: Extent) -> Slot {
   Slot { source, start, end: @extent(source.name, start + i128(room) * stride), item, stride }
 }
 
-fn Builder.add_fields(edit self, edit record: Record, slots: Map<Text, Slot>) {
+// Fills in the record's spans and fields. The bytes that are in no slot get the class `gaps`.
+fn Builder.add_fields(edit self, edit record: Record, slots: Map<Text, Slot>, gaps: Class) {
   var depended_on = Set<Text>()
   for _, slot in slots {
-    if slot.source.length is :counted(count, _) { depended_on.add(count.text) }
+    if slot.source.length is :counted(name, _) | :tagged(name) { depended_on.add(name.text) }
   }
 
   for field_name, slot in slots {
@@ -173,6 +232,8 @@ fn Builder.add_fields(edit self, edit record: Record, slots: Map<Text, Slot>) {
       })
     }
   }
+
+  record.fill_gaps(slots.map((_, slot) => (Size(slot.start), Size(slot.end))), gaps)
 }
 
 fn Builder.length_of(self, source: syntax.Field, slots: Map<Text, Slot>) -> Length {
@@ -184,6 +245,7 @@ fn Builder.length_of(self, source: syntax.Field, slots: Map<Text, Slot>) -> Leng
     :fixed(count) => :fixed(count)
     :counted(count, some(capacity)) => :bounded(@number(count, slots), capacity)
     :counted(count, none) => :counted(@number(count, slots))
+    :tagged(tag) => :tagged(@number(tag, slots))
   }
 }
 

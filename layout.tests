@@ -67,3 +67,16 @@ test "an array with no capacity can only end a struct, which nothing can hold" {
   expect error_in(`struct B { public n: u8; public a: u8[n]; } struct A { b: B; }`)
     == "B has no fixed size"
 }
+
+test "a union is as large and as aligned as its cases need" {
+  union = `union U { 1 => public a: u32; 2 => public b: u8[5]; 3; }`
+  a = root_of(union + `struct A { public tag: u8; u: U by tag; }`)
+  expect a.size == 12 and a.fields[0].at == 4
+}
+
+test "a union comes with a tag, and nothing else does" {
+  union = `union U { 1 => public a: u8; }`
+  expect error_in(union + `struct A { u: U[2]; }`) == "U is a union, so it needs `by` and its tag"
+  expect error_in(`struct A { public t: u8; public a: u8 by t; }`) == "u8 isn't a union"
+  expect error_in(`union A { 1 => public a: u8; }`) == "A isn't a struct"
+}

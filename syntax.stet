@@ -7,11 +7,13 @@ pub data Source { is_big_endian: Bool, root: Name, declarations: List<Declaratio
 // The position is where the name starts in the schema, for error messages.
 pub data Name { text: Text, position: Size }
 
-pub data Declaration { name: Name, is_packed: Bool, size: Extent?, fields: List<Field> }
+pub data Declaration { name: Name, size: Extent?, body: Body }
+pub type Body = struct(is_packed: Bool, fields: List<Field>) | union(List<Case>)
+pub data Case { tag: u64, field: Field? }
 pub data Field { mark: Mark?, name: Name, at: Extent?, item: Name, length: Length }
 
 pub type Mark = public | replaceable | secret
-pub type Length = single | fixed(Extent) | counted(count: Name, capacity: Extent?)
+pub type Length = single | fixed(Extent) | counted(count: Name, capacity: Extent?) | tagged(Name)
 
 // No list of bytes is longer than this, so no message is.
 pub const max_extent = 1 << 48
@@ -38,14 +40,36 @@ pub fn parse(text: Str) -> Source fails ParseError {
 
 fn parse_declaration(edit input: Scanner) -> Declaration {
   is_packed = eat(edit input, "packed")
-  if not eat(edit input, "struct") { fail input.error("expected struct") }
+  is_union = not is_packed and eat(edit input, "union")
+  if not is_union and not eat(edit input, "struct") { fail input.error("expected struct or union") }
   name = parse_name(edit input)
   size = if eat(edit input, "size") { some(parse_extent(edit input)) } else { none }
   input.expect_token("\{")
+  if is_union {
+    return Declaration { name, size, body: :union(parse_cases(edit input)) }
+  }
 
   var fields = List<Field>()
   while not input.eat_token("}") { fields.push(parse_field(edit input)) }
-  Declaration { name, is_packed, size, fields }
+  Declaration { name, size, body: :struct(is_packed, fields) }
+}
+
+fn parse_cases(edit input: Scanner) -> List<Case> {
+  var cases = List<Case>(), tags = Set<u64>()
+  while not input.eat_token("}") {
+    position = input.offset()
+    tag = parse_number(edit input)
+    if tags.has(tag) { fail input.error_at(position, "{tag} is already a case") }
+    tags.add(tag)
+    if input.eat_token(";") {
+      cases.push(Case { tag, field: none })
+    } else {
+      input.expect_token("=>")
+      cases.push(Case { tag, field: parse_field(edit input) })
+    }
+  }
+
+  cases
 }
 
 fn parse_field(edit input: Scanner) -> Field {
@@ -68,6 +92,7 @@ fn parse_mark(edit input: Scanner) -> Mark? {
 }
 
 fn parse_length(edit input: Scanner) -> Length {
+  if eat(edit input, "by") { return :tagged(parse_name(edit input)) }
   if not input.eat_token("[") { return :single }
   length: Length = if is_at_digit(edit input) {
     :fixed(parse_extent(edit input))

@@ -12,8 +12,8 @@ test "a struct is read with all of its options" {
 
   expect source.is_big_endian and source.root.text == "A"
   [a] = source.declarations else panic("there's one declaration")
-  expect a.is_packed and a.size == 32
-  [pin, inner] = a.fields else panic("there are two fields")
+  :struct(is_packed, [pin, inner]) = a.body else panic("it's a struct of two fields")
+  expect is_packed and a.size == 32
   expect pin.mark == :secret
     and pin.at == 4
     and pin.item.text == "digits"
@@ -22,16 +22,18 @@ test "a struct is read with all of its options" {
 }
 
 test "a field's name can start with a keyword" {
-  field = parse(`little_endian; root A; struct A { secret_answer: B; }`).declarations[0].fields[0]
+  source = parse(`little_endian; root A; struct A { secret_answer: B; }`)
+  :struct(_, [field]) = source.declarations[0].body else panic("it's a struct of one field")
   expect field.mark is none and field.name.text == "secret_answer"
 }
 
 test error_in {
-  ""                                     => "1:1: expected little_endian or big_endian"
-  "big_endian;\nstruct"                  => "2:1: expected root, and a struct's name"
-  "big_endian; root 9;"                  => "1:18: expected a name"
-  "big_endian; root A; class"            => "1:21: expected struct"
-  "big_endian; root A; struct A \{"      => "1:31: expected a name"
-  "big_endian; root A; struct A size 1k" => "1:35: expected a number from 0 to 2^64 - 1"
+  "big_endian; root A; union U \{ 1; 1; }" => "1:34: 1 is already a case"
+  ""                                       => "1:1: expected little_endian or big_endian"
+  "big_endian;\nstruct"                    => "2:1: expected root, and a struct's name"
+  "big_endian; root 9;"                    => "1:18: expected a name"
+  "big_endian; root A; class"              => "1:21: expected struct or union"
+  "big_endian; root A; struct A \{"        => "1:31: expected a name"
+  "big_endian; root A; struct A size 1k"   => "1:35: expected a number from 0 to 2^64 - 1"
   "big_endian; root A; struct A size 0x1000000000001" => "1:35: no message is that large"
 }

@@ -99,6 +99,7 @@ fn Walker.visit_field(edit self, field: Field, base: Size) {
     :padded(size) => @reach_padded(field.item, start, start + size)
     :bounded(count, capacity) => @visit_counted(field, base, count, capacity)
     :counted(count) => @visit_counted(field, base, count, none)
+    :tagged(tag) => @visit_union(field, base, tag)
   }
 }
 
@@ -108,7 +109,7 @@ fn Walker.visit_counted(edit self, field: Field, base: Size, number: Number, cap
   var link = Link {
     name: field.name,
     at: start,
-    count: @range(base + number.at, number.width),
+    selector: @range(base + number.at, number.width),
     space: @range(start, room),
     problem: none,
   }
@@ -127,6 +128,37 @@ fn Walker.visit_counted(edit self, field: Field, base: Size, number: Number, cap
   if @follows(link) {
     @reach(field.item, start, start + size)
     @mark(start + size, start + room, :unused)
+  }
+}
+
+fn Walker.visit_union(edit self, field: Field, base: Size, number: Number) {
+  :record(union) = field.item else panic("only a union has a tag")
+  cases = @layout.records[union].cases else panic("only a union has a tag")
+  start = base + field.at
+  tag = @read(number, base)
+  chosen = cases.first_where(case => tag == i128(case.tag))?.record
+
+  // Unless it's a case, 0 means that the union is empty. So a tag that was zeroed always parses.
+  problem: Problem? = if tag is none {
+    :out_of_bounds
+  } else if chosen is none and tag != 0 {
+    :unknown_tag
+  } else {
+    none
+  }
+
+  selector = @range(base + number.at, number.width)
+  if @follows(Link {
+    name: field.name,
+    at: start,
+    selector,
+    space: @range(start, field.stride),
+    problem,
+  }) {
+    match chosen {
+      some(record) => @reach(:record(record), start, start + field.stride)
+      none => @mark(start, start + field.stride, :unused)
+    }
   }
 }
 
