@@ -7,6 +7,7 @@
 pub module
 
 import scan
+import ./builder
 import ./classes
 import ./layout { Layout }
 import ./links
@@ -32,7 +33,7 @@ pub data Report {
 }
 
 export fn Schema.parse(text: Str) -> Schema fails SchemaError {
-  Schema { layout: layout.compile(text) }
+  Schema { layout: builder.compile(text) }
 }
 
 // Overwrites everything in the message but its public fields and its structure.
