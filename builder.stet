@@ -2,7 +2,7 @@
 
 import scan { ParseError }
 import ./classes { Class }
-import ./layout { Case, Field, Item, Layout, Length, Number, Record }
+import ./layout { Case, Field, Item, Layout, Length, Number, Offset, Record }
 import ./syntax { Declaration, Extent, Name }
 
 table Primitive | width: Extent | kind: Kind {
@@ -30,10 +30,18 @@ type Builder {
   records: List<Record> = [],
   names: List<Text> = [],
   done: Size = 0,
+  targets: List<syntax.Field> = [],  // The offsets that lead to a declared type.
 }
 
 // A field of a struct, and the bytes that it takes up there.
-data Slot { source: syntax.Field, start: Extent, end: Extent, item: Item, stride: Extent }
+data Slot {
+  source: syntax.Field,
+  start: Extent,
+  end: Extent,
+  item: Item,
+  stride: Extent,
+  offset: Offset? = none,
+}
 
 pub fn compile(text: Str) -> Layout fails ParseError {
   source = syntax.parse(text)
@@ -49,6 +57,7 @@ pub fn compile(text: Str) -> Layout fails ParseError {
     builder.done += 1
   }
 
+  builder.resolve_targets()
   root = builder.find(source.root)
   if builder.records[root].cases is not none { fail builder.error(source.root, "isn't a struct") }
   Layout {
@@ -88,7 +97,7 @@ fn Builder.lay_out_struct(
 
     alignment = if is_packed { 1 } else { @alignment_of(source) }
     slot = @place(source, @extent(source.name, source.at else next.round_up(alignment)))
-    record.has_tail = source.length is :counted(_, none)
+    record.has_tail = source.offset is none and source.length is :counted(_, none)
     if record.has_tail and (slot.start < end or declaration.size is not none) {
       fail @error(source.name, "has no fixed size, so its struct has to end where it starts")
     }
@@ -148,12 +157,31 @@ fn Builder.size_of(self, declaration: Declaration, end: Size, alignment: Size) -
 }
 
 fn Builder.alignment_of(self, source: syntax.Field) -> Size {
+  if source.offset is some(offset) { return @integer(offset.integer).width }
   if Primitive.from_name(source.item.text) is some(primitive) { return primitive.width }
   @records[@find(source.item)].alignment
 }
 
 fn Builder.place(edit self, source: syntax.Field, start: Extent) -> Slot {
   (item, stride) = @item_of(source)
+  if source.offset is some(offset) {
+    if source.length is :tagged(_) | :counted(_, some(_)) {
+      fail @error(source.name, "is an offset, so it can't have `by` or `of`")
+    }
+
+    integer = @integer(offset.integer)
+    number = Number { at: start, width: integer.width, is_signed: integer.kind == :signed }
+    end = @extent(source.name, start + integer.width)
+    return Slot {
+      source,
+      start,
+      end,
+      item,
+      stride,
+      offset: Offset { number, is_relative: offset.is_relative },
+    }
+  }
+
   is_union = item is :record(id) and @records[id].cases is not none
   if is_union != (source.length is :tagged(_)) {
     fail @error(
@@ -180,7 +208,8 @@ fn Builder.add_fields(edit self, edit record: Record, slots: Map<Text, Slot>, ga
 
   for field_name, slot in slots {
     length = @length_of(slot.source, slots)
-    if slot.item is :plain(class) and length is :fixed(_) {
+    if slot.offset is not none { record.add_span(slot.start, slot.end, :structure) }
+    if slot.offset is none and slot.item is :plain(class) and length is :fixed(_) {
       record.add_span(
         slot.start,
         slot.end,
@@ -194,6 +223,7 @@ fn Builder.add_fields(edit self, edit record: Record, slots: Map<Text, Slot>, ga
         item: slot.item,
         stride: slot.stride,
         length,
+        offset: slot.offset,
       })
     }
   }
@@ -229,12 +259,46 @@ fn Builder.number(self, name: Name, slots: Map<Text, Slot>) -> Number {
   Number { at: slot.start, width: slot.stride, is_signed: kind == :signed }
 }
 
+fn Builder.integer(self, name: Name) -> Primitive {
+  if Primitive.from_name(name.text) is some(found) and found.kind is :signed | :unsigned {
+    return found
+  }
+
+  fail @error(name, "isn't an integer")
+}
+
+// An offset can lead to a type that's declared later, so this waits until all have been laid out.
+fn Builder.resolve_targets(edit self) {
+  for source in @targets {
+    target = @records[@find(source.item)]
+    if target.cases is not none {
+      fail @error(source.item, "has to be in a struct with its tag")
+    }
+
+    if target.has_tail and source.length is not :single {
+      fail @error(source.item, "has no fixed size")
+    }
+  }
+
+  sizes = @records.map(record => record.size)
+  for edit record in @records {
+    for edit field in record.fields {
+      if field.item is :record(id) { field.stride = sizes[id] }
+    }
+  }
+}
+
 // Returns the item and its size.
 fn Builder.item_of(edit self, source: syntax.Field) -> (Item, Extent) {
   primitive = Primitive.from_name(source.item.text) else {
     id = @find(source.item)
     if source.mark is not none {
       fail @error(source.name, "takes its marks from its type's fields")
+    }
+
+    if source.offset is not none {
+      @targets.push(source)
+      return (:record(id), 0)  // resolve_targets fills in the size.
     }
 
     if id >= @done {

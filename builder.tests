@@ -80,3 +80,13 @@ test "a union comes with a tag, and nothing else does" {
   expect error_in(`struct A { public t: u8; public a: u8 by t; }`) == "u8 isn't a union"
   expect error_in(`union A { 1 => public a: u8; }`) == "A isn't a struct"
 }
+
+test "an offset is an integer, and leads to something whose size can be known" {
+  expect error_in(`struct A { a: offset f32 -> A; }`) == "f32 isn't an integer"
+  expect error_in(`struct A { public n: u8; a: offset u8 -> A[n of 2]; }`)
+    == "a is an offset, so it can't have `by` or `of`"
+  expect error_in(`struct A { a: offset u8 -> U; } union U size 1 { }`)
+    == "U has to be in a struct with its tag"
+  expect error_in(`struct A { a: offset u8 -> A[2]; public n: u8; public b: u8[n]; }`)
+    == "A has no fixed size"
+}

@@ -23,9 +23,20 @@ pub data Case { tag: u64, record: Size }
 pub data Span { start: Size, end: Size, class: Class }
 
 // A run of items, which are `stride` bytes apart. The name is an index into the layout's names.
-pub data Field { name: Size, at: Extent, item: Item, stride: Extent, length: Length }
+pub data Field {
+  name: Size,
+  at: Extent,
+  item: Item,
+  stride: Extent,
+  length: Length,
+  offset: Offset? = none,
+}
 
-// An integer field that another field of its record depends on.
+// With one of these, a field's items are somewhere else. A relative offset counts from its own
+// first byte, and any other from the message's. An offset of 0 leads nowhere.
+pub data Offset { number: Number, is_relative: Bool }
+
+// An integer in a record that the walk has to read.
 pub data Number { at: Extent, width: Extent, is_signed: Bool }
 
 // A run of replaceable items is one value, with one stand-in.

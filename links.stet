@@ -20,9 +20,10 @@ pub data Range { start: Size = 0, end: Size = 0 } where start <= end
 pub data Link {
   name: Size,  // This is an index into the layout's names.
   at: Size,
-  selector: Range,  // The count or the tag.
-  space: Range,     // The part of its record that the selector governs.
-  problem: Problem?,
+  offset: Range = Range {},
+  selector: Range = Range {},  // The count or the tag.
+  space: Range = Range {},     // The part of its record that the selector governs.
+  problem: Problem? = none,
 }
 
 // The widest integer has this many bytes.
@@ -31,7 +32,7 @@ const max_width = 8
 // Returns why the link can't be kept, or none if it can.
 pub fn Link.problem_in(self, classes: [Class]) -> Problem? {
   if @problem is not none { return @problem }
-  if is_kept(classes, @selector) { none } else { :overlapped }
+  if is_kept(classes, @offset) and is_kept(classes, @selector) { none } else { :overlapped }
 }
 
 fn is_kept(classes: [Class], range: Range) -> Bool {
@@ -49,11 +50,11 @@ pub fn mark_broken(edit classes: [Class], links: [Link]) -> Bool {
   if pending.is_empty() { return false }
 
   var numbers = List<(Range, Size)>()
-  for i, link in links { numbers.push((link.selector, i)) }
+  for i, link in links { numbers.extend([(link.offset, i), (link.selector, i)]) }
   numbers.sort_by_int(((range, _)) => range.start)
 
   while pending.pop() is some(i) {
-    for range in [links[i].selector, links[i].space] {
+    for range in [links[i].offset, links[i].selector, links[i].space] {
       for at in range.start..range.end {
         // A byte stops being kept only once, which bounds the work.
         if classes[at].is_kept { add_links_at(at, numbers, edit pending) }

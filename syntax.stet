@@ -10,7 +10,8 @@ pub data Name { text: Text, position: Size }
 pub data Declaration { name: Name, size: Extent?, body: Body }
 pub type Body = struct(is_packed: Bool, fields: List<Field>) | union(List<Case>)
 pub data Case { tag: u64, field: Field? }
-pub data Field { mark: Mark?, name: Name, at: Extent?, item: Name, length: Length }
+pub data Field { mark: Mark?, name: Name, at: Extent?, offset: Offset?, item: Name, length: Length }
+pub data Offset { is_relative: Bool, integer: Name }
 
 pub type Mark = public | replaceable | secret
 pub type Length = single | fixed(Extent) | counted(count: Name, capacity: Extent?) | tagged(Name)
@@ -77,10 +78,11 @@ fn parse_field(edit input: Scanner) -> Field {
   name = parse_name(edit input)
   at = if eat(edit input, "at") { some(parse_extent(edit input)) } else { none }
   input.expect_token(":")
+  offset = parse_offset(edit input)
   item = parse_name(edit input)
   length = parse_length(edit input)
   input.expect_token(";")
-  Field { mark, name, at, item, length }
+  Field { mark, name, at, offset, item, length }
 }
 
 fn parse_mark(edit input: Scanner) -> Mark? {
@@ -89,6 +91,14 @@ fn parse_mark(edit input: Scanner) -> Mark? {
   }
 
   none
+}
+
+fn parse_offset(edit input: Scanner) -> Offset? {
+  is_relative = eat(edit input, "relative")
+  if not is_relative and not eat(edit input, "offset") { return none }
+  integer = parse_name(edit input)
+  input.expect_token("->")
+  Offset { is_relative, integer }
 }
 
 fn parse_length(edit input: Scanner) -> Length {

@@ -5,9 +5,10 @@
 // others alone, as a reader of the result will, and only what that one reaches is kept.
 
 import ./classes { Class, mark }
-import ./layout { Field, Item, Layout, Number }
+import ./layout { Field, Item, Layout, Number, Offset }
 import ./links { Link, Problem, Range }
 import ./stand_ins { Value }
+import ./visited { Visited }
 
 pub data Survey { classes: List<Class>, values: List<Value>, faults: List<Fault> }
 
@@ -32,6 +33,11 @@ type Walker {
   values: List<Value> = [],
   links: List<Link> = [],
   tasks: List<Task> = [],
+
+  // Remembering where it has been is slow, and most messages don't need it. So a walk starts to
+  // only when it has spent this on bytes and records, which shows that it's going over some again.
+  allowance: Int,
+  visited: Visited = Visited.new(),
 }
 
 pub fn survey(layout: Layout, message: [u8]) -> Survey {
@@ -71,6 +77,7 @@ fn walk(layout: Layout, message: [u8], earlier: [Class]?) -> Findings {
     message,
     earlier,
     classes: List.filled(message.size, Class.unreachable),
+    allowance: 2 * message.size,
   }
 
   walker.run()
@@ -93,6 +100,7 @@ fn Walker.visit_record(edit self, id: Size, base: Size) {
 }
 
 fn Walker.visit_field(edit self, field: Field, base: Size) {
+  if field.offset is some(offset) { return @visit_offset(field, base, offset) }
   start = base + field.at
   match field.length {
     :fixed(count) => @reach(field.item, start, start + count * field.stride)
@@ -106,29 +114,63 @@ fn Walker.visit_field(edit self, field: Field, base: Size) {
 fn Walker.visit_counted(edit self, field: Field, base: Size, number: Number, capacity: Size?) {
   start = base + field.at
   room = (capacity else 0) * field.stride
-  var link = Link {
-    name: field.name,
-    at: start,
-    selector: @range(base + number.at, number.width),
-    space: @range(start, room),
-    problem: none,
-  }
-
-  // If the count is no use, any of the items that there's room for may be private.
-  var size = if capacity is none { @message.size } else { room }
-  match @read(number, base) {
-    none => link.problem = :out_of_bounds
-    some(count) if count < 0 or capacity is some(limit) and count > limit =>
-      link.problem = :bad_count
-    some(count) if count > 0 and start + count * field.stride > @message.size =>
-      link.problem = :out_of_bounds
-    some(count) => size = Size(count * field.stride)
-  }
-
+  (size, problem) = @measure(start, @read(number, base), field.stride, capacity)
+  selector = @range_of(number, base)
+  link = Link { name: field.name, at: start, selector, space: @range(start, room), problem }
   if @follows(link) {
     @reach(field.item, start, start + size)
     @mark(start + size, start + room, :unused)
   }
+}
+
+fn Walker.visit_offset(edit self, field: Field, base: Size, offset: Offset) {
+  var link = Link { name: field.name, at: base + field.at, offset: @range_of(offset.number, base) }
+  count: i128? = match field.length {
+    :fixed(fixed) | :padded(fixed) => i128(fixed)
+    :counted(number) => {
+      link.selector = @range_of(number, base)
+      @read(number, base)
+    }
+    :bounded(_, _) | :tagged(_) => panic("a schema can't put these behind an offset")
+  }
+
+  distance = @read(offset.number, base) else return @dead_end(link, :out_of_bounds)
+  if distance == 0 { return @dead_end(link, problem_with(count, none)) }
+  target = if offset.is_relative { link.at + distance } else { distance }
+  if not 0 <= target <= @message.size { return @dead_end(link, :out_of_bounds) }
+
+  start = Size(target)
+  (size, problem) = @measure(start, count, field.stride, none)
+  if not @follows(Link { ..link, problem }) { return }
+  if field.length is :padded(_) {
+    @reach_padded(field.item, start, start + size)
+  } else {
+    @reach(field.item, start, start + size)
+  }
+}
+
+// Returns the size of a run of items, and what's wrong with it. If anything is, the size covers all
+// that there's room for, since any of that may be private.
+fn Walker.measure(
+  self,
+  start: Size,
+  count: i128?,
+  stride: Size,
+  capacity: Size?,
+) -> (Size, Problem?) {
+  problem = problem_with(count, capacity)
+  if problem is none
+      and count is some(items)
+      and (items == 0 or start + items * stride <= @message.size) {
+    return (Size(items * stride), none)
+  }
+
+  (if capacity is some(most) { most * stride } else { @message.size }, problem else :out_of_bounds)
+}
+
+fn problem_with(count: i128?, capacity: Size?) -> Problem? {
+  items = count else return :out_of_bounds
+  if items < 0 or capacity is some(most) and items > most { :bad_count } else { none }
 }
 
 fn Walker.visit_union(edit self, field: Field, base: Size, number: Number) {
@@ -147,14 +189,9 @@ fn Walker.visit_union(edit self, field: Field, base: Size, number: Number) {
     none
   }
 
-  selector = @range(base + number.at, number.width)
-  if @follows(Link {
-    name: field.name,
-    at: start,
-    selector,
-    space: @range(start, field.stride),
-    problem,
-  }) {
+  selector = @range_of(number, base)
+  link = Link { name: field.name, at: start, selector, space: @range(start, field.stride), problem }
+  if @follows(link) {
     match chosen {
       some(record) => @reach(:record(record), start, start + field.stride)
       none => @mark(start, start + field.stride, :unused)
@@ -167,6 +204,10 @@ fn Walker.follows(edit self, link: Link) -> Bool {
   @links.push(link)
   earlier = @earlier else return true
   link.problem_in(earlier) is none
+}
+
+fn Walker.dead_end(edit self, link: Link, problem: Problem?) {
+  @links.push(Link { ..link, problem })
 }
 
 // Returns none if the number isn't all inside the message.
@@ -182,6 +223,10 @@ fn Walker.read(self, number: Number, base: Size) -> i128? {
 
   spare = 64 - 8 * number.width
   if number.is_signed { i128(Int.wrap(bits <<% spare) >> spare) } else { i128(bits) }
+}
+
+fn Walker.range_of(self, number: Number, base: Size) -> Range {
+  @range(base + number.at, number.width)
 }
 
 // Returns as much of a range as lies inside the message.
@@ -200,17 +245,37 @@ fn Walker.reach_padded(edit self, item: Item, start: Size, end: Size) {
 fn Walker.reach(edit self, item: Item, start: Size, full_end: Size) {
   end = min(full_end, @message.size)
   if start >= end { return }
+  if item is :replaceable(alphabet) { @values.push(Value { start, end, alphabet }) }
+  if @allowance >= 0 { @enter(item, start, end) } else { @enter_new_parts(item, start, end) }
+}
+
+fn Walker.enter_new_parts(edit self, item: Item, start: Size, end: Size) {
+  lane: visited.Lane = match item {
+    :plain(class) => (Int(class), 0)
+    :replaceable(_) => (Int(Class.replaceable), 0)
+    :record(id) => (Class.all.size + id, start % @layout.records[id].size)
+  }
+
+  var parts = List<Range>()
+  @visited.add(lane, start, end, (from, to) => parts.push(Range { start: from, end: to }))
+  for part in parts { @enter(item, part.start, part.end) }
+}
+
+fn Walker.enter(edit self, item: Item, start: Size, end: Size) {
   match item {
     :plain(class) => @mark(start, end, class)
-    :replaceable(alphabet) => {
-      @mark(start, end, :replaceable)
-      @values.push(Value { start, end, alphabet })
+    :replaceable(_) => @mark(start, end, :replaceable)
+    :record(record) => {
+      // These are paid for now, or many long tasks could be waiting when the allowance runs out.
+      @allowance -= (end - start).ceil_div(@layout.records[record].size)
+      @tasks.push(Task { record, start, end })
     }
-    :record(record) => @tasks.push(Task { record, start, end })
   }
 }
 
 fn Walker.mark(edit self, start: Size, full_end: Size, class: Class) {
   end = min(full_end, @classes.size)
-  if start < end { mark(edit @classes[start..end], class) }
+  if start >= end { return }
+  @allowance -= end - start
+  mark(edit @classes[start..end], class)
 }
