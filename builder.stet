@@ -234,6 +234,7 @@ fn Builder.add_fields(edit self, edit record: Record, slots: Map<Text, Slot>, ga
 fn Builder.length_of(self, source: syntax.Field, slots: Map<Text, Slot>) -> Length {
   is_text = Primitive.from_name(source.item.text)?.kind is some(:text | :digits)
   match source.length {
+    :single if is_text => :terminated
     :single => :fixed(1)
     // All of a secret's buffer is secret, so that even the tally doesn't show the text's length.
     :fixed(size) if is_text and source.mark != :secret => :padded(size)
@@ -310,7 +311,8 @@ fn Builder.item_of(edit self, source: syntax.Field) -> (Item, Extent) {
   }
 
   mark = source.mark else fail @error(source.name, "needs a mark: public, replaceable or secret")
-  if primitive.kind is :bytes | :text | :digits and source.length is :single {
+  has_own_end = primitive.kind is :text | :digits and source.offset is not none
+  if primitive.kind is :bytes | :text | :digits and source.length is :single and not has_own_end {
     fail @error(source.item, "needs a length in brackets")
   }
 

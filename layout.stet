@@ -47,6 +47,7 @@ pub type Length =
   | padded(Extent)  // A buffer of this size, whose text ends at the first zero if there is one.
   | bounded(count: Number, capacity: Extent)
   | counted(Number)
+  | terminated      // A text behind an offset, which ends at the first zero.
   | tagged(Number)  // One union, whose case this number chooses.
 
 pub fn Record.add_span(edit self, start: Size, end: Size, class: Class) {

@@ -21,7 +21,7 @@ pub data Link {
   name: Size,  // This is an index into the layout's names.
   at: Size,
   offset: Range = Range {},
-  selector: Range = Range {},  // The count or the tag.
+  selector: Range = Range {},  // The count, the tag, or the zero that ends a text.
   space: Range = Range {},     // The part of its record that the selector governs.
   problem: Problem? = none,
 }

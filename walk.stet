@@ -9,6 +9,7 @@ import ./layout { Field, Item, Layout, Number, Offset }
 import ./links { Link, Problem, Range }
 import ./stand_ins { Value }
 import ./visited { Visited }
+import ./zeros { Zeros }
 
 pub data Survey { classes: List<Class>, values: List<Value>, faults: List<Fault> }
 
@@ -38,6 +39,7 @@ type Walker {
   // only when it has spent this on bytes and records, which shows that it's going over some again.
   allowance: Int,
   visited: Visited = Visited.new(),
+  zeros: Zeros = Zeros.new(),
 }
 
 pub fn survey(layout: Layout, message: [u8]) -> Survey {
@@ -108,6 +110,7 @@ fn Walker.visit_field(edit self, field: Field, base: Size) {
     :bounded(count, capacity) => @visit_counted(field, base, count, capacity)
     :counted(count) => @visit_counted(field, base, count, none)
     :tagged(tag) => @visit_union(field, base, tag)
+    :terminated => panic("only an offset can lead to a terminated text")
   }
 }
 
@@ -131,6 +134,7 @@ fn Walker.visit_offset(edit self, field: Field, base: Size, offset: Offset) {
       link.selector = @range_of(number, base)
       @read(number, base)
     }
+    :terminated => 0  // It has no count to be wrong.
     :bounded(_, _) | :tagged(_) => panic("a schema can't put these behind an offset")
   }
 
@@ -140,12 +144,22 @@ fn Walker.visit_offset(edit self, field: Field, base: Size, offset: Offset) {
   if not 0 <= target <= @message.size { return @dead_end(link, :out_of_bounds) }
 
   start = Size(target)
+  if field.length is :terminated { return @visit_terminated(link, field.item, start) }
   (size, problem) = @measure(start, count, field.stride, none)
   if not @follows(Link { ..link, problem }) { return }
   if field.length is :padded(_) {
     @reach_padded(field.item, start, start + size)
   } else {
     @reach(field.item, start, start + size)
+  }
+}
+
+fn Walker.visit_terminated(edit self, link: Link, item: Item, start: Size) {
+  zero = @zeros.first_from(@message, start)
+  problem: Problem? = if zero == @message.size { :out_of_bounds } else { none }
+  if @follows(Link { ..link, selector: @range(zero, 1), problem }) {
+    @reach(item, start, zero)
+    @mark(zero, zero + 1, :structure)
   }
 }
 
@@ -238,7 +252,10 @@ fn Walker.reach_padded(edit self, item: Item, start: Size, end: Size) {
   if start >= @message.size { return }
   zero = start + @message[start..min(end, @message.size)].find_or_end(0)
   @reach(item, start, zero)
-  @mark(zero, end, :unused)
+
+  // An offset may lead to this text too, and then depends on its zero.
+  @mark(zero, min(zero + 1, end), :structure)
+  @mark(zero + 1, end, :unused)
 }
 
 // Classifies as much of a run of items as lies inside the message.

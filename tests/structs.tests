@@ -11,14 +11,14 @@ test "public fields stay, and secrets, padding and leftovers are erased" {
 test "what an earlier text left in a buffer is erased" {
   schema = `struct A { public a: text[6]; replaceable b: text[6]; secret c: text[4]; }`
   out = run(schema, concat(["ok", [0], "old", "Ann", [0], "ie", "x", [0], "yz"]))
-  expect out.map == "PPuuuuRRRuuuSSSS"
+  expect out.map == "PP#uuuRRR#uuSSSS"
   expect out.bytes == concat(["ok", [0; 4], stand_in("Ann"), [0; 7]])
 }
 
 test "a text may fill its buffer, or be empty" {
   schema = `struct A { replaceable a: digits[4]; replaceable b: text[2]; }`
   out = run(schema, concat(["4111", [0], "x"]))
-  expect out.map == "RRRRuu"
+  expect out.map == "RRRR#u"
   expect out.bytes[..4] == stand_in("4111", "digits") and out.bytes[..4] != "4111".bytes
 }
 

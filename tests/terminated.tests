@@ -1,0 +1,34 @@
+import ./helpers { run, stand_in }
+
+const names = `struct A { public title: offset u8 -> text; replaceable name: offset u8 -> text; }`
+
+test "a text with no length ends at a zero, which is kept" {
+  out = run(names, concat([[2, 5], "Dr", [0], "Alice", [0], "old"]))
+  expect out.map == "##PP#RRRRR#..." and out.faults.is_empty()
+  expect out.bytes[5..10] == stand_in("Alice")
+}
+
+test "a public text that ends in a private one keeps only its own part" {
+  out = run(names, concat([[2, 5], "Dr Alice", [0]]))
+  expect out.bytes == concat([[2, 5], "Dr ", stand_in("Alice"), [0]]) and out.faults.is_empty()
+}
+
+test "a text that never ends is dropped" {
+  out = run(names, concat([[2, 0], "Dr Alice"]))
+  expect out.map == "!#........"
+  expect out.faults == ["A.title at byte 0 isn't all inside the message"]
+}
+
+test "a stand-in can't take away the end of another text" {
+  schema = `struct A { public a: offset u8 -> text; replaceable b: offset u8 -> bytes[2]; }`
+  out = run(schema, concat([[2, 3], "ab", [0]]))
+  expect out.map == "!#.R!" and out.faults.size == 1
+}
+
+test "an offset may lead into a text's buffer" {
+  out = run(`struct A { public a: text[4]; public b: offset u8 -> text; }`, concat([
+    "ab",
+    [0, 9, 1],
+  ]))
+  expect out.map == "PP#u#" and out.faults.is_empty()
+}
