@@ -1,0 +1,197 @@
+// A slow and plain version of the rules, a byte at a time. It calls none of the package's code.
+
+import scrub { Class }
+import ./plans { Field, Integer, Plan }
+
+// The bytes that say where a field's contents are, and the space that goes if they do.
+data Link { bytes: List<Int>, space: List<Int> = [], is_valid: Bool }
+
+type Reader {
+  plan: Plan,
+  message: List<u8>,
+  // With this, it doesn't follow a link that's invalid or has one of these bytes.
+  erased: Set<Int>?,
+  reached: List<(Int, Class)> = [],
+  links: List<Link> = [],
+  seen: Set<(Int, Int)> = Set(),
+}
+
+const strictest_first = [
+  Class.broken,
+  :secret,
+  :replaceable,
+  :unused,
+  :padding,
+  :structure,
+  :public,
+]
+
+pub fn parses(plan: Plan, message: [u8]) -> Bool {
+  message.size >= plan.size_of(plan.types.size - 1)
+    and read(plan, message, none).links.all(link => link.is_valid)
+}
+
+pub fn classify(plan: Plan, message: [u8]) -> List<Class> {
+  everything = read(plan, message, none)
+  var classes = everything.classes()
+  loop {
+    before = copy classes
+    for link in everything.links {
+      if not link.is_valid or link.bytes.any(at => at < message.size and is_erased(before[at])) {
+        for at in link.bytes + link.space {
+          if at < message.size { classes[at] = :broken }
+        }
+      }
+    }
+
+    if classes == before { break }
+  }
+
+  erased = Set.of(range(0, message.size).filter(at => is_erased(classes[at])))
+  readable = read(plan, message, erased).classes()
+  List.filled_by(message.size, at => if erased.has(at) { classes[at] } else { readable[at] })
+}
+
+fn is_erased(class: Class) -> Bool { class is not :public | :structure }
+
+fn read(plan: Plan, message: [u8], erased: Set<Int>?) -> Reader {
+  var reader = Reader { plan, message: copy message, erased }
+  reader.read_struct(plan.types.size - 1, 0)
+  reader
+}
+
+fn Reader.classes(self) -> List<Class> {
+  reached = Set.of(@reached)
+  List.filled_by(@message.size, at => {
+    strictest_first.first_where(class => reached.has((at, class))) else :unreachable
+  })
+}
+
+fn Reader.read_struct(edit self, id: Int, base: Int) {
+  if base >= @message.size or @seen.has((id, base)) { return }
+  @seen.add((id, base))
+  var gaps = range(base, @plan.size_of(id))
+  for i, field in copy @plan.types[id].fields {
+    at = base + @plan.start_of(id, i)
+    own = range(at, @plan.room_for(field))
+    gaps.retain(byte => not own.has(byte))
+    @read_field(field, at, id, base)
+  }
+
+  @reach(gaps, :padding)
+}
+
+fn Reader.read_field(edit self, field: Field, at: Int, owner: Int, base: Int) {
+  var link = Link { bytes: [], is_valid: true }
+  var count: i128? = if field.length is :fixed(n) { i128(n) } else { 1 }
+  if field.length is :counted | :bounded(_) | :tagged {
+    :integer(integer) = @plan.types[owner].fields[0].item else panic("plans start with an integer")
+    link.bytes = range(base, integer.width)
+    @reach(link.bytes, :structure)
+    count = @number(base, integer)
+  }
+
+  if field.length is :tagged { return @read_union(field, at, count, link) }
+  if count is not some(0..) { link.is_valid = false }
+
+  var start = at
+  if field.offset is some(offset) {
+    link.bytes += range(at, offset.integer.width)
+    @reach(range(at, offset.integer.width), :structure)
+    distance = @number(at, offset.integer)
+    target = distance.map(d => if offset.is_relative { at + d } else { d })
+    if distance != 0 and target is some(inside) and 0 <= inside <= @message.size {
+      start = Int(inside)
+    } else {
+      _ = @follow(Link { ..link, is_valid: link.is_valid and distance == 0 })
+      return
+    }
+  }
+
+  if field.item is :text and field.length is :single {
+    zero = @first_zero(start, @message.size - start)
+    if @follow(Link { bytes: link.bytes + [zero], is_valid: zero < @message.size }) {
+      @read_items(field, start, zero - start)
+      @reach([zero], :structure)
+    }
+
+    return
+  }
+
+  stride = @plan.item_size(field.item)
+  room = if field.length is :bounded(capacity) { capacity } else { @message.size }
+  if field.length is :bounded(_) { link.space = range(at, room * stride) }
+  if field.offset is not none or field.length is :counted | :bounded(_) {
+    if count is some(n) and n > 0 and (n > room or start + n * stride > @message.size) {
+      link.is_valid = false
+    }
+
+    if not @follow(link) { return }
+  }
+
+  items = if link.is_valid and count is some(n) { Int(n) } else { room }
+  if field.item is :text and field.length is :fixed(size) and field.mark != :secret {
+    end = start + size
+    zero = @first_zero(start, end - start)
+    @read_items(field, start, zero - start)
+    for byte in zero..end {
+      @reach([byte], if byte == zero { :structure } else { :unused })
+    }
+  } else {
+    @read_items(field, start, items)
+    @reach(link.space.filter(byte => byte >= start + items * stride), :unused)
+  }
+}
+
+fn Reader.read_union(edit self, field: Field, at: Int, tag: i128?, link: Link) {
+  :declared(id) = field.item else panic("only a union has a tag")
+  union = copy @plan.types[id]
+  chosen = range(0, union.fields.size).first_where(i => tag == i128(union.first_tag + i))
+  var space = range(at, @plan.size_of(id))
+  if not @follow(Link { ..link, space, is_valid: chosen is not none or tag == 0 }) { return }
+  if chosen is some(i) {
+    start = at + @plan.start_of(id, i)
+    own = range(start, @plan.room_for(union.fields[i]))
+    space.retain(byte => not own.has(byte))
+    @read_field(union.fields[i], start, id, at)
+  }
+
+  @reach(space, :unused)
+}
+
+fn Reader.read_items(edit self, field: Field, start: Int, count: Int) {
+  stride = @plan.item_size(field.item)
+  if field.item is :declared(id) {
+    for i in 0..count { @read_struct(id, start + i * stride) }
+  } else {
+    class = Class.from_name(field.mark.name) else panic("each mark has its class")
+    @reach(range(start, count * stride), class)
+  }
+}
+
+fn Reader.follow(edit self, link: Link) -> Bool {
+  @links.push(link)
+  erased = @erased else return true
+  link.is_valid and not link.bytes.any(at => erased.has(at))
+}
+
+fn Reader.reach(edit self, bytes: [Int], class: Class) {
+  for at in bytes { @reached.push((at, class)) }
+}
+
+fn Reader.first_zero(self, start: Int, size: Int) -> Int {
+  range(start, size).first_where(at => @message.get(at) == 0) else (start + size)
+}
+
+fn Reader.number(self, at: Int, integer: Integer) -> i128? {
+  bytes = try @message.slice(at, at + integer.width)
+  var value = i128(0), limit = i128(1)
+  for byte in if @plan.is_big_endian { copy bytes } else { bytes.reversed() } {
+    value = value * 256 + byte
+    limit *= 256
+  }
+
+  if integer.is_signed and value >= limit / 2 { value - limit } else { value }
+}
+
+fn range(start: Int, size: Int) -> List<Int> { List.filled_by(size, i => start + i) }
