@@ -1,16 +1,18 @@
 // What a byte of a message can be, and what becomes of it.
 
 // A byte that's reached in several ways gets the class that comes last here.
-pub table Class | is_kept: Bool {
-  unreachable   | false  // No field leads to it.
-  public        | true
-  structure     | true   // An offset, a count, a tag or the zero that ends a text.
-  padding       | false  // A gap between a struct's fields, or after them.
-  unused        | false  // The spare part of a union, an array or a text's buffer.
-  replaceable   | false
-  secret        | false
-  broken        | false  // Structure that couldn't be kept, and the space that it governs.
-}
+pub type Class =
+  | unreachable  // No field leads to it.
+  | public
+  | structure  // An offset, a count, a tag or the zero that ends a text.
+  | padding    // A gap between a struct's fields, or after them.
+  | unused     // The spare part of a union, an array or a text's buffer.
+  | replaceable
+  | secret
+  | broken  // Structure that couldn't be kept, and the space that it governs.
+
+// A table's column would be a lookup, which keeps the loops below from being vectorized.
+pub fn Class.is_kept(self) -> Bool { (self == :public) | (self == :structure) }
 
 // How many of a message's bytes are in each class.
 pub data Tally {
@@ -48,18 +50,33 @@ pub simd fn erase(edit message: [u8], classes: [Class]) {
   }
 
   for i in 0..message.size {
-    message[i] = if classes[i].is_kept { message[i] } else { 0 }
+    message[i] = if classes[i].is_kept() { message[i] } else { 0 }
   }
 }
 
-pub simd fn tally(classes: [Class]) -> Tally {
+pub fn tally(classes: [Class]) -> Tally {
+  counts = count_each(classes)
   Tally {
-    kept: classes.count(class => class.is_kept),
-    replaced: classes.count(class => class == :replaceable),
-    secret: classes.count(class => class == :secret),
-    padding: classes.count(class => class == :padding),
-    unused: classes.count(class => class == :unused),
-    unreachable: classes.count(class => class == :unreachable),
-    broken: classes.count(class => class == :broken),
+    kept: counts[Int(Class.public)] + counts[Int(Class.structure)],
+    replaced: counts[Int(Class.replaceable)],
+    secret: counts[Int(Class.secret)],
+    padding: counts[Int(Class.padding)],
+    unused: counts[Int(Class.unused)],
+    unreachable: counts[Int(Class.unreachable)],
+    broken: counts[Int(Class.broken)],
   }
+}
+
+// One pass counts all eight classes, each in a byte of one word. A block is too short to fill one.
+simd fn count_each(classes: [Class]) -> [Size; 8] {
+  tested claim every class in Class.all { result[Int(class)] == classes.count(c => c == class) }
+
+  var counts = [Size(0); 8]
+  for block in classes.chunks(224) {
+    var packed = u64(0)
+    for class in block { packed +%= u64(1) << (8 * Int(class)) }
+    for i in 0..8 { counts[i] += u8.wrap(packed >> (8 * i)) }
+  }
+
+  counts
 }

@@ -18,3 +18,9 @@ test "the tally counts each class under its own name" {
   expect "{tally(classes)}"
     == "5 bytes kept, 6 replaced, and erased: 7 secret, 4 padding, 5 unused, 1 unreachable, 8 broken"
 }
+
+test "the tally is right on either side of a block's edge" {
+  size = each(0, 223, 224, 225, 256, 1000)
+  expect tally(List.filled(size, Class.broken)) == Tally { broken: size }
+  expect tally(List.filled(size, Class.padding)) == Tally { padding: size }
+}

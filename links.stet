@@ -36,7 +36,7 @@ pub fn Link.problem_in(self, classes: [Class]) -> Problem? {
 }
 
 fn is_kept(classes: [Class], range: Range) -> Bool {
-  classes[range.start..range.end].all(class => class.is_kept)
+  classes[range.start..range.end].all(class => class.is_kept())
 }
 
 // Marks the links that can't be kept as broken, and then any that share a byte with those, and so
@@ -57,7 +57,7 @@ pub fn mark_broken(edit classes: [Class], links: [Link]) -> Bool {
     for range in [links[i].offset, links[i].selector, links[i].space] {
       for at in range.start..range.end {
         // A byte stops being kept only once, which bounds the work.
-        if classes[at].is_kept { add_links_at(at, numbers, edit pending) }
+        if classes[at].is_kept() { add_links_at(at, numbers, edit pending) }
         classes[at] = :broken
       }
     }

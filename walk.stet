@@ -51,7 +51,7 @@ pub fn survey(layout: Layout, message: [u8]) -> Survey {
     second = walk(layout, message, first.classes)
     faults = faults_of(layout, second.links, first.classes)
     for i, class in second.classes {
-      if first.classes[i].is_kept { first.classes[i] = class }
+      if first.classes[i].is_kept() { first.classes[i] = class }
     }
   }
 
