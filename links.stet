@@ -50,7 +50,12 @@ pub fn mark_broken(edit classes: [Class], links: [Link]) -> Bool {
   if pending.is_empty() { return false }
 
   var numbers = List<(Range, Size)>()
-  for i, link in links { numbers.extend([(link.offset, i), (link.selector, i)]) }
+  for i, link in links {
+    for range in [link.offset, link.selector] {
+      if range.start < range.end { numbers.push((range, i)) }
+    }
+  }
+
   numbers.sort_by_int(((range, _)) => range.start)
 
   while pending.pop() is some(i) {

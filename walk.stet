@@ -32,11 +32,11 @@ type Walker {
   earlier: [Class]?,  // What the first walk found, if this is the second.
   classes: List<Class>,
   values: List<Value> = [],
-  links: List<Link> = [],
+  links: List<Link> = [],  // The second walk notes only those that it drops.
   tasks: List<Task> = [],
 
   // Remembering where it has been is slow, and most messages don't need it. So a walk starts to
-  // only when it has spent this on bytes and records, which shows that it's going over some again.
+  // only once this is spent, by one for each record and for each byte that a link leads to.
   allowance: Int,
   visited: Visited = Visited.new(),
   zeros: Zeros = Zeros.new(),
@@ -47,7 +47,7 @@ pub fn survey(layout: Layout, message: [u8]) -> Survey {
 
   var first = walk(layout, message, none)
   var faults = List<Fault>()
-  if links.mark_broken(edit first.classes, first.links) {
+  if links.mark_broken(edit first.classes, replace(edit first.links, [])) {
     second = walk(layout, message, first.classes)
     faults = faults_of(layout, second.links, first.classes)
     for i, class in second.classes {
@@ -97,6 +97,7 @@ fn Walker.run(edit self) {
 
 fn Walker.visit_record(edit self, id: Size, base: Size) {
   record = @layout.records[id]
+  @allowance -= 1
   for span in record.spans { @mark(base + span.start, base + span.end, span.class) }
   for field in record.fields { @visit_field(field, base) }
 }
@@ -121,6 +122,7 @@ fn Walker.visit_counted(edit self, field: Field, base: Size, number: Number, cap
   selector = @range_of(number, base)
   link = Link { name: field.name, at: start, selector, space: @range(start, room), problem }
   if @follows(link) {
+    if capacity is none { @allowance -= size }
     @reach(field.item, start, start + size)
     @mark(start + size, start + room, :unused)
   }
@@ -147,6 +149,7 @@ fn Walker.visit_offset(edit self, field: Field, base: Size, offset: Offset) {
   if field.length is :terminated { return @visit_terminated(link, field.item, start) }
   (size, problem) = @measure(start, count, field.stride, none)
   if not @follows(Link { ..link, problem }) { return }
+  @allowance -= size
   if field.length is :padded(_) {
     @reach_padded(field.item, start, start + size)
   } else {
@@ -158,6 +161,7 @@ fn Walker.visit_terminated(edit self, link: Link, item: Item, start: Size) {
   zero = @zeros.first_from(@message, start)
   problem: Problem? = if zero == @message.size { :out_of_bounds } else { none }
   if @follows(Link { ..link, selector: @range(zero, 1), problem }) {
+    @allowance -= zero - start
     @reach(item, start, zero)
     @mark(zero, zero + 1, :structure)
   }
@@ -215,13 +219,13 @@ fn Walker.visit_union(edit self, field: Field, base: Size, number: Number) {
 
 // Notes the link, and returns whether this walk should go on to what it leads to.
 fn Walker.follows(edit self, link: Link) -> Bool {
-  @links.push(link)
-  earlier = @earlier else return true
-  link.problem_in(earlier) is none
+  is_dropped = @earlier is some(earlier) and link.problem_in(earlier) is not none
+  if @earlier is none or is_dropped { @links.push(link) }
+  not is_dropped
 }
 
 fn Walker.dead_end(edit self, link: Link, problem: Problem?) {
-  @links.push(Link { ..link, problem })
+  _ = @follows(Link { ..link, problem })
 }
 
 // Returns none if the number isn't all inside the message.
@@ -282,17 +286,11 @@ fn Walker.enter(edit self, item: Item, start: Size, end: Size) {
   match item {
     :plain(class) => @mark(start, end, class)
     :replaceable(_) => @mark(start, end, :replaceable)
-    :record(record) => {
-      // These are paid for now, or many long tasks could be waiting when the allowance runs out.
-      @allowance -= (end - start).ceil_div(@layout.records[record].size)
-      @tasks.push(Task { record, start, end })
-    }
+    :record(record) => @tasks.push(Task { record, start, end })
   }
 }
 
 fn Walker.mark(edit self, start: Size, full_end: Size, class: Class) {
   end = min(full_end, @classes.size)
-  if start >= end { return }
-  @allowance -= end - start
-  mark(edit @classes[start..end], class)
+  if start < end { mark(edit @classes[start..end], class) }
 }
