@@ -54,7 +54,33 @@ pub simd fn erase(edit message: [u8], classes: [Class]) {
   }
 }
 
+// Whether each number in the tally is the count of its class.
+pub spec fn is_tally_of(tally: Tally, classes: [Class]) -> Bool {
+  tally.kept == number_of(:public, classes) + number_of(:structure, classes)
+    and tally.replaced == number_of(:replaceable, classes)
+    and tally.secret == number_of(:secret, classes)
+    and tally.padding == number_of(:padding, classes)
+    and tally.unused == number_of(:unused, classes)
+    and tally.unreachable == number_of(:unreachable, classes)
+    and tally.broken == number_of(:broken, classes)
+}
+
+pub spec fn total(tally: Tally) -> Int {
+  tally.kept
+    + tally.replaced
+    + tally.secret
+    + tally.padding
+    + tally.unused
+    + tally.unreachable
+    + tally.broken
+}
+
+spec fn number_of(class: Class, classes: [Class]) -> Int { classes.count(each => each == class) }
+
 pub fn tally(classes: [Class]) -> Tally {
+  claim is_tally_of(result, classes)
+  claim total(result) == classes.size
+
   counts = count_each(classes)
   Tally {
     kept: counts[Int(Class.public)] + counts[Int(Class.structure)],
@@ -67,16 +93,51 @@ pub fn tally(classes: [Class]) -> Tally {
   }
 }
 
-// One pass counts all eight classes, each in a byte of one word. A block is too short to fill one.
 simd fn count_each(classes: [Class]) -> [Size; 8] {
-  tested claim every class in Class.all { result[Int(class)] == classes.count(c => c == class) }
+  claim every class: Class { result[Int(class)] == number_of(class, classes) }
 
-  var counts = [Size(0); 8]
-  for block in classes.chunks(224) {
-    var packed = u64(0)
-    for class in block { packed +%= u64(1) << (8 * Int(class)) }
-    for i in 0..8 { counts[i] += u8.wrap(packed >> (8 * i)) }
+  var counts = [Size(0); 8], at: Size = 0
+  while at < classes.size {
+    invariant at <= classes.size
+    invariant every class: Class { counts[Int(class)] == number_of(class, classes[..at]) }
+
+    end = min(at + block_size, classes.size)
+    in_block = count_block(classes[at..end])
+    for i in 0..8 { counts[i] += in_block[i] }
+    at = end
   }
 
   counts
+}
+
+// This is a whole number of vectors, and too few to overflow a byte.
+const block_size = 224
+
+// One pass counts all eight classes, each in a byte of one word.
+inline fn count_block(block: [Class]) -> [u8; 8] {
+  require block.size <= block_size
+
+  claim every class: Class { result[Int(class)] == number_of(class, block) }
+
+  var packed = u64(0)
+  for at, class in block {
+    invariant every each: Class {
+      (packed >> (8 * Int(each))) & 255 == number_of(each, block[..at])
+    }
+
+    prove every each: Class { number_of(each, block[..at]) <= at }
+    proof adds_to_one_byte(packed, Int(class))
+    packed +%= u64(1) << (8 * Int(class))
+  }
+
+  packed.le_bytes()
+}
+
+proof fn adds_to_one_byte(packed: u64, byte: Int) {
+  require 0 <= byte < 8, (packed >> (8 * byte)) & 255 < 255
+
+  claim every i in 0..8 {
+    ((packed +% (u64(1) << (8 * byte))) >> (8 * i)) & 255
+      == ((packed >> (8 * i)) & 255) + u64(i == byte)
+  } by bits
 }

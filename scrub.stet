@@ -50,6 +50,9 @@ export fn Schema.scrub(self, edit message: [u8], key: [u8; 16]) -> Report {
     }
   }
 
+  claim classes.is_tally_of(result.tally, result.classes)
+  claim classes.total(result.tally) == message.size
+
   walk.Survey { classes: found, values, faults } = walk.survey(@layout, message)
   stand_ins.overwrite(edit message, found, values, key)
   Report { tally: classes.tally(found), faults, classes: found }
