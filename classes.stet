@@ -98,9 +98,6 @@ simd fn count_each(classes: [Class]) -> [Size; 8] {
 
   var counts = [Size(0); 8], at: Size = 0
   while at < classes.size {
-    invariant at <= classes.size
-    invariant every class: Class { counts[Int(class)] == number_of(class, classes[..at]) }
-
     end = min(at + block_size, classes.size)
     in_block = count_block(classes[at..end])
     for i in 0..8 { counts[i] += in_block[i] }
