@@ -56,3 +56,13 @@ test "nothing in the result depends on what a sound message's erased bytes were"
     expect run_schema(plan.text(), other) == out
   })
 }
+
+// A byte of a stand-in is the same under all ten keys less than once in 10^12 times.
+test "every replaceable byte depends on the key, and no other does" (seed: u64) {
+  each_message(seed, (plan, message, out) => {
+    others = List.filled_by(9, i => run_schema(plan.text(), message, u8(i + 1)).bytes)
+    for at, class in out.report.classes {
+      expect others.any(other => other[at] != out.bytes[at]) == (class == :replaceable)
+    }
+  })
+}

@@ -1,7 +1,5 @@
 import scrub { Class, Report, Schema }
 
-pub const key = [u8(7); 16]
-
 pub data Outcome {
   bytes: List<u8>,
   report: Report,
@@ -25,9 +23,9 @@ pub fn run(declarations: Str, message: [u8]) -> Outcome {
   run_schema("little_endian; root A; {declarations}", message)
 }
 
-pub fn run_schema(schema: Str, message: [u8]) -> Outcome {
+pub fn run_schema(schema: Str, message: [u8], key_byte: u8 = 0) -> Outcome {
   var bytes = copy message
-  report = Schema.parse(schema).scrub(edit bytes, key)
+  report = Schema.parse(schema).scrub(edit bytes, [key_byte; 16])
   map = report.classes.map(class => letter(class)).join("")
   Outcome { bytes, report, map, faults: report.faults.map(fault => "{fault}") }
 }
