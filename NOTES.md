@@ -13,3 +13,14 @@
 5. Under one key, the same text always gets the same stand-in.
 6. The tally accounts for every byte, once.
 7. No message, however damaged, crashes or hangs the app that's reporting it.
+
+## Other rules
+- A stand-in shows nothing of its value's spelling, so spaces, punctuation and non-ASCII characters become letters too.
+- A very short value may get itself as its stand-in, or the same one as another value, by chance.
+- Replaceable values that overlap get one stand-in between them, so rule 5 doesn't hold for them. A value that lies wholly inside another of its type leaves the outer one's stand-in as it would be alone.
+- A secret inside a replaceable value is zeroed, and has no effect on the stand-in.
+- A text with a count is all of its bytes, even if some are zero.
+- A run whose count is bad, or that runs past the end, is taken to fill all the room that it could have. Whatever is private in it is erased or replaced that far, even over public fields.
+- An offset and its count are zeroed together. Another field that shares the count is then dropped too, and gets its own fault.
+- An offset of 0 is sound with any count that isn't negative. What an offset leads to needn't be aligned.
+- A number with no mark is a mistake in the schema, and so is a count or a tag that's marked private.
