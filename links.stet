@@ -5,6 +5,7 @@
 // empty. Zeroing only part of it would make it lead somewhere else.
 
 import ./classes { Class }
+import ./visited { Range, Visited }
 
 pub table Problem | description: Str {
   out_of_bounds   | "isn't all inside the message"
@@ -12,9 +13,6 @@ pub table Problem | description: Str {
   unknown_tag     | "has a tag that isn't one of its cases"
   overlapped      | "has an offset, a count or a tag among bytes that were erased"
 }
-
-// Part of a message.
-pub data Range { start: Size = 0, end: Size = 0 } where start <= end
 
 // One use of a field whose meaning depends on numbers in the message.
 pub data Link {
@@ -58,17 +56,32 @@ pub fn mark_broken(edit classes: [Class], links: [Link]) -> Bool {
 
   numbers.sort_by_int(((range, _)) => range.start)
 
+  // A space can be large, and many may overlap, so each byte of them is gone over only once.
+  var spaces = Visited.new()
   while pending.pop() is some(i) {
-    for range in [links[i].offset, links[i].selector, links[i].space] {
-      for at in range.start..range.end {
-        // A byte stops being kept only once, which bounds the work.
-        if classes[at].is_kept() { add_links_at(at, numbers, edit pending) }
-        classes[at] = :broken
-      }
+    link = links[i]
+    break_range(edit classes, link.offset, numbers, edit pending)
+    break_range(edit classes, link.selector, numbers, edit pending)
+    if link.space.start == link.space.end { continue }
+    for part in spaces.add((0, 0), link.space.start, link.space.end) {
+      break_range(edit classes, part, numbers, edit pending)
     }
   }
 
   true
+}
+
+fn break_range(
+  edit classes: [Class],
+  range: Range,
+  numbers: [(Range, Size)],
+  edit pending: List<Size>,
+) {
+  for at in range.start..range.end {
+    // A byte stops being kept only once, which bounds the work.
+    if classes[at].is_kept() { add_links_at(at, numbers, edit pending) }
+    classes[at] = :broken
+  }
 }
 
 fn add_links_at(at: Size, numbers: [(Range, Size)], edit pending: List<Size>) {

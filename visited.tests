@@ -7,9 +7,9 @@ test "each position is reported once, when it's first added" (
   for (is_odd, a, b) in ranges {
     (start, end) = (min(a, b), max(a, b) + 1)
     var reported = List<Int>(), expected = List<Int>()
-    visited.add((0, Int(is_odd)), start, end, (from, to) => {
-      for at in from..to { reported.push(at) }
-    })
+    for part in visited.add((0, Int(is_odd)), start, end) {
+      for at in part.start..part.end { reported.push(at) }
+    }
 
     for at in start..end {
       if not model.has((is_odd, at)) { expected.push(at) }

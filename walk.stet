@@ -4,11 +4,12 @@
 // finds all that might be private. If any link then has to be zeroed, a second walk goes by the
 // others alone, as a reader of the result will, and only what that one reaches is kept.
 
-import ./classes { Class, mark }
+import ./classes { Class }
 import ./layout { Field, Item, Layout, Number, Offset }
-import ./links { Link, Problem, Range }
+import ./links { Link, Problem }
+import ./marks { Marks }
 import ./stand_ins { Value }
-import ./visited { Visited }
+import ./visited { Range, Visited }
 import ./zeros { Zeros }
 
 pub data Survey { classes: List<Class>, values: List<Value>, faults: List<Fault> }
@@ -30,7 +31,7 @@ type Walker {
   layout: read Layout,
   message: [u8],
   earlier: [Class]?,  // What the first walk found, if this is the second.
-  classes: List<Class>,
+  marks: Marks,
   values: List<Value> = [],
   links: List<Link> = [],  // The second walk notes only those that it drops.
   tasks: List<Task> = [],
@@ -78,12 +79,16 @@ fn walk(layout: Layout, message: [u8], earlier: [Class]?) -> Findings {
     layout,
     message,
     earlier,
-    classes: List.filled(message.size, Class.unreachable),
+    marks: Marks.new(message.size),
     allowance: 2 * message.size,
   }
 
   walker.run()
-  Findings { classes: take walker.classes, values: take walker.values, links: take walker.links }
+  Findings {
+    classes: (take walker.marks).into_classes(),
+    values: take walker.values,
+    links: take walker.links,
+  }
 }
 
 fn Walker.run(edit self) {
@@ -158,7 +163,7 @@ fn Walker.visit_offset(edit self, field: Field, base: Size, offset: Offset) {
 }
 
 fn Walker.visit_terminated(edit self, link: Link, item: Item, start: Size) {
-  zero = @zeros.first_from(@message, start)
+  zero = @zeros.first_in(@message, start, @message.size)
   problem: Problem? = if zero == @message.size { :out_of_bounds } else { none }
   if @follows(Link { ..link, selector: @range(zero, 1), problem }) {
     @allowance -= zero - start
@@ -254,7 +259,7 @@ fn Walker.range(self, start: Size, size: Size) -> Range {
 
 fn Walker.reach_padded(edit self, item: Item, start: Size, end: Size) {
   if start >= @message.size { return }
-  zero = start + @message[start..min(end, @message.size)].find_or_end(0)
+  zero = @zeros.first_in(@message, start, min(end, @message.size))
   @reach(item, start, zero)
 
   // An offset may lead to this text too, and then depends on its zero.
@@ -266,31 +271,24 @@ fn Walker.reach_padded(edit self, item: Item, start: Size, end: Size) {
 fn Walker.reach(edit self, item: Item, start: Size, full_end: Size) {
   end = min(full_end, @message.size)
   if start >= end { return }
-  if item is :replaceable(alphabet) { @values.push(Value { start, end, alphabet }) }
-  if @allowance >= 0 { @enter(item, start, end) } else { @enter_new_parts(item, start, end) }
-}
-
-fn Walker.enter_new_parts(edit self, item: Item, start: Size, end: Size) {
-  lane: visited.Lane = match item {
-    :plain(class) => (Int(class), 0)
-    :replaceable(_) => (Int(Class.replaceable), 0)
-    :record(id) => (Class.all.size + id, start % @layout.records[id].size)
-  }
-
-  var parts = List<Range>()
-  @visited.add(lane, start, end, (from, to) => parts.push(Range { start: from, end: to }))
-  for part in parts { @enter(item, part.start, part.end) }
-}
-
-fn Walker.enter(edit self, item: Item, start: Size, end: Size) {
   match item {
-    :plain(class) => @mark(start, end, class)
-    :replaceable(_) => @mark(start, end, :replaceable)
-    :record(record) => @tasks.push(Task { record, start, end })
+    :plain(class) => @marks.add(start, end, class)
+    :replaceable(alphabet) => {
+      @values.push(Value { start, end, alphabet })
+      @marks.add(start, end, :replaceable)
+    }
+    :record(record) => @enter(record, start, end)
+  }
+}
+
+fn Walker.enter(edit self, record: Size, start: Size, end: Size) {
+  if @allowance >= 0 { return @tasks.push(Task { record, start, end }) }
+  for part in @visited.add((record, start % @layout.records[record].size), start, end) {
+    @tasks.push(Task { record, start: part.start, end: part.end })
   }
 }
 
 fn Walker.mark(edit self, start: Size, full_end: Size, class: Class) {
-  end = min(full_end, @classes.size)
-  if start < end { mark(edit @classes[start..end], class) }
+  end = min(full_end, @message.size)
+  if start < end { @marks.add(start, end, class) }
 }

@@ -7,16 +7,16 @@ pub type Zeros { from_block: Map<Size, Size> }
 
 pub fn Zeros.new() -> Zeros { Zeros { from_block: Map() } }
 
-// Returns the position of the first zero at or after `start`, or the message's size if there's
-// none. Every call has to be given the same message.
-pub fn Zeros.first_from(edit self, message: [u8], start: Size) -> Size {
-  require start <= message.size
+// Returns the position of the first zero from `start` up to `end`, or `end` if there's none. Every
+// call has to be given the same message.
+pub fn Zeros.first_in(edit self, message: [u8], start: Size, end: Size) -> Size {
+  require start <= end <= message.size
 
   // Most texts are short, and need nothing remembered.
   first_block = start / block_size + 2
-  near_end = min(first_block * block_size, message.size)
+  near_end = min(first_block * block_size, end)
   var zero = start + message[start..near_end].find_or_end(0)
-  if zero < near_end { return zero }
+  if zero < near_end or near_end == end { return zero }
 
   var block = first_block
   while zero == block * block_size {
@@ -30,5 +30,5 @@ pub fn Zeros.first_from(edit self, message: [u8], start: Size) -> Size {
   }
 
   for crossed in first_block..block { @from_block[crossed] = zero }
-  zero
+  min(zero, end)
 }

@@ -1,9 +1,13 @@
-// Scrubs large messages that are made to be slow. Quadratic work on any of them would take hours.
+// Scrubs large messages that are made to be slow. Quadratic work on any of them would take far
+// longer than the time limit.
 
 import scrub { Schema, Tally }
 
 const size = 4 << 20
 const count = size / 4
+
+// The slowest takes about a second, which leaves room for a slow or busy machine.
+const time_limit = 15s
 
 fn main() {
   // Each array is all that follows it.
@@ -31,11 +35,64 @@ fn main() {
     struct A { public n: u32; even: offset u32 -> C[n]; odd: offset u32 -> C[n]; }
     `
   check(staggered, chain, Tally { kept: 12, broken: size - 14, unreachable: 2 })
+
+  check_large_structs()
+}
+
+// The first half has offsets to structs of 1 MB, which start at successive bytes of the second.
+fn check_large_structs() {
+  half = size / 2
+  starts = count / 2 - 1
+  var message = words(i => if i == 0 { starts } else { half + i - 1 })
+  message[half..].fill('x')
+
+  // This is how far those structs reach, not counting a tag or a count.
+  reach = starts - 1 + (1 << 20)
+  rest = half - reach
+  for (fields, tally) in [
+    ("secret d: bytes[0x100000];", Tally { kept: half, secret: reach, unreachable: rest }),
+    ("public d: text[0x100000];", Tally { kept: half + reach, unreachable: rest }),
+    ("replaceable d: text[0x100000];", Tally { kept: half, replaced: reach, unreachable: rest }),
+    ("replaceable d: u8[0x100000];", Tally { kept: half, replaced: reach, unreachable: rest }),
+    ("public d at 0xfffff: u8;", Tally { kept: half + 1, padding: reach - 1, unreachable: rest }),
+    (
+      "public n: u32; secret d: bytes[n of 0x100000];",
+      Tally { kept: half, broken: reach + 4, unreachable: rest - 4 },
+    ),
+    (
+      // Every count is in range, but all except the first lie in another struct's secret.
+      "public n: u8; secret d: bytes[n of 0x100000];",
+      Tally { kept: half + 1, broken: reach, unreachable: rest - 1 },
+    ),
+    (
+      "public t: u8; u: Empty by t;",
+      Tally { kept: half, broken: reach + 1, unreachable: rest - 1 },
+    ),
+  ] {
+    declarations = """
+      union Empty size 0x100000 \{ 1; }
+      struct B \{ {fields} }
+      struct T \{ b: offset u32 -> B; }
+      struct A \{ public n: u32; t: T[n]; }
+      """
+    check(declarations, message, tally)
+  }
+
+  buffers = `
+    struct T { replaceable t: offset u32 -> text[0x100000]; }
+    struct A { public n: u32; t: T[n]; }
+    `
+  check(buffers, message, Tally { kept: half, replaced: reach, unreachable: rest })
+  message[half..].fill(0)
+  check(buffers, message, Tally { kept: half + 1, unused: reach - 1, unreachable: rest })
 }
 
 fn check(declarations: Str, original: [u8], expected: Tally) {
   var message = copy original
+  start = Clock.monotonic()
   report = Schema.parse("little_endian; root A; {declarations}").scrub(edit message, [7; 16])
+  time = Clock.monotonic() - start
+  if time > time_limit { panic("it took {time}, for {declarations}") }
   if report.tally != expected { panic("the tally was {report.tally}, and not {expected}") }
 }
 
