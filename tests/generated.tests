@@ -1,15 +1,16 @@
 // The package's rules, on random messages under random schemas.
 
 import random
+import ./draw { random_message, random_plan }
 import ./helpers { run_schema }
 import ./model
-import ./plans { Plan, random_message }
+import ./plans { Plan }
 
 // Tries a series of messages. A random one is seldom sound, so each later one takes most of its
 // structure from the result before it.
 fn each_message(seed: u64, check: fn(Plan, [u8], helpers.Outcome)) {
   var rng = random.new(seed)
-  plan = Plan.random(edit rng)
+  plan = random_plan(edit rng)
   var message = random_message(edit rng)
   for _ in 0..6 {
     out = run_schema(plan.text(), message)
@@ -34,7 +35,7 @@ test "every byte gets the class that the plain version gives it" (seed: u64) {
 
 test "the result parses, unless it's too short for its root" (seed: u64) {
   each_message(seed, (plan, message, out) => {
-    expect model.parses(plan, out.bytes) == (message.size >= plan.size_of(plan.types.size - 1))
+    expect model.parses(plan, out.bytes) == (message.size >= plan.size_of(plan.root))
   })
 }
 

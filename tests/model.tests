@@ -1,7 +1,7 @@
 // A slow and plain version of the rules, a byte at a time. It calls none of the package's code.
 
 import scrub { Class }
-import ./plans { Field, Integer, Plan }
+import ./plans { Field, Number, Plan }
 
 // The bytes that say where a field's contents are, and the space that goes if they do.
 data Link { bytes: List<Int>, space: List<Int> = [], is_valid: Bool }
@@ -27,7 +27,7 @@ const strictest_first = [
 ]
 
 pub fn parses(plan: Plan, message: [u8]) -> Bool {
-  message.size >= plan.size_of(plan.types.size - 1)
+  message.size >= plan.size_of(plan.root)
     and read(plan, message, none).links.all(link => link.is_valid)
 }
 
@@ -56,7 +56,7 @@ fn is_erased(class: Class) -> Bool { class is not :public | :structure }
 
 fn read(plan: Plan, message: [u8], erased: Set<Int>?) -> Reader {
   var reader = Reader { plan, message: copy message, erased }
-  reader.read_struct(plan.types.size - 1, 0)
+  reader.read_struct(plan.root, 0)
   reader
 }
 
@@ -84,21 +84,23 @@ fn Reader.read_struct(edit self, id: Int, base: Int) {
 fn Reader.read_field(edit self, field: Field, at: Int, owner: Int, base: Int) {
   var link = Link { bytes: [], is_valid: true }
   var count: i128? = if field.length is :fixed(n) { i128(n) } else { 1 }
-  if field.length is :counted | :bounded(_) | :tagged {
-    :integer(integer) = @plan.types[owner].fields[0].item else panic("plans start with an integer")
-    link.bytes = range(base, integer.width)
+  if field.selector() is some(name) {
+    i = @plan.types[owner].fields.find_where(other => other.name == name) else panic("it's a field")
+    :number(integer) = @plan.types[owner].fields[i].item else panic("it's an integer")
+    selector_at = base + @plan.start_of(owner, i)
+    link.bytes = range(selector_at, integer.width)
     @reach(link.bytes, :structure)
-    count = @number(base, integer)
+    count = @number(selector_at, integer)
   }
 
-  if field.length is :tagged { return @read_union(field, at, count, link) }
+  if field.length is :tagged(_) { return @read_union(field, at, count, link) }
   if count is not some(0..) { link.is_valid = false }
 
   var start = at
   if field.offset is some(offset) {
-    link.bytes += range(at, offset.integer.width)
-    @reach(range(at, offset.integer.width), :structure)
-    distance = @number(at, offset.integer)
+    link.bytes += range(at, offset.number.width)
+    @reach(range(at, offset.number.width), :structure)
+    distance = @number(at, offset.number)
     target = distance.map(d => if offset.is_relative { at + d } else { d })
     if distance != 0 and target is some(inside) and 0 <= inside <= @message.size {
       start = Int(inside)
@@ -108,7 +110,7 @@ fn Reader.read_field(edit self, field: Field, at: Int, owner: Int, base: Int) {
     }
   }
 
-  if field.item is :text and field.length is :single {
+  if field.item is :text | :digits and field.length is :single {
     zero = @first_zero(start, @message.size - start)
     if @follow(Link { bytes: link.bytes + [zero], is_valid: zero < @message.size }) {
       @read_items(field, start, zero - start)
@@ -119,9 +121,9 @@ fn Reader.read_field(edit self, field: Field, at: Int, owner: Int, base: Int) {
   }
 
   stride = @plan.item_size(field.item)
-  room = if field.length is :bounded(capacity) { capacity } else { @message.size }
-  if field.length is :bounded(_) { link.space = range(at, room * stride) }
-  if field.offset is not none or field.length is :counted | :bounded(_) {
+  room = if field.length is :bounded(_, capacity) { capacity } else { @message.size }
+  if field.length is :bounded(_, _) { link.space = range(at, room * stride) }
+  if field.offset is not none or field.length is :counted(_) | :bounded(_, _) {
     if count is some(n) and n > 0 and (n > room or start + n * stride > @message.size) {
       link.is_valid = false
     }
@@ -130,7 +132,7 @@ fn Reader.read_field(edit self, field: Field, at: Int, owner: Int, base: Int) {
   }
 
   items = if link.is_valid and count is some(n) { Int(n) } else { room }
-  if field.item is :text and field.length is :fixed(size) and field.mark != :secret {
+  if field.item is :text | :digits and field.length is :fixed(size) and field.mark != :secret {
     end = start + size
     zero = @first_zero(start, end - start)
     @read_items(field, start, zero - start)
@@ -146,10 +148,10 @@ fn Reader.read_field(edit self, field: Field, at: Int, owner: Int, base: Int) {
 fn Reader.read_union(edit self, field: Field, at: Int, tag: i128?, link: Link) {
   :declared(id) = field.item else panic("only a union has a tag")
   union = copy @plan.types[id]
-  chosen = range(0, union.fields.size).first_where(i => tag == i128(union.first_tag + i))
+  chosen = union.tags.find_where(case => tag == i128(case))
   var space = range(at, @plan.size_of(id))
   if not @follow(Link { ..link, space, is_valid: chosen is not none or tag == 0 }) { return }
-  if chosen is some(i) {
+  if chosen is some(i) and i < union.fields.size {
     start = at + @plan.start_of(id, i)
     own = range(start, @plan.room_for(union.fields[i]))
     space.retain(byte => not own.has(byte))
@@ -164,7 +166,7 @@ fn Reader.read_items(edit self, field: Field, start: Int, count: Int) {
   if field.item is :declared(id) {
     for i in 0..count { @read_struct(id, start + i * stride) }
   } else {
-    class = Class.from_name(field.mark.name) else panic("each mark has its class")
+    class = Class.from_name(field.mark?.name else "") else panic("each mark has its class")
     @reach(range(start, count * stride), class)
   }
 }
@@ -183,7 +185,7 @@ fn Reader.first_zero(self, start: Int, size: Int) -> Int {
   range(start, size).first_where(at => @message.get(at) == 0) else (start + size)
 }
 
-fn Reader.number(self, at: Int, integer: Integer) -> i128? {
+fn Reader.number(self, at: Int, integer: Number) -> i128? {
   bytes = try @message.slice(at, at + integer.width)
   var value = i128(0), limit = i128(1)
   for byte in if @plan.is_big_endian { copy bytes } else { bytes.reversed() } {
@@ -191,7 +193,7 @@ fn Reader.number(self, at: Int, integer: Integer) -> i128? {
     limit *= 256
   }
 
-  if integer.is_signed and value >= limit / 2 { value - limit } else { value }
+  if integer.kind == :signed and value >= limit / 2 { value - limit } else { value }
 }
 
 fn range(start: Int, size: Int) -> List<Int> { List.filled_by(size, i => start + i) }

@@ -1,157 +1,119 @@
-// Random schemas, as data that the model can read without the package's parser.
+// Schemas as data, which the model can read without the package's parser.
 
-import random { Rng }
+// Type i is named Ti.
+pub data Plan { is_big_endian: Bool, root: Int, types: List<Type> }
 
-// The root is the last type.
-pub data Plan { is_big_endian: Bool, types: List<Type> }
-
-// A union's field i has the tag first_tag + i.
+// A union's field i has the tag `tags[i]`, and any further tags are its empty cases.
 pub data Type {
   is_union: Bool,
   is_packed: Bool,
-  has_tail: Bool,
-  first_tag: Int,
+  size: Int? = none,
+  tags: List<Int> = [],
   fields: List<Field>,
 }
 
 pub data Field {
-  mark: Mark = :public,
+  name: Text,
+  mark: Mark? = :public,
   at: Int? = none,
   offset: Offset? = none,
   item: Item,
   length: Length = :single,
 }
 
-pub data Offset { integer: Integer, is_relative: Bool }
-pub data Integer { width: Int, is_signed: Bool }
+pub data Offset { number: Number, is_relative: Bool }
+pub data Number { width: Int, kind: Kind }
+pub type Kind = unsigned | signed | float
 pub type Mark = public | replaceable | secret
-pub type Item = integer(Integer) | bytes | text | declared(Int)
+pub type Item = number(Number) | bytes | text | digits | declared(Int)
 
-// A count or a tag is always its struct's first field.
-pub type Length = single | fixed(Int) | counted | bounded(Int) | tagged
+// A count or a tag is the name of another field.
+pub type Length =
+  | single
+  | fixed(Int)
+  | counted(Text)
+  | bounded(count: Text, capacity: Int)
+  | tagged(Text)
 
-pub fn Plan.random(edit rng: Rng) -> Plan {
-  count = 1 + rng.below(4)
-  var types = List<Type>()
-  for i in 0..count {
-    is_union = i < count - 1 and rng.chance(0.4)
-    types.push(Type {
-      is_union,
-      is_packed: not is_union and rng.chance(0.5),
-      has_tail: not is_union and rng.chance(0.2),
-      first_tag: rng.below(2),
-      fields: [],
-    })
-  }
-
-  for i in 0..count {
-    var fields: List<Field> = [Field { item: :integer(random_integer(edit rng)) }]
-    for _ in 0..1 + rng.below(3) { fields.push(random_field(edit rng, types, i)) }
-    if types[i].has_tail {
-      fields = fields.map(field => Field { ..field, at: none })
-      fields.push(Field { mark: Mark.all[rng.below(3)], item: :text, length: :counted })
-    }
-
-    types[i].fields = fields
-  }
-
-  Plan { is_big_endian: rng.chance(0.3), types }
+// Returns the name of the field's count or tag.
+pub fn Field.selector(self) -> Text? {
+  if @length is :counted(name) | :bounded(name, _) | :tagged(name) { name } else { none }
 }
 
-fn random_integer(edit rng: Rng) -> Integer {
-  Integer { width: [1, 1, 1, 1, 2, 2, 4, 8][rng.below(8)], is_signed: rng.chance(0.3) }
-}
+pub fn Field.is_tail(self) -> Bool { @offset is none and @length is :counted(_) }
 
-fn random_field(edit rng: Rng, types: [Type], owner: Int) -> Field {
-  loop {
-    offset = Offset { integer: random_integer(edit rng), is_relative: rng.chance(0.3) }
-    other = Item.declared(rng.below(types.size))
-    size = 1 + rng.below(4)
-    field = Field {
-      mark: Mark.all[rng.below(3)],
-      at: if rng.chance(0.08) { some(rng.below(8)) } else { none },
-      offset: if rng.chance(0.5) { some(offset) } else { none },
-      item: [Item.integer(random_integer(edit rng)), :bytes, :text, other, other][rng.below(5)],
-      length: [Length.single, :fixed(size), :counted, :bounded(size), :tagged][rng.below(5)],
-    }
-
-    if is_allowed(field, types, owner) { return field }
-  }
-}
-
-fn is_allowed(field: Field, types: [Type], owner: Int) -> Bool {
-  is_inline = field.offset is none
-  is_union = field.item is :declared(id) and types[id].is_union
-  if field.length is :counted | :bounded(_) | :tagged and types[owner].is_union { return false }
-  if field.length is :counted and is_inline { return false }
-  if field.length is :bounded(_) | :tagged and not is_inline { return false }
-  if is_union != (field.length is :tagged) { return false }
-  match field.item {
-    :integer(_) => true
-    :bytes => field.length is not :single
-    :text => field.length is not :single or not is_inline
-    :declared(id) if is_inline => id < owner and not types[id].has_tail
-    :declared(id) => field.length is :single or not types[id].has_tail
-  }
-}
+pub fn Type.has_tail(self) -> Bool { @fields.any(field => field.is_tail()) }
 
 pub fn Plan.text(self) -> Text {
-  var out = "{if @is_big_endian { "big" } else { "little" }}_endian; root T{@types.size - 1};\n"
+  var out = "{if @is_big_endian { "big" } else { "little" }}_endian; root T{@root};\n"
   for id, declared in @types {
     if declared.is_packed { out.add("packed ") }
-    out.add("{if declared.is_union { "union" } else { "struct" }} T{id} \{\n")
+    out.add("{if declared.is_union { "union" } else { "struct" }} T{id}")
+    if declared.size is some(size) { out.add(" size {size}") }
+    out.add(" \{\n")
     for i, field in declared.fields {
-      if declared.is_union { out.add("{declared.first_tag + i} => ") }
-      out.add("{field.text("f{i}")};\n")
+      if declared.is_union { out.add("{declared.tags[i]} => ") }
+      out.add("{field.text()};\n")
     }
 
+    for i in declared.fields.size..declared.tags.size { out.add("{declared.tags[i]};\n") }
     out.add("}\n")
   }
 
   out
 }
 
-fn Field.text(self, name: Str) -> Text {
-  var out = if @item is :declared(_) { "{name}" } else { "{@mark.name} {name}" }
+fn Field.text(self) -> Text {
+  var out = if @mark is some(mark) { "{mark.name} {@name}" } else { "{@name}" }
   if @at is some(at) { out.add(" at {at}") }
   out.add(": ")
   if @offset is some(offset) {
-    out.add("{if offset.is_relative { "relative" } else { "offset" }} {offset.integer.text()} -> ")
+    out.add("{if offset.is_relative { "relative" } else { "offset" }} {offset.number.text()} -> ")
   }
 
-  out.add(match @item {
-    :integer(integer) => integer.text()
-    :bytes => "bytes"
-    :text => "text"
-    :declared(id) => "T{id}"
-  })
-
-  out + match @length {
+  out + @item.type_name() + match @length {
     :single => ""
     :fixed(size) => "[{size}]"
-    :counted => "[f0]"
-    :bounded(size) => "[f0 of {size}]"
-    :tagged => " by f0"
+    :counted(count) => "[{count}]"
+    :bounded(count, capacity) => "[{count} of {capacity}]"
+    :tagged(tag) => " by {tag}"
   }
 }
 
-fn Integer.text(self) -> Text { "{if @is_signed { "i" } else { "u" }}{8 * @width}" }
+pub fn Item.type_name(self) -> Text {
+  match self {
+    :number(number) => number.text()
+    :bytes => "bytes"
+    :text => "text"
+    :digits => "digits"
+    :declared(id) => "T{id}"
+  }
+}
 
-// Most bytes are zero or small, so that many offsets, counts and tags are in range.
-pub fn random_message(edit rng: Rng) -> List<u8> {
-  size = rng.below(96)
-  zeros = rng.float()
-  List.filled_by(size, _ => {
-    if rng.chance(zeros) { u8(0) } else { u8(rng.below([4, 4, size, size, 256][rng.below(5)])) }
-  })
+pub fn Number.text(self) -> Text { "{letter(@kind)}{8 * @width}" }
+
+table letter(kind: Kind) -> Str {
+  :unsigned => "u"
+  :signed   => "i"
+  :float    => "f"
 }
 
 // The rest is C's rule for laying out a struct.
 
 pub fn Plan.size_of(self, id: Int) -> Int {
+  if @types[id].size is some(size) { return size }
+  end = @end_of(id, @types[id].fields.size)
+  if @types[id].has_tail() { end } else { end.round_up(@alignment_of(id)) }
+}
+
+// Returns how far the first `count` of a type's fields reach.
+pub fn Plan.end_of(self, id: Int, count: Int) -> Int {
   var end = 0
-  for i, field in @types[id].fields { end = max(end, @start_of(id, i) + @room_for(field)) }
-  if @types[id].has_tail { end } else { end.round_up(@alignment_of(id)) }
+  for i in 0..count {
+    end = max(end, @start_of(id, i) + @room_for(@types[id].fields[i]))
+  }
+
+  end
 }
 
 pub fn Plan.start_of(self, id: Int, i: Int) -> Int {
@@ -163,28 +125,28 @@ pub fn Plan.start_of(self, id: Int, i: Int) -> Int {
 }
 
 pub fn Plan.room_for(self, field: Field) -> Int {
-  if field.offset is some(offset) { return offset.integer.width }
+  if field.offset is some(offset) { return offset.number.width }
   match field.length {
-    :single | :tagged => @item_size(field.item)
-    :fixed(count) | :bounded(count) => count * @item_size(field.item)
-    :counted => 0
+    :single | :tagged(_) => @item_size(field.item)
+    :fixed(count) | :bounded(_, count) => count * @item_size(field.item)
+    :counted(_) => 0
   }
 }
 
 pub fn Plan.item_size(self, item: Item) -> Int {
   match item {
-    :integer(integer) => integer.width
-    :bytes | :text => 1
+    :number(number) => number.width
+    :bytes | :text | :digits => 1
     :declared(id) => @size_of(id)
   }
 }
 
 fn Plan.alignment_of(self, id: Int) -> Int {
   if @types[id].is_packed { return 1 }
-  @types[id].fields.map(field => @field_alignment(field)).max() else panic("every type has a field")
+  @types[id].fields.map(field => @field_alignment(field)).max() else 1
 }
 
 fn Plan.field_alignment(self, field: Field) -> Int {
-  if field.offset is some(offset) { return offset.integer.width }
+  if field.offset is some(offset) { return offset.number.width }
   if field.item is :declared(id) { @alignment_of(id) } else { @item_size(field.item) }
 }

@@ -1,11 +1,30 @@
 import random
+import ./draw { random_plan }
 import ./helpers { run_schema }
-import ./plans { Plan }
 
 test "a random schema is accepted, and its root has the size that C would give it" (seed: u64) {
   var rng = random.new(seed)
-  plan = Plan.random(edit rng)
-  size = plan.size_of(plan.types.size - 1)
+  plan = random_plan(edit rng)
+  size = plan.size_of(plan.root)
   out = run_schema(plan.text(), List.filled(size + 1, u8(0)))
   expect out.map.find('.') == size
+}
+
+// Without this, a change to how they're drawn could quietly leave part of the language untested.
+test "the random schemas use every part of the language" {
+  var rng = random.new(1)
+  plans = List.filled_by(150, _ => random_plan(edit rng))
+  text = plans.map(plan => plan.text()).join("")
+  for part in ["digits[", "-> digits;", "f32", "f64", " size ", "\n1;", " at ", "[0]", " of 0]"] {
+    expect text.contains(part)
+  }
+
+  types = plans.flat_map(plan => plan.types)
+  expect types.any(t => t.fields.any(field => field.is_tail() and field.item is :number(_)))
+  expect types.any(t => t.fields.any(field => field.is_tail() and field.item is :declared(_)))
+
+  // A count or a tag can come after the field that depends on it.
+  expect types.any(t => t.fields.get(0)?.length is some(:tagged(_)))
+  expect types.any(t => t.fields.get(0)?.length is some(:bounded(_, _)))
+  expect types.any(t => t.fields.get(0)?.length is some(:counted(_)))
 }
