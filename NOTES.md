@@ -23,4 +23,4 @@
 - A run whose count is bad, or that runs past the end, is taken to fill all the room that it could have. Whatever is private in it is erased or replaced that far, even over public fields.
 - An offset and its count are zeroed together. Another field that shares the count is then dropped too, and gets its own fault.
 - An offset of 0 is sound with any count that isn't negative. What an offset leads to needn't be aligned.
-- A number with no mark is a mistake in the schema, and so is a count or a tag that's marked private.
+- A number with no mark is a mistake in the schema, and so is a count or a tag that's marked private or is an offset.

@@ -249,7 +249,8 @@ fn Builder.length_of(self, source: syntax.Field, slots: Map<Text, Slot>) -> Leng
 fn Builder.number(self, name: Name, slots: Map<Text, Slot>) -> Number {
   slot = slots.get(name.text) else fail @error(name, "isn't a field of this struct")
   kind = Primitive.from_name(slot.source.item.text)?.kind
-  if kind is not some(:signed | :unsigned) or slot.source.length is not :single {
+  is_number = slot.source.length is :single and slot.offset is none
+  if not is_number or kind is not some(:signed | :unsigned) {
     fail @error(name, "isn't an integer")
   }
 

@@ -54,6 +54,7 @@ test "a count has to be a public integer of the same struct" {
     ("", "n isn't a field of this struct"),
     ("public n: f32;", "n isn't an integer"),
     ("public n: u8[1];", "n isn't an integer"),
+    ("public n: offset u8 -> u32;", "n isn't an integer"),
     ("secret n: u8;", "n has to be public, since a field depends on it"),
   )
   expect error_in("struct A \{ {error_with.0} public a: u8[n of 4]; }") == error_with.1

@@ -54,6 +54,34 @@ fn add_field(edit rng: Rng, edit plan: Plan, id: Int) {
   }
 }
 
+// Changes one thing, with no regard for the rules.
+pub fn change_plan(edit rng: Rng, edit plan: Plan) {
+  id = rng.below(plan.types.size)
+  any_type = rng.below(plan.types.size + 1)
+  other = random_field(edit rng, plan, id, rng.below(5))
+  edit owner = plan.types[id]
+  if owner.fields.is_empty() {
+    owner.size = none
+    return
+  }
+
+  at = rng.below(owner.fields.size)
+  match rng.below(12) {
+    0 => plan.root = any_type
+    1 => owner.size = rng.below(12)
+    2 if owner.is_union => owner.tags[at] = rng.below(4)
+    2 => owner.fields[at].name = "f{rng.below(3)}"
+    3 => owner.fields[at].mark = Mark.all.get(rng.below(4))
+    4 => owner.fields[at].at = rng.below(8)
+    5 => owner.fields[at].offset = none
+    6 => owner.fields[at].offset = Offset { number: random_number(edit rng), is_relative: false }
+    7 => owner.fields[at].item = other.item
+    8 => owner.fields[at].item = :declared(any_type)
+    9 => owner.fields[at].length = other.length
+    else => owner.fields[at] = Field { ..other, name: owner.fields[at].name }
+  }
+}
+
 fn random_field(edit rng: Rng, plan: Plan, owner: Int, kind: Int) -> Field {
   count = plan.types[owner].fields.size
   selector = "f{rng.below(max(count, 1))}"

@@ -1,6 +1,8 @@
 import random
-import ./draw { random_plan }
+import scrub { Schema }
+import ./draw { change_plan, random_plan }
 import ./helpers { run_schema }
+import ./mistakes { mistakes_in }
 
 test "a random schema is accepted, and its root has the size that C would give it" (seed: u64) {
   var rng = random.new(seed)
@@ -8,6 +10,23 @@ test "a random schema is accepted, and its root has the size that C would give i
   size = plan.size_of(plan.root)
   out = run_schema(plan.text(), List.filled(size + 1, u8(0)))
   expect out.map.find('.') == size
+}
+
+test "a schema is refused only if it breaks a rule, and the error points at that" (seed: u64) {
+  var rng = random.new(seed)
+  valid = random_plan(edit rng)
+  for _ in 0..20 {
+    var plan = copy valid
+    change_plan(edit rng, edit plan)
+    text = plan.text()
+    _ = Schema.parse(text) catch e {
+      expect mistakes_in(plan).has(e.message)
+      expect text.lines()[e.line - 1][e.column - 1..].starts_with(e.message.cut(' ').0)
+      continue
+    }
+
+    expect mistakes_in(plan) == []
+  }
 }
 
 // Without this, a change to how they're drawn could quietly leave part of the language untested.
