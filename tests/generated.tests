@@ -45,6 +45,14 @@ test "a message has faults if it didn't parse, or if any of its structure was lo
   })
 }
 
+test "each fault has the field, the place and the problem that the plain version gives" (
+  seed: u64,
+) {
+  each_message(seed, (plan, message, out) => {
+    expect out.report.faults == model.faults(plan, message)
+  })
+}
+
 // Zeros are left alone, since one of them may be the end of a text that overlaps these bytes.
 test "nothing in the result depends on what a sound message's erased bytes were" (seed: u64) {
   each_message(seed, (plan, message, out) => {

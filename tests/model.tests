@@ -1,15 +1,21 @@
 // A slow and plain version of the rules, a byte at a time. It calls none of the package's code.
 
-import scrub { Class }
+import scrub { Class, Fault, Problem }
 import ./plans { Field, Number, Plan }
 
 // The bytes that say where a field's contents are, and the space that goes if they do.
-data Link { bytes: List<Int>, space: List<Int> = [], is_valid: Bool }
+data Link {
+  field: Text,
+  at: Int,
+  bytes: List<Int> = [],
+  space: List<Int> = [],
+  problem: Problem? = none,
+}
 
 type Reader {
   plan: Plan,
   message: List<u8>,
-  // With this, it doesn't follow a link that's invalid or has one of these bytes.
+  // With this, it doesn't follow a link that has a problem, or one of these bytes.
   erased: Set<Int>?,
   reached: List<(Int, Class)> = [],
   links: List<Link> = [],
@@ -28,28 +34,57 @@ const strictest_first = [
 
 pub fn parses(plan: Plan, message: [u8]) -> Bool {
   message.size >= plan.size_of(plan.root)
-    and read(plan, message, none).links.all(link => link.is_valid)
+    and read(plan, message, none).links.all(link => link.problem is none)
 }
 
 pub fn classify(plan: Plan, message: [u8]) -> List<Class> {
+  classes = strictest_classes(plan, message)
+  erased = erased_in(classes)
+  readable = read(plan, message, erased).classes()
+  List.filled_by(message.size, at => if erased.has(at) { classes[at] } else { readable[at] })
+}
+
+// There's one for each link that a reader of the result comes to, and finds zeroed.
+pub fn faults(plan: Plan, message: [u8]) -> List<Fault> {
+  var found = List<Fault>()
+  erased = erased_in(strictest_classes(plan, message))
+  for link in read(plan, message, erased).links {
+    if link.problem is none and not link.bytes.any(at => erased.has(at)) { continue }
+    found.push_unique(Fault {
+      field: link.field,
+      at: link.at,
+      problem: link.problem else :overlapped,
+    })
+  }
+
+  found.sort_by(fault => (fault.at, fault.field[..], Int(fault.problem)))
+  if message.size < plan.size_of(plan.root) {
+    found.insert(0, Fault { field: "T{plan.root}", at: 0, problem: :out_of_bounds })
+  }
+
+  found
+}
+
+fn strictest_classes(plan: Plan, message: [u8]) -> List<Class> {
   everything = read(plan, message, none)
   var classes = everything.classes()
   loop {
     before = copy classes
     for link in everything.links {
-      if not link.is_valid or link.bytes.any(at => at < message.size and is_erased(before[at])) {
+      is_overlapped = link.bytes.any(at => at < message.size and is_erased(before[at]))
+      if link.problem is not none or is_overlapped {
         for at in link.bytes + link.space {
           if at < message.size { classes[at] = :broken }
         }
       }
     }
 
-    if classes == before { break }
+    if classes == before { return classes }
   }
+}
 
-  erased = Set.of(range(0, message.size).filter(at => is_erased(classes[at])))
-  readable = read(plan, message, erased).classes()
-  List.filled_by(message.size, at => if erased.has(at) { classes[at] } else { readable[at] })
+fn erased_in(classes: [Class]) -> Set<Int> {
+  Set.of(range(0, classes.size).filter(at => is_erased(classes[at])))
 }
 
 fn is_erased(class: Class) -> Bool { class is not :public | :structure }
@@ -82,7 +117,7 @@ fn Reader.read_struct(edit self, id: Int, base: Int) {
 }
 
 fn Reader.read_field(edit self, field: Field, at: Int, owner: Int, base: Int) {
-  var link = Link { bytes: [], is_valid: true }
+  var link = Link { field: "T{owner}.{field.name}", at }
   var count: i128? = if field.length is :fixed(n) { i128(n) } else { 1 }
   if field.selector() is some(name) {
     i = @plan.types[owner].fields.find_where(other => other.name == name) else panic("it's a field")
@@ -94,7 +129,12 @@ fn Reader.read_field(edit self, field: Field, at: Int, owner: Int, base: Int) {
   }
 
   if field.length is :tagged(_) { return @read_union(field, at, count, link) }
-  if count is not some(0..) { link.is_valid = false }
+  room = if field.length is :bounded(_, capacity) { capacity } else { @message.size }
+  link.problem = match count {
+    none => :out_of_bounds
+    some(n) if n < 0 or (field.length is :bounded(_, _) and n > room) => :bad_count
+    else => none
+  }
 
   var start = at
   if field.offset is some(offset) {
@@ -105,14 +145,17 @@ fn Reader.read_field(edit self, field: Field, at: Int, owner: Int, base: Int) {
     if distance != 0 and target is some(inside) and 0 <= inside <= @message.size {
       start = Int(inside)
     } else {
-      _ = @follow(Link { ..link, is_valid: link.is_valid and distance == 0 })
+      if distance != 0 { link.problem = :out_of_bounds }
+      _ = @follow(link)
       return
     }
   }
 
   if field.item is :text | :digits and field.length is :single {
     zero = @first_zero(start, @message.size - start)
-    if @follow(Link { bytes: link.bytes + [zero], is_valid: zero < @message.size }) {
+    link.bytes.push(zero)
+    if zero == @message.size { link.problem = :out_of_bounds }
+    if @follow(link) {
       @read_items(field, start, zero - start)
       @reach([zero], :structure)
     }
@@ -121,17 +164,16 @@ fn Reader.read_field(edit self, field: Field, at: Int, owner: Int, base: Int) {
   }
 
   stride = @plan.item_size(field.item)
-  room = if field.length is :bounded(_, capacity) { capacity } else { @message.size }
   if field.length is :bounded(_, _) { link.space = range(at, room * stride) }
   if field.offset is not none or field.length is :counted(_) | :bounded(_, _) {
-    if count is some(n) and n > 0 and (n > room or start + n * stride > @message.size) {
-      link.is_valid = false
+    if link.problem is none and count is some(n) and n > 0 and start + n * stride > @message.size {
+      link.problem = :out_of_bounds
     }
 
     if not @follow(link) { return }
   }
 
-  items = if link.is_valid and count is some(n) { Int(n) } else { room }
+  items = if link.problem is none and count is some(n) { Int(n) } else { room }
   if field.item is :text | :digits and field.length is :fixed(size) and field.mark != :secret {
     end = start + size
     zero = @first_zero(start, end - start)
@@ -150,7 +192,14 @@ fn Reader.read_union(edit self, field: Field, at: Int, tag: i128?, link: Link) {
   union = copy @plan.types[id]
   chosen = union.tags.find_where(case => tag == i128(case))
   var space = range(at, @plan.size_of(id))
-  if not @follow(Link { ..link, space, is_valid: chosen is not none or tag == 0 }) { return }
+  problem: Problem? = match tag {
+    none => :out_of_bounds
+    some(n) if n != 0 and chosen is none => :unknown_tag
+    else => none
+  }
+
+  // Like a struct, a case isn't read if it's wholly past the end.
+  if not @follow(Link { ..link, space, problem }) or at >= @message.size { return }
   if chosen is some(i) and i < union.fields.size {
     start = at + @plan.start_of(id, i)
     own = range(start, @plan.room_for(union.fields[i]))
@@ -174,7 +223,7 @@ fn Reader.read_items(edit self, field: Field, start: Int, count: Int) {
 fn Reader.follow(edit self, link: Link) -> Bool {
   @links.push(link)
   erased = @erased else return true
-  link.is_valid and not link.bytes.any(at => erased.has(at))
+  link.problem is none and not link.bytes.any(at => erased.has(at))
 }
 
 fn Reader.reach(edit self, bytes: [Int], class: Class) {
