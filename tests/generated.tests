@@ -33,6 +33,12 @@ test "every byte gets the class that the plain version gives it" (seed: u64) {
   })
 }
 
+test "the result, with its stand-ins, is the one that the plain version gives" (seed: u64) {
+  each_message(seed, (plan, message, out) => {
+    expect out.bytes == model.scrub(plan, message, [0; 16])
+  })
+}
+
 test "the result parses, unless it's too short for its root" (seed: u64) {
   each_message(seed, (plan, message, out) => {
     expect model.parses(plan, out.bytes) == (message.size >= plan.size_of(plan.root))

@@ -1,7 +1,9 @@
 // A slow and plain version of the rules, a byte at a time. It calls none of the package's code.
 
 import scrub { Class, Fault, Problem }
-import ./plans { Field, Number, Plan }
+import siphash
+import splitmix
+import ./plans { Field, Item, Number, Plan }
 
 // The bytes that say where a field's contents are, and the space that goes if they do.
 data Link {
@@ -12,6 +14,9 @@ data Link {
   problem: Problem? = none,
 }
 
+// The bytes of one replaceable value, or of several that overlap, and the types that they have.
+data Value { bytes: List<Int>, items: List<Item> }
+
 type Reader {
   plan: Plan,
   message: List<u8>,
@@ -19,6 +24,7 @@ type Reader {
   erased: Set<Int>?,
   reached: List<(Int, Class)> = [],
   links: List<Link> = [],
+  values: List<Value> = [],
   seen: Set<(Int, Int)> = Set(),
 }
 
@@ -42,6 +48,41 @@ pub fn classify(plan: Plan, message: [u8]) -> List<Class> {
   erased = erased_in(classes)
   readable = read(plan, message, erased).classes()
   List.filled_by(message.size, at => if erased.has(at) { classes[at] } else { readable[at] })
+}
+
+pub fn scrub(plan: Plan, message: [u8], key: [u8; 16]) -> List<u8> {
+  classes = classify(plan, message)
+  var out =
+    List.filled_by(message.size, at => if is_erased(classes[at]) { u8(0) } else { message[at] })
+  for value in joined(read(plan, message, none).values) {
+    original = value.bytes.map(at => if classes[at] == :replaceable { message[at] } else { u8(0) })
+    var state = siphash.siphash(key, original), noise = List<u8>()
+    while noise.size < original.size { noise.put_le64(splitmix.next(edit state)) }
+    symbols = symbols_for(value.items)
+    for i, at in value.bytes {
+      if classes[at] == :replaceable { out[at] = symbols[noise[i] * symbols.size / 256] }
+    }
+  }
+
+  out
+}
+
+fn joined(values: [Value]) -> List<Value> {
+  var groups = List<Value>()
+  for value in values {
+    met = groups.filter(group => group.bytes.any(at => value.bytes.has(at))) + [value]
+    groups.retain(group => not met.has(group))
+    bytes = Set.of(met.flat_map(group => group.bytes)).keys().sorted()
+    groups.push(Value { bytes, items: met.flat_map(group => group.items) })
+  }
+
+  groups
+}
+
+fn symbols_for(items: [Item]) -> List<u8> {
+  if items.has(:digits) { return copy "0123456789".bytes }
+  if items.has(:text) { return copy "abcdefghijklmnopqrstuvwxyz".bytes }
+  List.filled_by(256, i => u8(i))
 }
 
 // There's one for each link that a reader of the result comes to, and finds zeroed.
@@ -216,7 +257,12 @@ fn Reader.read_items(edit self, field: Field, start: Int, count: Int) {
     for i in 0..count { @read_struct(id, start + i * stride) }
   } else {
     class = Class.from_name(field.mark?.name else "") else panic("each mark has its class")
-    @reach(range(start, count * stride), class)
+    bytes = range(start, count * stride).filter(at => at < @message.size)
+    @reach(bytes, class)
+    if class != :replaceable or bytes.is_empty() { return }
+    for value in bytes.chunks(if field.item is :number(_) { stride } else { bytes.size }) {
+      @values.push(Value { bytes: copy value, items: [field.item] })
+    }
   }
 }
 

@@ -1,0 +1,38 @@
+// Reports from two releases of an app can only be compared if these bytes never change. They were
+// worked out by a separate program, whose SipHash was checked against the paper's example.
+
+import codec
+import scrub { Schema }
+
+const key: [u8; 16] = [0, 1, 2, 3, 4, 5, 6, 7, 8, 9, 10, 11, 12, 13, 14, 15]
+
+fn scrubbed(declarations: Str, original: [u8]) -> List<u8> {
+  var message = copy original
+  _ = Schema.parse("little_endian; root A; {declarations}").scrub(edit message, key)
+  message
+}
+
+fn alone(type_name: Str, value: [u8]) -> List<u8> {
+  scrubbed("struct A \{ replaceable a: {type_name}; }", value)
+}
+
+test "a known key gives known stand-ins" {
+  expect alone("text[17]", "Margaret Hamilton") == "mfqggobjqruupbttc".bytes
+  expect alone("digits[16]", "4111111111111111") == "3988796745405529".bytes
+  expect codec.hex(alone("bytes[15]", key[..15])) == "0e6034992cb13861c3f8cdea8785a7"
+  expect codec.hex(alone("u32", [0x78, 0x56, 0x34, 0x12])) == "0e16c147"
+}
+
+test "a text has one stand-in, however its field is declared" {
+  schema = `
+    union U { 1 => replaceable name: text[2]; }
+    struct A {
+      public n: u8; public tag: u8;
+      replaceable a: offset u8 -> text; replaceable b: relative u8 -> text[n];
+      replaceable buffer: text[4]; replaceable counted: text[n of 3]; u: U by tag;
+      replaceable tail: text[n];
+    }
+    `
+  out = scrubbed(schema, concat([[2, 1, 15, 15], "Al\0?", "Al?", "Al", "Al", "Al\0", "Al"]))
+  expect out == concat([[2, 1, 15, 15], "jr\0\0", "jr\0", "jr", "jr", "jr\0", "jr"])
+}
