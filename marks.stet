@@ -7,14 +7,31 @@ import ./visited { Visited }
 const short_size = 1024
 
 pub type Marks { pub readonly classes: List<Class>, visited: Visited }
+  // Each class has a lane, and what's in it needn't be marked again.
+  claim every class: Class {
+    every at, found in @classes {
+      if @visited.has((Int(class), 0), at) { Int(found) >= Int(class) }
+    }
+  }
+
+// Whether the bytes from `start` to `end` were raised to `class`, and nothing else changed.
+pub spec fn is_marked(before: [Class], after: [Class], start: Int, end: Int, class: Class) -> Bool {
+  after.size == before.size and every at in 0..before.size {
+    after[at] == if start <= at < end and Int(before[at]) < Int(class) { class } else { before[at] }
+  }
+}
 
 pub fn Marks.new(size: Size) -> Marks {
+  claim result.classes.size == size and every class in result.classes { class == :unreachable }
+
   Marks { classes: List.filled(size, Class.unreachable), visited: Visited.new() }
 }
 
 // Records that these bytes were reached as `class`.
 pub inline fn Marks.add(edit self, start: Size, end: Size, class: Class) {
   require start < end <= @classes.size
+
+  claim is_marked(old @classes, @classes, start, end, class)
 
   if end - start <= short_size { return mark(edit @classes[start..end], class) }
   @add_long(start, end, class)
@@ -23,7 +40,19 @@ pub inline fn Marks.add(edit self, start: Size, end: Size, class: Class) {
 fn Marks.add_long(edit self, start: Size, end: Size, class: Class) {
   require start < end <= @classes.size
 
-  for part in @visited.add((Int(class), 0), start, end) {
+  claim is_marked(old @classes, @classes, start, end, class)
+
+  parts = @visited.add((Int(class), 0), start, end)
+  for i, part in parts {
+    invariant @classes.size == old @classes.size
+    invariant every at, was in old @classes {
+      @classes[at] == was or (start <= at < end and Int(was) < Int(class) and @classes[at] == class)
+    }
+
+    invariant every done in parts[..i] {
+      every at in done.start..done.end { Int(@classes[at]) >= Int(class) }
+    }
+
     mark(edit @classes[part.start..part.end], class)
   }
 }

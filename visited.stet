@@ -9,18 +9,81 @@ pub data Range { start: Size = 0, end: Size = 0 } where start <= end
 // One way of reading bytes. Two arrays share items only if they're of one kind and in step.
 pub type Lane = (Size, Size)
 
-// Maps each range's start to its end. The ranges of one lane neither overlap nor touch.
+// Maps each range's start to its end.
 pub type Visited { ranges: SortedMap<(Lane, Size), Size> }
+  claim @ranges.is_valid()
+  claim every range in @ranges.entries() { range.key.1 < range.value }
+  // The ranges of one lane neither overlap nor touch.
+  claim every a in @ranges.entries() {
+    every b in @ranges.entries() {
+      if a.key.0 == b.key.0 and a.key.1 <= b.key.1 { a == b or a.value < b.key.1 }
+    }
+  }
 
-pub fn Visited.new() -> Visited { Visited { ranges: SortedMap.new() } }
+pub spec fn Visited.has(self, lane: Lane, at: Int) -> Bool {
+  any range in @ranges.entries() { range.key.0 == lane and range.key.1 <= at < range.value }
+}
+
+pub fn Visited.new() -> Visited {
+  claim every lane: Lane {
+    every at: Size { not result.has(lane, at) }
+  }
+
+  Visited { ranges: SortedMap.new() }
+}
 
 // Adds a range, and returns the parts of it that weren't there yet.
 pub fn Visited.add(edit self, lane: Lane, start: Size, end: Size) -> List<Range> {
   require start < end
 
+  claim never panics except [out_of_memory]
+  claim terminates
+  claim every other: Lane {
+    every at: Size {
+      @has(other, at) == ((old self).has(other, at) or (other == lane and start <= at < end))
+    }
+  }
+
+  claim every part in result { start <= part.start < part.end <= end }
+  claim every part in result {
+    every at in part.start..part.end { not (old self).has(lane, at) }
+  }
+
+  claim every at in start..end {
+    (old self).has(lane, at) or any part in result { part.start <= at < part.end }
+  }
+
   // This works backward from the end, and absorbs each range that it meets.
   var joined_start = start, joined_end = end, new_end = end, parts = List<Range>()
   while @last_from(lane, end) is some((other_start, other_end)) and other_end >= start {
+    decreases @ranges.size
+    invariant joined_start == min(start, new_end) and new_end <= end <= joined_end
+    invariant every range in @ranges.entries() { (old @ranges).entries().has(range) }
+    invariant every range in (old @ranges).entries() {
+      @ranges.entries().has(range)
+        or (range.key.0 == lane and new_end <= range.key.1 and range.value <= joined_end)
+    }
+
+    invariant if joined_end == end and new_end == end {
+      identical(self, old self) and parts.is_empty()
+    }
+
+    invariant every range in @ranges.entries() {
+      if range.key.0 == lane and (new_end < end or end < joined_end) {
+        range.value < new_end or joined_end < range.key.1
+      }
+    }
+
+    invariant every at in joined_start..joined_end { start <= at < end or (old self).has(lane, at) }
+    invariant every part in parts { start <= part.start < part.end <= end }
+    invariant every part in parts {
+      every at in part.start..part.end { not (old self).has(lane, at) }
+    }
+
+    invariant every at in new_end..end {
+      (old self).has(lane, at) or any part in parts { part.start <= at < part.end }
+    }
+
     if other_start <= start and end <= other_end { return parts }
     if other_end < new_end { parts.push(Range { start: other_end, end: new_end }) }
     _ = @ranges.remove((lane, other_start))
@@ -30,15 +93,30 @@ pub fn Visited.add(edit self, lane: Lane, start: Size, end: Size) -> List<Range>
   }
 
   if start < new_end { parts.push(Range { start, end: new_end }) }
+  if @ranges.size >= max_ranges { out_of_memory() }
   _ = @ranges.put((lane, joined_start), joined_end)
   parts
 }
 
+// A SortedMap panics if it grows past this, which would take petabytes. Testing for that here gives
+// the panic a name that a claim can leave out.
+const max_ranges = 1 << 48
+
+pub fn out_of_memory() -> never { panic("there are more ranges than memory can hold") }
+
 // Returns the lane's last range that starts at or before `at`.
 fn Visited.last_from(self, lane: Lane, at: Size) -> (Size, Size)? {
-  for entry in @ranges.iter().at_most((lane, at)).descending() {
-    return if entry.key.0 == lane { some((entry.key.1, entry.value)) } else { none }
+  claim if result is some((start, end)) {
+    start <= at
+      and any range in @ranges.entries() { range.key == (lane, start) and range.value == end }
   }
 
-  none
+  claim every range in @ranges.entries() {
+    if range.key.0 == lane and range.key.1 <= at {
+      result is some((start, _)) and range.key.1 <= start
+    }
+  }
+
+  entry = try @ranges.iter().at_most((lane, at)).descending().first()
+  if entry.key.0 == lane { some((entry.key.1, entry.value)) } else { none }
 }

@@ -40,7 +40,7 @@ type Walker {
   // only once this is spent, by one for each record and for each byte that a link leads to.
   allowance: Int,
   visited: Visited = Visited.new(),
-  zeros: Zeros = Zeros.new(),
+  zeros: Zeros,
 }
 
 pub fn survey(layout: Layout, message: [u8]) -> Survey {
@@ -81,6 +81,7 @@ fn walk(layout: Layout, message: [u8], earlier: [Class]?) -> Findings {
     earlier,
     marks: Marks.new(message.size),
     allowance: 2 * message.size,
+    zeros: Zeros.new(message),
   }
 
   walker.run()
@@ -163,7 +164,7 @@ fn Walker.visit_offset(edit self, field: Field, base: Size, offset: Offset) {
 }
 
 fn Walker.visit_terminated(edit self, link: Link, item: Item, start: Size) {
-  zero = @zeros.first_in(@message, start, @message.size)
+  zero = @zeros.first_in(start, @message.size)
   problem: Problem? = if zero == @message.size { :out_of_bounds } else { none }
   if @follows(Link { ..link, selector: @range(zero, 1), problem }) {
     @allowance -= zero - start
@@ -259,7 +260,7 @@ fn Walker.range(self, start: Size, size: Size) -> Range {
 
 fn Walker.reach_padded(edit self, item: Item, start: Size, end: Size) {
   if start >= @message.size { return }
-  zero = @zeros.first_in(@message, start, min(end, @message.size))
+  zero = @zeros.first_in(start, min(end, @message.size))
   @reach(item, start, zero)
 
   // An offset may lead to this text too, and then depends on its zero.

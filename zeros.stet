@@ -3,32 +3,50 @@
 const block_size = 256
 
 // For each block that a search has crossed, this has the first zero from its start on.
-pub type Zeros { from_block: Map<Size, Size> }
+pub type Zeros { pub readonly message: [u8], from_block: Map<Size, Size> }
+  claim every block, zero in @from_block {
+    is_first_zero(@message, block * block_size, @message.size, zero)
+  }
 
-pub fn Zeros.new() -> Zeros { Zeros { from_block: Map() } }
+spec fn is_first_zero(message: [u8], start: Int, end: Int, zero: Int) -> Bool {
+  0 <= start <= zero <= end <= message.size
+    and (zero == end or message[zero] == 0)
+    and every at in start..zero { message[at] != 0 }
+}
 
-// Returns the position of the first zero from `start` up to `end`, or `end` if there's none. Every
-// call has to be given the same message.
-pub fn Zeros.first_in(edit self, message: [u8], start: Size, end: Size) -> Size {
-  require start <= end <= message.size
+pub fn Zeros.new(message: [u8]) -> Zeros { Zeros { message, from_block: Map() } }
+
+// Returns the position of the first zero from `start` up to `end`, or `end` if there's none.
+pub fn Zeros.first_in(edit self, start: Size, end: Size) -> Size {
+  require start <= end <= @message.size
+
+  claim never panics
+  claim terminates
+  claim result == start + (@message[start..end].find(0) else (end - start))
+  claim @message == old @message
 
   // Most texts are short, and need nothing remembered.
   first_block = start / block_size + 2
   near_end = min(first_block * block_size, end)
-  var zero = start + message[start..near_end].find_or_end(0)
+  var zero = start + @message[start..near_end].find_or_end(0)
   if zero < near_end or near_end == end { return zero }
 
   var block = first_block
   while zero == block * block_size {
+    decreases @message.size + block_size - block * block_size
+    invariant first_block <= block and (block - 1) * block_size <= zero
+    invariant is_first_zero(@message, start, min(block * block_size, @message.size), zero)
+
     if @from_block.get(block) is some(known) {
       zero = known
       break
     }
 
-    zero += message[zero..min(zero + block_size, message.size)].find_or_end(0)
+    zero += @message[zero..min(zero + block_size, @message.size)].find_or_end(0)
     block += 1
   }
 
+  prove is_first_zero(@message, start, @message.size, zero)
   for crossed in first_block..block { @from_block[crossed] = zero }
   min(zero, end)
 }
