@@ -2,9 +2,16 @@
 
 import ./classes { Class }
 import ./stand_ins { Alphabet }
-import ./syntax { Extent }
+import ./syntax { Extent, max_extent }
 
 pub data Layout { is_big_endian: Bool, records: List<Record>, root: Size, names: List<Text> }
+  // The walk is proved not to panic on any layout that passes this test.
+  where root < records.size and every record in records {
+    record.size > 0
+      and (every span in record.spans { span.start <= span.end <= max_extent })
+      and (every field in record.fields { field.is_valid_in(records, names) })
+      and every case in record.cases else [] { case.record < records.size }
+  }
 
 // The spans are the bytes whose class is the same in every message, and the fields are the rest.
 pub data Record {
@@ -37,7 +44,7 @@ pub data Field {
 pub data Offset { number: Number, is_relative: Bool }
 
 // An integer in a record that the walk has to read.
-pub data Number { at: Extent, width: Extent, is_signed: Bool }
+pub data Number { at: Extent, width: Extent, is_signed: Bool } where width is 1 | 2 | 4 | 8
 
 // A run of replaceable items is one value, with one stand-in.
 pub type Item = plain(Class) | replaceable(Alphabet) | record(Size)
@@ -49,6 +56,19 @@ pub type Length =
   | counted(Number)
   | terminated      // A text behind an offset, which ends at the first zero.
   | tagged(Number)  // One union, whose case this number chooses.
+
+pub fn Field.is_valid_in(self, records: [Record], names: [Text]) -> Bool {
+  if @name >= names.size or (@item is :record(id) and id >= records.size) { return false }
+  is_inline = @offset is none
+  match @length {
+    :fixed(count) => not is_inline or i128(count) * @stride <= max_extent
+    :padded(_) => @stride == 1
+    :bounded(_, capacity) => is_inline and i128(capacity) * @stride <= max_extent
+    :counted(_) => true
+    :terminated => not is_inline
+    :tagged(_) => is_inline and @item is :record(id) and records[id].cases is not none
+  }
+}
 
 pub fn Record.add_span(edit self, start: Size, end: Size, class: Class) {
   if edit @spans.last() is some(last) and last.end == start and last.class == class {

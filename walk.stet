@@ -8,8 +8,9 @@ import ./classes { Class }
 import ./layout { Field, Item, Layout, Number, Offset }
 import ./links { Link, Problem }
 import ./marks { Marks }
+import ./queue { Queue }
 import ./stand_ins { Value }
-import ./visited { Range, Visited }
+import ./visited { Range }
 import ./zeros { Zeros }
 
 pub data Survey { classes: List<Class>, values: List<Value>, faults: List<Fault> }
@@ -23,10 +24,6 @@ Fault is Shown {
 
 data Findings { classes: List<Class>, values: List<Value>, links: List<Link> }
 
-// The records from `start` to `end`, which are still to be visited.
-data Task { record: Size, start: Size, end: Size }
-
-// The work is kept in a list and not on the stack, so nothing limits how deep a message can go.
 type Walker {
   layout: read Layout,
   message: [u8],
@@ -34,12 +31,7 @@ type Walker {
   marks: Marks,
   values: List<Value> = [],
   links: List<Link> = [],  // The second walk notes only those that it drops.
-  tasks: List<Task> = [],
-
-  // Remembering where it has been is slow, and most messages don't need it. So a walk starts to
-  // only once this is spent, by one for each record and for each byte that a link leads to.
-  allowance: Int,
-  visited: Visited = Visited.new(),
+  queue: Queue,
   zeros: Zeros,
 }
 
@@ -80,7 +72,7 @@ fn walk(layout: Layout, message: [u8], earlier: [Class]?) -> Findings {
     message,
     earlier,
     marks: Marks.new(message.size),
-    allowance: 2 * message.size,
+    queue: Queue.new(layout, message.size),
     zeros: Zeros.new(message),
   }
 
@@ -94,16 +86,11 @@ fn walk(layout: Layout, message: [u8], earlier: [Class]?) -> Findings {
 
 fn Walker.run(edit self) {
   @reach(:record(@layout.root), 0, @layout.records[@layout.root].size)
-  while @tasks.pop() is some(task) {
-    next = task.start + @layout.records[task.record].size
-    if next < task.end { @tasks.push(Task { ..task, start: next }) }
-    @visit_record(task.record, task.start)
-  }
+  while @queue.next() is some(place) { @visit_record(place.record, place.base) }
 }
 
 fn Walker.visit_record(edit self, id: Size, base: Size) {
   record = @layout.records[id]
-  @allowance -= 1
   for span in record.spans { @mark(base + span.start, base + span.end, span.class) }
   for field in record.fields { @visit_field(field, base) }
 }
@@ -128,7 +115,7 @@ fn Walker.visit_counted(edit self, field: Field, base: Size, number: Number, cap
   selector = @range_of(number, base)
   link = Link { name: field.name, at: start, selector, space: @range(start, room), problem }
   if @follows(link) {
-    if capacity is none { @allowance -= size }
+    if capacity is none { @queue.spend(size) }
     @reach(field.item, start, start + size)
     @mark(start + size, start + room, :unused)
   }
@@ -155,7 +142,7 @@ fn Walker.visit_offset(edit self, field: Field, base: Size, offset: Offset) {
   if field.length is :terminated { return @visit_terminated(link, field.item, start) }
   (size, problem) = @measure(start, count, field.stride, none)
   if not @follows(Link { ..link, problem }) { return }
-  @allowance -= size
+  @queue.spend(size)
   if field.length is :padded(_) {
     @reach_padded(field.item, start, start + size)
   } else {
@@ -167,7 +154,7 @@ fn Walker.visit_terminated(edit self, link: Link, item: Item, start: Size) {
   zero = @zeros.first_in(start, @message.size)
   problem: Problem? = if zero == @message.size { :out_of_bounds } else { none }
   if @follows(Link { ..link, selector: @range(zero, 1), problem }) {
-    @allowance -= zero - start
+    @queue.spend(zero - start)
     @reach(item, start, zero)
     @mark(zero, zero + 1, :structure)
   }
@@ -278,14 +265,7 @@ fn Walker.reach(edit self, item: Item, start: Size, full_end: Size) {
       @values.push(Value { start, end, alphabet })
       @marks.add(start, end, :replaceable)
     }
-    :record(record) => @enter(record, start, end)
-  }
-}
-
-fn Walker.enter(edit self, record: Size, start: Size, end: Size) {
-  if @allowance >= 0 { return @tasks.push(Task { record, start, end }) }
-  for part in @visited.add((record, start % @layout.records[record].size), start, end) {
-    @tasks.push(Task { record, start: part.start, end: part.end })
+    :record(record) => @queue.add(record, start, end)
   }
 }
 

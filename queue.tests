@@ -1,0 +1,19 @@
+import ./builder
+
+type Position = Int where 0 <= it < 24
+
+test "with no allowance, each record of overlapping arrays is given once" (
+  arrays: List<(Position, Position)>,
+) {
+  layout = builder.compile("little_endian; root A; struct A \{ public a: u8[3]; }")
+  var queue = Queue.new(layout, 24), expected = Set<Int>(), given = List<Int>()
+  queue.spend(1000)
+  for (a, b) in arrays {
+    (start, end) = (min(a, b), max(a, b) + 1)
+    queue.add(0, start, end)
+    for base in start..end by 3 { expected.add(base) }
+  }
+
+  while queue.next() is some(place) { given.push(place.base) }
+  expect given.sorted() == expected.keys().sorted()
+}
