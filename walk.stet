@@ -7,8 +7,7 @@
 import ./classes { Class }
 import ./layout { Field, Item, Layout, Number, Offset }
 import ./links { Link, Problem }
-import ./marks { Marks }
-import ./queue { Queue }
+import ./reached { Findings, Reached }
 import ./stand_ins { Value }
 import ./visited { Range }
 import ./zeros { Zeros }
@@ -22,27 +21,23 @@ Fault is Shown {
   fn text(self) -> Text { "{@field} at byte {@at} {@problem.description}" }
 }
 
-data Findings { classes: List<Class>, values: List<Value>, links: List<Link> }
-
 type Walker {
   layout: read Layout,
   message: [u8],
   earlier: [Class]?,  // What the first walk found, if this is the second.
-  marks: Marks,
-  values: List<Value> = [],
+  reached: Reached,
   links: List<Link> = [],  // The second walk notes only those that it drops.
-  queue: Queue,
   zeros: Zeros,
 }
 
 pub fn survey(layout: Layout, message: [u8]) -> Survey {
   claim result.classes.size == message.size
 
-  var first = walk(layout, message, none)
+  var (first, found) = walk(layout, message, none)
   var faults = List<Fault>()
-  if links.mark_broken(edit first.classes, replace(edit first.links, [])) {
-    second = walk(layout, message, first.classes)
-    faults = faults_of(layout, second.links, first.classes)
+  if links.mark_broken(edit first.classes, replace(edit found, [])) {
+    (second, dropped) = walk(layout, message, first.classes)
+    faults = faults_of(layout, dropped, first.classes)
     for i, class in second.classes {
       if first.classes[i].is_kept() { first.classes[i] = class }
     }
@@ -66,32 +61,30 @@ fn faults_of(layout: Layout, found: [Link], classes: [Class]) -> List<Fault> {
   faults
 }
 
-fn walk(layout: Layout, message: [u8], earlier: [Class]?) -> Findings {
+fn walk(layout: Layout, message: [u8], earlier: [Class]?) -> (Findings, List<Link>) {
   var walker = Walker {
     layout,
     message,
     earlier,
-    marks: Marks.new(message.size),
-    queue: Queue.new(layout, message.size),
+    reached: Reached.new(layout, message.size),
     zeros: Zeros.new(message),
   }
 
   walker.run()
-  Findings {
-    classes: (take walker.marks).into_classes(),
-    values: take walker.values,
-    links: take walker.links,
-  }
+  ((take walker.reached).finish(), take walker.links)
 }
 
 fn Walker.run(edit self) {
-  @reach(:record(@layout.root), 0, @layout.records[@layout.root].size)
-  while @queue.next() is some(place) { @visit_record(place.record, place.base) }
+  @reached.add(:record(@layout.root), 0, @layout.records[@layout.root].size)
+  while @reached.next() is some(place) { @visit_record(place.record, place.base) }
 }
 
 fn Walker.visit_record(edit self, id: Size, base: Size) {
   record = @layout.records[id]
-  for span in record.spans { @mark(base + span.start, base + span.end, span.class) }
+  for span in record.spans {
+    @reached.mark(span.class, base + span.start, base + span.end)
+  }
+
   for field in record.fields { @visit_field(field, base) }
 }
 
@@ -99,7 +92,7 @@ fn Walker.visit_field(edit self, field: Field, base: Size) {
   if field.offset is some(offset) { return @visit_offset(field, base, offset) }
   start = base + field.at
   match field.length {
-    :fixed(count) => @reach(field.item, start, start + count * field.stride)
+    :fixed(count) => @reached.add(field.item, start, start + count * field.stride)
     :padded(size) => @reach_padded(field.item, start, start + size)
     :bounded(count, capacity) => @visit_counted(field, base, count, capacity)
     :counted(count) => @visit_counted(field, base, count, none)
@@ -115,9 +108,9 @@ fn Walker.visit_counted(edit self, field: Field, base: Size, number: Number, cap
   selector = @range_of(number, base)
   link = Link { name: field.name, at: start, selector, space: @range(start, room), problem }
   if @follows(link) {
-    if capacity is none { @queue.spend(size) }
-    @reach(field.item, start, start + size)
-    @mark(start + size, start + room, :unused)
+    if capacity is none { @reached.spend(size) }
+    @reached.add(field.item, start, start + size)
+    @reached.mark(:unused, start + size, start + room)
   }
 }
 
@@ -142,11 +135,11 @@ fn Walker.visit_offset(edit self, field: Field, base: Size, offset: Offset) {
   if field.length is :terminated { return @visit_terminated(link, field.item, start) }
   (size, problem) = @measure(start, count, field.stride, none)
   if not @follows(Link { ..link, problem }) { return }
-  @queue.spend(size)
+  @reached.spend(size)
   if field.length is :padded(_) {
     @reach_padded(field.item, start, start + size)
   } else {
-    @reach(field.item, start, start + size)
+    @reached.add(field.item, start, start + size)
   }
 }
 
@@ -154,9 +147,9 @@ fn Walker.visit_terminated(edit self, link: Link, item: Item, start: Size) {
   zero = @zeros.first_in(start, @message.size)
   problem: Problem? = if zero == @message.size { :out_of_bounds } else { none }
   if @follows(Link { ..link, selector: @range(zero, 1), problem }) {
-    @queue.spend(zero - start)
-    @reach(item, start, zero)
-    @mark(zero, zero + 1, :structure)
+    @reached.spend(zero - start)
+    @reached.add(item, start, zero)
+    @reached.mark(:structure, zero, zero + 1)
   }
 }
 
@@ -204,8 +197,8 @@ fn Walker.visit_union(edit self, field: Field, base: Size, number: Number) {
   link = Link { name: field.name, at: start, selector, space: @range(start, field.stride), problem }
   if @follows(link) {
     match chosen {
-      some(record) => @reach(:record(record), start, start + field.stride)
-      none => @mark(start, start + field.stride, :unused)
+      some(record) => @reached.add(:record(record), start, start + field.stride)
+      none => @reached.mark(:unused, start, start + field.stride)
     }
   }
 }
@@ -248,28 +241,9 @@ fn Walker.range(self, start: Size, size: Size) -> Range {
 fn Walker.reach_padded(edit self, item: Item, start: Size, end: Size) {
   if start >= @message.size { return }
   zero = @zeros.first_in(start, min(end, @message.size))
-  @reach(item, start, zero)
+  @reached.add(item, start, zero)
 
   // An offset may lead to this text too, and then depends on its zero.
-  @mark(zero, min(zero + 1, end), :structure)
-  @mark(zero + 1, end, :unused)
-}
-
-// Classifies as much of a run of items as lies inside the message.
-fn Walker.reach(edit self, item: Item, start: Size, full_end: Size) {
-  end = min(full_end, @message.size)
-  if start >= end { return }
-  match item {
-    :plain(class) => @marks.add(start, end, class)
-    :replaceable(alphabet) => {
-      @values.push(Value { start, end, alphabet })
-      @marks.add(start, end, :replaceable)
-    }
-    :record(record) => @queue.add(record, start, end)
-  }
-}
-
-fn Walker.mark(edit self, start: Size, full_end: Size, class: Class) {
-  end = min(full_end, @message.size)
-  if start < end { @marks.add(start, end, class) }
+  @reached.mark(:structure, zero, min(zero + 1, end))
+  @reached.mark(:unused, zero + 1, end)
 }

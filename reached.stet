@@ -1,0 +1,126 @@
+// Keeps what a walk has reached: the classes of bytes, the replaceable values, and the records that
+// it has still to visit.
+
+import ./classes { Class }
+import ./layout { Item, Layout }
+import ./marks { Marks }
+import ./queue { Place, Queue }
+import ./runs { Run, clipped, run_of }
+import ./stand_ins { Value }
+
+pub data Findings { classes: List<Class>, values: List<Value> }
+
+pub type Reached {
+  marks: Marks,
+  values: List<Value> = [],
+  pub readonly queue: Queue,
+  pub readonly runs: ProofOnly<List<Run>> = proof_only([]),  // All that have been added.
+}
+  claim @marks.classes.size == @queue.message_size
+  claim are_classes_of(@runs, @marks.classes) and are_values_of(@runs, @values)
+  claim every value in @values { value.end <= @queue.message_size }
+  claim are_records_of(@runs, @queue)
+
+// Whether each byte has the strictest class that any of the runs gives it.
+pub spec fn are_classes_of(runs: [Run], classes: [Class]) -> Bool {
+  every at, found in classes {
+    (found == :unreachable or any run in runs { run.has_byte(at, found) }) and every run in runs {
+      every class: Class {
+        if run.has_byte(at, class) { Int(class) <= Int(found) }
+      }
+    }
+  }
+}
+
+pub spec fn are_values_of(runs: [Run], values: [Value]) -> Bool {
+  every value: Value { values.has(value) == runs.has(run_of(value)) }
+}
+
+spec fn are_records_of(runs: [Run], queue: Queue) -> Bool {
+  every place: Place {
+    queue.has(place) == any run in runs { run.has_record(queue.layout, place) }
+  }
+}
+
+// Whether these runs were added since `before`, and no record was taken.
+pub spec fn Reached.has_gained(self, before: Reached, runs: [Run]) -> Bool {
+  @runs == before.runs + runs
+    and @queue.given == before.queue.given
+    and @queue.work_left() <= before.queue.work_left()
+    and identical(@queue.layout, before.queue.layout)
+    and @queue.message_size == before.queue.message_size
+}
+
+pub fn Reached.new(layout: Layout, message_size: Size) -> Reached {
+  require message_size <= 1 << 48
+
+  claim identical(result.queue.layout, layout) and result.queue.message_size == message_size
+  claim result.runs.is_empty() and result.queue.given.is_empty()
+
+  Reached { marks: Marks.new(message_size), queue: Queue.new(layout, message_size) }
+}
+
+// Adds as much of a run of items as lies inside the message.
+pub fn Reached.add(edit self, item: Item, start: Size, full_end: Size) {
+  claim @has_gained(old self, clipped(@queue.message_size, item, start, full_end))
+
+  end = min(full_end, @queue.message_size)
+  if start >= end { return }
+  match item {
+    :plain(class) => @marks.add(start, end, class)
+    :replaceable(alphabet) => {
+      @values.push(Value { start, end, alphabet })
+      @marks.add(start, end, :replaceable)
+    }
+    :record(record) => @queue.add(record, start, end)
+  }
+
+  @runs = proof_only(@runs + [Run { item, start, end }])
+}
+
+// This is `add` for plain bytes.
+pub inline fn Reached.mark(edit self, class: Class, start: Size, full_end: Size) {
+  claim @has_gained(old self, clipped(@queue.message_size, :plain(class), start, full_end))
+
+  end = min(full_end, @queue.message_size)
+  if start >= end { return }
+  @marks.add(start, end, class)
+  @runs = proof_only(@runs + [Run { item: :plain(class), start, end }])
+}
+
+// Notes that a link leads to this many bytes.
+pub fn Reached.spend(edit self, amount: Size) {
+  claim @has_gained(old self, [])
+
+  @queue.spend(amount)
+}
+
+// Returns a record to visit, or none if there are no more.
+pub inline fn Reached.next(edit self) -> Place? {
+  claim @runs == old @runs
+  claim identical(@queue.layout, old @queue.layout)
+    and @queue.message_size == old @queue.message_size
+  claim match result {
+    some(place) => @queue.given == old @queue.given + [place]
+      and @queue.work_left() < (old @queue).work_left()
+      and place.record < @queue.layout.records.size
+      and place.base < @queue.message_size
+      and any run in @runs { run.has_record(@queue.layout, place) }
+    none => @queue.given == old @queue.given and every run in @runs {
+      every place: Place {
+        if run.has_record(@queue.layout, place) { @queue.given.has(place) }
+      }
+    }
+  }
+
+  @queue.next()
+}
+
+pub fn Reached.finish(take self) -> Findings {
+  claim result.classes.size == (old self).queue.message_size
+  claim are_classes_of((old self).runs, result.classes)
+    and are_values_of((old self).runs, result.values)
+  claim every value in result.values { value.end <= result.classes.size }
+
+  Findings { classes: (take @marks).into_classes(), values: take @values }
+}

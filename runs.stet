@@ -1,0 +1,34 @@
+// The terms in which the claims say what a walk finds. None of this is built into the package.
+
+import ./classes { Class }
+import ./layout { Item, Layout }
+import ./queue { Place, is_item }
+import ./stand_ins { Value }
+
+// The items that fill a message's bytes from `start` to `end`.
+pub spec data Run { item: Item, start: Int, end: Int }
+
+// As much of a run as lies inside the message, if any does.
+pub spec fn clipped(message_size: Int, item: Item, start: Int, end: Int) -> [Run] {
+  if start < min(end, message_size) {
+    [Run { item, start, end: min(end, message_size) }]
+  } else {
+    []
+  }
+}
+
+pub spec fn Run.has_byte(self, at: Int, class: Class) -> Bool {
+  @start <= at < @end and match @item {
+    :plain(own) => class == own
+    :replaceable(_) => class == :replaceable
+    :record(_) => false
+  }
+}
+
+pub spec fn Run.has_record(self, layout: Layout, place: Place) -> Bool {
+  @item is :record(record) and is_item(layout, record, @start, @end, place)
+}
+
+pub spec fn run_of(value: Value) -> Run {
+  Run { item: :replaceable(value.alphabet), start: value.start, end: value.end }
+}
