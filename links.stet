@@ -24,11 +24,19 @@ pub data Link {
   problem: Problem? = none,
 }
 
+pub spec fn Link.is_inside(self, message_size: Int) -> Bool {
+  @offset.end <= message_size and @selector.end <= message_size and @space.end <= message_size
+}
+
 // The widest integer has this many bytes.
 const max_width = 8
 
 // Returns why the link can't be kept, or none if it can.
 pub fn Link.problem_in(self, classes: [Class]) -> Problem? {
+  proved require @is_inside(classes.size)
+
+  claim never panics
+
   if @problem is not none { return @problem }
   if is_kept(classes, @offset) and is_kept(classes, @selector) { none } else { :overlapped }
 }
@@ -40,6 +48,13 @@ fn is_kept(classes: [Class], range: Range) -> Bool {
 // Marks the links that can't be kept as broken, and then any that share a byte with those, and so
 // on. Returns whether there were any.
 pub fn mark_broken(edit classes: [Class], links: [Link]) -> Bool {
+  proved require every link in links { link.is_inside(classes.size) }
+
+  claim never panics except [visited.out_of_memory]
+  claim terminates
+  claim has_only_broken(old classes, classes)
+  claim result or classes == old classes
+
   var pending = List<Size>()
   for i, link in links {
     if link.problem_in(classes) is not none { pending.push(i) }
@@ -59,11 +74,21 @@ pub fn mark_broken(edit classes: [Class], links: [Link]) -> Bool {
   // A space can be large, and many may overlap, so each byte of them is gone over only once.
   var spaces = Visited.new()
   while pending.pop() is some(i) {
+    decreases (kept_in(classes), pending.size)
+    invariant has_only_broken(old classes, classes)
+    invariant every each in pending { each < links.size }
+
+    spec kept = kept_in(classes)
+    spec waiting = pending.size
     link = links[i]
     break_range(edit classes, link.offset, numbers, edit pending)
     break_range(edit classes, link.selector, numbers, edit pending)
     if link.space.start == link.space.end { continue }
     for part in spaces.add((0, 0), link.space.start, link.space.end) {
+      invariant has_only_broken(old classes, classes)
+      invariant every each in pending { each < links.size }
+      invariant (kept_in(classes), pending.size) <= (kept, waiting)
+
       break_range(edit classes, part, numbers, edit pending)
     }
   }
@@ -71,13 +96,34 @@ pub fn mark_broken(edit classes: [Class], links: [Link]) -> Bool {
   true
 }
 
+pub spec fn has_only_broken(before: [Class], after: [Class]) -> Bool {
+  after.size == before.size and every at, class in after { class == before[at] or class == :broken }
+}
+
+spec fn kept_in(classes: [Class]) -> Int { classes.count(class => class.is_kept()) }
+
 fn break_range(
   edit classes: [Class],
   range: Range,
   numbers: [(Range, Size)],
   edit pending: List<Size>,
 ) {
+  proved require range.end <= classes.size
+
+  claim never panics
+  claim has_only_broken(old classes, classes)
+  claim (kept_in(classes), pending.size) <= (kept_in(old classes), old pending.size)
+  claim every link in pending {
+    (old pending).has(link) or numbers.any(number => number.1 == link)
+  }
+
   for at in range.start..range.end {
+    invariant has_only_broken(old classes, classes)
+    invariant (kept_in(classes), pending.size) <= (kept_in(old classes), old pending.size)
+    invariant every link in pending {
+      (old pending).has(link) or numbers.any(number => number.1 == link)
+    }
+
     // A byte stops being kept only once, which bounds the work.
     if classes[at].is_kept() { add_links_at(at, numbers, edit pending) }
     classes[at] = :broken
@@ -85,6 +131,10 @@ fn break_range(
 }
 
 fn add_links_at(at: Size, numbers: [(Range, Size)], edit pending: List<Size>) {
+  claim every link in pending {
+    (old pending).has(link) or numbers.any(number => number.1 == link)
+  }
+
   first = numbers.partition_point(((range, _)) => range.start <= at - max_width)
   for (range, link) in numbers[first..] {
     if range.start > at { break }

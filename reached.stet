@@ -7,6 +7,7 @@ import ./marks { Marks }
 import ./queue { Place, Queue }
 import ./runs { Run, clipped, run_of }
 import ./stand_ins { Value }
+import ./visited
 
 pub data Findings { classes: List<Class>, values: List<Value> }
 
@@ -62,6 +63,9 @@ pub fn Reached.new(layout: Layout, message_size: Size) -> Reached {
 
 // Adds as much of a run of items as lies inside the message.
 pub fn Reached.add(edit self, item: Item, start: Size, full_end: Size) {
+  proved require if item is :record(record) { record < @queue.layout.records.size }
+
+  claim never panics except [visited.out_of_memory]
   claim @has_gained(old self, clipped(@queue.message_size, item, start, full_end))
 
   end = min(full_end, @queue.message_size)

@@ -12,6 +12,7 @@ import ./classes
 import ./layout { Layout }
 import ./links
 import ./stand_ins
+import ./visited
 import ./walk
 
 pub type Class = classes.Class
@@ -41,6 +42,8 @@ export fn Schema.parse(text: Str) -> Schema fails SchemaError {
 // Under one key, equal values get equal stand-ins. The key has to be random, and must never be sent
 // with a report, since whoever has it can test guesses against a stand-in.
 export fn Schema.scrub(self, edit message: [u8], key: [u8; 16]) -> Report {
+  claim never panics except [visited.out_of_memory]
+  claim terminates
   claim result.classes.size == message.size
   claim every i, class in result.classes {
     match class {

@@ -67,7 +67,10 @@ pub spec fn Value.is_clear_of(self, other: Value) -> Bool {
 
 pub fn overwrite(edit message: [u8], classes: [Class], take values: List<Value>, key: [u8; 16]) {
   require classes.size == message.size
+  proved require every value in values { value.end <= message.size }
 
+  claim never panics
+  claim terminates
   claim every i in 0..message.size {
     match classes[i] {
       :public | :structure => message[i] == (old message)[i]

@@ -9,6 +9,7 @@ import ./layout { Field, Item, Layout, Number, Offset }
 import ./links { Link, Problem }
 import ./reached { Findings, Reached }
 import ./stand_ins { Value }
+import ./syntax { max_extent }
 import ./visited { Range }
 import ./zeros { Zeros }
 
@@ -29,15 +30,34 @@ type Walker {
   links: List<Link> = [],  // The second walk notes only those that it drops.
   zeros: Zeros,
 }
+  claim identical(@reached.queue.layout, @layout) and @reached.queue.message_size == @message.size
+  claim @zeros.message == @message
+  claim if @earlier is some(classes) { classes.size == @message.size }
+  claim every link in @links { @can_hold(link) }
+
+spec fn Walker.can_hold(self, link: Link) -> Bool {
+  link.name < @layout.names.size and link.is_inside(@message.size)
+}
+
+spec fn Walker.can_visit(self, field: Field, base: Size) -> Bool {
+  base < @message.size and field.is_valid_in(@layout.records, @layout.names)
+}
+
+spec fn Walker.is_no_further(self, before: Walker) -> Bool {
+  @reached.queue.work_left() <= before.reached.queue.work_left()
+}
 
 pub fn survey(layout: Layout, message: [u8]) -> Survey {
+  claim never panics except [visited.out_of_memory]
+  claim terminates
   claim result.classes.size == message.size
+  claim every value in result.values { value.end <= message.size }
 
   var (first, found) = walk(layout, message, none)
   var faults = List<Fault>()
   if links.mark_broken(edit first.classes, replace(edit found, [])) {
     (second, dropped) = walk(layout, message, first.classes)
-    faults = faults_of(layout, dropped, first.classes)
+    faults = faults_of(layout, dropped)
     for i, class in second.classes {
       if first.classes[i].is_kept() { first.classes[i] = class }
     }
@@ -51,9 +71,14 @@ pub fn survey(layout: Layout, message: [u8]) -> Survey {
   Survey { classes: take first.classes, values: take first.values, faults }
 }
 
-fn faults_of(layout: Layout, found: [Link], classes: [Class]) -> List<Fault> {
-  var faults = found.filter_map(link => {
-    Fault { field: layout.names[link.name], at: link.at, problem: try link.problem_in(classes) }
+// A link that was dropped with no problem of its own was overlapped.
+fn faults_of(layout: Layout, dropped: [Link]) -> List<Fault> {
+  proved require every link in dropped { link.name < layout.names.size }
+
+  claim never panics
+
+  var faults = dropped.map(link => {
+    Fault { field: layout.names[link.name], at: link.at, problem: link.problem else :overlapped }
   })
 
   faults.sort_by(fault => (fault.at, fault.field[..], Int(fault.problem)))
@@ -62,6 +87,15 @@ fn faults_of(layout: Layout, found: [Link], classes: [Class]) -> List<Fault> {
 }
 
 fn walk(layout: Layout, message: [u8], earlier: [Class]?) -> (Findings, List<Link>) {
+  proved require if earlier is some(classes) { classes.size == message.size }
+
+  claim never panics except [visited.out_of_memory]
+  claim result.0.classes.size == message.size
+  claim every value in result.0.values { value.end <= message.size }
+  claim every link in result.1 {
+    link.name < layout.names.size and link.is_inside(message.size)
+  }
+
   var walker = Walker {
     layout,
     message,
@@ -75,11 +109,24 @@ fn walk(layout: Layout, message: [u8], earlier: [Class]?) -> (Findings, List<Lin
 }
 
 fn Walker.run(edit self) {
+  claim never panics except [visited.out_of_memory]
+
   @reached.add(:record(@layout.root), 0, @layout.records[@layout.root].size)
-  while @reached.next() is some(place) { @visit_record(place.record, place.base) }
+  while @reached.next() is some(place) {
+    spec work = @reached.queue.work_left()
+
+    decreases (work.0, work.1, work.2)
+
+    @visit_record(place.record, place.base)
+  }
 }
 
 fn Walker.visit_record(edit self, id: Size, base: Size) {
+  proved require id < @layout.records.size and base < @message.size
+
+  claim never panics except [visited.out_of_memory]
+  claim @is_no_further(old self)
+
   record = @layout.records[id]
   for span in record.spans {
     @reached.mark(span.class, base + span.start, base + span.end)
@@ -89,6 +136,11 @@ fn Walker.visit_record(edit self, id: Size, base: Size) {
 }
 
 fn Walker.visit_field(edit self, field: Field, base: Size) {
+  proved require @can_visit(field, base)
+
+  claim never panics except [visited.out_of_memory]
+  claim @is_no_further(old self)
+
   if field.offset is some(offset) { return @visit_offset(field, base, offset) }
   start = base + field.at
   match field.length {
@@ -102,6 +154,16 @@ fn Walker.visit_field(edit self, field: Field, base: Size) {
 }
 
 fn Walker.visit_counted(edit self, field: Field, base: Size, number: Number, capacity: Size?) {
+  proved require @can_visit(field, base) and field.offset is none
+  proved require match field.length {
+    :bounded(n, most) => n == number and capacity == most
+    :counted(n) => n == number and capacity is none
+    else => false
+  }
+
+  claim never panics except [visited.out_of_memory]
+  claim @is_no_further(old self)
+
   start = base + field.at
   room = (capacity else 0) * field.stride
   (size, problem) = @measure(start, @read(number, base), field.stride, capacity)
@@ -115,6 +177,11 @@ fn Walker.visit_counted(edit self, field: Field, base: Size, number: Number, cap
 }
 
 fn Walker.visit_offset(edit self, field: Field, base: Size, offset: Offset) {
+  proved require @can_visit(field, base) and field.offset == offset
+
+  claim never panics except [visited.out_of_memory]
+  claim @is_no_further(old self)
+
   var link = Link { name: field.name, at: base + field.at, offset: @range_of(offset.number, base) }
   count: i128? = match field.length {
     :fixed(fixed) | :padded(fixed) => i128(fixed)
@@ -144,6 +211,12 @@ fn Walker.visit_offset(edit self, field: Field, base: Size, offset: Offset) {
 }
 
 fn Walker.visit_terminated(edit self, link: Link, item: Item, start: Size) {
+  proved require @can_hold(link) and start <= @message.size
+  proved require if item is :record(record) { record < @layout.records.size }
+
+  claim never panics except [visited.out_of_memory]
+  claim @is_no_further(old self)
+
   zero = @zeros.first_in(start, @message.size)
   problem: Problem? = if zero == @message.size { :out_of_bounds } else { none }
   if @follows(Link { ..link, selector: @range(zero, 1), problem }) {
@@ -162,6 +235,11 @@ fn Walker.measure(
   stride: Size,
   capacity: Size?,
 ) -> (Size, Problem?) {
+  proved require stride <= max_extent and (if count is some(items) { items < 1 << 64 })
+  proved require if capacity is some(most) { most * stride <= max_extent }
+
+  claim never panics
+
   problem = problem_with(count, capacity)
   if problem is none
       and count is some(items)
@@ -178,6 +256,11 @@ fn problem_with(count: i128?, capacity: Size?) -> Problem? {
 }
 
 fn Walker.visit_union(edit self, field: Field, base: Size, number: Number) {
+  proved require @can_visit(field, base) and field.length == :tagged(number)
+
+  claim never panics except [visited.out_of_memory]
+  claim @is_no_further(old self)
+
   :record(union) = field.item else panic("only a union has a tag")
   cases = @layout.records[union].cases else panic("only a union has a tag")
   start = base + field.at
@@ -205,17 +288,23 @@ fn Walker.visit_union(edit self, field: Field, base: Size, number: Number) {
 
 // Notes the link, and returns whether this walk should go on to what it leads to.
 fn Walker.follows(edit self, link: Link) -> Bool {
+  proved require @can_hold(link)
+
   is_dropped = @earlier is some(earlier) and link.problem_in(earlier) is not none
   if @earlier is none or is_dropped { @links.push(link) }
   not is_dropped
 }
 
 fn Walker.dead_end(edit self, link: Link, problem: Problem?) {
+  proved require @can_hold(link)
+
   _ = @follows(Link { ..link, problem })
 }
 
 // Returns none if the number isn't all inside the message.
 fn Walker.read(self, number: Number, base: Size) -> i128? {
+  claim if result is some(value) { -(1 << 63) <= value < 1 << 64 }
+
   at = base + number.at
   is_big = @layout.is_big_endian
   bits: u64 = match number.width {
@@ -239,6 +328,12 @@ fn Walker.range(self, start: Size, size: Size) -> Range {
 }
 
 fn Walker.reach_padded(edit self, item: Item, start: Size, end: Size) {
+  proved require start <= end
+  proved require if item is :record(record) { record < @layout.records.size }
+
+  claim never panics except [visited.out_of_memory]
+  claim @is_no_further(old self)
+
   if start >= @message.size { return }
   zero = @zeros.first_in(start, min(end, @message.size))
   @reached.add(item, start, zero)
