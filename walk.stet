@@ -7,7 +7,10 @@
 import ./classes { Class }
 import ./layout { Field, Item, Layout, Number, Offset }
 import ./links { Link, Problem }
+import ./queue { Place }
 import ./reached { Findings, Reached }
+import ./reading { field_runs, is_reached, is_reached_as, is_value, leads_to, span_runs, text_runs }
+import ./runs { Run, clipped }
 import ./stand_ins { Value }
 import ./syntax { max_extent }
 import ./visited { Range }
@@ -43,8 +46,35 @@ spec fn Walker.can_visit(self, field: Field, base: Size) -> Bool {
   base < @message.size and field.is_valid_in(@layout.records, @layout.names)
 }
 
-spec fn Walker.is_no_further(self, before: Walker) -> Bool {
-  @reached.queue.work_left() <= before.reached.queue.work_left()
+// Only the second walk drops links.
+spec fn Walker.has_dropped(self) -> Bool { @earlier is not none and @links.size > 0 }
+
+// Whether it has reached just these runs since `before`, or else dropped the link to them.
+spec fn Walker.has_found(self, before: Walker, runs: [Run]) -> Bool {
+  @links.size >= before.links.size
+    and (@reached.has_gained(before.reached, runs)
+      or (@has_dropped() and @reached.has_gained(before.reached, [])))
+}
+
+// Whether all that it has reached since `before` is what this place leads to.
+spec fn Walker.has_stayed_in(self, before: Walker, place: Place) -> Bool {
+  @links.size >= before.links.size
+    and @reached.queue.given == before.reached.queue.given
+    and @reached.queue.work_left() <= before.reached.queue.work_left()
+    and @has_all(before.reached.runs)
+    and every run in @reached.runs {
+      before.reached.runs.has(run) or leads_to(@layout, @message, place, run)
+    }
+}
+
+spec fn Walker.has_visited(self, place: Place) -> Bool {
+  every run: Run {
+    if leads_to(@layout, @message, place, run) { @reached.runs.has(run) }
+  }
+}
+
+spec fn Walker.has_all(self, runs: [Run]) -> Bool {
+  every run in runs { @reached.runs.has(run) }
 }
 
 pub fn survey(layout: Layout, message: [u8]) -> Survey {
@@ -52,13 +82,32 @@ pub fn survey(layout: Layout, message: [u8]) -> Survey {
   claim terminates
   claim result.classes.size == message.size
   claim every value in result.values { value.end <= message.size }
+  claim every value: Value { result.values.has(value) == is_value(layout, message, value) }
+  claim every at, found in result.classes {
+    found is :unreachable | :broken or is_reached_as(layout, message, at, found)
+  }
+
+  claim every at, found in result.classes {
+    every class: Class {
+      if is_reached_as(layout, message, at, class)
+          and (result.faults.is_empty() or not class.is_kept()) {
+        Int(class) <= Int(found)
+      }
+    }
+  }
 
   var (first, found) = walk(layout, message, none)
   var faults = List<Fault>()
   if links.mark_broken(edit first.classes, replace(edit found, [])) {
     (second, dropped) = walk(layout, message, first.classes)
     faults = faults_of(layout, dropped)
+    spec before = first.classes
     for i, class in second.classes {
+      invariant first.classes.size == before.size
+      invariant every at, was in before {
+        first.classes[at] == if at < i and was.is_kept() { second.classes[at] } else { was }
+      }
+
       if first.classes[i].is_kept() { first.classes[i] = class }
     }
   }
@@ -76,6 +125,7 @@ fn faults_of(layout: Layout, dropped: [Link]) -> List<Fault> {
   proved require every link in dropped { link.name < layout.names.size }
 
   claim never panics
+  claim result.is_empty() == dropped.is_empty()
 
   var faults = dropped.map(link => {
     Fault { field: layout.names[link.name], at: link.at, problem: link.problem else :overlapped }
@@ -92,6 +142,22 @@ fn walk(layout: Layout, message: [u8], earlier: [Class]?) -> (Findings, List<Lin
   claim never panics except [visited.out_of_memory]
   claim result.0.classes.size == message.size
   claim every value in result.0.values { value.end <= message.size }
+  claim every at, found in result.0.classes {
+    found == :unreachable or is_reached_as(layout, message, at, found)
+  }
+
+  claim every value in result.0.values { is_value(layout, message, value) }
+  claim if earlier is none or result.1.is_empty() {
+    (every value: Value {
+      if is_value(layout, message, value) { result.0.values.has(value) }
+    })
+      and every at, found in result.0.classes {
+        every class: Class {
+          if is_reached_as(layout, message, at, class) { Int(class) <= Int(found) }
+        }
+      }
+  }
+
   claim every link in result.1 {
     link.name < layout.names.size and link.is_inside(message.size)
   }
@@ -105,41 +171,70 @@ fn walk(layout: Layout, message: [u8], earlier: [Class]?) -> (Findings, List<Lin
   }
 
   walker.run()
+  proof reading.reaches_no_further(layout, message, walker.reached.runs)
   ((take walker.reached).finish(), take walker.links)
 }
 
 fn Walker.run(edit self) {
-  claim never panics except [visited.out_of_memory]
+  proved require @reached.runs.is_empty() and @reached.queue.given.is_empty()
 
+  claim never panics except [visited.out_of_memory]
+  claim every run in @reached.runs { is_reached(@layout, @message, run) }
+  claim @has_dropped() or reading.is_closed(@layout, @message, @reached.runs)
+
+  proof reading.reaches_root(@layout, @message)
   @reached.add(:record(@layout.root), 0, @layout.records[@layout.root].size)
-  while @reached.next() is some(place) {
+  loop {
     spec work = @reached.queue.work_left()
 
     decreases (work.0, work.1, work.2)
+    invariant every run in reading.root_of(@layout, @message) { @reached.runs.has(run) }
+    invariant every run in @reached.runs { is_reached(@layout, @message, run) }
+    invariant @has_dropped() or every place in @reached.queue.given { @has_visited(place) }
 
-    @visit_record(place.record, place.base)
+    place = @reached.next() else break
+    prove every run: Run {
+      if leads_to(@layout, @message, place, run) { is_reached(@layout, @message, run) }
+    } by {
+      if @reached.runs.first_where(each => each.has_record(@layout, place)) is some(outer) {
+        reading.reaches_further(@layout, @message, outer, place, run)
+      }
+    }
+
+    @visit_record(place)
   }
 }
 
-fn Walker.visit_record(edit self, id: Size, base: Size) {
-  proved require id < @layout.records.size and base < @message.size
+fn Walker.visit_record(edit self, place: Place) {
+  proved require place.record < @layout.records.size and place.base < @message.size
 
   claim never panics except [visited.out_of_memory]
-  claim @is_no_further(old self)
+  claim @has_stayed_in(old self, place)
+  claim @has_dropped() or @has_visited(place)
 
-  record = @layout.records[id]
-  for span in record.spans {
+  (record, base) = (@layout.records[place.record], place.base)
+  for i, span in record.spans {
+    invariant @has_stayed_in(old self, place)
+    invariant every done in record.spans[..i] { @has_all(span_runs(@message, done, base)) }
+
     @reached.mark(span.class, base + span.start, base + span.end)
   }
 
-  for field in record.fields { @visit_field(field, base) }
+  for i, field in record.fields {
+    invariant @has_stayed_in(old self, place)
+    invariant every done in record.spans { @has_all(span_runs(@message, done, base)) }
+    invariant @has_dropped()
+      or every done in record.fields[..i] { @has_all(field_runs(@layout, @message, done, base)) }
+
+    @visit_field(field, base)
+  }
 }
 
 fn Walker.visit_field(edit self, field: Field, base: Size) {
   proved require @can_visit(field, base)
 
   claim never panics except [visited.out_of_memory]
-  claim @is_no_further(old self)
+  claim @has_found(old self, field_runs(@layout, @message, field, base))
 
   if field.offset is some(offset) { return @visit_offset(field, base, offset) }
   start = base + field.at
@@ -162,7 +257,7 @@ fn Walker.visit_counted(edit self, field: Field, base: Size, number: Number, cap
   }
 
   claim never panics except [visited.out_of_memory]
-  claim @is_no_further(old self)
+  claim @has_found(old self, field_runs(@layout, @message, field, base))
 
   start = base + field.at
   room = (capacity else 0) * field.stride
@@ -180,7 +275,7 @@ fn Walker.visit_offset(edit self, field: Field, base: Size, offset: Offset) {
   proved require @can_visit(field, base) and field.offset == offset
 
   claim never panics except [visited.out_of_memory]
-  claim @is_no_further(old self)
+  claim @has_found(old self, field_runs(@layout, @message, field, base))
 
   var link = Link { name: field.name, at: base + field.at, offset: @range_of(offset.number, base) }
   count: i128? = match field.length {
@@ -215,7 +310,7 @@ fn Walker.visit_terminated(edit self, link: Link, item: Item, start: Size) {
   proved require if item is :record(record) { record < @layout.records.size }
 
   claim never panics except [visited.out_of_memory]
-  claim @is_no_further(old self)
+  claim @has_found(old self, reading.terminated_runs(@message, item, start))
 
   zero = @zeros.first_in(start, @message.size)
   problem: Problem? = if zero == @message.size { :out_of_bounds } else { none }
@@ -259,7 +354,7 @@ fn Walker.visit_union(edit self, field: Field, base: Size, number: Number) {
   proved require @can_visit(field, base) and field.length == :tagged(number)
 
   claim never panics except [visited.out_of_memory]
-  claim @is_no_further(old self)
+  claim @has_found(old self, field_runs(@layout, @message, field, base))
 
   :record(union) = field.item else panic("only a union has a tag")
   cases = @layout.records[union].cases else panic("only a union has a tag")
@@ -304,6 +399,10 @@ fn Walker.dead_end(edit self, link: Link, problem: Problem?) {
 // Returns none if the number isn't all inside the message.
 fn Walker.read(self, number: Number, base: Size) -> i128? {
   claim if result is some(value) { -(1 << 63) <= value < 1 << 64 }
+  claim match reading.number_at(@layout, @message, number, base) {
+    some(expected) => result is some(value) and value == expected
+    none => result is none
+  }
 
   at = base + number.at
   is_big = @layout.is_big_endian
@@ -332,7 +431,7 @@ fn Walker.reach_padded(edit self, item: Item, start: Size, end: Size) {
   proved require if item is :record(record) { record < @layout.records.size }
 
   claim never panics except [visited.out_of_memory]
-  claim @is_no_further(old self)
+  claim @reached.has_gained(old @reached, text_runs(@message, item, start, end))
 
   if start >= @message.size { return }
   zero = @zeros.first_in(start, min(end, @message.size))
