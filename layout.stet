@@ -8,7 +8,9 @@ pub data Layout { is_big_endian: Bool, records: List<Record>, root: Size, names:
   // The walk is proved not to panic on any layout that passes this test.
   where root < records.size and every record in records {
     record.size > 0
-      and (every span in record.spans { span.start <= span.end <= max_extent })
+      and (every span in record.spans {
+        span.start <= span.end <= max_extent and span.class != :replaceable
+      })
       and (every field in record.fields { field.is_valid_in(records, names) })
       and every case in record.cases else [] { case.record < records.size }
   }
@@ -57,8 +59,16 @@ pub type Length =
   | terminated      // A text behind an offset, which ends at the first zero.
   | tagged(Number)  // One union, whose case this number chooses.
 
+pub fn Item.is_valid_in(self, records: [Record]) -> Bool {
+  match self {
+    :plain(class) => class != :replaceable  // It would get no stand-in.
+    :replaceable(_) => true
+    :record(id) => id < records.size
+  }
+}
+
 pub fn Field.is_valid_in(self, records: [Record], names: [Text]) -> Bool {
-  if @name >= names.size or (@item is :record(id) and id >= records.size) { return false }
+  if @name >= names.size or not @item.is_valid_in(records) { return false }
   is_inline = @offset is none
   match @length {
     :fixed(count) => not is_inline or i128(count) * @stride <= max_extent

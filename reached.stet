@@ -19,7 +19,7 @@ pub type Reached {
 }
   claim @marks.classes.size == @queue.message_size
   claim are_classes_of(@runs, @marks.classes) and are_values_of(@runs, @values)
-  claim every value in @values { value.end <= @queue.message_size }
+  claim values_fit(@values, @marks.classes)
   claim are_records_of(@runs, @queue)
 
 // Whether each byte has the strictest class that any of the runs gives it.
@@ -35,6 +35,15 @@ pub spec fn are_classes_of(runs: [Run], classes: [Class]) -> Bool {
 
 pub spec fn are_values_of(runs: [Run], values: [Value]) -> Bool {
   every value: Value { values.has(value) == runs.has(run_of(value)) }
+}
+
+// Whether the values are inside the message, and every replaceable byte is in one of them.
+pub spec fn values_fit(values: [Value], classes: [Class]) -> Bool {
+  (every value in values { value.end <= classes.size }) and every at, class in classes {
+    if class == :replaceable {
+      any value in values { value.start <= at < value.end }
+    }
+  }
 }
 
 spec fn are_records_of(runs: [Run], queue: Queue) -> Bool {
@@ -63,7 +72,7 @@ pub fn Reached.new(layout: Layout, message_size: Size) -> Reached {
 
 // Adds as much of a run of items as lies inside the message.
 pub fn Reached.add(edit self, item: Item, start: Size, full_end: Size) {
-  proved require if item is :record(record) { record < @queue.layout.records.size }
+  proved require item.is_valid_in(@queue.layout.records)
 
   claim never panics except [visited.out_of_memory]
   claim @has_gained(old self, clipped(@queue.message_size, item, start, full_end))
@@ -84,6 +93,8 @@ pub fn Reached.add(edit self, item: Item, start: Size, full_end: Size) {
 
 // This is `add` for plain bytes.
 pub inline fn Reached.mark(edit self, class: Class, start: Size, full_end: Size) {
+  proved require class != :replaceable
+
   claim @has_gained(old self, clipped(@queue.message_size, :plain(class), start, full_end))
 
   end = min(full_end, @queue.message_size)
@@ -124,7 +135,7 @@ pub fn Reached.finish(take self) -> Findings {
   claim result.classes.size == (old self).queue.message_size
   claim are_classes_of((old self).runs, result.classes)
     and are_values_of((old self).runs, result.values)
-  claim every value in result.values { value.end <= result.classes.size }
+  claim values_fit(result.values, result.classes)
 
   Findings { classes: (take @marks).into_classes(), values: take @values }
 }

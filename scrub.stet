@@ -11,7 +11,8 @@ import ./builder
 import ./classes
 import ./layout { Layout }
 import ./links
-import ./stand_ins
+import ./reading
+import ./stand_ins { Value, has_own_stand_in, is_replaced }
 import ./visited
 import ./walk
 
@@ -42,14 +43,60 @@ export fn Schema.parse(text: Str) -> Schema fails SchemaError {
 // Under one key, equal values get equal stand-ins. The key has to be random, and must never be sent
 // with a report, since whoever has it can test guesses against a stand-in.
 export fn Schema.scrub(self, edit message: [u8], key: [u8; 16]) -> Report {
+  // No message makes it panic or run forever.
   claim never panics except [visited.out_of_memory]
   claim terminates
+
+  // Each byte becomes what its class says.
   claim result.classes.size == message.size
   claim every i, class in result.classes {
     match class {
       :public | :structure => message[i] == (old message)[i]
-      :replaceable => true
+      :replaceable => any stretch: Value {
+        stretch.start <= i < stretch.end
+          and is_replaced(stretch, old message, message, result.classes, key)
+      }
       else => message[i] == 0
+    }
+  }
+
+  // A secret is zeroed, whatever else reaches it.
+  claim every i, byte in message {
+    if @reaches(old message, i, :secret) { byte == 0 }
+  }
+
+  // A byte is only kept if a field explains it, and nothing calls it private, padding or unused.
+  claim every i, class in result.classes {
+    if class is :public | :structure { @is_only_public(old message, i) }
+  }
+
+  // Unless damage is reported, all such bytes are kept, and every byte has its strictest class.
+  claim if result.faults.is_empty() and result.tally.broken == 0 {
+    every i, class in result.classes {
+      (if @is_only_public(old message, i) { message[i] == (old message)[i] })
+        and (class == :unreachable or @reaches(old message, i, class))
+        and every other: Class {
+          if @reaches(old message, i, other) { Int(other) <= Int(class) }
+        }
+    }
+  }
+
+  // Each replaceable value is overwritten from a keyed hash of all of it, and of any that overlap
+  // it.
+  claim every value: Value {
+    if @has_value(old message, value) {
+      any stretch: Value {
+        stretch.holds(value) and is_replaced(stretch, old message, message, result.classes, key)
+      }
+    }
+  }
+
+  // A value that's alone gets a stand-in that depends only on the key, its text and its type.
+  claim every value: Value {
+    if @is_alone(old message, value) and every i in value.start..value.end {
+      result.classes.get(i) is not some(:secret | :broken)
+    } {
+      has_own_stand_in(value, old message, message, key)
     }
   }
 
@@ -59,4 +106,26 @@ export fn Schema.scrub(self, edit message: [u8], key: [u8; 16]) -> Report {
   walk.Survey { classes: found, values, faults } = walk.survey(@layout, message)
   stand_ins.overwrite(edit message, found, values, key)
   Report { tally: classes.tally(found), faults, classes: found }
+}
+
+spec fn Schema.reaches(self, message: [u8], at: Int, class: Class) -> Bool {
+  reading.is_reached_as(@layout, message, at, class)
+}
+
+spec fn Schema.is_only_public(self, message: [u8], at: Int) -> Bool {
+  (@reaches(message, at, :public) or @reaches(message, at, :structure))
+    and not @reaches(message, at, :secret)
+    and not @reaches(message, at, :replaceable)
+    and not @reaches(message, at, :padding)
+    and not @reaches(message, at, :unused)
+}
+
+spec fn Schema.has_value(self, message: [u8], value: Value) -> Bool {
+  reading.is_value(@layout, message, value)
+}
+
+spec fn Schema.is_alone(self, message: [u8], value: Value) -> Bool {
+  @has_value(message, value) and every other: Value {
+    if @has_value(message, other) { value.is_clear_of(other) }
+  }
 }

@@ -56,6 +56,14 @@ pub spec fn is_replaced(
   }
 }
 
+// Whether all of the value is the stand-in for its own text.
+pub spec fn has_own_stand_in(value: Value, before: [u8], after: [u8], key: [u8; 16]) -> Bool {
+  Value { start, end, alphabet } = value
+  end <= min(before.size, after.size) and every at in start..end {
+    after[at] == stand_in_byte(key, before[start..end], alphabet, at - start)
+  }
+}
+
 pub spec fn Value.holds(self, inner: Value) -> Bool {
   @start <= inner.start and inner.end <= @end and Int(inner.alphabet) <= Int(@alphabet)
 }
@@ -86,9 +94,14 @@ pub fn overwrite(edit message: [u8], classes: [Class], take values: List<Value>,
   }
 
   claim every value in old values {
-    if every other in old values { value.is_clear_of(other) } {
-      is_replaced(value, old message, message, classes, key)
+    if (every other in old values { value.is_clear_of(other) })
+        and every at in value.start..value.end { classes.get(at) == :replaceable } {
+      has_own_stand_in(value, old message, message, key)
     }
+  } by {
+    spec text = (old message)[value.start..value.end]
+    prove is_replaced(value, old message, message, classes, key)
+    prove without_secrets(text, classes[value.start..value.end]) == text
   }
 
   merge_overlaps(edit values)

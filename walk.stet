@@ -8,7 +8,7 @@ import ./classes { Class }
 import ./layout { Field, Item, Layout, Number, Offset }
 import ./links { Link, Problem }
 import ./queue { Place }
-import ./reached { Findings, Reached }
+import ./reached { Findings, Reached, values_fit }
 import ./reading { field_runs, is_reached, is_reached_as, is_value, leads_to, span_runs, text_runs }
 import ./runs { Run, clipped }
 import ./stand_ins { Value }
@@ -81,7 +81,7 @@ pub fn survey(layout: Layout, message: [u8]) -> Survey {
   claim never panics except [visited.out_of_memory]
   claim terminates
   claim result.classes.size == message.size
-  claim every value in result.values { value.end <= message.size }
+  claim values_fit(result.values, result.classes)
   claim every value: Value { result.values.has(value) == is_value(layout, message, value) }
   claim every at, found in result.classes {
     found is :unreachable | :broken or is_reached_as(layout, message, at, found)
@@ -141,7 +141,7 @@ fn walk(layout: Layout, message: [u8], earlier: [Class]?) -> (Findings, List<Lin
 
   claim never panics except [visited.out_of_memory]
   claim result.0.classes.size == message.size
-  claim every value in result.0.values { value.end <= message.size }
+  claim values_fit(result.0.values, result.0.classes)
   claim every at, found in result.0.classes {
     found == :unreachable or is_reached_as(layout, message, at, found)
   }
@@ -307,7 +307,7 @@ fn Walker.visit_offset(edit self, field: Field, base: Size, offset: Offset) {
 
 fn Walker.visit_terminated(edit self, link: Link, item: Item, start: Size) {
   proved require @can_hold(link) and start <= @message.size
-  proved require if item is :record(record) { record < @layout.records.size }
+  proved require item.is_valid_in(@layout.records)
 
   claim never panics except [visited.out_of_memory]
   claim @has_found(old self, reading.terminated_runs(@message, item, start))
@@ -428,7 +428,7 @@ fn Walker.range(self, start: Size, size: Size) -> Range {
 
 fn Walker.reach_padded(edit self, item: Item, start: Size, end: Size) {
   proved require start <= end
-  proved require if item is :record(record) { record < @layout.records.size }
+  proved require item.is_valid_in(@layout.records)
 
   claim never panics except [visited.out_of_memory]
   claim @reached.has_gained(old @reached, text_runs(@message, item, start, end))
