@@ -118,12 +118,6 @@ fn break_range(
   }
 
   for at in range.start..range.end {
-    invariant has_only_broken(old classes, classes)
-    invariant (kept_in(classes), pending.size) <= (kept_in(old classes), old pending.size)
-    invariant every link in pending {
-      (old pending).has(link) or numbers.any(number => number.1 == link)
-    }
-
     // A byte stops being kept only once, which bounds the work.
     if classes[at].is_kept() { add_links_at(at, numbers, edit pending) }
     classes[at] = :broken

@@ -42,15 +42,9 @@ fn Marks.add_long(edit self, start: Size, end: Size, class: Class) {
 
   claim is_marked(old @classes, @classes, start, end, class)
 
-  parts = @visited.add((Int(class), 0), start, end)
-  for i, part in parts {
-    invariant @classes.size == old @classes.size
+  for part in @visited.add((Int(class), 0), start, end) {
     invariant every at, was in old @classes {
       @classes[at] == was or (start <= at < end and Int(was) < Int(class) and @classes[at] == class)
-    }
-
-    invariant every done in parts[..i] {
-      every at in done.start..done.end { Int(@classes[at]) >= Int(class) }
     }
 
     mark(edit @classes[part.start..part.end], class)

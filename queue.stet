@@ -100,11 +100,6 @@ fn Queue.add_unseen(edit self, record: Size, start: Size, end: Size) {
   proof items_in_lane(@layout, record, start, end)
   parts = @visited.add((record, phase), first, last + 1)
   for i, part in parts {
-    invariant @tasks.size == old @tasks.size + i and (old @tasks).is_prefix_of(@tasks)
-    invariant every task in @tasks {
-      task.record < @layout.records.size and task.start < task.end <= @message_size
-    }
-
     invariant every place: Place {
       (any task in @tasks { is_item(@layout, task.record, task.start, task.end, place) })
         == ((any task in old @tasks { is_item(@layout, task.record, task.start, task.end, place) })
@@ -121,14 +116,10 @@ fn Queue.add_unseen(edit self, record: Size, start: Size, end: Size) {
     })
   }
 
-  prove every place: Place {
-    is_seen(@layout, @visited, place)
-      == (is_seen(@layout, old @visited, place) or is_item(@layout, record, start, end, place))
-  }
-
   proof seeing_more(@layout, old @visited, @visited, @layout.records.size, @message_size)
+
+  // Tasks were only added if some place is newly seen, and there are only so many places.
   if parts.size > 0 {
-    proof bytes_of_part(@layout, record, phase, parts[0].start, parts[0].end, end)
     spec new = Place { record, base: phase + parts[0].start * size }
     prove is_seen(@layout, @visited, new) and not is_seen(@layout, old @visited, new)
   }
@@ -150,7 +141,6 @@ pub inline fn Queue.next(edit self) -> Place? {
   task = try @tasks.pop()
   place = Place { record: task.record, base: task.start }
   after = task.start + @layout.records[task.record].size
-  proof first_and_rest(@layout, task.record, task.start, task.end)
   if after < task.end { @tasks.push(Task { ..task, start: after }) }
   @given = proof_only(@given + [place])
   @allowance = max(@allowance - 1, 0)

@@ -81,8 +81,7 @@ export fn Schema.scrub(self, edit message: [u8], key: [u8; 16]) -> Report {
     }
   }
 
-  // Each replaceable value is overwritten from a keyed hash of all of it, and of any that overlap
-  // it.
+  // Each replaceable value lies in a stretch that's overwritten from a keyed hash of that stretch.
   claim every value: Value {
     if @has_value(old message, value) {
       any stretch: Value {

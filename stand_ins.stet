@@ -99,9 +99,7 @@ pub fn overwrite(edit message: [u8], classes: [Class], take values: List<Value>,
       has_own_stand_in(value, old message, message, key)
     }
   } by {
-    spec text = (old message)[value.start..value.end]
     prove is_replaced(value, old message, message, classes, key)
-    prove without_secrets(text, classes[value.start..value.end]) == text
   }
 
   merge_overlaps(edit values)
@@ -112,19 +110,6 @@ pub fn overwrite(edit message: [u8], classes: [Class], take values: List<Value>,
   // This erases the replaceable bytes too, so none can survive by being missed below.
   erase(edit message, classes)
   for i, value in values {
-    invariant every at in 0..message.size {
-      classes[at] == :replaceable
-        or message[at] == if classes[at].is_kept() { (old message)[at] } else { 0 }
-    }
-
-    invariant every j in 0..i {
-      every at in values[j].start..values[j].end {
-        if classes[at] == :replaceable {
-          message[at] == symbol_at(seeds[j], values[j].alphabet, at - values[j].start)
-        }
-      }
-    }
-
     write(
       edit message[value.start..value.end],
       classes[value.start..value.end],
@@ -165,10 +150,6 @@ fn merge_overlaps(edit values: List<Value>) {
     invariant count <= i and values.size == sorted.size
     invariant every j in i..values.size { values[j] == sorted[j] }
     invariant count == 0 or values[count - 1].start <= sorted[i - 1].start
-    invariant every b in 0..count {
-      every a in 0..b { values[a].end <= values[b].start }
-    }
-
     invariant every j in 0..i {
       any k in 0..count { values[k].holds(sorted[j]) }
     }
@@ -235,14 +216,6 @@ fn write(edit out: [u8], classes: [Class], seed: u64, alphabet: Alphabet) {
   for i in 0..out.size {
     invariant state == state_after(seed, (i + 7) / 8)
     invariant i % 8 == 0 or bits == splitmix.mix(state) >> (8 * (i % 8))
-    invariant every j in 0..out.size {
-      out[j]
-        == if j < i and classes[j] == :replaceable {
-          symbol_at(seed, alphabet, j)
-        } else {
-          (old out)[j]
-        }
-    }
 
     if i % 8 == 0 { bits = splitmix.next(edit state) }
     symbol = alphabet.first + u8((u16(u8.wrap(bits)) * alphabet.size) >> 8)

@@ -4,6 +4,8 @@
 // finds all that might be private. If any link then has to be zeroed, a second walk goes by the
 // others alone, as a reader of the result will, and only what that one reaches is kept.
 
+part proofs/walk
+
 import ./classes { Class }
 import ./layout { Field, Item, Layout, Number, Offset }
 import ./links { Link, Problem }
@@ -38,45 +40,6 @@ type Walker {
   claim if @earlier is some(classes) { classes.size == @message.size }
   claim every link in @links { @can_hold(link) }
 
-spec fn Walker.can_hold(self, link: Link) -> Bool {
-  link.name < @layout.names.size and link.is_inside(@message.size)
-}
-
-spec fn Walker.can_visit(self, field: Field, base: Size) -> Bool {
-  base < @message.size and field.is_valid_in(@layout.records, @layout.names)
-}
-
-// Only the second walk drops links.
-spec fn Walker.has_dropped(self) -> Bool { @earlier is not none and @links.size > 0 }
-
-// Whether it has reached just these runs since `before`, or else dropped the link to them.
-spec fn Walker.has_found(self, before: Walker, runs: [Run]) -> Bool {
-  @links.size >= before.links.size
-    and (@reached.has_gained(before.reached, runs)
-      or (@has_dropped() and @reached.has_gained(before.reached, [])))
-}
-
-// Whether all that it has reached since `before` is what this place leads to.
-spec fn Walker.has_stayed_in(self, before: Walker, place: Place) -> Bool {
-  @links.size >= before.links.size
-    and @reached.queue.given == before.reached.queue.given
-    and @reached.queue.work_left() <= before.reached.queue.work_left()
-    and @has_all(before.reached.runs)
-    and every run in @reached.runs {
-      before.reached.runs.has(run) or leads_to(@layout, @message, place, run)
-    }
-}
-
-spec fn Walker.has_visited(self, place: Place) -> Bool {
-  every run: Run {
-    if leads_to(@layout, @message, place, run) { @reached.runs.has(run) }
-  }
-}
-
-spec fn Walker.has_all(self, runs: [Run]) -> Bool {
-  every run in runs { @reached.runs.has(run) }
-}
-
 pub fn survey(layout: Layout, message: [u8]) -> Survey {
   claim never panics except [visited.out_of_memory]
   claim terminates
@@ -101,13 +64,7 @@ pub fn survey(layout: Layout, message: [u8]) -> Survey {
   if links.mark_broken(edit first.classes, replace(edit found, [])) {
     (second, dropped) = walk(layout, message, first.classes)
     faults = faults_of(layout, dropped)
-    spec before = first.classes
     for i, class in second.classes {
-      invariant first.classes.size == before.size
-      invariant every at, was in before {
-        first.classes[at] == if at < i and was.is_kept() { second.classes[at] } else { was }
-      }
-
       if first.classes[i].is_kept() { first.classes[i] = class }
     }
   }

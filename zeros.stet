@@ -46,7 +46,6 @@ pub fn Zeros.first_in(edit self, start: Size, end: Size) -> Size {
     block += 1
   }
 
-  prove is_first_zero(@message, start, @message.size, zero)
   for crossed in first_block..block { @from_block[crossed] = zero }
   min(zero, end)
 }

@@ -99,13 +99,3 @@ proof fn bytes_of_part(layout: Layout, record: Size, phase: Size, from: Size, to
       == is_in_lane(layout, (record, phase), from, to, place)
   }
 }
-
-proof fn first_and_rest(layout: Layout, record: Size, start: Size, end: Size) {
-  require record < layout.records.size and start < end
-
-  claim every place: Place {
-    is_item(layout, record, start, end, place)
-      == (place == Place { record, base: start }
-        or is_item(layout, record, start + layout.records[record].size, end, place))
-  }
-}

@@ -15,7 +15,6 @@ pub proof fn reaches_further(layout: Layout, message: [u8], outer: Run, place: P
 
   claim is_reached(layout, message, run)
 
-  prove is_step(layout, message, outer, run)
   prove every route: Route {
     if is_route_to(layout, message, route, outer) { is_reached(layout, message, run) }
   } by {
@@ -32,31 +31,11 @@ pub spec fn is_closed(layout: Layout, message: [u8], runs: [Run]) -> Bool {
   }
 }
 
+// This is by induction along a route, which the prover finds by itself.
 pub proof fn reaches_no_further(layout: Layout, message: [u8], runs: [Run]) {
   claim if is_closed(layout, message, runs) {
     every run: Run {
       if is_reached(layout, message, run) { runs.has(run) }
     }
   }
-
-  if not is_closed(layout, message, runs) { return }
-  prove every route: Route {
-    every run: Run {
-      if is_route_to(layout, message, route, run) { runs.has(run) }
-    }
-  } by {
-    stays_inside(layout, message, runs, route, route.runs.size - 1)
-  }
-}
-
-proof fn stays_inside(layout: Layout, message: [u8], runs: [Run], route: Route, i: Int) {
-  require is_closed(layout, message, runs)
-
-  claim every end: Run {
-    if is_route_to(layout, message, route, end) and 0 <= i < route.runs.size {
-      runs.has(route.runs[i])
-    }
-  }
-
-  if i > 0 { stays_inside(layout, message, runs, route, i - 1) }
 }
