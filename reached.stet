@@ -71,7 +71,7 @@ pub fn Reached.new(layout: Layout, message_size: Size) -> Reached {
 }
 
 // Adds as much of a run of items as lies inside the message.
-pub fn Reached.add(edit self, item: Item, start: Size, full_end: Size) {
+pub inline fn Reached.add(edit self, item: Item, start: Size, full_end: Size) {
   proved require item.is_valid_in(@queue.layout.records)
 
   claim never panics except [visited.out_of_memory]

@@ -339,7 +339,7 @@ fn Walker.visit_union(edit self, field: Field, base: Size, number: Number) {
 }
 
 // Notes the link, and returns whether this walk should go on to what it leads to.
-fn Walker.follows(edit self, link: Link) -> Bool {
+inline fn Walker.follows(edit self, link: Link) -> Bool {
   proved require @can_hold(link)
 
   is_dropped = @earlier is some(earlier) and link.problem_in(earlier) is not none

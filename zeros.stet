@@ -17,7 +17,7 @@ spec fn is_first_zero(message: [u8], start: Int, end: Int, zero: Int) -> Bool {
 pub fn Zeros.new(message: [u8]) -> Zeros { Zeros { message, from_block: Map() } }
 
 // Returns the position of the first zero from `start` up to `end`, or `end` if there's none.
-pub fn Zeros.first_in(edit self, start: Size, end: Size) -> Size {
+pub inline fn Zeros.first_in(edit self, start: Size, end: Size) -> Size {
   require start <= end <= @message.size
 
   claim never panics
@@ -26,12 +26,22 @@ pub fn Zeros.first_in(edit self, start: Size, end: Size) -> Size {
   claim @message == old @message
 
   // Most texts are short, and need nothing remembered.
-  first_block = start / block_size + 2
-  near_end = min(first_block * block_size, end)
-  var zero = start + @message[start..near_end].find_or_end(0)
+  near_block = start / block_size + 2
+  near_end = min(near_block * block_size, end)
+  zero = start + @message[start..near_end].find_or_end(0)
   if zero < near_end or near_end == end { return zero }
+  min(@first_from_block(near_block), end)
+}
 
-  var block = first_block
+fn Zeros.first_from_block(edit self, first_block: Size) -> Size {
+  require first_block <= @message.size / block_size
+
+  claim never panics
+  claim is_first_zero(@message, first_block * block_size, @message.size, result)
+  claim @message == old @message
+
+  start = first_block * block_size
+  var zero = start, block = first_block
   while zero == block * block_size {
     decreases @message.size + block_size - block * block_size
     invariant first_block <= block and (block - 1) * block_size <= zero
@@ -47,5 +57,5 @@ pub fn Zeros.first_in(edit self, start: Size, end: Size) -> Size {
   }
 
   for crossed in first_block..block { @from_block[crossed] = zero }
-  min(zero, end)
+  zero
 }
