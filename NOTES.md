@@ -4,6 +4,7 @@
 - **Which record format?** The spec names none. It speaks of offsets, padding and unused union space, so a schema describes C-like structs that are linked by offsets. Formats in which a field's position depends on the size of the one before, such as Protocol Buffers, can't be described.
 - **Should a damaged message stay damaged?** A bad offset, count or tag may be a customer's text that overran its buffer, and the schema doesn't explain it. So it's set to zero, and the report says which field it was. The result then parses, and no longer fails as the original did.
 - **What if a public field lies over padding or unused space?** The spec says to clear those, and stale data is likely there, so the byte is erased.
+- **How large can a message be?** The spec gives no limit, so `scrub` has none. A damaged message can take 50 times its size in memory, or more if its structs have many offsets, so a very large one could still break rule 7 on a phone.
 
 ## Rules that must always hold
 1. No byte of a private field is left in the message, even if a public field reaches it too.
@@ -18,9 +19,11 @@
 - A stand-in shows nothing of its value's spelling, so spaces, punctuation and non-ASCII characters become letters too.
 - A very short value may get itself as its stand-in, or the same one as another value, by chance.
 - Replaceable values that overlap get one stand-in between them, so rule 5 doesn't hold for them. A value that lies wholly inside another of its type leaves the outer one's stand-in as it would be alone.
-- A secret inside a replaceable value is zeroed, and has no effect on the stand-in.
+- A secret or broken byte inside a replaceable value is zeroed, and has no effect on the stand-in. So rule 5 doesn't hold for that value either.
+- Stand-ins don't change from one release of the package to the next.
 - A text with a count is all of its bytes, even if some are zero.
 - A run whose count is bad, or that runs past the end, is taken to fill all the room that it could have. Whatever is private in it is erased or replaced that far, even over public fields.
 - An offset and its count are zeroed together. Another field that shares the count is then dropped too, and gets its own fault.
 - An offset of 0 is sound with any count that isn't negative. What an offset leads to needn't be aligned.
-- A number with no mark is a mistake in the schema, and so is a count or a tag that's marked private or is an offset.
+- Faults are in the order of their places, and then of their fields' names, except that a root which is cut short comes first. A struct or a union's case that starts past the end gets no faults for its own fields.
+- A number with no mark is a mistake in the schema, and so is a count or a tag that's marked private.
