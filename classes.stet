@@ -11,6 +11,10 @@ pub type Class =
   | secret
   | broken  // Structure that couldn't be kept, and the space that it governs.
 
+// Other claims compare classes by position, so this ties that to the order in README.md.
+claim Class.all
+  == [Class.unreachable, :public, :structure, :padding, :unused, :replaceable, :secret, :broken]
+
 // A table's column would be a lookup, which keeps the loops below from being vectorized.
 pub fn Class.is_kept(self) -> Bool { (self == :public) | (self == :structure) }
 
