@@ -32,3 +32,23 @@ test "an offset may lead into a text's buffer" {
   ]))
   expect out.map == "PP#u#" and out.faults.is_empty()
 }
+
+test "an offset stays if its text ends in a byte that's zeroed" {
+  schema = `struct A { public shown: offset u8 -> text; secret card: digits[6]; }`
+  out = run(schema, concat([[1], "4111", [0, 9]]))
+  expect out.faults == [] and out.map == "#SSSSSS"
+  expect out.bytes == [1, 0, 0, 0, 0, 0, 0]
+
+  empty = run(`struct A { public note: offset u8 -> text; public code: u16; }`, [1, 0, 5, 5])
+  expect empty.faults == [] and empty.bytes == [1, 0, 5, 5]
+}
+
+test "zeroing one offset to a text leaves the others" {
+  schema = `
+    struct A { public a: offset u8 -> text; public b: offset u8 -> text; secret s at 0: u8; }
+    `
+  out = run(schema, concat([[2, 2], "E42", [0]]))
+  expect out.bytes == concat([[0, 2], "E42", [0]])
+  expect out.faults
+    == ["A.a at byte 0 has an offset, a count or a tag among bytes that were erased"]
+}
