@@ -51,6 +51,14 @@ test "a message has faults if it didn't parse, or if any of its structure was lo
   })
 }
 
+test "a sound message has no faults, and keeps every offset, count and tag" (seed: u64) {
+  each_message(seed, (plan, message, out) => {
+    if not model.is_sound(plan, message) { return }
+    expect out.faults == []
+    expect model.numbers(plan, message).all(at => out.bytes[at] == message[at])
+  })
+}
+
 test "each fault has the field, the place and the problem that the plain version gives" (
   seed: u64,
 ) {

@@ -5,12 +5,13 @@ import siphash
 import splitmix
 import ./plans { Field, Item, Number, Plan }
 
-// The bytes that say where a field's contents are, and the space that goes if they do.
+// The numbers that say where a field's contents are, and the space that goes if they do.
 data Link {
   field: Text,
   at: Int,
   bytes: List<Int> = [],
   space: List<Int> = [],
+  zero: Int? = none,  // Where its text ends, if nothing else says how long that is.
   problem: Problem? = none,
 }
 
@@ -41,6 +42,18 @@ const strictest_first = [
 pub fn parses(plan: Plan, message: [u8]) -> Bool {
   message.size >= plan.size_of(plan.root)
     and read(plan, message, none).links.all(link => link.problem is none)
+}
+
+// Whether the message could be scrubbed with no harm to anything that a reader of it goes by.
+pub fn is_sound(plan: Plan, message: [u8]) -> Bool {
+  everything = read(plan, message, none)
+  classes = everything.classes()
+  parses(plan, message) and not everything.links.any(link => link.is_overlapped(classes))
+}
+
+// Returns the places of the bytes of every offset, count and tag.
+pub fn numbers(plan: Plan, message: [u8]) -> List<Int> {
+  read(plan, message, none).links.flat_map(link => link.bytes)
 }
 
 pub fn classify(plan: Plan, message: [u8]) -> List<Class> {
@@ -112,8 +125,7 @@ fn strictest_classes(plan: Plan, message: [u8]) -> List<Class> {
   loop {
     before = copy classes
     for link in everything.links {
-      is_overlapped = link.bytes.any(at => at < message.size and is_erased(before[at]))
-      if link.problem is not none or is_overlapped {
+      if link.problem is not none or link.is_overlapped(before) {
         for at in link.bytes + link.space {
           if at < message.size { classes[at] = :broken }
         }
@@ -122,6 +134,12 @@ fn strictest_classes(plan: Plan, message: [u8]) -> List<Class> {
 
     if classes == before { return classes }
   }
+}
+
+// A zero that's erased still ends its text, but one that gets a stand-in doesn't.
+fn Link.is_overlapped(self, classes: [Class]) -> Bool {
+  @bytes.any(at => at < classes.size and is_erased(classes[at]))
+    or (@zero is some(at) and classes.get(at) == :replaceable)
 }
 
 fn erased_in(classes: [Class]) -> Set<Int> {
@@ -194,7 +212,7 @@ fn Reader.read_field(edit self, field: Field, at: Int, owner: Int, base: Int) {
 
   if field.item is :text | :digits and field.length is :single {
     zero = @first_zero(start, @message.size - start)
-    link.bytes.push(zero)
+    link.zero = zero
     if zero == @message.size { link.problem = :out_of_bounds }
     if @follow(link) {
       @read_items(field, start, zero - start)
