@@ -24,6 +24,7 @@
 - A text with a count is all of its bytes, even if some are zero.
 - A run whose count is bad, or that runs past the end, is taken to fill all the room that it could have. Whatever is private in it is erased or replaced that far, even over public fields.
 - An offset and its count are zeroed together. Another field that shares the count is then dropped too, and gets its own fault.
+- An offset to a text that ends at a zero is zeroed if that zero gets a stand-in, and its fault is `overlapped`. If the zero is only erased, the offset stays.
 - An offset of 0 is sound with any count that isn't negative. What an offset leads to needn't be aligned.
 - Faults are in the order of their places, and then of their fields' names, except that a root which is cut short comes first. A struct or a union's case that starts past the end gets no faults for its own fields.
 - A number with no mark is a mistake in the schema, and so is a count or a tag that's marked private.

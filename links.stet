@@ -19,8 +19,9 @@ pub data Link {
   name: Size,  // This is an index into the layout's names.
   at: Size,
   offset: Range = Range {},
-  selector: Range = Range {},  // The count, the tag, or the zero that ends a text.
+  selector: Range = Range {},  // The count or the tag.
   space: Range = Range {},     // The part of its record that the selector governs.
+  zero: Size? = none,          // Where its text ends, if it has no count.
   problem: Problem? = none,
 }
 
@@ -38,6 +39,9 @@ pub fn Link.problem_in(self, classes: [Class]) -> Problem? {
   claim never panics
 
   if @problem is not none { return @problem }
+
+  // A zero that's erased still ends its text, but one that gets a stand-in doesn't.
+  if @zero is some(at) and classes.get(at) == :replaceable { return :overlapped }
   if is_kept(classes, @offset) and is_kept(classes, @selector) { none } else { :overlapped }
 }
 

@@ -271,7 +271,7 @@ fn Walker.visit_terminated(edit self, link: Link, item: Item, start: Size) {
 
   zero = @zeros.first_in(start, @message.size)
   problem: Problem? = if zero == @message.size { :out_of_bounds } else { none }
-  if @follows(Link { ..link, selector: @range(zero, 1), problem }) {
+  if @follows(Link { ..link, zero, problem }) {
     @reached.spend(zero - start)
     @reached.add(item, start, zero)
     @reached.mark(:structure, zero, zero + 1)
@@ -393,8 +393,6 @@ fn Walker.reach_padded(edit self, item: Item, start: Size, end: Size) {
   if start >= @message.size { return }
   zero = @zeros.first_in(start, min(end, @message.size))
   @reached.add(item, start, zero)
-
-  // An offset may lead to this text too, and then depends on its zero.
   @reached.mark(:structure, zero, min(zero + 1, end))
   @reached.mark(:unused, zero + 1, end)
 }

@@ -22,7 +22,7 @@ test "a text that never ends is dropped" {
 test "a stand-in can't take away the end of another text" {
   schema = `struct A { public a: offset u8 -> text; replaceable b: offset u8 -> bytes[2]; }`
   out = run(schema, concat([[2, 3], "ab", [0]]))
-  expect out.map == "!#.R!" and out.faults.size == 1
+  expect out.map == "!#.RR" and out.faults.size == 1
 }
 
 test "an offset may lead into a text's buffer" {
