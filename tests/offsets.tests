@@ -1,3 +1,4 @@
+import scrub { Tally }
 import ./helpers { run, stand_in }
 
 const two_texts = `
@@ -78,4 +79,26 @@ test "arrays that all overlap don't take quadratic time" {
   }
 
   expect run(`struct A { rest: offset u32 -> A[n]; public n: u32; }`, message).bytes == message
+}
+
+test "a secret that's misread as an offset can't be read from where a stand-in is" {
+  schema = `
+    struct B { replaceable name: offset u8 -> text[2]; }
+    struct A { stale: offset u8 -> B; secret pin: u8; }
+    `
+  out = run(schema, concat([[1, u8(each(2..=8))], "leftover"]))
+  expect out.bytes == concat([[1], [0; 9]]) and out.map == "#!........"
+}
+
+test "a secret that's misread as a count can't be read from the tally" {
+  schema = `struct A { public n: u8; secret token: offset u8 -> bytes[n]; secret pin at 0: u8; }`
+  out = run(schema, concat([[u8(each(1..=8)), 2], "leftover"]))
+  expect out.report.tally == Tally { broken: 2, unreachable: 8 }
+}
+
+test "a bad count doesn't change the stand-in of the next text" {
+  schema = `
+    struct A { public n: u8; replaceable a: offset u8 -> text[n]; replaceable b: offset u8 -> text[3]; }
+    `
+  expect run(schema, concat([[99, 3, 6], "AnnBob"])).bytes[6..] == stand_in("Bob")
 }
