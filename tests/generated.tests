@@ -1,6 +1,7 @@
 // The package's rules, on random messages under random schemas.
 
 import random
+import scrub { Class, Report }
 import ./draw { random_message, random_plan }
 import ./helpers { run_schema }
 import ./model
@@ -67,17 +68,41 @@ test "each fault has the field, the place and the problem that the plain version
   })
 }
 
-// Zeros are left alone, since one of them may be the end of a text that overlaps these bytes.
+// Changes every byte that was erased. Zeros are left alone, since one of them may be the end of a
+// text that overlaps these bytes.
+fn with_other_secrets(message: [u8], classes: [Class]) -> List<u8> {
+  List.filled_by(message.size, at => {
+    if is_shown(classes[at]) or message[at] == 0 { message[at] } else { message[at] % 255 + 1 }
+  })
+}
+
+fn is_shown(class: Class) -> Bool { class is :public | :structure | :replaceable }
+
 test "nothing in the result depends on what a sound message's erased bytes were" (seed: u64) {
   each_message(seed, (plan, message, out) => {
     if not out.faults.is_empty() { return }
-    other = List.filled_by(message.size, at => {
-      is_erased = out.report.classes[at] is :secret | :padding | :unused | :unreachable
-      if is_erased and message[at] != 0 { message[at] % 255 + 1 } else { message[at] }
-    })
-
-    expect run_schema(plan.text(), other) == out
+    expect run_schema(plan.text(), with_other_secrets(message, out.report.classes)) == out
   })
+}
+
+// A zeroed link may have led to private data, so it does have to hide what would be shown there.
+test "a damaged message's erased bytes only show in its faults, and in what they hide" (seed: u64) {
+  each_message(seed, (plan, message, out) => {
+    other = run_schema(plan.text(), with_other_secrets(message, out.report.classes))
+    if faulty_fields(other.report) != faulty_fields(out.report) { return }
+    for at, ours in out.report.classes {
+      theirs = other.report.classes[at]
+      expect ours == theirs
+        or (ours == :broken and is_shown(theirs))
+        or (theirs == :broken and is_shown(ours))
+    }
+
+    if other.map == out.map { expect other.bytes == out.bytes }
+  })
+}
+
+fn faulty_fields(report: Report) -> List<Text> {
+  report.faults.map(fault => "{fault.field} at {fault.at}")
 }
 
 // A byte of a stand-in is the same under all ten keys less than once in 10^12 times.
