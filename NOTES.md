@@ -22,7 +22,7 @@
 - A secret or broken byte inside a replaceable value is zeroed, and has no effect on the stand-in. So rule 5 doesn't hold for that value either.
 - Stand-ins don't change from one release of the package to the next.
 - A text with a count is all of its bytes, even if some are zero.
-- A run whose count is bad, or that runs past the end, is taken to fill all the room that it could have. Whatever is private in it is erased or replaced that far, even over public fields.
+- A run whose count is bad, or that runs past the end, is taken to fill all the room that it could have. Whatever is private in it hides public fields that far. Other replaceable values keep their stand-ins, unless a secret or broken byte falls on them.
 - An offset and its count are zeroed together. Another field that shares the count is then dropped too, and gets its own fault.
 - An offset to a text that ends at a zero is zeroed if that zero gets a stand-in, and its fault is `overlapped`. If the zero is only erased, the offset stays.
 - An offset of 0 is sound with any count that isn't negative. What an offset leads to needn't be aligned.

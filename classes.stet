@@ -9,7 +9,7 @@ pub type Class =
   | unused     // The spare part of a union, an array or a text's buffer.
   | replaceable
   | secret
-  | broken  // Structure that couldn't be kept, and the space that it governs.
+  | broken  // Structure that couldn't be kept, the space that it governs, and what it hides.
 
 // Other claims compare classes by position, so this ties that to the order in README.md.
 claim Class.all
@@ -17,6 +17,11 @@ claim Class.all
 
 // A table's column would be a lookup, which keeps the loops below from being vectorized.
 pub fn Class.is_kept(self) -> Bool { (self == :public) | (self == :structure) }
+
+// Whether a byte of this class would show something that a stricter class takes away.
+pub fn Class.shows_more_than(self, other: Class) -> Bool {
+  Int(self) < Int(other) and (self == :replaceable or (@is_kept() and not other.is_kept()))
+}
 
 // How many of a message's bytes are in each class.
 pub data Tally {

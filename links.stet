@@ -100,6 +100,24 @@ pub fn mark_broken(edit classes: [Class], links: [Link]) -> Bool {
   true
 }
 
+// Marks just these links as broken, with their spaces.
+pub fn mark_dropped(edit classes: [Class], dropped: [Link]) {
+  proved require every link in dropped { link.is_inside(classes.size) }
+
+  claim never panics except [visited.out_of_memory]
+  claim has_only_broken(old classes, classes)
+
+  var spaces = Visited.new()
+  for link in dropped {
+    classes[link.offset.start..link.offset.end].fill(:broken)
+    classes[link.selector.start..link.selector.end].fill(:broken)
+    if link.space.start == link.space.end { continue }
+    for part in spaces.add((0, 0), link.space.start, link.space.end) {
+      classes[part.start..part.end].fill(:broken)
+    }
+  }
+}
+
 pub spec fn has_only_broken(before: [Class], after: [Class]) -> Bool {
   after.size == before.size and every at, class in after { class == before[at] or class == :broken }
 }

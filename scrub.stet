@@ -52,9 +52,10 @@ export fn Schema.scrub(self, edit message: [u8], key: [u8; 16]) -> Report {
   claim every i, class in result.classes {
     match class {
       :public | :structure => message[i] == (old message)[i]
-      :replaceable => any stretch: Value {
-        stretch.start <= i < stretch.end
-          and is_replaced(stretch, old message, message, result.classes, key)
+      :replaceable => any value: Value {
+        @has_value(old message, value) and value.start <= i < value.end and any stretch: Value {
+          stretch.holds(value) and is_replaced(stretch, old message, message, result.classes, key)
+        }
       }
       else => message[i] == 0
     }
@@ -81,9 +82,10 @@ export fn Schema.scrub(self, edit message: [u8], key: [u8; 16]) -> Report {
     }
   }
 
-  // Each replaceable value lies in a stretch that's overwritten from a keyed hash of that stretch.
+  // With no faults, each replaceable value lies in a stretch that's overwritten from its keyed
+  // hash.
   claim every value: Value {
-    if @has_value(old message, value) {
+    if result.faults.is_empty() and @has_value(old message, value) {
       any stretch: Value {
         stretch.holds(value) and is_replaced(stretch, old message, message, result.classes, key)
       }
@@ -92,9 +94,19 @@ export fn Schema.scrub(self, edit message: [u8], key: [u8; 16]) -> Report {
 
   // A value that's alone gets a stand-in that depends only on the key, its text and its type.
   claim every value: Value {
-    if @is_alone(old message, value) and every i in value.start..value.end {
-      result.classes.get(i) is not some(:secret | :broken)
-    } {
+    if result.faults.is_empty()
+        and @is_alone(old message, value)
+        and every i in value.start..value.end {
+          result.classes.get(i) is not some(:secret | :broken)
+        } {
+      has_own_stand_in(value, old message, message, key)
+    }
+  }
+
+  // So does one that no other overlaps, if it's replaced, whatever is wrong with the message.
+  claim every value: Value {
+    if @is_apart(old message, value)
+        and every i in value.start..value.end { result.classes.get(i) == :replaceable } {
       has_own_stand_in(value, old message, message, key)
     }
   }
@@ -126,5 +138,13 @@ spec fn Schema.has_value(self, message: [u8], value: Value) -> Bool {
 spec fn Schema.is_alone(self, message: [u8], value: Value) -> Bool {
   @has_value(message, value) and every other: Value {
     if @has_value(message, other) { value.is_clear_of(other) }
+  }
+}
+
+spec fn Schema.is_apart(self, message: [u8], value: Value) -> Bool {
+  @is_alone(message, value) and every other: Value {
+    if @has_value(message, other) {
+      other == value or other.end <= value.start or value.end <= other.start
+    }
   }
 }

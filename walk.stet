@@ -2,7 +2,8 @@
 //
 // The first walk follows every link as far as the message goes, even one that's damaged, so that it
 // finds all that might be private. If any link then has to be zeroed, a second walk goes by the
-// others alone, as a reader of the result will, and only what that one reaches is kept.
+// others alone, as a reader of the result will, and the classes and values are that walk's. A
+// zeroed link may have been private data, so where it led has to show as little as it can.
 
 part proofs/walk
 
@@ -45,28 +46,35 @@ pub fn survey(layout: Layout, message: [u8]) -> Survey {
   claim terminates
   claim result.classes.size == message.size
   claim values_fit(result.values, result.classes)
-  claim every value: Value { result.values.has(value) == is_value(layout, message, value) }
+  claim every value in result.values { is_value(layout, message, value) }
+  claim if result.faults.is_empty() {
+    every value: Value {
+      if is_value(layout, message, value) { result.values.has(value) }
+    }
+  }
+
   claim every at, found in result.classes {
     found is :unreachable | :broken or is_reached_as(layout, message, at, found)
   }
 
   claim every at, found in result.classes {
     every class: Class {
-      if is_reached_as(layout, message, at, class)
-          and (result.faults.is_empty() or not class.is_kept()) {
-        Int(class) <= Int(found)
+      if is_reached_as(layout, message, at, class) {
+        not found.shows_more_than(class)
+          and (Int(class) <= Int(found) or not result.faults.is_empty())
       }
     }
   }
 
-  var (first, found) = walk(layout, message, none)
+  var (findings, all_links) = walk(layout, message, none)
   var faults = List<Fault>()
-  if links.mark_broken(edit first.classes, replace(edit found, [])) {
-    (second, dropped) = walk(layout, message, first.classes)
+  if links.mark_broken(edit findings.classes, replace(edit all_links, [])) {
+    strictest = take findings.classes
+    var (second, dropped) = walk(layout, message, strictest)
     faults = faults_of(layout, dropped)
-    for i, class in second.classes {
-      if first.classes[i].is_kept() { first.classes[i] = class }
-    }
+    links.mark_dropped(edit second.classes, dropped)
+    hide(edit second.classes, strictest)
+    findings = second
   }
 
   root = layout.records[layout.root]
@@ -74,7 +82,21 @@ pub fn survey(layout: Layout, message: [u8]) -> Survey {
     faults.insert(0, Fault { field: root.name, at: 0, problem: :out_of_bounds })
   }
 
-  Survey { classes: take first.classes, values: take first.values, faults }
+  Survey { classes: take findings.classes, values: take findings.values, faults }
+}
+
+// A zeroed link may also have been sound, so what it found to be private mustn't be shown.
+fn hide(edit classes: [Class], strictest: [Class]) {
+  proved require classes.size == strictest.size
+
+  claim never panics
+  claim every at, was in old classes {
+    classes[at] == if was.shows_more_than(strictest[at]) { :broken } else { was }
+  }
+
+  for at in 0..classes.size {
+    if classes[at].shows_more_than(strictest[at]) { classes[at] = :broken }
+  }
 }
 
 // A link that was dropped with no problem of its own was overlapped.

@@ -22,7 +22,7 @@ fn main() {
   var texts = words(i => if i == 0 { count / 2 - 1 } else { size / 2 + i - 1 })
   texts[size / 2..].fill('x')
   suffixes = `struct T { replaceable t: offset u32 -> text; } struct A { public n: u32; t: T[n]; }`
-  check(suffixes, texts, Tally { kept: 4, replaced: size / 2, broken: size / 2 - 4 })
+  check(suffixes, texts, Tally { kept: 4, unreachable: size / 2, broken: size / 2 - 4 })
   texts[size - 1] = 0
   check(suffixes, texts, Tally { kept: size / 2 + 1, replaced: size / 2 - 1 })
 

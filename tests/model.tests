@@ -25,6 +25,7 @@ type Reader {
   erased: Set<Int>?,
   reached: List<(Int, Class)> = [],
   links: List<Link> = [],
+  dropped: List<Link> = [],
   values: List<Value> = [],
   seen: Set<(Int, Int)> = Set(),
 }
@@ -57,17 +58,26 @@ pub fn numbers(plan: Plan, message: [u8]) -> List<Int> {
 }
 
 pub fn classify(plan: Plan, message: [u8]) -> List<Class> {
-  classes = strictest_classes(plan, message)
-  erased = erased_in(classes)
-  readable = read(plan, message, erased).classes()
-  List.filled_by(message.size, at => if erased.has(at) { classes[at] } else { readable[at] })
+  strictest = strictest_classes(plan, message)
+  reader = read(plan, message, erased_in(strictest))
+  zeroed = Set.of(reader.dropped.flat_map(link => link.bytes + link.space))
+  readable = reader.classes()
+  List.filled_by(message.size, at => {
+    is_hidden = match readable[at] {
+      :public | :structure => is_erased(strictest[at])
+      :replaceable => strictest[at] is :secret | :broken
+      else => false
+    }
+
+    if is_hidden or zeroed.has(at) { :broken } else { readable[at] }
+  })
 }
 
 pub fn scrub(plan: Plan, message: [u8], key: [u8; 16]) -> List<u8> {
   classes = classify(plan, message)
   var out =
     List.filled_by(message.size, at => if is_erased(classes[at]) { u8(0) } else { message[at] })
-  for value in joined(read(plan, message, none).values) {
+  for value in joined(read(plan, message, erased_in(strictest_classes(plan, message))).values) {
     original = value.bytes.map(at => if classes[at] == :replaceable { message[at] } else { u8(0) })
     var state = siphash.siphash(key, original), noise = List<u8>()
     while noise.size < original.size { noise.put_le64(splitmix.next(edit state)) }
@@ -102,8 +112,7 @@ fn symbols_for(items: [Item]) -> List<u8> {
 pub fn faults(plan: Plan, message: [u8]) -> List<Fault> {
   var found = List<Fault>()
   erased = erased_in(strictest_classes(plan, message))
-  for link in read(plan, message, erased).links {
-    if link.problem is none and not link.bytes.any(at => erased.has(at)) { continue }
+  for link in read(plan, message, erased).dropped {
     found.push_unique(Fault {
       field: link.field,
       at: link.at,
@@ -287,7 +296,9 @@ fn Reader.read_items(edit self, field: Field, start: Int, count: Int) {
 fn Reader.follow(edit self, link: Link) -> Bool {
   @links.push(link)
   erased = @erased else return true
-  link.problem is none and not link.bytes.any(at => erased.has(at))
+  if link.problem is none and not link.bytes.any(at => erased.has(at)) { return true }
+  @dropped.push(link)
+  false
 }
 
 fn Reader.reach(edit self, bytes: [Int], class: Class) {

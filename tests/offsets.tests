@@ -42,7 +42,7 @@ test "a text that has overrun an offset isn't left there" {
 }
 
 test "a private text that's cut short is still private" {
-  expect run(two_texts, concat([[4, 3, 4, 9], "Alice"])).map == "##!!RRRRR"
+  expect run(two_texts, concat([[4, 3, 4, 9], "Alice"])).map == "##!!!!!.."
 }
 
 test "a public text that's too long shows nothing" {
