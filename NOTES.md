@@ -1,10 +1,13 @@
 # Notes
 
 ## Open questions
+- **How much memory may `scrub` take?** The spec gives no limit, so it has none, and even a small message can break rule 7 on a phone: 64 KB of noise took 270 MB under a struct of 50 offsets. README.md has more figures. The alternative is a budget that the caller sets, past which the whole message is erased.
+- **Should one bad link erase the whole message?** A link that's zeroed still hides the private bytes that it led to, in case it was right. If it was really a secret that was misread, the place of that hole in the public bytes gives the secret away. Only erasing everything would prevent that, and it would cost the reports that are most wanted.
+- **May a short value get itself as its stand-in?** One in 1,000 three-digit values does, and two values can share one. Ruling out the first would tell a reader what each value isn't. The alternative is to zero values below some length.
+- **Is UTF-16 text needed?** It can only be declared as `bytes`, which isn't legible, or as an array of `u16`, whose stand-ins show which letters repeat.
 - **Which record format?** The spec names none. It speaks of offsets, padding and unused union space, so a schema describes C-like structs that are linked by offsets. Formats in which a field's position depends on the size of the one before, such as Protocol Buffers, can't be described.
-- **Should a damaged message stay damaged?** A bad offset, count or tag may be a customer's text that overran its buffer, and the schema doesn't explain it. So it's set to zero, and the report says which field it was. The result then parses, and no longer fails as the original did.
+- **Should a damaged message stay damaged?** A bad offset, count or tag may be a customer's text that overran its buffer, and the schema doesn't explain it. So it's set to zero, and the report says which field it was. The result then parses, and no longer fails as the original did. Damage that looks sound, such as a public offset to leftovers, or a tag that became another case, isn't noticed, and what it calls public is kept.
 - **What if a public field lies over padding or unused space?** The spec says to clear those, and stale data is likely there, so the byte is erased.
-- **How large can a message be?** The spec gives no limit, so `scrub` has none. A damaged message can take 50 times its size in memory, or more if its structs have many offsets, so a very large one could still break rule 7 on a phone.
 
 ## Rules that must always hold
 1. No byte of a private field is left in the message, even if a public field reaches it too.
@@ -27,4 +30,5 @@
 - An offset to a text that ends at a zero is zeroed if that zero gets a stand-in, and its fault is `overlapped`. If the zero is only erased, the offset stays.
 - An offset of 0 is sound with any count that isn't negative. What an offset leads to needn't be aligned.
 - Faults are in the order of their places, and then of their fields' names, except that a root which is cut short comes first. A struct or a union's case that starts past the end gets no faults for its own fields.
+- A union's case that its tag can't hold, such as 200 for an `i8`, is accepted and never chosen.
 - A number with no mark is a mistake in the schema, and so is a count or a tag that's marked private.

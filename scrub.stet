@@ -82,8 +82,7 @@ export fn Schema.scrub(self, edit message: [u8], key: [u8; 16]) -> Report {
     }
   }
 
-  // With no faults, each replaceable value lies in a stretch that's overwritten from its keyed
-  // hash.
+  // With no faults, each replaceable value is in a stretch that's overwritten from its keyed hash.
   claim every value: Value {
     if result.faults.is_empty() and @has_value(old message, value) {
       any stretch: Value {
@@ -92,7 +91,7 @@ export fn Schema.scrub(self, edit message: [u8], key: [u8; 16]) -> Report {
     }
   }
 
-  // A value that's alone gets a stand-in that depends only on the key, its text and its type.
+  // And one that's alone gets a stand-in that depends only on the key, its text and its type.
   claim every value: Value {
     if result.faults.is_empty()
         and @is_alone(old message, value)
