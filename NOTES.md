@@ -2,12 +2,6 @@
 
 ## Open questions
 - **How much memory may `scrub` take?** The spec gives no limit, so it has none, and even a small message can break rule 7 on a phone: 64 KB of noise took 270 MB under a struct of 50 offsets. README.md has more figures. The alternative is a budget that the caller sets, past which the whole message is erased.
-- **Should one bad link erase the whole message?** A link that's zeroed still hides the private bytes that it led to, in case it was right. If it was really a secret that was misread, the place of that hole in the public bytes gives the secret away. Only erasing everything would prevent that, and it would cost the reports that are most wanted.
-- **May a short value get itself as its stand-in?** One in 1,000 three-digit values does, and two values can share one. Ruling out the first would tell a reader what each value isn't. The alternative is to zero values below some length.
-- **Is UTF-16 text needed?** It can only be declared as `bytes`, which isn't legible, or as an array of `u16`, whose stand-ins show which letters repeat.
-- **Which record format?** The spec names none. It speaks of offsets, padding and unused union space, so a schema describes C-like structs that are linked by offsets. Formats in which a field's position depends on the size of the one before, such as Protocol Buffers, can't be described.
-- **Should a damaged message stay damaged?** A bad offset, count or tag may be a customer's text that overran its buffer, and the schema doesn't explain it. So it's set to zero, and the report says which field it was. The result then parses, and no longer fails as the original did. Damage that looks sound, such as a public offset to leftovers, or a tag that became another case, isn't noticed, and what it calls public is kept.
-- **What if a public field lies over padding or unused space?** The spec says to clear those, and stale data is likely there, so the byte is erased.
 
 ## Rules that must always hold
 1. No byte of a private field is left in the message, even if a public field reaches it too.
@@ -19,8 +13,13 @@
 7. No message, however damaged, crashes or hangs the app that's reporting it.
 
 ## Other rules
+- Records are C-like structs, linked by offsets. A format in which a field's position depends on the size of the one before, such as Protocol Buffers, can't be described.
+- A bad offset, count or tag is zeroed and reported, so the result no longer fails as the original did. Damage that looks sound, such as a public offset to leftovers or a tag that became another case, isn't noticed.
+- One bad link doesn't erase the whole message. It hides the private bytes that it led to, so if it was really a secret that was misread, the place of that hole can show the secret.
+- Padding and unused space are erased, even under a public field.
 - A stand-in shows nothing of its value's spelling, so spaces, punctuation and non-ASCII characters become letters too.
 - A very short value may get itself as its stand-in, or the same one as another value, by chance.
+- There's no UTF-16 type. Such text is declared as `bytes`.
 - Replaceable values that overlap get one stand-in between them, so rule 5 doesn't hold for them. A value that lies wholly inside another of its type leaves the outer one's stand-in as it would be alone.
 - A secret or broken byte inside a replaceable value is zeroed, and has no effect on the stand-in. So rule 5 doesn't hold for that value either.
 - Stand-ins don't change from one release of the package to the next.
