@@ -1,5 +1,7 @@
+import random
 import scrub { Tally }
-import ./helpers { run }
+import ./draw { random_message, random_plan }
+import ./helpers { run, run_schema }
 
 test "a secret field on the line after a comment is kept in the schema" {
   line_end = each("\r", "\n", "\r\n")
@@ -8,4 +10,21 @@ test "a secret field on the line after a comment is kept in the schema" {
   expect out.bytes == concat([[7, 0, 0, 0, 0], "abcd"])
   expect out.report.tally == Tally { kept: 5, secret: 4 }
   expect out.faults == []
+}
+
+// Some would change the schema if they were read, so a comment can't end early either.
+const comments = ["", "//", " // status", "// secret extra: u8;", "/// } \t\\", "// déjà // vu"]
+const line_ends = ["\n", "\r", "\r\n"]
+
+test "comments and line ends between any two words make no difference to a schema" (seed: u64) {
+  var rng = random.new(seed)
+  plain = random_plan(edit rng).text()
+  var commented = ""
+  for word in plain.words() {
+    commented.add(comments[rng.below(comments.size)] + line_ends[rng.below(line_ends.size)] + word)
+  }
+
+  commented.add(comments[rng.below(comments.size)])
+  message = random_message(edit rng)
+  expect run_schema(commented, message) == run_schema(plain, message)
 }
