@@ -2,6 +2,7 @@
 
 ## Open questions
 - **How much memory may `scrub` take?** The spec gives no limit, so it has none, and even a small message can break rule 7 on a phone: 64 KB of noise took 270 MB under a struct of 50 offsets. README.md has more figures. The alternative is a budget that the caller sets, past which the whole message is erased.
+- **Should a lone carriage return start a new line in a schema's errors?** It ends a comment, but an error's line is still counted by line feeds. So in a schema that has none, every error is on line 1, with a large column.
 
 ## Rules that must always hold
 1. No byte of a private field is left in the message, even if a public field reaches it too.
@@ -11,6 +12,7 @@
 5. Under one key, the same text always gets the same stand-in.
 6. The tally accounts for every byte, once.
 7. No message, however damaged, crashes or hangs the app that's reporting it.
+8. A field on the line after a comment is never lost, whether lines end with a line feed, a carriage return or both.
 
 ## Other rules
 - Records are C-like structs, linked by offsets. A format in which a field's position depends on the size of the one before, such as Protocol Buffers, can't be described.
