@@ -12,6 +12,7 @@ pub table Problem | description: Str {
   bad_count       | "has a count that's negative or more than it holds"
   unknown_tag     | "has a tag that isn't one of its cases"
   overlapped      | "has an offset, a count or a tag among bytes that were erased"
+  over_budget | "needs more memory than the budget allows, so the whole message was erased"
 }
 
 // One use of a field whose meaning depends on numbers in the message.

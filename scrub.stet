@@ -34,15 +34,23 @@ pub data Report {
   classes: List<Class>,  // There's one for each byte.
 }
 
+// How many bytes `scrub` may allocate.
+export const default_budget: u64 = 64 << 20
+
 export fn Schema.parse(text: Str) -> Schema fails SchemaError {
   Schema { layout: builder.compile(text) }
+}
+
+// This is `scrub_within`, with the default budget of 64 MB.
+export fn Schema.scrub(self, edit message: [u8], key: [u8; 16]) -> Report {
+  @scrub_within(edit message, key, default_budget)
 }
 
 // Overwrites everything in the message but its public fields and its structure.
 //
 // Under one key, equal values get equal stand-ins. The key has to be random, and must never be sent
 // with a report, since whoever has it can test guesses against a stand-in.
-export fn Schema.scrub(self, edit message: [u8], key: [u8; 16]) -> Report {
+export fn Schema.scrub_within(self, edit message: [u8], key: [u8; 16], _budget: u64) -> Report {
   // No message makes it panic or run forever.
   claim never panics except [visited.out_of_memory]
   claim terminates

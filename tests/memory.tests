@@ -1,9 +1,18 @@
-// How much memory a call takes.
+// A call keeps within its budget, and the budget does nothing else but erase what doesn't fit.
+//
+// These measure what's really allocated, at the least budget that a message fits. So they fail if a
+// list or an item is larger than the package's own count says.
 
-import scrub { Schema, Tally }
+import random
+import scrub { Class, Fault, Report, Schema, Tally }
 import sim
+import ./draw { random_message, random_plan }
 
 const fixed_allowance = 4096
+const ample: u64 = 1 << 40
+
+// A list of this many items has just doubled, and even a byte for each is over the allowance.
+const many = 4097
 
 fn schema_of(declarations: Str) -> Schema { Schema.parse("little_endian; root A; {declarations}") }
 
@@ -14,4 +23,115 @@ test "a struct of 20 offsets at every fourth byte takes no more than 64 MB" {
   taken = sim.bytes_allocated(() => { tally = schema.scrub(edit message, [0; 16]).tally })
   expect taken <= 67_108_864 + message.size + fixed_allowance
   expect tally == Tally { broken: 1_048_576 } or tally == Tally { kept: 1_048_496, broken: 80 }
+}
+
+data Scrubbed { bytes: List<u8>, report: Report }
+
+// What a message that doesn't fit has to become.
+fn erased(size: Size) -> Scrubbed {
+  Scrubbed {
+    bytes: List.filled(size, u8(0)),
+    report: Report {
+      tally: Tally { broken: size },
+      faults: [Fault { field: "A", at: 0, problem: :over_budget }],
+      classes: List.filled(size, Class.broken),
+    },
+  }
+}
+
+// Scrubs a copy of the message, and expects that to keep within the budget.
+fn measured(schema: Schema, message: [u8], budget: u64) -> Scrubbed {
+  var bytes = copy message, report = Report { tally: Tally {}, faults: [], classes: [] }
+  total = sim.bytes_allocated(() => { report = schema.scrub_within(edit bytes, [0; 16], budget) })
+
+  // An erased message gets new classes, once those of the attempt have been freed.
+  is_erased = report.faults.first()?.problem == :over_budget
+  taken = total - message.size * if is_erased { 2 } else { 1 }
+
+  // That counts a list at its final size. As it doubled, it also held a block of half that size.
+  expect taken * 3 / 2 <= budget + fixed_allowance
+  Scrubbed { bytes, report }
+}
+
+// Closes in on the least budget that the message fits, and checks each call on the way.
+fn check_budgets(schema: Schema, message: [u8]) {
+  unlimited = measured(schema, message, ample)
+  over_budget = erased(message.size)
+  expect unlimited != over_budget
+
+  var low = u64(0), high = ample, budget = u64(0)
+  while high - low > 256 {
+    out = measured(schema, message, budget)
+    expect out == unlimited or out == over_budget
+    if out == unlimited { high = budget } else { low = budget }
+    budget = min(16 * low + 1024, (low + high) / 2)
+  }
+}
+
+type Filling = zeros | ones | twos | all_set | small | noise
+
+fn filled(size: Size, filling: Filling, seed: u64 = 1) -> List<u8> {
+  var rng = random.new(seed)
+  List.filled_by(size, _ => match filling {
+    :zeros => u8(0)
+    :ones => 1
+    :twos => 2
+    :all_set => 255
+    :small => u8(rng.below(3))
+    :noise => u8(rng.below(256))
+  })
+}
+
+// With one kind of field at a time, nothing that's counted cautiously can cover for something else.
+test "many structs with one kind of field keep within any budget" {
+  set_time_limit(120s)
+  fields = each(
+    "public a: u8;",
+    "secret a: u8; public b: u16;",
+    "public a: text[4];",
+    "replaceable a: digits[4];",
+    "replaceable a: u8[2];",
+    "replaceable a: bytes[4]; secret b at 1: u8;",
+    "a: Inner[2];",
+    "public n: u8; public a: u8[n of 1];",
+    "public tag: u8; a: Either by tag;",
+    "a: offset u8 -> Inner;",
+    "a: relative i8 -> T;",
+    "public n: u8; a: relative i16 -> T[n];",
+    "replaceable a: offset u16 -> bytes[2];",
+    "public a: relative i8 -> text;",
+    "public a: relative i8 -> text[3];",
+    "secret {"a_long_name_".repeat(30)}: offset u32 -> u8;",
+  )
+
+  schema = schema_of("""
+    struct Inner \{ public a: u8; }
+    union Either \{ 1 => a: Inner; }
+    struct T size 4 \{ {fields} }
+    struct A \{ t: T[{many}]; }
+    """)
+  check_budgets(schema, filled(4 * many, each(Filling.all)))
+}
+
+test "long texts and buffers keep within any budget" {
+  set_time_limit(120s)
+  declarations = each(
+    `struct A { public a: text[0x120000]; }`,
+    `struct A { replaceable a: bytes[0x120000]; secret b at 9: u8; }`,
+    `struct T { secret a: bytes[1025]; public b: u8; } struct A { t: T[1025]; }`,
+    `struct A { secret a: offset u32 -> u8; public b: bytes[0x110000]; }`,
+  )
+
+  check_budgets(schema_of(declarations), filled(0x120000, :ones))
+}
+
+test "many structs of a random schema keep within any budget" (seed: u64, filling: Filling) {
+  set_time_limit(120s)
+  var rng = random.new(seed)
+  plan = random_plan(edit rng)
+  root = "T{plan.root}"
+  item = if plan.types[plan.root].has_tail() { "P" } else { root }
+  text = plan.text().replace("root {root};", "root A;")
+    + "struct P \{ p: relative u8 -> {root}; } struct A \{ items: {item}[129]; }"
+  check_budgets(Schema.parse(text), filled(min(129 * plan.size_of(plan.root), 1024), filling, seed))
 }
