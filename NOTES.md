@@ -1,7 +1,7 @@
 # Notes
 
 ## Open questions
-- **How much memory may `scrub` take?** The spec gives no limit, so it has none, and even a small message can break rule 7 on a phone: 64 KB of noise took 270 MB under a struct of 50 offsets. README.md has more figures. The alternative is a budget that the caller sets, past which the whole message is erased.
+- **What if the root struct's name is longer than 4 KB?** The `over_budget` fault has to hold a copy of it, which the fixed 4 KB then doesn't cover. The fault is still given, so a smaller budget is exceeded by that much. The alternative is to refuse such a schema.
 - **Should a lone carriage return start a new line in a schema's errors?** It ends a comment, but an error's line is still counted by line feeds. So in a schema that has none, every error is on line 1, with a large column.
 
 ## Rules that must always hold
@@ -13,12 +13,17 @@
 6. The tally accounts for every byte, once.
 7. No message, however damaged, crashes or hangs the app that's reporting it.
 8. A field on the line after a comment is never lost, whether lines end with a line feed, a carriage return or both.
+9. No message makes a call take more memory than its budget allows. That covers all that the call has allocated at any one time, including its faults, but not the report's classes or a fixed 4 KB.
+10. A message is scrubbed just as it would be with no limit, or else erased whole and reported as over budget. Nothing private survives either way.
+11. Whether a message fits depends only on the schema, the message and the budget. What fits one budget fits every larger one.
 
 ## Other rules
 - Records are C-like structs, linked by offsets. A format in which a field's position depends on the size of the one before, such as Protocol Buffers, can't be described.
 - A bad offset, count or tag is zeroed and reported, so the result no longer fails as the original did. Damage that looks sound, such as a public offset to leftovers or a tag that became another case, isn't noticed.
 - One bad link doesn't erase the whole message. It hides the private bytes that it led to, so if it was really a secret that was misread, the place of that hole can show the secret.
 - Padding and unused space are erased, even under a public field.
+- The count of memory is cautious, so a message may be erased though it would have fitted. But ordinary records must fit: the log in bench/main.stet, sound or damaged, fits 64 times its size.
+- A message that's over budget has no other fault, even if it's damaged or too short for its root.
 - A stand-in shows nothing of its value's spelling, so spaces, punctuation and non-ASCII characters become letters too.
 - A very short value may get itself as its stand-in, or the same one as another value, by chance.
 - There's no UTF-16 type. Such text is declared as `bytes`.

@@ -4,6 +4,7 @@
 // that shares a byte with something that's erased. Such a link is zeroed whole, which makes it
 // empty. Zeroing only part of it would make it lead somewhere else.
 
+import ./budget { Budget }
 import ./classes { Class }
 import ./visited { Range, Visited }
 
@@ -12,7 +13,7 @@ pub table Problem | description: Str {
   bad_count       | "has a count that's negative or more than it holds"
   unknown_tag     | "has a tag that isn't one of its cases"
   overlapped      | "has an offset, a count or a tag among bytes that were erased"
-  over_budget | "needs more memory than the budget allows, so the whole message was erased"
+  over_budget     | "needs more memory than the budget allows, so the whole message was erased"
 }
 
 // One use of a field whose meaning depends on numbers in the message.
@@ -26,12 +27,18 @@ pub data Link {
   problem: Problem? = none,
 }
 
+pub const link_size = 88
+
 pub spec fn Link.is_inside(self, message_size: Int) -> Bool {
   @offset.end <= message_size and @selector.end <= message_size and @space.end <= message_size
 }
 
 // The widest integer has this many bytes.
 const max_width = 8
+
+// These are the sizes of the items of `pending` and `numbers`, below.
+const index_size = 8
+const number_size = 24
 
 // Returns why the link can't be kept, or none if it can.
 pub fn Link.problem_in(self, classes: [Class]) -> Problem? {
@@ -52,29 +59,41 @@ fn is_kept(classes: [Class], range: Range) -> Bool {
 
 // Marks the links that can't be kept as broken, and then any that share a byte with those, and so
 // on. Returns whether there were any.
-pub fn mark_broken(edit classes: [Class], links: [Link]) -> Bool {
+pub fn mark_broken(edit classes: [Class], links: [Link], edit budget: Budget) -> Bool {
   proved require every link in links { link.is_inside(classes.size) }
 
   claim never panics except [visited.out_of_memory]
   claim terminates
   claim has_only_broken(old classes, classes)
-  claim result or classes == old classes
+  claim if succeeds { result or classes == old classes }
 
   var pending = List<Size>()
   for i, link in links {
-    if link.problem_in(classes) is not none { pending.push(i) }
+    if link.problem_in(classes) is not none {
+      budget.pay_for_push(index_size)
+      pending.push(i)
+    }
   }
 
   if pending.is_empty() { return false }
 
   var numbers = List<(Range, Size)>()
   for i, link in links {
+    invariant every number in numbers { number.1 < links.size }
+
     for range in [link.offset, link.selector] {
-      if range.start < range.end { numbers.push((range, i)) }
+      invariant every number in numbers { number.1 < links.size }
+
+      if range.start < range.end {
+        budget.pay_for_push(number_size)
+        numbers.push((range, i))
+      }
     }
   }
 
+  budget.pay_for_sort(numbers.size, number_size)
   numbers.sort_by_int(((range, _)) => range.start)
+  prove every number in numbers { number.1 < links.size }
 
   // A space can be large, and many may overlap, so each byte of them is gone over only once.
   var spaces = Visited.new()
@@ -86,15 +105,15 @@ pub fn mark_broken(edit classes: [Class], links: [Link]) -> Bool {
     spec kept = kept_in(classes)
     spec waiting = pending.size
     link = links[i]
-    break_range(edit classes, link.offset, numbers, edit pending)
-    break_range(edit classes, link.selector, numbers, edit pending)
+    break_range(edit classes, link.offset, numbers, edit pending, edit budget)
+    break_range(edit classes, link.selector, numbers, edit pending, edit budget)
     if link.space.start == link.space.end { continue }
-    for part in spaces.add((0, 0), link.space.start, link.space.end) {
+    for part in spaces.add((0, 0), link.space.start, link.space.end, edit budget) {
       invariant has_only_broken(old classes, classes)
       invariant every each in pending { each < links.size }
       invariant (kept_in(classes), pending.size) <= (kept, waiting)
 
-      break_range(edit classes, part, numbers, edit pending)
+      break_range(edit classes, part, numbers, edit pending, edit budget)
     }
   }
 
@@ -102,7 +121,7 @@ pub fn mark_broken(edit classes: [Class], links: [Link]) -> Bool {
 }
 
 // Marks just these links as broken, with their spaces.
-pub fn mark_dropped(edit classes: [Class], dropped: [Link]) {
+pub fn mark_dropped(edit classes: [Class], dropped: [Link], edit budget: Budget) {
   proved require every link in dropped { link.is_inside(classes.size) }
 
   claim never panics except [visited.out_of_memory]
@@ -113,7 +132,7 @@ pub fn mark_dropped(edit classes: [Class], dropped: [Link]) {
     classes[link.offset.start..link.offset.end].fill(:broken)
     classes[link.selector.start..link.selector.end].fill(:broken)
     if link.space.start == link.space.end { continue }
-    for part in spaces.add((0, 0), link.space.start, link.space.end) {
+    for part in spaces.add((0, 0), link.space.start, link.space.end, edit budget) {
       classes[part.start..part.end].fill(:broken)
     }
   }
@@ -130,24 +149,28 @@ fn break_range(
   range: Range,
   numbers: [(Range, Size)],
   edit pending: List<Size>,
+  edit budget: Budget,
 ) {
   proved require range.end <= classes.size
 
   claim never panics
   claim has_only_broken(old classes, classes)
-  claim (kept_in(classes), pending.size) <= (kept_in(old classes), old pending.size)
+  claim if succeeds {
+    (kept_in(classes), pending.size) <= (kept_in(old classes), old pending.size)
+  }
+
   claim every link in pending {
     (old pending).has(link) or numbers.any(number => number.1 == link)
   }
 
   for at in range.start..range.end {
     // A byte stops being kept only once, which bounds the work.
-    if classes[at].is_kept() { add_links_at(at, numbers, edit pending) }
+    if classes[at].is_kept() { add_links_at(at, numbers, edit pending, edit budget) }
     classes[at] = :broken
   }
 }
 
-fn add_links_at(at: Size, numbers: [(Range, Size)], edit pending: List<Size>) {
+fn add_links_at(at: Size, numbers: [(Range, Size)], edit pending: List<Size>, edit budget: Budget) {
   claim every link in pending {
     (old pending).has(link) or numbers.any(number => number.1 == link)
   }
@@ -155,6 +178,9 @@ fn add_links_at(at: Size, numbers: [(Range, Size)], edit pending: List<Size>) {
   first = numbers.partition_point(((range, _)) => range.start <= at - max_width)
   for (range, link) in numbers[first..] {
     if range.start > at { break }
-    if at < range.end { pending.push(link) }
+    if at < range.end {
+      budget.pay_for_push(index_size)
+      pending.push(link)
+    }
   }
 }

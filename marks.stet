@@ -1,5 +1,6 @@
 // Holds the class of each byte, without marking a long range again for each field that covers it.
 
+import ./budget { Budget }
 import ./classes { Class, mark }
 import ./visited { Visited }
 
@@ -28,21 +29,23 @@ pub fn Marks.new(size: Size) -> Marks {
 }
 
 // Records that these bytes were reached as `class`.
-pub inline fn Marks.add(edit self, start: Size, end: Size, class: Class) {
+pub inline fn Marks.add(edit self, start: Size, end: Size, class: Class, edit budget: Budget) {
   require start < end <= @classes.size
 
-  claim is_marked(old @classes, @classes, start, end, class)
+  claim if succeeds { is_marked(old @classes, @classes, start, end, class) }
+  claim if fails { @classes == old @classes }
 
   if end - start <= short_size { return mark(edit @classes[start..end], class) }
-  @add_long(start, end, class)
+  @add_long(start, end, class, edit budget)
 }
 
-fn Marks.add_long(edit self, start: Size, end: Size, class: Class) {
+fn Marks.add_long(edit self, start: Size, end: Size, class: Class, edit budget: Budget) {
   require start < end <= @classes.size
 
-  claim is_marked(old @classes, @classes, start, end, class)
+  claim if succeeds { is_marked(old @classes, @classes, start, end, class) }
+  claim if fails { @classes == old @classes }
 
-  for part in @visited.add((Int(class), 0), start, end) {
+  for part in @visited.add((Int(class), 0), start, end, edit budget) {
     invariant every at, was in old @classes {
       @classes[at] == was or (start <= at < end and Int(was) < Int(class) and @classes[at] == class)
     }

@@ -3,6 +3,7 @@
 
 part proofs/queue
 
+import ./budget { Budget }
 import ./layout { Layout }
 import ./visited { Lane, Range, Visited }
 
@@ -12,10 +13,13 @@ pub data Place { record: Size, base: Size }
 // The records from `start` to `end`.
 data Task { record: Size, start: Size, end: Size }
 
+const task_size = 24
+
 pub type Queue {
   pub readonly layout: read Layout,
   pub readonly message_size: Size,
   tasks: List<Task> = [],
+  room: Size = 0,  // How many tasks have been paid for.
 
   // Remembering where it has been is slow, and most messages don't need it. So a walk starts to
   // only once this is spent, by one for each record and for each byte that a link leads to.
@@ -70,35 +74,47 @@ pub fn Queue.spend(edit self, amount: Size) {
   @allowance = max(@allowance - amount, 0)
 }
 
-pub inline fn Queue.add(edit self, record: Size, start: Size, end: Size) {
+pub inline fn Queue.add(edit self, record: Size, start: Size, end: Size, edit budget: Budget) {
   require record < @layout.records.size and start < end <= @message_size
 
   claim every place: Place {
-    @has(place) == ((old self).has(place) or is_item(@layout, record, start, end, place))
+    @has(place)
+      == ((old self).has(place) or (succeeds and is_item(@layout, record, start, end, place)))
   }
 
-  claim @work_left() <= (old self).work_left()
+  claim if succeeds { @work_left() <= (old self).work_left() }
 
-  if @allowance > 0 { return @tasks.push(Task { record, start, end }) }
-  @add_unseen(record, start, end)
+  if @allowance == 0 { return @add_unseen(record, start, end, edit budget) }
+  @pay_for_room(1, edit budget)
+  @tasks.push(Task { record, start, end })
 }
 
-fn Queue.add_unseen(edit self, record: Size, start: Size, end: Size) {
+// A new task can take the place of a finished one, so only the most at one time are paid for.
+inline fn Queue.pay_for_room(edit self, more: Size, edit budget: Budget) {
+  needed = @tasks.size + more
+  if needed <= @room { return }
+  budget.pay_for_push(task_size, needed - @room)
+  @room = needed
+}
+
+fn Queue.add_unseen(edit self, record: Size, start: Size, end: Size, edit budget: Budget) {
   require record < @layout.records.size and start < end <= @message_size
 
   claim never panics except [visited.out_of_memory]
   claim every place: Place {
-    @has(place) == ((old self).has(place) or is_item(@layout, record, start, end, place))
+    @has(place)
+      == ((old self).has(place) or (succeeds and is_item(@layout, record, start, end, place)))
   }
 
-  claim @work_left() <= (old self).work_left()
+  claim if succeeds { @work_left() <= (old self).work_left() }
 
   // A lane's positions count records, and not bytes.
   size = @layout.records[record].size
   (first, phase) = (start / size, start % size)
   last = (end - 1 - phase) / size
   proof items_in_lane(@layout, record, start, end)
-  parts = @visited.add((record, phase), first, last + 1)
+  @pay_for_room(@visited.max_parts(), edit budget)
+  parts = @visited.add((record, phase), first, last + 1, edit budget)
   for i, part in parts {
     invariant every place: Place {
       (any task in @tasks { is_item(@layout, task.record, task.start, task.end, place) })

@@ -7,10 +7,11 @@ test "with no allowance, each record of overlapping arrays is given once" (
 ) {
   layout = builder.compile("little_endian; root A; struct A \{ public a: u8[3]; }")
   var queue = Queue.new(layout, 24), expected = Set<Int>(), given = List<Int>()
+  var budget = Budget.new(1 << 30)
   queue.spend(1000)
   for (a, b) in arrays {
     (start, end) = (min(a, b), max(a, b) + 1)
-    queue.add(0, start, end)
+    queue.add(0, start, end, edit budget)
     for base in start..end by 3 { expected.add(base) }
   }
 

@@ -1,12 +1,13 @@
 // Keeps what a walk has reached: the classes of bytes, the replaceable values, and the records that
 // it has still to visit.
 
+import ./budget { Budget }
 import ./classes { Class }
 import ./layout { Item, Layout }
 import ./marks { Marks }
 import ./queue { Place, Queue }
 import ./runs { Run, clipped, run_of }
-import ./stand_ins { Value }
+import ./stand_ins { Value, value_size }
 import ./visited
 
 pub data Findings { classes: List<Class>, values: List<Value> }
@@ -71,35 +72,46 @@ pub fn Reached.new(layout: Layout, message_size: Size) -> Reached {
 }
 
 // Adds as much of a run of items as lies inside the message.
-pub inline fn Reached.add(edit self, item: Item, start: Size, full_end: Size) {
+pub inline fn Reached.add(edit self, item: Item, start: Size, full_end: Size, edit budget: Budget) {
   proved require item.is_valid_in(@queue.layout.records)
 
   claim never panics except [visited.out_of_memory]
-  claim @has_gained(old self, clipped(@queue.message_size, item, start, full_end))
+  claim if succeeds {
+    @has_gained(old self, clipped(@queue.message_size, item, start, full_end))
+  }
 
   end = min(full_end, @queue.message_size)
   if start >= end { return }
   match item {
-    :plain(class) => @marks.add(start, end, class)
+    :plain(class) => @marks.add(start, end, class, edit budget)
     :replaceable(alphabet) => {
+      budget.pay_for_push(value_size)
+      @marks.add(start, end, :replaceable, edit budget)
       @values.push(Value { start, end, alphabet })
-      @marks.add(start, end, :replaceable)
     }
-    :record(record) => @queue.add(record, start, end)
+    :record(record) => @queue.add(record, start, end, edit budget)
   }
 
   @runs = proof_only(@runs + [Run { item, start, end }])
 }
 
 // This is `add` for plain bytes.
-pub inline fn Reached.mark(edit self, class: Class, start: Size, full_end: Size) {
+pub inline fn Reached.mark(
+  edit self,
+  class: Class,
+  start: Size,
+  full_end: Size,
+  edit budget: Budget,
+) {
   proved require class != :replaceable
 
-  claim @has_gained(old self, clipped(@queue.message_size, :plain(class), start, full_end))
+  claim if succeeds {
+    @has_gained(old self, clipped(@queue.message_size, :plain(class), start, full_end))
+  }
 
   end = min(full_end, @queue.message_size)
   if start >= end { return }
-  @marks.add(start, end, class)
+  @marks.add(start, end, class, edit budget)
   @runs = proof_only(@runs + [Run { item: :plain(class), start, end }])
 }
 

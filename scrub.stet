@@ -7,6 +7,7 @@
 pub module
 
 import scan
+import ./budget { Budget }
 import ./builder
 import ./classes
 import ./layout { Layout }
@@ -48,9 +49,12 @@ export fn Schema.scrub(self, edit message: [u8], key: [u8; 16]) -> Report {
 
 // Overwrites everything in the message but its public fields and its structure.
 //
+// It allocates at most `budget` bytes, apart from the report's classes and 4 KB. A message that
+// needs more is erased whole, and has just one fault, which is `over_budget`.
+//
 // Under one key, equal values get equal stand-ins. The key has to be random, and must never be sent
 // with a report, since whoever has it can test guesses against a stand-in.
-export fn Schema.scrub_within(self, edit message: [u8], key: [u8; 16], _budget: u64) -> Report {
+export fn Schema.scrub_within(self, edit message: [u8], key: [u8; 16], budget: u64) -> Report {
   // No message makes it panic or run forever.
   claim never panics except [visited.out_of_memory]
   claim terminates
@@ -121,9 +125,22 @@ export fn Schema.scrub_within(self, edit message: [u8], key: [u8; 16], _budget: 
   claim classes.is_tally_of(result.tally, result.classes)
   claim classes.total(result.tally) == message.size
 
-  walk.Survey { classes: found, values, faults } = walk.survey(@layout, message)
-  stand_ins.overwrite(edit message, found, values, key)
+  // All that the attempt allocated has been freed by the time that the message is erased.
+  @try_scrub(edit message, key, budget) catch _ { @erase_whole(edit message) }
+}
+
+fn Schema.try_scrub(self, edit message: [u8], key: [u8; 16], limit: u64) -> Report {
+  var budget = Budget.new(limit)
+  walk.Survey { classes: found, values, faults } = walk.survey(@layout, message, edit budget)
+  stand_ins.overwrite(edit message, found, values, key, edit budget)
   Report { tally: classes.tally(found), faults, classes: found }
+}
+
+fn Schema.erase_whole(self, edit message: [u8]) -> Report {
+  message.fill(0)
+  found = List.filled(message.size, Class.broken)
+  fault = Fault { field: @layout.records[@layout.root].name, at: 0, problem: :over_budget }
+  Report { tally: classes.tally(found), faults: [fault], classes: found }
 }
 
 spec fn Schema.reaches(self, message: [u8], at: Int, class: Class) -> Bool {

@@ -5,6 +5,7 @@
 
 import siphash
 import splitmix
+import ./budget { Budget }
 import ./classes { Class, erase }
 
 // Values that overlap use the later alphabet, since digits are also text, and text is also bytes.
@@ -16,6 +17,9 @@ pub table Alphabet | first: u8 | size: u16 {
 
 // Where one replaceable value is in a message.
 pub data Value { start: Size, end: Size, alphabet: Alphabet } where start <= end
+
+pub const value_size = 24
+const seed_size = 8
 
 // Byte `i` of the stand-in for a text.
 pub spec fn stand_in_byte(key: [u8; 16], text: [u8], alphabet: Alphabet, i: Int) -> Int {
@@ -73,28 +77,39 @@ pub spec fn Value.is_clear_of(self, other: Value) -> Bool {
   other.start < other.end and (other.end <= @start or @end <= other.start or @holds(other))
 }
 
-pub fn overwrite(edit message: [u8], classes: [Class], take values: List<Value>, key: [u8; 16]) {
+pub fn overwrite(
+  edit message: [u8],
+  classes: [Class],
+  take values: List<Value>,
+  key: [u8; 16],
+  edit budget: Budget,
+) {
   require classes.size == message.size
   proved require every value in values { value.end <= message.size }
 
   claim never panics
   claim terminates
-  claim every i in 0..message.size {
-    match classes[i] {
-      :public | :structure => message[i] == (old message)[i]
-      :replaceable => true
-      else => message[i] == 0
+  claim if succeeds {
+    every i in 0..message.size {
+      match classes[i] {
+        :public | :structure => message[i] == (old message)[i]
+        :replaceable => true
+        else => message[i] == 0
+      }
+    }
+  }
+
+  claim if succeeds {
+    every value in old values {
+      any stretch: Value {
+        stretch.holds(value) and is_replaced(stretch, old message, message, classes, key)
+      }
     }
   }
 
   claim every value in old values {
-    any stretch: Value {
-      stretch.holds(value) and is_replaced(stretch, old message, message, classes, key)
-    }
-  }
-
-  claim every value in old values {
-    if (every other in old values { value.is_clear_of(other) })
+    if succeeds
+        and (every other in old values { value.is_clear_of(other) })
         and every at in value.start..value.end { classes.get(at) == :replaceable } {
       has_own_stand_in(value, old message, message, key)
     }
@@ -102,10 +117,17 @@ pub fn overwrite(edit message: [u8], classes: [Class], take values: List<Value>,
     prove is_replaced(value, old message, message, classes, key)
   }
 
-  merge_overlaps(edit values)
-  seeds = values.map(value => {
-    seed_for(message[value.start..value.end], classes[value.start..value.end], key)
-  })
+  merge_overlaps(edit values, edit budget)
+  budget.pay(values.size * seed_size)
+  var seeds = List<u64>()
+  seeds.reserve_exact(values.size)
+  for done, Value { start, end, .. } in values {
+    invariant seeds.size == done and every i, value in values[..done] {
+      seeds[i] == seed_of(message[value.start..value.end], classes[value.start..value.end], key)
+    }
+
+    seeds.push(seed_for(message[start..end], classes[start..end], key, edit budget))
+  }
 
   // This erases the replaceable bytes too, so none can survive by being missed below.
   erase(edit message, classes)
@@ -122,9 +144,9 @@ pub fn overwrite(edit message: [u8], classes: [Class], take values: List<Value>,
 }
 
 // Values that share bytes can't each have their own stand-in, so they get one between them.
-fn merge_overlaps(edit values: List<Value>) {
+fn merge_overlaps(edit values: List<Value>, edit budget: Budget) {
   claim never panics
-  claim are_in_order(values)
+  claim if succeeds { are_in_order(values) }
   claim every value in old values {
     any stretch in values { stretch.holds(value) }
   }
@@ -139,7 +161,11 @@ fn merge_overlaps(edit values: List<Value>) {
     }
   }
 
-  if not values.is_sorted_by(value => value.start) { values.sort_by_int(value => value.start) }
+  if not values.is_sorted_by(value => value.start) {
+    budget.pay_for_sort(values.size, value_size)
+    values.sort_by_int(value => value.start)
+  }
+
   spec sorted = values
   prove every j in 0..sorted.size {
     every i in 0..j { sorted[i].start <= sorted[j].start }
@@ -189,17 +215,22 @@ spec fn are_in_order(values: [Value]) -> Bool {
   }
 }
 
+spec fn seed_of(value: [u8], classes: [Class], key: [u8; 16]) -> u64 {
+  siphash.siphash_spec(key[..], without_secrets(value, classes), 2, 4)
+}
+
 // A secret that lies inside the value is left out, or whoever had the key could search for it.
-fn seed_for(value: [u8], classes: [Class], key: [u8; 16]) -> u64 {
+fn seed_for(value: [u8], classes: [Class], key: [u8; 16], edit budget: Budget) -> u64 {
   require classes.size == value.size
 
-  claim result == siphash.siphash_spec(key[..], without_secrets(value, classes), 2, 4)
+  claim if succeeds { result == seed_of(value, classes, key) }
 
   if classes.all(class => class == :replaceable) {
     prove without_secrets(value, classes) == value
     return siphash.siphash(key, value)
   }
 
+  budget.pay(value.size)
   masked = List.filled_by(value.size, i => if classes[i] == :replaceable { value[i] } else { 0 })
   prove without_secrets(value, classes) == masked
   siphash.siphash(key, masked)

@@ -1,9 +1,19 @@
 const key = [u8(1); 16]
 
+fn overwrite_all(edit message: [u8], classes: [Class], values: [Value], with_key: [u8; 16]) {
+  var budget = Budget.new(1 << 30)
+  overwrite(edit message, classes, values, with_key, edit budget)
+}
+
 fn stand_in(text: [u8], alphabet: Alphabet, key_byte: u8 = 1) -> List<u8> {
   var message = copy text
   classes = List.filled(text.size, Class.replaceable)
-  overwrite(edit message, classes, [Value { start: 0, end: text.size, alphabet }], [key_byte; 16])
+  overwrite_all(
+    edit message,
+    classes,
+    [Value { start: 0, end: text.size, alphabet }],
+    [key_byte; 16],
+  )
   message
 }
 
@@ -23,7 +33,7 @@ test "a stand-in depends on the key, and on the whole of its value" {
 test "neighbors get their own stand-ins, in whatever order they're found" {
   var message = copy "AliceBobbyAlice".bytes
   values = [10, 0, 5].map(start => Value { start, end: start + 5, alphabet: :letters })
-  overwrite(edit message, [Class.replaceable; 15], values, key)
+  overwrite_all(edit message, [Class.replaceable; 15], values, key)
   alice = stand_in("Alice", :letters)
   expect message == concat([alice, stand_in("Bobby", :letters), alice])
 }
@@ -35,14 +45,14 @@ test "values that overlap share one stand-in" {
     Value { start: 2, end: 4, alphabet: :digits },
     Value { start: 0, end: 7, alphabet: :letters },
   ]
-  overwrite(edit message, [Class.replaceable; 10], values, key)
+  overwrite_all(edit message, [Class.replaceable; 10], values, key)
   expect message == stand_in("GB29601613", :digits)
 }
 
 test "a secret inside a value has no effect on its stand-in" (secret: u8) {
   var message = concat(["ab", [secret], "cd"])
   classes = [Class.replaceable, :replaceable, :secret, :replaceable, :replaceable]
-  overwrite(edit message, classes, [Value { start: 0, end: 5, alphabet: :letters }], key)
+  overwrite_all(edit message, classes, [Value { start: 0, end: 5, alphabet: :letters }], key)
 
   var expected = stand_in(concat(["ab", [0], "cd"]), :letters)
   expected[2] = 0

@@ -2,6 +2,7 @@
 // are only walked once.
 
 import sorted { SortedMap }
+import ./budget { Budget }
 
 // Part of a message.
 pub data Range { start: Size = 0, end: Size = 0 } where start <= end
@@ -32,25 +33,55 @@ pub fn Visited.new() -> Visited {
   Visited { ranges: SortedMap.new() }
 }
 
+const range_size = 16
+
+// An entry of the map takes 32 bytes. This allows for blocks that are only a quarter full.
+const memory_per_entry = 128
+
+// `add` returns at most this many parts.
+pub fn Visited.max_parts(self) -> Size { @ranges.size + 1 }
+
 // Adds a range, and returns the parts of it that weren't there yet.
-pub fn Visited.add(edit self, lane: Lane, start: Size, end: Size) -> List<Range> {
+pub fn Visited.add(
+  edit self,
+  lane: Lane,
+  start: Size,
+  end: Size,
+  edit budget: Budget,
+) -> List<Range> {
   require start < end
 
   claim never panics except [out_of_memory]
   claim terminates
-  claim every other: Lane {
-    every at: Size {
-      @has(other, at) == ((old self).has(other, at) or (other == lane and start <= at < end))
+  claim if succeeds {
+    every other: Lane {
+      every at: Size {
+        @has(other, at) == ((old self).has(other, at) or (other == lane and start <= at < end))
+      }
     }
   }
 
-  claim every part in result { start <= part.start < part.end <= end }
-  claim every part in result {
-    every at in part.start..part.end { not (old self).has(lane, at) }
+  claim if succeeds {
+    every part in result { start <= part.start < part.end <= end }
   }
 
-  claim every at in start..end {
-    (old self).has(lane, at) or any part in result { part.start <= at < part.end }
+  claim if succeeds {
+    every part in result {
+      every at in part.start..part.end { not (old self).has(lane, at) }
+    }
+  }
+
+  claim if succeeds {
+    every at in start..end {
+      (old self).has(lane, at) or any part in result { part.start <= at < part.end }
+    }
+  }
+
+  // If the budget runs out, it may have forgotten some ranges, but has none that are new.
+  claim every other: Lane {
+    every at: Size {
+      if fails and @has(other, at) { (old self).has(other, at) }
+    }
   }
 
   // This works backward from the end, and absorbs each range that it meets.
@@ -85,14 +116,23 @@ pub fn Visited.add(edit self, lane: Lane, start: Size, end: Size) -> List<Range>
     }
 
     if other_start <= start and end <= other_end { return parts }
-    if other_end < new_end { parts.push(Range { start: other_end, end: new_end }) }
+    if other_end < new_end {
+      budget.pay_for_push(range_size)
+      parts.push(Range { start: other_end, end: new_end })
+    }
+
     _ = @ranges.remove((lane, other_start))
     new_end = other_start
     joined_start = min(joined_start, other_start)
     joined_end = max(joined_end, other_end)
   }
 
-  if start < new_end { parts.push(Range { start, end: new_end }) }
+  if start < new_end {
+    budget.pay_for_push(range_size)
+    parts.push(Range { start, end: new_end })
+  }
+
+  budget.pay(memory_per_entry)
   if @ranges.size >= max_ranges { out_of_memory() }
   _ = @ranges.put((lane, joined_start), joined_end)
   parts

@@ -7,9 +7,10 @@
 
 part proofs/walk
 
+import ./budget { Budget }
 import ./classes { Class }
 import ./layout { Field, Item, Layout, Number, Offset }
-import ./links { Link, Problem }
+import ./links { Link, Problem, link_size }
 import ./queue { Place }
 import ./reached { Findings, Reached, values_fit }
 import ./reading { field_runs, is_reached, is_reached_as, is_value, leads_to, span_runs, text_runs }
@@ -24,6 +25,11 @@ pub data Survey { classes: List<Class>, values: List<Value>, faults: List<Fault>
 // A field that didn't parse, and where it starts. It's named as in "Payment.payee".
 pub data Fault { field: Text, at: Size, problem: Problem }
 
+const fault_size = 40
+
+// A fault's name is a block of its own, which an allocator rounds up and puts a header on.
+const name_overhead = 32
+
 Fault is Shown {
   fn text(self) -> Text { "{@field} at byte {@at} {@problem.description}" }
 }
@@ -35,50 +41,61 @@ type Walker {
   reached: Reached,
   links: List<Link> = [],  // The second walk notes only those that it drops.
   zeros: Zeros,
+  budget: Budget,
 }
   claim identical(@reached.queue.layout, @layout) and @reached.queue.message_size == @message.size
   claim @zeros.message == @message
   claim if @earlier is some(classes) { classes.size == @message.size }
   claim every link in @links { @can_hold(link) }
 
-pub fn survey(layout: Layout, message: [u8]) -> Survey {
+pub fn survey(layout: Layout, message: [u8], edit budget: Budget) -> Survey {
   claim never panics except [visited.out_of_memory]
   claim terminates
-  claim result.classes.size == message.size
-  claim values_fit(result.values, result.classes)
-  claim every value in result.values { is_value(layout, message, value) }
-  claim if result.faults.is_empty() {
+  claim if succeeds { result.classes.size == message.size }
+  claim if succeeds { values_fit(result.values, result.classes) }
+  claim if succeeds {
+    every value in result.values { is_value(layout, message, value) }
+  }
+
+  claim if succeeds and result.faults.is_empty() {
     every value: Value {
       if is_value(layout, message, value) { result.values.has(value) }
     }
   }
 
-  claim every at, found in result.classes {
-    found is :unreachable | :broken or is_reached_as(layout, message, at, found)
+  claim if succeeds {
+    every at, found in result.classes {
+      found is :unreachable | :broken or is_reached_as(layout, message, at, found)
+    }
   }
 
-  claim every at, found in result.classes {
-    every class: Class {
-      if is_reached_as(layout, message, at, class) {
-        not found.shows_more_than(class)
-          and (Int(class) <= Int(found) or not result.faults.is_empty())
+  claim if succeeds {
+    every at, found in result.classes {
+      every class: Class {
+        if is_reached_as(layout, message, at, class) {
+          not found.shows_more_than(class)
+            and (Int(class) <= Int(found) or not result.faults.is_empty())
+        }
       }
     }
   }
 
-  var (findings, all_links) = walk(layout, message, none)
+  var (findings, all_links) = walk(layout, message, none, edit budget)
   var faults = List<Fault>()
-  if links.mark_broken(edit findings.classes, replace(edit all_links, [])) {
+  if links.mark_broken(edit findings.classes, replace(edit all_links, []), edit budget) {
     strictest = take findings.classes
-    var (second, dropped) = walk(layout, message, strictest)
-    faults = faults_of(layout, dropped)
-    links.mark_dropped(edit second.classes, dropped)
+    budget.pay(message.size)  // Only one list of classes is free.
+    var (second, dropped) = walk(layout, message, strictest, edit budget)
+    faults = faults_of(layout, dropped, edit budget)
+    links.mark_dropped(edit second.classes, dropped, edit budget)
     hide(edit second.classes, strictest)
     findings = second
   }
 
   root = layout.records[layout.root]
   if message.size < root.size {
+    // The list has no spare room, so this doubles it.
+    budget.pay((faults.size + 1) * fault_size + root.name.size + name_overhead)
     faults.insert(0, Fault { field: root.name, at: 0, problem: :out_of_bounds })
   }
 
@@ -100,33 +117,48 @@ fn hide(edit classes: [Class], strictest: [Class]) {
 }
 
 // A link that was dropped with no problem of its own was overlapped.
-fn faults_of(layout: Layout, dropped: [Link]) -> List<Fault> {
+fn faults_of(layout: Layout, dropped: [Link], edit budget: Budget) -> List<Fault> {
   proved require every link in dropped { link.name < layout.names.size }
 
   claim never panics
-  claim result.is_empty() == dropped.is_empty()
+  claim if succeeds { result.is_empty() == dropped.is_empty() }
+
+  for link in dropped {
+    budget.pay(fault_size + layout.names[link.name].size + name_overhead)
+  }
 
   var faults = dropped.map(link => {
     Fault { field: layout.names[link.name], at: link.at, problem: link.problem else :overlapped }
   })
 
+  budget.pay_for_sort(faults.size, fault_size)
   faults.sort_by(fault => (fault.at, fault.field[..], Int(fault.problem)))
   faults.dedup()
   faults
 }
 
-fn walk(layout: Layout, message: [u8], earlier: [Class]?) -> (Findings, List<Link>) {
+fn walk(
+  layout: Layout,
+  message: [u8],
+  earlier: [Class]?,
+  edit budget: Budget,
+) -> (Findings, List<Link>) {
   proved require if earlier is some(classes) { classes.size == message.size }
 
   claim never panics except [visited.out_of_memory]
-  claim result.0.classes.size == message.size
-  claim values_fit(result.0.values, result.0.classes)
-  claim every at, found in result.0.classes {
-    found == :unreachable or is_reached_as(layout, message, at, found)
+  claim if succeeds { result.0.classes.size == message.size }
+  claim if succeeds { values_fit(result.0.values, result.0.classes) }
+  claim if succeeds {
+    every at, found in result.0.classes {
+      found == :unreachable or is_reached_as(layout, message, at, found)
+    }
   }
 
-  claim every value in result.0.values { is_value(layout, message, value) }
-  claim if earlier is none or result.1.is_empty() {
+  claim if succeeds {
+    every value in result.0.values { is_value(layout, message, value) }
+  }
+
+  claim if succeeds and (earlier is none or result.1.is_empty()) {
     (every value: Value {
       if is_value(layout, message, value) { result.0.values.has(value) }
     })
@@ -137,8 +169,10 @@ fn walk(layout: Layout, message: [u8], earlier: [Class]?) -> (Findings, List<Lin
       }
   }
 
-  claim every link in result.1 {
-    link.name < layout.names.size and link.is_inside(message.size)
+  claim if succeeds {
+    every link in result.1 {
+      link.name < layout.names.size and link.is_inside(message.size)
+    }
   }
 
   var walker = Walker {
@@ -147,9 +181,11 @@ fn walk(layout: Layout, message: [u8], earlier: [Class]?) -> (Findings, List<Lin
     earlier,
     reached: Reached.new(layout, message.size),
     zeros: Zeros.new(message),
+    budget,
   }
 
   walker.run()
+  budget = walker.budget
   proof reading.reaches_no_further(layout, message, walker.reached.runs)
   ((take walker.reached).finish(), take walker.links)
 }
@@ -158,11 +194,16 @@ fn Walker.run(edit self) {
   proved require @reached.runs.is_empty() and @reached.queue.given.is_empty()
 
   claim never panics except [visited.out_of_memory]
-  claim every run in @reached.runs { is_reached(@layout, @message, run) }
-  claim @has_dropped() or reading.is_closed(@layout, @message, @reached.runs)
+  claim if succeeds {
+    every run in @reached.runs { is_reached(@layout, @message, run) }
+  }
+
+  claim if succeeds {
+    @has_dropped() or reading.is_closed(@layout, @message, @reached.runs)
+  }
 
   proof reading.reaches_root(@layout, @message)
-  @reached.add(:record(@layout.root), 0, @layout.records[@layout.root].size)
+  @reached.add(:record(@layout.root), 0, @layout.records[@layout.root].size, edit @budget)
   loop {
     spec work = @reached.queue.work_left()
 
@@ -188,15 +229,15 @@ fn Walker.visit_record(edit self, place: Place) {
   proved require place.record < @layout.records.size and place.base < @message.size
 
   claim never panics except [visited.out_of_memory]
-  claim @has_stayed_in(old self, place)
-  claim @has_dropped() or @has_visited(place)
+  claim if succeeds { @has_stayed_in(old self, place) }
+  claim if succeeds { @has_dropped() or @has_visited(place) }
 
   (record, base) = (@layout.records[place.record], place.base)
   for i, span in record.spans {
     invariant @has_stayed_in(old self, place)
     invariant every done in record.spans[..i] { @has_all(span_runs(@message, done, base)) }
 
-    @reached.mark(span.class, base + span.start, base + span.end)
+    @reached.mark(span.class, base + span.start, base + span.end, edit @budget)
   }
 
   for i, field in record.fields {
@@ -213,12 +254,14 @@ fn Walker.visit_field(edit self, field: Field, base: Size) {
   proved require @can_visit(field, base)
 
   claim never panics except [visited.out_of_memory]
-  claim @has_found(old self, field_runs(@layout, @message, field, base))
+  claim if succeeds {
+    @has_found(old self, field_runs(@layout, @message, field, base))
+  }
 
   if field.offset is some(offset) { return @visit_offset(field, base, offset) }
   start = base + field.at
   match field.length {
-    :fixed(count) => @reached.add(field.item, start, start + count * field.stride)
+    :fixed(count) => @reached.add(field.item, start, start + count * field.stride, edit @budget)
     :padded(size) => @reach_padded(field.item, start, start + size)
     :bounded(count, capacity) => @visit_counted(field, base, count, capacity)
     :counted(count) => @visit_counted(field, base, count, none)
@@ -236,7 +279,9 @@ fn Walker.visit_counted(edit self, field: Field, base: Size, number: Number, cap
   }
 
   claim never panics except [visited.out_of_memory]
-  claim @has_found(old self, field_runs(@layout, @message, field, base))
+  claim if succeeds {
+    @has_found(old self, field_runs(@layout, @message, field, base))
+  }
 
   start = base + field.at
   room = (capacity else 0) * field.stride
@@ -245,8 +290,8 @@ fn Walker.visit_counted(edit self, field: Field, base: Size, number: Number, cap
   link = Link { name: field.name, at: start, selector, space: @range(start, room), problem }
   if @follows(link) {
     if capacity is none { @reached.spend(size) }
-    @reached.add(field.item, start, start + size)
-    @reached.mark(:unused, start + size, start + room)
+    @reached.add(field.item, start, start + size, edit @budget)
+    @reached.mark(:unused, start + size, start + room, edit @budget)
   }
 }
 
@@ -254,7 +299,9 @@ fn Walker.visit_offset(edit self, field: Field, base: Size, offset: Offset) {
   proved require @can_visit(field, base) and field.offset == offset
 
   claim never panics except [visited.out_of_memory]
-  claim @has_found(old self, field_runs(@layout, @message, field, base))
+  claim if succeeds {
+    @has_found(old self, field_runs(@layout, @message, field, base))
+  }
 
   var link = Link { name: field.name, at: base + field.at, offset: @range_of(offset.number, base) }
   count: i128? = match field.length {
@@ -280,7 +327,7 @@ fn Walker.visit_offset(edit self, field: Field, base: Size, offset: Offset) {
   if field.length is :padded(_) {
     @reach_padded(field.item, start, start + size)
   } else {
-    @reached.add(field.item, start, start + size)
+    @reached.add(field.item, start, start + size, edit @budget)
   }
 }
 
@@ -289,14 +336,16 @@ fn Walker.visit_terminated(edit self, link: Link, item: Item, start: Size) {
   proved require item.is_valid_in(@layout.records)
 
   claim never panics except [visited.out_of_memory]
-  claim @has_found(old self, reading.terminated_runs(@message, item, start))
+  claim if succeeds {
+    @has_found(old self, reading.terminated_runs(@message, item, start))
+  }
 
-  zero = @zeros.first_in(start, @message.size)
+  zero = @zeros.first_in(start, @message.size, edit @budget)
   problem: Problem? = if zero == @message.size { :out_of_bounds } else { none }
   if @follows(Link { ..link, zero, problem }) {
     @reached.spend(zero - start)
-    @reached.add(item, start, zero)
-    @reached.mark(:structure, zero, zero + 1)
+    @reached.add(item, start, zero, edit @budget)
+    @reached.mark(:structure, zero, zero + 1, edit @budget)
   }
 }
 
@@ -333,7 +382,9 @@ fn Walker.visit_union(edit self, field: Field, base: Size, number: Number) {
   proved require @can_visit(field, base) and field.length == :tagged(number)
 
   claim never panics except [visited.out_of_memory]
-  claim @has_found(old self, field_runs(@layout, @message, field, base))
+  claim if succeeds {
+    @has_found(old self, field_runs(@layout, @message, field, base))
+  }
 
   :record(union) = field.item else panic("only a union has a tag")
   cases = @layout.records[union].cases else panic("only a union has a tag")
@@ -354,8 +405,8 @@ fn Walker.visit_union(edit self, field: Field, base: Size, number: Number) {
   link = Link { name: field.name, at: start, selector, space: @range(start, field.stride), problem }
   if @follows(link) {
     match chosen {
-      some(record) => @reached.add(:record(record), start, start + field.stride)
-      none => @reached.mark(:unused, start, start + field.stride)
+      some(record) => @reached.add(:record(record), start, start + field.stride, edit @budget)
+      none => @reached.mark(:unused, start, start + field.stride, edit @budget)
     }
   }
 }
@@ -365,7 +416,11 @@ inline fn Walker.follows(edit self, link: Link) -> Bool {
   proved require @can_hold(link)
 
   is_dropped = @earlier is some(earlier) and link.problem_in(earlier) is not none
-  if @earlier is none or is_dropped { @links.push(link) }
+  if @earlier is none or is_dropped {
+    @budget.pay_for_push(link_size)
+    @links.push(link)
+  }
+
   not is_dropped
 }
 
@@ -410,11 +465,13 @@ fn Walker.reach_padded(edit self, item: Item, start: Size, end: Size) {
   proved require item.is_valid_in(@layout.records)
 
   claim never panics except [visited.out_of_memory]
-  claim @reached.has_gained(old @reached, text_runs(@message, item, start, end))
+  claim if succeeds {
+    @reached.has_gained(old @reached, text_runs(@message, item, start, end))
+  }
 
   if start >= @message.size { return }
-  zero = @zeros.first_in(start, min(end, @message.size))
-  @reached.add(item, start, zero)
-  @reached.mark(:structure, zero, min(zero + 1, end))
-  @reached.mark(:unused, zero + 1, end)
+  zero = @zeros.first_in(start, min(end, @message.size), edit @budget)
+  @reached.add(item, start, zero, edit @budget)
+  @reached.mark(:structure, zero, min(zero + 1, end), edit @budget)
+  @reached.mark(:unused, zero + 1, end, edit @budget)
 }

@@ -6,10 +6,10 @@ test "each search agrees with a plain one" (
   ranges: List<(Position, Position)>,
 ) {
   message = List.filled_by(size, i => u8(not zeros_at.first_items(3).has(i)))
-  var zeros = Zeros.new(message)
+  var zeros = Zeros.new(message), budget = Budget.new(1 << 30)
   for (start, limit) in ranges.filter(((start, _)) => start <= size) {
     for end in [limit.clamp(start, size), size] {
-      expect zeros.first_in(start, end) == start + message[start..end].find_or_end(0)
+      expect zeros.first_in(start, end, edit budget) == start + message[start..end].find_or_end(0)
     }
   }
 }
@@ -17,6 +17,6 @@ test "each search agrees with a plain one" (
 test "a text may end on either side of a block's edge" {
   zero = each(511, 512, 513, 767, 768, 1023, 1024)
   message = List.filled_by(1024, i => u8(i != zero))
-  var zeros = Zeros.new(message)
-  for start in [256, 0, 511, 0] { expect zeros.first_in(start, 1024) == zero }
+  var zeros = Zeros.new(message), budget = Budget.new(1 << 30)
+  for start in [256, 0, 511, 0] { expect zeros.first_in(start, 1024, edit budget) == zero }
 }

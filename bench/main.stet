@@ -15,6 +15,9 @@ const log_schema = `
 
 const large = 16 << 20
 
+// Every message has to fit, or its walk would be cut short.
+const budget: u64 = 16 << 30
+
 fn main() {
   time("a log of 1 KB", log_schema, log(1 << 10))
   time("a log of 64 KB", log_schema, log(64 << 10))
@@ -45,7 +48,7 @@ fn time(name: Str, declarations: Str, original: [u8]) {
   start = Clock.monotonic()
   for _ in 0..runs {
     message.copy_from(original)
-    faults = schema.scrub(edit message, [7; 16]).faults.size
+    faults = schema.scrub_within(edit message, [7; 16], budget).faults.size
   }
 
   micros = F64((Clock.monotonic() - start).micros()) / F64(runs)

@@ -9,6 +9,9 @@ const count = size / 4
 // The slowest takes about a second, which leaves room for a slow or busy machine.
 const time_limit = 15s
 
+// Every message has to fit, or its walk would be cut short.
+const budget: u64 = 4 << 30
+
 fn main() {
   // Each array is all that follows it.
   arrays = words(i => if i % 2 == 0 { 4 * i + 8 } else { (count - i) / 2 })
@@ -90,7 +93,8 @@ fn check_large_structs() {
 fn check(declarations: Str, original: [u8], expected: Tally) {
   var message = copy original
   start = Clock.monotonic()
-  report = Schema.parse("little_endian; root A; {declarations}").scrub(edit message, [7; 16])
+  schema = Schema.parse("little_endian; root A; {declarations}")
+  report = schema.scrub_within(edit message, [7; 16], budget)
   time = Clock.monotonic() - start
   if time > time_limit { panic("it took {time}, for {declarations}") }
   if report.tally != expected { panic("the tally was {report.tally}, and not {expected}") }
