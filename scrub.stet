@@ -122,6 +122,14 @@ export fn Schema.scrub_within(self, edit message: [u8], key: [u8; 16], budget: u
     }
   }
 
+  // A message that's over budget is erased whole, and has no other fault.
+  claim if result.faults.any(fault => fault.problem == :over_budget) {
+    result.faults
+        == [Fault { field: @layout.records[@layout.root].name, at: 0, problem: :over_budget }]
+      and (every class in result.classes { class == :broken })
+      and every byte in message { byte == 0 }
+  }
+
   claim classes.is_tally_of(result.tally, result.classes)
   claim classes.total(result.tally) == message.size
 

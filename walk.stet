@@ -54,6 +54,10 @@ pub fn survey(layout: Layout, message: [u8], edit budget: Budget) -> Survey {
   claim if succeeds { result.classes.size == message.size }
   claim if succeeds { values_fit(result.values, result.classes) }
   claim if succeeds {
+    every fault in result.faults { fault.problem != :over_budget }
+  }
+
+  claim if succeeds {
     every value in result.values { is_value(layout, message, value) }
   }
 
@@ -118,10 +122,15 @@ fn hide(edit classes: [Class], strictest: [Class]) {
 
 // A link that was dropped with no problem of its own was overlapped.
 fn faults_of(layout: Layout, dropped: [Link], edit budget: Budget) -> List<Fault> {
-  proved require every link in dropped { link.name < layout.names.size }
+  proved require every link in dropped {
+    link.name < layout.names.size and link.problem != :over_budget
+  }
 
   claim never panics
   claim if succeeds { result.is_empty() == dropped.is_empty() }
+  claim if succeeds {
+    every fault in result { fault.problem != :over_budget }
+  }
 
   for link in dropped {
     budget.pay(fault_size + layout.names[link.name].size + name_overhead)
@@ -171,7 +180,9 @@ fn walk(
 
   claim if succeeds {
     every link in result.1 {
-      link.name < layout.names.size and link.is_inside(message.size)
+      link.name < layout.names.size
+        and link.is_inside(message.size)
+        and link.problem != :over_budget
     }
   }
 
@@ -425,7 +436,7 @@ inline fn Walker.follows(edit self, link: Link) -> Bool {
 }
 
 fn Walker.dead_end(edit self, link: Link, problem: Problem?) {
-  proved require @can_hold(link)
+  proved require @can_hold(link) and problem != :over_budget
 
   _ = @follows(Link { ..link, problem })
 }

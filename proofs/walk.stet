@@ -3,7 +3,7 @@
 part of walk
 
 spec fn Walker.can_hold(self, link: Link) -> Bool {
-  link.name < @layout.names.size and link.is_inside(@message.size)
+  link.name < @layout.names.size and link.is_inside(@message.size) and link.problem != :over_budget
 }
 
 spec fn Walker.can_visit(self, field: Field, base: Size) -> Bool {
