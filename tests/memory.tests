@@ -49,7 +49,7 @@ fn measured(schema: Schema, message: [u8], budget: u64) -> Scrubbed {
   taken = total - message.size * if is_erased { 2 } else { 1 }
 
   // That counts a list at its final size. As it doubled, it also held a block of half that size.
-  expect taken * 3 / 2 <= budget + fixed_allowance
+  expect taken * 3 / 2 - fixed_allowance <= budget
   Scrubbed { bytes, report }
 }
 
@@ -134,4 +134,78 @@ test "many structs of a random schema keep within any budget" (seed: u64, fillin
   text = plan.text().replace("root {root};", "root A;")
     + "struct P \{ p: relative u8 -> {root}; } struct A \{ items: {item}[129]; }"
   check_budgets(Schema.parse(text), filled(min(129 * plan.size_of(plan.root), 1024), filling, seed))
+}
+
+test "what fits one budget fits every larger one, under any key" (seed: u64) {
+  var rng = random.new(seed)
+  plan = random_plan(edit rng)
+  schema = Schema.parse(plan.text())
+  original = random_message(edit rng)
+  var has_fitted = false, budget = u64(0)
+  while budget < ample {
+    fits = [u8(0), 1].map(key_byte => {
+      var message = copy original
+      faults = schema.scrub_within(edit message, [key_byte; 16], budget).faults
+      faults.first()?.problem != :over_budget
+    })
+
+    expect fits[0] == fits[1] and (fits[0] or not has_fitted)
+    has_fitted = fits[0]
+    budget += 1 + budget / if has_fitted { 1 } else { 8 }
+  }
+
+  expect has_fitted
+}
+
+test "noise under a struct of 50 offsets keeps within its budget, and the result parses" {
+  fields = List.filled_by(50, i => "f{i}: offset u16 -> A;").join(" ")
+  schema = schema_of("struct A \{ {fields} }")
+  out = measured(schema, filled(65_536, :noise), each(0, 64 << 10, 1 << 20, 16 << 20))
+  expect measured(schema, out.bytes, ample).report.faults == []
+}
+
+test "a message is erased if its faults can't fit, and has them all if they can" {
+  schema = schema_of(`
+    struct P { public p: offset u32 -> u8; }
+    struct A { public n: u32; p: P[n]; }
+    `)
+
+  message = concat([u32(262_143).le_bytes(), filled(1_048_572, :all_set)])
+  expect measured(schema, message, 65_536) == erased(1_048_576)
+  report = measured(schema, message, 1 << 30).report
+  expect report.tally == Tally { kept: 4, broken: 1_048_572 } and report.faults.size == 262_143
+}
+
+test "a sound message with more values than its budget can list is erased" {
+  schema = schema_of(`struct A { public n: u32; replaceable d: u8[n]; }`)
+  size = 16 << 20
+  message = concat([u32(size - 4).le_bytes(), List.filled(size - 4, u8(1))])
+  expect measured(schema, message, 1 << 20) == erased(size)
+}
+
+test "a message that's too short for its root has no other fault if it's over budget" {
+  schema = schema_of(`struct A { public a: offset u8 -> u8; public b: u32; }`)
+  expect measured(schema, [9, 9], 0) == erased(2)
+  expect measured(schema, [], 0) == erased(0)
+  expect measured(schema, [9, 9], u64.max_value()).report.faults.size == 2
+}
+
+// Each fault has a long name, so that a few thousand of them fill the budget.
+test "with no budget given, just what fits 64 MB is scrubbed" {
+  schema = schema_of("""
+    struct P \{ public {"p".repeat(10_000)}: offset u16 -> u8; }
+    struct A \{ public n: u16; p: P[n]; }
+    """)
+
+  var fitting = 0, too_many = 10_000
+  while too_many - fitting > 1 {
+    count = (fitting + too_many) / 2
+    var given = concat([u16(count).le_bytes(), filled(2 * count, :all_set)])
+    var not_given = copy given
+    tally = schema.scrub_within(edit given, [0; 16], 67_108_864).tally
+    expect schema.scrub(edit not_given, [0; 16]).tally == tally
+    if tally.kept > 0 { fitting = count } else { too_many = count }
+  }
+
+  expect 0 < fitting and too_many < 10_000
 }
