@@ -133,22 +133,27 @@ export fn Schema.scrub_within(self, edit message: [u8], key: [u8; 16], budget: u
   claim classes.is_tally_of(result.tally, result.classes)
   claim classes.total(result.tally) == message.size
 
-  // All that the attempt allocated has been freed by the time that the message is erased.
-  @try_scrub(edit message, key, budget) catch _ { @erase_whole(edit message) }
-}
+  // A second list of classes could raise the process's peak, even if the first had been freed.
+  var found = List<Class>(), unspent = Budget.new(budget)
+  faults = @try_scrub(edit message, key, edit found, edit unspent) catch _ {
+    message.fill(0)
+    found.fill(:broken)
+    [Fault { field: @layout.records[@layout.root].name, at: 0, problem: :over_budget }]
+  }
 
-fn Schema.try_scrub(self, edit message: [u8], key: [u8; 16], limit: u64) -> Report {
-  var budget = Budget.new(limit)
-  walk.Survey { classes: found, values, faults } = walk.survey(@layout, message, edit budget)
-  stand_ins.overwrite(edit message, found, values, key, edit budget)
   Report { tally: classes.tally(found), faults, classes: found }
 }
 
-fn Schema.erase_whole(self, edit message: [u8]) -> Report {
-  message.fill(0)
-  found = List.filled(message.size, Class.broken)
-  fault = Fault { field: @layout.records[@layout.root].name, at: 0, problem: :over_budget }
-  Report { tally: classes.tally(found), faults: [fault], classes: found }
+fn Schema.try_scrub(
+  self,
+  edit message: [u8],
+  key: [u8; 16],
+  edit found: List<Class>,
+  edit budget: Budget,
+) -> List<Fault> {
+  walk.Survey { values, faults } = walk.survey(@layout, message, edit found, edit budget)
+  stand_ins.overwrite(edit message, found, values, key, edit budget)
+  faults
 }
 
 spec fn Schema.reaches(self, message: [u8], at: Int, class: Class) -> Bool {

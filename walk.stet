@@ -20,7 +20,7 @@ import ./syntax { max_extent }
 import ./visited { Range }
 import ./zeros { Zeros }
 
-pub data Survey { classes: List<Class>, values: List<Value>, faults: List<Fault> }
+pub data Survey { values: List<Value>, faults: List<Fault> }
 
 // A field that didn't parse, and where it starts. It's named as in "Payment.payee".
 pub data Fault { field: Text, at: Size, problem: Problem }
@@ -48,11 +48,17 @@ type Walker {
   claim if @earlier is some(classes) { classes.size == @message.size }
   claim every link in @links { @can_hold(link) }
 
-pub fn survey(layout: Layout, message: [u8], edit budget: Budget) -> Survey {
+// This sets `classes` even if the budget runs out, so that the caller can reuse the list.
+pub fn survey(
+  layout: Layout,
+  message: [u8],
+  edit classes: List<Class>,
+  edit budget: Budget,
+) -> Survey {
   claim never panics except [visited.out_of_memory]
   claim terminates
-  claim if succeeds { result.classes.size == message.size }
-  claim if succeeds { values_fit(result.values, result.classes) }
+  claim classes.size == message.size
+  claim if succeeds { values_fit(result.values, classes) }
   claim if succeeds {
     every fault in result.faults { fault.problem != :over_budget }
   }
@@ -68,13 +74,13 @@ pub fn survey(layout: Layout, message: [u8], edit budget: Budget) -> Survey {
   }
 
   claim if succeeds {
-    every at, found in result.classes {
+    every at, found in classes {
       found is :unreachable | :broken or is_reached_as(layout, message, at, found)
     }
   }
 
   claim if succeeds {
-    every at, found in result.classes {
+    every at, found in classes {
       every class: Class {
         if is_reached_as(layout, message, at, class) {
           not found.shows_more_than(class)
@@ -84,16 +90,16 @@ pub fn survey(layout: Layout, message: [u8], edit budget: Budget) -> Survey {
     }
   }
 
-  var (findings, all_links) = walk(layout, message, none, edit budget)
+  var (values, all_links) = walk(layout, message, none, edit classes, edit budget)
   var faults = List<Fault>()
-  if links.mark_broken(edit findings.classes, replace(edit all_links, []), edit budget) {
-    strictest = take findings.classes
+  if links.mark_broken(edit classes, replace(edit all_links, []), edit budget) {
     budget.pay(message.size)  // Only one list of classes is free.
-    var (second, dropped) = walk(layout, message, strictest, edit budget)
+    strictest = replace(edit classes, [])
+    (second, dropped) = walk(layout, message, strictest, edit classes, edit budget)
     faults = faults_of(layout, dropped, edit budget)
-    links.mark_dropped(edit second.classes, dropped, edit budget)
-    hide(edit second.classes, strictest)
-    findings = second
+    links.mark_dropped(edit classes, dropped, edit budget)
+    hide(edit classes, strictest)
+    values = second
   }
 
   root = layout.records[layout.root]
@@ -103,7 +109,7 @@ pub fn survey(layout: Layout, message: [u8], edit budget: Budget) -> Survey {
     faults.insert(0, Fault { field: root.name, at: 0, problem: :out_of_bounds })
   }
 
-  Survey { classes: take findings.classes, values: take findings.values, faults }
+  Survey { values, faults }
 }
 
 // A zeroed link may also have been sound, so what it found to be private mustn't be shown.
@@ -150,28 +156,29 @@ fn walk(
   layout: Layout,
   message: [u8],
   earlier: [Class]?,
+  edit classes: List<Class>,
   edit budget: Budget,
-) -> (Findings, List<Link>) {
-  proved require if earlier is some(classes) { classes.size == message.size }
+) -> (List<Value>, List<Link>) {
+  proved require if earlier is some(first) { first.size == message.size }
 
   claim never panics except [visited.out_of_memory]
-  claim if succeeds { result.0.classes.size == message.size }
-  claim if succeeds { values_fit(result.0.values, result.0.classes) }
+  claim classes.size == message.size
+  claim if succeeds { values_fit(result.0, classes) }
   claim if succeeds {
-    every at, found in result.0.classes {
+    every at, found in classes {
       found == :unreachable or is_reached_as(layout, message, at, found)
     }
   }
 
   claim if succeeds {
-    every value in result.0.values { is_value(layout, message, value) }
+    every value in result.0 { is_value(layout, message, value) }
   }
 
   claim if succeeds and (earlier is none or result.1.is_empty()) {
     (every value: Value {
-      if is_value(layout, message, value) { result.0.values.has(value) }
+      if is_value(layout, message, value) { result.0.has(value) }
     })
-      and every at, found in result.0.classes {
+      and every at, found in classes {
         every class: Class {
           if is_reached_as(layout, message, at, class) { Int(class) <= Int(found) }
         }
@@ -195,10 +202,16 @@ fn walk(
     budget,
   }
 
-  walker.run()
+  walker.run() catch e {
+    classes = (take walker.reached).finish().classes
+    fail e
+  }
+
   budget = walker.budget
   proof reading.reaches_no_further(layout, message, walker.reached.runs)
-  ((take walker.reached).finish(), take walker.links)
+  Findings { classes: found, values } = (take walker.reached).finish()
+  classes = found
+  (values, take walker.links)
 }
 
 fn Walker.run(edit self) {

@@ -43,10 +43,7 @@ fn erased(size: Size) -> Scrubbed {
 fn measured(schema: Schema, message: [u8], budget: u64) -> Scrubbed {
   var bytes = copy message, report = Report { tally: Tally {}, faults: [], classes: [] }
   total = sim.bytes_allocated(() => { report = schema.scrub_within(edit bytes, [0; 16], budget) })
-
-  // An erased message gets new classes, once those of the attempt have been freed.
-  is_erased = report.faults.first()?.problem == :over_budget
-  taken = total - message.size * if is_erased { 2 } else { 1 }
+  taken = total - message.size
 
   // That counts a list at its final size. As it doubled, it also held a block of half that size.
   expect taken * 3 / 2 - fixed_allowance <= budget
