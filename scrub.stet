@@ -44,6 +44,9 @@ export fn Schema.parse(text: Str) -> Schema fails SchemaError {
 
 // This is `scrub_within`, with the default budget of 64 MB.
 export fn Schema.scrub(self, edit message: [u8], key: [u8; 16]) -> Report {
+  claim never panics except [visited.out_of_memory]
+  claim terminates
+
   @scrub_within(edit message, key, default_budget)
 }
 
