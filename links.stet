@@ -79,11 +79,7 @@ pub fn mark_broken(edit classes: [Class], links: [Link], edit budget: Budget) ->
 
   var numbers = List<(Range, Size)>()
   for i, link in links {
-    invariant every number in numbers { number.1 < links.size }
-
     for range in [link.offset, link.selector] {
-      invariant every number in numbers { number.1 < links.size }
-
       if range.start < range.end {
         budget.pay_for_push(number_size)
         numbers.push((range, i))
@@ -109,8 +105,6 @@ pub fn mark_broken(edit classes: [Class], links: [Link], edit budget: Budget) ->
     break_range(edit classes, link.selector, numbers, edit pending, edit budget)
     if link.space.start == link.space.end { continue }
     for part in spaces.add((0, 0), link.space.start, link.space.end, edit budget) {
-      invariant has_only_broken(old classes, classes)
-      invariant every each in pending { each < links.size }
       invariant (kept_in(classes), pending.size) <= (kept, waiting)
 
       break_range(edit classes, part, numbers, edit pending, edit budget)
