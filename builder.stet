@@ -43,6 +43,9 @@ data Slot {
   offset: Offset? = none,
 }
 
+// The `over_budget` fault holds a copy of the root's name, even if there's no budget to pay for it.
+const max_root_name = 1000
+
 pub fn compile(text: Str) -> Layout fails ParseError {
   source = syntax.parse(text)
   var builder = Builder { text }
@@ -60,6 +63,10 @@ pub fn compile(text: Str) -> Layout fails ParseError {
   builder.resolve_targets()
   root = builder.find(source.root)
   if builder.records[root].cases is not none { fail builder.error(source.root, "isn't a struct") }
+  if source.root.text.size > max_root_name {
+    fail builder.error(source.root, "is longer than the 1,000 bytes that a root's name can have")
+  }
+
   Layout {
     is_big_endian: source.is_big_endian,
     records: builder.records,

@@ -4,7 +4,7 @@
 // list or an item is larger than the package's own count says.
 
 import random
-import scrub { Class, Fault, Report, Schema, Tally }
+import scrub { Class, Fault, Report, Schema, SchemaError, Tally }
 import sim
 import ./draw { random_message, random_plan }
 
@@ -205,4 +205,21 @@ test "with no budget given, just what fits 64 MB is scrubbed" {
   }
 
   expect 0 < fitting and too_many < 10_000
+}
+
+test "a root's name can have 1,000 bytes, which need no budget, and no more" {
+  name = "a".repeat(1000)
+  schema = Schema.parse("little_endian; root {name}; struct {name} \{ public x: u16; }")
+  expect measured(schema, [9], 0).report.faults
+    == [Fault { field: name, at: 0, problem: :over_budget }]
+
+  longer = "struct {name}a \{ public x: u16; }"
+  expect Schema.parse("little_endian; root {name}a; {longer}") fails SchemaError {
+    line: 1,
+    column: 21,
+    ..,
+  }
+
+  // Other types can have longer names.
+  _ = schema_of("{longer} struct A \{ a: {name}a; }")
 }
