@@ -364,5 +364,5 @@ fn Builder.extent(self, name: Name, size: i128) -> Extent {
 }
 
 fn Builder.error(self, name: Name, problem: Str) -> ParseError {
-  scan.new(@text).error_at(name.position, "{name.text} {problem}")
+  scan.new(syntax.with_line_feeds(@text)).error_at(name.position, "{name.text} {problem}")
 }

@@ -22,15 +22,12 @@ pub type Extent = Int where 0 <= it <= max_extent
 
 const word_bytes = ascii_set_where(c => c is 'a'..='z' | 'A'..='Z' | '0'..='9' | '_')
 
-pub fn parse(text: Str) -> Source fails ParseError {
-  // The scanner only ends a comment at a line feed. An error is placed in the text as it was given,
-  // or a carriage return and its line feed would count as two lines.
-  parse_source(text.replace("\r", "\n")) catch e {
-    fail scan.new(text).error_at(e.offset, e.message)
-  }
-}
+// The scanner only ends a line or a comment at a line feed. This makes every line end with just
+// one, and leaves each word at the position that it had.
+pub fn with_line_feeds(text: Str) -> Text { text.replace("\r\n", " \n").replace("\r", "\n") }
 
-fn parse_source(text: Str) -> Source fails ParseError {
+pub fn parse(given: Str) -> Source fails ParseError {
+  text = with_line_feeds(given)
   var input = scan.new(text, scan.Comments { line: "//" })
   is_big_endian = eat(edit input, "big_endian")
   if not is_big_endian and not eat(edit input, "little_endian") {

@@ -32,7 +32,7 @@ test error_in {
   ""                                       => "1:1: expected little_endian or big_endian"
   "big_endian;\nstruct"                    => "2:1: expected root, and a struct's name"
   "big_endian; // a\r\n\r\nstruct"         => "3:1: expected root, and a struct's name"
-  "big_endian; // a\rstruct"               => "1:18: expected root, and a struct's name"
+  "big_endian; // a\rstruct"               => "2:1: expected root, and a struct's name"
   "big_endian; root 9;"                    => "1:18: expected a name"
   "big_endian; root A; class"              => "1:21: expected struct or union"
   "big_endian; root A; struct A \{"        => "1:31: expected a name"

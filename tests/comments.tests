@@ -1,5 +1,5 @@
 import random
-import scrub { Tally }
+import scrub { Schema, SchemaError, Tally }
 import ./draw { random_message, random_plan }
 import ./helpers { run, run_schema }
 
@@ -27,4 +27,20 @@ test "comments and line ends between any two words make no difference to a schem
   commented.add(comments[rng.below(comments.size)])
   message = random_message(edit rng)
   expect run_schema(commented, message) == run_schema(plain, message)
+}
+
+test "an error has the same line and column, however the lines end" {
+  (first, second) = (each(line_ends), each(line_ends))
+  text = "little_endian;{first}root A;{second}struct A \{ x: u8; }"
+  _ = Schema.parse(text) catch e {
+    expect (e.line, e.column) == (3, 12) and e.message.starts_with("x needs a mark")
+    expect text[e.offset] == 'x'
+    return
+  }
+
+  panic("the schema was accepted")
+}
+
+test "a carriage return after a line feed ends a line of its own" {
+  expect Schema.parse("little_endian;\n\r\r\nroot 9;") fails SchemaError { line: 4, column: 6, .. }
 }
