@@ -48,6 +48,8 @@ pub data Offset { number: Number, is_relative: Bool }
 // An integer in a record that the walk has to read.
 pub data Number { at: Extent, width: Extent, is_signed: Bool } where width is 1 | 2 | 4 | 8
 
+pub fn Number.end(self) -> Size { @at + @width }
+
 // A run of replaceable items is one value, with one stand-in.
 pub type Item = plain(Class) | replaceable(Alphabet) | record(Size)
 

@@ -14,6 +14,7 @@ pub table Problem | description: Str {
   unknown_tag     | "has a tag that isn't one of its cases"
   overlapped      | "has an offset, a count or a tag among bytes that were erased"
   over_budget     | "needs more memory than the budget allows, so the whole message was erased"
+  cut_short       | "didn't all arrive, since the message was cut short"
 }
 
 // One use of a field whose meaning depends on numbers in the message.

@@ -58,6 +58,21 @@ export fn Schema.scrub(self, edit message: [u8], key: [u8; 16]) -> Report {
 // Under one key, equal values get equal stand-ins. The key has to be random, and must never be sent
 // with a report, since whoever has it can test guesses against a stand-in.
 export fn Schema.scrub_within(self, edit message: [u8], key: [u8; 16], budget: u64) -> Report {
+  claim never panics except [visited.out_of_memory]
+  claim terminates
+
+  @scrub_partial(edit message, key, budget, 0)
+}
+
+// This is `scrub_within` for a message that may have been cut short, and should have had
+// `full_size` bytes. A full size that's no more than the message's length changes nothing.
+export fn Schema.scrub_partial(
+  self,
+  edit message: [u8],
+  key: [u8; 16],
+  budget: u64,
+  full_size: u64,
+) -> Report {
   // No message makes it panic or run forever.
   claim never panics except [visited.out_of_memory]
   claim terminates
@@ -138,7 +153,7 @@ export fn Schema.scrub_within(self, edit message: [u8], key: [u8; 16], budget: u
 
   // A second list of classes could raise the process's peak, even if the first had been freed.
   var found = List<Class>(), unspent = Budget.new(budget)
-  faults = @try_scrub(edit message, key, edit found, edit unspent) catch _ {
+  faults = @try_scrub(edit message, key, full_size, edit found, edit unspent) catch _ {
     message.fill(0)
     found.fill(:broken)
     [Fault { field: @layout.records[@layout.root].name, at: 0, problem: :over_budget }]
@@ -151,10 +166,11 @@ fn Schema.try_scrub(
   self,
   edit message: [u8],
   key: [u8; 16],
+  full_size: u64,
   edit found: List<Class>,
   edit budget: Budget,
 ) -> List<Fault> {
-  walk.Survey { values, faults } = walk.survey(@layout, message, edit found, edit budget)
+  walk.Survey { values, faults } = walk.survey(@layout, message, full_size, edit found, edit budget)
   stand_ins.overwrite(edit message, found, values, key, edit budget)
   faults
 }

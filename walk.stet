@@ -37,6 +37,7 @@ Fault is Shown {
 type Walker {
   layout: read Layout,
   message: [u8],
+  full_size: u64,
   earlier: [Class]?,  // What the first walk found, if this is the second.
   reached: Reached,
   links: List<Link> = [],  // The second walk notes only those that it drops.
@@ -52,6 +53,7 @@ type Walker {
 pub fn survey(
   layout: Layout,
   message: [u8],
+  full_size: u64,
   edit classes: List<Class>,
   edit budget: Budget,
 ) -> Survey {
@@ -90,12 +92,12 @@ pub fn survey(
     }
   }
 
-  var (values, all_links) = walk(layout, message, none, edit classes, edit budget)
+  var (values, all_links) = walk(layout, message, full_size, none, edit classes, edit budget)
   var faults = List<Fault>()
   if links.mark_broken(edit classes, replace(edit all_links, []), edit budget) {
     budget.pay(message.size)  // Only one list of classes is free.
     strictest = replace(edit classes, [])
-    (second, dropped) = walk(layout, message, strictest, edit classes, edit budget)
+    (second, dropped) = walk(layout, message, full_size, strictest, edit classes, edit budget)
     faults = faults_of(layout, dropped, edit budget)
     links.mark_dropped(edit classes, dropped, edit budget)
     hide(edit classes, strictest)
@@ -106,7 +108,8 @@ pub fn survey(
   if message.size < root.size {
     // The list has no spare room, so this doubles it.
     budget.pay((faults.size + 1) * fault_size + root.name.size + name_overhead)
-    faults.insert(0, Fault { field: root.name, at: 0, problem: :out_of_bounds })
+    problem: Problem = if root.size <= i128(full_size) { :cut_short } else { :out_of_bounds }
+    faults.insert(0, Fault { field: root.name, at: 0, problem })
   }
 
   Survey { values, faults }
@@ -155,6 +158,7 @@ fn faults_of(layout: Layout, dropped: [Link], edit budget: Budget) -> List<Fault
 fn walk(
   layout: Layout,
   message: [u8],
+  full_size: u64,
   earlier: [Class]?,
   edit classes: List<Class>,
   edit budget: Budget,
@@ -196,6 +200,7 @@ fn walk(
   var walker = Walker {
     layout,
     message,
+    full_size,
     earlier,
     reached: Reached.new(layout, message.size),
     zeros: Zeros.new(message),
@@ -309,7 +314,8 @@ fn Walker.visit_counted(edit self, field: Field, base: Size, number: Number, cap
 
   start = base + field.at
   room = (capacity else 0) * field.stride
-  (size, problem) = @measure(start, @read(number, base), field.stride, capacity)
+  (size, problem) =
+    @measure(start, @read(number, base), field.stride, capacity, base + number.end())
   selector = @range_of(number, base)
   link = Link { name: field.name, at: start, selector, space: @range(start, room), problem }
   if @follows(link) {
@@ -328,24 +334,34 @@ fn Walker.visit_offset(edit self, field: Field, base: Size, offset: Offset) {
   }
 
   var link = Link { name: field.name, at: base + field.at, offset: @range_of(offset.number, base) }
+  var numbers_end = base + offset.number.end()
   count: i128? = match field.length {
     :fixed(fixed) | :padded(fixed) => i128(fixed)
     :counted(number) => {
       link.selector = @range_of(number, base)
+      numbers_end = max(numbers_end, base + number.end())
       @read(number, base)
     }
-    :terminated => 0  // It has no count to be wrong.
+    :terminated => 1  // It has at least its zero.
     :bounded(_, _) | :tagged(_) => panic("a schema can't put these behind an offset")
   }
 
-  distance = @read(offset.number, base) else return @dead_end(link, :out_of_bounds)
-  if distance == 0 { return @dead_end(link, problem_with(count, none)) }
+  // An offset that never arrived may have been 0, and then its items would take no room.
+  distance =
+    @read(offset.number, base) else return @dead_end(link, @overrun(0, count, 0, numbers_end))
+
+  if distance == 0 {
+    return @dead_end(link, @measure(0, count, 0, none, numbers_end).1)
+  }
+
   target = if offset.is_relative { link.at + distance } else { distance }
-  if not 0 <= target <= @message.size { return @dead_end(link, :out_of_bounds) }
+  if not 0 <= target <= @message.size {
+    return @dead_end(link, @overrun(target, count, field.stride, numbers_end))
+  }
 
   start = Size(target)
   if field.length is :terminated { return @visit_terminated(link, field.item, start) }
-  (size, problem) = @measure(start, count, field.stride, none)
+  (size, problem) = @measure(start, count, field.stride, none, numbers_end)
   if not @follows(Link { ..link, problem }) { return }
   @reached.spend(size)
   if field.length is :padded(_) {
@@ -365,7 +381,7 @@ fn Walker.visit_terminated(edit self, link: Link, item: Item, start: Size) {
   }
 
   zero = @zeros.first_in(start, @message.size, edit @budget)
-  problem: Problem? = if zero == @message.size { :out_of_bounds } else { none }
+  problem: Problem? = if zero == @message.size { @overrun(zero, 1, 1, 0) } else { none }
   if @follows(Link { ..link, zero, problem }) {
     @reached.spend(zero - start)
     @reached.add(item, start, zero, edit @budget)
@@ -381,25 +397,34 @@ fn Walker.measure(
   count: i128?,
   stride: Size,
   capacity: Size?,
+  numbers_end: Size,
 ) -> (Size, Problem?) {
   proved require stride <= max_extent and (if count is some(items) { items < 1 << 64 })
   proved require if capacity is some(most) { most * stride <= max_extent }
 
   claim never panics
 
-  problem = problem_with(count, capacity)
-  if problem is none
-      and count is some(items)
-      and (items == 0 or start + items * stride <= @message.size) {
-    return (Size(items * stride), none)
+  room = if capacity is some(most) { most * stride } else { @message.size }
+  if count is some(items) {
+    if items < 0 or capacity is some(most) and items > most { return (room, :bad_count) }
+    if items == 0 or start + items * stride <= @message.size { return (Size(items * stride), none) }
   }
 
-  (if capacity is some(most) { most * stride } else { @message.size }, problem else :out_of_bounds)
+  (room, @overrun(start, count, stride, numbers_end))
 }
 
-fn problem_with(count: i128?, capacity: Size?) -> Problem? {
-  items = count else return :out_of_bounds
-  if items < 0 or capacity is some(most) and items > most { :bad_count } else { none }
+// Returns the problem of a field that isn't all inside the message. That depends on whether all
+// that's known of it fits the full size: its items, and its offset, count or tag.
+fn Walker.overrun(self, start: i128, count: i128?, stride: Size, numbers_end: Size) -> Problem {
+  proved require start < 1 << 65 and stride <= max_extent
+  proved require if count is some(items) { items < 1 << 64 }
+
+  claim never panics
+
+  items = count else 0
+  if start < 0 or items < 0 { return :out_of_bounds }
+  end = max(start + items * stride, numbers_end)
+  if @message.size < end <= @full_size { :cut_short } else { :out_of_bounds }
 }
 
 fn Walker.visit_union(edit self, field: Field, base: Size, number: Number) {
@@ -418,7 +443,7 @@ fn Walker.visit_union(edit self, field: Field, base: Size, number: Number) {
 
   // Unless it's a case, 0 means that the union is empty. So a tag that was zeroed always parses.
   problem: Problem? = if tag is none {
-    :out_of_bounds
+    @overrun(start, 1, field.stride, base + number.end())
   } else if chosen is none and tag != 0 {
     :unknown_tag
   } else {

@@ -26,8 +26,28 @@ pub fn run(declarations: Str, message: [u8]) -> Outcome {
 pub fn run_schema(schema: Str, message: [u8], key_byte: u8 = 0) -> Outcome {
   var bytes = copy message
   report = Schema.parse(schema).scrub(edit bytes, [key_byte; 16])
+  outcome(bytes, report)
+}
+
+// These are `run` and `run_schema` with a full size.
+pub fn run_cut(declarations: Str, message: [u8], full_size: u64) -> Outcome {
+  run_schema_cut("little_endian; root A; {declarations}", message, full_size)
+}
+
+pub fn run_schema_cut(schema: Str, message: [u8], full_size: u64, key_byte: u8 = 0) -> Outcome {
+  var bytes = copy message
+  report = Schema.parse(schema).scrub_partial(edit bytes, [key_byte; 16], 64 << 20, full_size)
+  outcome(bytes, report)
+}
+
+fn outcome(take bytes: List<u8>, take report: Report) -> Outcome {
   map = report.classes.map(class => letter(class)).join("")
   Outcome { bytes, report, map, faults: report.faults.map(fault => "{fault}") }
+}
+
+// Names each fault's field, place and problem, as in "A.e 2 cut_short".
+pub fn Outcome.problems(self) -> List<Text> {
+  @report.faults.map(fault => "{fault.field} {fault.at} {fault.problem.name}")
 }
 
 // Returns the stand-in that a text gets when it's alone in a message.

@@ -13,6 +13,8 @@ data Link {
   space: List<Int> = [],
   zero: Int? = none,  // Where its text ends, if nothing else says how long that is.
   problem: Problem? = none,
+  // Where each thing that's known of its field ends. It has none if no message could hold it.
+  ends: List<i128>? = [],
 }
 
 // The bytes of one replaceable value, or of several that overlap, and the types that they have.
@@ -109,23 +111,36 @@ fn symbols_for(items: [Item]) -> List<u8> {
 }
 
 // There's one for each link that a reader of the result comes to, and finds zeroed.
-pub fn faults(plan: Plan, message: [u8]) -> List<Fault> {
+pub fn faults(plan: Plan, message: [u8], full_size: u64 = 0) -> List<Fault> {
   var found = List<Fault>()
   erased = erased_in(strictest_classes(plan, message))
   for link in read(plan, message, erased).dropped {
     found.push_unique(Fault {
       field: link.field,
       at: link.at,
-      problem: link.problem else :overlapped,
+      problem: if link.is_cut_short(full_size) {
+        :cut_short
+      } else {
+        link.problem else :overlapped
+      },
     })
   }
 
   found.sort_by(fault => (fault.at, fault.field[..], Int(fault.problem)))
   if message.size < plan.size_of(plan.root) {
-    found.insert(0, Fault { field: "T{plan.root}", at: 0, problem: :out_of_bounds })
+    fits = plan.size_of(plan.root) <= i128(full_size)
+    problem: Problem = if fits { :cut_short } else { :out_of_bounds }
+    found.insert(0, Fault { field: "T{plan.root}", at: 0, problem })
   }
 
   found
+}
+
+fn Link.is_cut_short(self, full_size: u64) -> Bool {
+  @problem == :out_of_bounds
+    and @bytes.all(at => at < i128(full_size))
+    and @ends is some(ends)
+    and ends.all(end => end <= full_size)
 }
 
 fn strictest_classes(plan: Plan, message: [u8]) -> List<Class> {
@@ -204,12 +219,22 @@ fn Reader.read_field(edit self, field: Field, at: Int, owner: Int, base: Int) {
     else => none
   }
 
+  stride = @plan.item_size(field.item)
+  known_size = (count else 0) * stride
+  link.ends = if known_size < 0 { none } else { some([at + known_size]) }
+
   var start = at
   if field.offset is some(offset) {
     link.bytes += range(at, offset.number.width)
     @reach(range(at, offset.number.width), :structure)
     distance = @number(at, offset.number)
     target = distance.map(d => if offset.is_relative { at + d } else { d })
+    link.ends = match target {
+      _ if known_size < 0 => none
+      some(place) if distance != 0 => if place < 0 { none } else { some([place + known_size]) }
+      else => some([])
+    }
+
     if distance != 0 and target is some(inside) and 0 <= inside <= @message.size {
       start = Int(inside)
     } else {
@@ -222,6 +247,7 @@ fn Reader.read_field(edit self, field: Field, at: Int, owner: Int, base: Int) {
   if field.item is :text | :digits and field.length is :single {
     zero = @first_zero(start, @message.size - start)
     link.zero = zero
+    link.ends = [i128(zero + 1)]
     if zero == @message.size { link.problem = :out_of_bounds }
     if @follow(link) {
       @read_items(field, start, zero - start)
@@ -231,7 +257,6 @@ fn Reader.read_field(edit self, field: Field, at: Int, owner: Int, base: Int) {
     return
   }
 
-  stride = @plan.item_size(field.item)
   if field.length is :bounded(_, _) { link.space = range(at, room * stride) }
   if field.offset is not none or field.length is :counted(_) | :bounded(_, _) {
     if link.problem is none and count is some(n) and n > 0 and start + n * stride > @message.size {
@@ -267,7 +292,8 @@ fn Reader.read_union(edit self, field: Field, at: Int, tag: i128?, link: Link) {
   }
 
   // Like a struct, a case isn't read if it's wholly past the end.
-  if not @follow(Link { ..link, space, problem }) or at >= @message.size { return }
+  ends: List<i128> = [at + space.size]
+  if not @follow(Link { ..link, space, problem, ends }) or at >= @message.size { return }
   if chosen is some(i) and i < union.fields.size {
     start = at + @plan.start_of(id, i)
     own = range(start, @plan.room_for(union.fields[i]))
