@@ -9,11 +9,21 @@ pub type Class =
   | unused     // The spare part of a union, an array or a text's buffer.
   | replaceable
   | secret
-  | broken  // Structure that couldn't be kept, the space that it governs, and what it hides.
+  | broken   // Structure that couldn't be kept, the space that it governs, and what it hides.
+  | lowered  // A count that was rewritten, since the message was cut short.
 
 // Other claims compare classes by position, so this ties that to the order in README.md.
-claim Class.all
-  == [Class.unreachable, :public, :structure, :padding, :unused, :replaceable, :secret, :broken]
+claim Class.all == [
+  Class.unreachable,
+  :public,
+  :structure,
+  :padding,
+  :unused,
+  :replaceable,
+  :secret,
+  :broken,
+  :lowered,
+]
 
 // A table's column would be a lookup, which keeps the loops below from being vectorized.
 pub fn Class.is_kept(self) -> Bool { (self == :public) | (self == :structure) }
@@ -32,12 +42,14 @@ pub data Tally {
   unused: Size = 0,
   unreachable: Size = 0,
   broken: Size = 0,
+  lowered: Size = 0,
 }
 
 Tally is Shown {
   fn text(self) -> Text {
     erased = "{@secret} secret, {@padding} padding, {@unused} unused, {@unreachable} unreachable"
-    "{@kept} bytes kept, {@replaced} replaced, and erased: {erased}, {@broken} broken"
+    lowered = if @lowered > 0 { ", {@lowered} lowered" } else { "" }
+    "{@kept} bytes kept{lowered}, {@replaced} replaced, and erased: {erased}, {@broken} broken"
   }
 }
 
@@ -72,6 +84,7 @@ pub spec fn is_tally_of(tally: Tally, classes: [Class]) -> Bool {
     and tally.unused == number_of(:unused, classes)
     and tally.unreachable == number_of(:unreachable, classes)
     and tally.broken == number_of(:broken, classes)
+    and tally.lowered == number_of(:lowered, classes)
 }
 
 pub spec fn total(tally: Tally) -> Int {
@@ -82,6 +95,7 @@ pub spec fn total(tally: Tally) -> Int {
     + tally.unused
     + tally.unreachable
     + tally.broken
+    + tally.lowered
 }
 
 spec fn number_of(class: Class, classes: [Class]) -> Int { classes.count(each => each == class) }
@@ -92,18 +106,26 @@ pub fn tally(classes: [Class]) -> Tally {
 
   counts = count_each(classes)
   Tally {
-    kept: counts[Int(Class.public)] + counts[Int(Class.structure)],
-    replaced: counts[Int(Class.replaceable)],
-    secret: counts[Int(Class.secret)],
-    padding: counts[Int(Class.padding)],
-    unused: counts[Int(Class.unused)],
-    unreachable: counts[Int(Class.unreachable)],
-    broken: counts[Int(Class.broken)],
+    kept: counts[slot(:public)],
+    replaced: counts[slot(:replaceable)],
+    secret: counts[slot(:secret)],
+    padding: counts[slot(:padding)],
+    unused: counts[slot(:unused)],
+    unreachable: counts[slot(:unreachable)],
+    broken: counts[slot(:broken)],
+    lowered: counts[slot(:lowered)],
   }
 }
 
+// Public and structural bytes are counted together, so the nine classes need only eight counts.
+fn slot(class: Class) -> Int { Int(class) - Int(Int(class) >= Int(Class.structure)) }
+
+spec fn number_in(counted: Int, classes: [Class]) -> Int {
+  classes.count(each => slot(each) == counted)
+}
+
 simd fn count_each(classes: [Class]) -> [Size; 8] {
-  claim every class: Class { result[Int(class)] == number_of(class, classes) }
+  claim every i in 0..8 { result[i] == number_in(i, classes) }
 
   var counts = [Size(0); 8], at: Size = 0
   while at < classes.size {
@@ -119,21 +141,19 @@ simd fn count_each(classes: [Class]) -> [Size; 8] {
 // This is a whole number of vectors, and too few to overflow a byte.
 const block_size = 224
 
-// One pass counts all eight classes, each in a byte of one word.
+// One pass makes all eight counts, each in a byte of one word.
 inline fn count_block(block: [Class]) -> [u8; 8] {
   require block.size <= block_size
 
-  claim every class: Class { result[Int(class)] == number_of(class, block) }
+  claim every i in 0..8 { result[i] == number_in(i, block) }
 
   var packed = u64(0)
   for at, class in block {
-    invariant every each: Class {
-      (packed >> (8 * Int(each))) & 255 == number_of(each, block[..at])
-    }
+    invariant every i in 0..8 { (packed >> (8 * i)) & 255 == number_in(i, block[..at]) }
 
-    prove every each: Class { number_of(each, block[..at]) <= at }
-    proof adds_to_one_byte(packed, Int(class))
-    packed +%= u64(1) << (8 * Int(class))
+    prove every i in 0..8 { number_in(i, block[..at]) <= at }
+    proof adds_to_one_byte(packed, slot(class))
+    packed +%= u64(1) << (8 * slot(class))
   }
 
   packed.le_bytes()

@@ -74,4 +74,5 @@ table symbol(class: Class) -> Str {
   :unused      => "u"
   :unreachable => "."
   :broken      => "!"
+  :lowered     => "L"
 }

@@ -16,6 +16,7 @@ table letter(class: Class) -> Str {
   :replaceable => "R"
   :secret      => "S"
   :broken      => "!"
+  :lowered     => "L"
 }
 
 // Scrubs a copy of the message. The declarations are little-endian, and their root is A.
