@@ -6,6 +6,7 @@
 
 import ./budget { Budget }
 import ./classes { Class }
+import ./syntax { Extent }
 import ./visited { Range, Visited }
 
 pub table Problem | description: Str {
@@ -23,15 +24,23 @@ pub data Link {
   at: Size,
   offset: Range = Range {},
   selector: Range = Range {},  // The count or the tag.
-  space: Range = Range {},     // The part of its record that the selector governs.
-  zero: Size? = none,          // Where its text ends, if it has no count.
+  space: Size = 0,             // How many bytes of its record the selector governs, from `at` on.
+  contents: Contents = :other,
   problem: Problem? = none,
 }
+
+// What a link leads to, as far as that decides whether it can be kept.
+pub type Contents =
+  | other
+  | text(zero: Size)                    // A text with no count, and where it ends.
+  | items(whole: Size, stride: Extent)  // This many of its items are wholly in the message.
 
 pub const link_size = 88
 
 pub spec fn Link.is_inside(self, message_size: Int) -> Bool {
-  @offset.end <= message_size and @selector.end <= message_size and @space.end <= message_size
+  @offset.end <= message_size
+    and @selector.end <= message_size
+    and (@space == 0 or @at + @space <= message_size)
 }
 
 // The widest integer has this many bytes.
@@ -50,7 +59,7 @@ pub fn Link.problem_in(self, classes: [Class]) -> Problem? {
   if @problem is not none { return @problem }
 
   // A zero that's erased still ends its text, but one that gets a stand-in doesn't.
-  if @zero is some(at) and classes.get(at) == :replaceable { return :overlapped }
+  if @contents is :text(at) and classes.get(at) == :replaceable { return :overlapped }
   if is_kept(classes, @offset) and is_kept(classes, @selector) { none } else { :overlapped }
 }
 
@@ -104,8 +113,8 @@ pub fn mark_broken(edit classes: [Class], links: [Link], edit budget: Budget) ->
     link = links[i]
     break_range(edit classes, link.offset, numbers, edit pending, edit budget)
     break_range(edit classes, link.selector, numbers, edit pending, edit budget)
-    if link.space.start == link.space.end { continue }
-    for part in spaces.add((0, 0), link.space.start, link.space.end, edit budget) {
+    if link.space == 0 { continue }
+    for part in spaces.add((0, 0), link.at, link.at + link.space, edit budget) {
       invariant (kept_in(classes), pending.size) <= (kept, waiting)
 
       break_range(edit classes, part, numbers, edit pending, edit budget)
@@ -126,8 +135,8 @@ pub fn mark_dropped(edit classes: [Class], dropped: [Link], edit budget: Budget)
   for link in dropped {
     classes[link.offset.start..link.offset.end].fill(:broken)
     classes[link.selector.start..link.selector.end].fill(:broken)
-    if link.space.start == link.space.end { continue }
-    for part in spaces.add((0, 0), link.space.start, link.space.end, edit budget) {
+    if link.space == 0 { continue }
+    for part in spaces.add((0, 0), link.at, link.at + link.space, edit budget) {
       classes[part.start..part.end].fill(:broken)
     }
   }

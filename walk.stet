@@ -10,13 +10,13 @@ part proofs/walk
 import ./budget { Budget }
 import ./classes { Class }
 import ./layout { Field, Item, Layout, Number, Offset }
-import ./links { Link, Problem, link_size }
+import ./links { Contents, Link, Problem, link_size }
 import ./queue { Place }
 import ./reached { Findings, Reached, values_fit }
 import ./reading { field_runs, is_reached, is_reached_as, is_value, leads_to, span_runs, text_runs }
 import ./runs { Run, clipped }
 import ./stand_ins { Value }
-import ./syntax { max_extent }
+import ./syntax { Extent, max_extent }
 import ./visited { Range }
 import ./zeros { Zeros }
 
@@ -314,10 +314,19 @@ fn Walker.visit_counted(edit self, field: Field, base: Size, number: Number, cap
 
   start = base + field.at
   room = (capacity else 0) * field.stride
-  (size, problem) =
-    @measure(start, @read(number, base), field.stride, capacity, base + number.end())
   selector = @range_of(number, base)
-  link = Link { name: field.name, at: start, selector, space: @range(start, room), problem }
+  count = @read(number, base)
+  (size, problem) = @measure(start, count, field.stride, capacity, base + number.end())
+  contents = @items_at(start, count, field.stride, problem)
+  link = Link {
+    name: field.name,
+    at: start,
+    selector,
+    space: @space(start, room),
+    contents,
+    problem,
+  }
+
   if @follows(link) {
     if capacity is none { @reached.spend(size) }
     @reached.add(field.item, start, start + size, edit @budget)
@@ -362,7 +371,8 @@ fn Walker.visit_offset(edit self, field: Field, base: Size, offset: Offset) {
   start = Size(target)
   if field.length is :terminated { return @visit_terminated(link, field.item, start) }
   (size, problem) = @measure(start, count, field.stride, none, numbers_end)
-  if not @follows(Link { ..link, problem }) { return }
+  contents = @items_at(start, count, field.stride, problem)
+  if not @follows(Link { ..link, contents, problem }) { return }
   @reached.spend(size)
   if field.length is :padded(_) {
     @reach_padded(field.item, start, start + size)
@@ -382,7 +392,7 @@ fn Walker.visit_terminated(edit self, link: Link, item: Item, start: Size) {
 
   zero = @zeros.first_in(start, @message.size, edit @budget)
   problem: Problem? = if zero == @message.size { @overrun(zero, 1, 1, 0) } else { none }
-  if @follows(Link { ..link, zero, problem }) {
+  if @follows(Link { ..link, contents: :text(zero), problem }) {
     @reached.spend(zero - start)
     @reached.add(item, start, zero, edit @budget)
     @reached.mark(:structure, zero, zero + 1, edit @budget)
@@ -427,6 +437,16 @@ fn Walker.overrun(self, start: i128, count: i128?, stride: Size, numbers_end: Si
   if @message.size < end <= @full_size { :cut_short } else { :out_of_bounds }
 }
 
+// Says how many of a run's items arrived whole, given the problem that `measure` found.
+fn Walker.items_at(self, start: Size, count: i128?, stride: Extent, problem: Problem?) -> Contents {
+  items = count else return :other
+  match problem {
+    none => :items(Size(items), stride)
+    some(:cut_short) => :items(max(@message.size - start, 0) / stride, stride)
+    else => :other
+  }
+}
+
 fn Walker.visit_union(edit self, field: Field, base: Size, number: Number) {
   proved require @can_visit(field, base) and field.length == :tagged(number)
 
@@ -451,7 +471,7 @@ fn Walker.visit_union(edit self, field: Field, base: Size, number: Number) {
   }
 
   selector = @range_of(number, base)
-  link = Link { name: field.name, at: start, selector, space: @range(start, field.stride), problem }
+  link = Link { name: field.name, at: start, selector, space: @space(start, field.stride), problem }
   if @follows(link) {
     match chosen {
       some(record) => @reached.add(:record(record), start, start + field.stride, edit @budget)
@@ -500,14 +520,16 @@ fn Walker.read(self, number: Number, base: Size) -> i128? {
   if number.is_signed { i128(Int.wrap(bits <<% spare) >> spare) } else { i128(bits) }
 }
 
+// Returns as much of a number as lies inside the message.
 fn Walker.range_of(self, number: Number, base: Size) -> Range {
-  @range(base + number.at, number.width)
+  Range {
+    start: min(base + number.at, @message.size),
+    end: min(base + number.end(), @message.size),
+  }
 }
 
-// Returns as much of a range as lies inside the message.
-fn Walker.range(self, start: Size, size: Size) -> Range {
-  Range { start: min(start, @message.size), end: min(start + size, @message.size) }
-}
+// Returns how many of these bytes lie inside the message.
+fn Walker.space(self, start: Size, size: Size) -> Size { min(size, max(@message.size - start, 0)) }
 
 fn Walker.reach_padded(edit self, item: Item, start: Size, end: Size) {
   proved require start <= end
