@@ -16,6 +16,7 @@ pub table Problem | description: Str {
   overlapped      | "has an offset, a count or a tag among bytes that were erased"
   over_budget     | "needs more memory than the budget allows, so the whole message was erased"
   cut_short       | "didn't all arrive, since the message was cut short"
+  shortened       | "lost some of its items, since the message was cut short"
 }
 
 // One use of a field whose meaning depends on numbers in the message.
@@ -32,8 +33,9 @@ pub data Link {
 // What a link leads to, as far as that decides whether it can be kept.
 pub type Contents =
   | other
-  | text(zero: Size)                    // A text with no count, and where it ends.
+  | text(zero: Size)  // A text with no count, and where it ends.
   | items(whole: Size, stride: Extent)  // This many of its items are wholly in the message.
+  | null  // Its offset is 0, which is sound whatever its count becomes.
 
 pub const link_size = 88
 
@@ -44,7 +46,7 @@ pub spec fn Link.is_inside(self, message_size: Int) -> Bool {
 }
 
 // The widest integer has this many bytes.
-const max_width = 8
+pub const max_width = 8
 
 // These are the sizes of the items of `pending` and `numbers`, below.
 const index_size = 8
@@ -63,7 +65,7 @@ pub fn Link.problem_in(self, classes: [Class]) -> Problem? {
   if is_kept(classes, @offset) and is_kept(classes, @selector) { none } else { :overlapped }
 }
 
-fn is_kept(classes: [Class], range: Range) -> Bool {
+pub fn is_kept(classes: [Class], range: Range) -> Bool {
   classes[range.start..range.end].all(class => class.is_kept())
 }
 
@@ -124,7 +126,7 @@ pub fn mark_broken(edit classes: [Class], links: [Link], edit budget: Budget) ->
   true
 }
 
-// Marks just these links as broken, with their spaces.
+// Marks just these links as broken, with their spaces, unless they were only shortened.
 pub fn mark_dropped(edit classes: [Class], dropped: [Link], edit budget: Budget) {
   proved require every link in dropped { link.is_inside(classes.size) }
 
@@ -133,6 +135,7 @@ pub fn mark_dropped(edit classes: [Class], dropped: [Link], edit budget: Budget)
 
   var spaces = Visited.new()
   for link in dropped {
+    if link.problem == :shortened { continue }
     classes[link.offset.start..link.offset.end].fill(:broken)
     classes[link.selector.start..link.selector.end].fill(:broken)
     if link.space == 0 { continue }

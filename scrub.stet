@@ -10,6 +10,7 @@ import scan
 import ./budget { Budget }
 import ./builder
 import ./classes
+import ./cuts
 import ./layout { Layout }
 import ./links
 import ./reading
@@ -65,7 +66,11 @@ export fn Schema.scrub_within(self, edit message: [u8], key: [u8; 16], budget: u
 }
 
 // This is `scrub_within` for a message that may have been cut short, and should have had
-// `full_size` bytes. A full size that's no more than the message's length changes nothing.
+// `full_size` bytes. A field whose count runs past the end, but not past the full size, keeps the
+// items that arrived whole, and its count is lowered to them.
+//
+// A full size that's too large can let a bad count pass for a cut. One that's no more than the
+// message's length changes nothing.
 export fn Schema.scrub_partial(
   self,
   edit message: [u8],
@@ -170,8 +175,10 @@ fn Schema.try_scrub(
   edit found: List<Class>,
   edit budget: Budget,
 ) -> List<Fault> {
-  walk.Survey { values, faults } = walk.survey(@layout, message, full_size, edit found, edit budget)
+  walk.Survey { values, counts, faults } =
+    walk.survey(@layout, message, full_size, edit found, edit budget)
   stand_ins.overwrite(edit message, found, values, key, edit budget)
+  cuts.write(edit message, found, counts, @layout.is_big_endian)
   faults
 }
 

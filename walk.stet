@@ -4,11 +4,14 @@
 // finds all that might be private. If any link then has to be zeroed, a second walk goes by the
 // others alone, as a reader of the result will, and the classes and values are that walk's. A
 // zeroed link may have been private data, so where it led has to show as little as it can.
+//
+// The second walk also goes by the counts that are lowered, if the message was cut short.
 
 part proofs/walk
 
 import ./budget { Budget }
 import ./classes { Class }
+import ./cuts { Count }
 import ./layout { Field, Item, Layout, Number, Offset }
 import ./links { Contents, Link, Problem, link_size }
 import ./queue { Place }
@@ -20,7 +23,7 @@ import ./syntax { Extent, max_extent }
 import ./visited { Range }
 import ./zeros { Zeros }
 
-pub data Survey { values: List<Value>, faults: List<Fault> }
+pub data Survey { values: List<Value>, counts: List<Count>, faults: List<Fault> }
 
 // A field that didn't parse, and where it starts. It's named as in "Payment.payee".
 pub data Fault { field: Text, at: Size, problem: Problem }
@@ -39,8 +42,9 @@ type Walker {
   message: [u8],
   full_size: u64,
   earlier: [Class]?,  // What the first walk found, if this is the second.
+  counts: [Count],    // What the second walk takes in place of the message's own counts.
   reached: Reached,
-  links: List<Link> = [],  // The second walk notes only those that it drops.
+  links: List<Link> = [],  // The second walk notes only those that it drops or shortens.
   zeros: Zeros,
   budget: Budget,
 }
@@ -92,15 +96,23 @@ pub fn survey(
     }
   }
 
-  var (values, all_links) = walk(layout, message, full_size, none, edit classes, edit budget)
-  var faults = List<Fault>()
-  if links.mark_broken(edit classes, replace(edit all_links, []), edit budget) {
+  var (values, all_links) = walk(layout, message, full_size, none, [], edit classes, edit budget)
+  var counts = List<Count>(), faults = List<Fault>()
+  if message.size < i128(full_size) {
+    counts = cuts.mend(edit classes, edit all_links, layout.is_big_endian, edit budget)
+  }
+
+  is_damaged = links.mark_broken(edit classes, replace(edit all_links, []), edit budget)
+  if is_damaged or not counts.is_empty() {
     budget.pay(message.size)  // Only one list of classes is free.
     strictest = replace(edit classes, [])
-    (second, dropped) = walk(layout, message, full_size, strictest, edit classes, edit budget)
+    counts.retain(count => links.is_kept(strictest, count.bytes))
+    (second, dropped) =
+      walk(layout, message, full_size, strictest, counts, edit classes, edit budget)
     faults = faults_of(layout, dropped, edit budget)
     links.mark_dropped(edit classes, dropped, edit budget)
     hide(edit classes, strictest)
+    cuts.mark_lowered(edit classes, dropped)
     values = second
   }
 
@@ -112,7 +124,7 @@ pub fn survey(
     faults.insert(0, Fault { field: root.name, at: 0, problem })
   }
 
-  Survey { values, faults }
+  Survey { values, counts, faults }
 }
 
 // A zeroed link may also have been sound, so what it found to be private mustn't be shown.
@@ -160,6 +172,7 @@ fn walk(
   message: [u8],
   full_size: u64,
   earlier: [Class]?,
+  counts: [Count],
   edit classes: List<Class>,
   edit budget: Budget,
 ) -> (List<Value>, List<Link>) {
@@ -202,6 +215,7 @@ fn walk(
     message,
     full_size,
     earlier,
+    counts,
     reached: Reached.new(layout, message.size),
     zeros: Zeros.new(message),
     budget,
@@ -327,11 +341,10 @@ fn Walker.visit_counted(edit self, field: Field, base: Size, number: Number, cap
     problem,
   }
 
-  if @follows(link) {
-    if capacity is none { @reached.spend(size) }
-    @reached.add(field.item, start, start + size, edit @budget)
-    @reached.mark(:unused, start + size, start + room, edit @budget)
-  }
+  used = @follow_items(link, size) else return
+  if capacity is none { @reached.spend(used) }
+  @reached.add(field.item, start, start + used, edit @budget)
+  @reached.mark(:unused, start + used, start + room, edit @budget)
 }
 
 fn Walker.visit_offset(edit self, field: Field, base: Size, offset: Offset) {
@@ -360,7 +373,9 @@ fn Walker.visit_offset(edit self, field: Field, base: Size, offset: Offset) {
     @read(offset.number, base) else return @dead_end(link, @overrun(0, count, 0, numbers_end))
 
   if distance == 0 {
-    return @dead_end(link, @measure(0, count, 0, none, numbers_end).1)
+    (_, bad_count) = @measure(0, count, 0, none, numbers_end)
+    if bad_count is none { link.contents = :null }
+    return @dead_end(link, bad_count)
   }
 
   target = if offset.is_relative { link.at + distance } else { distance }
@@ -372,12 +387,12 @@ fn Walker.visit_offset(edit self, field: Field, base: Size, offset: Offset) {
   if field.length is :terminated { return @visit_terminated(link, field.item, start) }
   (size, problem) = @measure(start, count, field.stride, none, numbers_end)
   contents = @items_at(start, count, field.stride, problem)
-  if not @follows(Link { ..link, contents, problem }) { return }
-  @reached.spend(size)
+  used = @follow_items(Link { ..link, contents, problem }, size) else return
+  @reached.spend(used)
   if field.length is :padded(_) {
-    @reach_padded(field.item, start, start + size)
+    @reach_padded(field.item, start, start + used)
   } else {
-    @reached.add(field.item, start, start + size, edit @budget)
+    @reached.add(field.item, start, start + used, edit @budget)
   }
 }
 
@@ -485,12 +500,30 @@ inline fn Walker.follows(edit self, link: Link) -> Bool {
   proved require @can_hold(link)
 
   is_dropped = @earlier is some(earlier) and link.problem_in(earlier) is not none
-  if @earlier is none or is_dropped {
-    @budget.pay_for_push(link_size)
-    @links.push(link)
+  if @earlier is none or is_dropped { @note(link) }
+  not is_dropped
+}
+
+// This is `follows` for a link to `size` bytes of items. It returns how many bytes to go on to.
+inline fn Walker.follow_items(edit self, link: Link, size: Size) -> Size? {
+  proved require @can_hold(link)
+
+  if not @counts.is_empty()
+      and link.contents is :items(whole, stride)
+      and cuts.items_for(@counts, link.selector) is some(items)
+      and (items < whole or (items == whole and link.problem == :cut_short)) {
+    @note(Link { ..link, problem: :shortened })
+    return items * stride
   }
 
-  not is_dropped
+  if @follows(link) { size } else { none }
+}
+
+inline fn Walker.note(edit self, link: Link) {
+  proved require @can_hold(link)
+
+  @budget.pay_for_push(link_size)
+  @links.push(link)
 }
 
 fn Walker.dead_end(edit self, link: Link, problem: Problem?) {

@@ -1,7 +1,7 @@
 // Messages that were cut short, and whose full size is known.
 
 import scrub { Tally }
-import ./helpers { run, run_cut }
+import ./helpers { run, run_cut, run_schema_cut, stand_in }
 
 const entries = `
   struct E { public code: u16; secret pin: digits[2]; }
@@ -77,4 +77,115 @@ test "a count that's a tag too is zeroed" {
   out = run_cut(schema, [3, 7, 0x0a, 0x0b], 5)
   expect out.bytes == [0; 4] and out.report.tally == Tally { broken: 2, unreachable: 2 }
   expect out.problems() == ["A.u 1 overlapped", "A.d 2 cut_short"]
+}
+
+test "the whole items of a cut run are kept, and the result parses" {
+  out = run_cut(entries, three_entries, each(16, u64.max_value()))
+  expect out.bytes == [2, 0, 4, 0, 0x91, 1, 0, 0, 0x92, 1, 0, 0, 0, 0, 0]
+  expect out.map == "LL##PPSSPPSS..."
+  expect out.faults == ["A.e at byte 2 lost some of its items, since the message was cut short"]
+  expect out.problems() == ["A.e 2 shortened"]
+  expect "{out.report.tally}"
+    == "6 bytes kept, 2 lowered, 0 replaced, and erased: 4 secret, 0 padding, 0 unused, 3 unreachable, 0 broken"
+
+  expect run(entries, out.bytes).faults == []
+}
+
+test "a count is lowered in its own width and byte order" {
+  (integer, width) = each(("u16", 2), ("i32", 4), ("u64", 8))
+  declarations = "root A; struct A \{ public n: {integer}; public a: u8[n]; }"
+  (zeros, items) = (List.filled(width - 2, u8(0)), List.filled(0x102, u8(7)))
+  big = run_schema_cut("big_endian; {declarations}", concat([zeros, [3, 4], items]), 1000)
+  expect big.bytes == concat([zeros, [1, 2], items]) and big.report.tally.lowered == width
+  little = run_schema_cut("little_endian; {declarations}", concat([[4, 3], zeros, items]), 1000)
+  expect little.bytes == concat([[2, 1], zeros, items]) and little.report.tally.lowered == width
+}
+
+const two_runs = `
+  struct A { public n: u8; public a: offset u8 -> u8[n]; public b: offset u8 -> u16[n]; }
+  `
+
+const three_of_each: List<u8> = [3, 3, 6, 0x0a, 0x0b, 0x0c, 1, 0, 2, 0, 3, 0]
+
+test "runs that share a count are lowered together" {
+  out = run_cut(two_runs, three_of_each[..11], 12)
+  expect out.bytes == [2, 3, 6, 0x0a, 0x0b, 0, 1, 0, 2, 0, 0]
+  expect out.problems() == ["A.a 1 shortened", "A.b 2 shortened"]
+}
+
+test "an offset of 0 neither limits its count nor loses anything" {
+  out = run_cut(two_runs, [3, 3, 0, 0x0a, 0x0b], 6)
+  expect out.bytes == [2, 3, 0, 0x0a, 0x0b] and out.problems() == ["A.a 1 shortened"]
+}
+
+test "a count is zeroed if one of its runs is otherwise damaged" {
+  message: List<u8> = [3, 3, 99, 0x0a, 0x0b]
+  out = run_cut(two_runs, message, 12)
+  expect out.bytes == [0; 5] and out.problems() == ["A.a 1 cut_short", "A.b 2 out_of_bounds"]
+}
+
+test "a count is zeroed if one of its bytes is private, erased, an offset or another count" {
+  other = each(
+    "secret s at 1: u8;",
+    "replaceable r at 1: u8;",
+    "public t at 0: text[3];",
+    "public o at 1: offset u8 -> u8;",
+    "public m at 1: u8; public e at 0: u8[m of 0];",
+  )
+
+  schema = "packed struct A size 4 \{ public n: u16; public a: offset u8 -> u8[n]; {other} }"
+  message = concat([[0, 1, 4, 0], "abc"])
+  out = run_cut(schema, message, 260)
+  expect out.report.classes == run(schema, message).report.classes
+  expect out.bytes == [0; 7] and out.problems().has("A.a 2 cut_short")
+}
+
+test "a count isn't lowered over the zero that ends a text" {
+  schema = `struct A { public t: relative i8 -> text; public n: u16; public a: u8[n]; }`
+
+  // The text is empty, and ends at the count's low byte.
+  out = run_cut(schema, concat([[2, 0, 0, 2], List.filled(0x1ff, u8(7))]), 0x204)
+  expect out.problems() == ["A.a 4 cut_short"] and run(schema, out.bytes).faults == []
+
+  spared = run_cut(schema, concat([[2, 0, 0, 2], List.filled(0x100, u8(7))]), 0x204)
+  expect spared.problems() == ["A.a 4 shortened"] and spared.bytes[..4] == [2, 0, 0, 1]
+}
+
+test "a shortened text gets the stand-in of what's left of it" {
+  schema = `struct A { public n: u8; public why: offset u8 -> text; replaceable name: text[n]; }`
+  whole = concat([[12, 14], "Ada Lovelace", "late", [0]])
+  out = run_cut(schema, whole[..9], 19)
+  expect out.bytes == concat([[7, 0], stand_in("Ada Lov")])
+  expect out.problems() == ["A.why 1 cut_short", "A.name 2 shortened"]
+
+  later = run_cut(schema, whole[..17], 19)
+  expect later.bytes == run(schema, whole[..17]).bytes and later.bytes[14..] == [0; 3]
+  expect later.problems() == ["A.why 1 cut_short"]
+}
+
+test "what a dropped item makes private still hides a public field" {
+  schema = `
+    struct E { secret s: offset u8 -> u8; public p: u8; }
+    struct A { public n: u8; public x: bytes[2]; e: E[n]; }
+    `
+  out = run_cut(schema, [2, 0xaa, 0xbb, 0, 7, 1], 7)
+  expect out.bytes == [1, 0, 0xbb, 0, 7, 0] and out.problems() == ["A.e 3 shortened"]
+  expect out.report.tally == Tally { lowered: 1, kept: 3, broken: 1, unreachable: 1 }
+}
+
+test "a dropped item is unused, in room that's set aside for its run" {
+  out = run_cut(`struct A { public n: u8; public a: u16[n of 4]; }`, [3, 9, 1, 1, 2, 2, 3], 10)
+  expect out.map == "L_PPPPu" and out.bytes == [2, 0, 1, 1, 2, 2, 0]
+  expect out.problems() == ["A 0 cut_short", "A.a 2 shortened"]
+}
+
+test "an offset that lies in a dropped item's room is zeroed whole" {
+  schema = `
+    packed struct A {
+      public n: u8; public o: offset u16 -> u8; public a at 1: u8[n of 2]; public b: u8[n];
+    }
+    `
+  out = run_cut(schema, [2, 3, 0, 7], 5)
+  expect out.map == "L!!P" and out.bytes == [1, 0, 0, 7]
+  expect out.problems() == ["A.a 1 shortened", "A.o 1 overlapped", "A.b 3 shortened"]
 }

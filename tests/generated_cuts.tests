@@ -29,9 +29,11 @@ fn each_cut(seed: u64, check: fn(Cut)) {
   }
 }
 
-test "a cut message gets the faults that the plain version gives" (seed: u64) {
+test "a cut message gets the bytes, classes and faults that the plain version gives" (seed: u64) {
   each_cut(seed, cut => {
     expect cut.out.report.faults == model.faults(cut.plan, cut.message, cut.full_size)
+    expect cut.out.report.classes == model.classify(cut.plan, cut.message, cut.full_size)
+    expect cut.out.bytes == model.scrub(cut.plan, cut.message, [0; 16], cut.full_size)
   })
 }
 

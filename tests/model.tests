@@ -15,7 +15,15 @@ data Link {
   problem: Problem? = none,
   // Where each thing that's known of its field ends. It has none if no message could hold it.
   ends: List<i128>? = [],
+  offset: List<Int> = [],  // These are some of its bytes.
+  run: Run? = none,
 }
+
+// A field with a count that could be read. An offset of 0 leaves it no number of whole items.
+data Run { count: List<Int>, stride: Int, whole: Int? = 0 }
+
+// The number of items for each count that a cut run has, and that isn't zeroed, by its bytes.
+type Counts = Map<List<Int>, Int>
 
 // The bytes of one replaceable value, or of several that overlap, and the types that they have.
 data Value { bytes: List<Int>, items: List<Item> }
@@ -25,9 +33,11 @@ type Reader {
   message: List<u8>,
   // With this, it doesn't follow a link that has a problem, or one of these bytes.
   erased: Set<Int>?,
+  counts: Counts,
   reached: List<(Int, Class)> = [],
   links: List<Link> = [],
   dropped: List<Link> = [],
+  shortened: List<Link> = [],
   values: List<Value> = [],
   seen: Set<(Int, Int)> = Set(),
 }
@@ -59,9 +69,9 @@ pub fn numbers(plan: Plan, message: [u8]) -> List<Int> {
   read(plan, message, none).links.flat_map(link => link.bytes)
 }
 
-pub fn classify(plan: Plan, message: [u8]) -> List<Class> {
-  strictest = strictest_classes(plan, message)
-  reader = read(plan, message, erased_in(strictest))
+pub fn classify(plan: Plan, message: [u8], full_size: u64 = 0) -> List<Class> {
+  (strictest, reader) = read_what_stays(plan, message, full_size)
+  lowered = Set.of(reader.shortened.flat_map(link => link.count()))
   zeroed = Set.of(reader.dropped.flat_map(link => link.bytes + link.space))
   readable = reader.classes()
   List.filled_by(message.size, at => {
@@ -71,15 +81,26 @@ pub fn classify(plan: Plan, message: [u8]) -> List<Class> {
       else => false
     }
 
-    if is_hidden or zeroed.has(at) { :broken } else { readable[at] }
+    if is_hidden or zeroed.has(at) {
+      :broken
+    } else if lowered.has(at) {
+      :lowered
+    } else {
+      readable[at]
+    }
   })
 }
 
-pub fn scrub(plan: Plan, message: [u8], key: [u8; 16]) -> List<u8> {
-  classes = classify(plan, message)
+pub fn scrub(plan: Plan, message: [u8], key: [u8; 16], full_size: u64 = 0) -> List<u8> {
+  classes = classify(plan, message, full_size)
+  (_, reader) = read_what_stays(plan, message, full_size)
   var out =
     List.filled_by(message.size, at => if is_erased(classes[at]) { u8(0) } else { message[at] })
-  for value in joined(read(plan, message, erased_in(strictest_classes(plan, message))).values) {
+  for link in reader.shortened {
+    for (at, byte) in encoded(plan, link.count(), reader.counts[link.count()]) { out[at] = byte }
+  }
+
+  for value in joined(reader.values) {
     original = value.bytes.map(at => if classes[at] == :replaceable { message[at] } else { u8(0) })
     var state = siphash.siphash(key, original), noise = List<u8>()
     while noise.size < original.size { noise.put_le64(splitmix.next(edit state)) }
@@ -90,6 +111,17 @@ pub fn scrub(plan: Plan, message: [u8], key: [u8; 16]) -> List<u8> {
   }
 
   out
+}
+
+// Pairs each of a count's places with the byte that this number would put there.
+fn encoded(plan: Plan, count: [Int], number: Int) -> List<(Int, u8)> {
+  var pairs = List<(Int, u8)>(), rest = number
+  for at in if plan.is_big_endian { count.reversed() } else { copy count } {
+    pairs.push((at, u8(rest % 256)))
+    rest /= 256
+  }
+
+  pairs
 }
 
 fn joined(values: [Value]) -> List<Value> {
@@ -110,11 +142,15 @@ fn symbols_for(items: [Item]) -> List<u8> {
   List.filled_by(256, i => u8(i))
 }
 
-// There's one for each link that a reader of the result comes to, and finds zeroed.
+// There's one for each link that a reader of the result comes to, and finds zeroed or lowered.
 pub fn faults(plan: Plan, message: [u8], full_size: u64 = 0) -> List<Fault> {
   var found = List<Fault>()
-  erased = erased_in(strictest_classes(plan, message))
-  for link in read(plan, message, erased).dropped {
+  (_, reader) = read_what_stays(plan, message, full_size)
+  for link in reader.shortened {
+    found.push_unique(Fault { field: link.field, at: link.at, problem: :shortened })
+  }
+
+  for link in reader.dropped {
     found.push_unique(Fault {
       field: link.field,
       at: link.at,
@@ -143,15 +179,57 @@ fn Link.is_cut_short(self, full_size: u64) -> Bool {
     and ends.all(end => end <= full_size)
 }
 
-fn strictest_classes(plan: Plan, message: [u8]) -> List<Class> {
-  everything = read(plan, message, none)
-  var classes = everything.classes()
+fn Link.count(self) -> List<Int> { @run?.count else [] }
+
+fn Link.is_cut(self, full_size: u64) -> Bool { @run is not none and @is_cut_short(full_size) }
+
+// Returns the strictest class of each byte, and what a reader of the result will come to.
+fn read_what_stays(plan: Plan, message: [u8], full_size: u64) -> (List<Class>, Reader) {
+  var everything = read(plan, message, none), counts = Counts()
+  for link in everything.links.filter(link => link.is_cut(full_size)) {
+    items = everything.items_to_keep(link.count(), full_size)
+    if items > 0 { counts[link.count()] = items }
+  }
+
+  var mended = List<Link>()
+  for link in copy everything.links {
+    if link.run is some(run) and counts.get(run.count) is some(items) {
+      everything.reach(link.space.filter(at => at >= link.at + items * run.stride), :unused)
+      mended.push(Link { ..link, problem: none })
+    } else {
+      mended.push(link)
+    }
+  }
+
+  strictest = with_broken(everything.classes(), mended)
+  erased = erased_in(strictest)
+  counts.retain((count, _) => not erased.has_any(Set.of(count)))
+  (strictest, read(plan, message, erased, counts))
+}
+
+// This is 0 if the count has to be zeroed for anything but an erased byte.
+fn Reader.items_to_keep(self, count: List<Int>, full_size: u64) -> Int {
+  runs = @links.filter(link => link.count() == count)
+  if runs.any(link => link.problem is not none and not link.is_cut(full_size)) { return 0 }
+  taken =
+    @links.flat_map(link => if link.count() == count { copy link.offset } else { copy link.bytes })
+  if count.any(at => taken.has(at)) { return 0 }
+
+  fewest = runs.filter_map(link => try (try link.run).whole).min() else 0
+  for (at, byte) in encoded(@plan, count, fewest) {
+    if byte != 0 and @links.any(link => link.zero == at) { return 0 }
+  }
+
+  fewest
+}
+
+fn with_broken(take classes: List<Class>, links: [Link]) -> List<Class> {
   loop {
     before = copy classes
-    for link in everything.links {
+    for link in links {
       if link.problem is not none or link.is_overlapped(before) {
         for at in link.bytes + link.space {
-          if at < message.size { classes[at] = :broken }
+          if at < classes.size { classes[at] = :broken }
         }
       }
     }
@@ -172,8 +250,8 @@ fn erased_in(classes: [Class]) -> Set<Int> {
 
 fn is_erased(class: Class) -> Bool { class is not :public | :structure }
 
-fn read(plan: Plan, message: [u8], erased: Set<Int>?) -> Reader {
-  var reader = Reader { plan, message: copy message, erased }
+fn read(plan: Plan, message: [u8], erased: Set<Int>?, counts: Counts = Counts()) -> Reader {
+  var reader = Reader { plan, message: copy message, erased, counts }
   reader.read_struct(plan.root, 0)
   reader
 }
@@ -222,11 +300,15 @@ fn Reader.read_field(edit self, field: Field, at: Int, owner: Int, base: Int) {
   stride = @plan.item_size(field.item)
   known_size = (count else 0) * stride
   link.ends = if known_size < 0 { none } else { some([at + known_size]) }
+  if field.selector() is not none and count is not none {
+    link.run = Run { count: copy link.bytes, stride }
+  }
 
   var start = at
   if field.offset is some(offset) {
-    link.bytes += range(at, offset.number.width)
-    @reach(range(at, offset.number.width), :structure)
+    link.offset = range(at, offset.number.width)
+    link.bytes += link.offset
+    @reach(link.offset, :structure)
     distance = @number(at, offset.number)
     target = distance.map(d => if offset.is_relative { at + d } else { d })
     link.ends = match target {
@@ -239,6 +321,7 @@ fn Reader.read_field(edit self, field: Field, at: Int, owner: Int, base: Int) {
       start = Int(inside)
     } else {
       if distance != 0 { link.problem = :out_of_bounds }
+      if distance == 0 and edit link.run is some(run) { run.whole = none }
       _ = @follow(link)
       return
     }
@@ -259,6 +342,15 @@ fn Reader.read_field(edit self, field: Field, at: Int, owner: Int, base: Int) {
 
   if field.length is :bounded(_, _) { link.space = range(at, room * stride) }
   if field.offset is not none or field.length is :counted(_) | :bounded(_, _) {
+    if edit link.run is some(run) and count is some(n) {
+      run.whole = Int(max(min(n, (@message.size - start) / stride), 0))
+    }
+
+    if @counts.get(link.count()) is some(fewer) and count != i128(fewer) {
+      count = i128(fewer)
+      @shortened.push(link)
+    }
+
     if link.problem is none and count is some(n) and n > 0 and start + n * stride > @message.size {
       link.problem = :out_of_bounds
     }

@@ -1,0 +1,134 @@
+// Decides which counts to lower in a message that was cut short, so that its whole items are kept.
+//
+// A count's new value is only written once the message has been read. It mustn't change what
+// anything else means, so a count that isn't free to change is left to be zeroed as broken.
+
+import ./budget { Budget }
+import ./classes { Class, mark }
+import ./links { Link, max_width }
+import ./visited { Range, Visited }
+
+// The count of a cut run, and how many items all the runs that share it can keep.
+pub data Count { bytes: Range, items: Size } where 0 < bytes.end - bytes.start <= max_width
+
+const count_size = 24
+
+// A count has this many items until one of its runs limits them. No message is that long.
+const unlimited = 1 << 56
+
+// Returns the counts that needn't be zeroed for being cut, in order, and takes that problem off
+// their links. They may still turn out to be broken, like any other.
+pub fn mend(
+  edit classes: [Class],
+  edit all_links: [Link],
+  is_big_endian: Bool,
+  edit budget: Budget,
+) -> List<Count> {
+  var counts = cut_counts(all_links, edit budget)
+  for link in all_links { limit_by(link, edit counts) }
+  for link in all_links {
+    if link.contents is :text(zero) { keep_zero(zero, is_big_endian, edit counts) }
+  }
+
+  counts.retain(count => 0 < count.items < unlimited)
+
+  // The room of a dropped item will be erased, so an offset, a count or a tag there can't be kept.
+  var spaces = Visited.new()
+  for edit link in all_links {
+    items = items_for(counts, link.selector) else continue
+    link.problem = none
+    if link.contents is :items(_, stride)
+        and Size.of(i128(items) * stride) is some(used)
+        and used < link.space {
+      for part in spaces.add((0, 0), link.at + used, link.at + link.space, edit budget) {
+        mark(edit classes[part.start..part.end], :unused)
+      }
+    }
+  }
+
+  counts
+}
+
+fn cut_counts(all_links: [Link], edit budget: Budget) -> List<Count> {
+  var counts = List<Count>()
+  for link in all_links {
+    has_count = link.selector.start < link.selector.end and link.contents is :items(_, _)
+    if has_count and link.problem == :cut_short {
+      budget.pay_for_push(count_size)
+      counts.push(Count { bytes: link.selector, items: unlimited })
+    }
+  }
+
+  budget.pay_for_sort(counts.size, count_size)
+  counts.sort_by(count => (count.bytes.start, count.bytes.end))
+  counts.dedup()
+  counts
+}
+
+// A run limits its own count to its whole items. Any other use of a count's bytes leaves it none.
+fn limit_by(link: Link, edit counts: [Count]) {
+  for edit count in near(edit counts, link.offset) {
+    if count.overlaps(link.offset) { count.items = 0 }
+  }
+
+  for edit count in near(edit counts, link.selector) {
+    if not count.overlaps(link.selector) { continue }
+    count.items = match link.contents {
+      _ if count.bytes != link.selector => 0
+      :items(whole, _) => min(count.items, whole)
+      :null => count.items
+      :other | :text(_) => 0
+    }
+  }
+}
+
+// A text may end at a zero inside a count, which then can't be given a value that has none there.
+fn keep_zero(zero: Size, is_big_endian: Bool, edit counts: [Count]) {
+  byte = Range { start: zero, end: zero + 1 }
+  for edit count in near(edit counts, byte) {
+    if count.overlaps(byte) and count.byte_at(zero, is_big_endian) != 0 { count.items = 0 }
+  }
+}
+
+// Returns the few counts that start near enough to a number to overlap it.
+fn near(edit counts: [Count], number: Range) -> edit [Count] {
+  first = counts.partition_point(count => count.bytes.start <= number.start - max_width)
+  rest = counts[first..].partition_point(count => count.bytes.start < number.end)
+  counts[first..first + rest]
+}
+
+fn Count.overlaps(self, range: Range) -> Bool {
+  max(@bytes.start, range.start) < min(@bytes.end, range.end)
+}
+
+// Returns one byte of the count's new value, by its place in the message.
+fn Count.byte_at(self, at: Size, is_big_endian: Bool) -> u8 {
+  proved require @bytes.start <= at < @bytes.end
+
+  u64(@items).le_bytes()[if is_big_endian { @bytes.end - 1 - at } else { at - @bytes.start }]
+}
+
+// Returns how many items the count in these bytes can keep, if it's one of those from `mend`.
+pub fn items_for(counts: [Count], selector: Range) -> Size? {
+  count = try counts.get(counts.partition_point(each => each.bytes.start < selector.start))
+  if count.bytes == selector { count.items } else { none }
+}
+
+// Marks the count of each run that was shortened.
+pub fn mark_lowered(edit classes: [Class], noted: [Link]) {
+  for link in noted {
+    if link.problem != :shortened { continue }
+    for edit class in classes[link.selector.start..link.selector.end] {
+      if class == :structure { class = :lowered }
+    }
+  }
+}
+
+// Writes the new value of each count that was lowered.
+pub fn write(edit message: [u8], classes: [Class], counts: [Count], is_big_endian: Bool) {
+  for count in counts {
+    for at in count.bytes.start..count.bytes.end {
+      if classes[at] == :lowered { message[at] = count.byte_at(at, is_big_endian) }
+    }
+  }
+}
