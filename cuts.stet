@@ -46,13 +46,28 @@ pub fn mend(
     }
   }
 
+  leave_out_lost(edit classes, edit all_links, edit budget)
   counts
 }
+
+// A run with no whole item loses just its offset. But if it's damaged too, it takes its count with
+// it as usual, so that damage is found first.
+fn leave_out_lost(edit classes: [Class], edit all_links: [Link], edit budget: Budget) {
+  if not all_links.any(link => is_left_out(link)) { return }
+  _ = links.mark_broken(edit classes, all_links, edit budget)
+  for edit link in all_links {
+    if is_left_out(link) {
+      link = Link { ..link, selector: Range {}, problem: :cut_short }
+    }
+  }
+}
+
+fn is_left_out(link: Link) -> Bool { link.contents == :lost and link.problem is none }
 
 fn cut_counts(all_links: [Link], edit budget: Budget) -> List<Count> {
   var counts = List<Count>()
   for link in all_links {
-    has_count = link.selector.start < link.selector.end and link.contents is :items(_, _)
+    has_count = link.selector.start < link.selector.end and link.contents is :items(_, _) | :lost
     if has_count and link.problem == :cut_short {
       budget.pay_for_push(count_size)
       counts.push(Count { bytes: link.selector, items: unlimited })
@@ -76,7 +91,7 @@ fn limit_by(link: Link, edit counts: [Count]) {
     count.items = match link.contents {
       _ if count.bytes != link.selector => 0
       :items(whole, _) => min(count.items, whole)
-      :null => count.items
+      :null | :lost => count.items
       :other | :text(_) => 0
     }
   }

@@ -36,6 +36,7 @@ pub type Contents =
   | text(zero: Size)  // A text with no count, and where it ends.
   | items(whole: Size, stride: Extent)  // This many of its items are wholly in the message.
   | null  // Its offset is 0, which is sound whatever its count becomes.
+  | lost  // It has an offset, and the message was cut before any of its items was whole.
 
 pub const link_size = 88
 
@@ -126,8 +127,15 @@ pub fn mark_broken(edit classes: [Class], links: [Link], edit budget: Budget) ->
   true
 }
 
-// Marks just these links as broken, with their spaces, unless they were only shortened.
-pub fn mark_dropped(edit classes: [Class], dropped: [Link], edit budget: Budget) {
+// Marks just these links as broken, with their spaces, unless they were only shortened. A count
+// stays if the strictest classes still keep it, for the sake of another run.
+pub fn mark_dropped(
+  edit classes: [Class],
+  dropped: [Link],
+  strictest: [Class],
+  edit budget: Budget,
+) {
+  proved require strictest.size == classes.size
   proved require every link in dropped { link.is_inside(classes.size) }
 
   claim never panics except [visited.out_of_memory]
@@ -137,7 +145,10 @@ pub fn mark_dropped(edit classes: [Class], dropped: [Link], edit budget: Budget)
   for link in dropped {
     if link.problem == :shortened { continue }
     classes[link.offset.start..link.offset.end].fill(:broken)
-    classes[link.selector.start..link.selector.end].fill(:broken)
+    if not is_kept(strictest, link.selector) {
+      classes[link.selector.start..link.selector.end].fill(:broken)
+    }
+
     if link.space == 0 { continue }
     for part in spaces.add((0, 0), link.at, link.at + link.space, edit budget) {
       classes[part.start..part.end].fill(:broken)

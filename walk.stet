@@ -110,7 +110,7 @@ pub fn survey(
     (second, dropped) =
       walk(layout, message, full_size, strictest, counts, edit classes, edit budget)
     faults = faults_of(layout, dropped, edit budget)
-    links.mark_dropped(edit classes, dropped, edit budget)
+    links.mark_dropped(edit classes, dropped, strictest, edit budget)
     hide(edit classes, strictest)
     cuts.mark_lowered(edit classes, dropped)
     values = second
@@ -369,24 +369,23 @@ fn Walker.visit_offset(edit self, field: Field, base: Size, offset: Offset) {
   }
 
   // An offset that never arrived may have been 0, and then its items would take no room.
-  distance =
-    @read(offset.number, base) else return @dead_end(link, @overrun(0, count, 0, numbers_end))
+  distance = @read(offset.number, base)
+    else return @dead_end(link, count, @overrun(0, count, 0, numbers_end))
 
   if distance == 0 {
-    (_, bad_count) = @measure(0, count, 0, none, numbers_end)
-    if bad_count is none { link.contents = :null }
-    return @dead_end(link, bad_count)
+    return @dead_end(link, count, @measure(0, count, 0, none, numbers_end).1)
   }
 
   target = if offset.is_relative { link.at + distance } else { distance }
   if not 0 <= target <= @message.size {
-    return @dead_end(link, @overrun(target, count, field.stride, numbers_end))
+    return @dead_end(link, count, @overrun(target, count, field.stride, numbers_end))
   }
 
   start = Size(target)
   if field.length is :terminated { return @visit_terminated(link, field.item, start) }
   (size, problem) = @measure(start, count, field.stride, none, numbers_end)
-  contents = @items_at(start, count, field.stride, problem)
+  arrived = @items_at(start, count, field.stride, problem)
+  contents = if problem == :cut_short and arrived is :items(0, _) { Contents.lost } else { arrived }
   used = @follow_items(Link { ..link, contents, problem }, size) else return
   @reached.spend(used)
   if field.length is :padded(_) {
@@ -526,10 +525,17 @@ inline fn Walker.note(edit self, link: Link) {
   @links.push(link)
 }
 
-fn Walker.dead_end(edit self, link: Link, problem: Problem?) {
+// Notes an offset that leads to nothing in the message.
+fn Walker.dead_end(edit self, link: Link, count: i128?, problem: Problem?) {
   proved require @can_hold(link) and problem != :over_budget
 
-  _ = @follows(Link { ..link, problem })
+  contents: Contents = match problem {
+    none => :null
+    some(:cut_short) if count is not none => :lost
+    else => :other
+  }
+
+  _ = @follows(Link { ..link, contents, problem })
 }
 
 // Returns none if the number isn't all inside the message.

@@ -189,3 +189,42 @@ test "an offset that lies in a dropped item's room is zeroed whole" {
   expect out.map == "L!!P" and out.bytes == [1, 0, 0, 7]
   expect out.problems() == ["A.a 1 shortened", "A.o 1 overlapped", "A.b 3 shortened"]
 }
+
+test "a run with no whole item loses its offset, and leaves its count to the others" {
+  out = run_cut(two_runs, three_of_each[..7], 12)
+  expect out.bytes == [3, 3, 0, 0x0a, 0x0b, 0x0c, 0] and out.report.tally.lowered == 0
+  expect out.problems() == ["A.b 2 cut_short"]
+
+  shorter = run_cut(two_runs, three_of_each[..5], 12)
+  expect shorter.bytes == [2, 3, 0, 0x0a, 0x0b]
+  expect shorter.problems() == ["A.a 1 shortened", "A.b 2 cut_short"]
+}
+
+test "a run whose offset never arrived is left out too" {
+  schema = `struct A { public n: u8; public a: u8[n of 3]; public b: offset u8 -> u8[n]; }`
+  out = run_cut(schema, [3, 7, 8], 8)
+  expect out.bytes == [2, 7, 8]
+  expect out.problems() == ["A 0 cut_short", "A.a 1 shortened", "A.b 4 cut_short"]
+}
+
+test "a run with no whole item and no offset takes the others with it" {
+  schema = `packed struct A { public n: u8; public a: u8[n of 2]; public b: u16[n]; }`
+  out = run_cut(schema, [2, 7, 8, 9], 7)
+  expect out.bytes == [0; 4] and out.problems() == ["A.a 1 overlapped", "A.b 3 cut_short"]
+}
+
+test "a run with no whole item takes its count with it, if its offset is damaged" {
+  other = each("secret s at 2: u8;", "public bad at 2: offset u8 -> u8[99];")
+  out = run_cut(two_runs.replace("}", "{other} }"), three_of_each[..7], 12)
+  expect out.bytes == [0; 7]
+}
+
+test "a struct that's reached twice is mended just as it would be once" {
+  schema = """
+    struct B \{ public n: u8; public a: offset u8 -> u8[n]; public b: offset u8 -> u8[n]; }
+    struct A \{ first: offset u8 -> B; second: offset u8 -> B; }
+    """
+  out = run_cut(schema, [2, 2, 3, 5, 8, 7, 7], 11)
+  expect out.bytes == [2, 2, 2, 5, 0, 7, 7]
+  expect out.problems() == ["B.a 3 shortened", "B.b 4 cut_short"]
+}

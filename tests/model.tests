@@ -72,7 +72,10 @@ pub fn numbers(plan: Plan, message: [u8]) -> List<Int> {
 pub fn classify(plan: Plan, message: [u8], full_size: u64 = 0) -> List<Class> {
   (strictest, reader) = read_what_stays(plan, message, full_size)
   lowered = Set.of(reader.shortened.flat_map(link => link.count()))
-  zeroed = Set.of(reader.dropped.flat_map(link => link.bytes + link.space))
+  zeroed = Set.of(reader.dropped.flat_map(link => {
+    if reader.counts.has(link.count()) { copy link.offset } else { link.bytes + link.space }
+  }))
+
   readable = reader.classes()
   List.filled_by(message.size, at => {
     is_hidden = match readable[at] {
@@ -183,6 +186,10 @@ fn Link.count(self) -> List<Int> { @run?.count else [] }
 
 fn Link.is_cut(self, full_size: u64) -> Bool { @run is not none and @is_cut_short(full_size) }
 
+fn Link.is_left_out(self, full_size: u64) -> Bool {
+  @is_cut(full_size) and not @offset.is_empty() and @run is some(run) and run.whole == 0
+}
+
 // Returns the strictest class of each byte, and what a reader of the result will come to.
 fn read_what_stays(plan: Plan, message: [u8], full_size: u64) -> (List<Class>, Reader) {
   var everything = read(plan, message, none), counts = Counts()
@@ -191,17 +198,24 @@ fn read_what_stays(plan: Plan, message: [u8], full_size: u64) -> (List<Class>, R
     if items > 0 { counts[link.count()] = items }
   }
 
-  var mended = List<Link>()
+  var mended = List<Link>(), left_out = List<Link>()
   for link in copy everything.links {
     if link.run is some(run) and counts.get(run.count) is some(items) {
       everything.reach(link.space.filter(at => at >= link.at + items * run.stride), :unused)
-      mended.push(Link { ..link, problem: none })
+      if link.is_left_out(full_size) {
+        left_out.push(Link { ..link, problem: none })
+      } else {
+        mended.push(Link { ..link, problem: none })
+      }
     } else {
       mended.push(link)
     }
   }
 
-  strictest = with_broken(everything.classes(), mended)
+  // Zeroing the offset of a run that's left out doesn't count as damage to that run.
+  damaged = with_broken(everything.classes(), mended + left_out)
+  offsets = left_out.map(link => Link { ..link, bytes: link.offset, problem: :cut_short })
+  strictest = with_broken(damaged, mended + offsets)
   erased = erased_in(strictest)
   counts.retain((count, _) => not erased.has_any(Set.of(count)))
   (strictest, read(plan, message, erased, counts))
@@ -215,7 +229,8 @@ fn Reader.items_to_keep(self, count: List<Int>, full_size: u64) -> Int {
     @links.flat_map(link => if link.count() == count { copy link.offset } else { copy link.bytes })
   if count.any(at => taken.has(at)) { return 0 }
 
-  fewest = runs.filter_map(link => try (try link.run).whole).min() else 0
+  limiting = runs.filter(link => not link.is_left_out(full_size))
+  fewest = limiting.filter_map(link => try (try link.run).whole).min() else 0
   for (at, byte) in encoded(@plan, count, fewest) {
     if byte != 0 and @links.any(link => link.zero == at) { return 0 }
   }
@@ -346,7 +361,7 @@ fn Reader.read_field(edit self, field: Field, at: Int, owner: Int, base: Int) {
       run.whole = Int(max(min(n, (@message.size - start) / stride), 0))
     }
 
-    if @counts.get(link.count()) is some(fewer) and count != i128(fewer) {
+    if @counts.get(link.count()) is some(fewer) and count != i128(fewer) and link.run?.whole != 0 {
       count = i128(fewer)
       @shortened.push(link)
     }
