@@ -69,6 +69,17 @@ pub fn numbers(plan: Plan, message: [u8]) -> List<Int> {
   read(plan, message, none).links.flat_map(link => link.bytes)
 }
 
+// Returns the places of each count's bytes.
+pub fn counts(plan: Plan, message: [u8]) -> List<List<Int>> {
+  read(plan, message, none).links.filter_map(link => link.run?.count)
+}
+
+// Whether some run loses its offset, and not its count.
+pub fn has_left_out(plan: Plan, message: [u8], full_size: u64) -> Bool {
+  (_, reader) = read_what_stays(plan, message, full_size)
+  reader.dropped.any(link => reader.counts.has(link.count()))
+}
+
 pub fn classify(plan: Plan, message: [u8], full_size: u64 = 0) -> List<Class> {
   (strictest, reader) = read_what_stays(plan, message, full_size)
   lowered = Set.of(reader.shortened.flat_map(link => link.count()))
