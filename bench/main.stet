@@ -23,6 +23,7 @@ fn main() {
   time("a log of 64 KB", log_schema, log(64 << 10))
   time("a log of 16 MB", log_schema, log(large))
   time("that log, cut short", log_schema, log(large)[..large * 3 / 4])
+  time("with its full size", log_schema, log(large)[..large * 3 / 4], large)
 
   samples =
     `struct S { public at: u32; secret x: f32; public y: u8; } struct A { public n: u32; s: S[n]; }`
@@ -41,14 +42,14 @@ fn main() {
   time("2M nested texts", suffixes, texts)
 }
 
-fn time(name: Str, declarations: Str, original: [u8]) {
+fn time(name: Str, declarations: Str, original: [u8], full_size: u64 = 0) {
   schema = Schema.parse("little_endian; root A; {declarations}")
   var message = copy original, faults = 0
   runs = max(1, large / original.size)
   start = Clock.monotonic()
   for _ in 0..runs {
     message.copy_from(original)
-    faults = schema.scrub_within(edit message, [7; 16], budget).faults.size
+    faults = schema.scrub_partial(edit message, [7; 16], budget, full_size).faults.size
   }
 
   micros = F64((Clock.monotonic() - start).micros()) / F64(runs)

@@ -106,12 +106,37 @@ static void check_budgets(const char *text) {
   scrub_drop_Schema(&schema);
 }
 
+// The count is of one more entry than arrived, and the last of them is only a piece.
+static void check_full_size(void) {
+  scrub_Schema schema = parse(
+    "little_endian; root A;"
+    "struct E { public code: u32; secret pin: u32; } struct A { public n: u32; e: E[n]; }");
+  memset(message, 7, size);
+  uint32_t count = size / 8;
+  memcpy(message, &count, sizeof count);
+
+  size_t before = peak = held;
+  scrub_U8Array16 key = {{0}};
+  const uint64_t budget = 2 * size;
+  scrub_Report report =
+    scrub_Schema_scrub_partial(&schema, (scrub_MutableBytes){message, size}, &key, budget, UINT64_MAX);
+  assert(peak - before <= size + fixed_allowance + budget);
+
+  memcpy(&count, message, sizeof count);
+  assert(count == size / 8 - 1 && report.classes.data[0] == scrub_Class_lowered);
+  assert(report.tally.lowered == 4 && report.tally.kept == 4 * count && report.tally.unreachable == 4);
+  assert(report.faults.size == 1 && report.faults.data[0].problem == scrub_Problem_shortened);
+  scrub_drop_Report(&report);
+  scrub_drop_Schema(&schema);
+}
+
 int main(void) {
   static const scrub_Allocator counting = {allocate, allocate, resize, release};
   scrub_use_allocator(&counting);
   assert(scrub_default_budget == 67108864);
 
   check_faults_that_may_not_fit();
+  check_full_size();
 
   // The rest have offsets that lead all over the message. A list of 32,769 has just doubled.
   srand(1);

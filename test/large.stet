@@ -40,6 +40,46 @@ fn main() {
   check(staggered, chain, Tally { kept: 12, broken: size - 14, unreachable: 2 })
 
   check_large_structs()
+  check_cuts()
+}
+
+// Each of these has a full size of 2^64 - 1.
+fn check_cuts() {
+  most = u64.max_value()
+
+  // Each array is all that follows it, and one item more. The last has no whole item.
+  arrays = words(i => if i % 2 == 0 { 4 * i + 8 } else { (count - i) / 2 + 1 })
+  nested = `struct A { rest: offset u32 -> A[n]; public n: u32; }`
+  check(nested, arrays, Tally { kept: size / 2 - 4, lowered: size / 2 - 4, broken: 8 }, most)
+
+  // Every offset leads to one struct, so its count is cut over and over.
+  repeated = words(i => if i == 0 { count - 3 } else { size - 8 })
+  tails = `
+    struct B { public n: u32; public d: u8[n]; }
+    struct T { b: offset u32 -> B; }
+    struct A { public n: u32; t: T[n]; }
+    `
+  check(tails, repeated, Tally { kept: size - 4, lowered: 4 }, most)
+
+  // These structs start 8 bytes apart, and each has 1 MB of room for a run that's left with one
+  // item, since the other run has only the message's last byte.
+  starts = count / 8
+  rooms = words(i => {
+    if i == 0 { return starts }
+    if i <= starts { return 8 * i + size / 4 }
+    if i % 2 == 0 { 0x100000 } else { size - 1 }
+  })
+
+  overlapping = `
+    struct B { public n: u32; public last: offset u32 -> u8[n]; public d: u8[n of 0x100000]; }
+    struct T { b: offset u32 -> B; }
+    struct A { public n: u32; t: T[n]; }
+    `
+
+  // All but the first lie in room that's now unused, so their counts are broken after all.
+  (kept, broken) = (4 + 4 * starts + 4 + 1, 8 * (starts - 1) + (1 << 20))
+  unreachable = size - kept - broken - 4
+  check(overlapping, rooms, Tally { kept, lowered: 4, broken, unreachable }, most)
 }
 
 // The first half has offsets to structs of 1 MB, which start at successive bytes of the second.
@@ -90,11 +130,11 @@ fn check_large_structs() {
   check(buffers, message, Tally { kept: half + 1, unused: reach - 1, unreachable: rest })
 }
 
-fn check(declarations: Str, original: [u8], expected: Tally) {
+fn check(declarations: Str, original: [u8], expected: Tally, full_size: u64 = 0) {
   var message = copy original
   start = Clock.monotonic()
   schema = Schema.parse("little_endian; root A; {declarations}")
-  report = schema.scrub_within(edit message, [7; 16], budget)
+  report = schema.scrub_partial(edit message, [7; 16], budget, full_size)
   time = Clock.monotonic() - start
   if time > time_limit { panic("it took {time}, for {declarations}") }
   if report.tally != expected { panic("the tally was {report.tally}, and not {expected}") }

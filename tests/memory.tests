@@ -40,9 +40,15 @@ fn erased(size: Size) -> Scrubbed {
 }
 
 // Scrubs a copy of the message, and expects that to keep within the budget.
-fn measured(schema: Schema, message: [u8], budget: u64) -> Scrubbed {
+fn measured(schema: Schema, message: [u8], budget: u64, full_size: u64? = none) -> Scrubbed {
   var bytes = copy message, report = Report { tally: Tally {}, faults: [], classes: [] }
-  total = sim.bytes_allocated(() => { report = schema.scrub_within(edit bytes, [0; 16], budget) })
+  total = sim.bytes_allocated(() => {
+    report = match full_size {
+      some(size) => schema.scrub_partial(edit bytes, [0; 16], budget, size)
+      none => schema.scrub_within(edit bytes, [0; 16], budget)
+    }
+  })
+
   taken = total - message.size
 
   // That counts a list at its final size. As it doubled, it also held a block of half that size.
@@ -51,14 +57,14 @@ fn measured(schema: Schema, message: [u8], budget: u64) -> Scrubbed {
 }
 
 // Closes in on the least budget that the message fits, and checks each call on the way.
-fn check_budgets(schema: Schema, message: [u8]) {
-  unlimited = measured(schema, message, ample)
+fn check_budgets(schema: Schema, message: [u8], full_size: u64? = none) {
+  unlimited = measured(schema, message, ample, full_size)
   over_budget = erased(message.size)
   expect unlimited != over_budget
 
   var low = u64(0), high = ample, budget = u64(0)
   while high - low > 256 {
-    out = measured(schema, message, budget)
+    out = measured(schema, message, budget, full_size)
     expect out == unlimited or out == over_budget
     if out == unlimited { high = budget } else { low = budget }
     budget = min(16 * low + 1024, (low + high) / 2)
@@ -110,6 +116,48 @@ test "many structs with one kind of field keep within any budget" {
   check_budgets(schema, filled(4 * many, each(Filling.all)))
 }
 
+test "many runs that were cut keep within any budget" {
+  set_time_limit(120s)
+  (fields, distance, lowered) = each(
+    ("public a: relative u16 -> u8[n];", 0, many),
+    ("replaceable a: relative u16 -> text[n];", 0, many),
+    ("public a: relative u16 -> u8[n];", 9, 0),
+    ("public a: relative u16 -> u8[n]; public b: u8[n of 3];", 0, many),
+    ("public a: relative u16 -> u8[n]; public b: u8[n of 3];", 9, 0),
+  )
+
+  // Each offset leads to the message's last two bytes, or beyond them, and each count is 3.
+  schema = schema_of("struct T size 8 \{ public n: u8; {fields} } struct A \{ t: T[{many}]; }")
+  var message = List<u8>()
+  for i in 0..many {
+    message.extend(concat([[3, 0], u16(8 * (many - i) - 2 + distance).le_bytes(), "abcd"]))
+  }
+
+  message.extend("ef")
+  expect measured(schema, message, ample, 1 << 20).report.tally.lowered == lowered
+  check_budgets(schema, message, 1 << 20)
+}
+
+fn least_budget(schema: Schema, message: [u8], full_size: u64?) -> u64 {
+  var low = u64(0), high = ample
+  while low < high {
+    budget = (low + high) / 2
+    fits = measured(schema, message, budget, full_size) != erased(message.size)
+    if fits { high = budget } else { low = budget + 1 }
+  }
+
+  high
+}
+
+test "a larger full size needs no larger budget" {
+  schema = schema_of(`struct A { public n: u8; replaceable a: offset u8 -> u8[n]; }`)
+  whole = concat([[20, 2], filled(20, :ones)])
+  most = u64.max_value()
+  expect least_budget(schema, whole, most) == least_budget(schema, whole, none)
+  expect least_budget(schema, whole[..15], most) == least_budget(schema, whole[..15], 22)
+  expect least_budget(schema, whole[..15], 15) == least_budget(schema, whole[..15], none)
+}
+
 test "long texts and buffers keep within any budget" {
   set_time_limit(120s)
   declarations = each(
@@ -130,7 +178,9 @@ test "many structs of a random schema keep within any budget" (seed: u64, fillin
   item = if plan.types[plan.root].has_tail() { "P" } else { root }
   text = plan.text().replace("root {root};", "root A;")
     + "struct P \{ p: relative u8 -> {root}; } struct A \{ items: {item}[129]; }"
-  check_budgets(Schema.parse(text), filled(min(129 * plan.size_of(plan.root), 1024), filling, seed))
+  message = filled(min(129 * plan.size_of(plan.root), 1024), filling, seed)
+  check_budgets(Schema.parse(text), message)
+  check_budgets(Schema.parse(text), message, u64.max_value())
 }
 
 test "what fits one budget fits every larger one, under any key" (seed: u64) {
