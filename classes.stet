@@ -118,7 +118,7 @@ pub fn tally(classes: [Class]) -> Tally {
 }
 
 // Public and structural bytes are counted together, so the nine classes need only eight counts.
-fn slot(class: Class) -> Int { Int(class) - Int(Int(class) >= Int(Class.structure)) }
+fn slot(class: Class) -> u8 { u8(Int(class)) - u8(Int(class) >= Int(Class.structure)) }
 
 spec fn number_in(counted: Int, classes: [Class]) -> Int {
   classes.count(each => slot(each) == counted)

@@ -415,7 +415,7 @@ fn Walker.visit_terminated(edit self, link: Link, item: Item, start: Size) {
 
 // Returns the size of a run of items, and what's wrong with it. If anything is, the size covers all
 // that there's room for, since any of that may be private.
-fn Walker.measure(
+inline fn Walker.measure(
   self,
   start: Size,
   count: i128?,
