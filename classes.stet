@@ -33,6 +33,11 @@ pub fn Class.shows_more_than(self, other: Class) -> Bool {
   Int(self) < Int(other) and (self == :replaceable or (@is_kept() and not other.is_kept()))
 }
 
+// A lowered count was read as structure.
+pub spec fn Class.as_read(self) -> Class {
+  if self == :lowered { :structure } else { self }
+}
+
 // How many of a message's bytes are in each class.
 pub data Tally {
   kept: Size = 0,  // These are the public and the structural bytes.

@@ -6,6 +6,7 @@
 import ./budget { Budget }
 import ./classes { Class, mark }
 import ./links { Link, max_width }
+import ./syntax { max_extent }
 import ./visited { Range, Visited }
 
 // The count of a cut run, and how many items all the runs that share it can keep.
@@ -24,23 +25,48 @@ pub fn mend(
   is_big_endian: Bool,
   edit budget: Budget,
 ) -> List<Count> {
+  proved require are_inside(all_links, classes.size)
+
+  claim never panics except [visited.out_of_memory]
+  claim terminates
+  claim if succeeds { are_inside(all_links, classes.size) }
+  claim if succeeds {
+    every count in result { count.bytes.end <= classes.size }
+  }
+
+  claim if succeeds { has_only_erased(old classes, classes) }
+  claim if succeeds and result.is_empty() { classes == old classes }
+
   var counts = cut_counts(all_links, edit budget)
-  for link in all_links { limit_by(link, edit counts) }
   for link in all_links {
+    invariant every count in counts { count.bytes.end <= classes.size }
+
+    limit_by(link, edit counts)
+  }
+
+  // This needs the counts' new values.
+  for link in all_links {
+    invariant every count in counts { count.bytes.end <= classes.size }
+
     if link.contents is :text(zero) { keep_zero(zero, is_big_endian, edit counts) }
   }
 
   counts.retain(count => 0 < count.items < unlimited)
+  if counts.is_empty() { return counts }
 
   // The room of a dropped item will be erased, so an offset, a count or a tag there can't be kept.
   var spaces = Visited.new()
   for edit link in all_links {
+    invariant has_only_erased(old classes, classes)
+
     items = items_for(counts, link.selector) else continue
     link.problem = none
     if link.contents is :items(_, stride)
         and Size.of(i128(items) * stride) is some(used)
         and used < link.space {
       for part in spaces.add((0, 0), link.at + used, link.at + link.space, edit budget) {
+        invariant has_only_erased(old classes, classes)
+
         mark(edit classes[part.start..part.end], :unused)
       }
     }
@@ -50,9 +76,25 @@ pub fn mend(
   counts
 }
 
+spec fn are_inside(all_links: [Link], message_size: Int) -> Bool {
+  every link in all_links { link.is_inside(message_size) }
+}
+
+// Whether each class is as it was, or was raised to unused or broken.
+pub spec fn has_only_erased(before: [Class], after: [Class]) -> Bool {
+  after.size == before.size and every at, class in after {
+    class == before[at] or class == :broken or (class == :unused and Int(before[at]) < Int(class))
+  }
+}
+
 // A run with no whole item loses just its offset. But if it's damaged too, it takes its count with
 // it as usual, so that damage is found first.
 fn leave_out_lost(edit classes: [Class], edit all_links: [Link], edit budget: Budget) {
+  proved require are_inside(all_links, classes.size)
+
+  claim never panics except [visited.out_of_memory]
+  claim are_inside(all_links, classes.size) and links.has_only_broken(old classes, classes)
+
   if not all_links.any(link => is_left_out(link)) { return }
   _ = links.mark_broken(edit classes, all_links, edit budget)
   for edit link in all_links {
@@ -65,6 +107,15 @@ fn leave_out_lost(edit classes: [Class], edit all_links: [Link], edit budget: Bu
 fn is_left_out(link: Link) -> Bool { link.contents == :lost and link.problem is none }
 
 fn cut_counts(all_links: [Link], edit budget: Budget) -> List<Count> {
+  proved require every link in all_links { link.selector.end - link.selector.start <= max_width }
+
+  claim never panics
+  claim if succeeds {
+    every count in result {
+      any link in all_links { count.bytes == link.selector }
+    }
+  }
+
   var counts = List<Count>()
   for link in all_links {
     has_count = link.selector.start < link.selector.end and link.contents is :items(_, _) | :lost
@@ -82,11 +133,15 @@ fn cut_counts(all_links: [Link], edit budget: Budget) -> List<Count> {
 
 // A run limits its own count to its whole items. Any other use of a count's bytes leaves it none.
 fn limit_by(link: Link, edit counts: [Count]) {
-  for edit count in near(edit counts, link.offset) {
+  claim every i, was in old counts { counts[i].bytes == was.bytes }
+
+  (first, end) = near(counts, link.offset)
+  for edit count in counts[first..end] {
     if count.overlaps(link.offset) { count.items = 0 }
   }
 
-  for edit count in near(edit counts, link.selector) {
+  (from, to) = near(counts, link.selector)
+  for edit count in counts[from..to] {
     if not count.overlaps(link.selector) { continue }
     count.items = match link.contents {
       _ if count.bytes != link.selector => 0
@@ -99,17 +154,21 @@ fn limit_by(link: Link, edit counts: [Count]) {
 
 // A text may end at a zero inside a count, which then can't be given a value that has none there.
 fn keep_zero(zero: Size, is_big_endian: Bool, edit counts: [Count]) {
+  proved require zero <= max_extent
+
+  claim every i, was in old counts { counts[i].bytes == was.bytes }
+
   byte = Range { start: zero, end: zero + 1 }
-  for edit count in near(edit counts, byte) {
+  (first, end) = near(counts, byte)
+  for edit count in counts[first..end] {
     if count.overlaps(byte) and count.byte_at(zero, is_big_endian) != 0 { count.items = 0 }
   }
 }
 
-// Returns the few counts that start near enough to a number to overlap it.
-fn near(edit counts: [Count], number: Range) -> edit [Count] {
+// Returns where the few counts that are near enough to overlap a number start and end in the list.
+fn near(counts: [Count], number: Range) -> (Size, Size) {
   first = counts.partition_point(count => count.bytes.start <= number.start - max_width)
-  rest = counts[first..].partition_point(count => count.bytes.start < number.end)
-  counts[first..first + rest]
+  (first, first + counts[first..].partition_point(count => count.bytes.start < number.end))
 }
 
 fn Count.overlaps(self, range: Range) -> Bool {
@@ -131,6 +190,16 @@ pub fn items_for(counts: [Count], selector: Range) -> Size? {
 
 // Marks the count of each run that was shortened.
 pub fn mark_lowered(edit classes: [Class], noted: [Link]) {
+  proved require are_inside(noted, classes.size)
+
+  claim never panics
+  claim every at, was in old classes {
+    classes[at] == was
+      or (classes[at] == :lowered
+        and was == :structure
+        and any link in noted { link.problem == :shortened })
+  }
+
   for link in noted {
     if link.problem != :shortened { continue }
     for edit class in classes[link.selector.start..link.selector.end] {
@@ -141,6 +210,12 @@ pub fn mark_lowered(edit classes: [Class], noted: [Link]) {
 
 // Writes the new value of each count that was lowered.
 pub fn write(edit message: [u8], classes: [Class], counts: [Count], is_big_endian: Bool) {
+  proved require classes.size == message.size
+  proved require every count in counts { count.bytes.end <= message.size }
+
+  claim never panics
+  claim every at, was in old message { classes[at] == :lowered or message[at] == was }
+
   for count in counts {
     for at in count.bytes.start..count.bytes.end {
       if classes[at] == :lowered { message[at] = count.byte_at(at, is_big_endian) }

@@ -9,7 +9,7 @@ pub data Layout { is_big_endian: Bool, records: List<Record>, root: Size, names:
   where root < records.size and every record in records {
     record.size > 0
       and (every span in record.spans {
-        span.start <= span.end <= max_extent and span.class != :replaceable
+        span.start <= span.end <= max_extent and span.class is not :replaceable | :lowered
       })
       and (every field in record.fields { field.is_valid_in(records, names) })
       and every case in record.cases else [] { case.record < records.size }
@@ -63,7 +63,7 @@ pub type Length =
 
 pub fn Item.is_valid_in(self, records: [Record]) -> Bool {
   match self {
-    :plain(class) => class != :replaceable  // It would get no stand-in.
+    :plain(class) => class is not :replaceable | :lowered  // It would get no new value.
     :replaceable(_) => true
     :record(id) => id < records.size
   }

@@ -42,8 +42,10 @@ pub const link_size = 88
 
 pub spec fn Link.is_inside(self, message_size: Int) -> Bool {
   @offset.end <= message_size
+    and @selector.end - @selector.start <= max_width
     and @selector.end <= message_size
     and (@space == 0 or @at + @space <= message_size)
+    and (if @contents is :text(zero) { zero <= message_size })
 }
 
 // The widest integer has this many bytes.

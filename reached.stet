@@ -22,6 +22,7 @@ pub type Reached {
   claim are_classes_of(@runs, @marks.classes) and are_values_of(@runs, @values)
   claim values_fit(@values, @marks.classes)
   claim are_records_of(@runs, @queue)
+  claim every run in @runs { run.item != :plain(:lowered) }
 
 // Whether each byte has the strictest class that any of the runs gives it.
 pub spec fn are_classes_of(runs: [Run], classes: [Class]) -> Bool {
@@ -103,7 +104,7 @@ pub inline fn Reached.mark(
   full_end: Size,
   edit budget: Budget,
 ) {
-  proved require class != :replaceable
+  proved require class is not :replaceable | :lowered
 
   claim if succeeds {
     @has_gained(old self, clipped(@queue.message_size, :plain(class), start, full_end))
@@ -147,7 +148,7 @@ pub fn Reached.finish(take self) -> Findings {
   claim result.classes.size == (old self).queue.message_size
   claim are_classes_of((old self).runs, result.classes)
     and are_values_of((old self).runs, result.values)
-  claim values_fit(result.values, result.classes)
+  claim values_fit(result.values, result.classes) and not result.classes.has(:lowered)
 
   Findings { classes: (take @marks).into_classes(), values: take @values }
 }

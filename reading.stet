@@ -22,6 +22,26 @@ pub spec fn is_value(layout: Layout, message: [u8], value: Value) -> Bool {
   is_reached(layout, message, run_of(value))
 }
 
+// Whether the root leads to this run, or to a longer one that starts with it.
+pub spec fn starts_reached(layout: Layout, message: [u8], run: Run) -> Bool {
+  any whole: Run {
+    is_reached(layout, message, whole) and run.is_start_of(whole)
+  }
+}
+
+// This is `is_value`, but if a count may be lowered, the value may be just the start of one.
+pub spec fn is_left_of_value(layout: Layout, message: [u8], full_size: Int, value: Value) -> Bool {
+  is_value(layout, message, value)
+    or (message.size < full_size and starts_value(layout, message, value))
+}
+
+pub spec fn starts_value(layout: Layout, message: [u8], value: Value) -> Bool {
+  opaque
+  any whole: Value {
+    is_value(layout, message, whole) and value.is_start_of(whole)
+  }
+}
+
 pub spec fn is_reached(layout: Layout, message: [u8], run: Run) -> Bool {
   opaque
   any route: Route { is_route_to(layout, message, route, run) }

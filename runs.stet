@@ -29,6 +29,11 @@ pub spec fn Run.has_record(self, layout: Layout, place: Place) -> Bool {
   @item is :record(record) and is_item(layout, record, @start, @end, place)
 }
 
+// Whether this is all of the other run, or its first items.
+pub spec fn Run.is_start_of(self, whole: Run) -> Bool {
+  @item == whole.item and @start == whole.start and @start < @end <= whole.end
+}
+
 pub spec fn run_of(value: Value) -> Run {
   Run { item: :replaceable(value.alphabet), start: value.start, end: value.end }
 }

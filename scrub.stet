@@ -88,10 +88,13 @@ export fn Schema.scrub_partial(
     match class {
       :public | :structure => message[i] == (old message)[i]
       :replaceable => any value: Value {
-        @has_value(old message, value) and value.start <= i < value.end and any stretch: Value {
-          stretch.holds(value) and is_replaced(stretch, old message, message, result.classes, key)
-        }
+        reading.is_left_of_value(@layout, old message, full_size, value)
+          and value.start <= i < value.end
+          and any stretch: Value {
+            stretch.holds(value) and is_replaced(stretch, old message, message, result.classes, key)
+          }
       }
+      :lowered => message.size < full_size
       else => message[i] == 0
     }
   }
@@ -101,9 +104,10 @@ export fn Schema.scrub_partial(
     if @reaches(old message, i, :secret) { byte == 0 }
   }
 
-  // A byte is only kept if a field explains it, and nothing calls it private, padding or unused.
+  // A byte is only kept or lowered if a field explains it, and nothing calls it private, padding or
+  // unused.
   claim every i, class in result.classes {
-    if class is :public | :structure { @is_only_public(old message, i) }
+    if class is :public | :structure | :lowered { @is_only_public(old message, i) }
   }
 
   // Unless damage is reported, all such bytes are kept, and every byte has its strictest class.
@@ -145,6 +149,13 @@ export fn Schema.scrub_partial(
     }
   }
 
+  // Only a larger full size lets anything pass for a cut, and a lowered count is never silent.
+  claim if result.faults.any(fault => fault.problem is :cut_short | :shortened) {
+    message.size < full_size
+  }
+
+  claim if result.classes.has(:lowered) { not result.faults.is_empty() }
+
   // A message that's over budget is erased whole, and has no other fault.
   claim if result.faults.any(fault => fault.problem == :over_budget) {
     result.faults
@@ -177,6 +188,15 @@ fn Schema.try_scrub(
 ) -> List<Fault> {
   walk.Survey { values, counts, faults } =
     walk.survey(@layout, message, full_size, edit found, edit budget)
+
+  prove every value: Value {
+    if @is_apart(message, value) and found.get(value.end - 1) == :replaceable {
+      values.has(value) and every other in values { value.is_clear_of(other) }
+    }
+  } by {
+    stays_apart(self, message, full_size, values, value)
+  }
+
   stand_ins.overwrite(edit message, found, values, key, edit budget)
   cuts.write(edit message, found, counts, @layout.is_big_endian)
   faults
@@ -210,4 +230,16 @@ spec fn Schema.is_apart(self, message: [u8], value: Value) -> Bool {
       other == value or other.end <= value.start or value.end <= other.start
     }
   }
+}
+
+// A shortened value lies inside its whole one, so it can't disturb a value that's apart.
+proof fn stays_apart(schema: Schema, message: [u8], full_size: Int, values: [Value], value: Value) {
+  require schema.is_apart(message, value)
+  require every other in values {
+    reading.is_left_of_value(schema.layout, message, full_size, other)
+  }
+
+  require any other in values { other.start < value.end <= other.end }
+
+  claim values.has(value) and every other in values { value.is_clear_of(other) }
 }

@@ -72,6 +72,10 @@ pub spec fn Value.holds(self, inner: Value) -> Bool {
   @start <= inner.start and inner.end <= @end and Int(inner.alphabet) <= Int(@alphabet)
 }
 
+pub spec fn Value.is_start_of(self, whole: Value) -> Bool {
+  @alphabet == whole.alphabet and @start == whole.start and @start < @end <= whole.end
+}
+
 // Whether `other` leaves this value's stand-in as it would be alone.
 pub spec fn Value.is_clear_of(self, other: Value) -> Bool {
   other.start < other.end and (other.end <= @start or @end <= other.start or @holds(other))

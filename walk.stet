@@ -16,7 +16,9 @@ import ./layout { Field, Item, Layout, Number, Offset }
 import ./links { Contents, Link, Problem, link_size }
 import ./queue { Place }
 import ./reached { Findings, Reached, values_fit }
-import ./reading { field_runs, is_reached, is_reached_as, is_value, leads_to, span_runs, text_runs }
+import ./reading {
+  field_runs, is_reached, is_reached_as, is_value, leads_to, span_runs, starts_reached, text_runs,
+}
 import ./runs { Run, clipped }
 import ./stand_ins { Value }
 import ./syntax { Extent, max_extent }
@@ -51,6 +53,7 @@ type Walker {
   claim identical(@reached.queue.layout, @layout) and @reached.queue.message_size == @message.size
   claim @zeros.message == @message
   claim if @earlier is some(classes) { classes.size == @message.size }
+  claim @counts.is_empty() or (@earlier is not none and @message.size < @full_size)
   claim every link in @links { @can_hold(link) }
 
 // This sets `classes` even if the budget runs out, so that the caller can reuse the list.
@@ -66,11 +69,23 @@ pub fn survey(
   claim classes.size == message.size
   claim if succeeds { values_fit(result.values, classes) }
   claim if succeeds {
-    every fault in result.faults { fault.problem != :over_budget }
+    every fault in result.faults { can_find(fault.problem, message, full_size) }
   }
 
   claim if succeeds {
-    every value in result.values { is_value(layout, message, value) }
+    every count in result.counts { count.bytes.end <= message.size }
+  }
+
+  claim if succeeds and classes.has(:lowered) {
+    message.size < full_size and not result.faults.is_empty()
+  }
+
+  claim if succeeds {
+    every value in result.values {
+      is_value(layout, message, value)
+        or (not result.faults.is_empty()
+          and reading.is_left_of_value(layout, message, full_size, value))
+    }
   }
 
   claim if succeeds and result.faults.is_empty() {
@@ -81,7 +96,9 @@ pub fn survey(
 
   claim if succeeds {
     every at, found in classes {
-      found is :unreachable | :broken or is_reached_as(layout, message, at, found)
+      found is :unreachable | :broken
+        or is_reached_as(layout, message, at, found.as_read())
+        or (found == :unused and not result.faults.is_empty())
     }
   }
 
@@ -89,7 +106,7 @@ pub fn survey(
     every at, found in classes {
       every class: Class {
         if is_reached_as(layout, message, at, class) {
-          not found.shows_more_than(class)
+          not found.as_read().shows_more_than(class)
             and (Int(class) <= Int(found) or not result.faults.is_empty())
         }
       }
@@ -143,14 +160,14 @@ fn hide(edit classes: [Class], strictest: [Class]) {
 
 // A link that was dropped with no problem of its own was overlapped.
 fn faults_of(layout: Layout, dropped: [Link], edit budget: Budget) -> List<Fault> {
-  proved require every link in dropped {
-    link.name < layout.names.size and link.problem != :over_budget
-  }
+  proved require every link in dropped { link.name < layout.names.size }
 
   claim never panics
   claim if succeeds { result.is_empty() == dropped.is_empty() }
   claim if succeeds {
-    every fault in result { fault.problem != :over_budget }
+    every fault in result {
+      any link in dropped { fault.problem == (link.problem else :overlapped) }
+    }
   }
 
   for link in dropped {
@@ -177,18 +194,26 @@ fn walk(
   edit budget: Budget,
 ) -> (List<Value>, List<Link>) {
   proved require if earlier is some(first) { first.size == message.size }
+  proved require counts.is_empty() or (earlier is not none and message.size < full_size)
 
   claim never panics except [visited.out_of_memory]
   claim classes.size == message.size
-  claim if succeeds { values_fit(result.0, classes) }
+  claim if succeeds { values_fit(result.0, classes) and not classes.has(:lowered) }
   claim if succeeds {
     every at, found in classes {
-      found == :unreachable or is_reached_as(layout, message, at, found)
+      found == :unreachable
+        or is_reached_as(layout, message, at, found)
+        or (found == :unused and earlier is not none and not result.1.is_empty())
     }
   }
 
   claim if succeeds {
-    every value in result.0 { is_value(layout, message, value) }
+    every value in result.0 {
+      is_value(layout, message, value)
+        or (earlier is not none
+          and not result.1.is_empty()
+          and reading.is_left_of_value(layout, message, full_size, value))
+    }
   }
 
   claim if succeeds and (earlier is none or result.1.is_empty()) {
@@ -206,7 +231,7 @@ fn walk(
     every link in result.1 {
       link.name < layout.names.size
         and link.is_inside(message.size)
-        and link.problem != :over_budget
+        and can_find(link.problem else :overlapped, message, full_size)
     }
   }
 
@@ -229,6 +254,7 @@ fn walk(
   budget = walker.budget
   proof reading.reaches_no_further(layout, message, walker.reached.runs)
   Findings { classes: found, values } = (take walker.reached).finish()
+  proof reading.has_whole_values(layout, message)
   classes = found
   (values, take walker.links)
 }
@@ -238,7 +264,7 @@ fn Walker.run(edit self) {
 
   claim never panics except [visited.out_of_memory]
   claim if succeeds {
-    every run in @reached.runs { is_reached(@layout, @message, run) }
+    every run in @reached.runs { @can_reach(run) }
   }
 
   claim if succeeds {
@@ -252,14 +278,18 @@ fn Walker.run(edit self) {
 
     decreases (work.0, work.1, work.2)
     invariant every run in reading.root_of(@layout, @message) { @reached.runs.has(run) }
-    invariant every run in @reached.runs { is_reached(@layout, @message, run) }
+    invariant every run in @reached.runs { @can_reach(run) }
     invariant @has_dropped() or every place in @reached.queue.given { @has_visited(place) }
 
     place = @reached.next() else break
     prove every run: Run {
       if leads_to(@layout, @message, place, run) { is_reached(@layout, @message, run) }
     } by {
-      if @reached.runs.first_where(each => each.has_record(@layout, place)) is some(outer) {
+      prove every outer: Run {
+        if is_reached(@layout, @message, outer) and outer.has_record(@layout, place) {
+          is_reached(@layout, @message, run)
+        }
+      } by {
         reading.reaches_further(@layout, @message, outer, place, run)
       }
     }
@@ -527,7 +557,7 @@ inline fn Walker.note(edit self, link: Link) {
 
 // Notes an offset that leads to nothing in the message.
 fn Walker.dead_end(edit self, link: Link, count: i128?, problem: Problem?) {
-  proved require @can_hold(link) and problem != :over_budget
+  proved require @can_hold(Link { ..link, problem })
 
   contents: Contents = match problem {
     none => :null

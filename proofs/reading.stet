@@ -39,3 +39,30 @@ pub proof fn reaches_no_further(layout: Layout, message: [u8], runs: [Run]) {
     }
   }
 }
+
+// A run that starts with a value is itself a value.
+pub proof fn has_whole_values(layout: Layout, message: [u8]) {
+  claim every part: Value {
+    if starts_reached(layout, message, run_of(part)) { starts_value(layout, message, part) }
+  } by {
+    prove every run: Run {
+      if is_reached(layout, message, run) and run_of(part).is_start_of(run) {
+        starts_value(layout, message, part)
+      }
+    } by {
+      stays_inside(layout, message, run)
+      spec whole = Value { ..part, end: run.end }
+      prove is_value(layout, message, whole) and part.is_start_of(whole)
+    }
+  }
+}
+
+proof fn stays_inside(layout: Layout, message: [u8], run: Run) {
+  require is_reached(layout, message, run)
+
+  claim run.end <= message.size
+
+  prove every place: Place {
+    if leads_to(layout, message, place, run) { run.end <= message.size }
+  }
+}
