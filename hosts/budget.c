@@ -118,13 +118,14 @@ static void check_full_size(void) {
   size_t before = peak = held;
   scrub_U8Array16 key = {{0}};
   const uint64_t budget = 2 * size;
-  scrub_Report report =
-    scrub_Schema_scrub_partial(&schema, (scrub_MutableBytes){message, size}, &key, budget, UINT64_MAX);
+  scrub_MutableBytes bytes = {message, size};
+  scrub_Report report = scrub_Schema_scrub_partial(&schema, bytes, &key, budget, UINT64_MAX);
   assert(peak - before <= size + fixed_allowance + budget);
 
   memcpy(&count, message, sizeof count);
   assert(count == size / 8 - 1 && report.classes.data[0] == scrub_Class_lowered);
-  assert(report.tally.lowered == 4 && report.tally.kept == 4 * count && report.tally.unreachable == 4);
+  assert(report.tally.lowered == 4 && report.tally.kept == 4 * count);
+  assert(report.tally.unreachable == 4);
   assert(report.faults.size == 1 && report.faults.data[0].problem == scrub_Problem_shortened);
   scrub_drop_Report(&report);
   scrub_drop_Schema(&schema);
