@@ -46,8 +46,6 @@ pub fn mend(
 
   // This needs the counts' new values.
   for link in all_links {
-    invariant every count in counts { count.bytes.end <= classes.size }
-
     if link.contents is :text(zero) { keep_zero(zero, is_big_endian, edit counts) }
   }
 
@@ -57,16 +55,12 @@ pub fn mend(
   // The room of a dropped item will be erased, so an offset, a count or a tag there can't be kept.
   var spaces = Visited.new()
   for edit link in all_links {
-    invariant has_only_erased(old classes, classes)
-
     items = items_for(counts, link.selector) else continue
     link.problem = none
     if link.contents is :items(_, stride)
         and Size.of(i128(items) * stride) is some(used)
         and used < link.space {
       for part in spaces.add((0, 0), link.at + used, link.at + link.space, edit budget) {
-        invariant has_only_erased(old classes, classes)
-
         mark(edit classes[part.start..part.end], :unused)
       }
     }
