@@ -1,11 +1,10 @@
 # Notes
 
 ## Open questions
-- **What if a count that should be lowered holds the zero that ends a text?** The ticket doesn't list that among the reasons to zero a count. But if the lowered count would overwrite that zero, the text could lose its end, against rule 4. So just then, the count is zeroed as it is with no full size. The alternative is to lower it, and zero the text's offset.
-- **Is a run cut if its own offset never arrived?** It's taken to be a cut run with no whole item, so the others that share its count keep their items. The alternative is to call it damaged, and zero the count.
+- **What does `last N` show of a value that a cut has shortened?** The ticket doesn't say. The last N bytes of what's left come from the middle of the number, and keeping them would break rule 12. So it shows nothing, and is replaced whole. The alternative is to keep those of its real last N bytes that are left.
 
 ## Rules that must always hold
-1. No byte of a private field is left in the message, even if a public field reaches it too, and whatever full size is given.
+1. No byte of a private field is left in the message, even if a public field reaches it too, and whatever full size is given. The bytes that `last N` shows count as a public field.
 2. Whatever the schema doesn't explain is erased: padding, unused space and leftovers.
 3. The message keeps its length, and the public bytes that are kept stay where they were, unchanged.
 4. The result still parses, if its root is whole.
@@ -19,6 +18,8 @@
 12. Wherever a sound message is cut, if its fields don't overlap, no byte is kept that scrubbing the whole message would have erased or replaced.
 13. A count that isn't zeroed is only ever lowered, and only to items that are wholly there.
 14. A full size that's no more than the message's length changes nothing, and no time or memory goes on the part that never arrived.
+15. A field with `last N` shows at most N bytes of its value, and never more than half of it.
+16. A schema with no `last N` gives the answers that it gave before that was added.
 
 ## Other rules
 - Records are C-like structs, linked by offsets. A format in which a field's position depends on the size of the one before, such as Protocol Buffers, can't be described.
@@ -34,10 +35,14 @@
 - A secret or broken byte inside a replaceable value is zeroed, and has no effect on the stand-in. So rule 5 doesn't hold for that value either.
 - Stand-ins don't change from one release of the package to the next.
 - A text with a count is all of its bytes, even if some are zero.
+- `last N` keeps a value's last N bytes, whether or not they're digits, if it has at least twice that many. The bytes before them are a replaceable value of their own.
+- A value is all private, as it would be with no `last`, if its count is bad or is lowered, or if the message stops before its end is known. In a buffer, that takes its zero or the buffer's last byte.
 - A run whose count is bad, or that runs past the end, is taken to fill all the room that it could have. Whatever is private in it hides public fields that far. Other replaceable values keep their stand-ins, unless a secret or broken byte falls on them.
 - An offset and its count are zeroed together. Another field that shares the count is then dropped too, and gets its own fault. The exception is a cut run with no whole item, whose count stays if another run keeps an item by it.
 - Runs share a count if they read it from just the same bytes, even under two names or in two structs. Counts that only share some bytes are different.
 - A cut run's count that's also a tag, an offset or part of a different count is zeroed, even if it wouldn't have had to change, and even if only a dropped item reads it that way.
+- A count is zeroed, and not lowered, if its new value would overwrite the zero that ends a text.
+- A run whose own offset never arrived is a cut run with no whole item.
 - A public field that lies over a lowered count shows the new number.
 - A run with a capacity ends where its items do, so its spare room needn't fit the full size.
 - For `cut_short`, what's known of a field is its offset, its count or tag, and as much of its place and size as those give. A text that ends at a zero needs a byte for that. A field with a negative count, or that leads to before the message, never fits.
