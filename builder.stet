@@ -299,6 +299,10 @@ fn Builder.resolve_targets(edit self) {
 
 // Returns the item and its size.
 fn Builder.item_of(edit self, source: syntax.Field) -> (Item, Extent) {
+  if source.last is not none and (source.mark != :replaceable or source.item.text != "digits") {
+    fail @error(source.name, "isn't replaceable digits, so it can't have `last`")
+  }
+
   primitive = Primitive.from_name(source.item.text) else {
     id = @find(source.item)
     if source.mark is not none {

@@ -10,7 +10,17 @@ pub data Name { text: Text, position: Size }
 pub data Declaration { name: Name, size: Extent?, body: Body }
 pub type Body = struct(is_packed: Bool, fields: List<Field>) | union(List<Case>)
 pub data Case { tag: u64, field: Field? }
-pub data Field { mark: Mark?, name: Name, at: Extent?, offset: Offset?, item: Name, length: Length }
+
+pub data Field {
+  mark: Mark?,
+  name: Name,
+  at: Extent?,
+  offset: Offset?,
+  item: Name,
+  length: Length,
+  last: Last?,
+}
+
 pub data Offset { is_relative: Bool, integer: Name }
 
 pub type Mark = public | replaceable | secret
@@ -19,6 +29,10 @@ pub type Length = single | fixed(Extent) | counted(count: Name, capacity: Extent
 // No list of bytes is longer than this, so no message is.
 pub const max_extent = 1 << 48
 pub type Extent = Int where 0 <= it <= max_extent
+
+// How many of a value's last digits a field shows.
+pub const max_last = 4
+pub type Last = Int where 1 <= it <= max_last
 
 const word_bytes = ascii_set_where(c => c is 'a'..='z' | 'A'..='Z' | '0'..='9' | '_')
 
@@ -86,8 +100,9 @@ fn parse_field(edit input: Scanner) -> Field {
   offset = parse_offset(edit input)
   item = parse_name(edit input)
   length = parse_length(edit input)
+  last = if eat(edit input, "last") { some(parse_last(edit input)) } else { none }
   input.expect_token(";")
-  Field { mark, name, at, offset, item, length }
+  Field { mark, name, at, offset, item, length, last }
 }
 
 fn parse_mark(edit input: Scanner) -> Mark? {
@@ -118,6 +133,16 @@ fn parse_length(edit input: Scanner) -> Length {
 
   input.expect_token("]")
   length
+}
+
+fn parse_last(edit input: Scanner) -> Last {
+  _ = input.skip_to_token()
+  position = input.offset()
+  number = parse_number(edit input) catch _ {
+    fail input.error_at(position, "expected a number from 1 to {max_last}")
+  }
+
+  Last.of(number) else fail input.error_at(position, "{number} isn't from 1 to {max_last}")
 }
 
 fn parse_name(edit input: Scanner) -> Name {

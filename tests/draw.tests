@@ -66,7 +66,7 @@ pub fn change_plan(edit rng: Rng, edit plan: Plan) {
   }
 
   at = rng.below(owner.fields.size)
-  match rng.below(12) {
+  match rng.below(13) {
     0 => plan.root = any_type
     1 => owner.size = rng.below(12)
     2 if owner.is_union => owner.tags[at] = rng.below(4)
@@ -78,6 +78,7 @@ pub fn change_plan(edit rng: Rng, edit plan: Plan) {
     7 => owner.fields[at].item = other.item
     8 => owner.fields[at].item = :declared(any_type)
     9 => owner.fields[at].length = other.length
+    10 => owner.fields[at].last = rng.below(6)
     else => owner.fields[at] = Field { ..other, name: owner.fields[at].name }
   }
 }

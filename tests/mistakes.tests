@@ -21,6 +21,7 @@ pub fn mistakes_in(plan: Plan) -> List<Text> {
       }
 
       check_mark(field, edit found)
+      check_last(field, edit found)
       check_item(plan, id, field, edit found)
       check_selector(declared, field, edit found)
     }
@@ -46,6 +47,14 @@ fn check_mark(field: Field, edit found: List<Text>) {
     found.push("{field.name} needs a mark: public, replaceable or secret")
   } else if field.mark == :replaceable and field.item is :number(n) and n.kind == :float {
     found.push("{field.name} is a float, which has no stand-in")
+  }
+}
+
+fn check_last(field: Field, edit found: List<Text>) {
+  last = field.last else return
+  if last is not 1..=4 { found.push("{last} isn't from 1 to 4") }
+  if (field.mark, field.item) is not (some(:replaceable), :digits) {
+    found.push("{field.name} isn't replaceable digits, so it can't have `last`")
   }
 }
 

@@ -19,6 +19,7 @@ pub data Field {
   offset: Offset? = none,
   item: Item,
   length: Length = :single,
+  last: Int? = none,
 }
 
 pub data Offset { number: Number, is_relative: Bool }
@@ -71,13 +72,16 @@ fn Field.text(self) -> Text {
     out.add("{if offset.is_relative { "relative" } else { "offset" }} {offset.number.text()} -> ")
   }
 
-  out + @item.type_name() + match @length {
+  out += @item.type_name() + match @length {
     :single => ""
     :fixed(size) => "[{size}]"
     :counted(count) => "[{count}]"
     :bounded(count, capacity) => "[{count} of {capacity}]"
     :tagged(tag) => " by {tag}"
   }
+
+  if @last is some(last) { out.add(" last {last}") }
+  out
 }
 
 pub fn Item.type_name(self) -> Text {
