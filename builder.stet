@@ -332,7 +332,7 @@ fn Builder.item_of(edit self, source: syntax.Field) -> (Item, Extent) {
     (:public, _) => :plain(:public)
     (:secret, _) => :plain(:secret)
     (:replaceable, :text) => :replaceable(:letters)
-    (:replaceable, :digits) => :replaceable(:digits)
+    (:replaceable, :digits) => if source.last is some(n) { :last(n) } else { :replaceable(:digits) }
     (:replaceable, :bytes) => :replaceable(:bytes)
     (:replaceable, :signed | :unsigned) => :record(@add_replaceable_integer(primitive))
     // Random bits could be a NaN or an infinity, which would send a debugger the wrong way.

@@ -2,7 +2,7 @@
 
 import ./classes { Class }
 import ./stand_ins { Alphabet }
-import ./syntax { Extent, max_extent }
+import ./syntax { Extent, Last, max_extent }
 
 pub data Layout { is_big_endian: Bool, records: List<Record>, root: Size, names: List<Text> }
   // The walk is proved not to panic on any layout that passes this test.
@@ -50,8 +50,16 @@ pub data Number { at: Extent, width: Extent, is_signed: Bool } where width is 1 
 
 pub fn Number.end(self) -> Size { @at + @width }
 
-// A run of replaceable items is one value, with one stand-in.
-pub type Item = plain(Class) | replaceable(Alphabet) | record(Size)
+pub type Item =
+  | plain(Class)
+  | replaceable(Alphabet)  // A run of these is one value, with one stand-in.
+  | last(Last)  // Replaceable digits, of which this many at the end are public if they're whole.
+  | record(Size)
+
+// Where a value's real end isn't known, the digits that seem to be its last may be any of them.
+pub inline fn Item.private_unless(self, is_whole: Bool) -> Item {
+  if not is_whole and self is :last(_) { :replaceable(:digits) } else { self }
+}
 
 pub type Length =
   | fixed(Extent)
@@ -64,7 +72,7 @@ pub type Length =
 pub fn Item.is_valid_in(self, records: [Record]) -> Bool {
   match self {
     :plain(class) => class is not :replaceable | :lowered  // It would get no new value.
-    :replaceable(_) => true
+    :replaceable(_) | :last(_) => true
     :record(id) => id < records.size
   }
 }

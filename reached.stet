@@ -8,6 +8,7 @@ import ./marks { Marks }
 import ./queue { Place, Queue }
 import ./runs { Run, clipped, run_of }
 import ./stand_ins { Value, value_size }
+import ./syntax { Last }
 import ./visited
 
 pub data Findings { classes: List<Class>, values: List<Value> }
@@ -85,15 +86,35 @@ pub inline fn Reached.add(edit self, item: Item, start: Size, full_end: Size, ed
   if start >= end { return }
   match item {
     :plain(class) => @marks.add(start, end, class, edit budget)
-    :replaceable(alphabet) => {
-      budget.pay_for_push(value_size)
-      @marks.add(start, end, :replaceable, edit budget)
-      @values.push(Value { start, end, alphabet })
-    }
+    :replaceable(alphabet) => return @add_value(Value { start, end, alphabet }, edit budget)
+    :last(n) => return @add_digits(n, start, full_end, edit budget)
     :record(record) => @queue.add(record, start, end, edit budget)
   }
 
   @runs = proof_only(@runs + [Run { item, start, end }])
+}
+
+inline fn Reached.add_value(edit self, value: Value, edit budget: Budget) {
+  proved require value.start < value.end <= @queue.message_size
+
+  budget.pay_for_push(value_size)
+  @marks.add(value.start, value.end, :replaceable, edit budget)
+  @values.push(value)
+  @runs = proof_only(@runs + [run_of(value)])
+}
+
+// The last `n` digits are public, if the message has them all and they're no more than half.
+fn Reached.add_digits(edit self, n: Last, start: Size, full_end: Size, edit budget: Budget) {
+  proved require start < min(full_end, @queue.message_size)
+
+  end = min(full_end, @queue.message_size)
+  if end < full_end or end - start < 2 * n {
+    return @add_value(Value { start, end, alphabet: :digits }, edit budget)
+  }
+
+  @add_value(Value { start, end: end - n, alphabet: :digits }, edit budget)
+  @marks.add(end - n, end, :public, edit budget)
+  @runs = proof_only(@runs + [Run { item: :last(n), start, end }])
 }
 
 // This is `add` for plain bytes.

@@ -21,6 +21,7 @@ pub spec fn Run.has_byte(self, at: Int, class: Class) -> Bool {
   @start <= at < @end and match @item {
     :plain(own) => class == own
     :replaceable(_) => class == :replaceable
+    :last(n) => class == if at < @end - n { :replaceable } else { :public }
     :record(_) => false
   }
 }

@@ -373,7 +373,8 @@ fn Walker.visit_counted(edit self, field: Field, base: Size, number: Number, cap
 
   used = @follow_items(link, size) else return
   if capacity is none { @reached.spend(used) }
-  @reached.add(field.item, start, start + used, edit @budget)
+  item = field.item.private_unless(problem is none and used == size)
+  @reached.add(item, start, start + used, edit @budget)
   @reached.mark(:unused, start + used, start + room, edit @budget)
 }
 
@@ -418,10 +419,11 @@ fn Walker.visit_offset(edit self, field: Field, base: Size, offset: Offset) {
   contents = if problem == :cut_short and arrived is :items(0, _) { Contents.lost } else { arrived }
   used = @follow_items(Link { ..link, contents, problem }, size) else return
   @reached.spend(used)
-  if field.length is :padded(_) {
-    @reach_padded(field.item, start, start + used)
+  if field.length is :padded(capacity) {
+    @reach_padded(field.item, start, start + capacity)
   } else {
-    @reached.add(field.item, start, start + used, edit @budget)
+    item = field.item.private_unless(problem is none and used == size)
+    @reached.add(item, start, start + used, edit @budget)
   }
 }
 
@@ -438,7 +440,7 @@ fn Walker.visit_terminated(edit self, link: Link, item: Item, start: Size) {
   problem: Problem? = if zero == @message.size { @overrun(zero, 1, 1, 0) } else { none }
   if @follows(Link { ..link, contents: :text(zero), problem }) {
     @reached.spend(zero - start)
-    @reached.add(item, start, zero, edit @budget)
+    @reached.add(item.private_unless(problem is none), start, zero, edit @budget)
     @reached.mark(:structure, zero, zero + 1, edit @budget)
   }
 }
@@ -611,7 +613,8 @@ fn Walker.reach_padded(edit self, item: Item, start: Size, end: Size) {
 
   if start >= @message.size { return }
   zero = @zeros.first_in(start, min(end, @message.size), edit @budget)
-  @reached.add(item, start, zero, edit @budget)
+  is_whole = zero < @message.size or zero == end
+  @reached.add(item.private_unless(is_whole), start, zero, edit @budget)
   @reached.mark(:structure, zero, min(zero + 1, end), edit @budget)
   @reached.mark(:unused, zero + 1, end, edit @budget)
 }

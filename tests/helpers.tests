@@ -41,6 +41,15 @@ pub fn run_schema_cut(schema: Str, message: [u8], full_size: u64, key_byte: u8 =
   outcome(bytes, report)
 }
 
+// This is `run_cut` under the key whose stand-ins the tickets give, which is the bytes 0 to 15.
+pub fn run_known(declarations: Str, message: [u8], full_size: u64 = 0) -> Outcome {
+  key: [u8; 16] = [0, 1, 2, 3, 4, 5, 6, 7, 8, 9, 10, 11, 12, 13, 14, 15]
+  schema = Schema.parse("little_endian; root A; {declarations}")
+  var bytes = copy message
+  report = schema.scrub_partial(edit bytes, key, 64 << 20, full_size)
+  outcome(bytes, report)
+}
+
 fn outcome(take bytes: List<u8>, take report: Report) -> Outcome {
   map = report.classes.map(class => letter(class)).join("")
   Outcome { bytes, report, map, faults: report.faults.map(fault => "{fault}") }
