@@ -6,7 +6,7 @@
 import ./budget { Budget }
 import ./classes { Class, mark }
 import ./links { Link, max_width }
-import ./syntax { max_extent }
+import ./syntax { max_extent, max_last }
 import ./visited { Range, Visited }
 
 // The count of a cut run, and how many items all the runs that share it can keep.
@@ -57,7 +57,12 @@ pub fn mend(
   for edit link in all_links {
     items = items_for(counts, link.selector) else continue
     link.problem = none
-    if link.contents is :items(_, stride)
+    if link.contents is :digits(size, end) and items < size {
+      // A shortened value's last digits are replaced too, so no link among them can be kept.
+      mark(edit classes[end - min(size, max_last)..end], :replaceable)
+    }
+
+    if link.contents.whole_items() is some((_, stride))
         and Size.of(i128(items) * stride) is some(used)
         and used < link.space {
       for part in spaces.add((0, 0), link.at + used, link.at + link.space, edit budget) {
@@ -74,10 +79,12 @@ spec fn are_inside(all_links: [Link], message_size: Int) -> Bool {
   every link in all_links { link.is_inside(message_size) }
 }
 
-// Whether each class is as it was, or was raised to unused or broken.
+// Whether each class is as it was, or was raised to unused, replaceable or broken.
 pub spec fn has_only_erased(before: [Class], after: [Class]) -> Bool {
   after.size == before.size and every at, class in after {
-    class == before[at] or class == :broken or (class == :unused and Int(before[at]) < Int(class))
+    class == before[at]
+      or class == :broken
+      or (class is :unused | :replaceable and Int(before[at]) < Int(class))
   }
 }
 
@@ -139,7 +146,7 @@ fn limit_by(link: Link, edit counts: [Count]) {
     if not count.overlaps(link.selector) { continue }
     count.items = match link.contents {
       _ if count.bytes != link.selector => 0
-      :items(whole, _) => min(count.items, whole)
+      :items(whole, _) | :digits(whole, _) => min(count.items, whole)
       :null | :lost => count.items
       :other | :text(_) => 0
     }

@@ -79,6 +79,7 @@ pub fn Item.is_valid_in(self, records: [Record]) -> Bool {
 
 pub fn Field.is_valid_in(self, records: [Record], names: [Text]) -> Bool {
   if @name >= names.size or @stride == 0 or not @item.is_valid_in(records) { return false }
+  if @item is :last(_) and @stride != 1 { return false }
   is_inline = @offset is none
   match @length {
     :fixed(count) => not is_inline or i128(count) * @stride <= max_extent

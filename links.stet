@@ -35,8 +35,18 @@ pub type Contents =
   | other
   | text(zero: Size)  // A text with no count, and where it ends.
   | items(whole: Size, stride: Extent)  // This many of its items are wholly in the message.
+  | digits(size: Size, end: Size)  // A value with `last`, all of which is in the message.
   | null  // Its offset is 0, which is sound whatever its count becomes.
   | lost  // It has an offset, and the message was cut before any of its items was whole.
+
+// Returns how many of a run's items are wholly in the message, and the size of each.
+pub fn Contents.whole_items(self) -> (Size, Extent)? {
+  match self {
+    :items(whole, stride) => (whole, stride)
+    :digits(size, _) => (size, 1)
+    else => none
+  }
+}
 
 pub const link_size = 88
 
@@ -46,6 +56,7 @@ pub spec fn Link.is_inside(self, message_size: Int) -> Bool {
     and @selector.end <= message_size
     and (@space == 0 or @at + @space <= message_size)
     and (if @contents is :text(zero) { zero <= message_size })
+    and (if @contents is :digits(size, end) { size <= end <= message_size })
 }
 
 // The widest integer has this many bytes.

@@ -21,7 +21,7 @@ import ./reading {
 }
 import ./runs { Run, clipped }
 import ./stand_ins { Value }
-import ./syntax { Extent, max_extent }
+import ./syntax { max_extent }
 import ./visited { Range }
 import ./zeros { Zeros }
 
@@ -361,7 +361,7 @@ fn Walker.visit_counted(edit self, field: Field, base: Size, number: Number, cap
   selector = @range_of(number, base)
   count = @read(number, base)
   (size, problem) = @measure(start, count, field.stride, capacity, base + number.end())
-  contents = @items_at(start, count, field.stride, problem)
+  contents = @items_at(field, start, count, problem)
   link = Link {
     name: field.name,
     at: start,
@@ -415,7 +415,7 @@ fn Walker.visit_offset(edit self, field: Field, base: Size, offset: Offset) {
   start = Size(target)
   if field.length is :terminated { return @visit_terminated(link, field.item, start) }
   (size, problem) = @measure(start, count, field.stride, none, numbers_end)
-  arrived = @items_at(start, count, field.stride, problem)
+  arrived = @items_at(field, start, count, problem)
   contents = if problem == :cut_short and arrived is :items(0, _) { Contents.lost } else { arrived }
   used = @follow_items(Link { ..link, contents, problem }, size) else return
   @reached.spend(used)
@@ -484,11 +484,12 @@ fn Walker.overrun(self, start: i128, count: i128?, stride: Size, numbers_end: Si
 }
 
 // Says how many of a run's items arrived whole, given the problem that `measure` found.
-fn Walker.items_at(self, start: Size, count: i128?, stride: Extent, problem: Problem?) -> Contents {
+fn Walker.items_at(self, field: Field, start: Size, count: i128?, problem: Problem?) -> Contents {
   items = count else return :other
   match problem {
-    none => :items(Size(items), stride)
-    some(:cut_short) => :items(max(@message.size - start, 0) / stride, stride)
+    none if field.item is :last(_) and items > 0 => :digits(Size(items), start + Size(items))
+    none => :items(Size(items), field.stride)
+    some(:cut_short) => :items(max(@message.size - start, 0) / field.stride, field.stride)
     else => :other
   }
 }
@@ -540,7 +541,7 @@ inline fn Walker.follow_items(edit self, link: Link, size: Size) -> Size? {
   proved require @can_hold(link)
 
   if not @counts.is_empty()
-      and link.contents is :items(whole, stride)
+      and link.contents.whole_items() is some((whole, stride))
       and cuts.items_for(@counts, link.selector) is some(items)
       and (items < whole or (items == whole and link.problem == :cut_short)) {
     @note(Link { ..link, problem: :shortened })

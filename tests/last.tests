@@ -160,3 +160,20 @@ test "a value shows nothing if its count is lowered, even for another run's sake
   expect out.bytes == concat([[7, 13, 22], "2427258\0\0\0", "81155678\0", "2427258"])
   expect out.problems() == ["A.b 2 shortened", "A.c 3 shortened"]
 }
+
+// The fifth digit is also the offset `p`. It's public in the whole message, but not once `n` is 7.
+test "an offset among the last digits of a shortened value is zeroed, and not given a stand-in" {
+  schema = `
+    struct A {
+      public n: u8; replaceable a: digits[n of 8] last 4; public p at 5: offset u8 -> u8;
+      public rest at 9: u8[n];
+    }
+    `
+  message = concat([[8], "1234", [9], "678", "abcdefgh"])
+  whole = run_known(schema, message)
+  expect whole.map == "#RRRR#PPPPPPPPPPP" and whole.faults == []
+
+  cut = run_known(schema, message[..16], 17)
+  expect cut == run_known(schema.replace(" last 4", ""), message[..16], 17)
+  expect cut.bytes[5] == 0 and cut.problems().has("A.p 5 overlapped")
+}
