@@ -18,6 +18,15 @@ pub fn random_plan(edit rng: Rng) -> Plan {
     }
   }
 
+  // Random values are short, so a small number is the likeliest to show anything.
+  for edit declared in plan.types {
+    for edit field in declared.fields {
+      if field.mark == :replaceable and field.item == :digits and rng.chance(0.6) {
+        field.last = [1, 1, 1, 2, 2, 3, 4][rng.below(7)]
+      }
+    }
+  }
+
   plan
 }
 

@@ -17,6 +17,7 @@ data Link {
   ends: List<i128>? = [],
   offset: List<Int> = [],  // These are some of its bytes.
   run: Run? = none,
+  digits: List<Int> = [],  // All of its value, if it has a count and `last`.
 }
 
 // A field with a count that could be read. An offset of 0 leaves it no number of whole items.
@@ -213,6 +214,7 @@ fn read_what_stays(plan: Plan, message: [u8], full_size: u64) -> (List<Class>, R
   for link in copy everything.links {
     if link.run is some(run) and counts.get(run.count) is some(items) {
       everything.reach(link.space.filter(at => at >= link.at + items * run.stride), :unused)
+      if items < link.digits.size { everything.reach(link.digits, :replaceable) }
       if link.is_left_out(full_size) {
         left_out.push(Link { ..link, problem: none })
       } else {
@@ -359,13 +361,14 @@ fn Reader.read_field(edit self, field: Field, at: Int, owner: Int, base: Int) {
     link.ends = [i128(zero + 1)]
     if zero == @message.size { link.problem = :out_of_bounds }
     if @follow(link) {
-      @read_items(field, start, zero - start)
+      @read_value(field, start, zero - start, link.problem is none)
       @reach([zero], :structure)
     }
 
     return
   }
 
+  var is_shortened = false
   if field.length is :bounded(_, _) { link.space = range(at, room * stride) }
   if field.offset is not none or field.length is :counted(_) | :bounded(_, _) {
     if edit link.run is some(run) and count is some(n) {
@@ -375,10 +378,15 @@ fn Reader.read_field(edit self, field: Field, at: Int, owner: Int, base: Int) {
     if @counts.get(link.count()) is some(fewer) and count != i128(fewer) and link.run?.whole != 0 {
       count = i128(fewer)
       @shortened.push(link)
+      is_shortened = true
     }
 
     if link.problem is none and count is some(n) and n > 0 and start + n * stride > @message.size {
       link.problem = :out_of_bounds
+    }
+
+    if field.last is not none and link.problem is none and count is some(n) {
+      link.digits = range(start, Int(n))
     }
 
     if not @follow(link) { return }
@@ -388,12 +396,12 @@ fn Reader.read_field(edit self, field: Field, at: Int, owner: Int, base: Int) {
   if field.item is :text | :digits and field.length is :fixed(size) and field.mark != :secret {
     end = start + size
     zero = @first_zero(start, end - start)
-    @read_items(field, start, zero - start)
+    @read_value(field, start, zero - start, zero <= @message.size)
     for byte in zero..end {
       @reach([byte], if byte == zero { :structure } else { :unused })
     }
   } else {
-    @read_items(field, start, items)
+    @read_value(field, start, items, link.problem is none and not is_shortened)
     @reach(link.space.filter(byte => byte >= start + items * stride), :unused)
   }
 }
@@ -420,6 +428,12 @@ fn Reader.read_union(edit self, field: Field, at: Int, tag: i128?, link: Link) {
   }
 
   @reach(space, :unused)
+}
+
+fn Reader.read_value(edit self, field: Field, start: Int, count: Int, is_whole: Bool) {
+  shown = if is_whole and field.last is some(n) and count >= 2 * n { n } else { 0 }
+  @read_items(field, start, count - shown)
+  @reach(range(start + count - shown, shown), :public)
 }
 
 fn Reader.read_items(edit self, field: Field, start: Int, count: Int) {

@@ -38,6 +38,8 @@ test "the random schemas use every part of the language" {
     expect text.contains(part)
   }
 
+  expect text.contains("] last ") and text.contains("digits last ")
+
   types = plans.flat_map(plan => plan.types)
   expect types.any(t => t.fields.any(field => field.is_tail() and field.item is :number(_)))
   expect types.any(t => t.fields.any(field => field.is_tail() and field.item is :declared(_)))
