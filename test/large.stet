@@ -29,6 +29,10 @@ fn main() {
   texts[size - 1] = 0
   check(suffixes, texts, Tally { kept: size / 2 + 1, replaced: size / 2 - 1 })
 
+  // They all end together, so they show the same four bytes.
+  numbers = suffixes.replace("text", "digits last 4")
+  check(numbers, texts, Tally { kept: size / 2 + 5, replaced: size / 2 - 5 })
+
   // Two arrays of counts lie half a count apart, so the one bad count at the end takes all the
   // rest.
   var chain = words(i => if i < 3 { [count - 4, 12, 14][i] } else { 0 })
@@ -60,6 +64,21 @@ fn check_cuts() {
     struct A { public n: u32; t: T[n]; }
     `
   check(tails, repeated, Tally { kept: size - 4, lowered: 4 }, most)
+
+  // Every offset leads to one struct, whose number of 1 MB is shortened for its other run's sake.
+  pointers = count / 2 - 1
+  cards = words(i => {
+    if i == 0 { return pointers }
+    if i <= pointers { size / 2 } else if i == count / 2 + 1 { size - 1 } else { 0x100000 }
+  })
+
+  shortened = `
+    struct B { public n: u32; public p: offset u32 -> u8[n]; replaceable d: digits[n] last 4; }
+    struct T { b: offset u32 -> B; }
+    struct A { public n: u32; t: T[n]; }
+    `
+  left = Tally { kept: size / 2 + 5, lowered: 4, replaced: 1, unreachable: size / 2 - 10 }
+  check(shortened, cards, left, most)
 
   // These structs start 8 bytes apart, and each has 1 MB of room for a run that's left with one
   // item, since the other run has only the message's last byte.

@@ -93,6 +93,8 @@ test "many structs with one kind of field keep within any budget" {
     "secret a: u8; public b: u16;",
     "public a: text[4];",
     "replaceable a: digits[4];",
+    "replaceable a: digits[4] last 1;",
+    "public n: u8; replaceable a: digits[n of 3] last 1;",
     "replaceable a: u8[2];",
     "replaceable a: bytes[4]; secret b at 1: u8;",
     "a: Inner[2];",
@@ -121,6 +123,7 @@ test "many runs that were cut keep within any budget" {
   (fields, distance, lowered) = each(
     ("public a: relative u16 -> u8[n];", 0, many),
     ("replaceable a: relative u16 -> text[n];", 0, many),
+    ("public a: relative u16 -> u8[n]; replaceable b: digits[n of 3] last 1;", 0, many),
     ("public a: relative u16 -> u8[n];", 9, 0),
     ("public a: relative u16 -> u8[n]; public b: u8[n of 3];", 0, many),
     ("public a: relative u16 -> u8[n]; public b: u8[n of 3];", 9, 0),
