@@ -6,7 +6,7 @@ import ./classes { Class }
 import ./layout { Item, Layout }
 import ./marks { Marks }
 import ./queue { Place, Queue }
-import ./runs { Run, clipped, run_of }
+import ./runs { Run, clipped, item_runs, run_of }
 import ./stand_ins { Value, value_size }
 import ./syntax { Last }
 import ./visited
@@ -79,7 +79,7 @@ pub inline fn Reached.add(edit self, item: Item, start: Size, full_end: Size, ed
 
   claim never panics except [visited.out_of_memory]
   claim if succeeds {
-    @has_gained(old self, clipped(@queue.message_size, item, start, full_end))
+    @has_gained(old self, item_runs(@queue.message_size, item, start, full_end))
   }
 
   end = min(full_end, @queue.message_size)
@@ -106,6 +106,11 @@ inline fn Reached.add_value(edit self, value: Value, edit budget: Budget) {
 // The last `n` digits are public, if the message has them all and they're no more than half.
 fn Reached.add_digits(edit self, n: Last, start: Size, full_end: Size, edit budget: Budget) {
   proved require start < min(full_end, @queue.message_size)
+
+  claim never panics except [visited.out_of_memory]
+  claim if succeeds {
+    @has_gained(old self, item_runs(@queue.message_size, :last(n), start, full_end))
+  }
 
   end = min(full_end, @queue.message_size)
   if end < full_end or end - start < 2 * n {

@@ -9,7 +9,7 @@ part proofs/reading
 import ./classes { Class }
 import ./layout { Field, Item, Layout, Number, Span }
 import ./queue { Place }
-import ./runs { Run, clipped, run_of }
+import ./runs { Run, clipped, item_runs, run_of, without_last }
 import ./stand_ins { Value }
 
 // Whether any field that the root leads to, by any route, gives this byte this class.
@@ -37,9 +37,17 @@ pub spec fn is_left_of_value(layout: Layout, message: [u8], full_size: Int, valu
 
 pub spec fn starts_value(layout: Layout, message: [u8], value: Value) -> Bool {
   opaque
-  any whole: Value {
+  (any whole: Value {
     is_value(layout, message, whole) and value.is_start_of(whole)
-  }
+  })
+    or any whole: Run {
+      shows_last(layout, message, whole) and run_of(value).is_start_of(whole)
+    }
+}
+
+// Whether the root leads to this run, and it's all of a value that shows its last digits.
+pub spec fn shows_last(layout: Layout, message: [u8], run: Run) -> Bool {
+  is_reached(layout, message, run) and run.item is :last(_)
 }
 
 pub spec fn is_reached(layout: Layout, message: [u8], run: Run) -> Bool {
@@ -91,19 +99,20 @@ pub spec fn field_runs(layout: Layout, message: [u8], field: Field, base: Int) -
   }
 
   match field.length {
-    :fixed(count) => clipped(size, field.item, start, start + count * field.stride)
+    :fixed(count) => item_runs(size, field.item, start, start + count * field.stride)
     :padded(capacity) => text_runs(message, field.item, start, start + capacity)
     :terminated => terminated_runs(message, field.item, start)
 
     // If a count makes no sense, its items fill all the room that they could have.
     :counted(number) => match number_at(layout, message, number, base) {
-      some(count) if count >= 0 => clipped(size, field.item, start, start + count * field.stride)
-      else => clipped(size, field.item, start, size)
+      some(count) if count >= 0 => item_runs(size, field.item, start, start + count * field.stride)
+      else => clipped(size, without_last(field.item), start, size)
     }
     :bounded(number, capacity) => {
-      count = number_at(layout, message, number, base) else capacity
-      end = start + field.stride * if 0 <= count <= capacity { count } else { capacity }
-      clipped(size, field.item, start, end)
+      count = number_at(layout, message, number, base) else -1
+      is_sound = 0 <= count <= capacity
+      end = start + field.stride * if is_sound { count } else { capacity }
+      item_runs(size, if is_sound { field.item } else { without_last(field.item) }, start, end)
         + clipped(size, :plain(:unused), end, start + field.stride * capacity)
     }
     :tagged(number) => {
@@ -115,14 +124,15 @@ pub spec fn field_runs(layout: Layout, message: [u8], field: Field, base: Int) -
 
 pub spec fn terminated_runs(message: [u8], item: Item, start: Int) -> [Run] {
   zero = first_zero(message, start, message.size)
-  clipped(message.size, item, start, zero)
+  item_runs(message.size, if zero < message.size { item } else { without_last(item) }, start, zero)
     + clipped(message.size, :plain(:structure), zero, zero + 1)
 }
 
 // A buffer holds a text, and then a zero and unused bytes if there's room.
 pub spec fn text_runs(message: [u8], item: Item, start: Int, end: Int) -> [Run] {
   zero = first_zero(message, start, end)
-  clipped(message.size, item, start, zero)
+  has_end = zero == end or message.get(zero) == 0
+  item_runs(message.size, if has_end { item } else { without_last(item) }, start, zero)
     + clipped(message.size, :plain(:structure), zero, min(zero + 1, end))
     + clipped(message.size, :plain(:unused), zero + 1, end)
 }

@@ -17,6 +17,20 @@ pub spec fn clipped(message_size: Int, item: Item, start: Int, end: Int) -> [Run
   }
 }
 
+// This is `clipped` for a field's items. A value with `last` has to be whole to show anything, and
+// then the digits before its last are also a run by themselves.
+pub spec fn item_runs(message_size: Int, item: Item, start: Int, end: Int) -> [Run] {
+  if item is :last(n) and end <= message_size and end - start >= 2 * n {
+    [Run { item: :replaceable(:digits), start, end: end - n }, Run { item, start, end }]
+  } else {
+    clipped(message_size, without_last(item), start, end)
+  }
+}
+
+pub spec fn without_last(item: Item) -> Item {
+  if item is :last(_) { :replaceable(:digits) } else { item }
+}
+
 pub spec fn Run.has_byte(self, at: Int, class: Class) -> Bool {
   @start <= at < @end and match @item {
     :plain(own) => class == own
@@ -30,9 +44,9 @@ pub spec fn Run.has_record(self, layout: Layout, place: Place) -> Bool {
   @item is :record(record) and is_item(layout, record, @start, @end, place)
 }
 
-// Whether this is all of the other run, or its first items.
+// Whether this is all of the other run, or its first items. Those show no last digits.
 pub spec fn Run.is_start_of(self, whole: Run) -> Bool {
-  @item == whole.item and @start == whole.start and @start < @end <= whole.end
+  @item == without_last(whole.item) and @start == whole.start and @start < @end <= whole.end
 }
 
 pub spec fn run_of(value: Value) -> Run {

@@ -14,6 +14,7 @@ import ./cuts
 import ./layout { Layout }
 import ./links
 import ./reading
+import ./runs { Run }
 import ./stand_ins { Value, has_own_stand_in, is_replaced }
 import ./visited
 import ./walk
@@ -110,6 +111,19 @@ export fn Schema.scrub_partial(
     if class is :public | :structure | :lowered { @is_only_public(old message, i) }
   }
 
+  // A field with `last N` shows no byte before its last N, and none of its first half.
+  claim every run: Run {
+    if reading.shows_last(@layout, old message, run) and run.item is :last(n) {
+      every i in run.start..run.end {
+        if result.classes.get(i) is some(:public | :structure | :lowered) {
+          run.end - i <= n and 2 * (run.end - i) <= run.end - run.start
+        }
+      }
+    }
+  } by {
+    reading.shows_at_most_half(@layout, old message, run)
+  }
+
   // Unless damage is reported, all such bytes are kept, and every byte has its strictest class.
   claim if result.faults.is_empty() and result.tally.broken == 0 {
     every i, class in result.classes {
@@ -143,7 +157,7 @@ export fn Schema.scrub_partial(
 
   // So does one that no other overlaps, if it's replaced, whatever is wrong with the message.
   claim every value: Value {
-    if @is_apart(old message, value)
+    if @is_apart(old message, full_size, value)
         and every i in value.start..value.end { result.classes.get(i) == :replaceable } {
       has_own_stand_in(value, old message, message, key)
     }
@@ -190,7 +204,7 @@ fn Schema.try_scrub(
     walk.survey(@layout, message, full_size, edit found, edit budget)
 
   prove every value: Value {
-    if @is_apart(message, value) and found.get(value.end - 1) == :replaceable {
+    if @is_apart(message, full_size, value) and found.get(value.end - 1) == :replaceable {
       values.has(value) and every other in values { value.is_clear_of(other) }
     }
   } by {
@@ -224,17 +238,24 @@ spec fn Schema.is_alone(self, message: [u8], value: Value) -> Bool {
   }
 }
 
-spec fn Schema.is_apart(self, message: [u8], value: Value) -> Bool {
-  @is_alone(message, value) and every other: Value {
-    if @has_value(message, other) {
-      other == value or other.end <= value.start or value.end <= other.start
+// If a cut shortens a field with `last`, all that's left of that field is one value.
+spec fn Schema.is_apart(self, message: [u8], full_size: Int, value: Value) -> Bool {
+  @is_alone(message, value)
+    and (every other: Value {
+      if @has_value(message, other) {
+        other == value or other.end <= value.start or value.end <= other.start
+      }
+    })
+    and every run: Run {
+      if message.size < full_size and reading.shows_last(@layout, message, run) {
+        run.end <= value.start or value.end <= run.start
+      }
     }
-  }
 }
 
 // A shortened value lies inside its whole one, so it can't disturb a value that's apart.
 proof fn stays_apart(schema: Schema, message: [u8], full_size: Int, values: [Value], value: Value) {
-  require schema.is_apart(message, value)
+  require schema.is_apart(message, full_size, value)
   require every other in values {
     reading.is_left_of_value(schema.layout, message, full_size, other)
   }

@@ -98,7 +98,7 @@ pub fn survey(
     every at, found in classes {
       found is :unreachable | :broken
         or is_reached_as(layout, message, at, found.as_read())
-        or (found == :unused and not result.faults.is_empty())
+        or (found is :unused | :replaceable and not result.faults.is_empty())
     }
   }
 
@@ -203,7 +203,7 @@ fn walk(
     every at, found in classes {
       found == :unreachable
         or is_reached_as(layout, message, at, found)
-        or (found == :unused and earlier is not none and not result.1.is_empty())
+        or (found is :unused | :replaceable and earlier is not none and not result.1.is_empty())
     }
   }
 

@@ -40,7 +40,7 @@ pub proof fn reaches_no_further(layout: Layout, message: [u8], runs: [Run]) {
   }
 }
 
-// A run that starts with a value is itself a value.
+// A run that starts with a value is itself a value, or one that shows its last digits.
 pub proof fn has_whole_values(layout: Layout, message: [u8]) {
   claim every part: Value {
     if starts_reached(layout, message, run_of(part)) { starts_value(layout, message, part) }
@@ -52,7 +52,8 @@ pub proof fn has_whole_values(layout: Layout, message: [u8]) {
     } by {
       stays_inside(layout, message, run)
       spec whole = Value { ..part, end: run.end }
-      prove is_value(layout, message, whole) and part.is_start_of(whole)
+      prove shows_last(layout, message, run)
+        or (is_value(layout, message, whole) and part.is_start_of(whole))
     }
   }
 }
@@ -65,4 +66,18 @@ proof fn stays_inside(layout: Layout, message: [u8], run: Run) {
   prove every place: Place {
     if leads_to(layout, message, place, run) { run.end <= message.size }
   }
+}
+
+pub proof fn shows_at_most_half(layout: Layout, message: [u8], run: Run) {
+  require is_reached(layout, message, run)
+
+  claim is_long_enough(run)
+
+  prove every place: Place {
+    if leads_to(layout, message, place, run) { is_long_enough(run) }
+  }
+}
+
+pub spec fn is_long_enough(run: Run) -> Bool {
+  if run.item is :last(n) { run.end - run.start >= 2 * n } else { true }
 }
