@@ -48,3 +48,40 @@ Older:
 - **A secret that's also read as an offset shows by the hole that it leaves,** with a fault: a secret of 7 zeroes byte 7 of a public field.
 - **A name that's declared as `replaceable u8[6]` keeps its pattern:** "Hannah" becomes `35 ac 1e 1e ac a5`.
 - **A large message that's cut or damaged is erased.** One run of digits, cut at 48 MB, is `over_budget`, though it fits when it's whole at 64 MB. README.md's list of costs leaves this one out.
+
+## 2027-01-07, of 66283eb
+A second look at the same code, where the review above didn't go. It has the same conventions, and its bugs are numbered on from there.
+
+**What I tried.** Time and least budget as one thing grows: a struct's fields, its nesting, a union's cases, and overlaid or shared structs. The benchmark's log at five sizes, with flipped bits, wrong counts, shifted bytes, noise and cuts. These found the three bugs below. The rest found none: 3,000 random layouts (nested, packed, unions, empty arrays) against a C compiler's, eight threads on one schema, a call from a signal handler, leaks under valgrind, the Python build against the C one on 20,000 messages, empty messages and runs, texts that share an ending, keywords as names, and the places of schema errors. I found no panic in scrubbing, and no private byte kept outside the first gap below.
+
+### Bug 4: one flipped bit makes a call take 20 seconds to minutes, if a struct has many fields
+```
+struct Snap { public a0: u32; secret b0: u32; public a1: u32; secret b1: u32; … }  // 400 fields
+struct E { s: offset u32 -> Snap[k]; public k: u32; }
+struct A { public n: u32; e: offset u32 -> E[n]; }
+```
+- **Input:** the u32s 1, 8, 16 and 10,000, and then 4,000,000 more, of which the i-th from 0 is 100,000 + i / 2, rounded down. That's a sound record of 16 MB, which takes 0.03 s. Now set byte 3 to `01`, so that `n` is bad. Random numbers below a million do as well as these.
+- **Right answer:** a result in about a second. NOTES.md's rule 7 says that no damage hangs the app. README.md says that overlapping parts don't make the work quadratic, and gives a second for its slowest 16 MB message.
+- **What it did:** took 22 s, and then erased the message as `over_budget`. A budget of 1 MB doesn't stop it sooner (21 s).
+- The time grows as the message's size times the struct's fields. At 16 MB, with the fourth u32 changed to suit, 100 fields take 5.6 s and 2,000 take 106 s. At 1 MB, 2,000 fields take 5.7 s, against 0.001 s when it's sound.
+
+### Bug 5: a sound 1 MB array of small nested structs is erased whole
+```
+struct F { public bits: u8; }
+struct E { a: F; b: F; }
+struct A { public n: u32; e: E[n]; }
+```
+- **Input:** the u32 500,000, and then 1,000,000 bytes of "x".
+- **Right answer:** the message unchanged, with no fault, as it is with a larger budget. It has one count and nothing replaceable, and README.md says that other fields count for little or nothing. With `struct E { public a: u8; public b: u8; }`, which is the same layout, it fits a budget of 336 bytes.
+- **What it did:** zeroed every byte, as `over_budget`. It needs 80 MB, though it then allocates under 1 KB besides its classes. With `struct E { a: F; }` and a count of 1,000,000, it needs 120 MB.
+- It looks like bug 2, but it has no offset, cycle or shared text, so README.md's warning doesn't cover it. Check it when bug 2 is fixed.
+
+### Bug 6 (minor): the benchmark's log, with one byte damaged, doesn't fit 64 times its size
+- **Input:** `log(1 << 20)` of bench/main.stet, under its schema, with byte 1 changed from `38` to `65`. Its count is then 26,083, which is too large but still in range.
+- **Right answer:** what a budget of 1 GB gives, which keeps the real entries and has faults for the false ones. NOTES.md says that this log, "sound, damaged or cut anywhere, fits 64 times its full size", and README.md has users choose a budget by that figure.
+- **What it did:** zeroed every byte, as `over_budget`. It needs 66 times its size. So does `log(1 << 10)` with a count of 25. With a count of 26,213 and `ff` in every byte after the first 8, the large one needs 94 times.
+
+### Gaps for the owner to decide
+- **A field that's placed with `at` moves all the fields after it, which can show a secret.** They go on from its end, even if an earlier field reaches further, and README.md doesn't say so. Add `low` to a sound schema, to get `struct A { public id: u64; public low at 0: u32; secret pin: digits[4]; public note: text[4]; }`. Then "IDIDIDID4321note" keeps the PIN "4321" as the note, with no fault. Should a field with no `at` be refused if it would lie over another?
+- **A schema that isn't UTF-8 aborts a C host,** even if that's just a Latin-1 "é" in a comment, where other mistakes get a line and a column. That's the toolchain's rule for text from C, but README.md doesn't mention it.
+- **A union's time grows with its cases.** 200,000 items that all choose the last case take 0.01 s with 10 cases, 0.6 s with 10,000, and 3.7 s with 60,000.
