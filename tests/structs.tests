@@ -1,3 +1,4 @@
+import scrub { Schema }
 import ./helpers { run, stand_in }
 
 test "public fields stay, and secrets, padding and leftovers are erased" {
@@ -25,6 +26,33 @@ test "a text may fill its buffer, or be empty" {
 test "a byte that's both public and private is private" {
   schema = `struct A { public all: bytes[6]; secret a at 1: u8; replaceable b at 3: bytes[2]; }`
   expect run(schema, "abcdef").bytes == concat(["a", [0], "c", stand_in("de", "bytes"), "f"])
+}
+
+test "a field with no `at` is refused if it would start before the end of an earlier one" {
+  fields = each(
+    "public id: u64; public low at 0: u32; secret pin: digits[4]; public note: text[4];",
+    "public a at 8: u8; public b at 0: u8; secret pin: digits[4];",
+    "public id: u64; public n at 0: u8; secret pin: digits[n];",
+  )
+
+  text = "little_endian; root A; struct A \{ {fields} }"
+  _ = Schema.parse(text) catch e {
+    expect e.message == "pin needs an `at`, since it would start before the end of an earlier field"
+    expect (e.line, e.column) == (1, text.cut_text("pin").0.size + 1)
+    return
+  }
+
+  panic("it was accepted")
+}
+
+test "a field can follow one that's placed by hand, if it has an `at` or is clear of the rest" {
+  fields = each(
+    "public low at 0: u32; secret pin at 8: digits[4];",
+    "public high at 4: u32; secret pin: digits[4];",
+  )
+
+  out = run("struct A \{ public id: u64; {fields} public note: text[4]; }", "IDIDIDID4321note")
+  expect out.bytes == concat(["IDIDIDID", [0; 4], "note"]) and out.faults == []
 }
 
 test "each struct of an array is scrubbed" {
