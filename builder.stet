@@ -43,6 +43,13 @@ data Slot {
   offset: Offset? = none,
 }
 
+// Whether each field starts after all the earlier ones have ended, unless it's placed with `at`.
+spec fn only_overlap_by_hand(slots: [Slot]) -> Bool {
+  every i, slot in slots {
+    slot.source.at is not none or every earlier in slots[..i] { earlier.end <= slot.start }
+  }
+}
+
 // The `over_budget` fault holds a copy of the root's name, even if there's no budget to pay for it.
 const max_root_name = 1000
 
@@ -97,6 +104,9 @@ fn Builder.lay_out_struct(
   var record = Record { name: declaration.name.text }
   var slots = Map<Text, Slot>(), next: Size = 0, end: Size = 0
   for source in fields {
+    invariant only_overlap_by_hand(slots.values())
+    invariant every slot in slots.values() { slot.end <= end }
+
     if slots.has(source.name.text) { fail @error(source.name, "is already the name of a field") }
     if record.has_tail {
       fail @error(source.name, "follows an array that has no fixed size")
@@ -208,6 +218,8 @@ fn Builder.place(edit self, source: syntax.Field, start: Extent) -> Slot {
 
 // Fills in the record's spans and fields. The bytes that are in no slot get the class `gaps`.
 fn Builder.add_fields(edit self, edit record: Record, slots: Map<Text, Slot>, gaps: Class) {
+  proved require only_overlap_by_hand(slots.values())
+
   var depended_on = Set<Text>()
   for _, slot in slots {
     if slot.source.length is :counted(name, _) | :tagged(name) { depended_on.add(name.text) }

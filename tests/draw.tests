@@ -1,7 +1,7 @@
 // Draws random schemas and messages.
 
 import random { Rng }
-import ./mistakes { mistakes_in }
+import ./mistakes { mistakes_in, with_places }
 import ./plans { Field, Item, Kind, Length, Mark, Number, Offset, Plan, Type }
 
 // Starts from types that hold only integers, and makes each change that leaves them valid.
@@ -56,8 +56,8 @@ fn add_field(edit rng: Rng, edit plan: Plan, id: Int) {
     at = if field.is_tail() { owner.fields.size } else { rng.below(owner.fields.size + 1) }
     owner.fields.insert(at, field)
     if owner.is_union { owner.tags.insert(at, rng.below(6)) }
-    if mistakes_in(changed).is_empty() {
-      plan = changed
+    if with_places(changed) is some(valid) {
+      plan = valid
       return
     }
   }

@@ -4,7 +4,7 @@ import random { Rng }
 import scrub { Schema }
 import ./draw { random_message, random_plan }
 import ./helpers { Outcome, run_schema, run_schema_cut }
-import ./mistakes { mistakes_in }
+import ./mistakes { with_places }
 import ./model
 import ./plans { Plan }
 import ./writer { plan_with_runs, sound_message }
@@ -41,7 +41,7 @@ fn moved(edit rng: Rng, plan: Plan) -> Plan {
   var changed = copy plan
   edit fields = changed.types[plan.root].fields
   fields[rng.below(fields.size)].at = rng.below(8)
-  if mistakes_in(changed).is_empty() { changed } else { plan }
+  with_places(changed) else plan
 }
 
 fn random_cut(edit rng: Rng, plan: Plan, whole: [u8]) -> Cut {

@@ -34,6 +34,19 @@ pub fn mistakes_in(plan: Plan) -> List<Text> {
   found
 }
 
+// Gives an `at` to each field that needs one, where it would have started. Returns none if the plan
+// has any other mistake.
+pub fn with_places(take plan: Plan) -> Plan? {
+  if not mistakes_in(plan).all(mistake => mistake.contains("needs an `at`")) { return none }
+  for id in 0..plan.types.size {
+    for i in 0..plan.types[id].fields.size {
+      if plan.needs_at(id, i) { plan.types[id].fields[i].at = plan.start_of(id, i) }
+    }
+  }
+
+  plan
+}
+
 fn holds_type_from(field: Field, first: Int) -> Bool {
   field.offset is none and field.item is :declared(id) and id >= first
 }
@@ -114,6 +127,12 @@ fn check_selector(owner: Type, field: Field, edit found: List<Text>) {
 fn check_size(plan: Plan, id: Int, edit found: List<Text>) {
   declared = plan.types[id]
   for i, field in declared.fields {
+    if plan.needs_at(id, i) {
+      found.push(
+        "{field.name} needs an `at`, since it would start before the end of an earlier field"
+      )
+    }
+
     if not field.is_tail() { continue }
     if declared.fields.get(i + 1) is some(next) {
       found.push("{next.name} follows an array that has no fixed size")

@@ -128,6 +128,10 @@ pub fn Plan.start_of(self, id: Int, i: Int) -> Int {
   if @types[id].is_packed { end } else { end.round_up(@field_alignment(fields[i])) }
 }
 
+pub fn Plan.needs_at(self, id: Int, i: Int) -> Bool {
+  not @types[id].is_union and @types[id].fields[i].at is none and @start_of(id, i) < @end_of(id, i)
+}
+
 pub fn Plan.room_for(self, field: Field) -> Int {
   if field.offset is some(offset) { return offset.number.width }
   match field.length {
