@@ -20,6 +20,7 @@
 14. A full size that's no more than the message's length changes nothing, and no time or memory goes on the part that never arrived.
 15. A field with `last N` shows at most N bytes of its value, and never more than half of it.
 16. A schema with no `last N` gives the answers that it gave before that was added.
+17. No field lies over an earlier one of its struct unless it's placed there with `at`.
 
 ## Other rules
 - Records are C-like structs, linked by offsets. A format in which a field's position depends on the size of the one before, such as Protocol Buffers, can't be described.

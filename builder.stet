@@ -114,6 +114,13 @@ fn Builder.lay_out_struct(
 
     alignment = if is_packed { 1 } else { @alignment_of(source) }
     slot = @place(source, @extent(source.name, source.at else next.round_up(alignment)))
+    if source.at is none and slot.start < end {
+      fail @error(
+        source.name,
+        "needs an `at`, since it would start before the end of an earlier field",
+      )
+    }
+
     record.has_tail = source.offset is none and source.length is :counted(_, none)
     if record.has_tail and (slot.start < end or declaration.size is not none) {
       fail @error(source.name, "has no fixed size, so its struct has to end where it starts")
