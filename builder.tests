@@ -91,3 +91,21 @@ test "an offset is an integer, and leads to something whose size can be known" {
   expect error_in(`struct A { a: offset u8 -> A[2]; public n: u8; public b: u8[n]; }`)
     == "A has no fixed size"
 }
+
+fn shown_error_in(text: Str) -> Text {
+  _ = compile(text) catch e { return "{e}" }
+  "no error"
+}
+
+test "an error about a long name still says what's wrong" {
+  unmarked = shown_error_in("little_endian; root A; struct A \{ {"x".repeat(600)}: u8; }")
+  expect unmarked.starts_with("xxx")
+    and unmarked.ends_with(" needs a mark: public, replaceable or secret, on line 1, column 35")
+
+  name = "x".repeat(1001)
+  too_long = shown_error_in("little_endian; root {name}; struct {name} \{ public a: u8; }")
+  expect too_long.starts_with("xxx")
+    and too_long.ends_with(
+      " is longer than the 1,000 bytes that a root's name can have, on line 1, column 21"
+    )
+}
