@@ -29,6 +29,33 @@ test "a schema is refused only if it breaks a rule, and the error points at that
   }
 }
 
+// Adds letters to each name of a plan's type or field, such as T0 or f1.
+fn with_long_names(text: Str, letters: Size) -> Text {
+  var out = ""
+  for at, byte in text.bytes {
+    out.add(text[at..at + 1])
+    is_last_digit = byte.is_digit() and not text[at + 1].is_digit()
+    if is_last_digit and text[at - 1] is 'T' | 'f' { out.add("x".repeat(letters)) }
+  }
+
+  out
+}
+
+test "every error is shown with its reason and its place, however long the names are" (seed: u64) {
+  var rng = random.new(seed)
+  valid = random_plan(edit rng)
+  for _ in 0..20 {
+    var plan = copy valid
+    change_plan(edit rng, edit plan)
+    _ = Schema.parse(with_long_names(plan.text(), 400 + rng.below(500))) catch e {
+      place = ", on line {e.line}, column {e.column}"
+      reasons = mistakes_in(plan).filter_map(mistake => mistake.cut(' ').1)
+      expect reasons.any(reason => "{e}".ends_with(" {reason}{place}"))
+      continue
+    }
+  }
+}
+
 // Without this, a change to how they're drawn could quietly leave part of the language untested.
 test "the random schemas use every part of the language" {
   var rng = random.new(1)
