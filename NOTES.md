@@ -53,4 +53,5 @@
 - A union's case that its tag can't hold, such as 200 for an `i8`, is accepted and never chosen.
 - A number with no mark is a mistake in the schema, and so is a count or a tag that's marked private.
 - A schema is refused if its root's name is longer than 1,000 bytes.
+- A schema's error always gives its reason. A name that would take the message past 500 bytes is shortened, and ends with "...".
 - In a schema's errors, a line ends with a line feed, a carriage return or both.

@@ -386,6 +386,16 @@ fn Builder.extent(self, name: Name, size: i128) -> Extent {
   Extent.of(size) else fail @error(name, "is larger than any message can be")
 }
 
+// A ParseError only shows this much of its message.
+const max_shown = 500
+
+// A long name is shortened, so that there's room for the problem.
 fn Builder.error(self, name: Name, problem: Str) -> ParseError {
-  scan.new(syntax.with_line_feeds(@text)).error_at(name.position, "{name.text} {problem}")
+  var message = "{name.text} {problem}"
+  if message.size > max_shown {
+    ending = "... {problem}"
+    message = name.text.first_bytes(max_shown - ending.size) + ending
+  }
+
+  scan.new(syntax.with_line_feeds(@text)).error_at(name.position, message)
 }
