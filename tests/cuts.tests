@@ -1,7 +1,7 @@
 // Messages that were cut short, and whose full size is known.
 
 import scrub { Tally }
-import ./helpers { run, run_cut, run_schema_cut, stand_in }
+import ./helpers { run, run_cut, run_known, run_schema_cut, stand_in }
 
 const entries = `
   struct E { public code: u16; secret pin: digits[2]; }
@@ -171,6 +171,52 @@ test "what a dropped item makes private still hides a public field" {
   out = run_cut(schema, [2, 0xaa, 0xbb, 0, 7, 1], 7)
   expect out.bytes == [1, 0, 0xbb, 0, 7, 0] and out.problems() == ["A.e 3 shortened"]
   expect out.report.tally == Tally { lowered: 1, kept: 3, broken: 1, unreachable: 1 }
+}
+
+test "a run whose count never arrived hides nothing of the items that are kept" {
+  schema = `
+    struct E { public code: u8; replaceable name: offset u8 -> text[len]; public len: u8; }
+    struct A { public n: u8; e: offset u8 -> E[n]; }
+    `
+  whole = concat([[3, 8], "AlBoCy", [0x65, 2, 2, 0x66, 4, 2, 0x67, 6, 2]])
+  (size, expected) = each(
+    (16, concat([[2, 8], "jrnj", [0, 0, 0x65, 2, 2, 0x66, 4, 2, 0, 0]])),
+    (13, concat([[1, 8], "jr", [0, 0, 0, 0, 0x65, 2, 2, 0, 0]])),
+  )
+
+  out = run_known(schema, whole[..size], 17)
+  expect out.bytes == expected and out.problems() == ["A.e 1 shortened"]
+}
+
+test "nor does what's left in that run's room" {
+  schema = `
+    struct N { secret s: offset u8 -> bytes[2]; }
+    struct E { public code: u8; r: N[k of 2]; public k: u8; }
+    struct A { public n: u8; e: E[n]; }
+    `
+  out = run_cut(schema, [2, 0x65, 0, 0, 0, 0x66, 0, 1], 9)
+  expect out.bytes == [1, 0x65, 0, 0, 0, 0, 0, 0] and out.problems() == ["A.e 1 shortened"]
+}
+
+test "that room is still erased, even under a public field" {
+  schema = `struct A { public r: u8[k of 2]; public k: u8; public raw at 0: bytes[2]; }`
+  out = run_cut(schema, [7, 8], 3)
+  expect out.map == "!!" and out.problems() == ["A 0 cut_short", "A.r 0 cut_short"]
+}
+
+test "a run has no items just if its missing count lies within the full size" {
+  (integer, message, enough) =
+    each(("u8", concat([[6, 4], "Alok", [2]]), 8), ("u16", concat([[6, 4], "Alok", [2, 4]]), 9))
+
+  schema = """
+    packed struct E \{ replaceable name: offset u8 -> text[len]; public len: {integer}; }
+    struct A \{ e: offset u8 -> E; public p: offset u8 -> bytes[2]; }
+    """
+  rest = List.filled(message.size - 6, u8(0))
+  out = run_cut(schema, message, u64(enough))
+  expect out.bytes == concat([[0, 4, 0, 0], "ok", rest]) and out.problems() == ["A.e 0 cut_short"]
+  expect run_cut(schema, message, u64(each(0, enough - 1))).bytes
+    == concat([[0, 4, 0, 0, 0, 0], rest])
 }
 
 test "a dropped item is unused, in room that's set aside for its run" {
