@@ -112,6 +112,31 @@ test "wherever a sound message is cut, it shows no more than the whole one, and 
   }
 }
 
+test "wherever a sound message is cut, what's dropped hides nothing of what's kept" (seed: u64) {
+  set_time_limit(120s)
+  var rng = random.new(seed)
+  for _ in 0..10 {
+    plan = plan_with_runs(edit rng)
+    schema = Schema.parse(plan.text())
+    original = sound_message(edit rng, plan)
+    for size in 0..original.size {
+      var message = copy original[..size]
+      report = schema.scrub_partial(edit message, [0; 16], 64 << 20, u64(original.size))
+
+      // Every field that a reader of the result comes to has its value, or a stand-in.
+      for at, class in schema.scrub(edit message, [0; 16]).classes {
+        if class is :public | :replaceable { expect report.classes[at] != :broken }
+      }
+
+      // A link that arrived is only zeroed along with a cut run of its own struct.
+      cut = report.faults.filter(fault => fault.problem == :cut_short)
+      for fault in report.faults.filter(fault => fault.problem == :overlapped) {
+        expect cut.any(other => other.field.cut('.').0 == fault.field.cut('.').0)
+      }
+    }
+  }
+}
+
 // Without this, a change to how they're drawn could quietly leave the new rules untested.
 test "the random cuts lower counts, both alone and together, and leave runs out" {
   set_time_limit(120s)

@@ -32,6 +32,7 @@ data Value { bytes: List<Int>, items: List<Item> }
 type Reader {
   plan: Plan,
   message: List<u8>,
+  full_size: u64,
   // With this, it doesn't follow a link that has a problem, or one of these bytes.
   erased: Set<Int>?,
   counts: Counts,
@@ -55,24 +56,24 @@ const strictest_first = [
 
 pub fn parses(plan: Plan, message: [u8]) -> Bool {
   message.size >= plan.size_of(plan.root)
-    and read(plan, message, none).links.all(link => link.problem is none)
+    and read(plan, message).links.all(link => link.problem is none)
 }
 
 // Whether the message could be scrubbed with no harm to anything that a reader of it goes by.
 pub fn is_sound(plan: Plan, message: [u8]) -> Bool {
-  everything = read(plan, message, none)
+  everything = read(plan, message)
   classes = everything.classes()
   parses(plan, message) and not everything.links.any(link => link.is_overlapped(classes))
 }
 
 // Returns the places of the bytes of every offset, count and tag.
 pub fn numbers(plan: Plan, message: [u8]) -> List<Int> {
-  read(plan, message, none).links.flat_map(link => link.bytes)
+  read(plan, message).links.flat_map(link => link.bytes)
 }
 
 // Returns the places of each count's bytes.
 pub fn counts(plan: Plan, message: [u8]) -> List<List<Int>> {
-  read(plan, message, none).links.filter_map(link => link.run?.count)
+  read(plan, message).links.filter_map(link => link.run?.count)
 }
 
 // Whether some run loses its offset, and not its count.
@@ -204,7 +205,7 @@ fn Link.is_left_out(self, full_size: u64) -> Bool {
 
 // Returns the strictest class of each byte, and what a reader of the result will come to.
 fn read_what_stays(plan: Plan, message: [u8], full_size: u64) -> (List<Class>, Reader) {
-  var everything = read(plan, message, none), counts = Counts()
+  var everything = read(plan, message, full_size), counts = Counts()
   for link in everything.links.filter(link => link.is_cut(full_size)) {
     items = everything.items_to_keep(link.count(), full_size)
     if items > 0 { counts[link.count()] = items }
@@ -231,7 +232,7 @@ fn read_what_stays(plan: Plan, message: [u8], full_size: u64) -> (List<Class>, R
   strictest = with_broken(damaged, mended + offsets)
   erased = erased_in(strictest)
   counts.retain((count, _) => not erased.has_any(Set.of(count)))
-  (strictest, read(plan, message, erased, counts))
+  (strictest, read(plan, message, full_size, erased, counts))
 }
 
 // This is 0 if the count has to be zeroed for anything but an erased byte.
@@ -278,8 +279,14 @@ fn erased_in(classes: [Class]) -> Set<Int> {
 
 fn is_erased(class: Class) -> Bool { class is not :public | :structure }
 
-fn read(plan: Plan, message: [u8], erased: Set<Int>?, counts: Counts = Counts()) -> Reader {
-  var reader = Reader { plan, message: copy message, erased, counts }
+fn read(
+  plan: Plan,
+  message: [u8],
+  full_size: u64 = 0,
+  erased: Set<Int>? = none,
+  counts: Counts = Counts(),
+) -> Reader {
+  var reader = Reader { plan, message: copy message, full_size, erased, counts }
   reader.read_struct(plan.root, 0)
   reader
 }
@@ -308,6 +315,7 @@ fn Reader.read_struct(edit self, id: Int, base: Int) {
 fn Reader.read_field(edit self, field: Field, at: Int, owner: Int, base: Int) {
   var link = Link { field: "T{owner}.{field.name}", at }
   var count: i128? = if field.length is :fixed(n) { i128(n) } else { 1 }
+  var is_count_lost = false
   if field.selector() is some(name) {
     i = @plan.types[owner].fields.find_where(other => other.name == name) else panic("it's a field")
     :number(integer) = @plan.types[owner].fields[i].item else panic("it's an integer")
@@ -315,6 +323,7 @@ fn Reader.read_field(edit self, field: Field, at: Int, owner: Int, base: Int) {
     link.bytes = range(selector_at, integer.width)
     @reach(link.bytes, :structure)
     count = @number(selector_at, integer)
+    is_count_lost = count is none and selector_at + integer.width <= i128(@full_size)
   }
 
   if field.length is :tagged(_) { return @read_union(field, at, count, link) }
@@ -392,7 +401,14 @@ fn Reader.read_field(edit self, field: Field, at: Int, owner: Int, base: Int) {
     if not @follow(link) { return }
   }
 
-  items = if link.problem is none and count is some(n) { Int(n) } else { room }
+  items = if link.problem is none and count is some(n) {
+    Int(n)
+  } else if is_count_lost {
+    0
+  } else {
+    room
+  }
+
   if field.item is :text | :digits and field.length is :fixed(size) and field.mark != :secret {
     end = start + size
     zero = @first_zero(start, end - start)

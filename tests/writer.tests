@@ -8,7 +8,16 @@ import ./plans { Field, Mark, Number, Offset, Plan }
 // An offset that has yet to be given something to lead to.
 data Pointer { field: Field, at: Int, count: Int }
 
-type Writer { plan: Plan, rng: Rng, out: List<u8> = [], pending: List<Pointer> = [] }
+// Bytes that were passed over, so that an offset which comes later can lead back to them.
+data Gap { start: Int, end: Int }
+
+type Writer {
+  plan: Plan,
+  rng: Rng,
+  out: List<u8> = [],
+  pending: List<Pointer> = [],
+  gaps: List<Gap> = [],
+}
 
 // Beyond this size, every offset is 0, so each place fits even an i8.
 const last_target = 120
@@ -98,14 +107,31 @@ fn Writer.write_target(edit self, pointer: Pointer) {
   offset = field.offset else panic("only an offset is pending")
   if @out.size > last_target or @rng.chance(0.1) { return @put(at, offset.number, 0) }
 
-  start = @out.size + @rng.below(2)
+  is_terminated = field.item is :text | :digits and field.length is :single
+  size = if is_terminated { 1 + @rng.below(4) } else { count * @plan.item_size(field.item) }
+  has_tail = field.item is :declared(id) and @plan.types[id].has_tail()
+  can_lead_back = not offset.is_relative or offset.number.kind == :signed
+  start = @room_for(size, can_lead_back and not has_tail)
   @put(at, offset.number, if offset.is_relative { start - at } else { start })
-  if field.item is :text | :digits and field.length is :single {
-    @grow_to(start + @rng.below(4))
-    @out.push(0)
+  if is_terminated {
+    @grow_to(start + size)
+    @out[start + size - 1] = 0
   } else {
     @write_items(field, start, count)
   }
+}
+
+// Returns where a target of this size is to start.
+fn Writer.room_for(edit self, size: Int, can_fill_gap: Bool) -> Int {
+  if can_fill_gap and edit @gaps.first_where(gap => gap.start + size < gap.end) is some(gap) {
+    gap.start += size
+    return gap.start - size
+  }
+
+  start = @out.size + @rng.below(if @rng.chance(0.3) { min(16, 128 - @out.size) } else { 2 })
+  @gaps.push(Gap { start: @out.size, end: start })
+  @grow_to(start)
+  start
 }
 
 fn Writer.write_items(edit self, field: Field, start: Int, count: Int) {
@@ -118,7 +144,7 @@ fn Writer.write_items(edit self, field: Field, start: Int, count: Int) {
 
 fn Writer.put(edit self, at: Int, integer: Number, value: Int) {
   edit bytes = @out[at..at + integer.width]
-  bytes.copy_from(u64(value).le_bytes()[..integer.width])
+  bytes.copy_from(u64.wrap(value).le_bytes()[..integer.width])
   if @plan.is_big_endian { bytes.reverse() }
 }
 
