@@ -4,7 +4,7 @@
 - **What does `last N` show of a value that a cut has shortened?** The ticket doesn't say. The last N bytes of what's left come from the middle of the number, and keeping them would break rule 12. So it shows nothing, and is replaced whole. The alternative is to keep those of its real last N bytes that are left.
 
 ## Rules that must always hold
-1. No byte of a private field is left in the message, even if a public field reaches it too, and whatever full size is given. The bytes that `last N` shows count as a public field.
+1. No byte of a private field is left in the message, even if a public field reaches it too, and whatever full size is given. The bytes that `last N` shows count as a public field, and a run has no items if its count didn't wholly arrive but lies within the full size.
 2. Whatever the schema doesn't explain is erased: padding, unused space and leftovers.
 3. The message keeps its length, and the public bytes that are kept stay where they were, unchanged.
 4. The result still parses, if its root is whole.
@@ -21,6 +21,7 @@
 15. A field with `last N` shows at most N bytes of its value, and never more than half of it.
 16. A schema with no `last N` gives the answers that it gave before that was added.
 17. No field lies over an earlier one of its struct unless it's placed there with `at`.
+18. Wherever a sound message is cut, if its fields don't overlap, a dropped item hides nothing of the items that are kept.
 
 ## Other rules
 - Records are C-like structs, linked by offsets. A format in which a field's position depends on the size of the one before, such as Protocol Buffers, can't be described.
@@ -44,6 +45,7 @@
 - A cut run's count that's also a tag, an offset or part of a different count is zeroed, even if it wouldn't have had to change, and even if only a dropped item reads it that way.
 - A count is zeroed, and not lowered, if its new value would overwrite the zero that ends a text.
 - A run whose own offset never arrived is a cut run with no whole item.
+- A run whose count didn't wholly arrive has a fault, and its offset is zeroed, though it hides nothing if that count lies within the full size.
 - A public field that lies over a lowered count shows the new number.
 - A run with a capacity ends where its items do, so its spare room needn't fit the full size.
 - For `cut_short`, what's known of a field is its offset, its count or tag, and as much of its place and size as those give. A text that ends at a zero needs a byte for that. A field with a negative count, or that leads to before the message, never fits.

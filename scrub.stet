@@ -102,18 +102,18 @@ export fn Schema.scrub_partial(
 
   // A secret is zeroed, whatever else reaches it.
   claim every i, byte in message {
-    if @reaches(old message, i, :secret) { byte == 0 }
+    if @reaches(old message, full_size, i, :secret) { byte == 0 }
   }
 
   // A byte is only kept or lowered if a field explains it, and nothing calls it private, padding or
   // unused.
   claim every i, class in result.classes {
-    if class is :public | :structure | :lowered { @is_only_public(old message, i) }
+    if class is :public | :structure | :lowered { @is_only_public(old message, full_size, i) }
   }
 
   // A field with `last N` shows no byte before its last N, and none of its first half.
   claim every run: Run {
-    if reading.shows_last(@layout, old message, run) and run.item is :last(n) {
+    if reading.shows_last(@layout, old message, full_size, run) and run.item is :last(n) {
       every i in run.start..run.end {
         if result.classes.get(i) is some(:public | :structure | :lowered) {
           run.end - i <= n and 2 * (run.end - i) <= run.end - run.start
@@ -121,23 +121,23 @@ export fn Schema.scrub_partial(
       }
     }
   } by {
-    reading.shows_at_most_half(@layout, old message, run)
+    reading.shows_at_most_half(@layout, old message, full_size, run)
   }
 
   // Unless damage is reported, all such bytes are kept, and every byte has its strictest class.
   claim if result.faults.is_empty() and result.tally.broken == 0 {
     every i, class in result.classes {
-      (if @is_only_public(old message, i) { message[i] == (old message)[i] })
-        and (class == :unreachable or @reaches(old message, i, class))
+      (if @is_only_public(old message, full_size, i) { message[i] == (old message)[i] })
+        and (class == :unreachable or @reaches(old message, full_size, i, class))
         and every other: Class {
-          if @reaches(old message, i, other) { Int(other) <= Int(class) }
+          if @reaches(old message, full_size, i, other) { Int(other) <= Int(class) }
         }
     }
   }
 
   // With no faults, each replaceable value is in a stretch that's overwritten from its keyed hash.
   claim every value: Value {
-    if result.faults.is_empty() and @has_value(old message, value) {
+    if result.faults.is_empty() and @has_value(old message, full_size, value) {
       any stretch: Value {
         stretch.holds(value) and is_replaced(stretch, old message, message, result.classes, key)
       }
@@ -147,7 +147,7 @@ export fn Schema.scrub_partial(
   // And one that's alone gets a stand-in that depends only on the key, its text and its type.
   claim every value: Value {
     if result.faults.is_empty()
-        and @is_alone(old message, value)
+        and @is_alone(old message, full_size, value)
         and every i in value.start..value.end {
           result.classes.get(i) is not some(:secret | :broken)
         } {
@@ -216,45 +216,45 @@ fn Schema.try_scrub(
   faults
 }
 
-spec fn Schema.reaches(self, message: [u8], at: Int, class: Class) -> Bool {
-  reading.is_reached_as(@layout, message, at, class)
+spec fn Schema.reaches(self, message: [u8], full_size: u64, at: Int, class: Class) -> Bool {
+  reading.is_reached_as(@layout, message, full_size, at, class)
 }
 
-spec fn Schema.is_only_public(self, message: [u8], at: Int) -> Bool {
-  (@reaches(message, at, :public) or @reaches(message, at, :structure))
-    and not @reaches(message, at, :secret)
-    and not @reaches(message, at, :replaceable)
-    and not @reaches(message, at, :padding)
-    and not @reaches(message, at, :unused)
+spec fn Schema.is_only_public(self, message: [u8], full_size: u64, at: Int) -> Bool {
+  (@reaches(message, full_size, at, :public) or @reaches(message, full_size, at, :structure))
+    and not @reaches(message, full_size, at, :secret)
+    and not @reaches(message, full_size, at, :replaceable)
+    and not @reaches(message, full_size, at, :padding)
+    and not @reaches(message, full_size, at, :unused)
 }
 
-spec fn Schema.has_value(self, message: [u8], value: Value) -> Bool {
-  reading.is_value(@layout, message, value)
+spec fn Schema.has_value(self, message: [u8], full_size: u64, value: Value) -> Bool {
+  reading.is_value(@layout, message, full_size, value)
 }
 
-spec fn Schema.is_alone(self, message: [u8], value: Value) -> Bool {
-  @has_value(message, value) and every other: Value {
-    if @has_value(message, other) { value.is_clear_of(other) }
+spec fn Schema.is_alone(self, message: [u8], full_size: u64, value: Value) -> Bool {
+  @has_value(message, full_size, value) and every other: Value {
+    if @has_value(message, full_size, other) { value.is_clear_of(other) }
   }
 }
 
 // If a cut shortens a field with `last`, all that's left of that field is one value.
-spec fn Schema.is_apart(self, message: [u8], full_size: Int, value: Value) -> Bool {
-  @is_alone(message, value)
+spec fn Schema.is_apart(self, message: [u8], full_size: u64, value: Value) -> Bool {
+  @is_alone(message, full_size, value)
     and (every other: Value {
-      if @has_value(message, other) {
+      if @has_value(message, full_size, other) {
         other == value or other.end <= value.start or value.end <= other.start
       }
     })
     and every run: Run {
-      if message.size < full_size and reading.shows_last(@layout, message, run) {
+      if message.size < full_size and reading.shows_last(@layout, message, full_size, run) {
         run.end <= value.start or value.end <= run.start
       }
     }
 }
 
 // A shortened value lies inside its whole one, so it can't disturb a value that's apart.
-proof fn stays_apart(schema: Schema, message: [u8], full_size: Int, values: [Value], value: Value) {
+proof fn stays_apart(schema: Schema, message: [u8], full_size: u64, values: [Value], value: Value) {
   require schema.is_apart(message, full_size, value)
   require every other in values {
     reading.is_left_of_value(schema.layout, message, full_size, other)

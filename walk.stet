@@ -82,7 +82,7 @@ pub fn survey(
 
   claim if succeeds {
     every value in result.values {
-      is_value(layout, message, value)
+      is_value(layout, message, full_size, value)
         or (not result.faults.is_empty()
           and reading.is_left_of_value(layout, message, full_size, value))
     }
@@ -90,14 +90,14 @@ pub fn survey(
 
   claim if succeeds and result.faults.is_empty() {
     every value: Value {
-      if is_value(layout, message, value) { result.values.has(value) }
+      if is_value(layout, message, full_size, value) { result.values.has(value) }
     }
   }
 
   claim if succeeds {
     every at, found in classes {
       found is :unreachable | :broken
-        or is_reached_as(layout, message, at, found.as_read())
+        or is_reached_as(layout, message, full_size, at, found.as_read())
         or (found is :unused | :replaceable and not result.faults.is_empty())
     }
   }
@@ -105,7 +105,7 @@ pub fn survey(
   claim if succeeds {
     every at, found in classes {
       every class: Class {
-        if is_reached_as(layout, message, at, class) {
+        if is_reached_as(layout, message, full_size, at, class) {
           not found.as_read().shows_more_than(class)
             and (Int(class) <= Int(found) or not result.faults.is_empty())
         }
@@ -202,14 +202,14 @@ fn walk(
   claim if succeeds {
     every at, found in classes {
       found == :unreachable
-        or is_reached_as(layout, message, at, found)
+        or is_reached_as(layout, message, full_size, at, found)
         or (found is :unused | :replaceable and earlier is not none and not result.1.is_empty())
     }
   }
 
   claim if succeeds {
     every value in result.0 {
-      is_value(layout, message, value)
+      is_value(layout, message, full_size, value)
         or (earlier is not none
           and not result.1.is_empty()
           and reading.is_left_of_value(layout, message, full_size, value))
@@ -218,11 +218,11 @@ fn walk(
 
   claim if succeeds and (earlier is none or result.1.is_empty()) {
     (every value: Value {
-      if is_value(layout, message, value) { result.0.has(value) }
+      if is_value(layout, message, full_size, value) { result.0.has(value) }
     })
       and every at, found in classes {
         every class: Class {
-          if is_reached_as(layout, message, at, class) { Int(class) <= Int(found) }
+          if is_reached_as(layout, message, full_size, at, class) { Int(class) <= Int(found) }
         }
       }
   }
@@ -252,9 +252,9 @@ fn walk(
   }
 
   budget = walker.budget
-  proof reading.reaches_no_further(layout, message, walker.reached.runs)
+  proof reading.reaches_no_further(layout, message, full_size, walker.reached.runs)
   Findings { classes: found, values } = (take walker.reached).finish()
-  proof reading.has_whole_values(layout, message)
+  proof reading.has_whole_values(layout, message, full_size)
   classes = found
   (values, take walker.links)
 }
@@ -268,10 +268,10 @@ fn Walker.run(edit self) {
   }
 
   claim if succeeds {
-    @has_dropped() or reading.is_closed(@layout, @message, @reached.runs)
+    @has_dropped() or reading.is_closed(@layout, @message, @full_size, @reached.runs)
   }
 
-  proof reading.reaches_root(@layout, @message)
+  proof reading.reaches_root(@layout, @message, @full_size)
   @reached.add(:record(@layout.root), 0, @layout.records[@layout.root].size, edit @budget)
   loop {
     spec work = @reached.queue.work_left()
@@ -283,14 +283,16 @@ fn Walker.run(edit self) {
 
     place = @reached.next() else break
     prove every run: Run {
-      if leads_to(@layout, @message, place, run) { is_reached(@layout, @message, run) }
+      if leads_to(@layout, @message, @full_size, place, run) {
+        is_reached(@layout, @message, @full_size, run)
+      }
     } by {
       prove every outer: Run {
-        if is_reached(@layout, @message, outer) and outer.has_record(@layout, place) {
-          is_reached(@layout, @message, run)
+        if is_reached(@layout, @message, @full_size, outer) and outer.has_record(@layout, place) {
+          is_reached(@layout, @message, @full_size, run)
         }
       } by {
-        reading.reaches_further(@layout, @message, outer, place, run)
+        reading.reaches_further(@layout, @message, @full_size, outer, place, run)
       }
     }
 
@@ -316,8 +318,9 @@ fn Walker.visit_record(edit self, place: Place) {
   for i, field in record.fields {
     invariant @has_stayed_in(old self, place)
     invariant every done in record.spans { @has_all(span_runs(@message, done, base)) }
-    invariant @has_dropped()
-      or every done in record.fields[..i] { @has_all(field_runs(@layout, @message, done, base)) }
+    invariant @has_dropped() or every done in record.fields[..i] {
+      @has_all(field_runs(@layout, @message, @full_size, done, base))
+    }
 
     @visit_field(field, base)
   }
@@ -328,7 +331,7 @@ fn Walker.visit_field(edit self, field: Field, base: Size) {
 
   claim never panics except [visited.out_of_memory]
   claim if succeeds {
-    @has_found(old self, field_runs(@layout, @message, field, base))
+    @has_found(old self, field_runs(@layout, @message, @full_size, field, base))
   }
 
   if field.offset is some(offset) { return @visit_offset(field, base, offset) }
@@ -353,7 +356,7 @@ fn Walker.visit_counted(edit self, field: Field, base: Size, number: Number, cap
 
   claim never panics except [visited.out_of_memory]
   claim if succeeds {
-    @has_found(old self, field_runs(@layout, @message, field, base))
+    @has_found(old self, field_runs(@layout, @message, @full_size, field, base))
   }
 
   start = base + field.at
@@ -383,7 +386,7 @@ fn Walker.visit_offset(edit self, field: Field, base: Size, offset: Offset) {
 
   claim never panics except [visited.out_of_memory]
   claim if succeeds {
-    @has_found(old self, field_runs(@layout, @message, field, base))
+    @has_found(old self, field_runs(@layout, @message, @full_size, field, base))
   }
 
   var link = Link { name: field.name, at: base + field.at, offset: @range_of(offset.number, base) }
@@ -446,7 +449,8 @@ fn Walker.visit_terminated(edit self, link: Link, item: Item, start: Size) {
 }
 
 // Returns the size of a run of items, and what's wrong with it. If anything is, the size covers all
-// that there's room for, since any of that may be private.
+// that there's room for, since any of that may be private. But a run whose count was lost to a cut
+// has no items, or it would hide the whole ones that arrived before it.
 inline fn Walker.measure(
   self,
   start: Size,
@@ -466,7 +470,8 @@ inline fn Walker.measure(
     if items == 0 or start + items * stride <= @message.size { return (Size(items * stride), none) }
   }
 
-  (room, @overrun(start, count, stride, numbers_end))
+  is_count_lost = count is none and numbers_end <= i128(@full_size)
+  (if is_count_lost { 0 } else { room }, @overrun(start, count, stride, numbers_end))
 }
 
 // Returns the problem of a field that isn't all inside the message. That depends on whether all
@@ -499,7 +504,7 @@ fn Walker.visit_union(edit self, field: Field, base: Size, number: Number) {
 
   claim never panics except [visited.out_of_memory]
   claim if succeeds {
-    @has_found(old self, field_runs(@layout, @message, field, base))
+    @has_found(old self, field_runs(@layout, @message, @full_size, field, base))
   }
 
   :record(union) = field.item else panic("only a union has a tag")

@@ -24,9 +24,9 @@ spec fn Walker.has_dropped(self) -> Bool { @earlier is not none and @links.size 
 spec fn Walker.has_shortened(self) -> Bool { @has_dropped() and @message.size < @full_size }
 
 spec fn Walker.can_reach(self, run: Run) -> Bool {
-  is_reached(@layout, @message, run)
+  is_reached(@layout, @message, @full_size, run)
     or (@has_shortened()
-      and (run.item == :plain(:unused) or starts_reached(@layout, @message, run)))
+      and (run.item == :plain(:unused) or starts_reached(@layout, @message, @full_size, run)))
 }
 
 // Whether it has reached just these runs since `before`, or else dropped or shortened them.
@@ -53,17 +53,17 @@ spec fn Walker.has_gone_on(self, before: Walker) -> Bool {
 spec fn Walker.has_stayed_in(self, before: Walker, place: Place) -> Bool {
   @has_gone_on(before) and every run in @reached.runs {
     before.reached.runs.has(run)
-      or leads_to(@layout, @message, place, run)
+      or leads_to(@layout, @message, @full_size, place, run)
       or (@has_shortened()
         and (run.item == :plain(:unused) or any whole: Run {
-          leads_to(@layout, @message, place, whole) and run.is_start_of(whole)
+          leads_to(@layout, @message, @full_size, place, whole) and run.is_start_of(whole)
         }))
   }
 }
 
 spec fn Walker.has_visited(self, place: Place) -> Bool {
   every run: Run {
-    if leads_to(@layout, @message, place, run) { @reached.runs.has(run) }
+    if leads_to(@layout, @message, @full_size, place, run) { @reached.runs.has(run) }
   }
 }
 

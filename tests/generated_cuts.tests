@@ -1,7 +1,7 @@
 // The rules for a message that was cut short, on random messages under random schemas.
 
 import random { Rng }
-import scrub { Schema }
+import scrub { Fault, Schema }
 import ./draw { random_message, random_plan }
 import ./helpers { Outcome, run_schema, run_schema_cut }
 import ./mistakes { with_places }
@@ -112,6 +112,19 @@ test "wherever a sound message is cut, it shows no more than the whole one, and 
   }
 }
 
+// A union is erased with its tag, and the result's reader then takes it for case 0.
+fn is_in_erased_union(plan: Plan, faults: [Fault], at: Int) -> Bool {
+  for id, declared in plan.types {
+    for field in declared.fields.filter(each => each.length is :tagged(_)) {
+      for fault in faults.filter(each => each.field == "T{id}.{field.name}") {
+        if fault.at <= at < fault.at + plan.room_for(field) { return true }
+      }
+    }
+  }
+
+  false
+}
+
 test "wherever a sound message is cut, what's dropped hides nothing of what's kept" (seed: u64) {
   set_time_limit(120s)
   var rng = random.new(seed)
@@ -125,7 +138,9 @@ test "wherever a sound message is cut, what's dropped hides nothing of what's ke
 
       // Every field that a reader of the result comes to has its value, or a stand-in.
       for at, class in schema.scrub(edit message, [0; 16]).classes {
-        if class is :public | :replaceable { expect report.classes[at] != :broken }
+        if class is :public | :replaceable and report.classes[at] == :broken {
+          expect is_in_erased_union(plan, report.faults, at)
+        }
       }
 
       // A link that arrived is only zeroed along with a cut run of its own struct.
