@@ -1,6 +1,9 @@
 // What a sound record needs follows its offsets, counts, tags and replaceable values.
 
+import random
 import scrub { Schema }
+import ./model
+import ./writer { plan_with_runs, sound_message }
 
 const key: [u8; 16] = [0, 1, 2, 3, 4, 5, 6, 7, 8, 9, 10, 11, 12, 13, 14, 15]
 
@@ -61,4 +64,109 @@ test "nor do they when their entries share a text" {
   entries = concat([words([1_600_004]), filler(16)]).repeat(80_000)
   message = concat([words([80_000]), entries, "f".repeat(200), [0]])
   expect scrubbed(schema, message, 64 << 20) == message
+}
+
+// These are README.md's costs, with a quarter more for its "about", and a little for the schema.
+fn budget_for(numbers: Int, values: Int) -> u64 { u64(340 * numbers + 170 * values + 4096) }
+
+// What an entry holds besides its links.
+data Body { fields: Text, size: Size, values: Int = 0 }
+
+fn any_body() -> Body {
+  each(
+    Body { fields: "a: T1;", size: 2 },
+    Body { fields: "a: T6;", size: 64 },
+    Body { fields: "a: W99; b: W99[3];", size: 4 },
+    Body { fields: "a: T0; b: T0; c: T0; d: T0; e: T0[2]; f: T0; g: T0;", size: 8 },
+    Body { fields: "a: T0; b at 0: W0; c at 0: T1; d at 0: W1[2];", size: 2 },
+    Body { fields: "replaceable a: u16; replaceable b: text[4];", size: 6, values: 2 },
+    Body { fields: "public a: text[1100]; secret b: u8;", size: 1101 },
+    Body { fields: "public a: bytes[1100]; secret b: bytes[1100];", size: 2200 },
+    Body { fields: "public a: bytes[1100]; public b at 1: bytes[1099]; secret c: u8;", size: 1101 },
+    Body { fields: "public a: u8;", size: 1 },
+  )
+}
+
+// T6 is a tree of 64 bytes, and W99 is one byte inside a hundred structs.
+fn nested_types() -> Text {
+  var out = `struct T0 { public a: u8; } struct W0 { a: T0; }`
+  for i in 1..=6 { out.add("struct T{i} \{ a: T{i - 1}; b: T{i - 1}; }") }
+  for i in 1..100 {
+    out.add("struct W{i} \{ a: W{i - 1}; public empty: text[0]; }")
+  }
+
+  out
+}
+
+// Where each entry's link leads. The entries are an array, and a long text follows them.
+type Target = nowhere | root | next | previous | next_link | all_entries | text | shared_struct
+
+test "an array's entries cost no more than their links and values, however they're joined" {
+  set_time_limit(120s)
+  (body, target, count) = (any_body(), each(Target.all), 1025)
+  link = match target {
+    :nowhere | :next | :previous => "to: relative i32 -> E;"
+    :root => "to: relative i32 -> A;"
+    :next_link => "to: relative i32 -> Link;"
+    :all_entries => "to: relative i32 -> E[{count}];"
+    :text => "public to: relative i32 -> text;"
+    :shared_struct => "to: relative i32 -> T6[300];"
+  }
+
+  size = body.size + 4
+  var message = words([count])
+  for i in 0..count {
+    message.extend(filler(body.size))
+    place = match target {
+      :nowhere => message.size
+      :root => 0
+      :next => 4 + (i + 1) % count * size
+      :previous => 4 + max(i - 1, 0) * size
+      :next_link => 4 + (i + 1) % count * size + body.size
+      :all_entries => 4
+      :text | :shared_struct => 4 + count * size
+    }
+
+    message.extend(words([place - message.size]))
+  }
+
+  schema = """
+    {nested_types()}
+    packed struct Link \{ {link} }
+    packed struct E \{ {body.fields} link: Link; }
+    packed struct A \{ public n: u32; e: E[n]; }
+    """
+  message.extend(concat([filler(100_000), [0], filler(100_000)]))
+  _ = scrubbed(schema, message, budget_for(1 + count, count * body.values))
+}
+
+test "so do the nodes of a list, whether it ends or leads back" {
+  set_time_limit(120s)
+  (body, count, links) = (any_body(), 1537, each(1, 2))
+  size = body.size + 4 * links + 3
+  node_at = List.filled_by(count, i => 4 + i * size)
+  last_leads_to = each(0, node_at[0], node_at[count / 2])
+  var message = words([4])
+  for i in 0..count {
+    (next, previous) = (node_at.get(i + 1) else last_leads_to, node_at.get(i - 1) else 0)
+    message.extend(concat([filler(body.size), words([next, previous][..links]), filler(3)]))
+  }
+
+  pointers = ["next: offset u32 -> N;", "previous: offset u32 -> N;"][..links].join(" ")
+  schema = """
+    {nested_types()}
+    packed struct N \{ {body.fields} {pointers} }
+    struct A \{ first: offset u32 -> N; }
+    """
+  _ = scrubbed(schema, message, budget_for(1 + count * links, count * body.values))
+}
+
+test "and so does a random record that shares its parts, whatever is left after it" (seed: u64) {
+  var rng = random.new(seed)
+  plan = plan_with_runs(edit rng)
+  message = sound_message(edit rng, plan, sharing: 0.5)
+  (numbers, values) = model.count_parts(plan, message)
+  var padded = concat([message, filler(1 << 16)])
+  report = Schema.parse(plan.text()).scrub_within(edit padded, key, budget_for(numbers, values))
+  expect report.faults == []
 }

@@ -76,6 +76,13 @@ pub fn counts(plan: Plan, message: [u8]) -> List<List<Int>> {
   read(plan, message).links.filter_map(link => link.run?.count)
 }
 
+// Returns how many offsets, counts and tags the message has, and how many replaceable values.
+pub fn count_parts(plan: Plan, message: [u8]) -> (Int, Int) {
+  reader = read(plan, message)
+  numbers = reader.links.sum(link => if link.offset.is_empty() or link.run is none { 1 } else { 2 })
+  (numbers, reader.values.size)
+}
+
 // Whether some run loses its offset, and not its count.
 pub fn has_left_out(plan: Plan, message: [u8], full_size: u64) -> Bool {
   (_, reader) = read_what_stays(plan, message, full_size)

@@ -17,6 +17,8 @@ type Writer {
   out: List<u8> = [],
   pending: List<Pointer> = [],
   gaps: List<Gap> = [],
+  sharing: F64,
+  structs: List<(Int, Int)> = [],  // The type and the place of each that has been written.
 }
 
 // Beyond this size, every offset is 0, so each place fits even an i8.
@@ -52,8 +54,9 @@ pub fn plan_with_runs(edit rng: Rng) -> Plan {
 
 fn Field.is_run(self) -> Bool { @length is :counted(_) | :bounded(_, _) }
 
-pub fn sound_message(edit rng: Rng, plan: Plan) -> List<u8> {
-  var writer = Writer { plan, rng }
+// `sharing` is the chance that an offset to one struct leads to one that's there already.
+pub fn sound_message(edit rng: Rng, plan: Plan, sharing: F64 = 0.0) -> List<u8> {
+  var writer = Writer { plan, rng, sharing }
   writer.write_struct(plan.root, 0)
   while not writer.pending.is_empty() {
     writer.write_target(writer.pending.swap_remove(writer.rng.below(writer.pending.size)))
@@ -65,6 +68,7 @@ pub fn sound_message(edit rng: Rng, plan: Plan) -> List<u8> {
 
 fn Writer.write_struct(edit self, id: Int, base: Int) {
   @grow_to(base + @plan.size_of(id))
+  @structs.push((id, base))
   fields = copy @plan.types[id].fields
   var selectors = Map<Text, Int>()
   for i, field in fields {
@@ -111,6 +115,13 @@ fn Writer.write_target(edit self, pointer: Pointer) {
   size = if is_terminated { 1 + @rng.below(4) } else { count * @plan.item_size(field.item) }
   has_tail = field.item is :declared(id) and @plan.types[id].has_tail()
   can_lead_back = not offset.is_relative or offset.number.kind == :signed
+  if can_lead_back and count == 1 and field.item is :declared(id) and @rng.chance(@sharing) {
+    others = @structs.filter(other => other.0 == id)
+    if @rng.choice(others) is some((_, base)) {
+      return @put(at, offset.number, if offset.is_relative { base - at } else { base })
+    }
+  }
+
   start = @room_for(size, can_lead_back and not has_tail)
   @put(at, offset.number, if offset.is_relative { start - at } else { start })
   if is_terminated {
