@@ -29,3 +29,15 @@ pub inline fn Budget.pay_for_push(edit self, item_size: ItemSize, count: Size = 
 pub fn Budget.pay_for_sort(edit self, count: Size, item_size: ItemSize) {
   @pay(count * (item_size + 32))
 }
+
+// How many items of one list have been paid for. A new item can take the place of one that was
+// removed, so only the most at one time are.
+pub type Room { items: Size }
+
+pub fn Room.new() -> Room { Room { items: 0 } }
+
+pub inline fn Room.pay_for(edit self, items: Size, item_size: ItemSize, edit budget: Budget) {
+  if items <= @items { return }
+  budget.pay_for_push(item_size, items - @items)
+  @items = items
+}

@@ -255,6 +255,15 @@ fn Builder.add_fields(edit self, edit record: Record, slots: Map<Text, Slot>, ga
   }
 
   record.fill_gaps(slots.map((_, slot) => (Size(slot.start), Size(slot.end))), gaps)
+  record.is_plain = record.fields.all(field => @is_plain(field))
+}
+
+fn Builder.is_plain(self, field: Field) -> Bool {
+  field.offset is none and field.length is :fixed(_) | :padded(_) and match field.item {
+    :plain(_) => true
+    :replaceable(_) | :last(_) => false
+    :record(id) => @records[id].is_plain
+  }
 }
 
 fn Builder.length_of(self, source: syntax.Field, slots: Map<Text, Slot>) -> Length {
@@ -298,7 +307,9 @@ fn Builder.integer(self, name: Name) -> Primitive {
 // An offset can lead to a type that's declared later, so this waits until all have been laid out.
 fn Builder.resolve_targets(edit self) {
   for source in @targets {
-    target = @records[@find(source.item)]
+    id = @find(source.item)
+    @records[id].is_target = true
+    target = @records[id]
     if target.cases is not none {
       fail @error(source.item, "has to be in a struct with its tag")
     }

@@ -20,7 +20,10 @@ pub data Record {
   name: Text,
   size: Extent = 0,
   alignment: Size = 1,
-  has_tail: Bool = false,  // Whether an array of any length follows its `size` bytes.
+  has_tail: Bool = false,   // Whether an array of any length follows its `size` bytes.
+  is_target: Bool = false,  // Whether an offset can lead to it.
+  // Whether it holds no offset, count, tag or replaceable value at any depth.
+  is_plain: Bool = false,
   spans: List<Span> = [],
   fields: List<Field> = [],
   cases: List<Case>? = none,  // A union has these in place of spans and fields.

@@ -28,6 +28,13 @@ pub fn Marks.new(size: Size) -> Marks {
   Marks { classes: List.filled(size, Class.unreachable), visited: Visited.new() }
 }
 
+pub fn Marks.clear(edit self) {
+  claim @classes.size == old @classes.size and every class in @classes { class == :unreachable }
+
+  @visited = Visited.new()
+  @classes.fill(:unreachable)
+}
+
 // Records that these bytes were reached as `class`.
 pub inline fn Marks.add(edit self, start: Size, end: Size, class: Class, edit budget: Budget) {
   require start < end <= @classes.size

@@ -3,7 +3,7 @@
 
 part proofs/queue
 
-import ./budget { Budget }
+import ./budget { Budget, Room }
 import ./layout { Layout }
 import ./visited { Lane, Range, Visited }
 
@@ -15,14 +15,21 @@ data Task { record: Size, start: Size, end: Size }
 
 const task_size = 24
 
+// If no fields overlap, a byte has at most two of its own, and a share of two that hold its struct.
+const fields_per_byte = 4
+
 pub type Queue {
   pub readonly layout: read Layout,
   pub readonly message_size: Size,
   tasks: List<Task> = [],
-  room: Size = 0,  // How many tasks have been paid for.
+  room: Room = Room.new(),
 
-  // Remembering where it has been is slow, and most messages don't need it. So a walk starts to
-  // only once this is spent, by one for each record and for each byte that a link leads to.
+  // Remembering where it has been is slow, and most messages don't need it. So a walk only
+  // remembers the records that offsets can lead to, and only after it has had to start again.
+  pub readonly has_started_again: Bool = false,
+
+  // How many more fields it can come to before it's clear that records overlap. From then on, it
+  // remembers them all.
   allowance: Size,
   visited: Visited = Visited.new(),
   pub readonly given: ProofOnly<List<Place>> = proof_only([]),  // What `next` has returned.
@@ -64,17 +71,31 @@ pub fn Queue.new(layout: Layout, message_size: Size) -> Queue {
   claim identical(result.layout, layout) and result.message_size == message_size
   claim result.given.is_empty() and every place: Place { not result.has(place) }
 
-  Queue { layout, message_size, allowance: 2 * message_size }
+  Queue { layout, message_size, allowance: fields_per_byte * message_size }
 }
 
-pub fn Queue.spend(edit self, amount: Size) {
-  claim every place: Place { @has(place) == (old self).has(place) }
-  claim @work_left() <= (old self).work_left()
+// Forgets all that was added, and keeps the room that it took.
+pub fn Queue.start_again(edit self) {
+  require @message_size <= 1 << 48
 
-  @allowance = max(@allowance - amount, 0)
+  claim @has_started_again and @given.is_empty() and every place: Place { not @has(place) }
+
+  @tasks.clear()
+  @given = proof_only([])
+  @visited = Visited.new()
+  @allowance = fields_per_byte * @message_size
+  @has_started_again = true
 }
 
-pub inline fn Queue.add(edit self, record: Size, start: Size, end: Size, edit budget: Budget) {
+// `is_linked` says whether an offset leads to the records, and not the struct that holds them.
+pub inline fn Queue.add(
+  edit self,
+  record: Size,
+  start: Size,
+  end: Size,
+  is_linked: Bool,
+  edit budget: Budget,
+) {
   require record < @layout.records.size and start < end <= @message_size
 
   claim every place: Place {
@@ -84,17 +105,19 @@ pub inline fn Queue.add(edit self, record: Size, start: Size, end: Size, edit bu
 
   claim if succeeds { @work_left() <= (old self).work_left() }
 
-  if @allowance == 0 { return @add_unseen(record, start, end, edit budget) }
-  @pay_for_room(1, edit budget)
+  if @allowance == 0 or (@has_started_again and (is_linked or @is_costly_twice(record))) {
+    return @add_unseen(record, start, end, edit budget)
+  }
+
+  @room.pay_for(@tasks.size + 1, task_size, edit budget)
   @tasks.push(Task { record, start, end })
 }
 
-// A new task can take the place of a finished one, so only the most at one time are paid for.
-inline fn Queue.pay_for_room(edit self, more: Size, edit budget: Budget) {
-  needed = @tasks.size + more
-  if needed <= @room { return }
-  budget.pay_for_push(task_size, needed - @room)
-  @room = needed
+// Whether an offset may lead to a nested record too, and a second visit would take more memory.
+fn Queue.is_costly_twice(self, record: Size) -> Bool {
+  proved require record < @layout.records.size
+
+  @layout.records[record].is_target and not @layout.records[record].is_plain
 }
 
 fn Queue.add_unseen(edit self, record: Size, start: Size, end: Size, edit budget: Budget) {
@@ -113,7 +136,7 @@ fn Queue.add_unseen(edit self, record: Size, start: Size, end: Size, edit budget
   (first, phase) = (start / size, start % size)
   last = (end - 1 - phase) / size
   proof items_in_lane(@layout, record, start, end)
-  @pay_for_room(@visited.max_parts(), edit budget)
+  @room.pay_for(@tasks.size + min(@visited.max_parts(), last + 1 - first), task_size, edit budget)
   parts = @visited.add((record, phase), first, last + 1, edit budget)
   for i, part in parts {
     invariant every place: Place {
@@ -156,9 +179,13 @@ pub inline fn Queue.next(edit self) -> Place? {
 
   task = try @tasks.pop()
   place = Place { record: task.record, base: task.start }
-  after = task.start + @layout.records[task.record].size
+  record = @layout.records[task.record]
+  after = task.start + record.size
   if after < task.end { @tasks.push(Task { ..task, start: after }) }
   @given = proof_only(@given + [place])
-  @allowance = max(@allowance - 1, 0)
+
+  // Plain fields that lie over each other count for no more than their record's bytes.
+  fields = record.fields.size + min(record.spans.size, record.size)
+  @allowance = max(@allowance - max(fields, 1), 0)
   place
 }

@@ -2,16 +2,16 @@ import ./builder
 
 type Position = Int where 0 <= it < 24
 
-test "with no allowance, each record of overlapping arrays is given once" (
+test "after a new start, each record of overlapping arrays is given once" (
   arrays: List<(Position, Position)>,
 ) {
   layout = builder.compile("little_endian; root A; struct A \{ public a: u8[3]; }")
   var queue = Queue.new(layout, 24), expected = Set<Int>(), given = List<Int>()
   var budget = Budget.new(1 << 30)
-  queue.spend(1000)
+  queue.start_again()
   for (a, b) in arrays {
     (start, end) = (min(a, b), max(a, b) + 1)
-    queue.add(0, start, end, edit budget)
+    queue.add(0, start, end, true, edit budget)
     for base in start..end by 3 { expected.add(base) }
   }
 

@@ -1,7 +1,7 @@
 // Keeps what a walk has reached: the classes of bytes, the replaceable values, and the records that
 // it has still to visit.
 
-import ./budget { Budget }
+import ./budget { Budget, Room }
 import ./classes { Class }
 import ./layout { Item, Layout }
 import ./marks { Marks }
@@ -16,6 +16,7 @@ pub data Findings { classes: List<Class>, values: List<Value> }
 pub type Reached {
   marks: Marks,
   values: List<Value> = [],
+  room: Room = Room.new(),
   pub readonly queue: Queue,
   pub readonly runs: ProofOnly<List<Run>> = proof_only([]),  // All that have been added.
 }
@@ -62,6 +63,7 @@ pub spec fn Reached.has_gained(self, before: Reached, runs: [Run]) -> Bool {
     and @queue.work_left() <= before.queue.work_left()
     and identical(@queue.layout, before.queue.layout)
     and @queue.message_size == before.queue.message_size
+    and @queue.has_started_again == before.queue.has_started_again
 }
 
 pub fn Reached.new(layout: Layout, message_size: Size) -> Reached {
@@ -73,8 +75,38 @@ pub fn Reached.new(layout: Layout, message_size: Size) -> Reached {
   Reached { marks: Marks.new(message_size), queue: Queue.new(layout, message_size) }
 }
 
+// Whether the record may have been visited, since something has reached a byte that it marks at
+// once.
+pub inline fn Reached.may_have_visited(self, place: Place) -> Bool {
+  proved require place.record < @queue.layout.records.size and place.base < @queue.message_size
+
+  claim never panics
+
+  at = place.base + (@queue.layout.records[place.record].spans.first()?.start else 0)
+  @marks.classes.get(at) is some(class) and class != :unreachable
+}
+
+// Forgets all that was reached, and keeps the room that it took.
+pub fn Reached.start_again(edit self) {
+  claim identical(@queue.layout, old @queue.layout)
+    and @queue.message_size == old @queue.message_size
+  claim @queue.has_started_again and @runs.is_empty() and @queue.given.is_empty()
+
+  @marks.clear()
+  @values.clear()
+  @queue.start_again()
+  @runs = proof_only([])
+}
+
 // Adds as much of a run of items as lies inside the message.
-pub inline fn Reached.add(edit self, item: Item, start: Size, full_end: Size, edit budget: Budget) {
+pub inline fn Reached.add(
+  edit self,
+  item: Item,
+  start: Size,
+  full_end: Size,
+  edit budget: Budget,
+  is_linked: Bool = false,
+) {
   proved require item.is_valid_in(@queue.layout.records)
 
   claim never panics except [visited.out_of_memory]
@@ -88,7 +120,7 @@ pub inline fn Reached.add(edit self, item: Item, start: Size, full_end: Size, ed
     :plain(class) => @marks.add(start, end, class, edit budget)
     :replaceable(alphabet) => return @add_value(Value { start, end, alphabet }, edit budget)
     :last(n) => return @add_digits(n, start, full_end, edit budget)
-    :record(record) => @queue.add(record, start, end, edit budget)
+    :record(record) => @queue.add(record, start, end, is_linked, edit budget)
   }
 
   @runs = proof_only(@runs + [Run { item, start, end }])
@@ -97,7 +129,7 @@ pub inline fn Reached.add(edit self, item: Item, start: Size, full_end: Size, ed
 inline fn Reached.add_value(edit self, value: Value, edit budget: Budget) {
   proved require value.start < value.end <= @queue.message_size
 
-  budget.pay_for_push(value_size)
+  @room.pay_for(@values.size + 1, value_size, edit budget)
   @marks.add(value.start, value.end, :replaceable, edit budget)
   @values.push(value)
   @runs = proof_only(@runs + [run_of(value)])
@@ -140,13 +172,6 @@ pub inline fn Reached.mark(
   if start >= end { return }
   @marks.add(start, end, class, edit budget)
   @runs = proof_only(@runs + [Run { item: :plain(class), start, end }])
-}
-
-// Notes that a link leads to this many bytes.
-pub fn Reached.spend(edit self, amount: Size) {
-  claim @has_gained(old self, [])
-
-  @queue.spend(amount)
 }
 
 // Returns a record to visit, or none if there are no more.

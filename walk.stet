@@ -9,7 +9,7 @@
 
 part proofs/walk
 
-import ./budget { Budget }
+import ./budget { Budget, Room }
 import ./classes { Class }
 import ./cuts { Count }
 import ./layout { Field, Item, Layout, Number, Offset }
@@ -47,6 +47,7 @@ type Walker {
   counts: [Count],    // What the second walk takes in place of the message's own counts.
   reached: Reached,
   links: List<Link> = [],  // The second walk notes only those that it drops or shortens.
+  room: Room = Room.new(),
   zeros: Zeros,
   budget: Budget,
 }
@@ -272,16 +273,26 @@ fn Walker.run(edit self) {
   }
 
   proof reading.reaches_root(@layout, @message, @full_size)
-  @reached.add(:record(@layout.root), 0, @layout.records[@layout.root].size, edit @budget)
+  @reach_root()
   loop {
     spec work = @reached.queue.work_left()
 
-    decreases (work.0, work.1, work.2)
+    decreases (Int(not @reached.queue.has_started_again), work.0, work.1, work.2)
     invariant every run in reading.root_of(@layout, @message) { @reached.runs.has(run) }
     invariant every run in @reached.runs { @can_reach(run) }
     invariant @has_dropped() or every place in @reached.queue.given { @has_visited(place) }
 
     place = @reached.next() else break
+
+    // Visiting a record twice would note its links and values twice. The walk doesn't know which it
+    // has visited, so it starts again, and this time remembers them.
+    if not @reached.queue.has_started_again and @reached.may_have_visited(place) {
+      @links.clear()
+      @reached.start_again()
+      @reach_root()
+      continue
+    }
+
     prove every run: Run {
       if leads_to(@layout, @message, @full_size, place, run) {
         is_reached(@layout, @message, @full_size, run)
@@ -298,6 +309,11 @@ fn Walker.run(edit self) {
 
     @visit_record(place)
   }
+}
+
+inline fn Walker.reach_root(edit self) {
+  size = @layout.records[@layout.root].size
+  @reached.add(:record(@layout.root), 0, size, edit @budget, is_linked: true)
 }
 
 fn Walker.visit_record(edit self, place: Place) {
@@ -375,7 +391,6 @@ fn Walker.visit_counted(edit self, field: Field, base: Size, number: Number, cap
   }
 
   used = @follow_items(link, size) else return
-  if capacity is none { @reached.spend(used) }
   item = field.item.private_unless(problem is none and used == size)
   @reached.add(item, start, start + used, edit @budget)
   @reached.mark(:unused, start + used, start + room, edit @budget)
@@ -421,12 +436,11 @@ fn Walker.visit_offset(edit self, field: Field, base: Size, offset: Offset) {
   arrived = @items_at(field, start, count, problem)
   contents = if problem == :cut_short and arrived is :items(0, _) { Contents.lost } else { arrived }
   used = @follow_items(Link { ..link, contents, problem }, size) else return
-  @reached.spend(used)
   if field.length is :padded(capacity) {
     @reach_padded(field.item, start, start + capacity)
   } else {
     item = field.item.private_unless(problem is none and used == size)
-    @reached.add(item, start, start + used, edit @budget)
+    @reached.add(item, start, start + used, edit @budget, is_linked: true)
   }
 }
 
@@ -442,7 +456,6 @@ fn Walker.visit_terminated(edit self, link: Link, item: Item, start: Size) {
   zero = @zeros.first_in(start, @message.size, edit @budget)
   problem: Problem? = if zero == @message.size { @overrun(zero, 1, 1, 0) } else { none }
   if @follows(Link { ..link, contents: :text(zero), problem }) {
-    @reached.spend(zero - start)
     @reached.add(item.private_unless(problem is none), start, zero, edit @budget)
     @reached.mark(:structure, zero, zero + 1, edit @budget)
   }
@@ -559,7 +572,7 @@ inline fn Walker.follow_items(edit self, link: Link, size: Size) -> Size? {
 inline fn Walker.note(edit self, link: Link) {
   proved require @can_hold(link)
 
-  @budget.pay_for_push(link_size)
+  @room.pay_for(@links.size + 1, link_size, edit @budget)
   @links.push(link)
 }
 

@@ -45,6 +45,7 @@ spec fn Walker.has_found(self, before: Walker, runs: [Run]) -> Bool {
 spec fn Walker.has_gone_on(self, before: Walker) -> Bool {
   @links.size >= before.links.size
     and @reached.queue.given == before.reached.queue.given
+    and @reached.queue.has_started_again == before.reached.queue.has_started_again
     and @reached.queue.work_left() <= before.reached.queue.work_left()
     and @has_all(before.reached.runs)
 }
