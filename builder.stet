@@ -241,7 +241,7 @@ fn Builder.add_fields(edit self, edit record: Record, slots: Map<Text, Slot>, ga
         slot.end,
         if depended_on.has(field_name) { :structure } else { class },
       )
-    } else {
+    } else if slot.start < slot.end or length is not :fixed(_) | :padded(_) {
       name = @add_name("{record.name}.{field_name}")
       record.fields.push(Field {
         name,
@@ -256,6 +256,9 @@ fn Builder.add_fields(edit self, edit record: Record, slots: Map<Text, Slot>, ga
 
   record.fill_gaps(slots.map((_, slot) => (Size(slot.start), Size(slot.end))), gaps)
   record.is_plain = record.fields.all(field => @is_plain(field))
+
+  // The walk takes the last record first, so these don't pile up while it follows an offset.
+  record.fields.sort_by(field => @is_plain(field))
 }
 
 fn Builder.is_plain(self, field: Field) -> Bool {
@@ -306,9 +309,10 @@ fn Builder.integer(self, name: Name) -> Primitive {
 
 // An offset can lead to a type that's declared later, so this waits until all have been laid out.
 fn Builder.resolve_targets(edit self) {
+  innermost = @unwrapped()
   for source in @targets {
     id = @find(source.item)
-    @records[id].is_target = true
+    @records[innermost[id]].is_target = true
     target = @records[id]
     if target.cases is not none {
       fail @error(source.item, "has to be in a struct with its tag")
@@ -322,9 +326,29 @@ fn Builder.resolve_targets(edit self) {
   sizes = @records.map(record => record.size)
   for edit record in @records {
     for edit field in record.fields {
-      if field.item is :record(id) { field.stride = sizes[id] }
+      if field.item is :record(id) {
+        field.item = :record(innermost[id])
+        field.stride = sizes[id]
+      }
     }
   }
+}
+
+// A struct that's nothing but one other is read as that one, so that deep nesting takes no time.
+// Returns the record that each is read as.
+fn Builder.unwrapped(self) -> List<Size> {
+  var ids = List.filled_by(@records.size, id => Size(id))
+  for id, record in @records {
+    if record.spans.is_empty()
+        and record.fields is [only]
+        and only.offset is none
+        and only.length == :fixed(1)
+        and only.item is :record(inner) {
+      ids[id] = ids[inner]
+    }
+  }
+
+  ids
 }
 
 // Returns the item and its size.

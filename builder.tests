@@ -33,6 +33,16 @@ test "a struct is aligned by its widest field" {
   expect a.size == 40 and a.fields[0].at == 8 and a.fields[0].stride == 16
 }
 
+test "a struct that's nothing but one other is read as that one" {
+  wrappers = `
+    struct B { public x: u16; } struct C { b: B; public empty: text[0]; } struct D { c: C[1]; }
+    struct Larger size 4 { d: D; }
+    `
+  a = root_of(wrappers + `struct A { d: D[2]; p: offset u8 -> D; q: offset u8 -> Larger; }`)
+  expect a.fields.sorted_by(field => field.at).map(field => field.item)
+    == [Item.record(0), :record(0), :record(3)]
+}
+
 test error_in {
   ""                                         => "A isn't a declared type"
   `struct A { b: B; }`                       => "B isn't a declared type"
