@@ -7,7 +7,10 @@ import ./visited { Visited }
 // Marking this many bytes is quicker than finding out whether they've been marked.
 const short_size = 1024
 
-pub type Marks { pub readonly classes: List<Class>, visited: Visited }
+// Overlapping fields can mark the whole message this many times before anything is remembered.
+const free_passes = 4
+
+pub type Marks { pub readonly classes: List<Class>, visited: Visited, allowance: Size }
   // Each class has a lane, and what's in it needn't be marked again.
   claim every class: Class {
     every at, found in @classes {
@@ -25,7 +28,8 @@ pub spec fn is_marked(before: [Class], after: [Class], start: Int, end: Int, cla
 pub fn Marks.new(size: Size) -> Marks {
   claim result.classes.size == size and every class in result.classes { class == :unreachable }
 
-  Marks { classes: List.filled(size, Class.unreachable), visited: Visited.new() }
+  classes = List.filled(size, Class.unreachable)
+  Marks { classes, visited: Visited.new(), allowance: free_passes * classes.size }
 }
 
 pub fn Marks.clear(edit self) {
@@ -33,6 +37,7 @@ pub fn Marks.clear(edit self) {
 
   @visited = Visited.new()
   @classes.fill(:unreachable)
+  @allowance = free_passes * @classes.size
 }
 
 // Records that these bytes were reached as `class`.
@@ -42,8 +47,21 @@ pub inline fn Marks.add(edit self, start: Size, end: Size, class: Class, edit bu
   claim if succeeds { is_marked(old @classes, @classes, start, end, class) }
   claim if fails { @classes == old @classes }
 
-  if end - start <= short_size { return mark(edit @classes[start..end], class) }
+  if end - start <= short_size or not @should_remember(start, end, class) {
+    return mark(edit @classes[start..end], class)
+  }
+
   @add_long(start, end, class, edit budget)
+}
+
+// Remembering takes memory, so a range that's new is just marked. Its middle stands for all of it.
+// Ranges that each have a new middle, and share a byte, have to keep doubling, so there are few.
+fn Marks.should_remember(edit self, start: Size, end: Size, class: Class) -> Bool {
+  require start < end <= @classes.size
+
+  if Int(@classes[(start + end) / 2]) < Int(class) { return false }
+  @allowance = max(@allowance - (end - start), 0)
+  @allowance == 0
 }
 
 fn Marks.add_long(edit self, start: Size, end: Size, class: Class, edit budget: Budget) {

@@ -129,6 +129,7 @@ pub fn Visited.add(
 
   if start < new_end {
     budget.pay_for_push(range_size)
+    parts.reserve_exact(1)  // This is usually the only part, and a push would make room for more.
     parts.push(Range { start, end: new_end })
   }
 
@@ -140,7 +141,7 @@ pub fn Visited.add(
 
 // A SortedMap panics if it grows past this, which would take petabytes. Testing for that here gives
 // the panic a name that a claim can leave out.
-const max_ranges = 1 << 48
+pub const max_ranges = 1 << 48
 
 pub fn out_of_memory() -> never { panic("there are more ranges than memory can hold") }
 

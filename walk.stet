@@ -48,11 +48,14 @@ type Walker {
   reached: Reached,
   links: List<Link> = [],  // The second walk notes only those that it drops or shortens.
   room: Room = Room.new(),
-  zeros: Zeros,
+
+  // These are apart so that a text which many offsets share doesn't get every buffer remembered.
+  linked_zeros: Zeros,
+  inline_zeros: Zeros,
   budget: Budget,
 }
   claim identical(@reached.queue.layout, @layout) and @reached.queue.message_size == @message.size
-  claim @zeros.message == @message
+  claim @linked_zeros.message == @message and @inline_zeros.message == @message
   claim if @earlier is some(classes) { classes.size == @message.size }
   claim @counts.is_empty() or (@earlier is not none and @message.size < @full_size)
   claim every link in @links { @can_hold(link) }
@@ -243,7 +246,8 @@ fn walk(
     earlier,
     counts,
     reached: Reached.new(layout, message.size),
-    zeros: Zeros.new(message),
+    linked_zeros: Zeros.new(message),
+    inline_zeros: Zeros.new(message),
     budget,
   }
 
@@ -437,7 +441,7 @@ fn Walker.visit_offset(edit self, field: Field, base: Size, offset: Offset) {
   contents = if problem == :cut_short and arrived is :items(0, _) { Contents.lost } else { arrived }
   used = @follow_items(Link { ..link, contents, problem }, size) else return
   if field.length is :padded(capacity) {
-    @reach_padded(field.item, start, start + capacity)
+    @reach_padded(field.item, start, start + capacity, is_linked: true)
   } else {
     item = field.item.private_unless(problem is none and used == size)
     @reached.add(item, start, start + used, edit @budget, is_linked: true)
@@ -453,7 +457,7 @@ fn Walker.visit_terminated(edit self, link: Link, item: Item, start: Size) {
     @has_found(old self, reading.terminated_runs(@message, item, start))
   }
 
-  zero = @zeros.first_in(start, @message.size, edit @budget)
+  zero = @linked_zeros.first_in(start, @message.size, edit @budget)
   problem: Problem? = if zero == @message.size { @overrun(zero, 1, 1, 0) } else { none }
   if @follows(Link { ..link, contents: :text(zero), problem }) {
     @reached.add(item.private_unless(problem is none), start, zero, edit @budget)
@@ -621,7 +625,7 @@ fn Walker.range_of(self, number: Number, base: Size) -> Range {
 // Returns how many of these bytes lie inside the message.
 fn Walker.space(self, start: Size, size: Size) -> Size { min(size, max(@message.size - start, 0)) }
 
-fn Walker.reach_padded(edit self, item: Item, start: Size, end: Size) {
+fn Walker.reach_padded(edit self, item: Item, start: Size, end: Size, is_linked: Bool = false) {
   proved require start <= end
   proved require item.is_valid_in(@layout.records)
 
@@ -631,7 +635,8 @@ fn Walker.reach_padded(edit self, item: Item, start: Size, end: Size) {
   }
 
   if start >= @message.size { return }
-  zero = @zeros.first_in(start, min(end, @message.size), edit @budget)
+  edit zeros = if is_linked { @linked_zeros } else { @inline_zeros }
+  zero = zeros.first_in(start, min(end, @message.size), edit @budget)
   is_whole = zero < @message.size or zero == end
   @reached.add(item.private_unless(is_whole), start, zero, edit @budget)
   @reached.mark(:structure, zero, min(zero + 1, end), edit @budget)

@@ -173,6 +173,35 @@ test "long texts and buffers keep within any budget" {
   check_budgets(schema_of(declarations), filled(0x120000, :ones))
 }
 
+// The map that remembers them takes the most room if they come in reverse order.
+test "long texts, buffers and arrays that are shared keep within any budget" {
+  set_time_limit(120s)
+  target = each(
+    "public a: offset u32 -> text;",
+    "public a: offset u32 -> bytes[1025];",
+    "a: offset u32 -> Inner;",
+    "a: offset u32 -> Inner[2];",
+  )
+
+  (count, is_reversed) = (1025, each(false, true))
+  var message = List<u8>()
+  for i in 0..8 * count {
+    message.put_le32(
+      u32(32 * count + 1026 * if is_reversed { count - 1 - i % count } else { i % count })
+    )
+  }
+
+  message.extend(concat([filled(1025, :ones), [0]]).repeat(count))
+  check_budgets(
+    schema_of("""
+      struct Inner \{ public a: u8; }
+      struct T \{ {target} }
+      struct A \{ t: T[{8 * count}]; }
+      """),
+    message,
+  )
+}
+
 test "many structs of a random schema keep within any budget" (seed: u64, filling: Filling) {
   set_time_limit(120s)
   var rng = random.new(seed)
