@@ -5,10 +5,8 @@ part proofs/queue
 
 import ./budget { Budget, Room }
 import ./layout { Layout }
+import ./places { Place, Places, max_records }
 import ./visited { Lane, Range, Visited }
-
-// A record, and the byte that it starts at.
-pub data Place { record: Size, base: Size }
 
 // The records from `start` to `end`.
 data Task { record: Size, start: Size, end: Size }
@@ -32,14 +30,16 @@ pub type Queue {
   // remembers them all.
   allowance: Size,
   visited: Visited = Visited.new(),
+  singles: Places = Places.new(),  // Until then, this has the records that aren't in arrays.
   pub readonly given: ProofOnly<List<Place>> = proof_only([]),  // What `next` has returned.
 }
+  claim @message_size <= 1 << 48
   claim every task in @tasks {
     task.record < @layout.records.size and task.start < task.end <= @message_size
   }
   // A record is only skipped if it was added before.
   claim every place: Place {
-    if is_seen(@layout, @visited, place) { @has(place) }
+    if is_seen(@layout, @visited, place) or @singles.has(place) { @has(place) }
   }
 
 // Whether the place is one of the array of records that runs from `start` to `end`.
@@ -76,13 +76,12 @@ pub fn Queue.new(layout: Layout, message_size: Size) -> Queue {
 
 // Forgets all that was added, and keeps the room that it took.
 pub fn Queue.start_again(edit self) {
-  require @message_size <= 1 << 48
-
   claim @has_started_again and @given.is_empty() and every place: Place { not @has(place) }
 
   @tasks.clear()
   @given = proof_only([])
   @visited = Visited.new()
+  @singles = Places.new()
   @allowance = fields_per_byte * @message_size
   @has_started_again = true
 }
@@ -105,8 +104,9 @@ pub inline fn Queue.add(
 
   claim if succeeds { @work_left() <= (old self).work_left() }
 
-  if @allowance == 0 or (@has_started_again and (is_linked or @is_costly_twice(record))) {
-    return @add_unseen(record, start, end, edit budget)
+  if @allowance == 0 { return @add_unseen(record, start, end, edit budget) }
+  if @has_started_again and (is_linked or @is_costly_twice(record)) {
+    return @add_once(record, start, end, edit budget)
   }
 
   @room.pay_for(@tasks.size + 1, task_size, edit budget)
@@ -118,6 +118,30 @@ fn Queue.is_costly_twice(self, record: Size) -> Bool {
   proved require record < @layout.records.size
 
   @layout.records[record].is_target and not @layout.records[record].is_plain
+}
+
+fn Queue.add_once(edit self, record: Size, start: Size, end: Size, edit budget: Budget) {
+  require record < @layout.records.size and start < end <= @message_size
+  proved require @allowance > 0
+
+  claim never panics except [visited.out_of_memory]
+  claim every place: Place {
+    @has(place)
+      == ((old self).has(place) or (succeeds and is_item(@layout, record, start, end, place)))
+  }
+
+  claim if succeeds { @work_left() <= (old self).work_left() }
+
+  size = @layout.records[record].size
+  if end - start > size or record >= max_records {
+    return @add_unseen(record, start, end, edit budget)
+  }
+
+  if @visited.covers((record, start % size), start / size) { return }
+  @room.pay_for(@tasks.size + 1, task_size, edit budget)
+  if @singles.add(Place { record, base: start }, edit budget) {
+    @tasks.push(Task { record, start, end })
+  }
 }
 
 fn Queue.add_unseen(edit self, record: Size, start: Size, end: Size, edit budget: Budget) {

@@ -5,7 +5,8 @@ import ./budget { Budget, Room }
 import ./classes { Class }
 import ./layout { Item, Layout }
 import ./marks { Marks }
-import ./queue { Place, Queue }
+import ./places { Place }
+import ./queue { Queue }
 import ./runs { Run, clipped, item_runs, run_of }
 import ./stand_ins { Value, value_size }
 import ./syntax { Last }

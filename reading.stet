@@ -8,7 +8,7 @@ part proofs/reading
 
 import ./classes { Class }
 import ./layout { Field, Item, Layout, Number, Span }
-import ./queue { Place }
+import ./places { Place }
 import ./runs { Run, clipped, item_runs, run_of, without_last }
 import ./stand_ins { Value }
 

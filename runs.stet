@@ -2,7 +2,8 @@
 
 import ./classes { Class }
 import ./layout { Item, Layout }
-import ./queue { Place, is_item }
+import ./places { Place }
+import ./queue { is_item }
 import ./stand_ins { Value }
 
 // The items that fill a message's bytes from `start` to `end`.

@@ -14,7 +14,7 @@ import ./classes { Class }
 import ./cuts { Count }
 import ./layout { Field, Item, Layout, Number, Offset }
 import ./links { Contents, Link, Problem, link_size }
-import ./queue { Place }
+import ./places { Place }
 import ./reached { Findings, Reached, values_fit }
 import ./reading {
   field_runs, is_reached, is_reached_as, is_value, leads_to, span_runs, starts_reached, text_runs,
