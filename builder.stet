@@ -257,8 +257,11 @@ fn Builder.add_fields(edit self, edit record: Record, slots: Map<Text, Slot>, ga
   record.fill_gaps(slots.map((_, slot) => (Size(slot.start), Size(slot.end))), gaps)
   record.is_plain = record.fields.all(field => @is_plain(field))
 
-  // The walk takes the last record first, so these don't pile up while it follows an offset.
-  record.fields.sort_by(field => @is_plain(field))
+  // The walk takes the last record first. In this order, nested ones don't pile up in its queue
+  // while it follows an offset to another.
+  record.fields.sort_by(field => {
+    (field.offset is none or field.item is not :record(_), @is_plain(field))
+  })
 }
 
 fn Builder.is_plain(self, field: Field) -> Bool {

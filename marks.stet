@@ -7,7 +7,8 @@ import ./visited { Visited }
 // Marking this many bytes is quicker than finding out whether they've been marked.
 const short_size = 1024
 
-// Overlapping fields can mark the whole message this many times before anything is remembered.
+// Fields that lie over each other can mark the whole message this many times, and not be
+// remembered.
 const free_passes = 4
 
 pub type Marks { pub readonly classes: List<Class>, visited: Visited, allowance: Size }
@@ -40,14 +41,21 @@ pub fn Marks.clear(edit self) {
   @allowance = free_passes * @classes.size
 }
 
-// Records that these bytes were reached as `class`.
-pub inline fn Marks.add(edit self, start: Size, end: Size, class: Class, edit budget: Budget) {
+// Records that these bytes were reached as `class`, through an offset if `is_linked` says so.
+pub inline fn Marks.add(
+  edit self,
+  start: Size,
+  end: Size,
+  class: Class,
+  edit budget: Budget,
+  is_linked: Bool = false,
+) {
   require start < end <= @classes.size
 
   claim if succeeds { is_marked(old @classes, @classes, start, end, class) }
   claim if fails { @classes == old @classes }
 
-  if end - start <= short_size or not @should_remember(start, end, class) {
+  if end - start <= short_size or not @should_remember(start, end, class, is_linked) {
     return mark(edit @classes[start..end], class)
   }
 
@@ -56,10 +64,11 @@ pub inline fn Marks.add(edit self, start: Size, end: Size, class: Class, edit bu
 
 // Remembering takes memory, so a range that's new is just marked. Its middle stands for all of it.
 // Ranges that each have a new middle, and share a byte, have to keep doubling, so there are few.
-fn Marks.should_remember(edit self, start: Size, end: Size, class: Class) -> Bool {
+fn Marks.should_remember(edit self, start: Size, end: Size, class: Class, is_linked: Bool) -> Bool {
   require start < end <= @classes.size
 
   if Int(@classes[(start + end) / 2]) < Int(class) { return false }
+  if is_linked { return true }
   @allowance = max(@allowance - (end - start), 0)
   @allowance == 0
 }

@@ -99,7 +99,8 @@ pub fn Reached.start_again(edit self) {
   @runs = proof_only([])
 }
 
-// Adds as much of a run of items as lies inside the message.
+// Adds as much of a run of items as lies inside the message. `is_linked` says whether an offset
+// leads to it, and only affects what's remembered.
 pub inline fn Reached.add(
   edit self,
   item: Item,
@@ -118,26 +119,34 @@ pub inline fn Reached.add(
   end = min(full_end, @queue.message_size)
   if start >= end { return }
   match item {
-    :plain(class) => @marks.add(start, end, class, edit budget)
-    :replaceable(alphabet) => return @add_value(Value { start, end, alphabet }, edit budget)
-    :last(n) => return @add_digits(n, start, full_end, edit budget)
+    :plain(class) => @marks.add(start, end, class, edit budget, is_linked)
+    :replaceable(alphabet) =>
+      return @add_value(Value { start, end, alphabet }, is_linked, edit budget)
+    :last(n) => return @add_digits(n, start, full_end, is_linked, edit budget)
     :record(record) => @queue.add(record, start, end, is_linked, edit budget)
   }
 
   @runs = proof_only(@runs + [Run { item, start, end }])
 }
 
-inline fn Reached.add_value(edit self, value: Value, edit budget: Budget) {
+inline fn Reached.add_value(edit self, value: Value, is_linked: Bool, edit budget: Budget) {
   proved require value.start < value.end <= @queue.message_size
 
   @room.pay_for(@values.size + 1, value_size, edit budget)
-  @marks.add(value.start, value.end, :replaceable, edit budget)
+  @marks.add(value.start, value.end, :replaceable, edit budget, is_linked)
   @values.push(value)
   @runs = proof_only(@runs + [run_of(value)])
 }
 
 // The last `n` digits are public, if the message has them all and they're no more than half.
-fn Reached.add_digits(edit self, n: Last, start: Size, full_end: Size, edit budget: Budget) {
+fn Reached.add_digits(
+  edit self,
+  n: Last,
+  start: Size,
+  full_end: Size,
+  is_linked: Bool,
+  edit budget: Budget,
+) {
   proved require start < min(full_end, @queue.message_size)
 
   claim never panics except [visited.out_of_memory]
@@ -147,10 +156,10 @@ fn Reached.add_digits(edit self, n: Last, start: Size, full_end: Size, edit budg
 
   end = min(full_end, @queue.message_size)
   if end < full_end or end - start < 2 * n {
-    return @add_value(Value { start, end, alphabet: :digits }, edit budget)
+    return @add_value(Value { start, end, alphabet: :digits }, is_linked, edit budget)
   }
 
-  @add_value(Value { start, end: end - n, alphabet: :digits }, edit budget)
+  @add_value(Value { start, end: end - n, alphabet: :digits }, is_linked, edit budget)
   @marks.add(end - n, end, :public, edit budget)
   @runs = proof_only(@runs + [Run { item: :last(n), start, end }])
 }

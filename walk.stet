@@ -460,7 +460,7 @@ fn Walker.visit_terminated(edit self, link: Link, item: Item, start: Size) {
   zero = @linked_zeros.first_in(start, @message.size, edit @budget)
   problem: Problem? = if zero == @message.size { @overrun(zero, 1, 1, 0) } else { none }
   if @follows(Link { ..link, contents: :text(zero), problem }) {
-    @reached.add(item.private_unless(problem is none), start, zero, edit @budget)
+    @reached.add(item.private_unless(problem is none), start, zero, edit @budget, is_linked: true)
     @reached.mark(:structure, zero, zero + 1, edit @budget)
   }
 }
@@ -638,7 +638,7 @@ fn Walker.reach_padded(edit self, item: Item, start: Size, end: Size, is_linked:
   edit zeros = if is_linked { @linked_zeros } else { @inline_zeros }
   zero = zeros.first_in(start, min(end, @message.size), edit @budget)
   is_whole = zero < @message.size or zero == end
-  @reached.add(item.private_unless(is_whole), start, zero, edit @budget)
+  @reached.add(item.private_unless(is_whole), start, zero, edit @budget, is_linked)
   @reached.mark(:structure, zero, min(zero + 1, end), edit @budget)
-  @reached.mark(:unused, zero + 1, end, edit @budget)
+  @reached.add(:plain(:unused), zero + 1, end, edit @budget, is_linked)
 }
