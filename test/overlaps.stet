@@ -1,0 +1,64 @@
+// Scrubs messages whose structs have many fields, and overlap, under the default budget. Work that
+// grew as a message's size times those fields would take far longer than the time limit.
+
+import scrub { Report, Schema, Tally }
+
+// The slowest takes under a second, which leaves room for a slow or busy machine.
+const time_limit = 5s
+
+const snapshots = `
+  struct E { s: offset u32 -> Snap[k]; public k: u32; }
+  struct A { public n: u32; e: offset u32 -> E[n]; }
+  `
+
+fn main() {
+  check_flipped_bit(2000, 250_000)
+  check_flipped_bit(400, 4_000_000)
+
+  // Each array starts one byte after the one before.
+  entries = List.filled_by(8000, j => words([100_000 + j, 100]))
+  staggered = filled_to(1_000_016, concat([words([8000, 8]), entries.join([])]))
+  report = timed(snap(2000, "public a#: u32; secret b#: u32;") + snapshots, staggered)
+  is_whole = report.tally == Tally { kept: 64_012, secret: 807_995, unreachable: 128_009 }
+  if not is_over_budget(report) and not is_whole { panic("the tally was {report.tally}") }
+}
+
+fn check_flipped_bit(fields: Int, count: Int) {
+  declarations = snap(fields, "public a#: u32; secret b#: u32;") + snapshots
+  var message = words([1, 8, 16, count / fields] + List.filled_by(count, i => 100_000 + i / 2))
+  sound = timed(declarations, message)
+  if sound.faults != [] or sound.tally != (Tally { kept: 16 + 2 * count, secret: 2 * count }) {
+    panic("the sound tally was {sound.tally}")
+  }
+
+  message[3] = 1
+  _ = timed(declarations, message)
+}
+
+// Declares a struct that repeats a pair of fields, with a number in place of each #.
+fn snap(fields: Int, pair: Str) -> Text {
+  "struct Snap \{ {List.filled_by(fields / 2, i => pair.replace("#", "{i}")).join(" ")} }"
+}
+
+fn timed(declarations: Str, original: [u8]) -> Report {
+  schema = Schema.parse("little_endian; root A; {declarations}")
+  var message = copy original
+  start = Clock.monotonic()
+  report = schema.scrub(edit message, [7; 16])
+  time = Clock.monotonic() - start
+  if time > time_limit { panic("it took {time}, for {declarations.first_bytes(200)}") }
+  report
+}
+
+fn is_over_budget(report: Report) -> Bool { report.faults.first()?.problem == :over_budget }
+
+fn words(numbers: [Int]) -> List<u8> {
+  var out = List<u8>()
+  for number in numbers { out.put_le32(u32(number)) }
+  out
+}
+
+fn filled_to(size: Size, take start: List<u8>) -> List<u8> {
+  start.grow_to(size, 'x')
+  start
+}
