@@ -12,6 +12,7 @@ const snapshots = `
   `
 
 fn main() {
+  check_every_kind()
   check_flipped_bit(2000, 250_000)
   check_flipped_bit(400, 4_000_000)
 
@@ -21,6 +22,39 @@ fn main() {
   report = timed(snap(2000, "public a#: u32; secret b#: u32;") + snapshots, staggered)
   is_whole = report.tally == Tally { kept: 64_012, secret: 807_995, unreachable: 128_009 }
   if not is_over_budget(report) and not is_whole { panic("the tally was {report.tally}") }
+}
+
+// Tries each kind of field that takes no memory, with each way that structs can overlap.
+fn check_every_kind() {
+  size = 1 << 20
+  for pair in [
+    "public a#: u8; secret b#: u8;",
+    "public a#: bytes[40]; secret b#: bytes[40];",
+    "public a#: text[2]; public b#: text[6];",
+    "a#: Byte; b#: Pair[2];",
+  ] {
+    types = `struct Byte { public a: u8; } struct Pair { a: Byte; b: Byte; }` + snap(2000, pair)
+    fitting = Schema.parse("little_endian; root Snap; {types}")
+    var zeros = List.filled(size, u8(0))
+    count = (size - 100_000) / (size - fitting.scrub(edit zeros, [7; 16]).tally.unreachable)
+
+    // The same number of structs, side by side, is nothing to refuse.
+    if timed(types + snapshots, filled_to(size, words([1, 8, 16, count]))).faults != [] {
+      panic("a sound record had faults, for {pair}")
+    }
+
+    for items in [1, count] {
+      for step in [1, 4, -1] {
+        entries = List.filled_by(10_000, j => words([90_000 + step * j % 9000, items]))
+        message = filled_to(size, concat([words([10_000, 8]), entries.join([])]))
+        _ = timed(types + snapshots, message)
+      }
+    }
+
+    views = List.filled_by(1000, i => "v{i} at {i}: Snap;").join(" ")
+    overlaid = "struct E \{ {views} } struct A \{ e: E[{count}]; }"
+    _ = timed(types + overlaid, filled_to(size, []))
+  }
 }
 
 fn check_flipped_bit(fields: Int, count: Int) {
