@@ -86,6 +86,9 @@ pub fn Queue.start_again(edit self) {
   @has_started_again = true
 }
 
+// Whether it has given more records than the message could hold side by side.
+pub fn Queue.has_overlaps(self) -> Bool { @allowance == 0 }
+
 // `is_linked` says whether an offset leads to the records, and not the struct that holds them.
 pub inline fn Queue.add(
   edit self,

@@ -286,7 +286,12 @@ fn Walker.run(edit self) {
     invariant every run in @reached.runs { @can_reach(run) }
     invariant @has_dropped() or every place in @reached.queue.given { @has_visited(place) }
 
+    has_overlaps = @reached.queue.has_overlaps()
     place = @reached.next() else break
+    if has_overlaps {
+      record = @layout.records[place.record]
+      @budget.pay_for_time(record.spans.size + record.fields.size)
+    }
 
     // Visiting a record twice would note its links and values twice. The walk doesn't know which it
     // has visited, so it starts again, and this time remembers them.

@@ -305,3 +305,17 @@ test "a root's name can have 1,000 bytes, which need no budget, and no more" {
   // Other types can have longer names.
   _ = schema_of("{longer} struct A \{ a: {name}a; }")
 }
+
+test "overlapping structs are paid for by their fields, and scrubbed as usual if that fits" {
+  fields = List.filled_by(50, i => "public a{i}: u8; secret b{i}: u8;").join(" ")
+  schema = schema_of("""
+    struct S \{ {fields} } struct P \{ s: offset u8 -> S[99]; } struct A \{ p: P[20]; }
+    """)
+
+  // These 1,980 structs have 198,000 fields, of which about 40,000 are free.
+  message = concat([List.filled_by(20, i => u8(20 + i)), filled(9920, :ones)])
+  expect 12 * 158_000 < least_budget(schema, message, none) < 12 * 160_000
+  expect measured(schema, message, 2 << 20).report.tally
+    == Tally { kept: 21, secret: 9918, unreachable: 1 }
+  check_budgets(schema, message)
+}
