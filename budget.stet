@@ -30,9 +30,9 @@ pub fn Budget.pay_for_sort(edit self, count: Size, item_size: ItemSize) {
   @pay(count * (item_size + 32))
 }
 
-// Overlapping structs can take far more time than memory, so their fields are paid for as if they
+// Overlapping structs can take far more time than memory, so their steps are paid for as if they
 // took some. At this price, the default budget lasts a fraction of a second.
-pub fn Budget.pay_for_time(edit self, fields: Size) { @pay(8 * fields) }
+pub fn Budget.pay_for_time(edit self, steps: Size) { @pay(8 * steps) }
 
 // How many items of one list have been paid for. A new item can take the place of one that was
 // removed, so only the most at one time are.

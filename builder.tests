@@ -28,6 +28,11 @@ test "fields that are placed by hand may overlap, or leave gaps" {
   expect spans_of(schema) == "0..2 public, 2..4 padding, 4..8 secret, 5..6 public, 8..12 padding"
 }
 
+test "fields of one class that lie over each other are joined too" {
+  schema = `struct A { public a: u32; secret b at 1: u8; public c at 2: u8; public d at 3: u16; }`
+  expect spans_of(schema) == "0..5 public, 1..2 secret, 5..8 padding"
+}
+
 test "a struct is aligned by its widest field" {
   a = root_of(`struct B { public x: i64; public y: u8; } struct A { public a: u8; b: B[2]; }`)
   expect a.size == 40 and a.fields[0].at == 8 and a.fields[0].stride == 16

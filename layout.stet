@@ -94,12 +94,26 @@ pub fn Field.is_valid_in(self, records: [Record], names: [Text]) -> Bool {
   }
 }
 
+// How much work one visit is.
+pub fn Record.steps(self) -> Size { max(@spans.size + @fields.size, 1) }
+
 pub fn Record.add_span(edit self, start: Size, end: Size, class: Class) {
-  if edit @spans.last() is some(last) and last.end == start and last.class == class {
-    last.end = end
-  } else if start < end {
-    @spans.push(Span { start, end, class })
+  if start < end { @spans.push(Span { start, end, class }) }
+}
+
+// Joins the spans of each class that touch or overlap, and puts them all in order. So however many
+// fields lie over each other, a record has only a few spans for each byte.
+pub fn Record.join_spans(edit self) {
+  var joined = List<Span>()
+  for span in @spans.sorted_by(span => (Int(span.class), span.start)) {
+    if edit joined.last() is some(last) and last.class == span.class and span.start <= last.end {
+      last.end = max(last.end, span.end)
+    } else {
+      joined.push(span)
+    }
   }
+
+  @spans = joined.sorted_by(span => span.start)
 }
 
 // Gives `class` to each byte that's in none of the `taken` ranges.

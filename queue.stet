@@ -13,8 +13,9 @@ data Task { record: Size, start: Size, end: Size }
 
 const task_size = 24
 
-// If no fields overlap, a byte has at most two of its own, and a share of two that hold its struct.
-const fields_per_byte = 4
+// If no fields overlap, a byte takes at most two steps itself, and two for the structs that it's
+// in.
+const steps_per_byte = 4
 
 pub type Queue {
   pub readonly layout: read Layout,
@@ -26,7 +27,7 @@ pub type Queue {
   // remembers the records that offsets can lead to, and only after it has had to start again.
   pub readonly has_started_again: Bool = false,
 
-  // How many more fields it can come to before it's clear that records overlap. From then on, it
+  // How many more steps it can take before it's clear that records overlap. From then on, it
   // remembers them all.
   allowance: Size,
   visited: Visited = Visited.new(),
@@ -71,7 +72,7 @@ pub fn Queue.new(layout: Layout, message_size: Size) -> Queue {
   claim identical(result.layout, layout) and result.message_size == message_size
   claim result.given.is_empty() and every place: Place { not result.has(place) }
 
-  Queue { layout, message_size, allowance: fields_per_byte * message_size }
+  Queue { layout, message_size, allowance: steps_per_byte * message_size }
 }
 
 // Forgets all that was added, and keeps the room that it took.
@@ -82,7 +83,7 @@ pub fn Queue.start_again(edit self) {
   @given = proof_only([])
   @visited = Visited.new()
   @singles = Places.new()
-  @allowance = fields_per_byte * @message_size
+  @allowance = steps_per_byte * @message_size
   @has_started_again = true
 }
 
@@ -210,9 +211,6 @@ pub inline fn Queue.next(edit self) -> Place? {
   after = task.start + record.size
   if after < task.end { @tasks.push(Task { ..task, start: after }) }
   @given = proof_only(@given + [place])
-
-  // Plain fields that lie over each other count for no more than their record's bytes.
-  fields = record.fields.size + min(record.spans.size, record.size)
-  @allowance = max(@allowance - max(fields, 1), 0)
+  @allowance = max(@allowance - record.steps(), 0)
   place
 }

@@ -29,6 +29,7 @@ fn check_every_kind() {
   size = 1 << 20
   for pair in [
     "public a#: u8; secret b#: u8;",
+    "public a# at 0: u32; secret b# at 1: u8;",
     "public a#: bytes[40]; secret b#: bytes[40];",
     "public a#: text[2]; public b#: text[6];",
     "a#: Byte; b#: Pair[2];",
