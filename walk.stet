@@ -322,7 +322,8 @@ inline fn Walker.reach_root(edit self) {
   @reached.add(:record(@layout.root), 0, size, edit @budget, is_linked: true)
 }
 
-fn Walker.visit_record(edit self, place: Place) {
+// As a call, this would make ordinary records a tenth slower.
+inline fn Walker.visit_record(edit self, place: Place) {
   proved require place.record < @layout.records.size and place.base < @message.size
 
   claim never panics except [visited.out_of_memory]
