@@ -21,6 +21,7 @@ const least_slots = 8
 const max_probes = 64
 
 pub type Places { slots: List<Int>, count: Size }
+  claim @count <= @slots.size
 
 pub spec fn Places.has(self, place: Place) -> Bool {
   place.record < max_records and @slots.has(place.base * max_records + place.record)
@@ -53,6 +54,7 @@ pub fn Places.add(edit self, place: Place, edit budget: Budget) -> Bool {
 
 fn Places.grow(edit self, edit budget: Budget) {
   claim never panics except [visited.out_of_memory]
+  claim if succeeds { @count < @slots.size }
   claim every key in @slots { key == empty or (old @slots).has(key) }
 
   size = max(2 * @slots.size, least_slots)
