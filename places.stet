@@ -33,23 +33,26 @@ pub fn Places.new() -> Places {
   Places { slots: [], count: 0 }
 }
 
-// Returns false if the place was there already.
-pub fn Places.add(edit self, place: Place, edit budget: Budget) -> Bool {
+pub fn Places.contains(self, place: Place) -> Bool {
+  require place.record < max_records and place.base < 1 << 48
+
+  claim if result { @has(place) }
+
+  key = key_of(place)
+  not @slots.is_empty() and slot_for(@slots, key) is some(slot) and @slots[slot] == key
+}
+
+pub fn Places.add(edit self, place: Place, edit budget: Budget) {
   require place.record < max_records and place.base < 1 << 48
 
   claim never panics except [visited.out_of_memory]
-  claim if succeeds { result or (old self).has(place) }
   claim every other: Place {
     if @has(other) { (old self).has(other) or (succeeds and other == place) }
   }
 
   if @count >= @slots.size / 4 * 3 { @grow(edit budget) }
-  key = place.base * max_records + place.record
-  slot = slot_for(@slots, key) else return true
-  if @slots[slot] == key { return false }
-  @slots[slot] = key
+  put(edit @slots, key_of(place))
   @count += 1
-  true
 }
 
 fn Places.grow(edit self, edit budget: Budget) {
@@ -62,10 +65,22 @@ fn Places.grow(edit self, edit budget: Budget) {
   if size > visited.max_ranges { visited.out_of_memory() }
   var slots = List.filled(size, empty)
   for key in @slots {
-    if key != empty and slot_for(slots, key) is some(slot) { slots[slot] = key }
+    if key != empty { put(edit slots, key) }
   }
 
   @slots = slots
+}
+
+fn key_of(place: Place) -> Int {
+  require place.record < max_records and place.base < 1 << 48
+
+  place.base * max_records + place.record
+}
+
+fn put(edit slots: [Int], key: Int) {
+  require slots.size > 0
+
+  if slot_for(slots, key) is some(slot) { slots[slot] = key }
 }
 
 // Returns the slot that has the key, or else the empty one where it belongs.

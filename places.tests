@@ -1,9 +1,10 @@
 type Small = Int where 0 <= it < 40
 
-test "a place is new just the first time that it's added" (added: List<(Small, Small)>) {
+test "it has just the places that were added" (added: List<(Small, Small)>) {
   var places = Places.new(), plain = Set<(Small, Small)>(), budget = Budget.new(1 << 30)
   for (record, base) in added {
-    expect places.add(Place { record, base }, edit budget) == not plain.has((record, base))
+    expect places.contains(Place { record, base }) == plain.has((record, base))
+    places.add(Place { record, base }, edit budget)
     plain.add((record, base))
   }
 }
@@ -11,10 +12,12 @@ test "a place is new just the first time that it's added" (added: List<(Small, S
 test "many places are all remembered, in 64 bytes each" {
   (count, stride) = (each(6145, 49_153), each(1, 12, 4096))
   var places = Places.new(), budget = Budget.new(u64(65 * count))
-  for is_first in [true, false] {
-    for i in 0..count {
-      expect places.add(Place { record: 3, base: i * stride }, edit budget) == is_first
-    }
+  for i in 0..count {
+    places.add(Place { record: 3, base: i * stride }, edit budget)
+  }
+
+  for i in 0..=count {
+    expect places.contains(Place { record: 3, base: i * stride }) == (i < count)
   }
 }
 
@@ -24,6 +27,6 @@ test "places that all hash alike are forgotten, and not searched for without end
     if (splitmix.mix(u64(base * max_records)) & 255) == 0 { alike.push(Place { record: 0, base }) }
   }
 
-  for place in alike[..2 * max_probes] { expect places.add(place, edit budget) }
-  expect alike[..2 * max_probes].count(place => places.add(place, edit budget)) == max_probes
+  for place in alike[..2 * max_probes] { places.add(place, edit budget) }
+  expect alike.count(place => places.contains(place)) == max_probes
 }

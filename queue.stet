@@ -31,7 +31,7 @@ pub type Queue {
   // remembers them all.
   allowance: Size,
   visited: Visited = Visited.new(),
-  singles: Places = Places.new(),  // Until then, this has the records that aren't in arrays.
+  singles: Places = Places.new(),  // Records that came alone, and not as an array.
   pub readonly given: ProofOnly<List<Place>> = proof_only([]),  // What `next` has returned.
 }
   claim @message_size <= 1 << 48
@@ -108,8 +108,7 @@ pub inline fn Queue.add(
 
   claim if succeeds { @work_left() <= (old self).work_left() }
 
-  if @allowance == 0 { return @add_unseen(record, start, end, edit budget) }
-  if @has_started_again and (is_linked or @is_costly_twice(record)) {
+  if @has_overlaps() or (@has_started_again and (is_linked or @is_costly_twice(record))) {
     return @add_once(record, start, end, edit budget)
   }
 
@@ -126,7 +125,6 @@ fn Queue.is_costly_twice(self, record: Size) -> Bool {
 
 fn Queue.add_once(edit self, record: Size, start: Size, end: Size, edit budget: Budget) {
   require record < @layout.records.size and start < end <= @message_size
-  proved require @allowance > 0
 
   claim never panics except [visited.out_of_memory]
   claim every place: Place {
@@ -137,15 +135,16 @@ fn Queue.add_once(edit self, record: Size, start: Size, end: Size, edit budget: 
   claim if succeeds { @work_left() <= (old self).work_left() }
 
   size = @layout.records[record].size
-  if end - start > size or record >= max_records {
-    return @add_unseen(record, start, end, edit budget)
-  }
+  place = Place { record, base: start }
+  is_single = end - start <= size and record < max_records
+  if is_single and @singles.contains(place) { return }
 
+  // Only `visited` never forgets, so it takes over once the allowance can't end the walk.
+  if not is_single or @has_overlaps() { return @add_unseen(record, start, end, edit budget) }
   if @visited.covers((record, start % size), start / size) { return }
   @room.pay_for(@tasks.size + 1, task_size, edit budget)
-  if @singles.add(Place { record, base: start }, edit budget) {
-    @tasks.push(Task { record, start, end })
-  }
+  @singles.add(place, edit budget)
+  @tasks.push(Task { record, start, end })
 }
 
 fn Queue.add_unseen(edit self, record: Size, start: Size, end: Size, edit budget: Budget) {

@@ -39,3 +39,14 @@ test "after a new start, a record is given once, unless it came alone before it 
   while queue.next() is some(place) { given.push(place.base) }
   expect given.sorted() == (alone.keys() + in_array.keys()).sorted()
 }
+
+test "a record that was given before the allowance ran out isn't given again" {
+  layout = builder.compile("little_endian; root A; struct A \{ public a: u8[3]; }")
+  var queue = Queue.new(layout, 24), budget = Budget.new(1 << 30)
+  queue.start_again()
+  queue.add(0, 5, 8, true, edit budget)
+  expect queue.next() == Place { record: 0, base: 5 }
+  queue.allowance = 0
+  queue.add(0, 5, 8, true, edit budget)
+  expect queue.next() is none
+}
