@@ -14,8 +14,8 @@ data Task { record: Size, start: Size, end: Size }
 const task_size = 24
 
 // If no fields overlap, a byte takes at most two steps itself, and two for the structs that it's
-// in.
-const steps_per_byte = 4
+// in. A plain byte takes three in all, but is visited twice if it's both nested and linked to.
+const steps_per_byte = 6
 
 pub type Queue {
   pub readonly layout: read Layout,

@@ -161,6 +161,21 @@ test "so do the nodes of a list, whether it ends or leads back" {
   _ = scrubbed(schema, message, budget_for(1 + count * links, count * body.values))
 }
 
+test "so does an index to an array of deeply nested structs" {
+  count = 1025
+  index = words(List.filled_by(count, i => 4 + 4 * count + 64 * i))
+  schema = """
+    {nested_types()}
+    struct Link \{ to: offset u32 -> T6; }
+    struct A \{ public n: u32; index: Link[{count}]; e: T6[n]; }
+    """
+  _ = scrubbed(
+    schema,
+    concat([words([count]), index, filler(64 * count)]),
+    budget_for(1 + count, 0),
+  )
+}
+
 test "and so does a random record that shares its parts, whatever is left after it" (seed: u64) {
   var rng = random.new(seed)
   plan = plan_with_runs(edit rng)

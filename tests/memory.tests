@@ -312,9 +312,9 @@ test "overlapping structs are paid for by their fields, and scrubbed as usual if
     struct S \{ {fields} } struct P \{ s: offset u8 -> S[99]; } struct A \{ p: P[20]; }
     """)
 
-  // These 1,980 structs have 198,000 fields, of which about 40,000 are free.
+  // These 1,980 structs have 198,000 fields, of which about 60,000 are free.
   message = concat([List.filled_by(20, i => u8(20 + i)), filled(9920, :ones)])
-  expect 12 * 158_000 < least_budget(schema, message, none) < 12 * 160_000
+  expect 12 * 138_000 < least_budget(schema, message, none) < 12 * 140_000
   expect measured(schema, message, 2 << 20).report.tally
     == Tally { kept: 21, secret: 9918, unreachable: 1 }
   check_budgets(schema, message)
