@@ -256,6 +256,7 @@ fn Builder.add_fields(edit self, edit record: Record, slots: Map<Text, Slot>, ga
 
   record.fill_gaps(slots.map((_, slot) => (Size(slot.start), Size(slot.end))), gaps)
   record.join_spans()
+  record.count_steps()
   record.is_plain = record.fields.all(field => @is_plain(field))
 
   // The walk takes the last record first. In this order, nested ones don't pile up in its queue

@@ -33,6 +33,17 @@ test "fields of one class that lie over each other are joined too" {
   expect spans_of(schema) == "0..5 public, 1..2 secret, 5..8 padding"
 }
 
+test "a long field takes more steps, up to 1 KB" {
+  (field, steps) = each(
+    ("public a: bytes[63];", 1),
+    ("public a: bytes[64];", 2),
+    ("public a: text[640];", 11),
+    ("secret a: bytes[0x100000];", 17),
+    ("public a: offset u8 -> text[640];", 2),
+  )
+  expect root_of("struct A \{ {field} }").steps == steps
+}
+
 test "a struct is aligned by its widest field" {
   a = root_of(`struct B { public x: i64; public y: u8; } struct A { public a: u8; b: B[2]; }`)
   expect a.size == 40 and a.fields[0].at == 8 and a.fields[0].stride == 16

@@ -8,6 +8,7 @@ pub data Layout { is_big_endian: Bool, records: List<Record>, root: Size, names:
   // The walk is proved not to panic on any layout that passes this test.
   where root < records.size and every record in records {
     record.size > 0
+      and record.steps > 0
       and (every span in record.spans {
         span.start <= span.end <= max_extent and span.class is not :replaceable | :lowered
       })
@@ -24,6 +25,7 @@ pub data Record {
   is_target: Bool = false,  // Whether an offset can lead to it.
   // Whether it holds no offset, count, tag or replaceable value at any depth.
   is_plain: Bool = false,
+  steps: Size = 1,  // How much work one visit is.
   spans: List<Span> = [],
   fields: List<Field> = [],
   cases: List<Case>? = none,  // A union has these in place of spans and fields.
@@ -94,8 +96,19 @@ pub fn Field.is_valid_in(self, records: [Record], names: [Text]) -> Bool {
   }
 }
 
-// How much work one visit is.
-pub fn Record.steps(self) -> Size { max(@spans.size + @fields.size, 1) }
+// Each span or field is a step, and a span or a buffer has one more for every 64 of its bytes.
+pub fn Record.count_steps(edit self) {
+  buffers = @fields.map(field => if field.offset is none and field.length is :padded(size) {
+    Int(size)
+  } else {
+    0
+  })
+
+  sizes = @spans.map(span => span.end - span.start) + buffers
+
+  // Beyond 1 KB, a walk can skip what it has already been over.
+  @steps = sizes.sum(size => 1 + min(size, 1024) / 64)
+}
 
 pub fn Record.add_span(edit self, start: Size, end: Size, class: Class) {
   if start < end { @spans.push(Span { start, end, class }) }

@@ -210,6 +210,6 @@ pub inline fn Queue.next(edit self) -> Place? {
   after = task.start + record.size
   if after < task.end { @tasks.push(Task { ..task, start: after }) }
   @given = proof_only(@given + [place])
-  @allowance = max(@allowance - record.steps(), 0)
+  @allowance = max(@allowance - record.steps, 0)
   place
 }

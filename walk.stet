@@ -288,7 +288,7 @@ fn Walker.run(edit self) {
 
     has_overlaps = @reached.queue.has_overlaps()
     place = @reached.next() else break
-    if has_overlaps { @budget.pay_for_time(@layout.records[place.record].steps()) }
+    if has_overlaps { @budget.pay_for_time(@layout.records[place.record].steps) }
 
     // Visiting a record twice would note its links and values twice. The walk doesn't know which it
     // has visited, so it starts again, and this time remembers them.
