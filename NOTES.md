@@ -22,6 +22,8 @@
 16. A schema with no `last N` gives the answers that it gave before that was added.
 17. No field lies over an earlier one of its struct unless it's placed there with `at`.
 18. Wherever a sound message is cut, if its fields don't overlap, a dropped item hides nothing of the items that are kept.
+19. Under the default budget, overlapping structs don't make the time grow as the message's size times a struct's fields.
+20. What a sound record needs of the budget follows its offsets, counts, tags and replaceable values, and not its public bytes, its leftovers or how its structs are nested. Structs that overlap are the exception.
 
 ## Other rules
 - Records are C-like structs, linked by offsets. A format in which a field's position depends on the size of the one before, such as Protocol Buffers, can't be described.
