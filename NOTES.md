@@ -1,14 +1,14 @@
 # Notes
 
 ## Open questions
-- **What does `last N` show of a value that a cut has shortened?** The ticket doesn't say. The last N bytes of what's left come from the middle of the number, and keeping them would break rule 12. So it shows nothing, and is replaced whole. The alternative is to keep those of its real last N bytes that are left.
+None.
 
 ## Rules that must always hold
 1. No byte of a private field is left in the message, even if a public field reaches it too, and whatever full size is given. The bytes that `last N` shows count as a public field, and a run has no items if its count didn't wholly arrive but lies within the full size.
 2. Whatever the schema doesn't explain is erased: padding, unused space and leftovers.
 3. The message keeps its length, and the public bytes that are kept stay where they were, unchanged.
 4. The result still parses, if its root is whole.
-5. Under one key, the same text always gets the same stand-in.
+5. Under one key, the same text always gets the same stand-in. So does the same integer, under one byte order.
 6. The tally accounts for every byte, once.
 7. No message, however damaged, crashes or hangs the app that's reporting it.
 8. A field on the line after a comment is never lost, whether lines end with a line feed, a carriage return or both.
@@ -30,7 +30,7 @@
 - A bad offset, count or tag is zeroed and reported, so the result no longer fails as the original did. Damage that looks sound, such as a public offset to leftovers or a tag that became another case, isn't noticed.
 - One bad link doesn't erase the whole message. It hides the private bytes that it led to, so if it was really a secret that was misread, the place of that hole can show the secret.
 - Padding and unused space are erased, even under a public field.
-- The count of memory is cautious, so a message may be erased though it would have fitted. But ordinary records must fit: the log in bench/main.stet, sound, damaged or cut anywhere, fits 64 times its full size.
+- The count of memory is cautious, so a message may be erased though it would have fitted. But ordinary records must fit: the log in bench/main.stet, sound or cut anywhere, fits 64 times its full size. A damaged one may need more.
 - A message that's over budget has no other fault, even if it's damaged or too short for its root.
 - A stand-in shows nothing of its value's spelling, so spaces, punctuation and non-ASCII characters become letters too.
 - A very short value may get itself as its stand-in, or the same one as another value, by chance.
@@ -40,8 +40,8 @@
 - Stand-ins don't change from one release of the package to the next.
 - A text with a count is all of its bytes, even if some are zero.
 - `last N` keeps a value's last N bytes, whether or not they're digits, if it has at least twice that many. The bytes before them are a replaceable value of their own.
-- A value is all private, as it would be with no `last`, if its count is bad or is lowered, or if the message stops before its end is known. In a buffer, that takes its zero or the buffer's last byte.
-- A run whose count is bad, or that runs past the end, is taken to fill all the room that it could have. Whatever is private in it hides public fields that far. Other replaceable values keep their stand-ins, unless a secret or broken byte falls on them.
+- A value is all private, as it would be with no `last`, if its count is bad or is lowered, so one that a cut has shortened shows no last digits. So it is if the message stops before its end is known. In a buffer, that takes its zero or the buffer's last byte.
+- A run whose count is bad, or is missing and not within the full size, or that runs past the end, is taken to fill all the room that it could have. Whatever is private in it hides public fields that far. Other replaceable values keep their stand-ins, unless a secret or broken byte falls on them.
 - An offset and its count are zeroed together. Another field that shares the count is then dropped too, and gets its own fault. The exception is a cut run with no whole item, whose count stays if another run keeps an item by it.
 - Runs share a count if they read it from just the same bytes, even under two names or in two structs. Counts that only share some bytes are different.
 - A cut run's count that's also a tag, an offset or part of a different count is zeroed, even if it wouldn't have had to change, and even if only a dropped item reads it that way.
