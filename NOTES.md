@@ -19,7 +19,7 @@ None.
 13. A count that isn't zeroed is only ever lowered, and only to items that are wholly there.
 14. A full size that's no more than the message's length changes nothing, and no time or memory goes on the part that never arrived.
 15. A field with `last N` shows at most N bytes of its value, and never more than half of it.
-16. A schema with no `last N` gives the answers that it gave before that was added.
+16. A schema with no `last N` gives the answers that it gave before that was added, except as rules 17 and 18 require, or where what fits the budget has changed.
 17. No field lies over an earlier one of its struct unless it's placed there with `at`.
 18. Wherever a sound message is cut, if its fields don't overlap, a dropped item hides nothing of the items that are kept.
 19. Under the default budget, overlapping structs don't make the time grow as the message's size times a struct's fields.
