@@ -13,6 +13,9 @@ data Task { record: Size, start: Size, end: Size }
 
 const task_size = 24
 
+// Remembering an array of this many items adds little to what their links or values cost.
+const long_array = 16
+
 // If no fields overlap, a byte takes at most two steps itself, and two for the structs that it's
 // in. A plain byte takes three in all, but is visited twice if it's both nested and linked to.
 const steps_per_byte = 6
@@ -24,7 +27,7 @@ pub type Queue {
   room: Room = Room.new(),
 
   // Remembering where it has been is slow, and most messages don't need it. So a walk only
-  // remembers the records that offsets can lead to, and only after it has had to start again.
+  // remembers the records that it may well meet twice, and only after it has had to start again.
   pub readonly has_started_again: Bool = false,
 
   // How many more steps it can take before it's clear that records overlap. From then on, it
@@ -108,7 +111,8 @@ pub inline fn Queue.add(
 
   claim if succeeds { @work_left() <= (old self).work_left() }
 
-  if @has_overlaps() or (@has_started_again and (is_linked or @is_costly_twice(record))) {
+  if @has_overlaps()
+      or (@has_started_again and (is_linked or @is_costly_twice(record, end - start))) {
     return @add_once(record, start, end, edit budget)
   }
 
@@ -116,11 +120,13 @@ pub inline fn Queue.add(
   @tasks.push(Task { record, start, end })
 }
 
-// Whether an offset may lead to a nested record too, and a second visit would take more memory.
-fn Queue.is_costly_twice(self, record: Size) -> Bool {
+// Whether nested records would take more memory on a second visit, and are worth remembering. They
+// are if an offset may lead to them too, or if they're a long array, which another may overlap.
+fn Queue.is_costly_twice(self, record: Size, bytes: Size) -> Bool {
   proved require record < @layout.records.size
 
-  @layout.records[record].is_target and not @layout.records[record].is_plain
+  item = @layout.records[record]
+  not item.is_plain and (item.is_target or bytes >= long_array * item.size)
 }
 
 fn Queue.add_once(edit self, record: Size, start: Size, end: Size, edit budget: Budget) {
