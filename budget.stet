@@ -1,4 +1,5 @@
-// Limits the memory that one call allocates. Whatever is about to allocate pays for that first.
+// Limits the memory that one call allocates, and the time that it spends on overlapping structs.
+// Whatever is about to allocate pays for that first.
 //
 // What's paid is never given back, since an allocator may not reuse a block that's freed. And
 // nothing can ask how much is left, so a budget can stop a call but can't otherwise change it.
