@@ -1,5 +1,7 @@
+import ./tests/fixtures { schema_text }
+
 fn root_of(declarations: Str) -> Record {
-  layout = compile("little_endian; root A; {declarations}")
+  layout = compile(schema_text(declarations))
   layout.records[layout.root]
 }
 
@@ -124,7 +126,7 @@ fn shown_error_in(text: Str) -> Text {
 }
 
 test "an error about a long name still says what's wrong" {
-  unmarked = shown_error_in("little_endian; root A; struct A \{ {"x".repeat(600)}: u8; }")
+  unmarked = shown_error_in(schema_text("struct A \{ {"x".repeat(600)}: u8; }"))
   expect unmarked.starts_with("xxx")
     and unmarked.ends_with(" needs a mark: public, replaceable or secret, on line 1, column 35")
 

@@ -1,11 +1,12 @@
 import ./builder
+import ./tests/fixtures { schema_text }
 
 type Position = Int where 0 <= it < 24
 
 test "with no allowance, each record of overlapping arrays is given once" (
   arrays: List<(Position, Position)>,
 ) {
-  layout = builder.compile("little_endian; root A; struct A \{ public a: u8[3]; }")
+  layout = builder.compile(schema_text(`struct A { public a: u8[3]; }`))
   var queue = Queue.new(layout, 24), expected = Set<Int>(), given = List<Int>()
   var budget = Budget.new(1 << 30)
   queue.allowance = 0
@@ -22,7 +23,7 @@ test "with no allowance, each record of overlapping arrays is given once" (
 test "after a new start, a record is given once, unless it came alone before it came in an array" (
   arrays: List<(Position, Position)>,
 ) {
-  layout = builder.compile("little_endian; root A; struct A \{ public a: u8[3]; }")
+  layout = builder.compile(schema_text(`struct A { public a: u8[3]; }`))
   var queue = Queue.new(layout, 24), budget = Budget.new(1 << 30)
   var alone = Set<Int>(), in_array = Set<Int>(), given = List<Int>()
   queue.start_again()
@@ -41,7 +42,7 @@ test "after a new start, a record is given once, unless it came alone before it 
 }
 
 test "a record that was given before the allowance ran out isn't given again" {
-  layout = builder.compile("little_endian; root A; struct A \{ public a: u8[3]; }")
+  layout = builder.compile(schema_text(`struct A { public a: u8[3]; }`))
   var queue = Queue.new(layout, 24), budget = Budget.new(1 << 30)
   queue.start_again()
   queue.add(0, 5, 8, true, edit budget)

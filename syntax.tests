@@ -1,3 +1,5 @@
+import ./tests/fixtures { schema_text }
+
 fn error_in(text: Str) -> Text {
   _ = parse(text) catch e { return "{e.line}:{e.column}: {e.message}" }
   "no error"
@@ -22,7 +24,7 @@ test "a struct is read with all of its options" {
 }
 
 test "a field's name can start with a keyword" {
-  source = parse(`little_endian; root A; struct A { secret_answer: B; }`)
+  source = parse(schema_text(`struct A { secret_answer: B; }`))
   :struct(_, [field]) = source.declarations[0].body else panic("it's a struct of one field")
   expect field.mark is none and field.name.text == "secret_answer"
 }

@@ -1,6 +1,7 @@
 // Times the scrubbing of ordinary messages, and of ones that are made to be slow.
 
 import scrub { Schema }
+import /tests/fixtures { schema_text, words_by }
 
 const log_schema = `
   struct A { public count: u32; entries: offset u32 -> Entry[count]; }
@@ -29,13 +30,13 @@ fn main() {
     `struct S { public at: u32; secret x: f32; public y: u8; } struct A { public n: u32; s: S[n]; }`
   time("flat samples", samples, concat([u32(large / 12).le_bytes(), List.filled(large, u8(1))]))
 
-  ring = words(i => (i + 1) * 4 % large + if i == large / 4 - 1 { 4 } else { 0 })
+  ring = words_by(large / 4, i => (i + 1) * 4 % large + if i == large / 4 - 1 { 4 } else { 0 })
   time("a ring of 4M links", `struct A { next: offset u32 -> A; }`, ring)
 
-  tails = words(i => if i % 2 == 0 { i * 4 + 8 } else { (large / 4 - i) / 2 })
+  tails = words_by(large / 4, i => if i % 2 == 0 { i * 4 + 8 } else { (large / 4 - i) / 2 })
   time("2M nested arrays", `struct A { rest: offset u32 -> A[n]; public n: u32; }`, tails)
 
-  var texts = words(i => if i == 0 { large / 8 } else { large / 2 + i + 4 })
+  var texts = words_by(large / 4, i => if i == 0 { large / 8 } else { large / 2 + i + 4 })
   texts[large / 2 + 4..large - 1].fill('x')
   texts[large - 1] = 0
   suffixes = `struct T { replaceable t: offset u32 -> text; } struct A { public n: u32; t: T[n]; }`
@@ -43,7 +44,7 @@ fn main() {
 }
 
 fn time(name: Str, declarations: Str, original: [u8], full_size: u64 = 0) {
-  schema = Schema.parse("little_endian; root A; {declarations}")
+  schema = Schema.parse(schema_text(declarations))
   var message = copy original, faults = 0
   runs = max(1, large / original.size)
   start = Clock.monotonic()
@@ -78,11 +79,5 @@ fn log(size: Size) -> List<u8> {
     out.extend("Customer {(i % 99_999).zero_pad(5)}??" + "Transfer.swift\0?")
   }
 
-  out
-}
-
-fn words(word: fn(Int) -> Int) -> List<u8> {
-  var out = List<u8>()
-  for i in 0..large / 4 { out.put_le32(u32(word(i))) }
   out
 }

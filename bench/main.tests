@@ -8,7 +8,7 @@ type Damage = sound | cut_short | bad_count
 
 // Returns the start of a hash of the scrubbed log and its report.
 fn scrubbed_log(size: Size, damage: Damage, limit: u64?) -> Text {
-  schema = Schema.parse("little_endian; root A; {log_schema}")
+  schema = Schema.parse(schema_text(log_schema))
   var message = log(size)
   match damage {
     :sound => {}
@@ -39,7 +39,7 @@ test scrubbed_log {
 
 // Scrubs the start of a log, and gives the log's length as the full size.
 fn scrubbed_start(whole: [u8], size: Size, limit: u64) -> (List<u8>, Report) {
-  schema = Schema.parse("little_endian; root A; {log_schema}")
+  schema = Schema.parse(schema_text(log_schema))
   var message = copy whole[..size]
   report = schema.scrub_partial(edit message, [7; 16], limit, u64(whole.size))
   (message, report)

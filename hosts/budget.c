@@ -39,7 +39,11 @@ static void *resize(void *block, size_t bytes) {
   return moved;
 }
 
-static scrub_Schema parse(const char *text) {
+// The schema is little-endian, and its root is A.
+static scrub_Schema parse(const char *declarations) {
+  char text[256] = "little_endian; root A;";
+  assert(strlen(text) + strlen(declarations) < sizeof text);
+  strcat(text, declarations);
   scrub_SchemaOrParseError schema = scrub_Schema_parse((scrub_Str){text, strlen(text)});
   assert(schema.kind == scrub_SchemaOrParseError_ok);
   return schema.ok;
@@ -62,7 +66,6 @@ static scrub_Report measured(const scrub_Schema *schema, uint64_t budget) {
 
 static void check_faults_that_may_not_fit(void) {
   scrub_Schema schema = parse(
-    "little_endian; root A;"
     "struct P { public p: offset u32 -> u8; } struct A { public n: u32; p: P[n]; }");
   memset(original, 0xff, size);
   original[0] = 262143;
@@ -90,8 +93,8 @@ static void check_faults_that_may_not_fit(void) {
 }
 
 // Closes in on the least budget that the original fits, and checks each call on the way.
-static void check_budgets(const char *text) {
-  scrub_Schema schema = parse(text);
+static void check_budgets(const char *declarations) {
+  scrub_Schema schema = parse(declarations);
   const uint64_t ample = 1 << 26;
   uint64_t low = 0, high = ample;
   while (high - low > 1024) {
@@ -109,7 +112,6 @@ static void check_budgets(const char *text) {
 // The count is of one more entry than arrived, and the last of them is only a piece.
 static void check_full_size(void) {
   scrub_Schema schema = parse(
-    "little_endian; root A;"
     "struct E { public code: u32; secret pin: u32; } struct A { public n: u32; e: E[n]; }");
   memset(message, 7, size);
   uint32_t count = size / 8;
@@ -142,17 +144,13 @@ int main(void) {
   // The rest have offsets that lead all over the message. A list of 32,769 has just doubled.
   srand(1);
   for (int i = 0; i < size / 4; i++) original[i] = 4 * (rand() % (size / 4));
+  check_budgets("struct P { public p: offset u32 -> u8; } struct A { p: P[32769]; }");
+  check_budgets("struct P { replaceable p: offset u32 -> bytes[6]; } struct A { p: P[32769]; }");
   check_budgets(
-    "little_endian; root A;"
-    "struct P { public p: offset u32 -> u8; } struct A { p: P[32769]; }");
-  check_budgets(
-    "little_endian; root A;"
-    "struct P { replaceable p: offset u32 -> bytes[6]; } struct A { p: P[32769]; }");
-  check_budgets(
-    "little_endian; root A; struct Q { public q: bytes[512]; }"
+    "struct Q { public q: bytes[512]; }"
     "struct P { p: offset u32 -> Q; } struct A { p: P[32769]; }");
   check_budgets(
-    "little_endian; root A; union U { 1 => secret s: u8; }"
+    "union U { 1 => secret s: u8; }"
     "struct P { public tag: u8; u: U by tag; } struct A { p: P[32769]; }");
   assert(held == 0);
 }

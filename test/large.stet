@@ -2,6 +2,7 @@
 // longer than the time limit.
 
 import scrub { Schema, Tally }
+import /tests/fixtures { schema_text, words_by }
 
 const size = 4 << 20
 const count = size / 4
@@ -14,15 +15,15 @@ const budget: u64 = 4 << 30
 
 fn main() {
   // Each array is all that follows it.
-  arrays = words(i => if i % 2 == 0 { 4 * i + 8 } else { (count - i) / 2 })
+  arrays = words_by(count, i => if i % 2 == 0 { 4 * i + 8 } else { (count - i) / 2 })
   check(`struct A { rest: offset u32 -> A[n]; public n: u32; }`, arrays, Tally { kept: size })
 
   // The last link leads back to the second.
-  ring = words(i => if i == count - 1 { 4 } else { 4 * i + 4 })
+  ring = words_by(count, i => if i == count - 1 { 4 } else { 4 * i + 4 })
   check(`struct A { next: offset u32 -> A; }`, ring, Tally { kept: size })
 
   // The first half has offsets into one long text, which is the second half.
-  var texts = words(i => if i == 0 { count / 2 - 1 } else { size / 2 + i - 1 })
+  var texts = words_by(count, i => if i == 0 { count / 2 - 1 } else { size / 2 + i - 1 })
   texts[size / 2..].fill('x')
   suffixes = `struct T { replaceable t: offset u32 -> text; } struct A { public n: u32; t: T[n]; }`
   check(suffixes, texts, Tally { kept: 4, unreachable: size / 2, broken: size / 2 - 4 })
@@ -35,7 +36,7 @@ fn main() {
 
   // Two arrays of counts lie half a count apart, so the one bad count at the end takes all the
   // rest.
-  var chain = words(i => if i < 3 { [count - 4, 12, 14][i] } else { 0 })
+  var chain = words_by(count, i => if i < 3 { [count - 4, 12, 14][i] } else { 0 })
   chain[size - 3] = 1
   staggered = `
     struct C { public n: u32; public items at 0: u8[n of 0]; }
@@ -52,12 +53,12 @@ fn check_cuts() {
   most = u64.max_value()
 
   // Each array is all that follows it, and one item more. The last has no whole item.
-  arrays = words(i => if i % 2 == 0 { 4 * i + 8 } else { (count - i) / 2 + 1 })
+  arrays = words_by(count, i => if i % 2 == 0 { 4 * i + 8 } else { (count - i) / 2 + 1 })
   nested = `struct A { rest: offset u32 -> A[n]; public n: u32; }`
   check(nested, arrays, Tally { kept: size / 2 - 4, lowered: size / 2 - 4, broken: 8 }, most)
 
   // Every offset leads to one struct, so its count is cut over and over.
-  repeated = words(i => if i == 0 { count - 3 } else { size - 8 })
+  repeated = words_by(count, i => if i == 0 { count - 3 } else { size - 8 })
   tails = `
     struct B { public n: u32; public d: u8[n]; }
     struct T { b: offset u32 -> B; }
@@ -67,7 +68,7 @@ fn check_cuts() {
 
   // Every offset leads to one struct, whose number of 1 MB is shortened for its other run's sake.
   pointers = count / 2 - 1
-  cards = words(i => {
+  cards = words_by(count, i => {
     if i == 0 { return pointers }
     if i <= pointers { size / 2 } else if i == count / 2 + 1 { size - 1 } else { 0x100000 }
   })
@@ -83,7 +84,7 @@ fn check_cuts() {
   // These structs start 8 bytes apart, and each has 1 MB of room for a run that's left with one
   // item, since the other run has only the message's last byte.
   starts = count / 8
-  rooms = words(i => {
+  rooms = words_by(count, i => {
     if i == 0 { return starts }
     if i <= starts { return 8 * i + size / 4 }
     if i % 2 == 0 { 0x100000 } else { size - 1 }
@@ -105,7 +106,7 @@ fn check_cuts() {
 fn check_large_structs() {
   half = size / 2
   starts = count / 2 - 1
-  var message = words(i => if i == 0 { starts } else { half + i - 1 })
+  var message = words_by(count, i => if i == 0 { starts } else { half + i - 1 })
   message[half..].fill('x')
 
   // This is how far those structs reach, not counting a tag or a count.
@@ -152,15 +153,9 @@ fn check_large_structs() {
 fn check(declarations: Str, original: [u8], expected: Tally, full_size: u64 = 0) {
   var message = copy original
   start = Clock.monotonic()
-  schema = Schema.parse("little_endian; root A; {declarations}")
+  schema = Schema.parse(schema_text(declarations))
   report = schema.scrub_partial(edit message, [7; 16], budget, full_size)
   time = Clock.monotonic() - start
   if time > time_limit { panic("it took {time}, for {declarations}") }
   if report.tally != expected { panic("the tally was {report.tally}, and not {expected}") }
-}
-
-fn words(word: fn(Int) -> Int) -> List<u8> {
-  var out = List<u8>()
-  for i in 0..count { out.put_le32(u32(word(i))) }
-  out
 }

@@ -2,6 +2,7 @@
 // grew as a message's size times those fields would take far longer than the time limit.
 
 import scrub { Report, Schema, Tally }
+import /tests/fixtures { schema_text, words }
 
 // The slowest takes under a second, which leaves room for a slow or busy machine.
 const time_limit = 5s
@@ -76,7 +77,7 @@ fn snap(fields: Int, pair: Str) -> Text {
 }
 
 fn timed(declarations: Str, original: [u8]) -> Report {
-  schema = Schema.parse("little_endian; root A; {declarations}")
+  schema = Schema.parse(schema_text(declarations))
   var message = copy original
   start = Clock.monotonic()
   report = schema.scrub(edit message, [7; 16])
@@ -86,12 +87,6 @@ fn timed(declarations: Str, original: [u8]) -> Report {
 }
 
 fn is_over_budget(report: Report) -> Bool { report.faults.first()?.problem == :over_budget }
-
-fn words(numbers: [Int]) -> List<u8> {
-  var out = List<u8>()
-  for number in numbers { out.put_le32(u32(number)) }
-  out
-}
 
 fn filled_to(size: Size, take start: List<u8>) -> List<u8> {
   start.grow_to(size, 'x')

@@ -2,23 +2,16 @@
 
 import random
 import scrub { Schema }
+import ./fixtures { known_key, schema_text, words, words_by }
 import ./model
 import ./writer { plan_with_runs, sound_message }
 
-const key: [u8; 16] = [0, 1, 2, 3, 4, 5, 6, 7, 8, 9, 10, 11, 12, 13, 14, 15]
-
 // Scrubs a copy of the message, and expects it to have no fault.
 fn scrubbed(declarations: Str, message: [u8], budget: u64) -> List<u8> {
-  schema = Schema.parse("little_endian; root A; {declarations}")
+  schema = Schema.parse(schema_text(declarations))
   var bytes = copy message
-  expect schema.scrub_within(edit bytes, key, budget).faults == []
+  expect schema.scrub_within(edit bytes, known_key, budget).faults == []
   bytes
-}
-
-fn words(numbers: [Int]) -> List<u8> {
-  var out = List<u8>()
-  for number in numbers { out.put_le32(u32.wrap(number)) }
-  out
 }
 
 fn filler(size: Size) -> List<u8> { List.filled(size, u8('x')) }
@@ -163,7 +156,7 @@ test "so do the nodes of a list, whether it ends or leads back" {
 
 test "so does an index to an array of deeply nested structs" {
   count = 1025
-  index = words(List.filled_by(count, i => 4 + 4 * count + 64 * i))
+  index = words_by(count, i => 4 + 4 * count + 64 * i)
   schema = """
     {nested_types()}
     struct Link \{ to: offset u32 -> T6; }
@@ -182,6 +175,7 @@ test "and so does a random record that shares its parts, whatever is left after 
   message = sound_message(edit rng, plan, sharing: 0.5)
   (numbers, values) = model.count_parts(plan, message)
   var padded = concat([message, filler(1 << 16)])
-  report = Schema.parse(plan.text()).scrub_within(edit padded, key, budget_for(numbers, values))
+  report =
+    Schema.parse(plan.text()).scrub_within(edit padded, known_key, budget_for(numbers, values))
   expect report.faults == []
 }

@@ -1,4 +1,5 @@
 import scrub { Class, Report, Schema }
+import ./fixtures { known_key, schema_text }
 
 pub data Outcome {
   bytes: List<u8>,
@@ -21,7 +22,7 @@ table letter(class: Class) -> Str {
 
 // Scrubs a copy of the message. The declarations are little-endian, and their root is A.
 pub fn run(declarations: Str, message: [u8]) -> Outcome {
-  run_schema("little_endian; root A; {declarations}", message)
+  run_schema(schema_text(declarations), message)
 }
 
 pub fn run_schema(schema: Str, message: [u8], key_byte: u8 = 0) -> Outcome {
@@ -32,7 +33,7 @@ pub fn run_schema(schema: Str, message: [u8], key_byte: u8 = 0) -> Outcome {
 
 // These are `run` and `run_schema` with a full size.
 pub fn run_cut(declarations: Str, message: [u8], full_size: u64) -> Outcome {
-  run_schema_cut("little_endian; root A; {declarations}", message, full_size)
+  run_schema_cut(schema_text(declarations), message, full_size)
 }
 
 pub fn run_schema_cut(schema: Str, message: [u8], full_size: u64, key_byte: u8 = 0) -> Outcome {
@@ -41,12 +42,11 @@ pub fn run_schema_cut(schema: Str, message: [u8], full_size: u64, key_byte: u8 =
   outcome(bytes, report)
 }
 
-// This is `run_cut` under the key whose stand-ins the tickets give, which is the bytes 0 to 15.
+// This is `run_cut` under the known key.
 pub fn run_known(declarations: Str, message: [u8], full_size: u64 = 0) -> Outcome {
-  key: [u8; 16] = [0, 1, 2, 3, 4, 5, 6, 7, 8, 9, 10, 11, 12, 13, 14, 15]
-  schema = Schema.parse("little_endian; root A; {declarations}")
+  schema = Schema.parse(schema_text(declarations))
   var bytes = copy message
-  report = schema.scrub_partial(edit bytes, key, 64 << 20, full_size)
+  report = schema.scrub_partial(edit bytes, known_key, 64 << 20, full_size)
   outcome(bytes, report)
 }
 

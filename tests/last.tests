@@ -1,12 +1,13 @@
 // Fields of digits that show their last few.
 
 import scrub { Schema, Tally }
+import ./fixtures { schema_text }
 import ./helpers { run_known }
 
 // The field is the schema's second line.
 fn error_in(field: Str) -> Text {
   types = `struct B { public b: u8; } union U { 1 => public b: u8; }`
-  _ = Schema.parse("little_endian; root A; {types} struct A \{ public n: u8;\n{field} }") catch e {
+  _ = Schema.parse(schema_text("{types} struct A \{ public n: u8;\n{field} }")) catch e {
     return "{e.line}:{e.column}: {e.message}"
   }
 

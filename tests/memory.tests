@@ -7,6 +7,7 @@ import random
 import scrub { Class, Fault, Report, Schema, SchemaError, Tally }
 import sim
 import ./draw { random_message, random_plan }
+import ./fixtures { schema_text }
 
 const fixed_allowance = 4096
 const ample: u64 = 1 << 40
@@ -14,7 +15,7 @@ const ample: u64 = 1 << 40
 // A list of this many items has just doubled, and even a byte for each is over the allowance.
 const many = 4097
 
-fn schema_of(declarations: Str) -> Schema { Schema.parse("little_endian; root A; {declarations}") }
+fn schema_of(declarations: Str) -> Schema { Schema.parse(schema_text(declarations)) }
 
 test "a struct of 20 offsets at every fourth byte takes no more than 64 MB" {
   fields = List.filled_by(20, i => "f{i}: relative i32 -> A;").join(" ")

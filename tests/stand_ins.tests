@@ -3,12 +3,11 @@
 
 import codec
 import scrub { Schema }
-
-const key: [u8; 16] = [0, 1, 2, 3, 4, 5, 6, 7, 8, 9, 10, 11, 12, 13, 14, 15]
+import ./fixtures { known_key, schema_text }
 
 fn scrubbed(declarations: Str, original: [u8]) -> List<u8> {
   var message = copy original
-  _ = Schema.parse("little_endian; root A; {declarations}").scrub(edit message, key)
+  _ = Schema.parse(schema_text(declarations)).scrub(edit message, known_key)
   message
 }
 
@@ -19,7 +18,7 @@ fn alone(type_name: Str, value: [u8]) -> List<u8> {
 test "a known key gives known stand-ins" {
   expect alone("text[17]", "Margaret Hamilton") == "mfqggobjqruupbttc".bytes
   expect alone("digits[16]", "4111111111111111") == "3988796745405529".bytes
-  expect codec.hex(alone("bytes[15]", key[..15])) == "0e6034992cb13861c3f8cdea8785a7"
+  expect codec.hex(alone("bytes[15]", known_key[..15])) == "0e6034992cb13861c3f8cdea8785a7"
   expect codec.hex(alone("u32", [0x78, 0x56, 0x34, 0x12])) == "0e16c147"
 }
 

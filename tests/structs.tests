@@ -1,4 +1,5 @@
 import scrub { Schema }
+import ./fixtures { schema_text }
 import ./helpers { run, stand_in }
 
 test "public fields stay, and secrets, padding and leftovers are erased" {
@@ -35,7 +36,7 @@ test "a field with no `at` is refused if it would start before the end of an ear
     "public id: u64; public n at 0: u8; secret pin: digits[n];",
   )
 
-  text = "little_endian; root A; struct A \{ {fields} }"
+  text = schema_text("struct A \{ {fields} }")
   _ = Schema.parse(text) catch e {
     expect e.message == "pin needs an `at`, since it would start before the end of an earlier field"
     expect (e.line, e.column) == (1, text.cut_text("pin").0.size + 1)
