@@ -1,18 +1,10 @@
 // What a sound record needs follows its offsets, counts, tags and replaceable values.
 
 import random
-import scrub { Schema }
-import ./fixtures { known_key, schema_text, words, words_by }
+import ./fixtures { words, words_by }
+import ./helpers { run, run_schema }
 import ./model
 import ./writer { plan_with_runs, sound_message }
-
-// Scrubs a copy of the message, and expects it to have no fault.
-fn scrubbed(declarations: Str, message: [u8], budget: u64) -> List<u8> {
-  schema = Schema.parse(schema_text(declarations))
-  var bytes = copy message
-  expect schema.scrub_within(edit bytes, known_key, budget).faults == []
-  bytes
-}
 
 fn filler(size: Size) -> List<u8> { List.filled(size, u8('x')) }
 
@@ -23,7 +15,8 @@ test "a link back to a parent doesn't make a log cost anything" {
     `
   nodes = words([0, 2_097_172, 1, 2_097_160, 0, 2])
   message = concat([words([2_097_160, 2_097_152]), filler(2_097_152), nodes])
-  expect scrubbed(schema, message, 1 << 20) == message
+  out = run(schema, message, budget: 1 << 20)
+  expect out.bytes == message and out.faults == []
 }
 
 test "nor leftovers" {
@@ -35,7 +28,8 @@ test "nor leftovers" {
     }
     `
   (views, rest) = (words([4, 0, 20, 36, 1, 4, 0, 36, 2]), List.filled(1_048_576 - 38, u8(0)))
-  expect scrubbed(schema, concat([views, "Al", rest]), 1 << 20) == concat([views, "jr", rest])
+  out = run(schema, concat([views, "Al", rest]), budget: 1 << 20)
+  expect out.bytes == concat([views, "jr", rest]) and out.faults == []
 }
 
 test "small nested structs cost nothing" {
@@ -45,7 +39,8 @@ test "small nested structs cost nothing" {
     struct A { public n: u32; e: E[n]; }
     `
   message = concat([words([500_000]), filler(1_000_000)])
-  expect scrubbed(schema, message, 1 << 20) == message
+  out = run(schema, message, budget: 1 << 20)
+  expect out.bytes == message and out.faults == []
 }
 
 test "nor do they when their entries share a text" {
@@ -56,7 +51,8 @@ test "nor do they when their entries share a text" {
     `
   entries = concat([words([1_600_004]), filler(16)]).repeat(80_000)
   message = concat([words([80_000]), entries, "f".repeat(200), [0]])
-  expect scrubbed(schema, message, 64 << 20) == message
+  out = run(schema, message, budget: 64 << 20)
+  expect out.bytes == message and out.faults == []
 }
 
 // These are README.md's costs, with a quarter more for its "about", and a little for the schema.
@@ -130,7 +126,7 @@ test "an array's entries cost no more than their links and values, however they'
     packed struct A \{ public n: u32; e: E[n]; }
     """
   message.extend(concat([filler(100_000), [0], filler(100_000)]))
-  _ = scrubbed(schema, message, budget_for(1 + count, count * body.values))
+  expect run(schema, message, budget: budget_for(1 + count, count * body.values)).faults == []
 }
 
 test "so do the nodes of a list, whether it ends or leads back" {
@@ -151,7 +147,8 @@ test "so do the nodes of a list, whether it ends or leads back" {
     packed struct N \{ {body.fields} {pointers} }
     struct A \{ first: offset u32 -> N; }
     """
-  _ = scrubbed(schema, message, budget_for(1 + count * links, count * body.values))
+  expect run(schema, message, budget: budget_for(1 + count * links, count * body.values)).faults
+    == []
 }
 
 test "so does an index to an array of deeply nested structs" {
@@ -162,11 +159,8 @@ test "so does an index to an array of deeply nested structs" {
     struct Link \{ to: offset u32 -> T6; }
     struct A \{ public n: u32; index: Link[{count}]; e: T6[n]; }
     """
-  _ = scrubbed(
-    schema,
-    concat([words([count]), index, filler(64 * count)]),
-    budget_for(1 + count, 0),
-  )
+  message = concat([words([count]), index, filler(64 * count)])
+  expect run(schema, message, budget: budget_for(1 + count, 0)).faults == []
 }
 
 test "and so does a random record that shares its parts, whatever is left after it" (seed: u64) {
@@ -174,8 +168,6 @@ test "and so does a random record that shares its parts, whatever is left after 
   plan = plan_with_runs(edit rng)
   message = sound_message(edit rng, plan, sharing: 0.5)
   (numbers, values) = model.count_parts(plan, message)
-  var padded = concat([message, filler(1 << 16)])
-  report =
-    Schema.parse(plan.text()).scrub_within(edit padded, known_key, budget_for(numbers, values))
-  expect report.faults == []
+  padded = concat([message, filler(1 << 16)])
+  expect run_schema(plan.text(), padded, budget: budget_for(numbers, values)).faults == []
 }

@@ -1,7 +1,7 @@
 // Messages that were cut short, and whose full size is known.
 
 import scrub { Tally }
-import ./helpers { run, run_cut, run_known, run_schema_cut, stand_in }
+import ./helpers { run, run_schema, stand_in }
 
 const entries = `
   struct E { public code: u16; secret pin: digits[2]; }
@@ -12,7 +12,7 @@ const entries = `
 const three_entries: List<u8> = [3, 0, 4, 0, 0x91, 1, '1', '2', 0x92, 1, '3', '4', 0x93, 1, '5']
 
 test "a full size that's no more than the message's length changes nothing" {
-  out = run_cut(entries, three_entries, each(0, 15))
+  out = run(entries, three_entries, each(0, 15))
   expect out == run(entries, three_entries)
   expect out.bytes == [0; 15] and out.report.tally == Tally { broken: 4, unreachable: 11 }
   expect out.problems() == ["A.e 2 out_of_bounds"]
@@ -20,19 +20,19 @@ test "a full size that's no more than the message's length changes nothing" {
 
 test "a count that runs past the full size too is damage" {
   message = concat([[9], three_entries[1..]])
-  expect run_cut(entries, message, 16) == run(entries, three_entries)
+  expect run(entries, message, 16) == run(entries, three_entries)
 }
 
 test "a run with no whole item is zeroed, and reported as cut short" {
-  out = run_cut(entries, three_entries[..7], 16)
+  out = run(entries, three_entries[..7], 16)
   expect out.bytes == [0; 7] and out.map == "!!!!..."
   expect out.faults == ["A.e at byte 2 didn't all arrive, since the message was cut short"]
 }
 
 test "a root is cut short if it fits the full size" {
-  out = run_cut(entries, three_entries[..3], each(4, 16))
+  out = run(entries, three_entries[..3], each(4, 16))
   expect out.bytes == [0; 3] and out.problems() == ["A 0 cut_short", "A.e 2 cut_short"]
-  expect run_cut(entries, three_entries[..2], 3).problems()
+  expect run(entries, three_entries[..2], 3).problems()
     == ["A 0 out_of_bounds", "A.e 2 out_of_bounds"]
 }
 
@@ -48,15 +48,15 @@ test "what has no count is zeroed, and is cut short just if it fits the full siz
 
   schema = "struct B \{ public b: u32; } struct A \{ {field}; }"
   message = concat([[u8(start)], "ab"])
-  out = run_cut(schema, message, u64(end))
+  out = run(schema, message, u64(end))
   expect out.map == "!.." and out.problems() == ["A.a 0 cut_short"]
-  expect run_cut(schema, message, u64(end - 1)).problems() == ["A.a 0 out_of_bounds"]
+  expect run(schema, message, u64(end - 1)).problems() == ["A.a 0 out_of_bounds"]
 }
 
 test "a negative count or place fits no full size" {
   schema = `struct A { public n: i8; public a: relative i8 -> u8[n]; }`
   message = each([u8(255), 9], [u8(1), 250])
-  expect run_cut(schema, message, u64.max_value()).problems() == ["A.a 1 out_of_bounds"]
+  expect run(schema, message, u64.max_value()).problems() == ["A.a 1 out_of_bounds"]
 }
 
 test "the largest offsets and counts are compared with the full size exactly" {
@@ -69,18 +69,18 @@ test "the largest offsets and counts are compared with the full size exactly" {
   )
 
   message = concat([count.le_bytes(), offset.le_bytes()])
-  expect run_cut(schema, message, most).problems() == ["A.a 8 {problem}"]
+  expect run(schema, message, most).problems() == ["A.a 8 {problem}"]
 }
 
 test "a count that's a tag too is zeroed" {
   schema = `union U { 3 => public x: u8; } struct A { public n: u8; u: U by n; public d: u8[n]; }`
-  out = run_cut(schema, [3, 7, 0x0a, 0x0b], 5)
+  out = run(schema, [3, 7, 0x0a, 0x0b], 5)
   expect out.bytes == [0; 4] and out.report.tally == Tally { broken: 2, unreachable: 2 }
   expect out.problems() == ["A.u 1 overlapped", "A.d 2 cut_short"]
 }
 
 test "the whole items of a cut run are kept, and the result parses" {
-  out = run_cut(entries, three_entries, each(16, u64.max_value()))
+  out = run(entries, three_entries, each(16, u64.max_value()))
   expect out.bytes == [2, 0, 4, 0, 0x91, 1, 0, 0, 0x92, 1, 0, 0, 0, 0, 0]
   expect out.map == "LL##PPSSPPSS..."
   expect out.faults == ["A.e at byte 2 lost some of its items, since the message was cut short"]
@@ -95,9 +95,9 @@ test "a count is lowered in its own width and byte order" {
   (integer, width) = each(("u16", 2), ("i32", 4), ("u64", 8))
   declarations = "root A; struct A \{ public n: {integer}; public a: u8[n]; }"
   (zeros, items) = (List.filled(width - 2, u8(0)), List.filled(0x102, u8(7)))
-  big = run_schema_cut("big_endian; {declarations}", concat([zeros, [3, 4], items]), 1000)
+  big = run_schema("big_endian; {declarations}", concat([zeros, [3, 4], items]), 1000)
   expect big.bytes == concat([zeros, [1, 2], items]) and big.report.tally.lowered == width
-  little = run_schema_cut("little_endian; {declarations}", concat([[4, 3], zeros, items]), 1000)
+  little = run_schema("little_endian; {declarations}", concat([[4, 3], zeros, items]), 1000)
   expect little.bytes == concat([[2, 1], zeros, items]) and little.report.tally.lowered == width
 }
 
@@ -108,19 +108,19 @@ const two_runs = `
 const three_of_each: List<u8> = [3, 3, 6, 0x0a, 0x0b, 0x0c, 1, 0, 2, 0, 3, 0]
 
 test "runs that share a count are lowered together" {
-  out = run_cut(two_runs, three_of_each[..11], 12)
+  out = run(two_runs, three_of_each[..11], 12)
   expect out.bytes == [2, 3, 6, 0x0a, 0x0b, 0, 1, 0, 2, 0, 0]
   expect out.problems() == ["A.a 1 shortened", "A.b 2 shortened"]
 }
 
 test "an offset of 0 neither limits its count nor loses anything" {
-  out = run_cut(two_runs, [3, 3, 0, 0x0a, 0x0b], 6)
+  out = run(two_runs, [3, 3, 0, 0x0a, 0x0b], 6)
   expect out.bytes == [2, 3, 0, 0x0a, 0x0b] and out.problems() == ["A.a 1 shortened"]
 }
 
 test "a count is zeroed if one of its runs is otherwise damaged" {
   message: List<u8> = [3, 3, 99, 0x0a, 0x0b]
-  out = run_cut(two_runs, message, 12)
+  out = run(two_runs, message, 12)
   expect out.bytes == [0; 5] and out.problems() == ["A.a 1 cut_short", "A.b 2 out_of_bounds"]
 }
 
@@ -135,7 +135,7 @@ test "a count is zeroed if one of its bytes is private, erased, an offset or ano
 
   schema = "packed struct A size 4 \{ public n: u16; public a: offset u8 -> u8[n]; {other} }"
   message = concat([[0, 1, 4, 0], "abc"])
-  out = run_cut(schema, message, 260)
+  out = run(schema, message, 260)
   expect out.report.classes == run(schema, message).report.classes
   expect out.bytes == [0; 7] and out.problems().has("A.a 2 cut_short")
 }
@@ -144,21 +144,21 @@ test "a count isn't lowered over the zero that ends a text" {
   schema = `struct A { public t: relative i8 -> text; public n: u16; public a: u8[n]; }`
 
   // The text is empty, and ends at the count's low byte.
-  out = run_cut(schema, concat([[2, 0, 0, 2], List.filled(0x1ff, u8(7))]), 0x204)
+  out = run(schema, concat([[2, 0, 0, 2], List.filled(0x1ff, u8(7))]), 0x204)
   expect out.problems() == ["A.a 4 cut_short"] and run(schema, out.bytes).faults == []
 
-  spared = run_cut(schema, concat([[2, 0, 0, 2], List.filled(0x100, u8(7))]), 0x204)
+  spared = run(schema, concat([[2, 0, 0, 2], List.filled(0x100, u8(7))]), 0x204)
   expect spared.problems() == ["A.a 4 shortened"] and spared.bytes[..4] == [2, 0, 0, 1]
 }
 
 test "a shortened text gets the stand-in of what's left of it" {
   schema = `struct A { public n: u8; public why: offset u8 -> text; replaceable name: text[n]; }`
   whole = concat([[12, 14], "Ada Lovelace", "late", [0]])
-  out = run_cut(schema, whole[..9], 19)
+  out = run(schema, whole[..9], 19)
   expect out.bytes == concat([[7, 0], stand_in("Ada Lov")])
   expect out.problems() == ["A.why 1 cut_short", "A.name 2 shortened"]
 
-  later = run_cut(schema, whole[..17], 19)
+  later = run(schema, whole[..17], 19)
   expect later.bytes == run(schema, whole[..17]).bytes and later.bytes[14..] == [0; 3]
   expect later.problems() == ["A.why 1 cut_short"]
 }
@@ -168,7 +168,7 @@ test "what a dropped item makes private still hides a public field" {
     struct E { secret s: offset u8 -> u8; public p: u8; }
     struct A { public n: u8; public x: bytes[2]; e: E[n]; }
     `
-  out = run_cut(schema, [2, 0xaa, 0xbb, 0, 7, 1], 7)
+  out = run(schema, [2, 0xaa, 0xbb, 0, 7, 1], 7)
   expect out.bytes == [1, 0, 0xbb, 0, 7, 0] and out.problems() == ["A.e 3 shortened"]
   expect out.report.tally == Tally { lowered: 1, kept: 3, broken: 1, unreachable: 1 }
 }
@@ -184,7 +184,7 @@ test "a run whose count never arrived hides nothing of the items that are kept" 
     (13, concat([[1, 8], "jr", [0, 0, 0, 0, 0x65, 2, 2, 0, 0]])),
   )
 
-  out = run_known(schema, whole[..size], 17)
+  out = run(schema, whole[..size], 17)
   expect out.bytes == expected and out.problems() == ["A.e 1 shortened"]
 }
 
@@ -194,13 +194,13 @@ test "nor does what's left in that run's room" {
     struct E { public code: u8; r: N[k of 2]; public k: u8; }
     struct A { public n: u8; e: E[n]; }
     `
-  out = run_cut(schema, [2, 0x65, 0, 0, 0, 0x66, 0, 1], 9)
+  out = run(schema, [2, 0x65, 0, 0, 0, 0x66, 0, 1], 9)
   expect out.bytes == [1, 0x65, 0, 0, 0, 0, 0, 0] and out.problems() == ["A.e 1 shortened"]
 }
 
 test "that room is still erased, even under a public field" {
   schema = `struct A { public r: u8[k of 2]; public k: u8; public raw at 0: bytes[2]; }`
-  out = run_cut(schema, [7, 8], 3)
+  out = run(schema, [7, 8], 3)
   expect out.map == "!!" and out.problems() == ["A 0 cut_short", "A.r 0 cut_short"]
 }
 
@@ -213,14 +213,13 @@ test "a run has no items just if its missing count lies within the full size" {
     struct A \{ e: offset u8 -> E; public p: offset u8 -> bytes[2]; }
     """
   rest = List.filled(message.size - 6, u8(0))
-  out = run_cut(schema, message, u64(enough))
+  out = run(schema, message, u64(enough))
   expect out.bytes == concat([[0, 4, 0, 0], "ok", rest]) and out.problems() == ["A.e 0 cut_short"]
-  expect run_cut(schema, message, u64(each(0, enough - 1))).bytes
-    == concat([[0, 4, 0, 0, 0, 0], rest])
+  expect run(schema, message, u64(each(0, enough - 1))).bytes == concat([[0, 4, 0, 0, 0, 0], rest])
 }
 
 test "a dropped item is unused, in room that's set aside for its run" {
-  out = run_cut(`struct A { public n: u8; public a: u16[n of 4]; }`, [3, 9, 1, 1, 2, 2, 3], 10)
+  out = run(`struct A { public n: u8; public a: u16[n of 4]; }`, [3, 9, 1, 1, 2, 2, 3], 10)
   expect out.map == "L_PPPPu" and out.bytes == [2, 0, 1, 1, 2, 2, 0]
   expect out.problems() == ["A 0 cut_short", "A.a 2 shortened"]
 }
@@ -231,37 +230,37 @@ test "an offset that lies in a dropped item's room is zeroed whole" {
       public n: u8; public o: offset u16 -> u8; public a at 1: u8[n of 2]; public b: u8[n];
     }
     `
-  out = run_cut(schema, [2, 3, 0, 7], 5)
+  out = run(schema, [2, 3, 0, 7], 5)
   expect out.map == "L!!P" and out.bytes == [1, 0, 0, 7]
   expect out.problems() == ["A.a 1 shortened", "A.o 1 overlapped", "A.b 3 shortened"]
 }
 
 test "a run with no whole item loses its offset, and leaves its count to the others" {
-  out = run_cut(two_runs, three_of_each[..7], 12)
+  out = run(two_runs, three_of_each[..7], 12)
   expect out.bytes == [3, 3, 0, 0x0a, 0x0b, 0x0c, 0] and out.report.tally.lowered == 0
   expect out.problems() == ["A.b 2 cut_short"]
 
-  shorter = run_cut(two_runs, three_of_each[..5], 12)
+  shorter = run(two_runs, three_of_each[..5], 12)
   expect shorter.bytes == [2, 3, 0, 0x0a, 0x0b]
   expect shorter.problems() == ["A.a 1 shortened", "A.b 2 cut_short"]
 }
 
 test "a run whose offset never arrived is left out too" {
   schema = `struct A { public n: u8; public a: u8[n of 3]; public b: offset u8 -> u8[n]; }`
-  out = run_cut(schema, [3, 7, 8], 8)
+  out = run(schema, [3, 7, 8], 8)
   expect out.bytes == [2, 7, 8]
   expect out.problems() == ["A 0 cut_short", "A.a 1 shortened", "A.b 4 cut_short"]
 }
 
 test "a run with no whole item and no offset takes the others with it" {
   schema = `packed struct A { public n: u8; public a: u8[n of 2]; public b: u16[n]; }`
-  out = run_cut(schema, [2, 7, 8, 9], 7)
+  out = run(schema, [2, 7, 8, 9], 7)
   expect out.bytes == [0; 4] and out.problems() == ["A.a 1 overlapped", "A.b 3 cut_short"]
 }
 
 test "a run with no whole item takes its count with it, if its offset is damaged" {
   other = each("secret s at 2: u8;", "public bad at 2: offset u8 -> u8[99];")
-  out = run_cut(two_runs.replace("}", "{other} }"), three_of_each[..7], 12)
+  out = run(two_runs.replace("}", "{other} }"), three_of_each[..7], 12)
   expect out.bytes == [0; 7]
 }
 
@@ -270,7 +269,7 @@ test "a struct that's reached twice is mended just as it would be once" {
     struct B \{ public n: u8; public a: offset u8 -> u8[n]; public b: offset u8 -> u8[n]; }
     struct A \{ first: offset u8 -> B; second: offset u8 -> B; }
     """
-  out = run_cut(schema, [2, 2, 3, 5, 8, 7, 7], 11)
+  out = run(schema, [2, 2, 3, 5, 8, 7, 7], 11)
   expect out.bytes == [2, 2, 2, 5, 0, 7, 7]
   expect out.problems() == ["B.a 3 shortened", "B.b 4 cut_short"]
 }

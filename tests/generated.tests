@@ -3,6 +3,7 @@
 import random
 import scrub { Class, Report }
 import ./draw { random_message, random_plan }
+import ./fixtures { known_key }
 import ./helpers { run_schema }
 import ./model
 import ./plans { Plan }
@@ -36,7 +37,7 @@ test "every byte gets the class that the plain version gives it" (seed: u64) {
 
 test "the result, with its stand-ins, is the one that the plain version gives" (seed: u64) {
   each_message(seed, (plan, message, out) => {
-    expect out.bytes == model.scrub(plan, message, [0; 16])
+    expect out.bytes == model.scrub(plan, message, known_key)
   })
 }
 
@@ -108,7 +109,7 @@ fn faulty_fields(report: Report) -> List<Text> {
 // A byte of a stand-in is the same under all ten keys less than once in 10^12 times.
 test "every replaceable byte depends on the key, and no other does" (seed: u64) {
   each_message(seed, (plan, message, out) => {
-    others = List.filled_by(9, i => run_schema(plan.text(), message, u8(i + 1)).bytes)
+    others = List.filled_by(9, i => run_schema(plan.text(), message, key: [u8(i + 1); 16]).bytes)
     for at, class in out.report.classes {
       expect others.any(other => other[at] != out.bytes[at]) == (class == :replaceable)
     }

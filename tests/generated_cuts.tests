@@ -3,7 +3,8 @@
 import random { Rng }
 import scrub { Fault, Schema }
 import ./draw { random_message, random_plan }
-import ./helpers { Outcome, run_schema, run_schema_cut }
+import ./fixtures { known_key }
+import ./helpers { Outcome, run_schema }
 import ./mistakes { with_places }
 import ./model
 import ./plans { Plan }
@@ -48,7 +49,7 @@ fn random_cut(edit rng: Rng, plan: Plan, whole: [u8]) -> Cut {
   lost = rng.below(1 + if rng.chance(0.5) { whole.size } else { min(whole.size, 8) })
   message = copy whole[..whole.size - lost]
   full_size = [u64(whole.size), u64(whole.size), u64(rng.below(100)), u64.max_value()][rng.below(4)]
-  Cut { plan, message, full_size, out: run_schema_cut(plan.text(), message, full_size) }
+  Cut { plan, message, full_size, out: run_schema(plan.text(), message, full_size) }
 }
 
 test "a cut message gets the bytes, classes and faults that the plain version gives" (seed: u64) {
@@ -56,14 +57,14 @@ test "a cut message gets the bytes, classes and faults that the plain version gi
   each_cut(seed, cut => {
     expect cut.out.report.faults == model.faults(cut.plan, cut.message, cut.full_size)
     expect cut.out.report.classes == model.classify(cut.plan, cut.message, cut.full_size)
-    expect cut.out.bytes == model.scrub(cut.plan, cut.message, [0; 16], cut.full_size)
+    expect cut.out.bytes == model.scrub(cut.plan, cut.message, known_key, cut.full_size)
   })
 }
 
 test "a full size that's no more than the message's length is the same as none" (seed: u64) {
   each_cut(seed, cut => {
     full_size = min(cut.full_size, u64(cut.message.size))
-    expect run_schema_cut(cut.plan.text(), cut.message, full_size)
+    expect run_schema(cut.plan.text(), cut.message, full_size)
       == run_schema(cut.plan.text(), cut.message)
   })
 }
@@ -98,7 +99,7 @@ test "wherever a sound message is cut, it shows no more than the whole one, and 
 
   for size in 0..original.size {
     var message = copy original[..size]
-    report = schema.scrub_partial(edit message, [0; 16], 64 << 20, u64(original.size))
+    report = schema.scrub_partial(edit message, known_key, 64 << 20, u64(original.size))
     expect report.faults.all(fault => fault.problem is :cut_short | :shortened | :overlapped)
     for at, class in report.classes {
       match class {
@@ -134,10 +135,10 @@ test "wherever a sound message is cut, what's dropped hides nothing of what's ke
     original = sound_message(edit rng, plan)
     for size in 0..original.size {
       var message = copy original[..size]
-      report = schema.scrub_partial(edit message, [0; 16], 64 << 20, u64(original.size))
+      report = schema.scrub_partial(edit message, known_key, 64 << 20, u64(original.size))
 
       // Every field that a reader of the result comes to has its value, or a stand-in.
-      for at, class in schema.scrub(edit message, [0; 16]).classes {
+      for at, class in schema.scrub(edit message, known_key).classes {
         if class is :public | :replaceable and report.classes[at] == :broken {
           expect is_in_erased_union(plan, report.faults, at)
         }

@@ -1,7 +1,8 @@
 // The rules for `last`, on random card numbers that may be cut, damaged or overlapped.
 
 import random { Rng }
-import ./helpers { Outcome, run_schema, run_schema_cut }
+import ./fixtures { known_key }
+import ./helpers { Outcome, run_schema }
 import ./mistakes { mistakes_in }
 import ./model
 import ./plans { Field, Length, Number, Offset, Plan, Type }
@@ -57,11 +58,10 @@ test "wherever a message is cut, a card shows its real last digits or none" (see
 
   for size in 0..card.message.size {
     for full_size in [0, u64(card.message.size), u64.max_value()] {
-      out = run_schema_cut(text, card.message[..size], full_size)
+      out = run_schema(text, card.message[..size], full_size)
       expect card.kept(out) == [] or card.kept(out) == last.reversed()
       if card.kept(out) == [] {
-        expect out
-          == run_schema_cut(without_last(card.plan).text(), card.message[..size], full_size)
+        expect out == run_schema(without_last(card.plan).text(), card.message[..size], full_size)
       }
     }
   }
@@ -104,10 +104,10 @@ test "a card that's cut, damaged or overlapped gets what the plain version gives
 
     message = whole[..whole.size - rng.below(1 + if rng.chance(0.5) { whole.size } else { 4 })]
     full_size = if rng.chance(0.8) { u64(whole.size) } else { 0 }
-    out = run_schema_cut(plan.text(), message, full_size)
+    out = run_schema(plan.text(), message, full_size)
     expect out.report.classes == model.classify(plan, message, full_size)
     expect out.report.faults == model.faults(plan, message, full_size)
-    expect out.bytes == model.scrub(plan, message, [0; 16], full_size)
+    expect out.bytes == model.scrub(plan, message, known_key, full_size)
     expect model.parses(plan, out.bytes) == (message.size >= plan.size_of(plan.root))
   }
 }

@@ -1,4 +1,4 @@
-import scrub { Class, Report, Schema }
+import scrub { Class, Report, Schema, default_budget }
 import ./fixtures { known_key, schema_text }
 
 pub data Outcome {
@@ -20,37 +20,32 @@ table letter(class: Class) -> Str {
   :lowered     => "L"
 }
 
-// Scrubs a copy of the message. The declarations are little-endian, and their root is A.
-pub fn run(declarations: Str, message: [u8]) -> Outcome {
-  run_schema(schema_text(declarations), message)
+// This is `run_schema` for declarations that are little-endian, and whose root is A.
+pub fn run(
+  declarations: Str,
+  message: [u8],
+  full_size: u64? = none,
+  budget: u64? = none,
+) -> Outcome {
+  run_schema(schema_text(declarations), message, full_size, budget)
 }
 
-pub fn run_schema(schema: Str, message: [u8], key_byte: u8 = 0) -> Outcome {
+// Scrubs a copy of the message, by the simplest of the three calls that takes what's given.
+pub fn run_schema(
+  text: Str,
+  message: [u8],
+  full_size: u64? = none,
+  budget: u64? = none,
+  key: [u8; 16] = known_key,
+) -> Outcome {
+  schema = Schema.parse(text)
   var bytes = copy message
-  report = Schema.parse(schema).scrub(edit bytes, [key_byte; 16])
-  outcome(bytes, report)
-}
+  report = match (full_size, budget) {
+    (some(size), _) => schema.scrub_partial(edit bytes, key, budget else default_budget, size)
+    (none, some(limit)) => schema.scrub_within(edit bytes, key, limit)
+    (none, none) => schema.scrub(edit bytes, key)
+  }
 
-// These are `run` and `run_schema` with a full size.
-pub fn run_cut(declarations: Str, message: [u8], full_size: u64) -> Outcome {
-  run_schema_cut(schema_text(declarations), message, full_size)
-}
-
-pub fn run_schema_cut(schema: Str, message: [u8], full_size: u64, key_byte: u8 = 0) -> Outcome {
-  var bytes = copy message
-  report = Schema.parse(schema).scrub_partial(edit bytes, [key_byte; 16], 64 << 20, full_size)
-  outcome(bytes, report)
-}
-
-// This is `run_cut` under the known key.
-pub fn run_known(declarations: Str, message: [u8], full_size: u64 = 0) -> Outcome {
-  schema = Schema.parse(schema_text(declarations))
-  var bytes = copy message
-  report = schema.scrub_partial(edit bytes, known_key, 64 << 20, full_size)
-  outcome(bytes, report)
-}
-
-fn outcome(take bytes: List<u8>, take report: Report) -> Outcome {
   map = report.classes.map(class => letter(class)).join("")
   Outcome { bytes, report, map, faults: report.faults.map(fault => "{fault}") }
 }

@@ -2,7 +2,7 @@
 
 import scrub { Schema, Tally }
 import ./fixtures { schema_text }
-import ./helpers { run_known }
+import ./helpers { run }
 
 // The field is the schema's second line.
 fn error_in(field: Str) -> Text {
@@ -61,12 +61,12 @@ const card = `struct A { replaceable card: digits[19] last 4; }`
 fn in_buffer(digits: Str) -> List<u8> { concat([digits, List.filled(19 - digits.size, u8(0))]) }
 
 test "a card keeps its last four digits, and the rest get their own stand-in" {
-  out = run_known(card, "4111111111111234\0xy")
+  out = run(card, "4111111111111234\0xy")
   expect out.bytes == "9135959544231234\0\0\0".bytes and out.faults == []
   expect out.map == "RRRRRRRRRRRRPPPP#uu"
   expect "{out.report.tally}"
     == "5 bytes kept, 12 replaced, and erased: 0 secret, 0 padding, 2 unused, 0 unreachable, 0 broken"
-  expect run_known(`struct A { replaceable a: digits[12]; }`, "411111111111").bytes
+  expect run(`struct A { replaceable a: digits[12]; }`, "411111111111").bytes
     == "913595954423".bytes
 }
 
@@ -78,8 +78,8 @@ test "a value shows its last digits just if it has twice that many" {
     ("", ""),
   )
 
-  expect run_known(card, in_buffer(before)).bytes == in_buffer(after)
-  expect run_known(`struct A { replaceable last: digits[4] last 4; }`, "1234").bytes == "8115".bytes
+  expect run(card, in_buffer(before)).bytes == in_buffer(after)
+  expect run(`struct A { replaceable last: digits[4] last 4; }`, "1234").bytes == "8115".bytes
 }
 
 const forms = `
@@ -94,7 +94,7 @@ const forms = `
 const in_forms = concat([[8, 13, 22], "1234567899", "12345678\0", "12345678"])
 
 test "digits with a count, a capacity or an offset show their last" {
-  out = run_known(forms, in_forms)
+  out = run(forms, in_forms)
   expect out.bytes == concat([[8, 13, 22], "86394778\0\0", "81155678\0", "81155678"])
   expect out.report.tally == Tally { kept: 14, replaced: 14, unused: 2 }
 
@@ -103,7 +103,7 @@ test "digits with a count, a capacity or an offset show their last" {
       public n: u8; replaceable a: relative u8 -> digits[9] last 4; replaceable b: digits[n] last 4;
     }
     `
-  expect run_known(others, concat([[8, 9], "12345678", "12345678\0"])).bytes
+  expect run(others, concat([[8, 9], "12345678", "12345678\0"])).bytes
     == concat([[8, 9], "81155678", "81155678\0"])
 }
 
@@ -112,19 +112,19 @@ test "a union's case shows its last digits only if it's chosen" {
     union M { 1 => replaceable card: digits[8] last 4; 2 => secret pin: digits[4]; }
     struct A { public k: u8; m: M by k; }
     `
-  expect run_known(schema, concat([[1], "12345678"])).bytes == concat([[1], "81155678"])
-  expect run_known(schema, concat([[2], "12345678"])).bytes == [2, 0, 0, 0, 0, 0, 0, 0, 0]
-  unknown = run_known(schema, concat([[3], "12345678"]))
+  expect run(schema, concat([[1], "12345678"])).bytes == concat([[1], "81155678"])
+  expect run(schema, concat([[2], "12345678"])).bytes == [2, 0, 0, 0, 0, 0, 0, 0, 0]
+  unknown = run(schema, concat([[3], "12345678"]))
   expect unknown.bytes == [0; 9] and unknown.problems() == ["A.m 1 unknown_tag"]
 }
 
 test "digits that another field has as private aren't shown" {
   schema =
     `struct A { replaceable a: offset u8 -> digits last 4; replaceable b: offset u8 -> digits; }`
-  expect run_known(schema, concat([[2, 2], "12345678\0"])).bytes == concat([[2, 2], "31077376\0"])
+  expect run(schema, concat([[2, 2], "12345678\0"])).bytes == concat([[2, 2], "31077376\0"])
 
   secret = `struct A { replaceable a: digits[8] last 4; secret b at 6: u8; }`
-  expect run_known(secret, "12345678").bytes == "811556\08".bytes
+  expect run(secret, "12345678").bytes == "811556\08".bytes
 }
 
 // The message stops with these digits, and a public field would keep any that weren't hidden.
@@ -145,19 +145,19 @@ test "a value whose end isn't known is all private, as it is with no `last`" {
   start = "struct A \{ public p: offset u8 -> u8[4]; public n: i8; replaceable a: {field}"
   message = concat([[7], numbers, "12345678"])
   full_size = each(u64(0), 30)
-  out = run_known("{start} last 4; }", message, full_size)
-  expect out == run_known("{start}; }", message, full_size)
+  out = run("{start} last 4; }", message, full_size)
+  expect out == run("{start}; }", message, full_size)
   expect not out.map[3..].contains("P")
 }
 
 test "a value that's whole shows its last digits, though its spare room was cut" {
-  expect run_known(card, "12345678\0", each(0, 19)).bytes == "81155678\0".bytes
+  expect run(card, "12345678\0", each(0, 19)).bytes == "81155678\0".bytes
   bounded = `struct A { public n: u8; replaceable a: digits[n of 19] last 4; }`
-  expect run_known(bounded, concat([[8], "12345678"]), 20).bytes == concat([[8], "81155678"])
+  expect run(bounded, concat([[8], "12345678"]), 20).bytes == concat([[8], "81155678"])
 }
 
 test "a value shows nothing if its count is lowered, even for another run's sake" {
-  out = run_known(forms, in_forms[..29], 30)
+  out = run(forms, in_forms[..29], 30)
   expect out.bytes == concat([[7, 13, 22], "2427258\0\0\0", "81155678\0", "2427258"])
   expect out.problems() == ["A.b 2 shortened", "A.c 3 shortened"]
 }
@@ -171,10 +171,10 @@ test "an offset among the last digits of a shortened value is zeroed, and not gi
     }
     `
   message = concat([[8], "1234", [9], "678", "abcdefgh"])
-  whole = run_known(schema, message)
+  whole = run(schema, message)
   expect whole.map == "#RRRR#PPPPPPPPPPP" and whole.faults == []
 
-  cut = run_known(schema, message[..16], 17)
-  expect cut == run_known(schema.replace(" last 4", ""), message[..16], 17)
+  cut = run(schema, message[..16], 17)
+  expect cut == run(schema.replace(" last 4", ""), message[..16], 17)
   expect cut.bytes[5] == 0 and cut.problems().has("A.p 5 overlapped")
 }

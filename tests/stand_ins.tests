@@ -2,17 +2,11 @@
 // worked out by a separate program, whose SipHash was checked against the paper's example.
 
 import codec
-import scrub { Schema }
-import ./fixtures { known_key, schema_text }
-
-fn scrubbed(declarations: Str, original: [u8]) -> List<u8> {
-  var message = copy original
-  _ = Schema.parse(schema_text(declarations)).scrub(edit message, known_key)
-  message
-}
+import ./fixtures { known_key }
+import ./helpers { run }
 
 fn alone(type_name: Str, value: [u8]) -> List<u8> {
-  scrubbed("struct A \{ replaceable a: {type_name}; }", value)
+  run("struct A \{ replaceable a: {type_name}; }", value).bytes
 }
 
 test "a known key gives known stand-ins" {
@@ -32,6 +26,6 @@ test "a text has one stand-in, however its field is declared" {
       replaceable tail: text[n];
     }
     `
-  out = scrubbed(schema, concat([[2, 1, 15, 15], "Al\0?", "Al?", "Al", "Al", "Al\0", "Al"]))
-  expect out == concat([[2, 1, 15, 15], "jr\0\0", "jr\0", "jr", "jr", "jr\0", "jr"])
+  out = run(schema, concat([[2, 1, 15, 15], "Al\0?", "Al?", "Al", "Al", "Al\0", "Al"]))
+  expect out.bytes == concat([[2, 1, 15, 15], "jr\0\0", "jr\0", "jr", "jr", "jr\0", "jr"])
 }
