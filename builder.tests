@@ -30,7 +30,7 @@ test "fields that are placed by hand may overlap, or leave gaps" {
   expect spans_of(schema) == "0..2 public, 2..4 padding, 4..8 secret, 5..6 public, 8..12 padding"
 }
 
-test "fields of one class that lie over each other are joined too" {
+test "fields of one class that lie over each other are joined" {
   schema = `struct A { public a: u32; secret b at 1: u8; public c at 2: u8; public d at 3: u16; }`
   expect spans_of(schema) == "0..5 public, 1..2 secret, 5..8 padding"
 }

@@ -1,6 +1,6 @@
 type Small = Int where 0 <= it < 40
 
-test "it has just the places that were added" (added: List<(Small, Small)>) {
+test "the table has just the places that were added" (added: List<(Small, Small)>) {
   var places = Places.new(), plain = Set<(Small, Small)>(), budget = Budget.new(1 << 30)
   for (record, base) in added {
     expect places.contains(Place { record, base }) == plain.has((record, base))

@@ -1,6 +1,6 @@
 type Position = Int where 0 <= it <= 2048
 
-test "each search agrees with a plain one" (
+test "each search for a zero agrees with a plain one" (
   size: Position,
   zeros_at: List<Position>,
   ranges: List<(Position, Position)>,

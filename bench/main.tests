@@ -24,7 +24,7 @@ fn scrubbed_log(size: Size, damage: Damage, limit: u64?) -> Text {
   codec.hex(sha256.sha256(concat([message, "{report}"]))[..8])
 }
 
-// These results are from the package as it was before it had a budget.
+// These results were worked out with no limit on memory.
 test scrubbed_log {
   1 << 10, :sound, 64 << 10     => "9da61d2333650da6"
   1 << 10, :cut_short, 64 << 10 => "e21300153baff000"
@@ -70,10 +70,10 @@ test "a small log fits 64 times its full size, wherever it's cut" {
   for size in 0..=whole.size { expect fits(whole, size) }
 }
 
-test "a large log fits too, even when it's cut just after its entries, where it needs the most" {
+test "a large log fits 64 times its full size, even when it's cut just after its entries" {
   set_time_limit(120s)
   whole = log(1 << 20)
-  entries_end = 8 + 40 * 14_563
+  entries_end = 8 + 40 * 14_563  // A cut near here needs the most.
   for size in 0..whole.size by 100_003 { expect fits(whole, size) }
   for beyond in [-41, -1, 0, 1, 14, 20] { expect fits(whole, entries_end + beyond) }
 }

@@ -19,7 +19,7 @@ test "a link back to a parent doesn't make a log cost anything" {
   expect out.bytes == message and out.faults == []
 }
 
-test "nor leftovers" {
+test "a link back to a parent doesn't make leftovers cost anything" {
   schema = `
     struct A { top: offset u32 -> V; }
     struct V {
@@ -43,7 +43,7 @@ test "small nested structs cost nothing" {
   expect out.bytes == message and out.faults == []
 }
 
-test "nor do they when their entries share a text" {
+test "small nested structs cost nothing when their entries share a text" {
   schema = `
     struct P { public x: u16; public y: u16; }
     struct E { public file: offset u32 -> text; a: P; b: P; c: P; d: P; }
@@ -129,7 +129,7 @@ test "an array's entries cost no more than their links and values, however they'
   expect run(schema, message, budget: budget_for(1 + count, count * body.values)).faults == []
 }
 
-test "so do the nodes of a list, whether it ends or leads back" {
+test "a list's nodes cost no more than their links and values, whether it ends or leads back" {
   set_time_limit(120s)
   (body, count, links) = (any_body(), 1537, each(1, 2))
   size = body.size + 4 * links + 3
@@ -151,7 +151,7 @@ test "so do the nodes of a list, whether it ends or leads back" {
     == []
 }
 
-test "so does an index to an array of deeply nested structs" {
+test "an index to an array of deeply nested structs costs no more than its links" {
   count = 1025
   index = words_by(count, i => 4 + 4 * count + 64 * i)
   schema = """
@@ -163,7 +163,7 @@ test "so does an index to an array of deeply nested structs" {
   expect run(schema, message, budget: budget_for(1 + count, 0)).faults == []
 }
 
-test "and so does a random record that shares its parts, whatever is left after it" (seed: u64) {
+test "a random record with shared parts and leftovers costs just its links and values" (seed: u64) {
   var rng = random.new(seed)
   plan = plan_with_runs(edit rng)
   message = sound_message(edit rng, plan, sharing: 0.5)

@@ -188,7 +188,7 @@ test "a run whose count never arrived hides nothing of the items that are kept" 
   expect out.bytes == expected and out.problems() == ["A.e 1 shortened"]
 }
 
-test "nor does what's left in that run's room" {
+test "what's left in the room of a run whose count never arrived hides nothing" {
   schema = `
     struct N { secret s: offset u8 -> bytes[2]; }
     struct E { public code: u8; r: N[k of 2]; public k: u8; }
@@ -198,7 +198,7 @@ test "nor does what's left in that run's room" {
   expect out.bytes == [1, 0x65, 0, 0, 0, 0, 0, 0] and out.problems() == ["A.e 1 shortened"]
 }
 
-test "that room is still erased, even under a public field" {
+test "the room of a run whose count never arrived is erased, even under a public field" {
   schema = `struct A { public r: u8[k of 2]; public k: u8; public raw at 0: bytes[2]; }`
   out = run(schema, [7, 8], 3)
   expect out.map == "!!" and out.problems() == ["A 0 cut_short", "A.r 0 cut_short"]
@@ -235,7 +235,7 @@ test "an offset that lies in a dropped item's room is zeroed whole" {
   expect out.problems() == ["A.a 1 shortened", "A.o 1 overlapped", "A.b 3 shortened"]
 }
 
-test "a run with no whole item loses its offset, and leaves its count to the others" {
+test "a run with no whole item loses its offset, and leaves its count to those that share it" {
   out = run(two_runs, three_of_each[..7], 12)
   expect out.bytes == [3, 3, 0, 0x0a, 0x0b, 0x0c, 0] and out.report.tally.lowered == 0
   expect out.problems() == ["A.b 2 cut_short"]
@@ -245,14 +245,14 @@ test "a run with no whole item loses its offset, and leaves its count to the oth
   expect shorter.problems() == ["A.a 1 shortened", "A.b 2 cut_short"]
 }
 
-test "a run whose offset never arrived is left out too" {
+test "a run whose offset never arrived leaves its count to the runs that share it" {
   schema = `struct A { public n: u8; public a: u8[n of 3]; public b: offset u8 -> u8[n]; }`
   out = run(schema, [3, 7, 8], 8)
   expect out.bytes == [2, 7, 8]
   expect out.problems() == ["A 0 cut_short", "A.a 1 shortened", "A.b 4 cut_short"]
 }
 
-test "a run with no whole item and no offset takes the others with it" {
+test "a run with no whole item and no offset takes those that share its count with it" {
   schema = `packed struct A { public n: u8; public a: u8[n of 2]; public b: u16[n]; }`
   out = run(schema, [2, 7, 8, 9], 7)
   expect out.bytes == [0; 4] and out.problems() == ["A.a 1 overlapped", "A.b 3 cut_short"]

@@ -153,7 +153,7 @@ test "wherever a sound message is cut, what's dropped hides nothing of what's ke
   }
 }
 
-// Without this, a change to how they're drawn could quietly leave the new rules untested.
+// Without this, a change to how they're drawn could quietly leave some of these rules untested.
 test "the random cuts lower counts, both alone and together, and leave runs out" {
   set_time_limit(120s)
   var alone = 0, together = 0, left_out = 0
