@@ -273,3 +273,13 @@ test "a struct that's reached twice is mended just as it would be once" {
   expect out.bytes == [2, 2, 2, 5, 0, 7, 7]
   expect out.problems() == ["B.a 3 shortened", "B.b 4 cut_short"]
 }
+
+test "a list with a link back, that's cut in its last name, loses just the end of that name" {
+  schema = `
+    struct N { prev: offset u8 -> N; next: offset u8 -> N; public n: u8; replaceable name: text[n]; }
+    struct A { first: offset u8 -> N; }
+    `
+  out = run(schema, concat([[1, 0, 6, 2], "Al", [1, 0, 5], "Al"]), 14)
+  expect out.bytes == concat([[1, 0, 6, 2], "jr", [1, 0, 2], "jr"])
+  expect out.problems() == ["N.name 9 shortened"]
+}

@@ -82,6 +82,11 @@ test "a value shows its last digits just if it has twice that many" {
   expect run(`struct A { replaceable last: digits[4] last 4; }`, "1234").bytes == "8115".bytes
 }
 
+test "`last` shows whatever ends a value, even if that isn't digits" {
+  out = run(`struct A { replaceable c: digits[12] last 4; }`, "Ada Lovelace")
+  expect out.bytes == "95812821lace".bytes and out.faults == []
+}
+
 const forms = `
   struct A {
     public n: u8;

@@ -26,6 +26,14 @@ test "an offset of 0 leads nowhere" {
   expect out.map == "####..." and out.faults.is_empty()
 }
 
+test "an offset of 0 is sound with any count that isn't negative" {
+  schema = `struct A { public n: i8; public d: offset u8 -> u8[n]; }`
+  sound = run(schema, [5, 0])
+  expect sound.bytes == [5, 0] and sound.faults == []
+  negative = run(schema, [0xff, 0])
+  expect negative.bytes == [0, 0] and negative.problems() == ["A.d 1 bad_count"]
+}
+
 test "a relative offset counts from itself, in either direction" {
   schema = `
     struct A { b: relative i8 -> B; }
@@ -63,6 +71,18 @@ test "a cycle is walked to its end" {
 test "a fault in a shared struct is reported once" {
   schema = `struct A { a: offset u8 -> B; b: offset u8 -> B; } struct B { c: offset u8 -> A; }`
   expect run(schema, [2, 2, 99]).faults == ["B.c at byte 2 isn't all inside the message"]
+}
+
+test "faults are in the order of their places, and then of their fields' names" {
+  schema = `
+    struct B { public z: offset u8 -> u8; public y at 0: offset u8 -> u8; }
+    struct W { b: B; }
+    struct A { w: W[2]; }
+    `
+  out = run(schema, [0x63, 0x64])
+  expect out.bytes == [0, 0]
+  expect out.problems()
+    == ["B.y 0 out_of_bounds", "B.z 0 out_of_bounds", "B.y 1 out_of_bounds", "B.z 1 out_of_bounds"]
 }
 
 test "a list may be far longer than a stack is deep" {

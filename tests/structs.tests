@@ -1,4 +1,4 @@
-import scrub { Schema }
+import scrub { Schema, SchemaError }
 import ./fixtures { schema_text }
 import ./helpers { run, stand_in }
 
@@ -54,6 +54,18 @@ test "a field can follow one that's placed by hand, if it has an `at` or is clea
 
   out = run("struct A \{ public id: u64; {fields} public note: text[4]; }", "IDIDIDID4321note")
   expect out.bytes == concat(["IDIDIDID", [0; 4], "note"]) and out.faults == []
+}
+
+test "a field needs no `at` if its alignment puts it clear of the earlier ones" {
+  declarations = `struct A { public a: u8[3]; public b at 0: u8; secret c: u32; }`
+  out = run(declarations, "abc?1234")
+  expect out.bytes == concat(["abc", [0; 5]]) and out.faults == []
+  expect Schema.parse(schema_text("packed {declarations}")) fails SchemaError {
+    message: "c needs an `at`, since it would start before the end of an earlier field",
+    line: 1,
+    column: 85,
+    ..,
+  }
 }
 
 test "each struct of an array is scrubbed" {

@@ -40,3 +40,11 @@ test "a public field can't show a union's unused space" {
     `
   expect run(schema, concat([[1], "a23"])).bytes == concat([[1], "a", [0, 0]])
 }
+
+test "a case that its tag can't hold is accepted, and never chosen" {
+  schema = `union U { 200 => public x: u8; } struct A { public k: u8; u: U by k; }`
+  unsigned = run(schema, [0xc8, 7])
+  expect unsigned.bytes == [0xc8, 7] and unsigned.faults == []
+  signed = run(schema.replace("k: u8", "k: i8"), [0xc8, 7])
+  expect signed.bytes == [0, 0] and signed.problems() == ["A.u 1 unknown_tag"]
+}
