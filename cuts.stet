@@ -6,8 +6,10 @@
 import ./budget { Budget }
 import ./classes { Class, mark }
 import ./links { Link, max_width }
+import ./marked_ranges { MarkedRanges }
+import ./memory { out_of_memory }
+import ./ranges { Range }
 import ./syntax { max_extent, max_last }
-import ./visited { Range, Visited }
 
 // The count of a cut run, and how many items all the runs that share it can keep.
 pub data Count { bytes: Range, items: Size } where 0 < bytes.end - bytes.start <= max_width
@@ -27,7 +29,7 @@ pub fn mend(
 ) -> List<Count> {
   proved require are_inside(all_links, classes.size)
 
-  claim never panics except [visited.out_of_memory]
+  claim never panics except [out_of_memory]
   claim terminates
   claim if succeeds { are_inside(all_links, classes.size) }
   claim if succeeds {
@@ -53,7 +55,7 @@ pub fn mend(
   if counts.is_empty() { return counts }
 
   // The room of a dropped item will be erased, so an offset, a count or a tag there can't be kept.
-  var spaces = Visited.new()
+  var spaces = MarkedRanges.new()
   for edit link in all_links {
     items = items_for(counts, link.selector) else continue
     link.problem = none
@@ -65,9 +67,7 @@ pub fn mend(
     if link.contents.whole_items() is some((_, stride))
         and Size.of(i128(items) * stride) is some(used)
         and used < link.space {
-      for part in spaces.add((0, 0), link.at + used, link.at + link.space, edit budget) {
-        mark(edit classes[part.start..part.end], :unused)
-      }
+      spaces.mark(edit classes, link.at + used, link.at + link.space, :unused, edit budget)
     }
   }
 
@@ -93,7 +93,7 @@ pub spec fn has_only_erased(before: [Class], after: [Class]) -> Bool {
 fn leave_out_lost(edit classes: [Class], edit all_links: [Link], edit budget: Budget) {
   proved require are_inside(all_links, classes.size)
 
-  claim never panics except [visited.out_of_memory]
+  claim never panics except [out_of_memory]
   claim are_inside(all_links, classes.size) and links.has_only_broken(old classes, classes)
 
   if not all_links.any(link => is_left_out(link)) { return }

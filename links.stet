@@ -6,8 +6,10 @@
 
 import ./budget { Budget }
 import ./classes { Class }
+import ./marked_ranges { MarkedRanges }
+import ./memory { out_of_memory }
+import ./ranges { Range }
 import ./syntax { Extent }
-import ./visited { Range, Visited }
 
 pub table Problem | description: Str {
   out_of_bounds   | "isn't all inside the message"
@@ -88,7 +90,7 @@ pub fn is_kept(classes: [Class], range: Range) -> Bool {
 pub fn mark_broken(edit classes: [Class], links: [Link], edit budget: Budget) -> Bool {
   proved require every link in links { link.is_inside(classes.size) }
 
-  claim never panics except [visited.out_of_memory]
+  claim never panics except [out_of_memory]
   claim terminates
   claim has_only_broken(old classes, classes)
   claim if succeeds { result or classes == old classes }
@@ -117,8 +119,7 @@ pub fn mark_broken(edit classes: [Class], links: [Link], edit budget: Budget) ->
   numbers.sort_by_int(((range, _)) => range.start)
   prove every number in numbers { number.1 < links.size }
 
-  // A space can be large, and many may overlap, so each byte of them is gone over only once.
-  var spaces = Visited.new()
+  var spaces = MarkedRanges.new()
   while pending.pop() is some(i) {
     decreases (kept_in(classes), pending.size)
     invariant has_only_broken(old classes, classes)
@@ -130,7 +131,7 @@ pub fn mark_broken(edit classes: [Class], links: [Link], edit budget: Budget) ->
     break_range(edit classes, link.offset, numbers, edit pending, edit budget)
     break_range(edit classes, link.selector, numbers, edit pending, edit budget)
     if link.space == 0 { continue }
-    for part in spaces.add((0, 0), link.at, link.at + link.space, edit budget) {
+    for part in spaces.add(link.at, link.at + link.space, :broken, edit budget) {
       invariant (kept_in(classes), pending.size) <= (kept, waiting)
 
       break_range(edit classes, part, numbers, edit pending, edit budget)
@@ -151,10 +152,10 @@ pub fn mark_dropped(
   proved require strictest.size == classes.size
   proved require every link in dropped { link.is_inside(classes.size) }
 
-  claim never panics except [visited.out_of_memory]
+  claim never panics except [out_of_memory]
   claim has_only_broken(old classes, classes)
 
-  var spaces = Visited.new()
+  var spaces = MarkedRanges.new()
   for link in dropped {
     if link.problem == :shortened { continue }
     classes[link.offset.start..link.offset.end].fill(:broken)
@@ -162,9 +163,8 @@ pub fn mark_dropped(
       classes[link.selector.start..link.selector.end].fill(:broken)
     }
 
-    if link.space == 0 { continue }
-    for part in spaces.add((0, 0), link.at, link.at + link.space, edit budget) {
-      classes[part.start..part.end].fill(:broken)
+    if link.space > 0 {
+      spaces.mark(edit classes, link.at, link.at + link.space, :broken, edit budget)
     }
   }
 }

@@ -2,7 +2,7 @@
 
 import ./budget { Budget }
 import ./classes { Class, mark }
-import ./visited { Visited }
+import ./marked_ranges { MarkedRanges }
 
 // Marking this many bytes is quicker than finding out whether they've been marked.
 const short_size = 1024
@@ -11,11 +11,11 @@ const short_size = 1024
 // remembered.
 const free_passes = 4
 
-pub type Marks { pub readonly classes: List<Class>, visited: Visited, allowance: Size }
-  // Each class has a lane, and what's in it needn't be marked again.
+pub type Marks { pub readonly classes: List<Class>, remembered: MarkedRanges, allowance: Size }
+  // What's remembered needn't be marked again.
   claim every class: Class {
     every at, found in @classes {
-      if @visited.has((Int(class), 0), at) { Int(found) >= Int(class) }
+      if @remembered.has(class, at) { Int(found) >= Int(class) }
     }
   }
 
@@ -30,13 +30,13 @@ pub fn Marks.new(size: Size) -> Marks {
   claim result.classes.size == size and every class in result.classes { class == :unreachable }
 
   classes = List.filled(size, Class.unreachable)
-  Marks { classes, visited: Visited.new(), allowance: free_passes * classes.size }
+  Marks { classes, remembered: MarkedRanges.new(), allowance: free_passes * classes.size }
 }
 
 pub fn Marks.clear(edit self) {
   claim @classes.size == old @classes.size and every class in @classes { class == :unreachable }
 
-  @visited = Visited.new()
+  @remembered = MarkedRanges.new()
   @classes.fill(:unreachable)
   @allowance = free_passes * @classes.size
 }
@@ -79,13 +79,7 @@ fn Marks.add_long(edit self, start: Size, end: Size, class: Class, edit budget: 
   claim if succeeds { is_marked(old @classes, @classes, start, end, class) }
   claim if fails { @classes == old @classes }
 
-  for part in @visited.add((Int(class), 0), start, end, edit budget) {
-    invariant every at, was in old @classes {
-      @classes[at] == was or (start <= at < end and Int(was) < Int(class) and @classes[at] == class)
-    }
-
-    mark(edit @classes[part.start..part.end], class)
-  }
+  @remembered.mark(edit @classes, start, end, class, edit budget)
 }
 
 pub fn Marks.into_classes(take self) -> List<Class> { take @classes }

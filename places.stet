@@ -5,7 +5,7 @@
 
 import splitmix
 import ./budget { Budget }
-import ./visited
+import ./memory { max_entries, out_of_memory }
 
 // A record, and the byte that it starts at.
 pub data Place { record: Size, base: Size }
@@ -45,7 +45,7 @@ pub fn Places.contains(self, place: Place) -> Bool {
 pub fn Places.add(edit self, place: Place, edit budget: Budget) {
   require place.record < max_records and place.base < 1 << 48
 
-  claim never panics except [visited.out_of_memory]
+  claim never panics except [out_of_memory]
   claim every other: Place {
     if @has(other) { (old self).has(other) or (succeeds and other == place) }
   }
@@ -56,13 +56,13 @@ pub fn Places.add(edit self, place: Place, edit budget: Budget) {
 }
 
 fn Places.grow(edit self, edit budget: Budget) {
-  claim never panics except [visited.out_of_memory]
+  claim never panics except [out_of_memory]
   claim if succeeds { @count < @slots.size }
   claim every key in @slots { key == empty or (old @slots).has(key) }
 
   size = max(2 * @slots.size, least_slots)
   budget.pay(size * slot_size)
-  if size > visited.max_ranges { visited.out_of_memory() }
+  if size > max_entries { out_of_memory() }
   var slots = List.filled(size, empty)
   for key in @slots {
     if key != empty { put(edit slots, key) }

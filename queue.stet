@@ -5,8 +5,9 @@ part proofs/queue
 
 import ./budget { Budget, Room }
 import ./layout { Layout }
+import ./memory { out_of_memory }
 import ./places { Place, Places, max_records }
-import ./visited { Lane, Range, Visited }
+import ./visited { Lane, Visited }
 
 // The records from `start` to `end`.
 data Task { record: Size, start: Size, end: Size }
@@ -132,7 +133,7 @@ fn Queue.is_costly_twice(self, record: Size, bytes: Size) -> Bool {
 fn Queue.add_once(edit self, record: Size, start: Size, end: Size, edit budget: Budget) {
   require record < @layout.records.size and start < end <= @message_size
 
-  claim never panics except [visited.out_of_memory]
+  claim never panics except [out_of_memory]
   claim every place: Place {
     @has(place)
       == ((old self).has(place) or (succeeds and is_item(@layout, record, start, end, place)))
@@ -156,7 +157,7 @@ fn Queue.add_once(edit self, record: Size, start: Size, end: Size, edit budget: 
 fn Queue.add_unseen(edit self, record: Size, start: Size, end: Size, edit budget: Budget) {
   require record < @layout.records.size and start < end <= @message_size
 
-  claim never panics except [visited.out_of_memory]
+  claim never panics except [out_of_memory]
   claim every place: Place {
     @has(place)
       == ((old self).has(place) or (succeeds and is_item(@layout, record, start, end, place)))

@@ -5,12 +5,12 @@ import ./budget { Budget, Room }
 import ./classes { Class }
 import ./layout { Item, Layout }
 import ./marks { Marks }
+import ./memory { out_of_memory }
 import ./places { Place }
 import ./queue { Queue }
 import ./runs { Run, clipped, item_runs, run_of }
 import ./stand_ins { Value, value_size }
 import ./syntax { Last }
-import ./visited
 
 pub data Findings { classes: List<Class>, values: List<Value> }
 
@@ -111,7 +111,7 @@ pub inline fn Reached.add(
 ) {
   proved require item.is_valid_in(@queue.layout.records)
 
-  claim never panics except [visited.out_of_memory]
+  claim never panics except [out_of_memory]
   claim if succeeds {
     @has_gained(old self, item_runs(@queue.message_size, item, start, full_end))
   }
@@ -149,7 +149,7 @@ fn Reached.add_digits(
 ) {
   proved require start < min(full_end, @queue.message_size)
 
-  claim never panics except [visited.out_of_memory]
+  claim never panics except [out_of_memory]
   claim if succeeds {
     @has_gained(old self, item_runs(@queue.message_size, :last(n), start, full_end))
   }

@@ -13,10 +13,10 @@ import ./classes
 import ./cuts
 import ./layout { Layout }
 import ./links
+import ./memory { out_of_memory }
 import ./reading
 import ./runs { Run }
 import ./stand_ins { Value, has_own_stand_in, is_replaced }
-import ./visited
 import ./walk
 
 pub type Class = classes.Class
@@ -46,7 +46,7 @@ export fn Schema.parse(text: Str) -> Schema fails SchemaError {
 
 // This is `scrub_within`, with the default budget of 64 MB.
 export fn Schema.scrub(self, edit message: [u8], key: [u8; 16]) -> Report {
-  claim never panics except [visited.out_of_memory]
+  claim never panics except [out_of_memory]
   claim terminates
 
   @scrub_within(edit message, key, default_budget)
@@ -60,7 +60,7 @@ export fn Schema.scrub(self, edit message: [u8], key: [u8; 16]) -> Report {
 // Under one key, equal values get equal stand-ins. The key has to be random, and must never be sent
 // with a report, since whoever has it can test guesses against a stand-in.
 export fn Schema.scrub_within(self, edit message: [u8], key: [u8; 16], budget: u64) -> Report {
-  claim never panics except [visited.out_of_memory]
+  claim never panics except [out_of_memory]
   claim terminates
 
   @scrub_partial(edit message, key, budget, 0)
@@ -80,7 +80,7 @@ export fn Schema.scrub_partial(
   full_size: u64,
 ) -> Report {
   // No message makes it panic or run forever.
-  claim never panics except [visited.out_of_memory]
+  claim never panics except [out_of_memory]
   claim terminates
 
   // Each byte becomes what its class says.

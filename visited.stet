@@ -3,9 +3,8 @@
 
 import sorted { SortedMap }
 import ./budget { Budget }
-
-// Part of a message.
-pub data Range { start: Size = 0, end: Size = 0 } where start <= end
+import ./memory { max_entries, out_of_memory }
+import ./ranges { Range }
 
 // One way of reading bytes. Two arrays share items only if they're of one kind and in step.
 pub type Lane = (Size, Size)
@@ -140,16 +139,10 @@ pub fn Visited.add(
   }
 
   budget.pay(memory_per_entry)
-  if @ranges.size >= max_ranges { out_of_memory() }
+  if @ranges.size >= max_entries { out_of_memory() }
   _ = @ranges.put((lane, joined_start), joined_end)
   parts
 }
-
-// A SortedMap panics if it grows past this, which would take petabytes. Testing for that here gives
-// the panic a name that a claim can leave out.
-pub const max_ranges = 1 << 48
-
-pub fn out_of_memory() -> never { panic("there are more ranges than memory can hold") }
 
 // Returns the lane's last range that starts at or before `at`.
 fn Visited.last_from(self, lane: Lane, at: Size) -> (Size, Size)? {

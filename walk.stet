@@ -14,7 +14,9 @@ import ./classes { Class }
 import ./cuts { Count }
 import ./layout { Field, Item, Layout, Number, Offset }
 import ./links { Contents, Link, Problem, link_size }
+import ./memory { out_of_memory }
 import ./places { Place }
+import ./ranges { Range }
 import ./reached { Findings, Reached, values_fit }
 import ./reading {
   field_runs, is_reached, is_reached_as, is_value, leads_to, span_runs, starts_reached, text_runs,
@@ -22,7 +24,6 @@ import ./reading {
 import ./runs { Run, clipped }
 import ./stand_ins { Value }
 import ./syntax { max_extent }
-import ./visited { Range }
 import ./zeros { Zeros }
 
 pub data Survey { values: List<Value>, counts: List<Count>, faults: List<Fault> }
@@ -68,7 +69,7 @@ pub fn survey(
   edit classes: List<Class>,
   edit budget: Budget,
 ) -> Survey {
-  claim never panics except [visited.out_of_memory]
+  claim never panics except [out_of_memory]
   claim terminates
   claim classes.size == message.size
   claim if succeeds { values_fit(result.values, classes) }
@@ -200,7 +201,7 @@ fn walk(
   proved require if earlier is some(first) { first.size == message.size }
   proved require counts.is_empty() or (earlier is not none and message.size < full_size)
 
-  claim never panics except [visited.out_of_memory]
+  claim never panics except [out_of_memory]
   claim classes.size == message.size
   claim if succeeds { values_fit(result.0, classes) and not classes.has(:lowered) }
   claim if succeeds {
@@ -267,7 +268,7 @@ fn walk(
 fn Walker.run(edit self) {
   proved require @reached.runs.is_empty() and @reached.queue.given.is_empty()
 
-  claim never panics except [visited.out_of_memory]
+  claim never panics except [out_of_memory]
   claim if succeeds {
     every run in @reached.runs { @can_reach(run) }
   }
@@ -326,7 +327,7 @@ inline fn Walker.reach_root(edit self) {
 inline fn Walker.visit_record(edit self, place: Place) {
   proved require place.record < @layout.records.size and place.base < @message.size
 
-  claim never panics except [visited.out_of_memory]
+  claim never panics except [out_of_memory]
   claim if succeeds { @has_stayed_in(old self, place) }
   claim if succeeds { @has_dropped() or @has_visited(place) }
 
@@ -352,7 +353,7 @@ inline fn Walker.visit_record(edit self, place: Place) {
 fn Walker.visit_field(edit self, field: Field, base: Size) {
   proved require @can_visit(field, base)
 
-  claim never panics except [visited.out_of_memory]
+  claim never panics except [out_of_memory]
   claim if succeeds {
     @has_found(old self, field_runs(@layout, @message, @full_size, field, base))
   }
@@ -377,7 +378,7 @@ fn Walker.visit_counted(edit self, field: Field, base: Size, number: Number, cap
     else => false
   }
 
-  claim never panics except [visited.out_of_memory]
+  claim never panics except [out_of_memory]
   claim if succeeds {
     @has_found(old self, field_runs(@layout, @message, @full_size, field, base))
   }
@@ -406,7 +407,7 @@ fn Walker.visit_counted(edit self, field: Field, base: Size, number: Number, cap
 fn Walker.visit_offset(edit self, field: Field, base: Size, offset: Offset) {
   proved require @can_visit(field, base) and field.offset == offset
 
-  claim never panics except [visited.out_of_memory]
+  claim never panics except [out_of_memory]
   claim if succeeds {
     @has_found(old self, field_runs(@layout, @message, @full_size, field, base))
   }
@@ -455,7 +456,7 @@ fn Walker.visit_terminated(edit self, link: Link, item: Item, start: Size) {
   proved require @can_hold(link) and start <= @message.size
   proved require item.is_valid_in(@layout.records)
 
-  claim never panics except [visited.out_of_memory]
+  claim never panics except [out_of_memory]
   claim if succeeds {
     @has_found(old self, reading.terminated_runs(@message, item, start))
   }
@@ -522,7 +523,7 @@ fn Walker.items_at(self, field: Field, start: Size, count: i128?, problem: Probl
 fn Walker.visit_union(edit self, field: Field, base: Size, number: Number) {
   proved require @can_visit(field, base) and field.length == :tagged(number)
 
-  claim never panics except [visited.out_of_memory]
+  claim never panics except [out_of_memory]
   claim if succeeds {
     @has_found(old self, field_runs(@layout, @message, @full_size, field, base))
   }
@@ -632,7 +633,7 @@ fn Walker.reach_padded(edit self, item: Item, start: Size, end: Size, is_linked:
   proved require start <= end
   proved require item.is_valid_in(@layout.records)
 
-  claim never panics except [visited.out_of_memory]
+  claim never panics except [out_of_memory]
   claim if succeeds {
     @reached.has_gained(old @reached, text_runs(@message, item, start, end))
   }

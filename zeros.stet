@@ -2,7 +2,7 @@
 
 import sorted { SortedMap }
 import ./budget { Budget }
-import ./visited { max_ranges, out_of_memory }
+import ./memory { max_entries, out_of_memory }
 
 // Searching this many bytes is quicker than finding out whether they've been searched.
 const short_size = 256
@@ -66,7 +66,7 @@ fn Zeros.first_from(edit self, start: Size, edit budget: Budget) -> Size {
   stop = start + @message[start..known_start].find_or_end(0)
   zero = if stop < known_start { stop } else { known_zero }
   if not @starts.has(zero) { budget.pay(memory_per_text) }
-  if @starts.size >= max_ranges { out_of_memory() }
+  if @starts.size >= max_entries { out_of_memory() }
   _ = @starts.put(zero, start)
   zero
 }
