@@ -36,7 +36,7 @@ pub data Case { tag: u64, record: Size }
 
 pub data Span { start: Size, end: Size, class: Class }
 
-// A run of items, which are `stride` bytes apart. The name is an index into the layout's names.
+// Some items, which are `stride` bytes apart. The name is an index into the layout's names.
 pub data Field {
   name: Size,
   at: Extent,
@@ -57,7 +57,7 @@ pub fn Number.end(self) -> Size { @at + @width }
 
 pub type Item =
   | plain(Class)
-  | replaceable(Alphabet)  // A run of these is one value, with one stand-in.
+  | replaceable(Alphabet)  // All of a field's bytes are one value, with one stand-in.
   | last(Last)  // Replaceable digits, of which this many at the end are public if they're whole.
   | record(Size)
 

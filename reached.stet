@@ -8,7 +8,7 @@ import ./marks { Marks }
 import ./memory { out_of_memory }
 import ./places { Place }
 import ./queue { Queue }
-import ./runs { Run, clipped, item_runs, run_of }
+import ./regions { Region, clipped, item_regions, region_of }
 import ./stand_ins { Value, value_size }
 import ./syntax { Last }
 
@@ -19,27 +19,28 @@ pub type Reached {
   values: List<Value> = [],
   room: Room = Room.new(),
   pub readonly queue: Queue,
-  pub readonly runs: ProofOnly<List<Run>> = proof_only([]),  // All that have been added.
+  pub readonly regions: ProofOnly<List<Region>> = proof_only([]),  // All that have been added.
 }
   claim @marks.classes.size == @queue.message_size
-  claim are_classes_of(@runs, @marks.classes) and are_values_of(@runs, @values)
+  claim are_classes_of(@regions, @marks.classes) and are_values_of(@regions, @values)
   claim values_fit(@values, @marks.classes)
-  claim are_records_of(@runs, @queue)
-  claim every run in @runs { run.item != :plain(:lowered) }
+  claim are_records_of(@regions, @queue)
+  claim every region in @regions { region.item != :plain(:lowered) }
 
-// Whether each byte has the strictest class that any of the runs gives it.
-pub spec fn are_classes_of(runs: [Run], classes: [Class]) -> Bool {
+// Whether each byte has the strictest class that any of the regions gives it.
+pub spec fn are_classes_of(regions: [Region], classes: [Class]) -> Bool {
   every at, found in classes {
-    (found == :unreachable or any run in runs { run.has_byte(at, found) }) and every run in runs {
-      every class: Class {
-        if run.has_byte(at, class) { Int(class) <= Int(found) }
+    (found == :unreachable or any region in regions { region.has_byte(at, found) })
+      and every region in regions {
+        every class: Class {
+          if region.has_byte(at, class) { Int(class) <= Int(found) }
+        }
       }
-    }
   }
 }
 
-pub spec fn are_values_of(runs: [Run], values: [Value]) -> Bool {
-  every value: Value { values.has(value) == runs.has(run_of(value)) }
+pub spec fn are_values_of(regions: [Region], values: [Value]) -> Bool {
+  every value: Value { values.has(value) == regions.has(region_of(value)) }
 }
 
 // Whether the values are inside the message, and every replaceable byte is in one of them.
@@ -51,15 +52,15 @@ pub spec fn values_fit(values: [Value], classes: [Class]) -> Bool {
   }
 }
 
-spec fn are_records_of(runs: [Run], queue: Queue) -> Bool {
+spec fn are_records_of(regions: [Region], queue: Queue) -> Bool {
   every place: Place {
-    queue.has(place) == any run in runs { run.has_record(queue.layout, place) }
+    queue.has(place) == any region in regions { region.has_record(queue.layout, place) }
   }
 }
 
-// Whether these runs were added since `before`, and no record was taken.
-pub spec fn Reached.has_gained(self, before: Reached, runs: [Run]) -> Bool {
-  @runs == before.runs + runs
+// Whether these regions were added since `before`, and no record was taken.
+pub spec fn Reached.has_gained(self, before: Reached, regions: [Region]) -> Bool {
+  @regions == before.regions + regions
     and @queue.given == before.queue.given
     and @queue.work_left() <= before.queue.work_left()
     and identical(@queue.layout, before.queue.layout)
@@ -71,7 +72,7 @@ pub fn Reached.new(layout: Layout, message_size: Size) -> Reached {
   require message_size <= 1 << 48
 
   claim identical(result.queue.layout, layout) and result.queue.message_size == message_size
-  claim result.runs.is_empty() and result.queue.given.is_empty()
+  claim result.regions.is_empty() and result.queue.given.is_empty()
 
   Reached { marks: Marks.new(message_size), queue: Queue.new(layout, message_size) }
 }
@@ -91,21 +92,21 @@ pub inline fn Reached.may_have_visited(self, place: Place) -> Bool {
 pub fn Reached.start_again(edit self) {
   claim identical(@queue.layout, old @queue.layout)
     and @queue.message_size == old @queue.message_size
-  claim @queue.has_started_again and @runs.is_empty() and @queue.given.is_empty()
+  claim @queue.has_started_again and @regions.is_empty() and @queue.given.is_empty()
 
   @marks.clear()
   @values.clear()
   @queue.start_again()
-  @runs = proof_only([])
+  @regions = proof_only([])
 }
 
-// Adds as much of a run of items as lies inside the message. `is_linked` says whether an offset
+// Adds as much of a region of items as lies inside the message. `is_linked` says whether an offset
 // leads to it, and only affects what's remembered.
 pub inline fn Reached.add(
   edit self,
   item: Item,
   start: Size,
-  full_end: Size,
+  end: Size,
   edit budget: Budget,
   is_linked: Bool = false,
 ) {
@@ -113,20 +114,20 @@ pub inline fn Reached.add(
 
   claim never panics except [out_of_memory]
   claim if succeeds {
-    @has_gained(old self, item_runs(@queue.message_size, item, start, full_end))
+    @has_gained(old self, item_regions(@queue.message_size, item, start, end))
   }
 
-  end = min(full_end, @queue.message_size)
-  if start >= end { return }
+  inside_end = min(end, @queue.message_size)
+  if start >= inside_end { return }
   match item {
-    :plain(class) => @marks.add(start, end, class, edit budget, is_linked)
+    :plain(class) => @marks.add(start, inside_end, class, edit budget, is_linked)
     :replaceable(alphabet) =>
-      return @add_value(Value { start, end, alphabet }, is_linked, edit budget)
-    :last(n) => return @add_digits(n, start, full_end, is_linked, edit budget)
-    :record(record) => @queue.add(record, start, end, is_linked, edit budget)
+      return @add_value(Value { start, end: inside_end, alphabet }, is_linked, edit budget)
+    :last(n) => return @add_digits(n, start, end, is_linked, edit budget)
+    :record(record) => @queue.add(record, start, inside_end, is_linked, edit budget)
   }
 
-  @runs = proof_only(@runs + [Run { item, start, end }])
+  @regions = proof_only(@regions + [Region { item, start, end: inside_end }])
 }
 
 inline fn Reached.add_value(edit self, value: Value, is_linked: Bool, edit budget: Budget) {
@@ -135,7 +136,7 @@ inline fn Reached.add_value(edit self, value: Value, is_linked: Bool, edit budge
   @room.pay_for(@values.size + 1, value_size, edit budget)
   @marks.add(value.start, value.end, :replaceable, edit budget, is_linked)
   @values.push(value)
-  @runs = proof_only(@runs + [run_of(value)])
+  @regions = proof_only(@regions + [region_of(value)])
 }
 
 // The last `n` digits are public, if the message has them all and they're no more than half.
@@ -143,50 +144,44 @@ fn Reached.add_digits(
   edit self,
   n: Last,
   start: Size,
-  full_end: Size,
+  end: Size,
   is_linked: Bool,
   edit budget: Budget,
 ) {
-  proved require start < min(full_end, @queue.message_size)
+  proved require start < min(end, @queue.message_size)
 
   claim never panics except [out_of_memory]
   claim if succeeds {
-    @has_gained(old self, item_runs(@queue.message_size, :last(n), start, full_end))
+    @has_gained(old self, item_regions(@queue.message_size, :last(n), start, end))
   }
 
-  end = min(full_end, @queue.message_size)
-  if end < full_end or end - start < 2 * n {
-    return @add_value(Value { start, end, alphabet: :digits }, is_linked, edit budget)
+  inside_end = min(end, @queue.message_size)
+  if inside_end < end or end - start < 2 * n {
+    return @add_value(Value { start, end: inside_end, alphabet: :digits }, is_linked, edit budget)
   }
 
   @add_value(Value { start, end: end - n, alphabet: :digits }, is_linked, edit budget)
   @marks.add(end - n, end, :public, edit budget)
-  @runs = proof_only(@runs + [Run { item: :last(n), start, end }])
+  @regions = proof_only(@regions + [Region { item: :last(n), start, end }])
 }
 
 // This is `add` for plain bytes.
-pub inline fn Reached.mark(
-  edit self,
-  class: Class,
-  start: Size,
-  full_end: Size,
-  edit budget: Budget,
-) {
+pub inline fn Reached.mark(edit self, class: Class, start: Size, end: Size, edit budget: Budget) {
   proved require class is not :replaceable | :lowered
 
   claim if succeeds {
-    @has_gained(old self, clipped(@queue.message_size, :plain(class), start, full_end))
+    @has_gained(old self, clipped(@queue.message_size, :plain(class), start, end))
   }
 
-  end = min(full_end, @queue.message_size)
-  if start >= end { return }
-  @marks.add(start, end, class, edit budget)
-  @runs = proof_only(@runs + [Run { item: :plain(class), start, end }])
+  inside_end = min(end, @queue.message_size)
+  if start >= inside_end { return }
+  @marks.add(start, inside_end, class, edit budget)
+  @regions = proof_only(@regions + [Region { item: :plain(class), start, end: inside_end }])
 }
 
 // Returns a record to visit, or none if there are no more.
 pub inline fn Reached.next(edit self) -> Place? {
-  claim @runs == old @runs
+  claim @regions == old @regions
   claim identical(@queue.layout, old @queue.layout)
     and @queue.message_size == old @queue.message_size
   claim match result {
@@ -194,10 +189,10 @@ pub inline fn Reached.next(edit self) -> Place? {
       and @queue.work_left() < (old @queue).work_left()
       and place.record < @queue.layout.records.size
       and place.base < @queue.message_size
-      and any run in @runs { run.has_record(@queue.layout, place) }
-    none => @queue.given == old @queue.given and every run in @runs {
+      and any region in @regions { region.has_record(@queue.layout, place) }
+    none => @queue.given == old @queue.given and every region in @regions {
       every place: Place {
-        if run.has_record(@queue.layout, place) { @queue.given.has(place) }
+        if region.has_record(@queue.layout, place) { @queue.given.has(place) }
       }
     }
   }
@@ -207,8 +202,8 @@ pub inline fn Reached.next(edit self) -> Place? {
 
 pub fn Reached.finish(take self) -> Findings {
   claim result.classes.size == (old self).queue.message_size
-  claim are_classes_of((old self).runs, result.classes)
-    and are_values_of((old self).runs, result.values)
+  claim are_classes_of((old self).regions, result.classes)
+    and are_values_of((old self).regions, result.values)
   claim values_fit(result.values, result.classes) and not result.classes.has(:lowered)
 
   Findings { classes: (take @marks).into_classes(), values: take @values }

@@ -9,7 +9,7 @@ part proofs/reading
 import ./classes { Class }
 import ./layout { Field, Item, Layout, Number, Span }
 import ./places { Place }
-import ./runs { Run, clipped, item_runs, run_of, without_last }
+import ./regions { Region, clipped, item_regions, region_of, without_last }
 import ./stand_ins { Value }
 
 // Whether any field that the root leads to, by any route, gives this byte this class.
@@ -20,97 +20,126 @@ pub spec fn is_reached_as(
   at: Int,
   class: Class,
 ) -> Bool {
-  any run: Run {
-    is_reached(layout, message, full_size, run) and run.has_byte(at, class)
+  any region: Region {
+    is_reached(layout, message, full_size, region) and region.has_byte(at, class)
   }
 }
 
 // Whether the root leads to this replaceable value.
 pub spec fn is_value(layout: Layout, message: [u8], full_size: u64, value: Value) -> Bool {
-  is_reached(layout, message, full_size, run_of(value))
+  is_reached(layout, message, full_size, region_of(value))
 }
 
-// Whether the root leads to this run, or to a longer one that starts with it.
-pub spec fn starts_reached(layout: Layout, message: [u8], full_size: u64, run: Run) -> Bool {
-  any whole: Run {
-    is_reached(layout, message, full_size, whole) and run.is_start_of(whole)
+// Whether the root leads to this region, or to a longer one that starts with it.
+pub spec fn is_prefix_of_reached(
+  layout: Layout,
+  message: [u8],
+  full_size: u64,
+  region: Region,
+) -> Bool {
+  any whole: Region {
+    is_reached(layout, message, full_size, whole) and region.is_prefix_of(whole)
   }
 }
 
 // This is `is_value`, but if a count may be lowered, the value may be just the start of one.
-pub spec fn is_left_of_value(layout: Layout, message: [u8], full_size: u64, value: Value) -> Bool {
+pub spec fn is_value_or_prefix(
+  layout: Layout,
+  message: [u8],
+  full_size: u64,
+  value: Value,
+) -> Bool {
   is_value(layout, message, full_size, value)
-    or (message.size < full_size and starts_value(layout, message, full_size, value))
+    or (message.size < full_size and is_prefix_of_value(layout, message, full_size, value))
 }
 
-pub spec fn starts_value(layout: Layout, message: [u8], full_size: u64, value: Value) -> Bool {
+pub spec fn is_prefix_of_value(
+  layout: Layout,
+  message: [u8],
+  full_size: u64,
+  value: Value,
+) -> Bool {
   opaque
   (any whole: Value {
-    is_value(layout, message, full_size, whole) and value.is_start_of(whole)
+    is_value(layout, message, full_size, whole) and value.is_prefix_of(whole)
   })
-    or any whole: Run {
-      shows_last(layout, message, full_size, whole) and run_of(value).is_start_of(whole)
+    or any whole: Region {
+      shows_last(layout, message, full_size, whole) and region_of(value).is_prefix_of(whole)
     }
 }
 
-// Whether the root leads to this run, and it's all of a value that shows its last digits.
-pub spec fn shows_last(layout: Layout, message: [u8], full_size: u64, run: Run) -> Bool {
-  is_reached(layout, message, full_size, run) and run.item is :last(_)
+// Whether the root leads to this region, and it's all of a value that shows its last digits.
+pub spec fn shows_last(layout: Layout, message: [u8], full_size: u64, region: Region) -> Bool {
+  is_reached(layout, message, full_size, region) and region.item is :last(_)
 }
 
-pub spec fn is_reached(layout: Layout, message: [u8], full_size: u64, run: Run) -> Bool {
+pub spec fn is_reached(layout: Layout, message: [u8], full_size: u64, region: Region) -> Bool {
   opaque
-  any route: Route { is_route_to(layout, message, full_size, route, run) }
+  any route: Route { is_route_to(layout, message, full_size, route, region) }
 }
 
-// A chain of runs, of any length, in which each leads to the next.
-spec data Route { runs: List<Run> }
+// A chain of regions, of any length, in which each leads to the next.
+spec data Route { regions: List<Region> }
 
-spec fn is_route_to(layout: Layout, message: [u8], full_size: u64, route: Route, end: Run) -> Bool {
-  runs = route.runs
-  runs.size > 0
-    and root_of(layout, message).has(runs[0])
-    and runs[runs.size - 1] == end
-    and every i in 1..runs.size { is_step(layout, message, full_size, runs[i - 1], runs[i]) }
+spec fn is_route_to(
+  layout: Layout,
+  message: [u8],
+  full_size: u64,
+  route: Route,
+  end: Region,
+) -> Bool {
+  regions = route.regions
+  regions.size > 0
+    and root_of(layout, message).has(regions[0])
+    and regions[regions.size - 1] == end
+    and every i in 1..regions.size {
+      is_step(layout, message, full_size, regions[i - 1], regions[i])
+    }
 }
 
-spec fn is_step(layout: Layout, message: [u8], full_size: u64, outer: Run, run: Run) -> Bool {
+spec fn is_step(
+  layout: Layout,
+  message: [u8],
+  full_size: u64,
+  outer: Region,
+  region: Region,
+) -> Bool {
   any place: Place {
-    outer.has_record(layout, place) and leads_to(layout, message, full_size, place, run)
+    outer.has_record(layout, place) and leads_to(layout, message, full_size, place, region)
   }
 }
 
-pub spec fn root_of(layout: Layout, message: [u8]) -> [Run] {
+pub spec fn root_of(layout: Layout, message: [u8]) -> [Region] {
   clipped(message.size, :record(layout.root), 0, layout.records[layout.root].size)
 }
 
-// Whether the record at this place holds the run, or has an offset to it.
+// Whether the record at this place holds the region, or has an offset to it.
 pub spec fn leads_to(
   layout: Layout,
   message: [u8],
   full_size: u64,
   place: Place,
-  run: Run,
+  region: Region,
 ) -> Bool {
   opaque
   record = layout.records.get(place.record) else return false
-  (any span in record.spans { span_runs(message, span, place.base).has(run) })
+  (any span in record.spans { span_regions(message, span, place.base).has(region) })
     or any field in record.fields {
-      field_runs(layout, message, full_size, field, place.base).has(run)
+      field_regions(layout, message, full_size, field, place.base).has(region)
     }
 }
 
-pub spec fn span_runs(message: [u8], span: Span, base: Int) -> [Run] {
+pub spec fn span_regions(message: [u8], span: Span, base: Int) -> [Region] {
   clipped(message.size, :plain(span.class), base + span.start, base + span.end)
 }
 
-pub spec fn field_runs(
+pub spec fn field_regions(
   layout: Layout,
   message: [u8],
   full_size: u64,
   field: Field,
   base: Int,
-) -> [Run] {
+) -> [Region] {
   opaque
   size = message.size
   var start = base + field.at
@@ -121,20 +150,21 @@ pub spec fn field_runs(
   }
 
   match field.length {
-    :fixed(count) => item_runs(size, field.item, start, start + count * field.stride)
-    :padded(capacity) => text_runs(message, field.item, start, start + capacity)
-    :terminated => terminated_runs(message, field.item, start)
+    :fixed(count) => item_regions(size, field.item, start, start + count * field.stride)
+    :padded(capacity) => text_regions(message, field.item, start, start + capacity)
+    :terminated => terminated_regions(message, field.item, start)
 
     // If a count makes no sense, its items fill all the room that they could have.
     :counted(number) => match count_at(layout, message, full_size, number, base) {
-      some(count) if count >= 0 => item_runs(size, field.item, start, start + count * field.stride)
+      some(count) if count >= 0 =>
+        item_regions(size, field.item, start, start + count * field.stride)
       else => clipped(size, without_last(field.item), start, size)
     }
     :bounded(number, capacity) => {
       count = count_at(layout, message, full_size, number, base) else -1
       is_sound = 0 <= count <= capacity
       end = start + field.stride * if is_sound { count } else { capacity }
-      item_runs(size, if is_sound { field.item } else { without_last(field.item) }, start, end)
+      item_regions(size, if is_sound { field.item } else { without_last(field.item) }, start, end)
         + clipped(size, :plain(:unused), end, start + field.stride * capacity)
     }
     :tagged(number) => {
@@ -144,17 +174,21 @@ pub spec fn field_runs(
   }
 }
 
-pub spec fn terminated_runs(message: [u8], item: Item, start: Int) -> [Run] {
+pub spec fn terminated_regions(message: [u8], item: Item, start: Int) -> [Region] {
   zero = first_zero(message, start, message.size)
-  item_runs(message.size, if zero < message.size { item } else { without_last(item) }, start, zero)
-    + clipped(message.size, :plain(:structure), zero, zero + 1)
+  item_regions(
+    message.size,
+    if zero < message.size { item } else { without_last(item) },
+    start,
+    zero,
+  ) + clipped(message.size, :plain(:structure), zero, zero + 1)
 }
 
 // A buffer holds a text, and then a zero and unused bytes if there's room.
-pub spec fn text_runs(message: [u8], item: Item, start: Int, end: Int) -> [Run] {
+pub spec fn text_regions(message: [u8], item: Item, start: Int, end: Int) -> [Region] {
   zero = first_zero(message, start, end)
   has_end = zero == end or message.get(zero) == 0
-  item_runs(message.size, if has_end { item } else { without_last(item) }, start, zero)
+  item_regions(message.size, if has_end { item } else { without_last(item) }, start, zero)
     + clipped(message.size, :plain(:structure), zero, min(zero + 1, end))
     + clipped(message.size, :plain(:unused), zero + 1, end)
 }
@@ -178,7 +212,7 @@ spec fn case_of(layout: Layout, union: Item, tag: Int?) -> Item {
   :plain(:unused)
 }
 
-// A run has no items if its count was lost to a cut.
+// A region has no items if its count was lost to a cut.
 spec fn count_at(layout: Layout, message: [u8], full_size: u64, number: Number, base: Int) -> Int? {
   if message.size < base + number.end() <= full_size { return 0 }
   number_at(layout, message, number, base)

@@ -15,7 +15,7 @@ import ./layout { Layout }
 import ./links
 import ./memory { out_of_memory }
 import ./reading
-import ./runs { Run }
+import ./regions { Region }
 import ./stand_ins { Value, has_own_stand_in, is_replaced }
 import ./walk
 
@@ -89,7 +89,7 @@ export fn Schema.scrub_partial(
     match class {
       :public | :structure => message[i] == (old message)[i]
       :replaceable => any value: Value {
-        reading.is_left_of_value(@layout, old message, full_size, value)
+        reading.is_value_or_prefix(@layout, old message, full_size, value)
           and value.start <= i < value.end
           and any stretch: Value {
             stretch.holds(value) and is_replaced(stretch, old message, message, result.classes, key)
@@ -112,16 +112,16 @@ export fn Schema.scrub_partial(
   }
 
   // A field with `last N` shows no byte before its last N, and none of its first half.
-  claim every run: Run {
-    if reading.shows_last(@layout, old message, full_size, run) and run.item is :last(n) {
-      every i in run.start..run.end {
+  claim every region: Region {
+    if reading.shows_last(@layout, old message, full_size, region) and region.item is :last(n) {
+      every i in region.start..region.end {
         if result.classes.get(i) is some(:public | :structure | :lowered) {
-          run.end - i <= n and 2 * (run.end - i) <= run.end - run.start
+          region.end - i <= n and 2 * (region.end - i) <= region.end - region.start
         }
       }
     }
   } by {
-    reading.shows_at_most_half(@layout, old message, full_size, run)
+    reading.shows_at_most_half(@layout, old message, full_size, region)
   }
 
   // Unless damage is reported, all such bytes are kept, and every byte has its strictest class.
@@ -144,10 +144,11 @@ export fn Schema.scrub_partial(
     }
   }
 
-  // And one that's alone gets a stand-in that depends only on the key, its text and its type.
+  // With no faults, a value that holds all those that it overlaps gets a stand-in that depends only
+  // on the key, its text and its type.
   claim every value: Value {
     if result.faults.is_empty()
-        and @is_alone(old message, full_size, value)
+        and @holds_all_it_overlaps(old message, full_size, value)
         and every i in value.start..value.end {
           result.classes.get(i) is not some(:secret | :broken)
         } {
@@ -155,9 +156,9 @@ export fn Schema.scrub_partial(
     }
   }
 
-  // So does one that no other overlaps, if it's replaced, whatever is wrong with the message.
+  // A value that overlaps nothing gets its own stand-in if it's replaced, whatever the faults are.
   claim every value: Value {
-    if @is_apart(old message, full_size, value)
+    if @overlaps_nothing(old message, full_size, value)
         and every i in value.start..value.end { result.classes.get(i) == :replaceable } {
       has_own_stand_in(value, old message, message, key)
     }
@@ -204,11 +205,11 @@ fn Schema.try_scrub(
     walk.survey(@layout, message, full_size, edit found, edit budget)
 
   prove every value: Value {
-    if @is_apart(message, full_size, value) and found.get(value.end - 1) == :replaceable {
-      values.has(value) and every other in values { value.is_clear_of(other) }
+    if @overlaps_nothing(message, full_size, value) and found.get(value.end - 1) == :replaceable {
+      values.has(value) and every other in values { value.holds_or_misses(other) }
     }
   } by {
-    stays_apart(self, message, full_size, values, value)
+    is_listed_whole(self, message, full_size, values, value)
   }
 
   stand_ins.overwrite(edit message, found, values, key, edit budget)
@@ -232,35 +233,41 @@ spec fn Schema.has_value(self, message: [u8], full_size: u64, value: Value) -> B
   reading.is_value(@layout, message, full_size, value)
 }
 
-spec fn Schema.is_alone(self, message: [u8], full_size: u64, value: Value) -> Bool {
+spec fn Schema.holds_all_it_overlaps(self, message: [u8], full_size: u64, value: Value) -> Bool {
   @has_value(message, full_size, value) and every other: Value {
-    if @has_value(message, full_size, other) { value.is_clear_of(other) }
+    if @has_value(message, full_size, other) { value.holds_or_misses(other) }
   }
 }
 
 // If a cut shortens a field with `last`, all that's left of that field is one value.
-spec fn Schema.is_apart(self, message: [u8], full_size: u64, value: Value) -> Bool {
-  @is_alone(message, full_size, value)
+spec fn Schema.overlaps_nothing(self, message: [u8], full_size: u64, value: Value) -> Bool {
+  @holds_all_it_overlaps(message, full_size, value)
     and (every other: Value {
       if @has_value(message, full_size, other) {
         other == value or other.end <= value.start or value.end <= other.start
       }
     })
-    and every run: Run {
-      if message.size < full_size and reading.shows_last(@layout, message, full_size, run) {
-        run.end <= value.start or value.end <= run.start
+    and every region: Region {
+      if message.size < full_size and reading.shows_last(@layout, message, full_size, region) {
+        region.end <= value.start or value.end <= region.start
       }
     }
 }
 
-// A shortened value lies inside its whole one, so it can't disturb a value that's apart.
-proof fn stays_apart(schema: Schema, message: [u8], full_size: u64, values: [Value], value: Value) {
-  require schema.is_apart(message, full_size, value)
+// A shortened value lies inside its whole one, so it can't disturb one that overlaps nothing.
+proof fn is_listed_whole(
+  schema: Schema,
+  message: [u8],
+  full_size: u64,
+  values: [Value],
+  value: Value,
+) {
+  require schema.overlaps_nothing(message, full_size, value)
   require every other in values {
-    reading.is_left_of_value(schema.layout, message, full_size, other)
+    reading.is_value_or_prefix(schema.layout, message, full_size, other)
   }
 
   require any other in values { other.start < value.end <= other.end }
 
-  claim values.has(value) and every other in values { value.is_clear_of(other) }
+  claim values.has(value) and every other in values { value.holds_or_misses(other) }
 }

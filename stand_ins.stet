@@ -72,12 +72,12 @@ pub spec fn Value.holds(self, inner: Value) -> Bool {
   @start <= inner.start and inner.end <= @end and Int(inner.alphabet) <= Int(@alphabet)
 }
 
-pub spec fn Value.is_start_of(self, whole: Value) -> Bool {
+pub spec fn Value.is_prefix_of(self, whole: Value) -> Bool {
   @alphabet == whole.alphabet and @start == whole.start and @start < @end <= whole.end
 }
 
-// Whether `other` leaves this value's stand-in as it would be alone.
-pub spec fn Value.is_clear_of(self, other: Value) -> Bool {
+// If so, `other` leaves this value's stand-in as it would be alone.
+pub spec fn Value.holds_or_misses(self, other: Value) -> Bool {
   other.start < other.end and (other.end <= @start or @end <= other.start or @holds(other))
 }
 
@@ -113,7 +113,7 @@ pub fn overwrite(
 
   claim every value in old values {
     if succeeds
-        and (every other in old values { value.is_clear_of(other) })
+        and (every other in old values { value.holds_or_misses(other) })
         and every at in value.start..value.end { classes.get(at) == :replaceable } {
       has_own_stand_in(value, old message, message, key)
     }
@@ -160,8 +160,8 @@ fn merge_overlaps(edit values: List<Value>, edit budget: Budget) {
   }
 
   claim every alone: Value {
-    if alone.start < alone.end and every value in old values { alone.is_clear_of(value) } {
-      every stretch in values { alone.is_clear_of(stretch) }
+    if alone.start < alone.end and every value in old values { alone.holds_or_misses(value) } {
+      every stretch in values { alone.holds_or_misses(stretch) }
     }
   }
 
@@ -189,8 +189,8 @@ fn merge_overlaps(edit values: List<Value>, edit budget: Budget) {
     }
 
     invariant every alone: Value {
-      if alone.start < alone.end and every value in sorted { alone.is_clear_of(value) } {
-        every k in 0..count { alone.is_clear_of(values[k]) }
+      if alone.start < alone.end and every value in sorted { alone.holds_or_misses(value) } {
+        every k in 0..count { alone.holds_or_misses(values[k]) }
       }
     }
 

@@ -19,9 +19,10 @@ import ./places { Place }
 import ./ranges { Range }
 import ./reached { Findings, Reached, values_fit }
 import ./reading {
-  field_runs, is_reached, is_reached_as, is_value, leads_to, span_runs, starts_reached, text_runs,
+  field_regions, is_reached, is_reached_as, is_value, leads_to, span_regions, is_prefix_of_reached,
+  text_regions,
 }
-import ./runs { Run, clipped }
+import ./regions { Region, clipped }
 import ./stand_ins { Value }
 import ./syntax { max_extent }
 import ./zeros { Zeros }
@@ -89,7 +90,7 @@ pub fn survey(
     every value in result.values {
       is_value(layout, message, full_size, value)
         or (not result.faults.is_empty()
-          and reading.is_left_of_value(layout, message, full_size, value))
+          and reading.is_value_or_prefix(layout, message, full_size, value))
     }
   }
 
@@ -217,7 +218,7 @@ fn walk(
       is_value(layout, message, full_size, value)
         or (earlier is not none
           and not result.1.is_empty()
-          and reading.is_left_of_value(layout, message, full_size, value))
+          and reading.is_value_or_prefix(layout, message, full_size, value))
     }
   }
 
@@ -258,7 +259,7 @@ fn walk(
   }
 
   budget = walker.budget
-  proof reading.reaches_no_further(layout, message, full_size, walker.reached.runs)
+  proof reading.reaches_no_further(layout, message, full_size, walker.reached.regions)
   Findings { classes: found, values } = (take walker.reached).finish()
   proof reading.has_whole_values(layout, message, full_size)
   classes = found
@@ -266,15 +267,15 @@ fn walk(
 }
 
 fn Walker.run(edit self) {
-  proved require @reached.runs.is_empty() and @reached.queue.given.is_empty()
+  proved require @reached.regions.is_empty() and @reached.queue.given.is_empty()
 
   claim never panics except [out_of_memory]
   claim if succeeds {
-    every run in @reached.runs { @can_reach(run) }
+    every region in @reached.regions { @can_reach(region) }
   }
 
   claim if succeeds {
-    @has_dropped() or reading.is_closed(@layout, @message, @full_size, @reached.runs)
+    @has_dropped() or reading.is_closed(@layout, @message, @full_size, @reached.regions)
   }
 
   proof reading.reaches_root(@layout, @message, @full_size)
@@ -283,8 +284,8 @@ fn Walker.run(edit self) {
     spec work = @reached.queue.work_left()
 
     decreases (Int(not @reached.queue.has_started_again), work.0, work.1, work.2)
-    invariant every run in reading.root_of(@layout, @message) { @reached.runs.has(run) }
-    invariant every run in @reached.runs { @can_reach(run) }
+    invariant every region in reading.root_of(@layout, @message) { @reached.regions.has(region) }
+    invariant every region in @reached.regions { @can_reach(region) }
     invariant @has_dropped() or every place in @reached.queue.given { @has_visited(place) }
 
     has_overlaps = @reached.queue.has_overlaps()
@@ -300,17 +301,17 @@ fn Walker.run(edit self) {
       continue
     }
 
-    prove every run: Run {
-      if leads_to(@layout, @message, @full_size, place, run) {
-        is_reached(@layout, @message, @full_size, run)
+    prove every region: Region {
+      if leads_to(@layout, @message, @full_size, place, region) {
+        is_reached(@layout, @message, @full_size, region)
       }
     } by {
-      prove every outer: Run {
+      prove every outer: Region {
         if is_reached(@layout, @message, @full_size, outer) and outer.has_record(@layout, place) {
-          is_reached(@layout, @message, @full_size, run)
+          is_reached(@layout, @message, @full_size, region)
         }
       } by {
-        reading.reaches_further(@layout, @message, @full_size, outer, place, run)
+        reading.reaches_further(@layout, @message, @full_size, outer, place, region)
       }
     }
 
@@ -334,16 +335,16 @@ inline fn Walker.visit_record(edit self, place: Place) {
   (record, base) = (@layout.records[place.record], place.base)
   for i, span in record.spans {
     invariant @has_stayed_in(old self, place)
-    invariant every done in record.spans[..i] { @has_all(span_runs(@message, done, base)) }
+    invariant every done in record.spans[..i] { @has_all(span_regions(@message, done, base)) }
 
     @reached.mark(span.class, base + span.start, base + span.end, edit @budget)
   }
 
   for i, field in record.fields {
     invariant @has_stayed_in(old self, place)
-    invariant every done in record.spans { @has_all(span_runs(@message, done, base)) }
+    invariant every done in record.spans { @has_all(span_regions(@message, done, base)) }
     invariant @has_dropped() or every done in record.fields[..i] {
-      @has_all(field_runs(@layout, @message, @full_size, done, base))
+      @has_all(field_regions(@layout, @message, @full_size, done, base))
     }
 
     @visit_field(field, base)
@@ -355,7 +356,7 @@ fn Walker.visit_field(edit self, field: Field, base: Size) {
 
   claim never panics except [out_of_memory]
   claim if succeeds {
-    @has_found(old self, field_runs(@layout, @message, @full_size, field, base))
+    @has_found(old self, field_regions(@layout, @message, @full_size, field, base))
   }
 
   if field.offset is some(offset) { return @visit_offset(field, base, offset) }
@@ -380,7 +381,7 @@ fn Walker.visit_counted(edit self, field: Field, base: Size, number: Number, cap
 
   claim never panics except [out_of_memory]
   claim if succeeds {
-    @has_found(old self, field_runs(@layout, @message, @full_size, field, base))
+    @has_found(old self, field_regions(@layout, @message, @full_size, field, base))
   }
 
   start = base + field.at
@@ -409,7 +410,7 @@ fn Walker.visit_offset(edit self, field: Field, base: Size, offset: Offset) {
 
   claim never panics except [out_of_memory]
   claim if succeeds {
-    @has_found(old self, field_runs(@layout, @message, @full_size, field, base))
+    @has_found(old self, field_regions(@layout, @message, @full_size, field, base))
   }
 
   var link = Link { name: field.name, at: base + field.at, offset: @range_of(offset.number, base) }
@@ -458,7 +459,7 @@ fn Walker.visit_terminated(edit self, link: Link, item: Item, start: Size) {
 
   claim never panics except [out_of_memory]
   claim if succeeds {
-    @has_found(old self, reading.terminated_runs(@message, item, start))
+    @has_found(old self, reading.terminated_regions(@message, item, start))
   }
 
   zero = @linked_zeros.first_in(start, @message.size, edit @budget)
@@ -525,7 +526,7 @@ fn Walker.visit_union(edit self, field: Field, base: Size, number: Number) {
 
   claim never panics except [out_of_memory]
   claim if succeeds {
-    @has_found(old self, field_runs(@layout, @message, @full_size, field, base))
+    @has_found(old self, field_regions(@layout, @message, @full_size, field, base))
   }
 
   :record(union) = field.item else panic("only a union has a tag")
@@ -635,7 +636,7 @@ fn Walker.reach_padded(edit self, item: Item, start: Size, end: Size, is_linked:
 
   claim never panics except [out_of_memory]
   claim if succeeds {
-    @reached.has_gained(old @reached, text_runs(@message, item, start, end))
+    @reached.has_gained(old @reached, text_regions(@message, item, start, end))
   }
 
   if start >= @message.size { return }

@@ -20,24 +20,25 @@ spec fn Walker.can_visit(self, field: Field, base: Size) -> Bool {
 // Only the second walk drops links, or some of their items.
 spec fn Walker.has_dropped(self) -> Bool { @earlier is not none and @links.size > 0 }
 
-// Whether it may have gone by a lowered count. That leaves the start of a run, and unused room.
+// Whether it may have gone by a lowered count. That leaves the start of a region, and unused room.
 spec fn Walker.has_shortened(self) -> Bool { @has_dropped() and @message.size < @full_size }
 
-spec fn Walker.can_reach(self, run: Run) -> Bool {
-  is_reached(@layout, @message, @full_size, run)
+spec fn Walker.can_reach(self, region: Region) -> Bool {
+  is_reached(@layout, @message, @full_size, region)
     or (@has_shortened()
-      and (run.item == :plain(:unused) or starts_reached(@layout, @message, @full_size, run)))
+      and (region.item == :plain(:unused)
+        or is_prefix_of_reached(@layout, @message, @full_size, region)))
 }
 
-// Whether it has reached just these runs since `before`, or else dropped or shortened them.
-spec fn Walker.has_found(self, before: Walker, runs: [Run]) -> Bool {
+// Whether it has reached just these regions since `before`, or else dropped or shortened them.
+spec fn Walker.has_found(self, before: Walker, regions: [Region]) -> Bool {
   @links.size >= before.links.size
-    and (@reached.has_gained(before.reached, runs)
+    and (@reached.has_gained(before.reached, regions)
       or (@has_dropped() and @reached.has_gained(before.reached, []))
-      or (@has_shortened() and @has_gone_on(before) and every run in @reached.runs {
-        before.reached.runs.has(run)
-          or run.item == :plain(:unused)
-          or any whole in runs { run.is_start_of(whole) }
+      or (@has_shortened() and @has_gone_on(before) and every region in @reached.regions {
+        before.reached.regions.has(region)
+          or region.item == :plain(:unused)
+          or any whole in regions { region.is_prefix_of(whole) }
       }))
 }
 
@@ -47,27 +48,27 @@ spec fn Walker.has_gone_on(self, before: Walker) -> Bool {
     and @reached.queue.given == before.reached.queue.given
     and @reached.queue.has_started_again == before.reached.queue.has_started_again
     and @reached.queue.work_left() <= before.reached.queue.work_left()
-    and @has_all(before.reached.runs)
+    and @has_all(before.reached.regions)
 }
 
 // Whether all that it has reached since `before` is what this place leads to.
 spec fn Walker.has_stayed_in(self, before: Walker, place: Place) -> Bool {
-  @has_gone_on(before) and every run in @reached.runs {
-    before.reached.runs.has(run)
-      or leads_to(@layout, @message, @full_size, place, run)
+  @has_gone_on(before) and every region in @reached.regions {
+    before.reached.regions.has(region)
+      or leads_to(@layout, @message, @full_size, place, region)
       or (@has_shortened()
-        and (run.item == :plain(:unused) or any whole: Run {
-          leads_to(@layout, @message, @full_size, place, whole) and run.is_start_of(whole)
+        and (region.item == :plain(:unused) or any whole: Region {
+          leads_to(@layout, @message, @full_size, place, whole) and region.is_prefix_of(whole)
         }))
   }
 }
 
 spec fn Walker.has_visited(self, place: Place) -> Bool {
-  every run: Run {
-    if leads_to(@layout, @message, @full_size, place, run) { @reached.runs.has(run) }
+  every region: Region {
+    if leads_to(@layout, @message, @full_size, place, region) { @reached.regions.has(region) }
   }
 }
 
-spec fn Walker.has_all(self, runs: [Run]) -> Bool {
-  every run in runs { @reached.runs.has(run) }
+spec fn Walker.has_all(self, regions: [Region]) -> Bool {
+  every region in regions { @reached.regions.has(region) }
 }
