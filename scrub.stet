@@ -14,7 +14,7 @@ import ./cuts
 import ./layout { Layout }
 import ./links
 import ./memory { out_of_memory }
-import ./reading
+import ./reading { Reading }
 import ./regions { Region }
 import ./stand_ins { Value, has_own_stand_in, is_replaced }
 import ./walk
@@ -79,6 +79,8 @@ export fn Schema.scrub_partial(
   budget: u64,
   full_size: u64,
 ) -> Report {
+  spec original = Reading { layout: @layout, message: old message, full_size }
+
   // No message makes it panic or run forever.
   claim never panics except [out_of_memory]
   claim terminates
@@ -89,11 +91,9 @@ export fn Schema.scrub_partial(
     match class {
       :public | :structure => message[i] == (old message)[i]
       :replaceable => any value: Value {
-        reading.is_value_or_prefix(@layout, old message, full_size, value)
-          and value.start <= i < value.end
-          and any stretch: Value {
-            stretch.holds(value) and is_replaced(stretch, old message, message, result.classes, key)
-          }
+        original.is_value_or_prefix(value) and value.start <= i < value.end and any stretch: Value {
+          stretch.holds(value) and is_replaced(stretch, old message, message, result.classes, key)
+        }
       }
       :lowered => message.size < full_size
       else => message[i] == 0
@@ -102,18 +102,18 @@ export fn Schema.scrub_partial(
 
   // A secret is zeroed, whatever else reaches it.
   claim every i, byte in message {
-    if @reaches(old message, full_size, i, :secret) { byte == 0 }
+    if original.is_reached_as(i, :secret) { byte == 0 }
   }
 
   // A byte is only kept or lowered if a field explains it, and nothing calls it private, padding or
   // unused.
   claim every i, class in result.classes {
-    if class is :public | :structure | :lowered { @is_only_public(old message, full_size, i) }
+    if class is :public | :structure | :lowered { original.is_only_public(i) }
   }
 
   // A field with `last N` shows no byte before its last N, and none of its first half.
   claim every region: Region {
-    if reading.shows_last(@layout, old message, full_size, region) and region.item is :last(n) {
+    if original.shows_last(region) and region.item is :last(n) {
       every i in region.start..region.end {
         if result.classes.get(i) is some(:public | :structure | :lowered) {
           region.end - i <= n and 2 * (region.end - i) <= region.end - region.start
@@ -121,23 +121,23 @@ export fn Schema.scrub_partial(
       }
     }
   } by {
-    reading.shows_at_most_half(@layout, old message, full_size, region)
+    reading.shows_at_most_half(original, region)
   }
 
   // Unless damage is reported, all such bytes are kept, and every byte has its strictest class.
   claim if result.faults.is_empty() and result.tally.broken == 0 {
     every i, class in result.classes {
-      (if @is_only_public(old message, full_size, i) { message[i] == (old message)[i] })
-        and (class == :unreachable or @reaches(old message, full_size, i, class))
+      (if original.is_only_public(i) { message[i] == (old message)[i] })
+        and (class == :unreachable or original.is_reached_as(i, class))
         and every other: Class {
-          if @reaches(old message, full_size, i, other) { Int(other) <= Int(class) }
+          if original.is_reached_as(i, other) { Int(other) <= Int(class) }
         }
     }
   }
 
   // With no faults, each replaceable value is in a stretch that's overwritten from its keyed hash.
   claim every value: Value {
-    if result.faults.is_empty() and @has_value(old message, full_size, value) {
+    if result.faults.is_empty() and original.is_value(value) {
       any stretch: Value {
         stretch.holds(value) and is_replaced(stretch, old message, message, result.classes, key)
       }
@@ -148,7 +148,7 @@ export fn Schema.scrub_partial(
   // on the key, its text and its type.
   claim every value: Value {
     if result.faults.is_empty()
-        and @holds_all_it_overlaps(old message, full_size, value)
+        and original.holds_all_it_overlaps(value)
         and every i in value.start..value.end {
           result.classes.get(i) is not some(:secret | :broken)
         } {
@@ -158,7 +158,7 @@ export fn Schema.scrub_partial(
 
   // A value that overlaps nothing gets its own stand-in if it's replaced, whatever the faults are.
   claim every value: Value {
-    if @overlaps_nothing(old message, full_size, value)
+    if original.overlaps_nothing(value)
         and every i in value.start..value.end { result.classes.get(i) == :replaceable } {
       has_own_stand_in(value, old message, message, key)
     }
@@ -204,70 +204,16 @@ fn Schema.try_scrub(
   walk.Survey { values, counts, faults } =
     walk.survey(@layout, message, full_size, edit found, edit budget)
 
+  spec original = Reading { layout: @layout, message, full_size }
   prove every value: Value {
-    if @overlaps_nothing(message, full_size, value) and found.get(value.end - 1) == :replaceable {
+    if original.overlaps_nothing(value) and found.get(value.end - 1) == :replaceable {
       values.has(value) and every other in values { value.holds_or_misses(other) }
     }
   } by {
-    is_listed_whole(self, message, full_size, values, value)
+    reading.is_listed_whole(original, values, value)
   }
 
   stand_ins.overwrite(edit message, found, values, key, edit budget)
   cuts.write(edit message, found, counts, @layout.is_big_endian)
   faults
-}
-
-spec fn Schema.reaches(self, message: [u8], full_size: u64, at: Int, class: Class) -> Bool {
-  reading.is_reached_as(@layout, message, full_size, at, class)
-}
-
-spec fn Schema.is_only_public(self, message: [u8], full_size: u64, at: Int) -> Bool {
-  (@reaches(message, full_size, at, :public) or @reaches(message, full_size, at, :structure))
-    and not @reaches(message, full_size, at, :secret)
-    and not @reaches(message, full_size, at, :replaceable)
-    and not @reaches(message, full_size, at, :padding)
-    and not @reaches(message, full_size, at, :unused)
-}
-
-spec fn Schema.has_value(self, message: [u8], full_size: u64, value: Value) -> Bool {
-  reading.is_value(@layout, message, full_size, value)
-}
-
-spec fn Schema.holds_all_it_overlaps(self, message: [u8], full_size: u64, value: Value) -> Bool {
-  @has_value(message, full_size, value) and every other: Value {
-    if @has_value(message, full_size, other) { value.holds_or_misses(other) }
-  }
-}
-
-// If a cut shortens a field with `last`, all that's left of that field is one value.
-spec fn Schema.overlaps_nothing(self, message: [u8], full_size: u64, value: Value) -> Bool {
-  @holds_all_it_overlaps(message, full_size, value)
-    and (every other: Value {
-      if @has_value(message, full_size, other) {
-        other == value or other.end <= value.start or value.end <= other.start
-      }
-    })
-    and every region: Region {
-      if message.size < full_size and reading.shows_last(@layout, message, full_size, region) {
-        region.end <= value.start or value.end <= region.start
-      }
-    }
-}
-
-// A shortened value lies inside its whole one, so it can't disturb one that overlaps nothing.
-proof fn is_listed_whole(
-  schema: Schema,
-  message: [u8],
-  full_size: u64,
-  values: [Value],
-  value: Value,
-) {
-  require schema.overlaps_nothing(message, full_size, value)
-  require every other in values {
-    reading.is_value_or_prefix(schema.layout, message, full_size, other)
-  }
-
-  require any other in values { other.start < value.end <= other.end }
-
-  claim values.has(value) and every other in values { value.holds_or_misses(other) }
 }

@@ -18,10 +18,7 @@ import ./memory { out_of_memory }
 import ./places { Place }
 import ./ranges { Range }
 import ./reached { Findings, Reached, values_fit }
-import ./reading {
-  field_regions, is_reached, is_reached_as, is_value, leads_to, span_regions, is_prefix_of_reached,
-  text_regions,
-}
+import ./reading { Reading, span_regions, text_regions }
 import ./regions { Region, clipped }
 import ./stand_ins { Value }
 import ./syntax { max_extent }
@@ -70,6 +67,8 @@ pub fn survey(
   edit classes: List<Class>,
   edit budget: Budget,
 ) -> Survey {
+  spec original = Reading { layout, message, full_size }
+
   claim never panics except [out_of_memory]
   claim terminates
   claim classes.size == message.size
@@ -88,22 +87,21 @@ pub fn survey(
 
   claim if succeeds {
     every value in result.values {
-      is_value(layout, message, full_size, value)
-        or (not result.faults.is_empty()
-          and reading.is_value_or_prefix(layout, message, full_size, value))
+      original.is_value(value)
+        or (not result.faults.is_empty() and original.is_value_or_prefix(value))
     }
   }
 
   claim if succeeds and result.faults.is_empty() {
     every value: Value {
-      if is_value(layout, message, full_size, value) { result.values.has(value) }
+      if original.is_value(value) { result.values.has(value) }
     }
   }
 
   claim if succeeds {
     every at, found in classes {
       found is :unreachable | :broken
-        or is_reached_as(layout, message, full_size, at, found.as_read())
+        or original.is_reached_as(at, found.as_read())
         or (found is :unused | :replaceable and not result.faults.is_empty())
     }
   }
@@ -111,7 +109,7 @@ pub fn survey(
   claim if succeeds {
     every at, found in classes {
       every class: Class {
-        if is_reached_as(layout, message, full_size, at, class) {
+        if original.is_reached_as(at, class) {
           not found.as_read().shows_more_than(class)
             and (Int(class) <= Int(found) or not result.faults.is_empty())
         }
@@ -202,33 +200,33 @@ fn walk(
   proved require if earlier is some(first) { first.size == message.size }
   proved require counts.is_empty() or (earlier is not none and message.size < full_size)
 
+  spec original = Reading { layout, message, full_size }
+
   claim never panics except [out_of_memory]
   claim classes.size == message.size
   claim if succeeds { values_fit(result.0, classes) and not classes.has(:lowered) }
   claim if succeeds {
     every at, found in classes {
       found == :unreachable
-        or is_reached_as(layout, message, full_size, at, found)
+        or original.is_reached_as(at, found)
         or (found is :unused | :replaceable and earlier is not none and not result.1.is_empty())
     }
   }
 
   claim if succeeds {
     every value in result.0 {
-      is_value(layout, message, full_size, value)
-        or (earlier is not none
-          and not result.1.is_empty()
-          and reading.is_value_or_prefix(layout, message, full_size, value))
+      original.is_value(value)
+        or (earlier is not none and not result.1.is_empty() and original.is_value_or_prefix(value))
     }
   }
 
   claim if succeeds and (earlier is none or result.1.is_empty()) {
     (every value: Value {
-      if is_value(layout, message, full_size, value) { result.0.has(value) }
+      if original.is_value(value) { result.0.has(value) }
     })
       and every at, found in classes {
         every class: Class {
-          if is_reached_as(layout, message, full_size, at, class) { Int(class) <= Int(found) }
+          if original.is_reached_as(at, class) { Int(class) <= Int(found) }
         }
       }
   }
@@ -259,9 +257,9 @@ fn walk(
   }
 
   budget = walker.budget
-  proof reading.reaches_no_further(layout, message, full_size, walker.reached.regions)
+  proof reading.reaches_no_further(original, walker.reached.regions)
   Findings { classes: found, values } = (take walker.reached).finish()
-  proof reading.has_whole_values(layout, message, full_size)
+  proof reading.has_whole_values(original)
   classes = found
   (values, take walker.links)
 }
@@ -274,17 +272,15 @@ fn Walker.run(edit self) {
     every region in @reached.regions { @can_reach(region) }
   }
 
-  claim if succeeds {
-    @has_dropped() or reading.is_closed(@layout, @message, @full_size, @reached.regions)
-  }
+  claim if succeeds { @has_dropped() or @reading().is_closed(@reached.regions) }
 
-  proof reading.reaches_root(@layout, @message, @full_size)
+  proof reading.reaches_root(@reading())
   @reach_root()
   loop {
     spec work = @reached.queue.work_left()
 
     decreases (Int(not @reached.queue.has_started_again), work.0, work.1, work.2)
-    invariant every region in reading.root_of(@layout, @message) { @reached.regions.has(region) }
+    invariant every region in @reading().root_regions() { @reached.regions.has(region) }
     invariant every region in @reached.regions { @can_reach(region) }
     invariant @has_dropped() or every place in @reached.queue.given { @has_visited(place) }
 
@@ -302,16 +298,14 @@ fn Walker.run(edit self) {
     }
 
     prove every region: Region {
-      if leads_to(@layout, @message, @full_size, place, region) {
-        is_reached(@layout, @message, @full_size, region)
-      }
+      if @reading().leads_to(place, region) { @reading().is_reached(region) }
     } by {
       prove every outer: Region {
-        if is_reached(@layout, @message, @full_size, outer) and outer.has_record(@layout, place) {
-          is_reached(@layout, @message, @full_size, region)
+        if @reading().is_reached(outer) and outer.has_record(@layout, place) {
+          @reading().is_reached(region)
         }
       } by {
-        reading.reaches_further(@layout, @message, @full_size, outer, place, region)
+        reading.reaches_further(@reading(), outer, place, region)
       }
     }
 
@@ -343,9 +337,8 @@ inline fn Walker.visit_record(edit self, place: Place) {
   for i, field in record.fields {
     invariant @has_stayed_in(old self, place)
     invariant every done in record.spans { @has_all(span_regions(@message, done, base)) }
-    invariant @has_dropped() or every done in record.fields[..i] {
-      @has_all(field_regions(@layout, @message, @full_size, done, base))
-    }
+    invariant @has_dropped()
+      or every done in record.fields[..i] { @has_all(@reading().field_regions(done, base)) }
 
     @visit_field(field, base)
   }
@@ -355,9 +348,7 @@ fn Walker.visit_field(edit self, field: Field, base: Size) {
   proved require @can_visit(field, base)
 
   claim never panics except [out_of_memory]
-  claim if succeeds {
-    @has_found(old self, field_regions(@layout, @message, @full_size, field, base))
-  }
+  claim if succeeds { @has_found(old self, @reading().field_regions(field, base)) }
 
   if field.offset is some(offset) { return @visit_offset(field, base, offset) }
   start = base + field.at
@@ -380,9 +371,7 @@ fn Walker.visit_counted(edit self, field: Field, base: Size, number: Number, cap
   }
 
   claim never panics except [out_of_memory]
-  claim if succeeds {
-    @has_found(old self, field_regions(@layout, @message, @full_size, field, base))
-  }
+  claim if succeeds { @has_found(old self, @reading().field_regions(field, base)) }
 
   start = base + field.at
   room = (capacity else 0) * field.stride
@@ -409,9 +398,7 @@ fn Walker.visit_offset(edit self, field: Field, base: Size, offset: Offset) {
   proved require @can_visit(field, base) and field.offset == offset
 
   claim never panics except [out_of_memory]
-  claim if succeeds {
-    @has_found(old self, field_regions(@layout, @message, @full_size, field, base))
-  }
+  claim if succeeds { @has_found(old self, @reading().field_regions(field, base)) }
 
   var link = Link { name: field.name, at: base + field.at, offset: @range_of(offset.number, base) }
   var numbers_end = base + offset.number.end()
@@ -525,9 +512,7 @@ fn Walker.visit_union(edit self, field: Field, base: Size, number: Number) {
   proved require @can_visit(field, base) and field.length == :tagged(number)
 
   claim never panics except [out_of_memory]
-  claim if succeeds {
-    @has_found(old self, field_regions(@layout, @message, @full_size, field, base))
-  }
+  claim if succeeds { @has_found(old self, @reading().field_regions(field, base)) }
 
   :record(union) = field.item else panic("only a union has a tag")
   cases = @layout.records[union].cases else panic("only a union has a tag")
@@ -601,7 +586,7 @@ fn Walker.dead_end(edit self, link: Link, count: i128?, problem: Problem?) {
 // Returns none if the number isn't all inside the message.
 fn Walker.read(self, number: Number, base: Size) -> i128? {
   claim if result is some(value) { -(1 << 63) <= value < 1 << 64 }
-  claim match reading.number_at(@layout, @message, number, base) {
+  claim match @reading().number_at(number, base) {
     some(expected) => result is some(value) and value == expected
     none => result is none
   }

@@ -2,99 +2,92 @@
 
 part of reading
 
-pub proof fn reaches_root(layout: Layout, message: [u8], full_size: u64) {
-  claim every region in root_of(layout, message) { is_reached(layout, message, full_size, region) }
+pub proof fn reaches_root(reading: Reading) {
+  claim every region in reading.root_regions() { reading.is_reached(region) }
 
-  spec route = Route { regions: root_of(layout, message) }
-  prove every region in route.regions { is_route_to(layout, message, full_size, route, region) }
+  spec route = Route { regions: reading.root_regions() }
+  prove every region in route.regions { reading.is_route_to(route, region) }
 }
 
-pub proof fn reaches_further(
-  layout: Layout,
-  message: [u8],
-  full_size: u64,
-  outer: Region,
-  place: Place,
-  region: Region,
-) {
-  require is_reached(layout, message, full_size, outer)
-  require outer.has_record(layout, place) and leads_to(layout, message, full_size, place, region)
+pub proof fn reaches_further(reading: Reading, outer: Region, place: Place, region: Region) {
+  require reading.is_reached(outer)
+  require outer.has_record(reading.layout, place) and reading.leads_to(place, region)
 
-  claim is_reached(layout, message, full_size, region)
+  claim reading.is_reached(region)
 
   prove every route: Route {
-    if is_route_to(layout, message, full_size, route, outer) {
-      is_reached(layout, message, full_size, region)
-    }
+    if reading.is_route_to(route, outer) { reading.is_reached(region) }
   } by {
-    prove is_route_to(
-      layout,
-      message,
-      full_size,
-      Route { regions: route.regions + [region] },
-      region,
-    )
+    prove reading.is_route_to(Route { regions: route.regions + [region] }, region)
   }
 }
 
 // Whether these regions include the root, and all that any of them leads to.
-pub spec fn is_closed(layout: Layout, message: [u8], full_size: u64, regions: [Region]) -> Bool {
-  (every region in root_of(layout, message) { regions.has(region) }) and every outer in regions {
+pub spec fn Reading.is_closed(self, regions: [Region]) -> Bool {
+  (every region in @root_regions() { regions.has(region) }) and every outer in regions {
     every region: Region {
-      if is_step(layout, message, full_size, outer, region) { regions.has(region) }
+      if @is_step(outer, region) { regions.has(region) }
     }
   }
 }
 
 // This is by induction along a route, which the prover finds by itself.
-pub proof fn reaches_no_further(layout: Layout, message: [u8], full_size: u64, regions: [Region]) {
-  claim if is_closed(layout, message, full_size, regions) {
+pub proof fn reaches_no_further(reading: Reading, regions: [Region]) {
+  claim if reading.is_closed(regions) {
     every region: Region {
-      if is_reached(layout, message, full_size, region) { regions.has(region) }
+      if reading.is_reached(region) { regions.has(region) }
     }
   }
 }
 
 // A region that starts with a value is itself a value, or one that shows its last digits.
-pub proof fn has_whole_values(layout: Layout, message: [u8], full_size: u64) {
+pub proof fn has_whole_values(reading: Reading) {
+  require reading.message.size <= max_extent
+
   claim every part: Value {
-    if is_prefix_of_reached(layout, message, full_size, region_of(part)) {
-      is_prefix_of_value(layout, message, full_size, part)
-    }
+    if reading.is_prefix_of_reached(region_of(part)) { reading.is_prefix_of_value(part) }
   } by {
     prove every region: Region {
-      if is_reached(layout, message, full_size, region) and region_of(part).is_prefix_of(region) {
-        is_prefix_of_value(layout, message, full_size, part)
+      if reading.is_reached(region) and region_of(part).is_prefix_of(region) {
+        reading.is_prefix_of_value(part)
       }
     } by {
-      stays_inside(layout, message, full_size, region)
+      stays_inside(reading, region)
       spec whole = Value { ..part, end: region.end }
-      prove shows_last(layout, message, full_size, region)
-        or (is_value(layout, message, full_size, whole) and part.is_prefix_of(whole))
+      prove reading.shows_last(region) or (reading.is_value(whole) and part.is_prefix_of(whole))
     }
   }
 }
 
-proof fn stays_inside(layout: Layout, message: [u8], full_size: u64, region: Region) {
-  require is_reached(layout, message, full_size, region)
+proof fn stays_inside(reading: Reading, region: Region) {
+  require reading.is_reached(region)
 
-  claim region.end <= message.size
+  claim region.end <= reading.message.size
 
   prove every place: Place {
-    if leads_to(layout, message, full_size, place, region) { region.end <= message.size }
+    if reading.leads_to(place, region) { region.end <= reading.message.size }
   }
 }
 
-pub proof fn shows_at_most_half(layout: Layout, message: [u8], full_size: u64, region: Region) {
-  require is_reached(layout, message, full_size, region)
+pub proof fn shows_at_most_half(reading: Reading, region: Region) {
+  require reading.is_reached(region)
 
   claim is_long_enough(region)
 
   prove every place: Place {
-    if leads_to(layout, message, full_size, place, region) { is_long_enough(region) }
+    if reading.leads_to(place, region) { is_long_enough(region) }
   }
 }
 
 pub spec fn is_long_enough(region: Region) -> Bool {
   if region.item is :last(n) { region.end - region.start >= 2 * n } else { true }
+}
+
+// A shortened value lies inside its whole one, so it can't disturb one that overlaps nothing.
+pub proof fn is_listed_whole(reading: Reading, values: [Value], value: Value) {
+  require reading.overlaps_nothing(value)
+  require every other in values { reading.is_value_or_prefix(other) }
+  require any other in values { other.start < value.end <= other.end }
+
+  claim values.has(value) and every other in values { value.holds_or_misses(other) }
 }

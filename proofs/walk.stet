@@ -7,6 +7,10 @@ spec fn can_find(problem: Problem, message: [u8], full_size: Int) -> Bool {
   problem != :over_budget and (message.size < full_size or problem is not :cut_short | :shortened)
 }
 
+spec fn Walker.reading(self) -> Reading {
+  Reading { layout: @layout, message: @message, full_size: @full_size }
+}
+
 spec fn Walker.can_hold(self, link: Link) -> Bool {
   link.name < @layout.names.size
     and link.is_inside(@message.size)
@@ -24,10 +28,9 @@ spec fn Walker.has_dropped(self) -> Bool { @earlier is not none and @links.size 
 spec fn Walker.has_shortened(self) -> Bool { @has_dropped() and @message.size < @full_size }
 
 spec fn Walker.can_reach(self, region: Region) -> Bool {
-  is_reached(@layout, @message, @full_size, region)
+  @reading().is_reached(region)
     or (@has_shortened()
-      and (region.item == :plain(:unused)
-        or is_prefix_of_reached(@layout, @message, @full_size, region)))
+      and (region.item == :plain(:unused) or @reading().is_prefix_of_reached(region)))
 }
 
 // Whether it has reached just these regions since `before`, or else dropped or shortened them.
@@ -55,17 +58,17 @@ spec fn Walker.has_gone_on(self, before: Walker) -> Bool {
 spec fn Walker.has_stayed_in(self, before: Walker, place: Place) -> Bool {
   @has_gone_on(before) and every region in @reached.regions {
     before.reached.regions.has(region)
-      or leads_to(@layout, @message, @full_size, place, region)
+      or @reading().leads_to(place, region)
       or (@has_shortened()
         and (region.item == :plain(:unused) or any whole: Region {
-          leads_to(@layout, @message, @full_size, place, whole) and region.is_prefix_of(whole)
+          @reading().leads_to(place, whole) and region.is_prefix_of(whole)
         }))
   }
 }
 
 spec fn Walker.has_visited(self, place: Place) -> Bool {
   every region: Region {
-    if leads_to(@layout, @message, @full_size, place, region) { @reached.regions.has(region) }
+    if @reading().leads_to(place, region) { @reached.regions.has(region) }
   }
 }
 
