@@ -11,17 +11,18 @@ import ./budget { Budget }
 import ./builder
 import ./classes
 import ./cuts
+import ./faults
 import ./layout { Layout }
 import ./links
 import ./memory { out_of_memory }
 import ./reading { Reading }
 import ./regions { Region }
 import ./stand_ins { Value, has_own_stand_in, is_replaced }
-import ./walk
+import ./survey { Survey }
 
 pub type Class = classes.Class
 pub type Tally = classes.Tally
-pub type Fault = walk.Fault
+pub type Fault = faults.Fault
 pub type Problem = links.Problem
 
 // What's wrong with a schema's text, with the line and the column.
@@ -201,8 +202,8 @@ fn Schema.try_scrub(
   edit found: List<Class>,
   edit budget: Budget,
 ) -> List<Fault> {
-  walk.Survey { values, counts, faults } =
-    walk.survey(@layout, message, full_size, edit found, edit budget)
+  Survey { values, counts, faults } =
+    survey.survey(@layout, message, full_size, edit found, edit budget)
 
   spec original = Reading { layout: @layout, message, full_size }
   prove every value: Value {

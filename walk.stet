@@ -1,17 +1,12 @@
-// Walks a message by its layout, and gives each byte a class.
-//
-// The first walk follows every link as far as the message goes, even one that's damaged, so that it
-// finds all that might be private. If any link then has to be zeroed, a second walk goes by the
-// others alone, as a reader of the result will, and the classes and values are that walk's. A
-// zeroed link may have been private data, so where it led has to show as little as it can.
-//
-// The second walk also goes by the counts that are lowered, if the message was cut short.
+// Walks a message once by its layout, and gives each byte a class. survey.stet says why a message
+// may be walked twice.
 
 part proofs/walk
 
 import ./budget { Budget, Room }
 import ./classes { Class }
 import ./cuts { Count }
+import ./faults { can_find }
 import ./layout { Field, Item, Layout, Number, Offset }
 import ./links { Contents, Link, Problem, link_size }
 import ./memory { out_of_memory }
@@ -23,20 +18,6 @@ import ./regions { Region, clipped }
 import ./stand_ins { Value }
 import ./syntax { max_extent }
 import ./zeros { Zeros }
-
-pub data Survey { values: List<Value>, counts: List<Count>, faults: List<Fault> }
-
-// A field that didn't parse, and where it starts. It's named as in "Payment.payee".
-pub data Fault { field: Text, at: Size, problem: Problem }
-
-const fault_size = 40
-
-// A fault's name is a block of its own, which an allocator rounds up and puts a header on.
-const name_overhead = 32
-
-Fault is Shown {
-  fn text(self) -> Text { "{@field} at byte {@at} {@problem.description}" }
-}
 
 type Walker {
   layout: read Layout,
@@ -60,135 +41,7 @@ type Walker {
   claim every link in @links { @can_hold(link) }
 
 // This sets `classes` even if the budget runs out, so that the caller can reuse the list.
-pub fn survey(
-  layout: Layout,
-  message: [u8],
-  full_size: u64,
-  edit classes: List<Class>,
-  edit budget: Budget,
-) -> Survey {
-  spec original = Reading { layout, message, full_size }
-
-  claim never panics except [out_of_memory]
-  claim terminates
-  claim classes.size == message.size
-  claim if succeeds { values_fit(result.values, classes) }
-  claim if succeeds {
-    every fault in result.faults { can_find(fault.problem, message, full_size) }
-  }
-
-  claim if succeeds {
-    every count in result.counts { count.bytes.end <= message.size }
-  }
-
-  claim if succeeds and classes.has(:lowered) {
-    message.size < full_size and not result.faults.is_empty()
-  }
-
-  claim if succeeds {
-    every value in result.values {
-      original.is_value(value)
-        or (not result.faults.is_empty() and original.is_value_or_prefix(value))
-    }
-  }
-
-  claim if succeeds and result.faults.is_empty() {
-    every value: Value {
-      if original.is_value(value) { result.values.has(value) }
-    }
-  }
-
-  claim if succeeds {
-    every at, found in classes {
-      found is :unreachable | :broken
-        or original.is_reached_as(at, found.as_read())
-        or (found is :unused | :replaceable and not result.faults.is_empty())
-    }
-  }
-
-  claim if succeeds {
-    every at, found in classes {
-      every class: Class {
-        if original.is_reached_as(at, class) {
-          not found.as_read().shows_more_than(class)
-            and (Int(class) <= Int(found) or not result.faults.is_empty())
-        }
-      }
-    }
-  }
-
-  var (values, all_links) = walk(layout, message, full_size, none, [], edit classes, edit budget)
-  var counts = List<Count>(), faults = List<Fault>()
-  if message.size < i128(full_size) {
-    counts = cuts.mend(edit classes, edit all_links, layout.is_big_endian, edit budget)
-  }
-
-  is_damaged = links.mark_broken(edit classes, replace(edit all_links, []), edit budget)
-  if is_damaged or not counts.is_empty() {
-    budget.pay(message.size)  // Only one list of classes is free.
-    strictest = replace(edit classes, [])
-    counts.retain(count => links.is_kept(strictest, count.bytes))
-    (second, dropped) =
-      walk(layout, message, full_size, strictest, counts, edit classes, edit budget)
-    faults = faults_of(layout, dropped, edit budget)
-    links.mark_dropped(edit classes, dropped, strictest, edit budget)
-    hide(edit classes, strictest)
-    cuts.mark_lowered(edit classes, dropped)
-    values = second
-  }
-
-  root = layout.records[layout.root]
-  if message.size < root.size {
-    // The list has no spare room, so this doubles it.
-    budget.pay((faults.size + 1) * fault_size + root.name.size + name_overhead)
-    problem: Problem = if root.size <= i128(full_size) { :cut_short } else { :out_of_bounds }
-    faults.insert(0, Fault { field: root.name, at: 0, problem })
-  }
-
-  Survey { values, counts, faults }
-}
-
-// A zeroed link may also have been sound, so what it found to be private mustn't be shown.
-fn hide(edit classes: [Class], strictest: [Class]) {
-  proved require classes.size == strictest.size
-
-  claim never panics
-  claim every at, was in old classes {
-    classes[at] == if was.shows_more_than(strictest[at]) { :broken } else { was }
-  }
-
-  for at in 0..classes.size {
-    if classes[at].shows_more_than(strictest[at]) { classes[at] = :broken }
-  }
-}
-
-// A link that was dropped with no problem of its own was overlapped.
-fn faults_of(layout: Layout, dropped: [Link], edit budget: Budget) -> List<Fault> {
-  proved require every link in dropped { link.name < layout.names.size }
-
-  claim never panics
-  claim if succeeds { result.is_empty() == dropped.is_empty() }
-  claim if succeeds {
-    every fault in result {
-      any link in dropped { fault.problem == (link.problem else :overlapped) }
-    }
-  }
-
-  for link in dropped {
-    budget.pay(fault_size + layout.names[link.name].size + name_overhead)
-  }
-
-  var faults = dropped.map(link => {
-    Fault { field: layout.names[link.name], at: link.at, problem: link.problem else :overlapped }
-  })
-
-  budget.pay_for_sort(faults.size, fault_size)
-  faults.sort_by(fault => (fault.at, fault.field[..], Int(fault.problem)))
-  faults.dedup()
-  faults
-}
-
-fn walk(
+pub fn walk(
   layout: Layout,
   message: [u8],
   full_size: u64,

@@ -2,11 +2,6 @@
 
 part of walk
 
-// Only the caller reports the budget, and only a full size can show a cut.
-spec fn can_find(problem: Problem, message: [u8], full_size: Int) -> Bool {
-  problem != :over_budget and (message.size < full_size or problem is not :cut_short | :shortened)
-}
-
 spec fn Walker.reading(self) -> Reading {
   Reading { layout: @layout, message: @message, full_size: @full_size }
 }
