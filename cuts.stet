@@ -190,18 +190,18 @@ pub fn items_for(counts: [Count], selector: Range) -> Size? {
 }
 
 // Marks the count of each run that was shortened.
-pub fn mark_lowered(edit classes: [Class], noted: [Link]) {
-  proved require are_inside(noted, classes.size)
+pub fn mark_lowered(edit classes: [Class], losses: [Link]) {
+  proved require are_inside(losses, classes.size)
 
   claim never panics
   claim every at, was in old classes {
     classes[at] == was
       or (classes[at] == :lowered
         and was == :structure
-        and any link in noted { link.problem == :shortened })
+        and any link in losses { link.problem == :shortened })
   }
 
-  for link in noted {
+  for link in losses {
     if link.problem != :shortened { continue }
     for edit class in classes[link.selector.start..link.selector.end] {
       if class == :structure { class = :lowered }

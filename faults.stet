@@ -23,22 +23,22 @@ pub spec fn can_find(problem: Problem, message: [u8], full_size: Int) -> Bool {
 }
 
 // A link that was dropped with no problem of its own was overlapped.
-pub fn faults_of(layout: Layout, dropped: [Link], edit budget: Budget) -> List<Fault> {
-  proved require every link in dropped { link.name < layout.names.size }
+pub fn faults_of(layout: Layout, losses: [Link], edit budget: Budget) -> List<Fault> {
+  proved require every link in losses { link.name < layout.names.size }
 
   claim never panics
-  claim if succeeds { result.is_empty() == dropped.is_empty() }
+  claim if succeeds { result.is_empty() == losses.is_empty() }
   claim if succeeds {
     every fault in result {
-      any link in dropped { fault.problem == (link.problem else :overlapped) }
+      any link in losses { fault.problem == (link.problem else :overlapped) }
     }
   }
 
-  for link in dropped {
+  for link in losses {
     budget.pay(fault_size + layout.names[link.name].size + name_overhead)
   }
 
-  var faults = dropped.map(link => {
+  var faults = losses.map(link => {
     Fault { field: layout.names[link.name], at: link.at, problem: link.problem else :overlapped }
   })
 

@@ -145,18 +145,18 @@ pub fn mark_broken(edit classes: [Class], links: [Link], edit budget: Budget) ->
 // stays if the strictest classes still keep it, for the sake of another run.
 pub fn mark_dropped(
   edit classes: [Class],
-  dropped: [Link],
+  losses: [Link],
   strictest: [Class],
   edit budget: Budget,
 ) {
   proved require strictest.size == classes.size
-  proved require every link in dropped { link.is_inside(classes.size) }
+  proved require every link in losses { link.is_inside(classes.size) }
 
   claim never panics except [out_of_memory]
   claim has_only_broken(old classes, classes)
 
   var spaces = MarkedRanges.new()
-  for link in dropped {
+  for link in losses {
     if link.problem == :shortened { continue }
     classes[link.offset.start..link.offset.end].fill(:broken)
     if not is_kept(strictest, link.selector) {

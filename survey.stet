@@ -79,7 +79,8 @@ pub fn survey(
     }
   }
 
-  var (values, all_links) = walk(layout, message, full_size, none, [], edit classes, edit budget)
+  first = walk(layout, message, full_size, :first, edit classes, edit budget)
+  var values = take first.values, all_links = take first.links
   var counts = List<Count>(), faults = List<Fault>()
   if message.size < i128(full_size) {
     counts = cuts.mend(edit classes, edit all_links, layout.is_big_endian, edit budget)
@@ -90,13 +91,12 @@ pub fn survey(
     budget.pay(message.size)  // Only one list of classes is free.
     strictest = replace(edit classes, [])
     counts.retain(count => links.is_kept(strictest, count.bytes))
-    (second, dropped) =
-      walk(layout, message, full_size, strictest, counts, edit classes, edit budget)
-    faults = faults_of(layout, dropped, edit budget)
-    links.mark_dropped(edit classes, dropped, strictest, edit budget)
+    second = walk(layout, message, full_size, :second(strictest, counts), edit classes, edit budget)
+    faults = faults_of(layout, second.losses, edit budget)
+    links.mark_dropped(edit classes, second.losses, strictest, edit budget)
     hide(edit classes, strictest)
-    cuts.mark_lowered(edit classes, dropped)
-    values = second
+    cuts.mark_lowered(edit classes, second.losses)
+    values = take second.values
   }
 
   root = layout.records[layout.root]

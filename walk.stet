@@ -19,15 +19,28 @@ import ./stand_ins { Value }
 import ./syntax { max_extent }
 import ./zeros { Zeros }
 
+pub type Pass =
+  | first  // It follows every link.
+  // It drops the links that can't be kept among the first pass's classes, and takes these counts in
+  // place of the message's own.
+  | second(strictest: [Class], counts: [Count])
+
+pub data Walk {
+  values: List<Value>,
+  links: List<Link>,   // Every link that the first pass came to.
+  losses: List<Link>,  // The links that the second pass dropped or shortened.
+}
+
 type Walker {
   layout: read Layout,
   message: [u8],
   full_size: u64,
-  earlier: [Class]?,  // What the first walk found, if this is the second.
-  counts: [Count],    // What the second walk takes in place of the message's own counts.
+  pass: Pass,
   reached: Reached,
-  links: List<Link> = [],  // The second walk notes only those that it drops or shortens.
-  room: Room = Room.new(),
+  links: List<Link> = [],
+  losses: List<Link> = [],
+  link_room: Room = Room.new(),
+  loss_room: Room = Room.new(),
 
   // These are apart so that a text which many offsets share doesn't get every buffer remembered.
   linked_zeros: Zeros,
@@ -36,46 +49,64 @@ type Walker {
 }
   claim identical(@reached.queue.layout, @layout) and @reached.queue.message_size == @message.size
   claim @linked_zeros.message == @message and @inline_zeros.message == @message
-  claim if @earlier is some(classes) { classes.size == @message.size }
-  claim @counts.is_empty() or (@earlier is not none and @message.size < @full_size)
+  claim @pass.suits(@message, @full_size)
+  claim if @pass is :first { @losses.is_empty() }
   claim every link in @links { @can_hold(link) }
+  claim every link in @losses { @can_hold(link) }
+
+// Only a message that was cut short has counts to lower.
+spec fn Pass.suits(self, message: [u8], full_size: u64) -> Bool {
+  :second(strictest, counts) = self else return true
+  strictest.size == message.size and (counts.is_empty() or message.size < full_size)
+}
+
+spec fn is_valid_link(original: Reading, link: Link) -> Bool {
+  link.name < original.layout.names.size
+    and link.is_inside(original.message.size)
+    and can_find(link.problem else :overlapped, original.message, original.full_size)
+}
 
 // This sets `classes` even if the budget runs out, so that the caller can reuse the list.
 pub fn walk(
   layout: Layout,
   message: [u8],
   full_size: u64,
-  earlier: [Class]?,
-  counts: [Count],
+  pass: Pass,
   edit classes: List<Class>,
   edit budget: Budget,
-) -> (List<Value>, List<Link>) {
-  proved require if earlier is some(first) { first.size == message.size }
-  proved require counts.is_empty() or (earlier is not none and message.size < full_size)
+) -> Walk {
+  proved require pass.suits(message, full_size)
 
   spec original = Reading { layout, message, full_size }
 
   claim never panics except [out_of_memory]
   claim classes.size == message.size
-  claim if succeeds { values_fit(result.0, classes) and not classes.has(:lowered) }
+  claim if succeeds {
+    values_fit(result.values, classes) and not classes.has(:lowered)
+  }
+
+  claim if succeeds and pass is :first { result.losses.is_empty() }
+
+  // It finds only what's there, or what's left of a run that it shortened.
   claim if succeeds {
     every at, found in classes {
       found == :unreachable
         or original.is_reached_as(at, found)
-        or (found is :unused | :replaceable and earlier is not none and not result.1.is_empty())
+        or (found is :unused | :replaceable and not result.losses.is_empty())
     }
   }
 
   claim if succeeds {
-    every value in result.0 {
+    every value in result.values {
       original.is_value(value)
-        or (earlier is not none and not result.1.is_empty() and original.is_value_or_prefix(value))
+        or (not result.losses.is_empty() and original.is_value_or_prefix(value))
     }
   }
 
-  claim if succeeds and (earlier is none or result.1.is_empty()) {
+  // With no losses, it finds all that's there.
+  claim if succeeds and result.losses.is_empty() {
     (every value: Value {
-      if original.is_value(value) { result.0.has(value) }
+      if original.is_value(value) { result.values.has(value) }
     })
       and every at, found in classes {
         every class: Class {
@@ -85,19 +116,18 @@ pub fn walk(
   }
 
   claim if succeeds {
-    every link in result.1 {
-      link.name < layout.names.size
-        and link.is_inside(message.size)
-        and can_find(link.problem else :overlapped, message, full_size)
-    }
+    every link in result.links { is_valid_link(original, link) }
+  }
+
+  claim if succeeds {
+    every link in result.losses { is_valid_link(original, link) }
   }
 
   var walker = Walker {
     layout,
     message,
     full_size,
-    earlier,
-    counts,
+    pass,
     reached: Reached.new(layout, message.size),
     linked_zeros: Zeros.new(message),
     inline_zeros: Zeros.new(message),
@@ -114,7 +144,7 @@ pub fn walk(
   Findings { classes: found, values } = (take walker.reached).finish()
   proof reading.has_whole_values(original)
   classes = found
-  (values, take walker.links)
+  Walk { values, links: take walker.links, losses: take walker.losses }
 }
 
 fn Walker.run(edit self) {
@@ -125,7 +155,7 @@ fn Walker.run(edit self) {
     every region in @reached.regions { @can_reach(region) }
   }
 
-  claim if succeeds { @has_dropped() or @reading().is_closed(@reached.regions) }
+  claim if succeeds { @has_losses() or @reading().is_closed(@reached.regions) }
 
   proof reading.reaches_root(@reading())
   @reach_root()
@@ -135,7 +165,7 @@ fn Walker.run(edit self) {
     decreases (Int(not @reached.queue.has_started_again), work.0, work.1, work.2)
     invariant every region in @reading().root_regions() { @reached.regions.has(region) }
     invariant every region in @reached.regions { @can_reach(region) }
-    invariant @has_dropped() or every place in @reached.queue.given { @has_visited(place) }
+    invariant @has_losses() or every place in @reached.queue.given { @has_visited(place) }
 
     has_overlaps = @reached.queue.has_overlaps()
     place = @reached.next() else break
@@ -145,6 +175,7 @@ fn Walker.run(edit self) {
     // has visited, so it starts again, and this time remembers them.
     if not @reached.queue.has_started_again and @reached.may_have_visited(place) {
       @links.clear()
+      @losses.clear()
       @reached.start_again()
       @reach_root()
       continue
@@ -177,7 +208,7 @@ inline fn Walker.visit_record(edit self, place: Place) {
 
   claim never panics except [out_of_memory]
   claim if succeeds { @has_stayed_in(old self, place) }
-  claim if succeeds { @has_dropped() or @has_visited(place) }
+  claim if succeeds { @has_losses() or @has_visited(place) }
 
   (record, base) = (@layout.records[place.record], place.base)
   for i, span in record.spans {
@@ -190,7 +221,7 @@ inline fn Walker.visit_record(edit self, place: Place) {
   for i, field in record.fields {
     invariant @has_stayed_in(old self, place)
     invariant every done in record.spans { @has_all(span_regions(@message, done, base)) }
-    invariant @has_dropped()
+    invariant @has_losses()
       or every done in record.fields[..i] { @has_all(@reading().field_regions(done, base)) }
 
     @visit_field(field, base)
@@ -396,31 +427,44 @@ fn Walker.visit_union(edit self, field: Field, base: Size, number: Number) {
 inline fn Walker.follows(edit self, link: Link) -> Bool {
   proved require @can_hold(link)
 
-  is_dropped = @earlier is some(earlier) and link.problem_in(earlier) is not none
-  if @earlier is none or is_dropped { @note(link) }
-  not is_dropped
+  :second(strictest, _) = @pass else {
+    @add_link(link)
+    return true
+  }
+
+  is_kept = link.problem_in(strictest) is none
+  if not is_kept { @add_loss(link) }
+  is_kept
 }
 
 // This is `follows` for a link to `size` bytes of items. It returns how many bytes to go on to.
 inline fn Walker.follow_items(edit self, link: Link, size: Size) -> Size? {
   proved require @can_hold(link)
 
-  if not @counts.is_empty()
+  if @pass is :second(_, counts)
+      and not counts.is_empty()
       and link.contents.whole_items() is some((whole, stride))
-      and cuts.items_for(@counts, link.selector) is some(items)
+      and cuts.items_for(counts, link.selector) is some(items)
       and (items < whole or (items == whole and link.problem == :cut_short)) {
-    @note(Link { ..link, problem: :shortened })
+    @add_loss(Link { ..link, problem: :shortened })
     return items * stride
   }
 
   if @follows(link) { size } else { none }
 }
 
-inline fn Walker.note(edit self, link: Link) {
+inline fn Walker.add_link(edit self, link: Link) {
   proved require @can_hold(link)
 
-  @room.pay_for(@links.size + 1, link_size, edit @budget)
+  @link_room.pay_for(@links.size + 1, link_size, edit @budget)
   @links.push(link)
+}
+
+inline fn Walker.add_loss(edit self, link: Link) {
+  proved require @can_hold(link) and @pass is not :first
+
+  @loss_room.pay_for(@losses.size + 1, link_size, edit @budget)
+  @losses.push(link)
 }
 
 // Notes an offset that leads to nothing in the message.

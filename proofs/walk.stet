@@ -6,21 +6,16 @@ spec fn Walker.reading(self) -> Reading {
   Reading { layout: @layout, message: @message, full_size: @full_size }
 }
 
-spec fn Walker.can_hold(self, link: Link) -> Bool {
-  link.name < @layout.names.size
-    and link.is_inside(@message.size)
-    and can_find(link.problem else :overlapped, @message, @full_size)
-}
+spec fn Walker.can_hold(self, link: Link) -> Bool { is_valid_link(@reading(), link) }
 
 spec fn Walker.can_visit(self, field: Field, base: Size) -> Bool {
   base < @message.size and field.is_valid_in(@layout.records, @layout.names)
 }
 
-// Only the second walk drops links, or some of their items.
-spec fn Walker.has_dropped(self) -> Bool { @earlier is not none and @links.size > 0 }
+spec fn Walker.has_losses(self) -> Bool { @losses.size > 0 }
 
 // Whether it may have gone by a lowered count. That leaves the start of a region, and unused room.
-spec fn Walker.has_shortened(self) -> Bool { @has_dropped() and @message.size < @full_size }
+spec fn Walker.has_shortened(self) -> Bool { @has_losses() and @message.size < @full_size }
 
 spec fn Walker.can_reach(self, region: Region) -> Bool {
   @reading().is_reached(region)
@@ -30,9 +25,9 @@ spec fn Walker.can_reach(self, region: Region) -> Bool {
 
 // Whether it has reached just these regions since `before`, or else dropped or shortened them.
 spec fn Walker.has_found(self, before: Walker, regions: [Region]) -> Bool {
-  @links.size >= before.links.size
+  @losses.size >= before.losses.size
     and (@reached.has_gained(before.reached, regions)
-      or (@has_dropped() and @reached.has_gained(before.reached, []))
+      or (@has_losses() and @reached.has_gained(before.reached, []))
       or (@has_shortened() and @has_gone_on(before) and every region in @reached.regions {
         before.reached.regions.has(region)
           or region.item == :plain(:unused)
@@ -40,9 +35,9 @@ spec fn Walker.has_found(self, before: Walker, regions: [Region]) -> Bool {
       }))
 }
 
-// Whether it has lost nothing since `before`, and taken no record.
+// Whether it has forgotten nothing since `before`, and taken no record.
 spec fn Walker.has_gone_on(self, before: Walker) -> Bool {
-  @links.size >= before.links.size
+  @losses.size >= before.losses.size
     and @reached.queue.given == before.reached.queue.given
     and @reached.queue.has_started_again == before.reached.queue.has_started_again
     and @reached.queue.work_left() <= before.reached.queue.work_left()
