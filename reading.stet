@@ -124,7 +124,7 @@ pub spec fn Reading.field_regions(self, field: Field, base: Int) -> [Region] {
   size = @message.size
   var start = base + field.at
   if field.offset is some(offset) {
-    distance = @number_at(offset.number, base) else return []
+    distance = number_at(@layout, @message, offset.number, base) else return []
     start = if offset.is_relative { start + distance } else { distance }
     if distance == 0 or start < 0 { return [] }
   }
@@ -148,7 +148,7 @@ pub spec fn Reading.field_regions(self, field: Field, base: Int) -> [Region] {
         + clipped(size, :plain(:unused), end, start + field.stride * capacity)
     }
     :tagged(number) => {
-      item = case_of(@layout, field.item, @number_at(number, base))
+      item = case_of(@layout, field.item, number_at(@layout, @message, number, base))
       clipped(size, item, start, start + field.stride)
     }
   }
@@ -195,15 +195,15 @@ spec fn case_of(layout: Layout, union: Item, tag: Int?) -> Item {
 // A run has no items if its count was lost to a cut.
 spec fn Reading.count_at(self, number: Number, base: Int) -> Int? {
   if @message.size < base + number.end() <= @full_size { return 0 }
-  @number_at(number, base)
+  number_at(@layout, @message, number, base)
 }
 
-pub spec fn Reading.number_at(self, number: Number, base: Int) -> Int? {
+pub spec fn number_at(layout: Layout, message: [u8], number: Number, base: Int) -> Int? {
   opaque
   at = base + number.at
-  if not 0 <= at <= @message.size - number.width { return none }
-  bytes = @message[at..at + number.width]
-  value = if @layout.is_big_endian { big_endian(bytes) } else { little_endian(bytes) }
+  if not 0 <= at <= message.size - number.width { return none }
+  bytes = message[at..at + number.width]
+  value = if layout.is_big_endian { big_endian(bytes) } else { little_endian(bytes) }
   limit = 1 << (8 * number.width)
   if number.is_signed and 2 * value >= limit { value - limit } else { value }
 }

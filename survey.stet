@@ -7,12 +7,13 @@
 //
 // The second walk also goes by the counts that are lowered, if the message was cut short.
 
+import ./arrival { Arrival }
 import ./budget { Budget }
 import ./classes { Class }
 import ./cuts { Count }
 import ./faults { Fault, add_root_fault, can_find, faults_of }
 import ./layout { Layout }
-import ./links { Problem }
+import ./links
 import ./memory { out_of_memory }
 import ./reached { values_fit }
 import ./reading { Reading }
@@ -101,7 +102,7 @@ pub fn survey(
 
   root = layout.records[layout.root]
   if message.size < root.size {
-    problem: Problem = if root.size <= i128(full_size) { :cut_short } else { :out_of_bounds }
+    problem = Arrival { size: message.size, full_size }.overrun(root.size)
     add_root_fault(edit faults, root, problem, edit budget)
   }
 

@@ -3,6 +3,7 @@
 
 part proofs/walk
 
+import ./arrival { Arrival, Items, Verdict }
 import ./budget { Budget, Room }
 import ./classes { Class }
 import ./cuts { Count }
@@ -10,13 +11,13 @@ import ./faults { can_find }
 import ./layout { Field, Item, Layout, Number, Offset }
 import ./links { Contents, Link, Problem, link_size }
 import ./memory { out_of_memory }
+import ./numbers
 import ./places { Place }
-import ./ranges { Range }
 import ./reached { Findings, Reached, values_fit }
 import ./reading { Reading, span_regions, text_regions }
 import ./regions { Region, clipped }
 import ./stand_ins { Value }
-import ./syntax { max_extent }
+import ./syntax { Extent }
 import ./zeros { Zeros }
 
 pub type Pass =
@@ -34,7 +35,7 @@ pub data Walk {
 type Walker {
   layout: read Layout,
   message: [u8],
-  full_size: u64,
+  arrival: Arrival,
   pass: Pass,
   reached: Reached,
   links: List<Link> = [],
@@ -49,7 +50,7 @@ type Walker {
 }
   claim identical(@reached.queue.layout, @layout) and @reached.queue.message_size == @message.size
   claim @linked_zeros.message == @message and @inline_zeros.message == @message
-  claim @pass.suits(@message, @full_size)
+  claim @arrival.size == @message.size and @pass.suits(@message, @arrival.full_size)
   claim if @pass is :first { @losses.is_empty() }
   claim every link in @links { @can_hold(link) }
   claim every link in @losses { @can_hold(link) }
@@ -126,7 +127,7 @@ pub fn walk(
   var walker = Walker {
     layout,
     message,
-    full_size,
+    arrival: Arrival { size: message.size, full_size },
     pass,
     reached: Reached.new(layout, message.size),
     linked_zeros: Zeros.new(message),
@@ -246,7 +247,7 @@ fn Walker.visit_field(edit self, field: Field, base: Size) {
   }
 }
 
-fn Walker.visit_counted(edit self, field: Field, base: Size, number: Number, capacity: Size?) {
+fn Walker.visit_counted(edit self, field: Field, base: Size, number: Number, capacity: Extent?) {
   proved require @can_visit(field, base) and field.offset is none
   proved require match field.length {
     :bounded(n, most) => n == number and capacity == most
@@ -259,19 +260,17 @@ fn Walker.visit_counted(edit self, field: Field, base: Size, number: Number, cap
 
   start = base + field.at
   room = (capacity else 0) * field.stride
-  selector = @range_of(number, base)
-  count = @read(number, base)
-  (size, problem) = @measure(start, count, field.stride, capacity, base + number.end())
-  contents = @items_at(field, start, count, problem)
-  link = Link {
-    name: field.name,
-    at: start,
-    selector,
-    space: @space(start, room),
-    contents,
-    problem,
-  }
+  Verdict { problem, contents, size } = @arrival.judge(Items {
+    item: field.item,
+    stride: field.stride,
+    start: :nested(start),
+    count: @read(number, base),
+    capacity,
+    numbers_end: base + number.end(),
+  })
 
+  (selector, space) = (@arrival.range_of(number, base), @arrival.inside(start, room))
+  link = Link { name: field.name, at: start, selector, space, contents, problem }
   used = @follow_items(link, size) else return
   item = field.item.private_unless(problem is none and used == size)
   @reached.add(item, start, start + used, edit @budget)
@@ -284,12 +283,13 @@ fn Walker.visit_offset(edit self, field: Field, base: Size, offset: Offset) {
   claim never panics except [out_of_memory]
   claim if succeeds { @has_found(old self, @reading().field_regions(field, base)) }
 
-  var link = Link { name: field.name, at: base + field.at, offset: @range_of(offset.number, base) }
+  at = base + field.at
+  var link = Link { name: field.name, at, offset: @arrival.range_of(offset.number, base) }
   var numbers_end = base + offset.number.end()
   count: i128? = match field.length {
     :fixed(fixed) | :padded(fixed) => i128(fixed)
     :counted(number) => {
-      link.selector = @range_of(number, base)
+      link.selector = @arrival.range_of(number, base)
       numbers_end = max(numbers_end, base + number.end())
       @read(number, base)
     }
@@ -297,24 +297,11 @@ fn Walker.visit_offset(edit self, field: Field, base: Size, offset: Offset) {
     :bounded(_, _) | :tagged(_) => panic("a schema can't put these behind an offset")
   }
 
-  // An offset that never arrived may have been 0, and then its items would take no room.
-  distance = @read(offset.number, base)
-    else return @dead_end(link, count, @overrun(0, count, 0, numbers_end))
-
-  if distance == 0 {
-    return @dead_end(link, count, @measure(0, count, 0, none, numbers_end).1)
-  }
-
-  target = if offset.is_relative { link.at + distance } else { distance }
-  if not 0 <= target <= @message.size {
-    return @dead_end(link, count, @overrun(target, count, field.stride, numbers_end))
-  }
-
-  start = Size(target)
+  target = @arrival.start_of(offset, at, @read(offset.number, base))
+  items = Items { item: field.item, stride: field.stride, start: target, count, numbers_end }
+  :target(start) = target else return @visit_dead_end(link, items)
   if field.length is :terminated { return @visit_terminated(link, field.item, start) }
-  (size, problem) = @measure(start, count, field.stride, none, numbers_end)
-  arrived = @items_at(field, start, count, problem)
-  contents = if problem == :cut_short and arrived is :items(0, _) { Contents.lost } else { arrived }
+  Verdict { problem, contents, size } = @arrival.judge(items)
   used = @follow_items(Link { ..link, contents, problem }, size) else return
   if field.length is :padded(capacity) {
     @reach_padded(field.item, start, start + capacity, is_linked: true)
@@ -322,6 +309,14 @@ fn Walker.visit_offset(edit self, field: Field, base: Size, offset: Offset) {
     item = field.item.private_unless(problem is none and used == size)
     @reached.add(item, start, start + used, edit @budget, is_linked: true)
   }
+}
+
+// Notes an offset that leads to nothing in the message.
+inline fn Walker.visit_dead_end(edit self, link: Link, items: Items) {
+  proved require @can_hold(link) and items.is_valid() and items.start is not :nested(_) | :target(_)
+
+  Verdict { problem, contents, .. } = @arrival.judge(items)
+  _ = @follows(Link { ..link, contents, problem })
 }
 
 fn Walker.visit_terminated(edit self, link: Link, item: Item, start: Size) {
@@ -334,61 +329,10 @@ fn Walker.visit_terminated(edit self, link: Link, item: Item, start: Size) {
   }
 
   zero = @linked_zeros.first_in(start, @message.size, edit @budget)
-  problem: Problem? = if zero == @message.size { @overrun(zero, 1, 1, 0) } else { none }
+  problem: Problem? = if zero == @message.size { @arrival.overrun(zero + 1) } else { none }
   if @follows(Link { ..link, contents: :text(zero), problem }) {
     @reached.add(item.private_unless(problem is none), start, zero, edit @budget, is_linked: true)
     @reached.mark(:structure, zero, zero + 1, edit @budget)
-  }
-}
-
-// Returns the size of a run of items, and what's wrong with it. If anything is, the size covers all
-// that there's room for, since any of that may be private. But a run whose count was lost to a cut
-// has no items, or it would hide the whole ones that arrived before it.
-inline fn Walker.measure(
-  self,
-  start: Size,
-  count: i128?,
-  stride: Size,
-  capacity: Size?,
-  numbers_end: Size,
-) -> (Size, Problem?) {
-  proved require stride <= max_extent and (if count is some(items) { items < 1 << 64 })
-  proved require if capacity is some(most) { most * stride <= max_extent }
-
-  claim never panics
-
-  room = if capacity is some(most) { most * stride } else { @message.size }
-  if count is some(items) {
-    if items < 0 or capacity is some(most) and items > most { return (room, :bad_count) }
-    if items == 0 or start + items * stride <= @message.size { return (Size(items * stride), none) }
-  }
-
-  is_count_lost = count is none and numbers_end <= i128(@full_size)
-  (if is_count_lost { 0 } else { room }, @overrun(start, count, stride, numbers_end))
-}
-
-// Returns the problem of a field that isn't all inside the message. That depends on whether all
-// that's known of it fits the full size: its items, and its offset, count or tag.
-fn Walker.overrun(self, start: i128, count: i128?, stride: Size, numbers_end: Size) -> Problem {
-  proved require start < 1 << 65 and stride <= max_extent
-  proved require if count is some(items) { items < 1 << 64 }
-
-  claim never panics
-
-  items = count else 0
-  if start < 0 or items < 0 { return :out_of_bounds }
-  end = max(start + items * stride, numbers_end)
-  if @message.size < end <= @full_size { :cut_short } else { :out_of_bounds }
-}
-
-// Says how many of a run's items arrived whole, given the problem that `measure` found.
-fn Walker.items_at(self, field: Field, start: Size, count: i128?, problem: Problem?) -> Contents {
-  items = count else return :other
-  match problem {
-    none if field.item is :last(_) and items > 0 => :digits(Size(items), start + Size(items))
-    none => :items(Size(items), field.stride)
-    some(:cut_short) => :items(max(@message.size - start, 0) / field.stride, field.stride)
-    else => :other
   }
 }
 
@@ -406,16 +350,16 @@ fn Walker.visit_union(edit self, field: Field, base: Size, number: Number) {
 
   // Unless it's a case, 0 means that the union is empty. So a tag that was zeroed always parses.
   problem: Problem? = if tag is none {
-    @overrun(start, 1, field.stride, base + number.end())
+    @arrival.overrun(max(start + field.stride, base + number.end()))
   } else if chosen is none and tag != 0 {
     :unknown_tag
   } else {
     none
   }
 
-  selector = @range_of(number, base)
-  link = Link { name: field.name, at: start, selector, space: @space(start, field.stride), problem }
-  if @follows(link) {
+  selector = @arrival.range_of(number, base)
+  space = @arrival.inside(start, field.stride)
+  if @follows(Link { name: field.name, at: start, selector, space, problem }) {
     match chosen {
       some(record) => @reached.add(:record(record), start, start + field.stride, edit @budget)
       none => @reached.mark(:unused, start, start + field.stride, edit @budget)
@@ -467,50 +411,9 @@ inline fn Walker.add_loss(edit self, link: Link) {
   @losses.push(link)
 }
 
-// Notes an offset that leads to nothing in the message.
-fn Walker.dead_end(edit self, link: Link, count: i128?, problem: Problem?) {
-  proved require @can_hold(Link { ..link, problem })
-
-  contents: Contents = match problem {
-    none => :null
-    some(:cut_short) if count is not none => :lost
-    else => :other
-  }
-
-  _ = @follows(Link { ..link, contents, problem })
+inline fn Walker.read(self, number: Number, base: Size) -> i128? {
+  numbers.read(@layout, @message, number, base)
 }
-
-// Returns none if the number isn't all inside the message.
-fn Walker.read(self, number: Number, base: Size) -> i128? {
-  claim if result is some(value) { -(1 << 63) <= value < 1 << 64 }
-  claim match @reading().number_at(number, base) {
-    some(expected) => result is some(value) and value == expected
-    none => result is none
-  }
-
-  at = base + number.at
-  is_big = @layout.is_big_endian
-  bits: u64 = match number.width {
-    1 => try @message.get(at)
-    2 => try if is_big { @message.be16(at) } else { @message.le16(at) }
-    4 => try if is_big { @message.be32(at) } else { @message.le32(at) }
-    else => try if is_big { @message.be64(at) } else { @message.le64(at) }
-  }
-
-  spare = 64 - 8 * number.width
-  if number.is_signed { i128(Int.wrap(bits <<% spare) >> spare) } else { i128(bits) }
-}
-
-// Returns as much of a number as lies inside the message.
-fn Walker.range_of(self, number: Number, base: Size) -> Range {
-  Range {
-    start: min(base + number.at, @message.size),
-    end: min(base + number.end(), @message.size),
-  }
-}
-
-// Returns how many of these bytes lie inside the message.
-fn Walker.space(self, start: Size, size: Size) -> Size { min(size, max(@message.size - start, 0)) }
 
 fn Walker.reach_padded(edit self, item: Item, start: Size, end: Size, is_linked: Bool = false) {
   proved require start <= end

@@ -3,7 +3,7 @@
 part of walk
 
 spec fn Walker.reading(self) -> Reading {
-  Reading { layout: @layout, message: @message, full_size: @full_size }
+  Reading { layout: @layout, message: @message, full_size: @arrival.full_size }
 }
 
 spec fn Walker.can_hold(self, link: Link) -> Bool { is_valid_link(@reading(), link) }
@@ -15,7 +15,7 @@ spec fn Walker.can_visit(self, field: Field, base: Size) -> Bool {
 spec fn Walker.has_losses(self) -> Bool { @losses.size > 0 }
 
 // Whether it may have gone by a lowered count. That leaves the start of a region, and unused room.
-spec fn Walker.has_shortened(self) -> Bool { @has_losses() and @message.size < @full_size }
+spec fn Walker.has_shortened(self) -> Bool { @has_losses() and @reading().is_cut() }
 
 spec fn Walker.can_reach(self, region: Region) -> Bool {
   @reading().is_reached(region)
