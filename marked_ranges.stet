@@ -31,7 +31,7 @@ pub fn MarkedRanges.add(
 }
 
 // Adds a range, and raises the parts of it that are new to this class.
-pub fn MarkedRanges.mark(
+pub inline fn MarkedRanges.mark(
   edit self,
   edit classes: [Class],
   start: Size,

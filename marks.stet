@@ -1,17 +1,11 @@
-// Holds the class of each byte, without marking a long range again for each field that covers it.
+// Holds the class of each byte. It can remember a range, so that it isn't marked again for each
+// field that covers it.
 
 import ./budget { Budget }
 import ./classes { Class, mark }
 import ./marked_ranges { MarkedRanges }
 
-// Marking this many bytes is quicker than finding out whether they've been marked.
-const short_size = 1024
-
-// Fields that lie over each other can mark the whole message this many times, and not be
-// remembered.
-const free_passes = 4
-
-pub type Marks { pub readonly classes: List<Class>, remembered: MarkedRanges, allowance: Size }
+pub type Marks { pub readonly classes: List<Class>, remembered: MarkedRanges }
   // What's remembered needn't be marked again.
   claim every class: Class {
     every at, found in @classes {
@@ -29,8 +23,7 @@ pub spec fn is_marked(before: [Class], after: [Class], start: Int, end: Int, cla
 pub fn Marks.new(size: Size) -> Marks {
   claim result.classes.size == size and every class in result.classes { class == :unreachable }
 
-  classes = List.filled(size, Class.unreachable)
-  Marks { classes, remembered: MarkedRanges.new(), allowance: free_passes * classes.size }
+  Marks { classes: List.filled(size, Class.unreachable), remembered: MarkedRanges.new() }
 }
 
 pub fn Marks.clear(edit self) {
@@ -38,42 +31,19 @@ pub fn Marks.clear(edit self) {
 
   @remembered = MarkedRanges.new()
   @classes.fill(:unreachable)
-  @allowance = free_passes * @classes.size
 }
 
-// Records that these bytes were reached as `class`, through an offset if `is_linked` says so.
-pub inline fn Marks.add(
-  edit self,
-  start: Size,
-  end: Size,
-  class: Class,
-  edit budget: Budget,
-  is_linked: Bool = false,
-) {
+// Records that these bytes were reached as `class`.
+pub inline fn Marks.add(edit self, start: Size, end: Size, class: Class) {
   require start < end <= @classes.size
 
-  claim if succeeds { is_marked(old @classes, @classes, start, end, class) }
-  claim if fails { @classes == old @classes }
+  claim is_marked(old @classes, @classes, start, end, class)
 
-  if end - start <= short_size or not @should_remember(start, end, class, is_linked) {
-    return mark(edit @classes[start..end], class)
-  }
-
-  @add_long(start, end, class, edit budget)
+  mark(edit @classes[start..end], class)
 }
 
-// Remembering takes memory, so a range that's new is just marked. Its middle stands for all of it.
-// Ranges that each have a new middle, and share a byte, have to keep doubling, so there are few.
-fn Marks.should_remember(edit self, start: Size, end: Size, class: Class, is_linked: Bool) -> Bool {
-  require start < end <= @classes.size
-
-  if Int(@classes[(start + end) / 2]) < Int(class) { return false }
-  if is_linked { return true }
-  @allowance = max(@allowance - (end - start), 0)
-  @allowance == 0
-}
-
-fn Marks.add_long(edit self, start: Size, end: Size, class: Class, edit budget: Budget) {
+// This is `add`, but it remembers the range, and skips the parts that it already remembers.
+pub inline fn Marks.add_once(edit self, start: Size, end: Size, class: Class, edit budget: Budget) {
   require start < end <= @classes.size
 
   claim if succeeds { is_marked(old @classes, @classes, start, end, class) }

@@ -7,6 +7,7 @@ import ./budget { Budget, Room }
 import ./layout { Layout }
 import ./memory { out_of_memory }
 import ./places { Place, Places, max_records }
+import ./remembering { Recall }
 import ./visited { Lane, Visited }
 
 // The records from `start` to `end`.
@@ -14,28 +15,13 @@ data Task { record: Size, start: Size, end: Size }
 
 const task_size = 24
 
-// Remembering an array of this many items adds little to what their links or values cost.
-const long_array = 16
-
-// If no fields overlap, a byte takes at most two steps itself, and two for the structs that it's
-// in. A plain byte takes three in all, but is visited twice if it's both nested and linked to.
-const steps_per_byte = 6
-
 pub type Queue {
   pub readonly layout: read Layout,
   pub readonly message_size: Size,
   tasks: List<Task> = [],
   room: Room = Room.new(),
-
-  // Remembering where it has been is slow, and most messages don't need it. So a walk only
-  // remembers the records that it may well meet twice, and only after it has had to start again.
-  pub readonly has_started_again: Bool = false,
-
-  // How many more steps it can take before it's clear that records overlap. From then on, it
-  // remembers them all.
-  allowance: Size,
-  visited: Visited = Visited.new(),
-  singles: Places = Places.new(),  // Records that came alone, and not as an array.
+  ranges: Visited = Visited.new(),
+  places: Places = Places.new(),
   pub readonly given: ProofOnly<List<Place>> = proof_only([]),  // What `next` has returned.
 }
   claim @message_size <= 1 << 48
@@ -44,7 +30,7 @@ pub type Queue {
   }
   // A record is only skipped if it was added before.
   claim every place: Place {
-    if is_seen(@layout, @visited, place) or @singles.has(place) { @has(place) }
+    if is_seen(@layout, @ranges, place) or @places.has(place) { @has(place) }
   }
 
 // Whether the place is one of the array of records that runs from `start` to `end`.
@@ -61,13 +47,12 @@ pub spec fn Queue.has(self, place: Place) -> Bool {
     or any task in @tasks { is_item(@layout, task.record, task.start, task.end, place) }
 }
 
-// This is why a walk ends. `next` makes it smaller, and nothing makes it larger.
-pub spec fn Queue.work_left(self) -> (Int, Int, Int) {
-  claim result.0 >= 0 and result.1 >= 0 and result.2 >= 0
+// `next` makes this smaller, and adding records that are remembered as ranges can't make it larger.
+pub spec fn Queue.work_left(self) -> (Int, Int) {
+  claim result.0 >= 0 and result.1 >= 0
 
-  if @allowance > 0 { return (@allowance, 0, 0) }
-  unseen = count_unseen(@layout, @visited, @layout.records.size, @message_size)
-  (0, unseen, @tasks.sum(task => max(task.end - task.start, 0)))
+  unseen = count_unseen(@layout, @ranges, @layout.records.size, @message_size)
+  (unseen, @tasks.sum(task => max(task.end - task.start, 0)))
 }
 
 pub fn Queue.new(layout: Layout, message_size: Size) -> Queue {
@@ -76,85 +61,74 @@ pub fn Queue.new(layout: Layout, message_size: Size) -> Queue {
   claim identical(result.layout, layout) and result.message_size == message_size
   claim result.given.is_empty() and every place: Place { not result.has(place) }
 
-  Queue { layout, message_size, allowance: steps_per_byte * message_size }
+  Queue { layout, message_size }
 }
 
 // Forgets all that was added, and keeps the room that it took.
-pub fn Queue.start_again(edit self) {
-  claim @has_started_again and @given.is_empty() and every place: Place { not @has(place) }
+pub fn Queue.clear(edit self) {
+  claim @given.is_empty() and every place: Place { not @has(place) }
 
   @tasks.clear()
   @given = proof_only([])
-  @visited = Visited.new()
-  @singles = Places.new()
-  @allowance = steps_per_byte * @message_size
-  @has_started_again = true
+  @ranges = Visited.new()
+  @places = Places.new()
 }
 
-// Whether it has given more records than the message could hold side by side.
-pub fn Queue.has_overlaps(self) -> Bool { @allowance == 0 }
-
-// `is_linked` says whether an offset leads to the records, and not the struct that holds them.
+// Adds the records from `start` to `end`, but for any that `recall` lets it skip.
 pub inline fn Queue.add(
   edit self,
   record: Size,
   start: Size,
   end: Size,
-  is_linked: Bool,
+  recall: Recall,
   edit budget: Budget,
 ) {
   require record < @layout.records.size and start < end <= @message_size
+  proved require if recall == :places { @is_single(record, start, end) }
 
   claim every place: Place {
     @has(place)
       == ((old self).has(place) or (succeeds and is_item(@layout, record, start, end, place)))
   }
 
-  claim if succeeds { @work_left() <= (old self).work_left() }
+  claim if succeeds and recall == :ranges { @work_left() <= (old self).work_left() }
 
-  if @has_overlaps()
-      or (@has_started_again and (is_linked or @is_costly_twice(record, end - start))) {
-    return @add_once(record, start, end, edit budget)
+  match recall {
+    :neither => {
+      @room.pay_for(@tasks.size + 1, task_size, edit budget)
+      @tasks.push(Task { record, start, end })
+    }
+    :places => @add_to_places(record, start, end, edit budget)
+    :ranges => @add_to_ranges(record, start, end, edit budget)
   }
-
-  @room.pay_for(@tasks.size + 1, task_size, edit budget)
-  @tasks.push(Task { record, start, end })
 }
 
-// Whether nested records would take more memory on a second visit, and are worth remembering. They
-// are if an offset may lead to them too, or if they're a long array, which another may overlap.
-fn Queue.is_costly_twice(self, record: Size, bytes: Size) -> Bool {
-  proved require record < @layout.records.size
+// Whether it's just one record, and one that the table of places can hold.
+pub fn Queue.is_single(self, record: Size, start: Size, end: Size) -> Bool {
+  require record < @layout.records.size
 
-  item = @layout.records[record]
-  not item.is_plain and (item.is_target or bytes >= long_array * item.size)
+  record < max_records and end - start <= @layout.records[record].size
 }
 
-fn Queue.add_once(edit self, record: Size, start: Size, end: Size, edit budget: Budget) {
+fn Queue.add_to_places(edit self, record: Size, start: Size, end: Size, edit budget: Budget) {
   require record < @layout.records.size and start < end <= @message_size
+  proved require @is_single(record, start, end)
 
   claim never panics except [out_of_memory]
   claim every place: Place {
     @has(place)
       == ((old self).has(place) or (succeeds and is_item(@layout, record, start, end, place)))
   }
-
-  claim if succeeds { @work_left() <= (old self).work_left() }
 
   size = @layout.records[record].size
   place = Place { record, base: start }
-  is_single = end - start <= size and record < max_records
-  if is_single and @singles.contains(place) { return }
-
-  // Only `visited` never forgets, so it takes over once the allowance can't end the walk.
-  if not is_single or @has_overlaps() { return @add_unseen(record, start, end, edit budget) }
-  if @visited.covers((record, start % size), start / size) { return }
+  if @places.contains(place) or @ranges.covers((record, start % size), start / size) { return }
   @room.pay_for(@tasks.size + 1, task_size, edit budget)
-  @singles.add(place, edit budget)
+  @places.add(place, edit budget)
   @tasks.push(Task { record, start, end })
 }
 
-fn Queue.add_unseen(edit self, record: Size, start: Size, end: Size, edit budget: Budget) {
+fn Queue.add_to_ranges(edit self, record: Size, start: Size, end: Size, edit budget: Budget) {
   require record < @layout.records.size and start < end <= @message_size
 
   claim never panics except [out_of_memory]
@@ -164,14 +138,16 @@ fn Queue.add_unseen(edit self, record: Size, start: Size, end: Size, edit budget
   }
 
   claim if succeeds { @work_left() <= (old self).work_left() }
+
+  if @is_single(record, start, end) and @places.contains(Place { record, base: start }) { return }
 
   // A lane's positions count records, and not bytes.
   size = @layout.records[record].size
   (first, phase) = (start / size, start % size)
   last = (end - 1 - phase) / size
   proof items_in_lane(@layout, record, start, end)
-  @room.pay_for(@tasks.size + min(@visited.max_parts(), last + 1 - first), task_size, edit budget)
-  parts = @visited.add((record, phase), first, last + 1, edit budget)
+  @room.pay_for(@tasks.size + min(@ranges.max_parts(), last + 1 - first), task_size, edit budget)
+  parts = @ranges.add((record, phase), first, last + 1, edit budget)
   for i, part in parts {
     invariant every place: Place {
       (any task in @tasks { is_item(@layout, task.record, task.start, task.end, place) })
@@ -189,12 +165,12 @@ fn Queue.add_unseen(edit self, record: Size, start: Size, end: Size, edit budget
     })
   }
 
-  proof seeing_more(@layout, old @visited, @visited, @layout.records.size, @message_size)
+  proof seeing_more(@layout, old @ranges, @ranges, @layout.records.size, @message_size)
 
   // Tasks were only added if some place is newly seen, and there are only so many places.
   if parts.size > 0 {
     spec new = Place { record, base: phase + parts[0].start * size }
-    prove is_seen(@layout, @visited, new) and not is_seen(@layout, old @visited, new)
+    prove is_seen(@layout, @ranges, new) and not is_seen(@layout, old @ranges, new)
   }
 }
 
@@ -213,10 +189,8 @@ pub inline fn Queue.next(edit self) -> Place? {
 
   task = try @tasks.pop()
   place = Place { record: task.record, base: task.start }
-  record = @layout.records[task.record]
-  after = task.start + record.size
+  after = task.start + @layout.records[task.record].size
   if after < task.end { @tasks.push(Task { ..task, start: after }) }
   @given = proof_only(@given + [place])
-  @allowance = max(@allowance - record.steps, 0)
   place
 }

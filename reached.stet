@@ -4,11 +4,12 @@
 import ./budget { Budget, Room }
 import ./classes { Class }
 import ./layout { Item, Layout }
-import ./marks { Marks }
+import ./marks { Marks, is_marked }
 import ./memory { out_of_memory }
 import ./places { Place }
 import ./queue { Queue }
 import ./regions { Region, clipped, item_regions, region_of }
+import ./remembering { Origin, Policy, is_repeated_mark }
 import ./stand_ins { Value, value_size }
 import ./syntax { Last }
 
@@ -19,6 +20,7 @@ pub type Reached {
   values: List<Value> = [],
   room: Room = Room.new(),
   pub readonly queue: Queue,
+  pub readonly policy: Policy,
   pub readonly regions: ProofOnly<List<Region>> = proof_only([]),  // All that have been added.
 }
   claim @marks.classes.size == @queue.message_size
@@ -58,14 +60,22 @@ spec fn are_records_of(regions: [Region], queue: Queue) -> Bool {
   }
 }
 
+// This is why a walk ends. `next` makes it smaller, and only a new start makes it larger.
+pub spec fn Reached.work_left(self) -> (Int, Int, Int) {
+  claim result.0 >= 0 and result.1 >= 0 and result.2 >= 0
+
+  (unseen, waiting) = @queue.work_left()
+  if @policy.steps.is_spent() { (0, unseen, waiting) } else { (@policy.steps.left, 0, 0) }
+}
+
 // Whether these regions were added since `before`, and no record was taken.
 pub spec fn Reached.has_gained(self, before: Reached, regions: [Region]) -> Bool {
   @regions == before.regions + regions
     and @queue.given == before.queue.given
-    and @queue.work_left() <= before.queue.work_left()
+    and @work_left() <= before.work_left()
     and identical(@queue.layout, before.queue.layout)
     and @queue.message_size == before.queue.message_size
-    and @queue.has_started_again == before.queue.has_started_again
+    and @policy.has_started_again == before.policy.has_started_again
 }
 
 pub fn Reached.new(layout: Layout, message_size: Size) -> Reached {
@@ -74,41 +84,45 @@ pub fn Reached.new(layout: Layout, message_size: Size) -> Reached {
   claim identical(result.queue.layout, layout) and result.queue.message_size == message_size
   claim result.regions.is_empty() and result.queue.given.is_empty()
 
-  Reached { marks: Marks.new(message_size), queue: Queue.new(layout, message_size) }
+  Reached {
+    marks: Marks.new(message_size),
+    queue: Queue.new(layout, message_size),
+    policy: Policy.new(message_size),
+  }
 }
 
-// Whether the record may have been visited, since something has reached a byte that it marks at
-// once.
-pub inline fn Reached.may_have_visited(self, place: Place) -> Bool {
+// Whether the walk has to start again, and not visit this record.
+pub inline fn Reached.must_start_again(self, place: Place) -> Bool {
   proved require place.record < @queue.layout.records.size and place.base < @queue.message_size
 
   claim never panics
+  claim not (result and @policy.has_started_again)
 
-  at = place.base + (@queue.layout.records[place.record].spans.first()?.start else 0)
-  @marks.classes.get(at) is some(class) and class != :unreachable
+  @policy.must_start_again(@queue.layout.records[place.record], place.base, @marks.classes)
 }
 
 // Forgets all that was reached, and keeps the room that it took.
 pub fn Reached.start_again(edit self) {
   claim identical(@queue.layout, old @queue.layout)
     and @queue.message_size == old @queue.message_size
-  claim @queue.has_started_again and @regions.is_empty() and @queue.given.is_empty()
+  claim @policy.has_started_again and @regions.is_empty() and @queue.given.is_empty()
 
   @marks.clear()
   @values.clear()
-  @queue.start_again()
+  @queue.clear()
+  @policy = Policy.new(@queue.message_size, has_started_again: true)
   @regions = proof_only([])
 }
 
-// Adds as much of a region of items as lies inside the message. `is_linked` says whether an offset
-// leads to it, and only affects what's remembered.
+// Adds as many of the items from `start` to `end` as lie inside the message. Their origin only
+// affects what's remembered.
 pub inline fn Reached.add(
   edit self,
   item: Item,
   start: Size,
   end: Size,
+  origin: Origin,
   edit budget: Budget,
-  is_linked: Bool = false,
 ) {
   proved require item.is_valid_in(@queue.layout.records)
 
@@ -120,21 +134,25 @@ pub inline fn Reached.add(
   inside_end = min(end, @queue.message_size)
   if start >= inside_end { return }
   match item {
-    :plain(class) => @marks.add(start, inside_end, class, edit budget, is_linked)
+    :plain(class) =>
+      add_mark(edit @marks, edit @policy, start, inside_end, class, origin, edit budget)
     :replaceable(alphabet) =>
-      return @add_value(Value { start, end: inside_end, alphabet }, is_linked, edit budget)
-    :last(n) => return @add_digits(n, start, end, is_linked, edit budget)
-    :record(record) => @queue.add(record, start, inside_end, is_linked, edit budget)
+      return @add_value(Value { start, end: inside_end, alphabet }, origin, edit budget)
+    :last(n) => return @add_digits(n, start, end, origin, edit budget)
+    :record(record) => {
+      recall = @policy.recall_for(@queue.layout, record, inside_end - start, origin)
+      @queue.add(record, start, inside_end, recall, edit budget)
+    }
   }
 
   @regions = proof_only(@regions + [Region { item, start, end: inside_end }])
 }
 
-inline fn Reached.add_value(edit self, value: Value, is_linked: Bool, edit budget: Budget) {
+inline fn Reached.add_value(edit self, value: Value, origin: Origin, edit budget: Budget) {
   proved require value.start < value.end <= @queue.message_size
 
   @room.pay_for(@values.size + 1, value_size, edit budget)
-  @marks.add(value.start, value.end, :replaceable, edit budget, is_linked)
+  add_mark(edit @marks, edit @policy, value.start, value.end, :replaceable, origin, edit budget)
   @values.push(value)
   @regions = proof_only(@regions + [region_of(value)])
 }
@@ -145,7 +163,7 @@ fn Reached.add_digits(
   n: Last,
   start: Size,
   end: Size,
-  is_linked: Bool,
+  origin: Origin,
   edit budget: Budget,
 ) {
   proved require start < min(end, @queue.message_size)
@@ -157,15 +175,15 @@ fn Reached.add_digits(
 
   inside_end = min(end, @queue.message_size)
   if inside_end < end or end - start < 2 * n {
-    return @add_value(Value { start, end: inside_end, alphabet: :digits }, is_linked, edit budget)
+    return @add_value(Value { start, end: inside_end, alphabet: :digits }, origin, edit budget)
   }
 
-  @add_value(Value { start, end: end - n, alphabet: :digits }, is_linked, edit budget)
-  @marks.add(end - n, end, :public, edit budget)
+  @add_value(Value { start, end: end - n, alphabet: :digits }, origin, edit budget)
+  @marks.add(end - n, end, :public)
   @regions = proof_only(@regions + [Region { item: :last(n), start, end }])
 }
 
-// This is `add` for plain bytes.
+// This is `add` for plain bytes that are nested.
 pub inline fn Reached.mark(edit self, class: Class, start: Size, end: Size, edit budget: Budget) {
   proved require class is not :replaceable | :lowered
 
@@ -175,29 +193,63 @@ pub inline fn Reached.mark(edit self, class: Class, start: Size, end: Size, edit
 
   inside_end = min(end, @queue.message_size)
   if start >= inside_end { return }
-  @marks.add(start, inside_end, class, edit budget)
+  add_mark(edit @marks, edit @policy, start, inside_end, class, :nested, edit budget)
   @regions = proof_only(@regions + [Region { item: :plain(class), start, end: inside_end }])
 }
 
-// Returns a record to visit, or none if there are no more.
-pub inline fn Reached.next(edit self) -> Place? {
+// Marks the bytes, and remembers them if the policy says to.
+inline fn add_mark(
+  edit marks: Marks,
+  edit policy: Policy,
+  start: Size,
+  end: Size,
+  class: Class,
+  origin: Origin,
+  edit budget: Budget,
+) {
+  proved require start < end <= marks.classes.size
+
+  claim if succeeds {
+    is_marked(old marks.classes, marks.classes, start, end, class)
+  }
+
+  claim if fails { marks.classes == old marks.classes }
+  claim policy.steps == old policy.steps
+    and policy.has_started_again == old policy.has_started_again
+
+  if is_repeated_mark(marks.classes[start..end], class) {
+    policy.spend_on_repeated_mark(end - start, origin)
+    if policy.remembers_repeated_mark(origin) {
+      return marks.add_once(start, end, class, edit budget)
+    }
+  }
+
+  marks.add(start, end, class)
+}
+
+// Returns a record to visit, and pays for that. Returns none if there are no more.
+pub inline fn Reached.next(edit self, edit budget: Budget) -> Place? {
   claim @regions == old @regions
   claim identical(@queue.layout, old @queue.layout)
     and @queue.message_size == old @queue.message_size
-  claim match result {
-    some(place) => @queue.given == old @queue.given + [place]
-      and @queue.work_left() < (old @queue).work_left()
-      and place.record < @queue.layout.records.size
-      and place.base < @queue.message_size
-      and any region in @regions { region.has_record(@queue.layout, place) }
-    none => @queue.given == old @queue.given and every region in @regions {
-      every place: Place {
-        if region.has_record(@queue.layout, place) { @queue.given.has(place) }
+  claim if succeeds {
+    match result {
+      some(place) => @queue.given == old @queue.given + [place]
+        and @work_left() < (old self).work_left()
+        and place.record < @queue.layout.records.size
+        and place.base < @queue.message_size
+        and any region in @regions { region.has_record(@queue.layout, place) }
+      none => @queue.given == old @queue.given and every region in @regions {
+        every place: Place {
+          if region.has_record(@queue.layout, place) { @queue.given.has(place) }
+        }
       }
     }
   }
 
-  @queue.next()
+  place = try @queue.next()
+  @policy.spend_on_visit(@queue.layout.records[place.record], edit budget)
+  place
 }
 
 pub fn Reached.finish(take self) -> Findings {

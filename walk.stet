@@ -16,6 +16,7 @@ import ./places { Place }
 import ./reached { Findings, Reached, values_fit }
 import ./reading { Reading, span_regions, text_regions }
 import ./regions { Region, clipped }
+import ./remembering { Origin }
 import ./stand_ins { Value }
 import ./syntax { Extent }
 import ./zeros { Zeros }
@@ -45,11 +46,11 @@ type Walker {
 
   // These are apart so that a text which many offsets share doesn't get every buffer remembered.
   linked_zeros: Zeros,
-  inline_zeros: Zeros,
+  nested_zeros: Zeros,
   budget: Budget,
 }
   claim identical(@reached.queue.layout, @layout) and @reached.queue.message_size == @message.size
-  claim @linked_zeros.message == @message and @inline_zeros.message == @message
+  claim @linked_zeros.message == @message and @nested_zeros.message == @message
   claim @arrival.size == @message.size and @pass.suits(@message, @arrival.full_size)
   claim if @pass is :first { @losses.is_empty() }
   claim every link in @links { @can_hold(link) }
@@ -131,7 +132,7 @@ pub fn walk(
     pass,
     reached: Reached.new(layout, message.size),
     linked_zeros: Zeros.new(message),
-    inline_zeros: Zeros.new(message),
+    nested_zeros: Zeros.new(message),
     budget,
   }
 
@@ -161,20 +162,15 @@ fn Walker.run(edit self) {
   proof reading.reaches_root(@reading())
   @reach_root()
   loop {
-    spec work = @reached.queue.work_left()
+    spec work = @reached.work_left()
 
-    decreases (Int(not @reached.queue.has_started_again), work.0, work.1, work.2)
+    decreases (Int(not @reached.policy.has_started_again), work.0, work.1, work.2)
     invariant every region in @reading().root_regions() { @reached.regions.has(region) }
     invariant every region in @reached.regions { @can_reach(region) }
     invariant @has_losses() or every place in @reached.queue.given { @has_visited(place) }
 
-    has_overlaps = @reached.queue.has_overlaps()
-    place = @reached.next() else break
-    if has_overlaps { @budget.pay_for_time(@layout.records[place.record].steps) }
-
-    // Visiting a record twice would note its links and values twice. The walk doesn't know which it
-    // has visited, so it starts again, and this time remembers them.
-    if not @reached.queue.has_started_again and @reached.may_have_visited(place) {
+    place = @reached.next(edit @budget) else break
+    if @reached.must_start_again(place) {
       @links.clear()
       @losses.clear()
       @reached.start_again()
@@ -200,7 +196,7 @@ fn Walker.run(edit self) {
 
 inline fn Walker.reach_root(edit self) {
   size = @layout.records[@layout.root].size
-  @reached.add(:record(@layout.root), 0, size, edit @budget, is_linked: true)
+  @reached.add(:record(@layout.root), 0, size, :root, edit @budget)
 }
 
 // As a call, this would make ordinary records a tenth slower.
@@ -238,8 +234,9 @@ fn Walker.visit_field(edit self, field: Field, base: Size) {
   if field.offset is some(offset) { return @visit_offset(field, base, offset) }
   start = base + field.at
   match field.length {
-    :fixed(count) => @reached.add(field.item, start, start + count * field.stride, edit @budget)
-    :padded(size) => @reach_padded(field.item, start, start + size)
+    :fixed(count) =>
+      @reached.add(field.item, start, start + count * field.stride, :nested, edit @budget)
+    :padded(size) => @reach_padded(field.item, start, start + size, :nested)
     :bounded(count, capacity) => @visit_counted(field, base, count, capacity)
     :counted(count) => @visit_counted(field, base, count, none)
     :tagged(tag) => @visit_union(field, base, tag)
@@ -273,7 +270,7 @@ fn Walker.visit_counted(edit self, field: Field, base: Size, number: Number, cap
   link = Link { name: field.name, at: start, selector, space, contents, problem }
   used = @follow_items(link, size) else return
   item = field.item.private_unless(problem is none and used == size)
-  @reached.add(item, start, start + used, edit @budget)
+  @reached.add(item, start, start + used, :nested, edit @budget)
   @reached.mark(:unused, start + used, start + room, edit @budget)
 }
 
@@ -304,10 +301,10 @@ fn Walker.visit_offset(edit self, field: Field, base: Size, offset: Offset) {
   Verdict { problem, contents, size } = @arrival.judge(items)
   used = @follow_items(Link { ..link, contents, problem }, size) else return
   if field.length is :padded(capacity) {
-    @reach_padded(field.item, start, start + capacity, is_linked: true)
+    @reach_padded(field.item, start, start + capacity, :linked)
   } else {
     item = field.item.private_unless(problem is none and used == size)
-    @reached.add(item, start, start + used, edit @budget, is_linked: true)
+    @reached.add(item, start, start + used, :linked, edit @budget)
   }
 }
 
@@ -319,7 +316,8 @@ inline fn Walker.visit_dead_end(edit self, link: Link, items: Items) {
   _ = @follows(Link { ..link, contents, problem })
 }
 
-fn Walker.visit_terminated(edit self, link: Link, item: Item, start: Size) {
+// As a call, this would make a message of many texts a few percent slower.
+inline fn Walker.visit_terminated(edit self, link: Link, item: Item, start: Size) {
   proved require @can_hold(link) and start <= @message.size
   proved require item.is_valid_in(@layout.records)
 
@@ -331,7 +329,7 @@ fn Walker.visit_terminated(edit self, link: Link, item: Item, start: Size) {
   zero = @linked_zeros.first_in(start, @message.size, edit @budget)
   problem: Problem? = if zero == @message.size { @arrival.overrun(zero + 1) } else { none }
   if @follows(Link { ..link, contents: :text(zero), problem }) {
-    @reached.add(item.private_unless(problem is none), start, zero, edit @budget, is_linked: true)
+    @reached.add(item.private_unless(problem is none), start, zero, :linked, edit @budget)
     @reached.mark(:structure, zero, zero + 1, edit @budget)
   }
 }
@@ -361,7 +359,8 @@ fn Walker.visit_union(edit self, field: Field, base: Size, number: Number) {
   space = @arrival.inside(start, field.stride)
   if @follows(Link { name: field.name, at: start, selector, space, problem }) {
     match chosen {
-      some(record) => @reached.add(:record(record), start, start + field.stride, edit @budget)
+      some(record) =>
+        @reached.add(:record(record), start, start + field.stride, :nested, edit @budget)
       none => @reached.mark(:unused, start, start + field.stride, edit @budget)
     }
   }
@@ -415,7 +414,7 @@ inline fn Walker.read(self, number: Number, base: Size) -> i128? {
   numbers.read(@layout, @message, number, base)
 }
 
-fn Walker.reach_padded(edit self, item: Item, start: Size, end: Size, is_linked: Bool = false) {
+fn Walker.reach_padded(edit self, item: Item, start: Size, end: Size, origin: Origin) {
   proved require start <= end
   proved require item.is_valid_in(@layout.records)
 
@@ -425,10 +424,10 @@ fn Walker.reach_padded(edit self, item: Item, start: Size, end: Size, is_linked:
   }
 
   if start >= @message.size { return }
-  edit zeros = if is_linked { @linked_zeros } else { @inline_zeros }
+  edit zeros = if origin == :linked { @linked_zeros } else { @nested_zeros }
   zero = zeros.first_in(start, min(end, @message.size), edit @budget)
   is_whole = zero < @message.size or zero == end
-  @reached.add(item.private_unless(is_whole), start, zero, edit @budget, is_linked)
+  @reached.add(item.private_unless(is_whole), start, zero, origin, edit @budget)
   @reached.mark(:structure, zero, min(zero + 1, end), edit @budget)
-  @reached.add(:plain(:unused), zero + 1, end, edit @budget, is_linked)
+  @reached.add(:plain(:unused), zero + 1, end, origin, edit @budget)
 }

@@ -1,21 +1,16 @@
 // Finds where texts end, without searching a long text again for each offset that leads into it.
+// It remembers nothing until its allowance is spent.
 
 import sorted { SortedMap }
 import ./budget { Budget }
 import ./memory { max_entries, out_of_memory }
-
-// Searching this many bytes is quicker than finding out whether they've been searched.
-const short_size = 256
-
-// Remembering takes memory, so it only starts once the whole message could have been searched this
-// many times. Texts that don't overlap never get that far.
-const free_passes = 4
+import ./remembering { Allowance, short_search }
 
 // An entry of the map takes 16 bytes. This allows for blocks that are only a quarter full.
 const memory_per_text = 72
 
 // For the end of each long text that it remembers, this has the earliest start that it has seen.
-pub type Zeros { pub readonly message: [u8], allowance: Size, starts: SortedMap<Size, Size> }
+pub type Zeros { pub readonly message: [u8], allowance: Allowance, starts: SortedMap<Size, Size> }
   claim @starts.is_valid()
   claim every text in @starts.entries() {
     is_first_zero(@message, text.value, @message.size, text.key)
@@ -28,7 +23,7 @@ spec fn is_first_zero(message: [u8], start: Int, end: Int, zero: Int) -> Bool {
 }
 
 pub fn Zeros.new(message: [u8]) -> Zeros {
-  Zeros { message, allowance: free_passes * message.size, starts: SortedMap.new() }
+  Zeros { message, allowance: Allowance.of_bytes(message.size), starts: SortedMap.new() }
 }
 
 // Returns the position of the first zero from `start` up to `end`, or `end` if there's none.
@@ -43,9 +38,9 @@ pub inline fn Zeros.first_in(edit self, start: Size, end: Size, edit budget: Bud
 
   claim @message == old @message
 
-  near_end = if @allowance > 0 { end } else { min(start + short_size, end) }
+  near_end = if @allowance.is_spent() { min(start + short_search, end) } else { end }
   zero = start + @message[start..near_end].find_or_end(0)
-  if zero - start > short_size { @allowance = max(@allowance - (zero - start), 0) }
+  @allowance.spend_on_search(zero - start)
   if zero < near_end or near_end == end { return zero }
   min(@first_from(near_end, edit budget), end)
 }

@@ -39,8 +39,8 @@ spec fn Walker.has_found(self, before: Walker, regions: [Region]) -> Bool {
 spec fn Walker.has_gone_on(self, before: Walker) -> Bool {
   @losses.size >= before.losses.size
     and @reached.queue.given == before.reached.queue.given
-    and @reached.queue.has_started_again == before.reached.queue.has_started_again
-    and @reached.queue.work_left() <= before.reached.queue.work_left()
+    and @reached.policy.has_started_again == before.reached.policy.has_started_again
+    and @reached.work_left() <= before.reached.work_left()
     and @has_all(before.reached.regions)
 }
 
