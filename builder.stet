@@ -1,9 +1,12 @@
 // Checks a schema, and works out where each of its fields lies, as a C compiler would.
+// tuning.stet then makes the result quick to walk.
 
 import scan { ParseError }
 import ./classes { Class }
-import ./layout { Case, Field, Item, Layout, Length, Number, Offset, Record }
+import ./layout { Case, Item, Layout, Length, Number, Offset }
+import ./shapes { Element, Member, Shape }
 import ./syntax { Declaration, Extent, Name }
+import ./tuning
 
 table Primitive | width: Extent | kind: Kind {
   u8            | 1             | :unsigned
@@ -23,11 +26,11 @@ table Primitive | width: Extent | kind: Kind {
 
 type Kind = unsigned | signed | float | bytes | text | digits
 
-// The first records are the declared types, in order, and `done` of them have been laid out.
+// The first shapes are the declared types, in order, and `done` of them have been laid out.
 type Builder {
   text: Str,
   ids: Map<Text, Size> = Map(),
-  records: List<Record> = [],
+  shapes: List<Shape> = [],
   names: List<Text> = [],
   done: Size = 0,
   targets: List<syntax.Field> = [],  // The offsets that lead to a declared type.
@@ -38,8 +41,7 @@ data Slot {
   source: syntax.Field,
   start: Extent,
   end: Extent,
-  item: Item,
-  stride: Extent,
+  element: Element,
   offset: Offset? = none,
 }
 
@@ -58,25 +60,25 @@ pub fn compile(text: Str) -> Layout fails ParseError {
   var builder = Builder { text }
   for declaration in source.declarations { builder.declare(declaration.name) }
   for id, declaration in source.declarations {
-    record = match declaration.body {
+    shape = match declaration.body {
       :struct(is_packed, fields) => builder.lay_out_struct(declaration, is_packed, fields)
       :union(cases) => builder.lay_out_union(declaration, cases)
     }
 
-    builder.records[id] = record
+    builder.shapes[id] = shape
     builder.done += 1
   }
 
-  builder.resolve_targets()
+  builder.check_targets()
   root = builder.find(source.root)
-  if builder.records[root].cases is not none { fail builder.error(source.root, "isn't a struct") }
+  if builder.shapes[root].cases is not none { fail builder.error(source.root, "isn't a struct") }
   if source.root.text.size > max_root_name {
     fail builder.error(source.root, "is longer than the 1,000 bytes that a root's name can have")
   }
 
   Layout {
     is_big_endian: source.is_big_endian,
-    records: builder.records,
+    records: tuning.tune(builder.shapes),
     root,
     names: builder.names,
   }
@@ -87,8 +89,8 @@ fn Builder.declare(edit self, name: Name) {
     fail @error(name, "is already the name of a type")
   }
 
-  @ids[name.text] = @records.size
-  @records.push(Record { name: name.text })
+  @ids[name.text] = @shapes.size
+  @shapes.push(Shape { name: name.text })
 }
 
 fn Builder.find(self, name: Name) -> Size {
@@ -100,15 +102,15 @@ fn Builder.lay_out_struct(
   declaration: Declaration,
   is_packed: Bool,
   fields: [syntax.Field],
-) -> Record {
-  var record = Record { name: declaration.name.text }
+) -> Shape {
+  var shape = Shape { name: declaration.name.text }
   var slots = Map<Text, Slot>(), next: Size = 0, end: Size = 0
   for source in fields {
     invariant only_overlap_by_hand(slots.values())
     invariant every slot in slots.values() { slot.end <= end }
 
     if slots.has(source.name.text) { fail @error(source.name, "is already the name of a field") }
-    if record.has_tail {
+    if shape.has_tail {
       fail @error(source.name, "follows an array that has no fixed size")
     }
 
@@ -121,23 +123,23 @@ fn Builder.lay_out_struct(
       )
     }
 
-    record.has_tail = source.offset is none and source.length is :counted(_, none)
-    if record.has_tail and (slot.start < end or declaration.size is not none) {
+    shape.has_tail = source.offset is none and source.length is :counted(_, none)
+    if shape.has_tail and (slot.start < end or declaration.size is not none) {
       fail @error(source.name, "has no fixed size, so its struct has to end where it starts")
     }
 
     slots[source.name.text] = slot
     next = slot.end
     end = max(end, next)
-    record.alignment = max(record.alignment, alignment)
+    shape.alignment = max(shape.alignment, alignment)
   }
 
-  record.size = @size_of(declaration, end, if record.has_tail { 1 } else { record.alignment })
-  @add_fields(edit record, slots, :padding)
-  record
+  shape.size = @size_of(declaration, end, if shape.has_tail { 1 } else { shape.alignment })
+  @add_fields(edit shape, slots, :padding)
+  shape
 }
 
-fn Builder.lay_out_union(edit self, declaration: Declaration, sources: [syntax.Case]) -> Record {
+fn Builder.lay_out_union(edit self, declaration: Declaration, sources: [syntax.Case]) -> Shape {
   var slots = List<Slot?>(), alignment: Size = 1, end: Size = 0
   for case in sources {
     var slot: Slot? = none
@@ -158,15 +160,15 @@ fn Builder.lay_out_union(edit self, declaration: Declaration, sources: [syntax.C
     cases.push(Case { tag: case.tag, record: @add_case(name, size, slots[i]) })
   }
 
-  Record { name, size, alignment, cases }
+  Shape { name, size, alignment, cases }
 }
 
 fn Builder.add_case(edit self, name: Str, size: Extent, slot: Slot?) -> Size {
-  var record = Record { name, size }, slots = Map<Text, Slot>()
+  var shape = Shape { name, size }, slots = Map<Text, Slot>()
   if slot is some(only) { slots[only.source.name.text] = only }
-  @add_fields(edit record, slots, :unused)
-  @records.push(record)
-  @records.size - 1
+  @add_fields(edit shape, slots, :unused)
+  @shapes.push(shape)
+  @shapes.size - 1
 }
 
 // Returns the size of a type whose fields reach as far as `end`.
@@ -183,11 +185,11 @@ fn Builder.size_of(self, declaration: Declaration, end: Size, alignment: Size) -
 fn Builder.alignment_of(self, source: syntax.Field) -> Size {
   if source.offset is some(offset) { return @integer(offset.integer).width }
   if Primitive.from_name(source.item.text) is some(primitive) { return primitive.width }
-  @records[@find(source.item)].alignment
+  @shapes[@find(source.item)].alignment
 }
 
 fn Builder.place(edit self, source: syntax.Field, start: Extent) -> Slot {
-  (item, stride) = @item_of(source)
+  element = @element_of(source)
   if source.offset is some(offset) {
     if source.length is :tagged(_) | :counted(_, some(_)) {
       fail @error(source.name, "is an offset, so it can't have `by` or `of`")
@@ -200,13 +202,12 @@ fn Builder.place(edit self, source: syntax.Field, start: Extent) -> Slot {
       source,
       start,
       end,
-      item,
-      stride,
+      element,
       offset: Offset { number, is_relative: offset.is_relative },
     }
   }
 
-  is_union = item is :record(id) and @records[id].cases is not none
+  is_union = element is :shape(id) and @shapes[id].cases is not none
   if is_union != (source.length is :tagged(_)) {
     fail @error(
       source.item,
@@ -220,11 +221,12 @@ fn Builder.place(edit self, source: syntax.Field, start: Extent) -> Slot {
     :counted(_, none) => 0
   }
 
-  Slot { source, start, end: @extent(source.name, start + i128(room) * stride), item, stride }
+  end = @extent(source.name, start + i128(room) * element.size(@shapes))
+  Slot { source, start, end, element }
 }
 
-// Fills in the record's spans and fields. The bytes that are in no slot get the class `gaps`.
-fn Builder.add_fields(edit self, edit record: Record, slots: Map<Text, Slot>, gaps: Class) {
+// Fills in the shape's spans and members. The bytes that are in no slot get the class `gaps`.
+fn Builder.add_fields(edit self, edit shape: Shape, slots: Map<Text, Slot>, gaps: Class) {
   proved require only_overlap_by_hand(slots.values())
 
   var depended_on = Set<Text>()
@@ -234,44 +236,28 @@ fn Builder.add_fields(edit self, edit record: Record, slots: Map<Text, Slot>, ga
 
   for field_name, slot in slots {
     length = @length_of(slot.source, slots)
-    if slot.offset is not none { record.add_span(slot.start, slot.end, :structure) }
-    if slot.offset is none and slot.item is :plain(class) and length is :fixed(_) {
-      record.add_span(
+    if slot.offset is not none { shape.add_span(slot.start, slot.end, :structure) }
+    if slot.offset is none
+        and slot.element is :primitive(:plain(class), _)
+        and length is :fixed(_) {
+      shape.add_span(
         slot.start,
         slot.end,
         if depended_on.has(field_name) { :structure } else { class },
       )
     } else if slot.start < slot.end or length is not :fixed(_) | :padded(_) {
-      name = @add_name("{record.name}.{field_name}")
-      record.fields.push(Field {
+      name = @add_name("{shape.name}.{field_name}")
+      shape.members.push(Member {
         name,
         at: slot.start,
-        item: slot.item,
-        stride: slot.stride,
+        element: slot.element,
         length,
         offset: slot.offset,
       })
     }
   }
 
-  record.fill_gaps(slots.map((_, slot) => (Size(slot.start), Size(slot.end))), gaps)
-  record.join_spans()
-  record.count_steps()
-  record.is_plain = record.fields.all(field => @is_plain(field))
-
-  // The walk takes the last record first. In this order, nested ones don't pile up in its queue
-  // while it follows an offset to another.
-  record.fields.sort_by(field => {
-    (field.offset is none or field.item is not :record(_), @is_plain(field))
-  })
-}
-
-fn Builder.is_plain(self, field: Field) -> Bool {
-  field.offset is none and field.length is :fixed(_) | :padded(_) and match field.item {
-    :plain(_) => true
-    :replaceable(_) | :last(_) => false
-    :record(id) => @records[id].is_plain
-  }
+  shape.fill_gaps(slots.map((_, slot) => (Size(slot.start), Size(slot.end))), gaps)
 }
 
 fn Builder.length_of(self, source: syntax.Field, slots: Map<Text, Slot>) -> Length {
@@ -301,7 +287,7 @@ fn Builder.number(self, name: Name, slots: Map<Text, Slot>) -> Number {
     fail @error(name, "has to be public, since a field depends on it")
   }
 
-  Number { at: slot.start, width: slot.stride, is_signed: kind == :signed }
+  Number { at: slot.start, width: slot.element.size(@shapes), is_signed: kind == :signed }
 }
 
 fn Builder.integer(self, name: Name) -> Primitive {
@@ -313,12 +299,9 @@ fn Builder.integer(self, name: Name) -> Primitive {
 }
 
 // An offset can lead to a type that's declared later, so this waits until all have been laid out.
-fn Builder.resolve_targets(edit self) {
-  innermost = @unwrapped()
+fn Builder.check_targets(self) {
   for source in @targets {
-    id = @find(source.item)
-    @records[innermost[id]].is_target = true
-    target = @records[id]
+    target = @shapes[@find(source.item)]
     if target.cases is not none {
       fail @error(source.item, "has to be in a struct with its tag")
     }
@@ -327,37 +310,9 @@ fn Builder.resolve_targets(edit self) {
       fail @error(source.item, "has no fixed size")
     }
   }
-
-  sizes = @records.map(record => record.size)
-  for edit record in @records {
-    for edit field in record.fields {
-      if field.item is :record(id) {
-        field.item = :record(innermost[id])
-        field.stride = sizes[id]
-      }
-    }
-  }
 }
 
-// A struct that's nothing but one other is read as that one, so that deep nesting takes no time.
-// Returns the record that each is read as.
-fn Builder.unwrapped(self) -> List<Size> {
-  var ids = List.filled_by(@records.size, id => Size(id))
-  for id, record in @records {
-    if record.spans.is_empty()
-        and record.fields is [only]
-        and only.offset is none
-        and only.length == :fixed(1)
-        and only.item is :record(inner) {
-      ids[id] = ids[inner]
-    }
-  }
-
-  ids
-}
-
-// Returns the item and its size.
-fn Builder.item_of(edit self, source: syntax.Field) -> (Item, Extent) {
+fn Builder.element_of(edit self, source: syntax.Field) -> Element {
   if source.last is not none and (source.mark != :replaceable or source.item.text != "digits") {
     fail @error(source.name, "isn't replaceable digits, so it can't have `last`")
   }
@@ -370,15 +325,15 @@ fn Builder.item_of(edit self, source: syntax.Field) -> (Item, Extent) {
 
     if source.offset is not none {
       @targets.push(source)
-      return (:record(id), 0)  // resolve_targets fills in the size.
+      return :shape(id)
     }
 
     if id >= @done {
       fail @error(source.item, "has to be declared above the type that holds it")
     }
 
-    if @records[id].has_tail { fail @error(source.item, "has no fixed size") }
-    return (:record(id), @records[id].size)
+    if @shapes[id].has_tail { fail @error(source.item, "has no fixed size") }
+    return :shape(id)
   }
 
   mark = source.mark else fail @error(source.name, "needs a mark: public, replaceable or secret")
@@ -393,28 +348,22 @@ fn Builder.item_of(edit self, source: syntax.Field) -> (Item, Extent) {
     (:replaceable, :text) => :replaceable(:letters)
     (:replaceable, :digits) => if source.last is some(n) { :last(n) } else { :replaceable(:digits) }
     (:replaceable, :bytes) => :replaceable(:bytes)
-    (:replaceable, :signed | :unsigned) => :record(@add_replaceable_integer(primitive))
+    (:replaceable, :signed | :unsigned) => return :shape(@add_replaceable_integer(primitive))
     // Random bits could be a NaN or an infinity, which would send a debugger the wrong way.
     (:replaceable, :float) => fail @error(source.name, "is a float, which has no stand-in")
   }
 
-  (item, primitive.width)
+  :primitive(item, primitive.width)
 }
 
-// As a record, an integer is a value by itself even in an array, and so has the same stand-in
+// As a shape, an integer is a value by itself even in an array, and so has the same stand-in
 // there.
 fn Builder.add_replaceable_integer(edit self, integer: Primitive) -> Size {
   name = @add_name(integer.name)
-  field = Field {
-    name,
-    at: 0,
-    item: :replaceable(:bytes),
-    stride: 1,
-    length: :fixed(integer.width),
-  }
-
-  @records.push(Record { name: integer.name, size: integer.width, fields: [field] })
-  @records.size - 1
+  element = Element.primitive(:replaceable(:bytes), 1)
+  member = Member { name, at: 0, element, length: :fixed(integer.width) }
+  @shapes.push(Shape { name: integer.name, size: integer.width, members: [member] })
+  @shapes.size - 1
 }
 
 fn Builder.add_name(edit self, take name: Text) -> Size {

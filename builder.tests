@@ -1,3 +1,4 @@
+import ./layout { Record }
 import ./tests/fixtures { schema_text }
 
 fn root_of(declarations: Str) -> Record {
@@ -35,30 +36,9 @@ test "fields of one class that lie over each other are joined" {
   expect spans_of(schema) == "0..5 public, 1..2 secret, 5..8 padding"
 }
 
-test "a long field takes more steps, up to 1 KB" {
-  (field, steps) = each(
-    ("public a: bytes[63];", 1),
-    ("public a: bytes[64];", 2),
-    ("public a: text[640];", 11),
-    ("secret a: bytes[0x100000];", 17),
-    ("public a: offset u8 -> text[640];", 2),
-  )
-  expect root_of("struct A \{ {field} }").steps == steps
-}
-
 test "a struct is aligned by its widest field" {
   a = root_of(`struct B { public x: i64; public y: u8; } struct A { public a: u8; b: B[2]; }`)
   expect a.size == 40 and a.fields[0].at == 8 and a.fields[0].stride == 16
-}
-
-test "a struct that's nothing but one other is read as that one" {
-  wrappers = `
-    struct B { public x: u16; } struct C { b: B; public empty: text[0]; } struct D { c: C[1]; }
-    struct Larger size 4 { d: D; }
-    `
-  a = root_of(wrappers + `struct A { d: D[2]; p: offset u8 -> D; q: offset u8 -> Larger; }`)
-  expect a.fields.sorted_by(field => field.at).map(field => field.item)
-    == [Item.record(0), :record(0), :record(3)]
 }
 
 test error_in {

@@ -19,16 +19,13 @@ pub data Layout { is_big_endian: Bool, records: List<Record>, root: Size, names:
 // The spans are the bytes whose class is the same in every message, and the fields are the rest.
 pub data Record {
   name: Text,
-  size: Extent = 0,
-  alignment: Size = 1,
-  has_tail: Bool = false,   // Whether an array of any length follows its `size` bytes.
-  is_target: Bool = false,  // Whether an offset can lead to it.
-  // Whether it holds no offset, count, tag or replaceable value at any depth.
-  is_plain: Bool = false,
-  steps: Size = 1,  // How much work one visit is.
-  spans: List<Span> = [],
-  fields: List<Field> = [],
-  cases: List<Case>? = none,  // A union has these in place of spans and fields.
+  size: Extent,
+  is_target: Bool,  // Whether an offset can lead to it.
+  is_plain: Bool,   // Whether it holds no offset, count, tag or replaceable value at any depth.
+  steps: Size,      // How much work one visit is.
+  spans: List<Span>,
+  fields: List<Field>,
+  cases: List<Case>?,  // A union has these in place of spans and fields.
 }
 
 // The record has the size of its union, and whatever its one field leaves is unused.
@@ -43,7 +40,7 @@ pub data Field {
   item: Item,
   stride: Extent,
   length: Length,
-  offset: Offset? = none,
+  offset: Offset?,
 }
 
 // With one of these, a field's items are somewhere else. A relative offset counts from its own
@@ -94,48 +91,4 @@ pub fn Field.is_valid_in(self, records: [Record], names: [Text]) -> Bool {
     :terminated => not is_inline
     :tagged(_) => is_inline and @item is :record(id) and records[id].cases is not none
   }
-}
-
-// Each span or field is a step, and a span or a buffer has one more for every 64 of its bytes.
-pub fn Record.count_steps(edit self) {
-  buffers = @fields.map(field => if field.offset is none and field.length is :padded(size) {
-    Int(size)
-  } else {
-    0
-  })
-
-  sizes = @spans.map(span => span.end - span.start) + buffers
-
-  // Beyond 1 KB, a walk can skip what it has already been over.
-  @steps = sizes.sum(size => 1 + min(size, 1024) / 64)
-}
-
-pub fn Record.add_span(edit self, start: Size, end: Size, class: Class) {
-  if start < end { @spans.push(Span { start, end, class }) }
-}
-
-// Joins the spans of each class that touch or overlap, and puts them all in order. So however many
-// fields lie over each other, a record has only a few spans for each byte.
-pub fn Record.join_spans(edit self) {
-  var joined = List<Span>()
-  for span in @spans.sorted_by(span => (Int(span.class), span.start)) {
-    if edit joined.last() is some(last) and last.class == span.class and span.start <= last.end {
-      last.end = max(last.end, span.end)
-    } else {
-      joined.push(span)
-    }
-  }
-
-  @spans = joined.sorted_by(span => span.start)
-}
-
-// Gives `class` to each byte that's in none of the `taken` ranges.
-pub fn Record.fill_gaps(edit self, taken: [(Size, Size)], class: Class) {
-  var covered: Size = 0
-  for (start, end) in taken.sorted() {
-    if start > covered { @add_span(covered, start, class) }
-    covered = max(covered, end)
-  }
-
-  @add_span(covered, @size, class)
 }
