@@ -9,13 +9,13 @@ import ./classes { Class }
 import ./cuts { Count }
 import ./faults { can_find }
 import ./layout { Field, Item, Layout, Number, Offset }
-import ./links { Contents, Link, Problem, link_size }
+import ./links { Link, Problem, link_size }
 import ./memory { out_of_memory }
 import ./numbers
 import ./places { Place }
 import ./reached { Findings, Reached, values_fit }
 import ./reading { Reading, span_regions, text_regions }
-import ./regions { Region, clipped }
+import ./regions { Region, item_regions }
 import ./remembering { Origin }
 import ./stand_ins { Value }
 import ./syntax { Extent }
@@ -270,6 +270,14 @@ fn Walker.visit_counted(edit self, field: Field, base: Size, number: Number, cap
   link = Link { name: field.name, at: start, selector, space, contents, problem }
   used = @follow_items(link, size) else return
   item = field.item.private_unless(problem is none and used == size)
+
+  // A shortened run is the start of the whole one. Without this step, the proof takes a minute.
+  prove if used != size {
+    @has_shortened() and every region in item_regions(@message.size, item, start, start + used) {
+      any whole in @reading().field_regions(field, base) { region.is_prefix_of(whole) }
+    }
+  }
+
   @reached.add(item, start, start + used, :nested, edit @budget)
   @reached.mark(:unused, start + used, start + room, edit @budget)
 }
