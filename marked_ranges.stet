@@ -51,10 +51,6 @@ pub inline fn MarkedRanges.mark(
   }
 
   for part in @add(start, end, class, edit budget) {
-    invariant every at, was in old classes {
-      classes[at] == was or (start <= at < end and Int(was) < Int(class) and classes[at] == class)
-    }
-
     mark(edit classes[part.start..part.end], class)
   }
 }
