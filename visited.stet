@@ -40,10 +40,11 @@ const memory_per_entry = 128
 // `add` returns at most this many parts.
 pub fn Visited.max_parts(self) -> Size { @ranges.size + 1 }
 
-pub fn Visited.covers(self, lane: Lane, at: Size) -> Bool {
+// Most walks remember no range, and then this needn't search.
+pub inline fn Visited.covers(self, lane: Lane, at: Size) -> Bool {
   claim if result { @has(lane, at) }
 
-  @last_from(lane, at) is some((_, end)) and at < end
+  @ranges.size > 0 and @last_from(lane, at) is some((_, end)) and at < end
 }
 
 // Adds a range, and returns the parts of it that weren't there yet.
