@@ -5,8 +5,8 @@
 // work: visiting records (queue.stet), marking bytes (marks.stet) and searching for the end of a
 // text (zeros.stet).
 //
-// A walk is proved to find the same classes and values whatever is remembered. So a change here can
-// only change how long a message takes, and which budgets it fits.
+// The proofs show that a walk only skips work that it has done or queued already. So these choices
+// decide how long a message takes, and which budgets it fits, but not what the walk finds.
 
 import ./budget { Budget }
 import ./classes { Class }
